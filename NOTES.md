@@ -11,3 +11,10 @@
 4. A depth bin that no usable reading fell in stays empty.
 5. A reading that's flagged as bad is left as it was, and a good one is never made impossible.
 6. A call that's refused changes nothing.
+
+## Other rules
+- A reading is out of range unless pressure is -5 to 12,000 dbar, temperature is -3 to 45 °C, and conductivity is above 0 and at most 10 S/m.
+- Times needn't be in order. The fewest samples that spoil the order are flagged, and of two with the same time the first is kept. Samples are never sorted.
+- A spike is one or two readings that stand clear of most of their four nearest neighbors. The reading at either end of the record or of a gap isn't tested, and three bad readings in a row pass.
+- Pressure's allowance for a spike is 1 dbar, plus 0.5 dbar for each second between the readings.
+- A sample's temperature is used only if its time and pressure are good, and its conductivity only if its temperature is good too.

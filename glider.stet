@@ -1,6 +1,41 @@
 // Cleans an ocean glider's record, for a processing job that's written in C.
 
+import ./src/quality { Flags }
+import ./src/record { Record }
 import ./src/seawater
+import ./src/settings { Setting, Settings }
+
+// What `clean` found.
+pub data Report {
+  // The flags of each sample.
+  flags: List<Flags>,
+}
+
+// Why `clean` refused a call.
+pub type Problem = sizes_differ | bad_setting(Setting)
+
+// Returns settings that suit a glider which samples every few seconds or faster.
+export fn default_settings() -> Settings { Settings {} }
+
+// Cleans a record. The arrays have one item for each sample: time in seconds from any origin,
+// pressure in dbar below the surface, temperature in °C and conductivity in S/m. Pass NaN for a
+// reading that's missing.
+export fn clean(
+  time: [F64],
+  pressure: [F64],
+  edit temperature: [F64],
+  edit conductivity: [F64],
+  settings: Settings,
+) -> Report fails Problem {
+  if pressure.size != time.size or temperature.size != time.size or conductivity.size != time.size {
+    fail :sizes_differ
+  }
+
+  if settings.first_invalid() is some(setting) { fail :bad_setting(setting) }
+
+  record = Record { time, pressure, temperature, conductivity }
+  Report { flags: quality.assess(record, settings) }
+}
 
 // Returns practical salinity (PSS-78), from conductivity in S/m, temperature in °C and pressure in
 // dbar.

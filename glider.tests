@@ -1,0 +1,26 @@
+fn clean_nothing(settings: Settings) -> Report {
+  var temperature = List<F64>(), conductivity = List<F64>()
+  clean([], [], edit temperature, edit conductivity, settings)
+}
+
+test "an empty record has an empty report" { expect clean_nothing(default_settings()).flags == [] }
+
+test "arrays of different sizes are refused" {
+  short = each(0..4)
+  var arrays = List.filled_by(4, i => List.filled(if i == short { 1 } else { 2 }, 4.0))
+  var temperature = copy arrays[2], conductivity = copy arrays[3]
+  expect clean(
+    arrays[0],
+    arrays[1],
+    edit temperature,
+    edit conductivity,
+    Settings {},
+  ) fails :sizes_differ
+}
+
+test "a bad setting is refused by name" {
+  bad = each(-1.0, F64.nan(), F64.infinity())
+  expect clean_nothing(Settings { max_gap: bad }) fails :bad_setting(:max_gap)
+  expect clean_nothing(Settings { temperature_spike: bad }) fails :bad_setting(:temperature_spike)
+  expect clean_nothing(Settings { conductivity_spike: bad }) fails :bad_setting(:conductivity_spike)
+}

@@ -1,0 +1,136 @@
+// Decides which readings can be trusted.
+
+import ./record { Record }
+import ./settings { Settings }
+
+// What's wrong with a reading, if anything. `missing` is NaN or infinite, and only a time can be
+// `out_of_order`.
+pub type Quality = good | missing | out_of_range | spike | out_of_order
+
+// The quality of one sample's readings.
+pub data Flags { time: Quality, pressure: Quality, temperature: Quality, conductivity: Quality }
+
+// A sample is located if we know when and how deep it was taken. Its other readings are of no use
+// without that.
+pub fn Flags.is_located(self) -> Bool { @time is :good and @pressure is :good }
+
+pub fn Flags.has_temperature(self) -> Bool { @is_located() and @temperature is :good }
+
+// Conductivity depends mostly on temperature, so it's only used along with one.
+pub fn Flags.has_salinity(self) -> Bool { @has_temperature() and @conductivity is :good }
+
+// These ranges take in any ocean, and leave out fill values such as -999.
+pub fn is_possible_pressure(dbar: F64) -> Bool { -5.0 <= dbar <= 12_000.0 }
+pub fn is_possible_temperature(celsius: F64) -> Bool { -3.0 <= celsius <= 45.0 }
+pub fn is_possible_conductivity(siemens: F64) -> Bool { 0.0 < siemens <= 10.0 }
+
+// Waves account for the margin, and no glider sinks or rises at this rate.
+const pressure_spike = Tolerance { margin: 1.0, per_second: 0.5 }
+
+// Returns the flags of each sample. The times of the located samples strictly increase.
+pub fn assess(record: Record, settings: Settings) -> List<Flags> {
+  var flags = List.filled_by(record.size(), i => Flags {
+    time: if record.time[i].is_finite() { :good } else { :missing },
+    pressure: range_quality(record.pressure[i], is_possible_pressure),
+    temperature: range_quality(record.temperature[i], is_possible_temperature),
+    conductivity: range_quality(record.conductivity[i], is_possible_conductivity),
+  })
+
+  for i in out_of_order(record.time, select(flags, f => f.is_located())) {
+    flags[i].time = :out_of_order
+  }
+
+  gap = settings.max_gap
+  located = select(flags, f => f.is_located())
+  for i in spikes(record.time, record.pressure, located, pressure_spike, gap) {
+    flags[i].pressure = :spike
+  }
+
+  temperatures = select(flags, f => f.has_temperature())
+  temperature_spike = Tolerance { margin: settings.temperature_spike }
+  for i in spikes(record.time, record.temperature, temperatures, temperature_spike, gap) {
+    flags[i].temperature = :spike
+  }
+
+  conductivities = select(flags, f => f.is_located() and f.conductivity is :good)
+  conductivity_spike = Tolerance { margin: settings.conductivity_spike }
+  for i in spikes(record.time, record.conductivity, conductivities, conductivity_spike, gap) {
+    flags[i].conductivity = :spike
+  }
+
+  flags
+}
+
+// Returns the indexes of the samples whose flags pass a test.
+pub fn select(flags: [Flags], is_wanted: fn(Flags) -> Bool) -> List<Size> {
+  var samples = List<Size>()
+  for i, each in flags {
+    if is_wanted(each) { samples.push(i) }
+  }
+
+  samples
+}
+
+fn range_quality(reading: F64, is_possible: fn(F64) -> Bool) -> Quality {
+  if is_possible(reading) { :good } else if reading.is_finite() { :out_of_range } else { :missing }
+}
+
+// Returns the fewest of `samples` that have to go for the others' times to strictly increase.
+// Dropping each time that isn't the latest so far would lose all that follows one stray date in
+// the future, so this keeps a longest increasing subsequence.
+fn out_of_order(time: [F64], samples: [Size]) -> List<Size> {
+  // ends[n] is the earliest time that ends a subsequence with n samples before it, and ranks has
+  // that n for each sample, or none if an earlier sample with the same time serves as well.
+  var ends = List<F64>(), ranks = List<Size?>()
+  for i in samples {
+    if ends.is_empty() or ends[ends.size - 1] < time[i] {
+      ranks.push(ends.size)
+      ends.push(time[i])
+    } else {
+      rank = ends.partition_point(end => end < time[i])
+      ranks.push(if ends[rank] == time[i] { none } else { some(rank) })
+      ends[rank] = time[i]
+    }
+  }
+
+  var dropped = List<Size>(), wanted = ends.size - 1
+  for k, i in reverse samples {
+    if ranks[k] is some(rank) and rank == wanted { wanted -= 1 } else { dropped.push(i) }
+  }
+
+  dropped
+}
+
+// How far a reading may be from a neighbor.
+data Tolerance { margin: F64, per_second: F64 = 0.0 }
+
+// Returns the samples that are far above most of their neighbors, or far below. That catches up to
+// two bad readings in a row, and passes a step of any size, such as the edge of the warm water.
+fn spikes(
+  time: [F64],
+  values: [F64],
+  samples: [Size],
+  tolerance: Tolerance,
+  max_gap: F64,
+) -> List<Size> {
+  var found = List<Size>()
+  for k, i in samples {
+    var reach = 0, above = 0, below = 0
+    while reach < min(2, min(k, samples.size - 1 - k)) {
+      sides = [samples[k - reach - 1], samples[k + reach + 1]]
+      if time[i] - time[sides[0]] > max_gap or time[sides[1]] - time[i] > max_gap { break }
+
+      for j in sides {
+        allowed = tolerance.margin + tolerance.per_second * (time[j] - time[i]).abs()
+        above += Int(values[i] - values[j] > allowed)
+        below += Int(values[j] - values[i] > allowed)
+      }
+
+      reach += 1
+    }
+
+    if max(above, below) > reach { found.push(i) }
+  }
+
+  found
+}
