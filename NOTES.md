@@ -18,3 +18,5 @@
 - A spike is one or two readings that stand clear of most of their four nearest neighbors. The reading at either end of the record or of a gap isn't tested, and three bad readings in a row pass.
 - Pressure's allowance for a spike is 1 dbar, plus 0.5 dbar for each second between the readings.
 - A sample's temperature is used only if its time and pressure are good, and its conductivity only if its temperature is good too.
+- A profile never runs through the surface, so it begins or ends at `surface_pressure`.
+- A sample with no good time or pressure takes the label of the last one that has them. At either end of the record, or in a gap, it's a stall, unless the gap begins and ends at the surface.

@@ -1,5 +1,6 @@
 // Cleans an ocean glider's record, for a processing job that's written in C.
 
+import ./src/phases { Leg, Phase }
 import ./src/quality { Flags }
 import ./src/record { Record }
 import ./src/seawater
@@ -9,6 +10,10 @@ import ./src/settings { Setting, Settings }
 pub data Report {
   // The flags of each sample.
   flags: List<Flags>,
+  // The phase of each sample.
+  phases: List<Phase>,
+  // The dives and climbs, in order of time.
+  profiles: List<Leg>,
 }
 
 // Why `clean` refused a call.
@@ -27,6 +32,9 @@ export fn clean(
   edit conductivity: [F64],
   settings: Settings,
 ) -> Report fails Problem {
+  // Every sample has exactly one label.
+  claim if succeeds { result.phases.size == time.size }
+
   if pressure.size != time.size or temperature.size != time.size or conductivity.size != time.size {
     fail :sizes_differ
   }
@@ -34,7 +42,9 @@ export fn clean(
   if settings.first_invalid() is some(setting) { fail :bad_setting(setting) }
 
   record = Record { time, pressure, temperature, conductivity }
-  Report { flags: quality.assess(record, settings) }
+  flags = quality.assess(record, settings)
+  flight = phases.split(time, pressure, flags, settings)
+  Report { flags, phases: flight.phases, profiles: flight.legs }
 }
 
 // Returns practical salinity (PSS-78), from conductivity in S/m, temperature in °C and pressure in

@@ -23,4 +23,9 @@ test "a bad setting is refused by name" {
   expect clean_nothing(Settings { max_gap: bad }) fails :bad_setting(:max_gap)
   expect clean_nothing(Settings { temperature_spike: bad }) fails :bad_setting(:temperature_spike)
   expect clean_nothing(Settings { conductivity_spike: bad }) fails :bad_setting(:conductivity_spike)
+  expect clean_nothing(Settings { surface_pressure: bad }) fails :bad_setting(:surface_pressure)
+  expect clean_nothing(Settings { min_speed: bad }) fails :bad_setting(:min_speed)
+  expect clean_nothing(Settings { speed_window: bad }) fails :bad_setting(:speed_window)
+  expect clean_nothing(Settings { min_span: bad }) fails :bad_setting(:min_span)
+  expect clean_nothing(Settings { max_pause: bad }) fails :bad_setting(:max_pause)
 }

@@ -8,10 +8,28 @@ pub data Settings {
   temperature_spike: F64 = 1.0,
   // A conductivity that stands this many S/m clear of its neighbors is a spike.
   conductivity_spike: F64 = 0.1,
+  // A sample at less than this many dbar is at the surface. It may be zero.
+  surface_pressure: F64 = 1.0,
+  // A glider that makes fewer dbar per second than this has stalled.
+  min_speed: F64 = 0.02,
+  // Speed is averaged over this many seconds.
+  speed_window: F64 = 10.0,
+  // A dive or a climb covers at least this many dbar.
+  min_span: F64 = 5.0,
+  // A gap of more than this many seconds ends a profile.
+  max_pause: F64 = 3600.0,
 }
 
 // Names a field of Settings.
-pub type Setting = max_gap | temperature_spike | conductivity_spike
+pub type Setting =
+  | max_gap
+  | temperature_spike
+  | conductivity_spike
+  | surface_pressure
+  | min_speed
+  | speed_window
+  | min_span
+  | max_pause
 
 // Returns the first setting that's out of its range.
 pub fn Settings.first_invalid(self) -> Setting? {
@@ -23,6 +41,11 @@ fn Settings.is_valid(self, setting: Setting) -> Bool {
     :max_gap => is_positive(@max_gap)
     :temperature_spike => is_positive(@temperature_spike)
     :conductivity_spike => is_positive(@conductivity_spike)
+    :surface_pressure => @surface_pressure == 0.0 or is_positive(@surface_pressure)
+    :min_speed => is_positive(@min_speed)
+    :speed_window => is_positive(@speed_window)
+    :min_span => is_positive(@min_span)
+    :max_pause => is_positive(@max_pause)
   }
 }
 

@@ -1,0 +1,113 @@
+import random
+
+import ./record { Record }
+
+const nan = F64.nan()
+
+fn split_record(time: [F64], pressure: [F64]) -> Flight {
+  readings = List.filled(time.size, 4.0)
+  record = Record { time, pressure, temperature: readings, conductivity: readings }
+  split(time, pressure, quality.assess(record, Settings {}), Settings {})
+}
+
+// Splits pressures that are 20 seconds apart.
+fn split_sparse(pressure: [F64]) -> Flight {
+  split_record(List.filled_by(pressure.size, i => F64(i) * 20.0), pressure)
+}
+
+// Draws each phase as a character: v for a dive, ^ a climb, ~ the surface and . a stall.
+fn Flight.drawing(self) -> Text {
+  var text = ""
+  for phase in @phases {
+    text.add(match phase {
+      :dive => "v"
+      :climb => "^"
+      :surface => "~"
+      :stall => "."
+    })
+  }
+
+  text
+}
+
+test "a sawtooth is split at its turns" {
+  flight = split_sparse([0.0, 3.0, 6.0, 9.0, 12.0, 15.0, 12.0, 9.0, 6.0, 3.0, 6.0, 9.0, 12.0])
+  expect flight.drawing() == "~vvvv.^^^.vvv"
+  expect flight.legs == [
+    Leg { direction: :down, first: 1, last: 4 },
+    Leg { direction: :up, first: 6, last: 8 },
+    Leg { direction: :down, first: 10, last: 12 },
+  ]
+}
+
+test "a record may begin in a climb" {
+  expect split_sparse([12.0, 9.0, 6.0, 3.0, 0.5, -0.2]).drawing() == "^^^^~~"
+}
+
+test "a hover or a short slip is a stall inside one dive" {
+  flight = split_sparse([3.0, 6.0, 9.0, 9.1, 9.0, 9.1, 12.0, 15.0, 13.0, 11.0, 14.0, 17.0])
+  expect flight.drawing() == "vvv..vvv.vvv"
+  expect flight.legs.size == 1
+}
+
+test "a dip that's too short is no profile" {
+  flight = split_sparse([0.0, 2.0, 4.0, 5.5, 4.0, 2.0, 0.0])
+  expect flight.drawing() == "~.....~" and flight.legs == []
+}
+
+test "a slow drift is no profile, however far it goes" {
+  expect split_sparse(List.filled_by(100, i => 50.0 + F64(i) * 0.2)).legs == []
+}
+
+test "a gap doesn't end a dive, but a pause does" {
+  pressure = [3.0, 6.0, 9.0, 30.0, 33.0, 36.0]
+  expect split_record([0.0, 20.0, 40.0, 200.0, 220.0, 240.0], pressure).legs.size == 1
+  expect split_record([0.0, 20.0, 40.0, 9000.0, 9020.0, 9040.0], pressure).legs.size == 2
+}
+
+test "no climb is invented where the sensor only runs on dives" {
+  flight = split_sparse([3.0, 6.0, 9.0, 12.0, nan, nan, nan, nan, 3.0, 6.0, 9.0, 12.0])
+  expect flight.drawing() == "vvvv.....vvv"
+}
+
+test "a sample with no usable pressure follows the one before it" {
+  flight = split_sparse([nan, 0.0, nan, nan, nan, nan, 0.0, 3.0, nan, 9.0, 900.0, 15.0, 18.0, nan])
+  expect flight.drawing() == ".~~~~~~vvvvvv."
+}
+
+test "noise and waves don't add profiles" (seed: u8) {
+  var rng = random.new(seed)
+  time = List.filled_by(2400, i => F64(i))
+  pressure = time.map(t => {
+    depth = max(0.0, 50.0 - (t.floor_mod(800.0) - 400.0).abs() * 0.15)
+    depth + 0.05 * rng.normal() + 0.8 * (t * 0.7).sin() * (-depth / 8.0).exp()
+  })
+
+  expect split_record(time, pressure).legs.map(leg => leg.direction)
+    == [:down, :up, :down, :up, :down, :up]
+}
+
+test "labels and legs agree on any path" (steps: List<i8>) {
+  var pressure = List<F64>(), at = 10.0
+  for step in steps {
+    at = max(0.0, at + F64(step % 9))
+    pressure.push(at)
+  }
+
+  flight = split_sparse(pressure)
+  for i, phase in flight.phases {
+    around = flight.legs.filter(leg => leg.first <= i <= leg.last)
+    expect (phase is :surface) == (pressure[i] < 1.0)
+    match phase {
+      :dive => expect around.map(leg => leg.direction) == [:down]
+      :climb => expect around.map(leg => leg.direction) == [:up]
+      :surface => expect around.is_empty()
+      :stall => expect around.size <= 1
+    }
+  }
+
+  for leg in flight.legs {
+    change = pressure[leg.last] - pressure[leg.first]
+    expect if leg.direction is :down { change >= 5.0 } else { change <= -5.0 }
+  }
+}
