@@ -20,3 +20,4 @@
 - A sample's temperature is used only if its time and pressure are good, and its conductivity only if its temperature is good too.
 - A profile never runs through the surface, so it begins or ends at `surface_pressure`.
 - A sample with no good time or pressure takes the label of the last one that has them. At either end of the record, or in a gap, it's a stall, unless the gap begins and ends at the surface.
+- Bins leave out stalls and flagged readings. A bin's salinity is the mean of its samples' salinities.

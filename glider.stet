@@ -1,10 +1,21 @@
 // Cleans an ocean glider's record, for a processing job that's written in C.
 
-import ./src/phases { Leg, Phase }
+import ./src/bins { Bin, Grid }
+import ./src/phases { Direction, Phase }
 import ./src/quality { Flags }
 import ./src/record { Record }
 import ./src/seawater
 import ./src/settings { Setting, Settings }
+
+// One dive or climb.
+pub data Profile {
+  direction: Direction,
+  // The indexes of its first and last samples. There may be stalls between them.
+  first: Size,
+  last: Size,
+  // Bin k begins k × bin_size meters down. The last one has the profile's deepest sample.
+  bins: List<Bin>,
+}
 
 // What `clean` found.
 pub data Report {
@@ -13,7 +24,7 @@ pub data Report {
   // The phase of each sample.
   phases: List<Phase>,
   // The dives and climbs, in order of time.
-  profiles: List<Leg>,
+  profiles: List<Profile>,
 }
 
 // Why `clean` refused a call.
@@ -44,7 +55,16 @@ export fn clean(
   record = Record { time, pressure, temperature, conductivity }
   flags = quality.assess(record, settings)
   flight = phases.split(time, pressure, flags, settings)
-  Report { flags, phases: flight.phases, profiles: flight.legs }
+
+  grid = Grid { bin_size: settings.bin_size, gravity: seawater.surface_gravity(settings.latitude) }
+  profiles = flight.legs.map(leg => Profile {
+    direction: leg.direction,
+    first: leg.first,
+    last: leg.last,
+    bins: bins.fill(record, flags, flight.phases, leg, grid),
+  })
+
+  Report { flags, phases: flight.phases, profiles }
 }
 
 // Returns practical salinity (PSS-78), from conductivity in S/m, temperature in °C and pressure in

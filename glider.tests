@@ -19,7 +19,7 @@ test "arrays of different sizes are refused" {
 }
 
 test "a bad setting is refused by name" {
-  bad = each(-1.0, F64.nan(), F64.infinity())
+  bad = each(-100.0, F64.nan(), F64.infinity())
   expect clean_nothing(Settings { max_gap: bad }) fails :bad_setting(:max_gap)
   expect clean_nothing(Settings { temperature_spike: bad }) fails :bad_setting(:temperature_spike)
   expect clean_nothing(Settings { conductivity_spike: bad }) fails :bad_setting(:conductivity_spike)
@@ -28,4 +28,13 @@ test "a bad setting is refused by name" {
   expect clean_nothing(Settings { speed_window: bad }) fails :bad_setting(:speed_window)
   expect clean_nothing(Settings { min_span: bad }) fails :bad_setting(:min_span)
   expect clean_nothing(Settings { max_pause: bad }) fails :bad_setting(:max_pause)
+  expect clean_nothing(Settings { bin_size: bad }) fails :bad_setting(:bin_size)
+  expect clean_nothing(Settings { latitude: bad }) fails :bad_setting(:latitude)
+}
+
+test "settings are accepted at the ends of their ranges" {
+  settings = Settings { surface_pressure: 0.0, bin_size: 0.01, latitude: each(-90.0, 90.0) }
+  expect clean_nothing(settings).profiles.is_empty()
+  expect clean_nothing(Settings { bin_size: 0.009 }) fails :bad_setting(:bin_size)
+  expect clean_nothing(Settings { min_span: 0.0 }) fails :bad_setting(:min_span)
 }

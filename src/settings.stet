@@ -18,6 +18,11 @@ pub data Settings {
   min_span: F64 = 5.0,
   // A gap of more than this many seconds ends a profile.
   max_pause: F64 = 3600.0,
+  // The height of a depth bin, in meters. It has to be at least 0.01, as no glider knows its depth
+  // better than that.
+  bin_size: F64 = 1.0,
+  // Degrees north, from -90 to 90. It changes depth by up to 0.5%.
+  latitude: F64 = 45.0,
 }
 
 // Names a field of Settings.
@@ -30,6 +35,8 @@ pub type Setting =
   | speed_window
   | min_span
   | max_pause
+  | bin_size
+  | latitude
 
 // Returns the first setting that's out of its range.
 pub fn Settings.first_invalid(self) -> Setting? {
@@ -46,6 +53,8 @@ fn Settings.is_valid(self, setting: Setting) -> Bool {
     :speed_window => is_positive(@speed_window)
     :min_span => is_positive(@min_span)
     :max_pause => is_positive(@max_pause)
+    :bin_size => @bin_size.is_finite() and @bin_size >= 0.01
+    :latitude => -90.0 <= @latitude <= 90.0
   }
 }
 
