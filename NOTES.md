@@ -21,3 +21,4 @@
 - A profile never runs through the surface, so it begins or ends at `surface_pressure`.
 - A sample with no good time or pressure takes the label of the last one that has them. At either end of the record, or in a gap, it's a stall, unless the gap begins and ends at the surface.
 - Bins leave out stalls and flagged readings. A bin's salinity is the mean of its samples' salinities.
+- A profile is paired with the next if that goes the other way. Each sample of the one with fewer samples is compared with the other, interpolated to the same pressure.

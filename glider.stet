@@ -1,6 +1,7 @@
 // Cleans an ocean glider's record, for a processing job that's written in C.
 
 import ./src/bins { Bin, Grid }
+import ./src/pairs { Disagreement }
 import ./src/phases { Direction, Phase }
 import ./src/quality { Flags }
 import ./src/record { Record }
@@ -25,6 +26,10 @@ pub data Report {
   phases: List<Phase>,
   // The dives and climbs, in order of time.
   profiles: List<Profile>,
+  // How many pairs of neighboring profiles were compared.
+  pair_count: Size,
+  // How much they disagreed as measured.
+  before: Disagreement,
 }
 
 // Why `clean` refused a call.
@@ -55,6 +60,8 @@ export fn clean(
   record = Record { time, pressure, temperature, conductivity }
   flags = quality.assess(record, settings)
   flight = phases.split(time, pressure, flags, settings)
+  paired = pairs.find(record, flags, flight, settings)
+  before = pairs.disagreement(record, paired)
 
   grid = Grid { bin_size: settings.bin_size, gravity: seawater.surface_gravity(settings.latitude) }
   profiles = flight.legs.map(leg => Profile {
@@ -64,7 +71,7 @@ export fn clean(
     bins: bins.fill(record, flags, flight.phases, leg, grid),
   })
 
-  Report { flags, phases: flight.phases, profiles }
+  Report { flags, phases: flight.phases, profiles, pair_count: paired.size, before }
 }
 
 // Returns practical salinity (PSS-78), from conductivity in S/m, temperature in °C and pressure in

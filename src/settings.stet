@@ -16,7 +16,8 @@ pub data Settings {
   speed_window: F64 = 10.0,
   // A dive or a climb covers at least this many dbar.
   min_span: F64 = 5.0,
-  // A gap of more than this many seconds ends a profile.
+  // A gap of more than this many seconds ends a profile, and profiles that are further apart
+  // than this aren't paired.
   max_pause: F64 = 3600.0,
   // The height of a depth bin, in meters. It has to be at least 0.01, as no glider knows its depth
   // better than that.

@@ -1,0 +1,124 @@
+// Pairs each dive with its neighboring climbs, and measures how much they disagree.
+
+import ./phases { Flight, Leg }
+import ./quality { Flags }
+import ./record { Record }
+import ./settings { Settings }
+
+// How much paired profiles differ at the same pressures. Each number is a root mean square, and is
+// NaN if there was nothing to compare.
+pub data Disagreement {
+  // In °C.
+  temperature: F64,
+  salinity: F64,
+  // Both together, by their effect on density, in kg/m³. This is what a correction has to reduce.
+  overall: F64,
+}
+
+// Roughly how many kg/m³ one °C and one unit of salinity are worth.
+pub const density_per_degree = 0.2
+pub const density_per_salinity = 0.8
+
+// A sample of one profile, and the two samples of the other whose pressures are on either side of
+// it. `weight` is how far it lies from `above` to `below`.
+pub data Match { sample: Size, above: Size, below: Size, weight: F64 }
+
+// Returns the sample's value less the other profile's, at the sample's pressure.
+pub fn Match.difference(self, value: fn(Size) -> F64) -> F64 {
+  above = value(@above)
+  value(@sample) - (above + @weight * (value(@below) - above))
+}
+
+// The leg `earlier` and the one after it. Where they're compared depends only on time, pressure and
+// flags, so every correction is judged at the same places.
+pub data Pair { earlier: Size, temperatures: List<Match>, salinities: List<Match> }
+
+// Returns the neighboring legs that go opposite ways, and have some water in common.
+pub fn find(record: Record, flags: [Flags], flight: Flight, settings: Settings) -> List<Pair> {
+  var pairs = List<Pair>()
+  for earlier in 0..flight.legs.size - 1 {
+    (a, b) = (flight.legs[earlier], flight.legs[earlier + 1])
+    pause = record.time[b.first] - record.time[a.last]
+    if a.direction == b.direction or pause > settings.max_pause { continue }
+
+    pair = Pair {
+      earlier,
+      temperatures: match_up(
+        record,
+        downward(record, flight, a, i => flags[i].has_temperature()),
+        downward(record, flight, b, i => flags[i].has_temperature()),
+        settings.max_gap,
+      ),
+      salinities: match_up(
+        record,
+        downward(record, flight, a, i => flags[i].has_salinity()),
+        downward(record, flight, b, i => flags[i].has_salinity()),
+        settings.max_gap,
+      ),
+    }
+
+    if not pair.temperatures.is_empty() { pairs.push(pair) }
+  }
+
+  pairs
+}
+
+// Returns the leg's usable samples from the top down. Water that it crossed twice counts once.
+fn downward(record: Record, flight: Flight, leg: Leg, is_usable: fn(Size) -> Bool) -> List<Size> {
+  var samples = List<Size>(), farthest = -F64.infinity()
+  for i in leg.first..=leg.last {
+    progress = record.pressure[i] * leg.direction.sign
+    if flight.phases[i] == leg.direction.phase and is_usable(i) and progress > farthest {
+      samples.push(i)
+      farthest = progress
+    }
+  }
+
+  if leg.direction is :up { samples.reverse() }
+  samples
+}
+
+// Matches two profiles, each listed from the top down. The one with more samples is interpolated,
+// as that errs least.
+fn match_up(record: Record, a: [Size], b: [Size], max_gap: F64) -> List<Match> {
+  (sparse, dense) = if a.size <= b.size { (a, b) } else { (b, a) }
+  var matches = List<Match>(), k = 1
+  for sample in sparse {
+    pressure = record.pressure[sample]
+    while k < dense.size and record.pressure[dense[k]] < pressure { k += 1 }
+    if k >= dense.size { break }
+
+    (above, below) = (dense[k - 1], dense[k])
+    weight = (pressure - record.pressure[above]) / (record.pressure[below] - record.pressure[above])
+    if weight >= 0.0 and (record.time[below] - record.time[above]).abs() <= max_gap {
+      matches.push(Match { sample, above, below, weight })
+    }
+  }
+
+  matches
+}
+
+pub fn disagreement(record: Record, pairs: [Pair]) -> Disagreement {
+  var temperature = 0.0, salinity = 0.0
+  for pair in pairs {
+    temperature += sum_of_squares(pair.temperatures, i => record.temperature[i])
+    salinity += sum_of_squares(pair.salinities, i => record.salinity(i))
+  }
+
+  temperature_count = F64(pairs.sum(pair => pair.temperatures.size))
+  salinity_count = F64(pairs.sum(pair => pair.salinities.size))
+
+  // Both sums share one divisor, so a few salinities can't outweigh many temperatures.
+  density = density_per_degree.powi(2) * temperature + density_per_salinity.powi(2) * salinity
+  Disagreement {
+    temperature: (temperature / temperature_count).sqrt(),
+    salinity: (salinity / salinity_count).sqrt(),
+    overall: (density / temperature_count).sqrt(),
+  }
+}
+
+fn sum_of_squares(matches: [Match], value: fn(Size) -> F64) -> F64 {
+  var sum = 0.0
+  for each in matches { sum += each.difference(value).powi(2) }
+  sum
+}

@@ -1,0 +1,64 @@
+import ./missions { Mission, Samples }
+import ./phases
+import ./quality
+
+fn pairs_of(samples: Samples, settings: Settings = Settings {}) -> List<Pair> {
+  record = samples.record()
+  flags = quality.assess(record, settings)
+  find(record, flags, phases.split(record.time, record.pressure, flags, settings), settings)
+}
+
+fn disagreement_of(samples: Samples) -> Disagreement {
+  disagreement(samples.record(), pairs_of(samples))
+}
+
+test "each profile is paired with the one before and the one after" {
+  expect pairs_of(Mission {}.fly()).map(pair => pair.earlier) == [0, 1, 2, 3, 4]
+}
+
+test "a pause separates a climb from the next dive" {
+  expect pairs_of(Mission {}.fly(), Settings { max_pause: 30.0 }).map(pair => pair.earlier)
+    == [0, 2, 4]
+}
+
+test "two dives are never a pair" {
+  var samples = Mission {}.fly()
+  for i, time in samples.time {
+    if time.floor_mod(960.0) > 455.0 { samples.pressure[i] = F64.nan() }
+  }
+
+  expect pairs_of(samples).is_empty()
+  expect disagreement_of(samples).overall.is_nan()
+}
+
+test "perfect sensors agree, though they sample different pressures" {
+  expect disagreement_of(Mission { jitter: 0.5 }.fly()).overall < 2e-4
+}
+
+test "a known offset is measured exactly" {
+  var samples = Mission { dives: 1 }.fly()
+  for i, pressure in samples.pressure {
+    samples.temperature[i] = 20.0
+      - pressure / 10.0
+      + if samples.time[i] > 460.0 { 0.5 } else { 0.0 }
+    samples.conductivity[i] = F64.nan()
+  }
+
+  found = disagreement_of(samples)
+  expect found.temperature.is_near(0.5, 1e-9) and found.overall.is_near(0.1, 1e-9)
+  expect found.salinity.is_nan()
+}
+
+test "stored heat shows in salinity alone" {
+  found = disagreement_of(Mission { heat_fraction: 0.1 }.fly())
+  expect found.temperature < 1e-3 and found.salinity > 0.05
+  expect found.overall.is_near(0.8 * found.salinity, 1e-4)
+}
+
+test "nothing is interpolated across a gap" {
+  var samples = Mission { dives: 1 }.fly()
+
+  // The climb has more samples, and loses all those at the edge of the warm water.
+  for i in 710..790 { samples.temperature[i] = F64.nan() }
+  expect disagreement_of(samples).overall < 2e-4
+}
