@@ -8,7 +8,15 @@ import ./settings { Settings }
 pub type Quality = good | missing | out_of_range | spike | out_of_order
 
 // The quality of one sample's readings.
-pub data Flags { time: Quality, pressure: Quality, temperature: Quality, conductivity: Quality }
+pub data Flags {
+  time: Quality,
+  pressure: Quality,
+  temperature: Quality,
+  conductivity: Quality,
+  // Where one of these is false, that reading is exactly as it was measured.
+  is_temperature_corrected: Bool = false,
+  is_conductivity_corrected: Bool = false,
+}
 
 // A sample is located if we know when and how deep it was taken. Its other readings are of no use
 // without that.

@@ -1,0 +1,106 @@
+// Undoes the slowness of the two sensors, given how slow they are.
+
+import ./quality { Flags, is_possible_conductivity, is_possible_temperature }
+import ./rates { rates }
+import ./record { Record }
+import ./seawater
+
+// How slow the sensors are.
+pub data Correction {
+  // The thermometer's time constant, in seconds. Zero leaves temperature alone.
+  lag: F64 = 0.0,
+  // How much of a sudden change in temperature the conductivity cell's wall hides at first, from 0
+  // to 1. It's usually called alpha. Zero leaves conductivity alone.
+  heat_fraction: F64 = 0.0,
+  // The wall's time constant, in seconds. It's usually called tau.
+  heat_time: F64 = 0.0,
+}
+
+// A copy of a record's readings, with flags that say which have been corrected.
+pub data Readings { temperature: List<F64>, conductivity: List<F64>, flags: List<Flags> }
+
+// Returns the record's readings with a correction applied. The record is left as it is, so that the
+// correction can be judged first.
+pub fn correct(record: Record, flags: [Flags], correction: Correction, max_gap: F64) -> Readings {
+  var readings = Readings {
+    temperature: record.temperature,
+    conductivity: record.conductivity,
+    flags,
+  }
+
+  samples = quality.select(flags, f => f.has_temperature())
+
+  // A thermometer trails the water by its time constant times its own rate of change.
+  if correction.lag > 0.0 {
+    for k, rate in warming(record, samples, max_gap) {
+      i = samples[k]
+      readings.set_temperature(i, record.temperature[i] + correction.lag * rate)
+    }
+  }
+
+  // The conductivity was measured in water that the cell's wall had warmed or cooled.
+  if correction.heat_fraction > 0.0 {
+    water = samples.map(i => readings.temperature[i])
+    for k, excess in excess_over_wall(record.time, samples, water, correction.heat_time, max_gap) {
+      i = samples[k]
+      in_cell = water[k] - correction.heat_fraction * excess
+      scale = seawater.temperature_factor(water[k]) / seawater.temperature_factor(in_cell)
+      readings.set_conductivity(i, record.conductivity[i] * scale)
+    }
+  }
+
+  readings
+}
+
+// Next to a burst of bad readings that weren't caught, a correction can overshoot into the
+// impossible. Such a reading stays as it was measured, and its flag shows that.
+fn Readings.set_temperature(edit self, sample: Size, temperature: F64) {
+  if not (@flags[sample].has_temperature() and is_possible_temperature(temperature)) { return }
+  @temperature[sample] = temperature
+  @flags[sample].is_temperature_corrected = true
+}
+
+fn Readings.set_conductivity(edit self, sample: Size, conductivity: F64) {
+  if not (@flags[sample].has_salinity() and is_possible_conductivity(conductivity)) { return }
+  @conductivity[sample] = conductivity
+  @flags[sample].is_conductivity_corrected = true
+}
+
+// Over a shorter time than this many seconds, a change in temperature is mostly noise.
+const warming_window = 0.5
+
+// Returns the rate of change of temperature at each of `samples`, in °C per second.
+pub fn warming(record: Record, samples: [Size], max_gap: F64) -> List<F64> {
+  rates(record.time, record.temperature, samples, warming_window, max_gap)
+}
+
+// Returns how much warmer the water is than a wall that follows it with the time constant
+// `heat_time`. `water` and the result have an item for each of `samples`.
+//
+// This is the model of Lueck and Picklo (1990), solved exactly for water that changes at a steady
+// rate between samples. Their recursive filter would ring when samples are far apart. After a gap,
+// the wall is taken to have caught up.
+pub fn excess_over_wall(
+  time: [F64],
+  samples: [Size],
+  water: [F64],
+  heat_time: F64,
+  max_gap: F64,
+) -> List<F64> {
+  var excess = List.filled(samples.size, 0.0)
+
+  // Most records repeat one interval, so its two factors are kept.
+  var known_interval = 0.0, kept = 1.0, gained = 1.0
+  for k in 1..samples.size {
+    interval = time[samples[k]] - time[samples[k - 1]]
+    if interval > max_gap { continue }
+    if interval != known_interval {
+      lost = -(-interval / heat_time).expm1()
+      (known_interval, kept, gained) = (interval, 1.0 - lost, lost * heat_time / interval)
+    }
+
+    excess[k] = kept * excess[k - 1] + gained * (water[k] - water[k - 1])
+  }
+
+  excess
+}

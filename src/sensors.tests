@@ -1,0 +1,74 @@
+import ./missions { Mission, Samples, true_salinity, true_temperature }
+import ./settings { Settings }
+
+fn corrected(samples: Samples, correction: Correction) -> Readings {
+  correct(samples.record(), quality.assess(samples.record(), Settings {}), correction, 60.0)
+}
+
+// Returns the largest errors in temperature and in salinity.
+fn worst_errors(samples: Samples, correction: Correction) -> (F64, F64) {
+  readings = corrected(samples, correction)
+  var temperature = 0.0, salinity = 0.0
+  for i, pressure in samples.pressure {
+    found = seawater.salinity(readings.conductivity[i], readings.temperature[i], pressure)
+    temperature = max(temperature, (readings.temperature[i] - true_temperature(pressure)).abs())
+    salinity = max(salinity, (found - true_salinity(pressure)).abs())
+  }
+
+  (temperature, salinity)
+}
+
+test "the true correction brings back the true water" {
+  samples = Mission { lag: 1.5, heat_fraction: 0.1, heat_time: 15.0, jitter: each(0.0, 0.3) }.fly()
+  (temperature, salinity) = worst_errors(samples, Correction {})
+  expect temperature > 0.25 and salinity > 0.05
+
+  (left_in_temperature, left_in_salinity) =
+    worst_errors(samples, Correction { lag: 1.5, heat_fraction: 0.1, heat_time: 15.0 })
+  expect left_in_temperature < 0.003 and left_in_salinity < 0.003
+}
+
+test "each correction touches only its own readings" {
+  samples = Mission { dives: 1 }.fly()
+  lagged = corrected(samples, Correction { lag: 1.0 })
+  expect lagged.conductivity == samples.conductivity and lagged.temperature != samples.temperature
+  expect lagged.flags.all(f => f.is_temperature_corrected and not f.is_conductivity_corrected)
+
+  heated = corrected(samples, Correction { heat_fraction: 0.1, heat_time: 10.0 })
+  expect heated.temperature == samples.temperature and heated.conductivity != samples.conductivity
+  expect heated.flags.all(f => f.is_conductivity_corrected and not f.is_temperature_corrected)
+}
+
+test "a bad reading is left alone, and doesn't spread to its neighbors" {
+  var samples = Mission { dives: 1, lag: 1.0 }.fly()
+  samples.temperature[220] = each(F64.nan(), -999.0, 30.0)
+  samples.conductivity[230] = -999.0
+  readings = corrected(samples, Correction { lag: 1.0, heat_fraction: 0.1, heat_time: 10.0 })
+  expect readings.temperature[220].bits() == samples.temperature[220].bits()
+  expect readings.conductivity[220] == samples.conductivity[220]
+    and readings.conductivity[230] == -999.0
+  for i in [219, 221, 230] {
+    expect readings.temperature[i].is_near(true_temperature(samples.pressure[i]), 0.005)
+  }
+}
+
+test "a reading isn't corrected into the impossible" {
+  samples = Samples {
+    time: [0.0, 1.0, 2.0],
+    pressure: [5.0, 5.1, 5.2],
+    temperature: [3.0, 0.0, -2.0],
+    conductivity: [3.0, 3.0, 3.0],
+  }
+
+  readings = corrected(samples, Correction { lag: 1.0 })
+  expect readings.temperature == [0.0, -2.5, -2.0]
+  expect readings.flags.map(f => f.is_temperature_corrected) == [true, true, false]
+}
+
+test "the wall catches up smoothly however sparse the samples, and forgets at a gap" {
+  excess =
+    excess_over_wall([0.0, 50.0, 100.0, 161.0], [0, 1, 2, 3], [0.0, 10.0, 10.0, 20.0], 10.0, 60.0)
+  expect excess[0] == 0.0 and excess[3] == 0.0
+  expect excess[1].is_near(2.0 * (1.0 - (-5.0).exp()), 1e-12)
+  expect excess[2].is_near(excess[1] * (-5.0).exp(), 1e-12)
+}
