@@ -30,6 +30,9 @@ test "a bad setting is refused by name" {
   expect clean_nothing(Settings { max_pause: bad }) fails :bad_setting(:max_pause)
   expect clean_nothing(Settings { bin_size: bad }) fails :bad_setting(:bin_size)
   expect clean_nothing(Settings { latitude: bad }) fails :bad_setting(:latitude)
+  expect clean_nothing(Settings { max_lag: bad }) fails :bad_setting(:max_lag)
+  expect clean_nothing(Settings { max_heat_fraction: bad }) fails :bad_setting(:max_heat_fraction)
+  expect clean_nothing(Settings { max_heat_time: bad }) fails :bad_setting(:max_heat_time)
 }
 
 test "settings are accepted at the ends of their ranges" {

@@ -24,6 +24,12 @@ pub data Settings {
   bin_size: F64 = 1.0,
   // Degrees north, from -90 to 90. It changes depth by up to 0.5%.
   latitude: F64 = 45.0,
+  // The longest lag to consider, in seconds. Zero turns that correction off.
+  max_lag: F64 = 10.0,
+  // The largest heat_fraction to consider, from 0 to 1. Zero turns that correction off.
+  max_heat_fraction: F64 = 1.0,
+  // The longest heat_time to consider, in seconds.
+  max_heat_time: F64 = 120.0,
 }
 
 // Names a field of Settings.
@@ -38,6 +44,9 @@ pub type Setting =
   | max_pause
   | bin_size
   | latitude
+  | max_lag
+  | max_heat_fraction
+  | max_heat_time
 
 // Returns the first setting that's out of its range.
 pub fn Settings.first_invalid(self) -> Setting? {
@@ -56,6 +65,9 @@ fn Settings.is_valid(self, setting: Setting) -> Bool {
     :max_pause => is_positive(@max_pause)
     :bin_size => @bin_size.is_finite() and @bin_size >= 0.01
     :latitude => -90.0 <= @latitude <= 90.0
+    :max_lag => @max_lag == 0.0 or is_positive(@max_lag)
+    :max_heat_fraction => 0.0 <= @max_heat_fraction <= 1.0
+    :max_heat_time => is_positive(@max_heat_time)
   }
 }
 

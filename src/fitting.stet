@@ -1,0 +1,209 @@
+// Estimates the correction that best reconciles the pairs. It only proposes one: what's applied is
+// decided from the corrected readings themselves.
+//
+// A correction is small, so at each sample, to first order,
+//
+//   temperature = measured + lag × warming
+//   salinity    = a + lag × b + heat_fraction × (c + lag × d)
+//
+// where only c and d depend on heat_time. For one heat_time, the squared disagreement is then a
+// polynomial in the other two, whose coefficients take one pass over the record. So only the search
+// for heat_time has to go back to the samples.
+
+import arrays
+import ./pairs { Match, Pair, density_per_degree, density_per_salinity }
+import ./quality { Flags }
+import ./record { Record }
+import ./search { minimize }
+import ./seawater
+import ./sensors { Correction, excess_over_wall }
+import ./settings { Settings }
+
+// The search for heat_time begins at this many seconds. A faster wall would pass for a lag.
+const min_heat_time = 0.5
+
+// Each step of a search for heat_time takes a pass over the record. The rough search finds it to
+// within about 15%, and the fine one 0.5%. An error of a few percent would show up in the lag.
+data Effort { scans: Size, narrowings: Size }
+
+const rough_effort = Effort { scans: 8, narrowings: 4 }
+const fine_effort = Effort { scans: 2, narrowings: 9 }
+
+pub fn fit(record: Record, flags: [Flags], pairs: [Pair], settings: Settings) -> Correction {
+  var model = Model.new(record, flags, pairs, settings.max_gap)
+  (shortest, longest) = (min(min_heat_time, settings.max_heat_time), settings.max_heat_time)
+  rough = model.search(shortest, longest, rough_effort, record.time, pairs, settings)
+  if rough.heat_fraction == 0.0 { return rough }
+
+  // Much stored heat makes the first order too coarse, and would bias the lag by several percent.
+  // So the formula is made exact at the rough answer, and searched again around it.
+  model.make_exact_at(rough, record, flags, settings.max_gap)
+  (low, high) = (max(shortest, rough.heat_time / 1.25), min(longest, rough.heat_time * 1.25))
+  model.search(low, high, fine_effort, record.time, pairs, settings)
+}
+
+// The four terms of a formula above, at one sample.
+type Terms = [F64; 4]
+
+// For each two terms, the sum over all matches of the product of their differences.
+type Products = [[F64; 4]; 4]
+
+type Model {
+  // The samples that have a temperature. The next three lists have an item for each.
+  samples: List<Size>,
+  temperature: List<F64>,
+  warming: List<F64>,
+  salinity_per_degree: List<F64>,
+  // Salinity's terms at every sample of the record. Only those that have a salinity are read.
+  salinity_terms: List<Terms>,
+  temperature_products: Products,
+}
+
+fn Model.new(record: Record, flags: [Flags], pairs: [Pair], max_gap: F64) -> Model {
+  samples = quality.select(flags, f => f.has_temperature())
+  warming = sensors.warming(record, samples, max_gap)
+  salinity_per_degree = samples.map(i => salinity_slope(record, i))
+
+  var terms = List.filled(record.size(), [0.0; 4]), temperature_products = [[0.0; 4]; 4]
+  for k, i in samples { terms[i] = [record.temperature[i], warming[k], 0.0, 0.0] }
+  for pair in pairs {
+    add_products(edit temperature_products, pair.temperatures, terms)
+  }
+
+  for k, i in samples {
+    terms[i] = [record.salinity(i), salinity_per_degree[k] * warming[k], 0.0, 0.0]
+  }
+
+  Model {
+    temperature: samples.map(i => record.temperature[i]),
+    samples,
+    warming,
+    salinity_per_degree,
+    salinity_terms: terms,
+    temperature_products,
+  }
+}
+
+// Returns how much the salinity that's worked out for a sample changes with its temperature.
+fn salinity_slope(record: Record, i: Size) -> F64 {
+  step = 0.001
+  warmer =
+    seawater.salinity(record.conductivity[i], record.temperature[i] + step, record.pressure[i])
+  (warmer - record.salinity(i)) / step
+}
+
+// Returns the best correction whose heat_time is from `low` to `high`.
+fn Model.search(
+  edit self,
+  low: F64,
+  high: F64,
+  effort: Effort,
+  time: [F64],
+  pairs: [Pair],
+  settings: Settings,
+) -> Correction {
+  var best = Correction {}, least = F64.infinity()
+  _ = minimize(low.ln(), high.ln(), effort.scans, effort.narrowings, log_heat_time => {
+    heat_time = log_heat_time.exp().clamp(low, high)  // It may round to just outside.
+    @set_heat_time(heat_time, time, settings.max_gap)
+    cost = @cost(heat_time, pairs)
+    correction = cost.best(settings)
+    found = cost.of(correction)
+    if found < least { (best, least) = (correction, found) }
+    found
+  })
+
+  best
+}
+
+// Adds to each sample's first term whatever the formula misses for this correction.
+fn Model.make_exact_at(
+  edit self,
+  correction: Correction,
+  record: Record,
+  flags: [Flags],
+  max_gap: F64,
+) {
+  @set_heat_time(correction.heat_time, record.time, max_gap)
+  readings = sensors.correct(record, flags, correction, max_gap)
+  factors = factors_of(correction)
+  for i in @samples {
+    exact = seawater.salinity(readings.conductivity[i], readings.temperature[i], record.pressure[i])
+    edit terms = @salinity_terms[i]
+    terms[0] = exact - factors[1] * terms[1] - factors[2] * terms[2] - factors[3] * terms[3]
+  }
+}
+
+fn Model.set_heat_time(edit self, heat_time: F64, time: [F64], max_gap: F64) {
+  // The wall's response is linear, so its response to the corrected temperature is the sum of those
+  // to the measured one and to what the lag adds.
+  measured = excess_over_wall(time, @samples, @temperature, heat_time, max_gap)
+  per_lag = excess_over_wall(time, @samples, @warming, heat_time, max_gap)
+  for k, i in @samples {
+    @salinity_terms[i][2] = -@salinity_per_degree[k] * measured[k]
+    @salinity_terms[i][3] = -@salinity_per_degree[k] * per_lag[k]
+  }
+}
+
+fn Model.cost(self, heat_time: F64, pairs: [Pair]) -> Cost {
+  var salinity = [[0.0; 4]; 4]
+  for pair in pairs {
+    add_products(edit salinity, pair.salinities, @salinity_terms)
+  }
+
+  Cost { heat_time, temperature: @temperature_products, salinity }
+}
+
+fn add_products(edit products: Products, matches: [Match], terms: [Terms]) {
+  for each in matches {
+    differences = arrays.map([0, 1, 2, 3], n => each.difference(i => terms[i][n]))
+    for row in 0..4 {
+      for column in 0..4 {
+        products[row][column] += differences[row] * differences[column]
+      }
+    }
+  }
+}
+
+// The disagreement as a function of lag and heat_fraction, for one heat_time.
+data Cost { heat_time: F64, temperature: Products, salinity: Products }
+
+// Returns the sum of the squared differences in density that a correction would leave.
+fn Cost.of(self, correction: Correction) -> F64 {
+  factors = factors_of(correction)
+  density_per_degree.powi(2) * product(factors, @temperature, factors)
+    + density_per_salinity.powi(2) * product(factors, @salinity, factors)
+}
+
+fn Cost.best(self, settings: Settings) -> Correction {
+  lag = minimize(0.0, settings.max_lag, 100, 16, x => @of(@best_with_lag(x, settings)))
+  @best_with_lag(lag, settings)
+}
+
+// For a fixed lag, the cost is a parabola in heat_fraction.
+fn Cost.best_with_lag(self, lag: F64, settings: Settings) -> Correction {
+  (unheated, heat) = ([1.0, lag, 0.0, 0.0], [0.0, 0.0, 1.0, lag])
+  fraction = -product(unheated, @salinity, heat) / product(heat, @salinity, heat)
+
+  // The fraction is NaN if there are no salinities, or the temperature never changed.
+  if not (fraction > 0.0 and settings.max_heat_fraction > 0.0) { return Correction { lag } }
+  Correction {
+    lag,
+    heat_fraction: min(fraction, settings.max_heat_fraction),
+    heat_time: @heat_time,
+  }
+}
+
+// Returns what each of the four terms is multiplied by.
+fn factors_of(correction: Correction) -> Terms {
+  [1.0, correction.lag, correction.heat_fraction, correction.heat_fraction * correction.lag]
+}
+
+fn product(left: Terms, products: Products, right: Terms) -> F64 {
+  var sum = 0.0
+  for row in 0..4 {
+    for column in 0..4 { sum += left[row] * products[row][column] * right[column] }
+  }
+
+  sum
+}

@@ -1,0 +1,88 @@
+import ./missions { Mission, Samples }
+import ./pairs as pairing
+import ./phases
+
+fn flags_and_pairs(record: Record) -> (List<Flags>, List<Pair>) {
+  flags = quality.assess(record, Settings {})
+  flight = phases.split(record.time, record.pressure, flags, Settings {})
+  (flags, pairing.find(record, flags, flight, Settings {}))
+}
+
+fn fitted(samples: Samples, settings: Settings = Settings {}) -> Correction {
+  (flags, pairs) = flags_and_pairs(samples.record())
+  fit(samples.record(), flags, pairs, settings)
+}
+
+// The plain way to cost a correction, which is to apply it.
+fn disagreement_after(samples: Samples, correction: Correction) -> F64 {
+  (flags, pairs) = flags_and_pairs(samples.record())
+  readings = sensors.correct(samples.record(), flags, correction, 60.0)
+  corrected = Samples {
+    ..samples,
+    temperature: readings.temperature,
+    conductivity: readings.conductivity,
+  }
+
+  pairing.disagreement(corrected.record(), pairs).overall
+}
+
+test "it recovers what the sensors were given" {
+  mission = Mission {
+    lag: each(0.3, 1.0, 4.0),
+    heat_fraction: each(0.04, 0.2),
+    heat_time: each(8.0, 30.0),
+    jitter: 0.2,
+    noise: 0.001,
+  }
+
+  found = fitted(mission.fly())
+  expect found.lag.is_near(mission.lag, 0.03 * mission.lag)
+  expect found.heat_fraction.is_near(mission.heat_fraction, 0.1 * mission.heat_fraction)
+  expect found.heat_time.is_near(mission.heat_time, 0.1 * mission.heat_time)
+}
+
+test "it finds the lag at any usual rate of sampling" {
+  mission = Mission { lag: 0.8, heat_fraction: 0.06, interval: each(0.125, 2.0, 5.0), noise: 0.001 }
+  expect fitted(mission.fly()).lag.is_near(0.8, 0.05)
+}
+
+test "an internal wave averages out over many dives" {
+  mission = Mission { dives: 40, interval: 2.0, lag: 1.0, heat_fraction: 0.1, wave: 1.0 }
+  expect fitted(mission.fly()).lag.is_near(1.0, 0.15)
+}
+
+test "it finds the lag with no conductivity at all" {
+  var samples = Mission { lag: 1.0 }.fly()
+  samples.conductivity.fill(F64.nan())
+  found = fitted(samples)
+  expect found.lag.is_near(1.0, 0.02) and found.heat_fraction == 0.0
+}
+
+test "it keeps within the settings" {
+  samples = Mission { dives: 1, lag: 2.0, heat_fraction: 0.2, heat_time: 30.0 }.fly()
+  expect fitted(samples, Settings { max_lag: 0.5 }).lag == 0.5
+  expect fitted(samples, Settings { max_heat_fraction: 0.1 }).heat_fraction == 0.1
+  expect fitted(samples, Settings { max_heat_time: 10.0 }).heat_time <= 10.0
+  expect fitted(samples, Settings { max_lag: 0.0, max_heat_fraction: 0.0 }) == Correction {}
+}
+
+test "no correction that's tried by brute force does noticeably better" {
+  samples = Mission {
+    dives: 2,
+    interval: 2.0,
+    lag: 1.0,
+    heat_fraction: 0.1,
+    noise: 0.002,
+    wave: each(0.0, 0.3),
+  }.fly()
+
+  least = disagreement_after(samples, fitted(samples))
+  for lag in [0.0, 0.5, 0.9, 1.0, 1.1, 1.5, 3.0] {
+    for heat_fraction in [0.0, 0.05, 0.1, 0.15, 0.5] {
+      for heat_time in [2.0, 7.0, 10.0, 14.0, 60.0] {
+        expect least
+          <= 1.01 * disagreement_after(samples, Correction { lag, heat_fraction, heat_time })
+      }
+    }
+  }
+}
