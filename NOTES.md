@@ -23,3 +23,4 @@
 - Bins leave out stalls and flagged readings. A bin's salinity is the mean of its samples' salinities.
 - A profile is paired with the next if that goes the other way. Each sample of the one with fewer samples is compared with the other, interpolated to the same pressure.
 - Readings at the surface and in stalls are corrected too. One that would be corrected out of its range stays as it was measured, and isn't flagged as corrected.
+- The lag alone, the stored heat alone and then both are tried, and each is taken only if it beats the best so far by `min_improvement`.

@@ -1,12 +1,15 @@
 // Cleans an ocean glider's record, for a processing job that's written in C.
 
 import ./src/bins { Bin, Grid }
-import ./src/pairs { Disagreement }
-import ./src/phases { Direction, Phase }
+import ./src/fitting
+import ./src/pairs { Disagreement, Pair, disagreement }
+import ./src/phases { Direction, Flight, Phase }
 import ./src/quality { Flags }
 import ./src/record { Record }
 import ./src/seawater
+import ./src/sensors { Correction }
 import ./src/settings { Setting, Settings }
+import ./src/trials
 
 // One dive or climb.
 pub data Profile {
@@ -28,8 +31,12 @@ pub data Report {
   profiles: List<Profile>,
   // How many pairs of neighboring profiles were compared.
   pair_count: Size,
-  // How much they disagreed as measured.
+  // How much they disagreed as measured, and how much they do now.
   before: Disagreement,
+  after: Disagreement,
+  // The best fit, and as much of it as was applied. The rest of `applied` is zero.
+  estimated: Correction,
+  applied: Correction,
 }
 
 // Why `clean` refused a call.
@@ -41,6 +48,9 @@ export fn default_settings() -> Settings { Settings {} }
 // Cleans a record. The arrays have one item for each sample: time in seconds from any origin,
 // pressure in dbar below the surface, temperature in °C and conductivity in S/m. Pass NaN for a
 // reading that's missing.
+//
+// Temperature and conductivity are corrected in place, if that reduces the disagreement between
+// paired profiles. The bins are filled from the readings as they then are.
 export fn clean(
   time: [F64],
   pressure: [F64],
@@ -51,27 +61,112 @@ export fn clean(
   // Every sample has exactly one label.
   claim if succeeds { result.phases.size == time.size }
 
+  // A call is refused only for its sizes or its settings, and then nothing changes.
+  claim succeeds
+    == (pressure.size == time.size
+      and temperature.size == time.size
+      and conductivity.size == time.size
+      and settings.first_invalid() is none)
+  claim if fails {
+    identical(temperature, old temperature) and identical(conductivity, old conductivity)
+  }
+
+  // The readings change only if the pairs then disagree less, and the report says which happened.
+  claim if succeeds {
+    if result.applied.is_nothing() {
+      identical(temperature, old temperature) and identical(conductivity, old conductivity)
+    } else {
+      result.after.overall < result.before.overall
+    }
+  }
+
+  // Those are the true disagreements of the arrays that came in and went out, at the same places.
+  claim if succeeds {
+    given = Record { time, pressure, temperature: old temperature, conductivity: old conductivity }
+    places = survey(given, settings).paired
+    identical(result.before, disagreement(given, places))
+      and identical(
+        result.after,
+        disagreement(Record { time, pressure, temperature, conductivity }, places),
+      )
+  }
+
+  // The bins are filled from the readings that went out.
+  claim if succeeds {
+    given = Record { time, pressure, temperature: old temperature, conductivity: old conductivity }
+    cleaned = Record { time, pressure, temperature, conductivity }
+    legs = survey(given, settings).flight.legs
+    identical(
+      result.profiles,
+      binned(cleaned, result.flags, Flight { phases: result.phases, legs }, settings),
+    )
+  }
+
+  // A reading changes only if it's flagged as corrected. Then it was usable, and is still possible.
+  claim if succeeds {
+    result.flags.size == time.size and every i, flag in result.flags {
+      flag.explains_temperature((old temperature)[i], temperature[i])
+        and flag.explains_conductivity((old conductivity)[i], conductivity[i])
+    }
+  }
+
   if pressure.size != time.size or temperature.size != time.size or conductivity.size != time.size {
     fail :sizes_differ
   }
 
   if settings.first_invalid() is some(setting) { fail :bad_setting(setting) }
 
-  record = Record { time, pressure, temperature, conductivity }
-  flags = quality.assess(record, settings)
-  flight = phases.split(time, pressure, flags, settings)
-  paired = pairs.find(record, flags, flight, settings)
-  before = pairs.disagreement(record, paired)
+  measured = Record { time, pressure, temperature, conductivity }
+  Survey { flags, flight, paired } = take survey(measured, settings)
+  before = disagreement(measured, paired)
+  estimated = fitting.fit(measured, flags, paired, settings)
 
+  var report = Report {
+    flags,
+    phases: flight.phases,
+    profiles: [],
+    pair_count: paired.size,
+    before,
+    after: before,
+    estimated,
+    applied: Correction {},
+  }
+
+  trial = trials.best(measured, report.flags, paired, estimated, before, settings) else {
+    report.profiles = binned(measured, report.flags, flight, settings)
+    return report
+  }
+
+  readings = trial.readings
+  report.profiles = binned(readings.of(measured), readings.flags, flight, settings)
+  report.flags = readings.flags
+  report.after = trial.disagreement
+  report.applied = trial.correction
+
+  // The job's arrays are written last, so that running out of memory can't leave them half done.
+  temperature.copy_from(readings.temperature)
+  conductivity.copy_from(readings.conductivity)
+  report
+}
+
+// What's decided from the readings as they were measured, before any correction.
+data Survey { flags: List<Flags>, flight: Flight, paired: List<Pair> }
+
+fn survey(record: Record, settings: Settings) -> Survey {
+  flags = quality.assess(record, settings)
+  flight = phases.split(record.time, record.pressure, flags, settings)
+  paired = pairs.find(record, flags, flight, settings)
+  Survey { flags, flight, paired }
+}
+
+fn binned(record: Record, flags: [Flags], flight: Flight, settings: Settings) -> List<Profile> {
   grid = Grid { bin_size: settings.bin_size, gravity: seawater.surface_gravity(settings.latitude) }
-  profiles = flight.legs.map(leg => Profile {
+  flight.legs.map(leg => Profile {
     direction: leg.direction,
     first: leg.first,
     last: leg.last,
     bins: bins.fill(record, flags, flight.phases, leg, grid),
   })
-
-  Report { flags, phases: flight.phases, profiles, pair_count: paired.size, before }
 }
 
 // Returns practical salinity (PSS-78), from conductivity in S/m, temperature in °C and pressure in

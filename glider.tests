@@ -1,3 +1,17 @@
+import random
+
+import ./src/missions { Mission, Samples, true_salinity, true_temperature }
+
+fn clean_samples(edit samples: Samples, settings: Settings = Settings {}) -> Report {
+  clean(
+    samples.time,
+    samples.pressure,
+    edit samples.temperature,
+    edit samples.conductivity,
+    settings,
+  )
+}
+
 fn clean_nothing(settings: Settings) -> Report {
   var temperature = List<F64>(), conductivity = List<F64>()
   clean([], [], edit temperature, edit conductivity, settings)
@@ -33,6 +47,7 @@ test "a bad setting is refused by name" {
   expect clean_nothing(Settings { max_lag: bad }) fails :bad_setting(:max_lag)
   expect clean_nothing(Settings { max_heat_fraction: bad }) fails :bad_setting(:max_heat_fraction)
   expect clean_nothing(Settings { max_heat_time: bad }) fails :bad_setting(:max_heat_time)
+  expect clean_nothing(Settings { min_improvement: bad }) fails :bad_setting(:min_improvement)
 }
 
 test "settings are accepted at the ends of their ranges" {
@@ -40,4 +55,117 @@ test "settings are accepted at the ends of their ranges" {
   expect clean_nothing(settings).profiles.is_empty()
   expect clean_nothing(Settings { bin_size: 0.009 }) fails :bad_setting(:bin_size)
   expect clean_nothing(Settings { min_span: 0.0 }) fails :bad_setting(:min_span)
+}
+
+const slow_sensors = Mission { lag: 1.5, heat_fraction: 0.15, heat_time: 20.0, noise: 0.001 }
+
+test "slow sensors are corrected in place, and the bins hold the true water" {
+  var samples = slow_sensors.fly()
+  report = clean_samples(edit samples, Settings { bin_size: 0.5 })
+  expect report.profiles.size == 6 and report.pair_count == 5
+  expect report.applied == report.estimated and report.applied.lag.is_near(1.5, 0.03)
+  expect report.after.overall < report.before.overall / 20.0
+  for i, pressure in samples.pressure {
+    expect samples.temperature[i].is_near(true_temperature(pressure), 0.01)
+  }
+
+  // Here the bin's middle is 25.25 m down, which is 25.46 dbar. Uncorrected, it's 0.25 °C out.
+  for profile in report.profiles {
+    expect profile.bins[50].temperature.value.is_near(true_temperature(25.46), 0.1)
+    expect profile.bins[50].salinity.value.is_near(true_salinity(25.46), 0.01)
+  }
+}
+
+test "perfect sensors are left alone" {
+  measured = Mission { noise: 0.002, seed: each(1..6) }.fly()
+  var samples = copy measured
+  report = clean_samples(edit samples)
+  expect report.applied == Correction {} and report.after == report.before and samples == measured
+}
+
+test "in well-mixed water, no reading moves by more than its noise's range" {
+  var measured = Mission {}.fly(), rng = random.new(each(1..4))
+  for edit temperature in measured.temperature { temperature = 10.0 + 0.002 * rng.normal() }
+  for edit conductivity in measured.conductivity { conductivity = 3.8 + 0.0002 * rng.normal() }
+
+  var samples = copy measured
+  _ = clean_samples(edit samples)
+  for i in 0..samples.time.size {
+    expect samples.temperature[i].is_near(measured.temperature[i], 0.002)
+    expect samples.conductivity[i].is_near(measured.conductivity[i], 0.001)
+  }
+}
+
+test "a second cleaning finds almost nothing more" {
+  var samples = slow_sensors.fly()
+  _ = clean_samples(edit samples)
+  once = copy samples.temperature
+  _ = clean_samples(edit samples)
+  for i, temperature in once { expect samples.temperature[i].is_near(temperature, 0.002) }
+}
+
+test "a thermometer that runs ahead isn't made worse" {
+  var measured = Mission {}.fly()
+  for i in 2..measured.time.size { measured.temperature[i - 2] = measured.temperature[i] }
+  measured.conductivity.fill(F64.nan())
+
+  var samples = copy measured
+  expect clean_samples(edit samples).applied == Correction {}
+  expect samples.temperature == measured.temperature
+}
+
+test "a lone dive is binned, but never corrected" {
+  var samples = slow_sensors.fly()
+  samples.pressure[450..].fill(F64.nan())
+  measured = copy samples.temperature
+  report = clean_samples(edit samples)
+  expect report.pair_count == 0
+    and report.before.overall.is_nan()
+    and samples.temperature == measured
+  expect report.profiles.map(profile => profile.bins.size) == [59]
+}
+
+fn same_bits(a: [F64], b: [F64]) -> Bool { a.map(x => x.bits()) == b.map(x => x.bits()) }
+
+type Column = time | pressure | temperature | conductivity
+data Damage { column: Column, at: u8, length: u8, value: F64 }
+
+test "the rules hold for a damaged record" (damages: List<Damage>) {
+  var measured = Mission { ..slow_sensors, dives: 1, interval: 5.0 }.fly()
+  for damage in damages {
+    edit column = match damage.column {
+      :time => measured.time
+      :pressure => measured.pressure
+      :temperature => measured.temperature
+      :conductivity => measured.conductivity
+    }
+
+    start = Int(damage.at) % column.size
+    end = min(column.size, start + 1 + Int(damage.length) % 20)
+    column[start..end].fill(damage.value)
+  }
+
+  var samples = copy measured
+  report = clean_samples(edit samples)
+  expect report.phases.size == samples.time.size
+  expect report.after.overall < report.before.overall
+    or (same_bits(samples.temperature, measured.temperature)
+      and same_bits(samples.conductivity, measured.conductivity))
+  for i, flags in report.flags {
+    if flags.temperature is not :good {
+      expect samples.temperature[i].bits() == measured.temperature[i].bits()
+    }
+
+    if flags.conductivity is not :good {
+      expect samples.conductivity[i].bits() == measured.conductivity[i].bits()
+    }
+  }
+
+  for profile in report.profiles {
+    for bin in profile.bins {
+      for mean in [bin.temperature, bin.conductivity, bin.salinity] {
+        expect if mean.count == 0 { mean.value.is_nan() } else { mean.value.is_finite() }
+      }
+    }
+  }
 }

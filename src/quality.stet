@@ -27,6 +27,29 @@ pub fn Flags.has_temperature(self) -> Bool { @is_located() and @temperature is :
 // Conductivity depends mostly on temperature, so it's only used along with one.
 pub fn Flags.has_salinity(self) -> Bool { @has_temperature() and @conductivity is :good }
 
+// Whether the flags account for a temperature that was `measured` and is `now` something else.
+pub spec fn Flags.explains_temperature(self, measured: F64, now: F64) -> Bool {
+  if @is_temperature_corrected {
+    @has_temperature() and is_possible_temperature(now)
+  } else {
+    identical(now, measured)
+  }
+}
+
+pub spec fn Flags.explains_conductivity(self, measured: F64, now: F64) -> Bool {
+  if @is_conductivity_corrected {
+    @has_salinity() and is_possible_conductivity(now)
+  } else {
+    identical(now, measured)
+  }
+}
+
+pub spec fn are_uncorrected(flags: [Flags]) -> Bool {
+  every flag in flags {
+    not flag.is_temperature_corrected and not flag.is_conductivity_corrected
+  }
+}
+
 // These ranges take in any ocean, and leave out fill values such as -999.
 pub fn is_possible_pressure(dbar: F64) -> Bool { -5.0 <= dbar <= 12_000.0 }
 pub fn is_possible_temperature(celsius: F64) -> Bool { -3.0 <= celsius <= 45.0 }
@@ -37,6 +60,8 @@ const pressure_spike = Tolerance { margin: 1.0, per_second: 0.5 }
 
 // Returns the flags of each sample. The times of the located samples strictly increase.
 pub fn assess(record: Record, settings: Settings) -> List<Flags> {
+  claim result.size == record.size(), are_uncorrected(result)
+
   var flags = List.filled_by(record.size(), i => Flags {
     time: if record.time[i].is_finite() { :good } else { :missing },
     pressure: range_quality(record.pressure[i], is_possible_pressure),

@@ -16,12 +16,34 @@ pub data Correction {
   heat_time: F64 = 0.0,
 }
 
+pub fn Correction.is_nothing(self) -> Bool { not (@lag > 0.0 or @heat_fraction > 0.0) }
+
 // A copy of a record's readings, with flags that say which have been corrected.
 pub data Readings { temperature: List<F64>, conductivity: List<F64>, flags: List<Flags> }
+
+// Returns these readings along with the time and pressure of the record that they came from.
+pub fn Readings.of(self, record: Record) -> Record {
+  Record { ..record, temperature: @temperature, conductivity: @conductivity }
+}
+
+// Whether the flags account for every difference between these readings and the record's.
+pub spec fn Readings.are_explained(self, record: Record) -> Bool {
+  @flags.size == record.size()
+    and @temperature.size == record.size()
+    and @conductivity.size == record.size()
+    and every i, flag in @flags {
+      flag.explains_temperature(record.temperature[i], @temperature[i])
+        and flag.explains_conductivity(record.conductivity[i], @conductivity[i])
+    }
+}
 
 // Returns the record's readings with a correction applied. The record is left as it is, so that the
 // correction can be judged first.
 pub fn correct(record: Record, flags: [Flags], correction: Correction, max_gap: F64) -> Readings {
+  claim if flags.size == record.size() and quality.are_uncorrected(flags) {
+    result.are_explained(record)
+  }
+
   var readings = Readings {
     temperature: record.temperature,
     conductivity: record.conductivity,

@@ -30,6 +30,9 @@ pub data Settings {
   max_heat_fraction: F64 = 1.0,
   // The longest heat_time to consider, in seconds.
   max_heat_time: F64 = 120.0,
+  // The fraction of the disagreement that a correction has to remove, from 0 to 1. A fit nearly
+  // always gains a little, by chance or by smoothing noise.
+  min_improvement: F64 = 0.01,
 }
 
 // Names a field of Settings.
@@ -47,6 +50,7 @@ pub type Setting =
   | max_lag
   | max_heat_fraction
   | max_heat_time
+  | min_improvement
 
 // Returns the first setting that's out of its range.
 pub fn Settings.first_invalid(self) -> Setting? {
@@ -68,6 +72,7 @@ fn Settings.is_valid(self, setting: Setting) -> Bool {
     :max_lag => @max_lag == 0.0 or is_positive(@max_lag)
     :max_heat_fraction => 0.0 <= @max_heat_fraction <= 1.0
     :max_heat_time => is_positive(@max_heat_time)
+    :min_improvement => 0.0 <= @min_improvement <= 1.0
   }
 }
 

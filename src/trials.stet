@@ -1,0 +1,67 @@
+// Decides how much of a proposed correction to apply, by trying it.
+
+import ./pairs { Disagreement, Pair, disagreement }
+import ./quality { Flags }
+import ./record { Record }
+import ./sensors { Correction, Readings }
+import ./settings { Settings }
+
+// A correction, the readings that it gives, and how much the pairs then disagree.
+pub data Trial { correction: Correction, readings: Readings, disagreement: Disagreement }
+
+// Tries the lag alone, the stored heat alone and then both. Each has to beat the best so far, which
+// starts as `before`, so neither half is carried in by the other. Returns none if none helps.
+pub fn best(
+  record: Record,
+  flags: [Flags],
+  pairs: [Pair],
+  proposed: Correction,
+  before: Disagreement,
+  settings: Settings,
+) -> Trial? {
+  claim if result is some(trial) {
+    not trial.correction.is_nothing()
+      and trial.disagreement.overall < before.overall
+      and identical(trial.disagreement, disagreement(trial.readings.of(record), pairs))
+  }
+
+  claim if result is some(trial)
+      and flags.size == record.size()
+      and quality.are_uncorrected(flags) {
+    trial.readings.are_explained(record)
+  }
+
+  var best: Trial? = none
+  for correction in [
+    Correction { lag: proposed.lag },
+    Correction { ..proposed, lag: 0.0 },
+    proposed,
+  ] {
+    if correction.is_nothing() { continue }
+
+    trial = run(record, flags, pairs, correction, settings.max_gap)
+    to_beat = best?.disagreement else before
+    if is_improvement(trial.disagreement.overall, to_beat.overall, settings.min_improvement) {
+      best = trial
+    }
+  }
+
+  best
+}
+
+fn run(
+  record: Record,
+  flags: [Flags],
+  pairs: [Pair],
+  correction: Correction,
+  max_gap: F64,
+) -> Trial {
+  readings = sensors.correct(record, flags, correction, max_gap)
+  found = disagreement(readings.of(record), pairs)
+  Trial { correction, readings, disagreement: found }
+}
+
+// This is false for NaN, so a record with nothing to compare is never corrected.
+fn is_improvement(after: F64, before: F64, min_fraction: F64) -> Bool {
+  after < before and before - after >= min_fraction * before
+}

@@ -1,0 +1,39 @@
+import ./missions { Mission }
+import ./pairs as pairing
+import ./phases
+
+fn chosen(mission: Mission, proposed: Correction, settings: Settings = Settings {}) -> Correction? {
+  samples = mission.fly()
+  record = samples.record()
+  flags = quality.assess(record, settings)
+  flight = phases.split(record.time, record.pressure, flags, settings)
+  pairs = pairing.find(record, flags, flight, settings)
+  best(record, flags, pairs, proposed, disagreement(record, pairs), settings)?.correction
+}
+
+const lag_only = Correction { lag: 1.0 }
+const heat_only = Correction { heat_fraction: 0.2, heat_time: 10.0 }
+const lag_and_heat = Correction { ..heat_only, lag: 1.0 }
+
+test "only the halves that help are applied" {
+  expect chosen(Mission { lag: 1.0, heat_fraction: 0.2 }, lag_and_heat) == lag_and_heat
+  expect chosen(Mission { lag: 1.0 }, lag_and_heat) == lag_only
+  expect chosen(Mission { heat_fraction: 0.2 }, lag_and_heat) == heat_only
+  expect chosen(Mission {}, lag_and_heat) is none
+}
+
+test "a correction that overshoots is refused" {
+  expect chosen(Mission { lag: 0.4 }, lag_only) is none
+}
+
+test "a gain that's less than the settings ask for is refused" {
+  // Half of the lag takes away half of the disagreement.
+  expect chosen(Mission { lag: 2.0 }, lag_only, Settings { min_improvement: 0.4 }) == lag_only
+  expect chosen(Mission { lag: 2.0 }, lag_only, Settings { min_improvement: 0.6 }) is none
+}
+
+test "a tie or a NaN is no improvement" {
+  expect is_improvement(0.9, 1.0, 0.0)
+  expect not is_improvement(1.0, 1.0, 0.0) and not is_improvement(0.0, 0.0, 0.0)
+  expect not is_improvement(F64.nan(), 1.0, 0.0) and not is_improvement(1.0, F64.nan(), 0.0)
+}
