@@ -24,3 +24,4 @@
 - A profile is paired with the next if that goes the other way. Each sample of the one with fewer samples is compared with the other, interpolated to the same pressure.
 - Readings at the surface and in stalls are corrected too. One that would be corrected out of its range stays as it was measured, and isn't flagged as corrected.
 - The lag alone, the stored heat alone and then both are tried, and each is taken only if it beats the best so far by `min_improvement`.
+- Outlying pairs don't count toward the fit or the disagreement, but their profiles are still corrected and binned, and their readings aren't flagged.

@@ -31,6 +31,8 @@ pub data Report {
   profiles: List<Profile>,
   // How many pairs of neighboring profiles were compared.
   pair_count: Size,
+  // The pairs that were ignored as outliers. Each is the profile with this index and the next.
+  outliers: List<Size>,
   // How much they disagreed as measured, and how much they do now.
   before: Disagreement,
   after: Disagreement,
@@ -117,7 +119,7 @@ export fn clean(
   if settings.first_invalid() is some(setting) { fail :bad_setting(setting) }
 
   measured = Record { time, pressure, temperature, conductivity }
-  Survey { flags, flight, paired } = take survey(measured, settings)
+  Survey { flags, flight, paired, outliers } = take survey(measured, settings)
   before = disagreement(measured, paired)
   estimated = fitting.fit(measured, flags, paired, settings)
 
@@ -126,6 +128,7 @@ export fn clean(
     phases: flight.phases,
     profiles: [],
     pair_count: paired.size,
+    outliers,
     before,
     after: before,
     estimated,
@@ -150,13 +153,14 @@ export fn clean(
 }
 
 // What's decided from the readings as they were measured, before any correction.
-data Survey { flags: List<Flags>, flight: Flight, paired: List<Pair> }
+data Survey { flags: List<Flags>, flight: Flight, paired: List<Pair>, outliers: List<Size> }
 
 fn survey(record: Record, settings: Settings) -> Survey {
   flags = quality.assess(record, settings)
   flight = phases.split(record.time, record.pressure, flags, settings)
-  paired = pairs.find(record, flags, flight, settings)
-  Survey { flags, flight, paired }
+  var paired = pairs.find(record, flags, flight, settings)
+  outliers = pairs.remove_outliers(edit paired, record, settings.outlier_floor)
+  Survey { flags, flight, paired, outliers }
 }
 
 fn binned(record: Record, flags: [Flags], flight: Flight, settings: Settings) -> List<Profile> {

@@ -48,6 +48,7 @@ test "a bad setting is refused by name" {
   expect clean_nothing(Settings { max_heat_fraction: bad }) fails :bad_setting(:max_heat_fraction)
   expect clean_nothing(Settings { max_heat_time: bad }) fails :bad_setting(:max_heat_time)
   expect clean_nothing(Settings { min_improvement: bad }) fails :bad_setting(:min_improvement)
+  expect clean_nothing(Settings { outlier_floor: bad }) fails :bad_setting(:outlier_floor)
 }
 
 test "settings are accepted at the ends of their ranges" {
@@ -168,4 +169,20 @@ test "the rules hold for a damaged record" (damages: List<Damage>) {
       }
     }
   }
+}
+
+test "a cell that's fouled for one dive doesn't spoil the fit" {
+  var samples = Mission { ..slow_sensors, dives: 6 }.fly()
+  for edit conductivity in samples.conductivity[1930..2380] { conductivity -= 0.3 }
+  report = clean_samples(edit samples)
+  expect report.applied.lag.is_near(1.5, 0.03) and report.applied.heat_fraction.is_near(0.15, 0.01)
+  expect report.outliers == [3, 4] and report.pair_count == 9
+}
+
+test "the few pairs that cross a thermocline aren't taken for outliers" {
+  var samples = Mission { dives: 6, lag: 1.5 }.fly()
+  samples.temperature[1920..].fill(19.0)
+  samples.conductivity[1920..].fill(4.6)
+  report = clean_samples(edit samples)
+  expect report.outliers == [3] and report.applied.lag.is_near(1.5, 0.03)  // 3 is the front itself.
 }

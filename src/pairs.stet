@@ -117,6 +117,26 @@ pub fn disagreement(record: Record, pairs: [Pair]) -> Disagreement {
   }
 }
 
+// An outlier disagrees this many times as much as the median pair.
+const outlier_ratio = 5.0
+
+// Removes the pairs that disagree far more than the rest, as when something is caught in the cell.
+// One of those would outweigh hundreds of others in a sum of squares. Returns their `earlier` legs.
+//
+// Where most pairs are in mixed water, those that show the lag stand out too. `floor` keeps them.
+pub fn remove_outliers(edit pairs: List<Pair>, record: Record, floor: F64) -> List<Size> {
+  if pairs.is_empty() { return [] }
+
+  overalls = List.filled_by(pairs.size, k => disagreement(record, pairs[k..k + 1]).overall)
+  limit = max(floor, outlier_ratio * overalls.sorted_by(x => x)[overalls.size / 2])
+  var outliers = List<Size>()
+  for k, pair in take replace(edit pairs, []) {
+    if overalls[k] > limit { outliers.push(pair.earlier) } else { pairs.push(pair) }
+  }
+
+  outliers
+}
+
 fn sum_of_squares(matches: [Match], value: fn(Size) -> F64) -> F64 {
   var sum = 0.0
   for each in matches { sum += each.difference(value).powi(2) }

@@ -33,6 +33,9 @@ pub data Settings {
   // The fraction of the disagreement that a correction has to remove, from 0 to 1. A fit nearly
   // always gains a little, by chance or by smoothing noise.
   min_improvement: F64 = 0.01,
+  // A pair is an outlier, and is ignored, if its overall disagreement is above this and is also
+  // five times the median pair's.
+  outlier_floor: F64 = 0.2,
 }
 
 // Names a field of Settings.
@@ -51,6 +54,7 @@ pub type Setting =
   | max_heat_fraction
   | max_heat_time
   | min_improvement
+  | outlier_floor
 
 // Returns the first setting that's out of its range.
 pub fn Settings.first_invalid(self) -> Setting? {
@@ -73,6 +77,7 @@ fn Settings.is_valid(self, setting: Setting) -> Bool {
     :max_heat_fraction => 0.0 <= @max_heat_fraction <= 1.0
     :max_heat_time => is_positive(@max_heat_time)
     :min_improvement => 0.0 <= @min_improvement <= 1.0
+    :outlier_floor => is_positive(@outlier_floor)
   }
 }
 
