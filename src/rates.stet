@@ -2,7 +2,7 @@
 //
 // A rate is measured between the nearest samples that are at least half a window before and after,
 // so that faster sampling doesn't make it noisier. It never reaches across a gap, and it's zero for
-// a sample that has a gap on both sides.
+// samples whose gaps on both sides leave less than half a window.
 pub fn rates(time: [F64], values: [F64], samples: [Size], window: F64, max_gap: F64) -> List<F64> {
   var rates = List<F64>(), from = 0, to = 0
   for k, i in samples {
@@ -17,9 +17,9 @@ pub fn rates(time: [F64], values: [F64], samples: [Size], window: F64, max_gap: 
     }
 
     (first, last) = (samples[from], samples[to])
-    rates.push(
-      if from == to { 0.0 } else { (values[last] - values[first]) / (time[last] - time[first]) }
-    )
+    span = time[last] - time[first]
+    is_too_brief = from == to or span < window / 2.0
+    rates.push(if is_too_brief { 0.0 } else { (values[last] - values[first]) / span })
   }
 
   rates

@@ -10,5 +10,9 @@ test "a rate skips the samples that aren't listed" {
 
 test "a rate doesn't reach across a gap" {
   (time, values) = ([0.0, 1.0, 100.0, 200.0, 201.0], [0.0, 1.0, 50.0, 7.0, 5.0])
-  expect rates(time, values, [0, 1, 2, 3, 4], 1000.0, 60.0) == [1.0, 1.0, 0.0, -2.0, -2.0]
+  expect rates(time, values, [0, 1, 2, 3, 4], 2.0, 60.0) == [1.0, 1.0, 0.0, -2.0, -2.0]
+}
+
+test "noise between two isolated samples isn't taken for a rapid change" {
+  expect rates([0.0, 0.001], [10.0, 10.002], [0, 1], 0.5, 60.0) == [0.0, 0.0]
 }
