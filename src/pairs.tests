@@ -62,3 +62,36 @@ test "nothing is interpolated across a gap" {
   for i in 710..790 { samples.temperature[i] = F64.nan() }
   expect disagreement_of(samples).overall < 2e-4
 }
+
+// Returns the root mean square of the climb less the dive, by searching the climb for each sample.
+fn plain_disagreement(samples: Samples, labels: [phases.Phase], values: [F64]) -> F64 {
+  var squares = List<F64>()
+  for i, pressure in samples.pressure {
+    for j in 1..labels.size {
+      (deeper, shallower) = (samples.pressure[j - 1], samples.pressure[j])
+      is_climbing = labels[j - 1] is :climb and labels[j] is :climb
+      if labels[i] is :dive and is_climbing and shallower < pressure <= deeper {
+        climb = (values[j] * (deeper - pressure) + values[j - 1] * (pressure - shallower))
+          / (deeper - shallower)
+        squares.push((climb - values[i]).powi(2))
+      }
+    }
+  }
+
+  (squares.sum() / F64(squares.size)).sqrt()
+}
+
+test "the disagreement is what a plain search finds" (seed: u8) {
+  samples =
+    Mission { dives: 1, interval: 5.0, jitter: 0.3, lag: 2.0, noise: 0.01, wave: 1.0, seed }.fly()
+  record = samples.record()
+  flags = quality.assess(record, Settings {})
+  labels = phases.split(record.time, record.pressure, flags, Settings {}).phases
+  temperature = plain_disagreement(samples, labels, samples.temperature)
+  salinity =
+    plain_disagreement(samples, labels, List.filled_by(labels.size, i => record.salinity(i)))
+
+  found = disagreement_of(samples)
+  expect found.temperature.is_near(temperature, 1e-9) and found.salinity.is_near(salinity, 1e-9)
+  expect found.overall.is_near((0.2 * temperature).hypot(0.8 * salinity), 1e-9)
+}
