@@ -186,3 +186,11 @@ test "the few pairs that cross a thermocline aren't taken for outliers" {
   report = clean_samples(edit samples)
   expect report.outliers == [3] and report.applied.lag.is_near(1.5, 0.03)  // 3 is the front itself.
 }
+
+test "a small lag is still corrected where waves cause nearly all the disagreement" {
+  var samples =
+    Mission { dives: 100, interval: 3.0, lag: 0.6, heat_fraction: 0.06, wave: 2.0 }.fly()
+  report = clean_samples(edit samples)
+  expect report.after.overall > 0.99 * report.before.overall
+  expect report.applied.lag.is_near(0.6, 0.15)
+}

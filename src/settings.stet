@@ -30,9 +30,9 @@ pub data Settings {
   max_heat_fraction: F64 = 1.0,
   // The longest heat_time to consider, in seconds.
   max_heat_time: F64 = 120.0,
-  // The fraction of the disagreement that a correction has to remove, from 0 to 1. A fit nearly
-  // always gains a little, by chance or by smoothing noise.
-  min_improvement: F64 = 0.01,
+  // How much disagreement a correction has to remove, as √(before² − after²), in kg/m³. A fit
+  // nearly always gains a little, by smoothing noise. It may be zero.
+  min_improvement: F64 = 0.0005,
   // A pair is an outlier, and is ignored, if its overall disagreement is above this and is also
   // five times the median pair's.
   outlier_floor: F64 = 0.2,
@@ -76,7 +76,7 @@ fn Settings.is_valid(self, setting: Setting) -> Bool {
     :max_lag => @max_lag == 0.0 or is_positive(@max_lag)
     :max_heat_fraction => 0.0 <= @max_heat_fraction <= 1.0
     :max_heat_time => is_positive(@max_heat_time)
-    :min_improvement => 0.0 <= @min_improvement <= 1.0
+    :min_improvement => @min_improvement == 0.0 or is_positive(@min_improvement)
     :outlier_floor => is_positive(@outlier_floor)
   }
 }

@@ -61,7 +61,10 @@ fn run(
   Trial { correction, readings, disagreement: found }
 }
 
+// The sensors' error and the ocean's own changes add as squares. So a difference of squares
+// measures what was removed however rough the sea is, where a ratio would hide it.
+//
 // This is false for NaN, so a record with nothing to compare is never corrected.
-fn is_improvement(after: F64, before: F64, min_fraction: F64) -> Bool {
-  after < before and before - after >= min_fraction * before
+fn is_improvement(after: F64, before: F64, least: F64) -> Bool {
+  after < before and before * before - after * after >= least * least
 }

@@ -27,9 +27,9 @@ test "a correction that overshoots is refused" {
 }
 
 test "a gain that's less than the settings ask for is refused" {
-  // Half of the lag takes away half of the disagreement.
-  expect chosen(Mission { lag: 2.0 }, lag_only, Settings { min_improvement: 0.4 }) == lag_only
-  expect chosen(Mission { lag: 2.0 }, lag_only, Settings { min_improvement: 0.6 }) is none
+  // This lag gives a disagreement of 0.151, and half of it is left, so 0.131 is removed.
+  expect chosen(Mission { lag: 2.0 }, lag_only, Settings { min_improvement: 0.12 }) == lag_only
+  expect chosen(Mission { lag: 2.0 }, lag_only, Settings { min_improvement: 0.14 }) is none
 }
 
 test "a tie or a NaN is no improvement" {
