@@ -10,7 +10,6 @@
 // polynomial in the other two, whose coefficients take one pass over the record. So only the search
 // for heat_time has to go back to the samples.
 
-import arrays
 import ./pairs { Match, Pair, density_per_degree, density_per_salinity }
 import ./quality { Flags }
 import ./record { Record }
@@ -156,7 +155,8 @@ fn Model.cost(self, heat_time: F64, pairs: [Pair]) -> Cost {
 
 fn add_products(edit products: Products, matches: [Match], terms: [Terms]) {
   for each in matches {
-    differences = arrays.map([0, 1, 2, 3], n => each.difference(i => terms[i][n]))
+    var differences = [0.0; 4]
+    for n in 0..4 { differences[n] = each.difference(i => terms[i][n]) }
     for row in 0..4 {
       for column in 0..4 {
         products[row][column] += differences[row] * differences[column]
