@@ -3,6 +3,7 @@
 ## Open questions
 - **What is "the disagreement"?** SPEC.md doesn't define it. Here it's one number that takes in both temperature and salinity, each weighted by its effect on density. So a correction may give up a little of one for a larger gain in the other.
 - **Does one correction serve a whole record?** Here it does, as for a pumped sensor. An unpumped cell's stored heat varies with the glider's speed, which the job doesn't pass.
+- **Should a short record be corrected?** One pair is enough here, as SPEC.md asks only that the disagreement falls. With few pairs, though, a real change in the ocean can pass for a lag. The report gives the number of pairs.
 
 ## Rules that must always hold
 1. Time and pressure are never altered.
@@ -23,5 +24,6 @@
 - Bins leave out stalls and flagged readings. A bin's salinity is the mean of its samples' salinities.
 - A profile is paired with the next if that goes the other way. Each sample of the one with fewer samples is compared with the other, interpolated to the same pressure.
 - Readings at the surface and in stalls are corrected too. One that would be corrected out of its range stays as it was measured, and isn't flagged as corrected.
-- The lag alone, the stored heat alone and then both are tried, and each is taken only if it beats the best so far by `min_improvement`.
+- The lag alone, the stored heat alone and then both are tried, and each is taken only if it beats the best so far by `min_improvement`. So a gain that's at the level of noise isn't applied.
 - Outlying pairs don't count toward the fit or the disagreement, but their profiles are still corrected and binned, and their readings aren't flagged.
+- The stored heat's time constant is sought from 0.5 s up. After a gap, the cell is taken to hold none.
