@@ -1,9 +1,9 @@
 // Cleans an ocean glider's record, for a processing job that's written in C.
 
-import ./src/bins { Bin, Grid }
+import ./src/bins { Bin, Grid, Part }
 import ./src/fitting
 import ./src/pairs { Disagreement, Pair, disagreement }
-import ./src/phases { Direction, Flight, Phase }
+import ./src/phases { Direction, Flight, Leg, Phase }
 import ./src/quality { Flags }
 import ./src/record { Record }
 import ./src/seawater
@@ -93,7 +93,16 @@ export fn clean(
       )
   }
 
-  // The bins are filled from the readings that went out.
+  // Each bin has the count and the mean of exactly the usable readings that went out, of its
+  // profile and at its depth. So one that none fell in is empty.
+  claim if succeeds {
+    cleaned = Record { time, pressure, temperature, conductivity }
+    every profile in result.profiles {
+      profile.is_binned_from(cleaned, result.flags, result.phases, settings)
+    }
+  }
+
+  // The profiles are the legs that were paired, and none is left out.
   claim if succeeds {
     given = Record { time, pressure, temperature: old temperature, conductivity: old conductivity }
     cleaned = Record { time, pressure, temperature, conductivity }
@@ -164,6 +173,10 @@ fn survey(record: Record, settings: Settings) -> Survey {
 }
 
 fn binned(record: Record, flags: [Flags], flight: Flight, settings: Settings) -> List<Profile> {
+  claim every profile in result {
+    profile.is_binned_from(record, flags, flight.phases, settings)
+  }
+
   grid = Grid { bin_size: settings.bin_size, gravity: seawater.surface_gravity(settings.latitude) }
   flight.legs.map(leg => Profile {
     direction: leg.direction,
@@ -171,6 +184,19 @@ fn binned(record: Record, flags: [Flags], flight: Flight, settings: Settings) ->
     last: leg.last,
     bins: bins.fill(record, flags, flight.phases, leg, grid),
   })
+}
+
+spec fn Profile.leg(self) -> Leg { Leg { direction: @direction, first: @first, last: @last } }
+
+spec fn Profile.is_binned_from(
+  self,
+  record: Record,
+  flags: [Flags],
+  phases: [Phase],
+  settings: Settings,
+) -> Bool {
+  grid = Grid { bin_size: settings.bin_size, gravity: seawater.surface_gravity(settings.latitude) }
+  Part { record, flags, phases, leg: @leg(), grid }.is_binned_as(@bins)
 }
 
 // Returns practical salinity (PSS-78), from conductivity in S/m, temperature in °C and pressure in

@@ -23,34 +23,16 @@ pub fn fill(record: Record, flags: [Flags], phases: [Phase], leg: Leg, grid: Gri
 
   spec part = Part { record, flags, phases, leg, grid }
 
-  // A bin counts exactly the leg's usable readings that fell in it.
-  claim every b, bin in result {
-    bin.temperature.count == part.temperatures_in(b, leg.last + 1)
-  }
-
-  claim every b, bin in result { bin.salinity.count == part.salinities_in(b, leg.last + 1) }
-  claim every bin in result { bin.conductivity.count == bin.salinity.count }
-
-  // None lies below the last bin.
-  claim every b: Size {
-    b < result.size or part.temperatures_in(b, leg.last + 1) == 0
-  }
-
-  // An empty bin never holds a number.
-  claim every bin in result {
-    bin.temperature.is_nan_if_empty()
-      and bin.conductivity.is_nan_if_empty()
-      and bin.salinity.is_nan_if_empty()
-  }
+  claim part.is_binned_as(result)
 
   var totals = List<Totals>()
   for i in leg.first..leg.last + 1 {
-    invariant every b: Size {
-      (totals.get(b)?.temperature_count else 0) == part.temperatures_in(b, i)
-    }
-
-    invariant every b: Size {
-      (totals.get(b)?.salinity_count else 0) == part.salinities_in(b, i)
+    invariant every b: Size { part.adds_up_to(totals.get(b) else Totals {}, b, i) }
+    invariant totals.is_empty() or any j in leg.first..i { part.falls_in(totals.size - 1, j) }
+    invariant every j in leg.first..i {
+      every b: Size {
+        if part.falls_in(b, j) { b < totals.size }
+      }
     }
 
     if phases[i] != leg.direction.phase or not flags[i].is_located() { continue }
@@ -94,23 +76,78 @@ fn mean(total: F64, count: Size) -> Mean {
   Mean { count, value: if count == 0 { F64.nan() } else { total / F64(count) } }
 }
 
-spec fn Mean.is_nan_if_empty(self) -> Bool { @count > 0 or @value.is_nan() }
+// The part of a record that one profile's bins are filled from.
+pub spec data Part { record: Record, flags: [Flags], phases: [Phase], leg: Leg, grid: Grid }
 
-// The arguments of `fill`, for its claims.
-spec data Part { record: Record, flags: [Flags], phases: [Phase], leg: Leg, grid: Grid }
-
-// Counts the leg's usable temperatures in a bin, among the samples before `end`.
-spec fn Part.temperatures_in(self, bin: Int, end: Int) -> Int {
-  range_list(@leg.first, end).count(i => @falls_in(bin, i) and @flags[i].has_temperature())
+// Whether each bin has the count and the mean of exactly the usable readings that fell in it, and
+// the last bin is that of the deepest sample.
+pub spec fn Part.is_binned_as(self, bins: [Bin]) -> Bool {
+  (every b, bin in bins {
+    @has_mean(bin.temperature, :temperature, b)
+      and @has_mean(bin.conductivity, :conductivity, b)
+      and @has_mean(bin.salinity, :salinity, b)
+  })
+    and (every i in @leg.first..@leg.last + 1 {
+      every b: Size {
+        if @falls_in(b, i) { b < bins.size }
+      }
+    })
+    and (bins.is_empty() or any i in @leg.first..@leg.last + 1 { @falls_in(bins.size - 1, i) })
 }
 
-spec fn Part.salinities_in(self, bin: Int, end: Int) -> Int {
-  range_list(@leg.first, end).count(i => @falls_in(bin, i) and @flags[i].has_salinity())
+type Quantity = temperature | conductivity | salinity
+
+spec fn Part.has_mean(self, mean: Mean, quantity: Quantity, bin: Int) -> Bool {
+  end = @leg.last + 1
+  mean.count == @count(quantity, bin, end)
+    and if mean.count == 0 {
+      mean.value.is_nan()
+    } else {
+      identical(mean.value, @sum(quantity, bin, end) / F64(mean.count))
+    }
+}
+
+spec fn Part.adds_up_to(self, totals: Totals, bin: Int, end: Int) -> Bool {
+  totals.temperature_count == @count(:temperature, bin, end)
+    and totals.salinity_count == @count(:conductivity, bin, end)
+    and totals.salinity_count == @count(:salinity, bin, end)
+    and identical(totals.temperature, @sum(:temperature, bin, end))
+    and identical(totals.conductivity, @sum(:conductivity, bin, end))
+    and identical(totals.salinity, @sum(:salinity, bin, end))
+}
+
+// Counts the usable readings in a bin, among the samples before `end`.
+spec fn Part.count(self, quantity: Quantity, bin: Int, end: Int) -> Int {
+  range_list(@leg.first, end).count(i => @falls_in(bin, i) and @is_usable(quantity, i))
+}
+
+// Adds up those readings, in order.
+spec fn Part.sum(self, quantity: Quantity, bin: Int, end: Int) -> F64 {
+  decreases end
+
+  if end <= @leg.first { return 0.0 }
+  (i, earlier) = (end - 1, @sum(quantity, bin, end - 1))
+  if not (@falls_in(bin, i) and @is_usable(quantity, i)) { return earlier }
+  earlier + match quantity {
+    :temperature => @record.temperature[i]
+    :conductivity => @record.conductivity[i]
+    :salinity =>
+      seawater.salinity(@record.conductivity[i], @record.temperature[i], @record.pressure[i])
+  }
+}
+
+spec fn Part.is_usable(self, quantity: Quantity, sample: Int) -> Bool {
+  @flags.get(sample) is some(flag)
+    and flag.temperature is :good
+    and (quantity is :temperature or flag.conductivity is :good)
 }
 
 spec fn Part.falls_in(self, bin: Int, sample: Int) -> Bool {
   0 <= sample < min(@record.size(), min(@flags.size, @phases.size))
-    and @flags[sample].is_located()
-    and @phases[sample] == @leg.direction.phase
-    and @grid.bin_at(@record.pressure[sample]) == bin
+    and @flags[sample].time is :good
+    and @flags[sample].pressure is :good
+    and @phases[sample] == if @leg.direction is :down { Phase.dive } else { Phase.climb }
+    and (seawater.depth(@record.pressure[sample], @grid.gravity) / @grid.bin_size).floor().to_int()
+      is some(at)
+    and at == bin
 }
