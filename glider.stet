@@ -63,6 +63,19 @@ export fn clean(
   // Every sample has exactly one label.
   claim if succeeds { result.phases.size == time.size }
 
+  // The profiles are in order, and each goes its way and has only its own label and stalls in it.
+  // Each located dive or climb is in one.
+  claim if succeeds {
+    legs = result.profiles.map(profile => profile.leg())
+    phases.legs_match_labels(legs, result.phases, pressure, result.flags, settings.min_span)
+  }
+
+  // The shallow samples are those at the surface, and one with no place starts nothing new.
+  claim if succeeds {
+    phases.surface_is_labeled(result.phases, pressure, result.flags, settings.surface_pressure)
+      and phases.unlocated_follow(result.phases, result.flags)
+  }
+
   // A call is refused only for its sizes or its settings, and then nothing changes.
   claim succeeds
     == (pressure.size == time.size
@@ -173,6 +186,7 @@ fn survey(record: Record, settings: Settings) -> Survey {
 }
 
 fn binned(record: Record, flags: [Flags], flight: Flight, settings: Settings) -> List<Profile> {
+  claim result.map(profile => profile.leg()) == flight.legs
   claim every profile in result {
     profile.is_binned_from(record, flags, flight.phases, settings)
   }

@@ -1,6 +1,6 @@
 // Splits the sawtooth of pressure into dives and climbs, and labels every sample.
 
-import ./quality { Flags }
+import ./quality { Flags, are_increasing }
 import ./rates { rates }
 import ./settings { Settings }
 
@@ -21,7 +21,11 @@ pub data Leg { direction: Direction, first: Size, last: Size }
 pub data Flight { phases: List<Phase>, legs: List<Leg> }
 
 pub fn split(time: [F64], pressure: [F64], flags: [Flags], settings: Settings) -> Flight {
+  proved require pressure.size == time.size, flags.size == time.size
   claim result.phases.size == time.size
+  claim legs_match_labels(result.legs, result.phases, pressure, flags, settings.min_span)
+  claim surface_is_labeled(result.phases, pressure, flags, settings.surface_pressure)
+  claim unlocated_follow(result.phases, flags)
 
   located = quality.select(flags, f => f.is_located())
   speeds = rates(time, pressure, located, settings.speed_window, settings.max_gap)
@@ -30,6 +34,16 @@ pub fn split(time: [F64], pressure: [F64], flags: [Flags], settings: Settings) -
   // No leg runs through the surface or a pause, so each stretch between them is split by itself.
   var start = 0
   for k, i in located {
+    invariant start <= k and flight.phases.size == time.size
+    invariant flight.is_consistent(pressure, settings.min_span)
+    invariant flight.is_blank_from(located.get(start) else time.size)
+    invariant every j in start..k { not (pressure[located[j]] < settings.surface_pressure) }
+    invariant every j in 0..k {
+      (flight.phases[located[j]] is :surface) == (pressure[located[j]] < settings.surface_pressure)
+    }
+
+    invariant every j in 0..time.size { flags[j].is_located() or flight.phases[j] is :stall }
+
     is_at_surface = pressure[i] < settings.surface_pressure
     if is_at_surface or (k > start and time[i] - time[located[k - 1]] > settings.max_pause) {
       flight.add_stretch(pressure, located[start..k], speeds[start..k], settings)
@@ -55,17 +69,42 @@ fn Flight.add_stretch(
   speeds: [F64],
   settings: Settings,
 ) {
-  for swing in swings(samples.map(i => pressure[i]), settings.min_span) {
+  proved require are_increasing(samples), every i in samples { i < @phases.size }
+  proved require @is_consistent(pressure, settings.min_span)
+  proved require samples.is_empty() or @is_blank_from(samples[0])
+  claim @is_consistent(pressure, settings.min_span)
+  claim @adds_to(old self, samples)
+
+  found = swings(samples.map(i => pressure[i]), settings.min_span)
+  for n, swing in found {
+    invariant @is_consistent(pressure, settings.min_span)
+    invariant @adds_to(old self, samples)
+    invariant n == found.size or @is_blank_from(samples[found[n].first])
+
     direction = swing.direction
     var moving = List<Size>()
-    for k in swing.first..=swing.last {
+    for k in swing.first..swing.last + 1 {
+      invariant are_increasing(moving)
+      invariant every i in moving {
+        any j in swing.first..k { samples[j] == i }
+      }
+
       if speeds[k] * direction.sign >= settings.min_speed { moving.push(samples[k]) }
     }
 
     [first, .., last] = moving else continue
     if (pressure[last] - pressure[first]) * direction.sign < settings.min_span { continue }
 
-    for i in moving { @phases[i] = direction.phase }
+    spec before = @phases
+    for m, i in moving {
+      invariant @phases.size == before.size
+      invariant every j in 0..before.size {
+        @phases[j] == if moving[..m].has(j) { direction.phase } else { before[j] }
+      }
+
+      @phases[i] = direction.phase
+    }
+
     @legs.push(Leg { direction, first, last })
   }
 }
@@ -73,9 +112,14 @@ fn Flight.add_stretch(
 // Cuts a series of pressures at each extreme that's followed by a retreat of at least `min_span`.
 // Smaller wiggles, from noise or waves, don't count as turns.
 fn swings(pressures: [F64], min_span: F64) -> List<Leg> {
+  claim are_in_order(result), every swing in result { swing.first <= swing.last < pressures.size }
+
   var swing = first_swing(pressures, min_span) else return []
   var swings = List<Leg>()
   for k in swing.last + 1..pressures.size {
+    invariant swing.first <= swing.last < k and are_in_order(swings)
+    invariant every done in swings { done.first <= done.last < swing.first }
+
     advance = (pressures[k] - pressures[swing.last]) * swing.direction.sign
     if advance > 0.0 {
       swing.last = k
@@ -92,6 +136,8 @@ fn swings(pressures: [F64], min_span: F64) -> List<Leg> {
 
 // Returns the start of the first swing, up to where it has covered `min_span`.
 fn first_swing(pressures: [F64], min_span: F64) -> Leg? {
+  claim if result is some(swing) { swing.first <= swing.last < pressures.size }
+
   var top = 0, bottom = 0
   for k, pressure in pressures {
     if pressure - pressures[top] >= min_span {
@@ -113,12 +159,115 @@ fn first_swing(pressures: [F64], min_span: F64) -> Leg? {
 // the glider could have done anything, so there it stays a stall, unless both ends are at the
 // surface, where the sensor is usually switched off.
 fn label_unlocated(edit phases: [Phase], time: [F64], located: [Size], max_gap: F64) {
+  proved require are_increasing(located), every i in located { i < phases.size }
+  claim phases.size == old phases.size
+  claim every i in 1..phases.size { phases[i] == (old phases)[i] or phases[i] == phases[i - 1] }
+  claim every i in located { phases[i] == (old phases)[i] }
+  claim every i in 0..phases.size {
+    phases[i] == (old phases)[i] or any k in 1..located.size {
+      located[k - 1] < i < located[k] and phases[i] == (old phases)[located[k - 1]]
+    }
+  }
+
   for k in 1..located.size {
+    invariant every i in 1..phases.size {
+      phases[i] == (old phases)[i] or (i < located[k - 1] and phases[i] == phases[i - 1])
+    }
+
     (before, after) = (located[k - 1], located[k])
     is_afloat = phases[before] is :surface and phases[after] is :surface
     if is_afloat or time[after] - time[before] <= max_gap {
       phase = phases[before]
       phases[before + 1..after].fill(phase)
     }
+  }
+}
+
+// Whether the legs and the labels tell the same story.
+pub spec fn legs_match_labels(
+  legs: [Leg],
+  phases: [Phase],
+  pressure: [F64],
+  flags: [Flags],
+  min_span: F64,
+) -> Bool {
+  pressure.size == phases.size
+    and flags.size == phases.size
+    and are_in_order(legs)
+    and (every leg in legs {
+      leg.is_labeled_in(phases)
+        and leg.covers(min_span, pressure)
+        and flags[leg.first].is_located()
+        and flags[leg.last].is_located()
+    })
+    and every i, phase in phases {
+      if phase is :dive | :climb and flags[i].is_located() {
+        any leg in legs { leg.first <= i <= leg.last }
+      }
+    }
+}
+
+spec fn are_in_order(legs: [Leg]) -> Bool {
+  every k in 0..legs.size {
+    every j in 0..k { legs[j].last < legs[k].first }
+  }
+}
+
+// Whether the leg begins and ends with its direction's label, and has only that and stalls between.
+spec fn Leg.is_labeled_in(self, phases: [Phase]) -> Bool {
+  label = if @direction is :down { Phase.dive } else { Phase.climb }
+  @first <= @last < phases.size
+    and phases[@first] == label
+    and phases[@last] == label
+    and every i in @first..@last + 1 { phases[i] == label or phases[i] is :stall }
+}
+
+// Whether the glider really went the leg's way, by at least `span`.
+spec fn Leg.covers(self, span: F64, pressure: [F64]) -> Bool {
+  @first <= @last < pressure.size
+    and not ((pressure[@last] - pressure[@first]) * @direction.sign < span)
+}
+
+// Whether the located samples that are labeled as at the surface are exactly the shallow ones.
+pub spec fn surface_is_labeled(
+  phases: [Phase],
+  pressure: [F64],
+  flags: [Flags],
+  surface_pressure: F64,
+) -> Bool {
+  pressure.size == phases.size and flags.size == phases.size and every i, phase in phases {
+    if flags[i].is_located() { (phase is :surface) == (pressure[i] < surface_pressure) }
+  }
+}
+
+// Whether each sample that isn't located is a stall, or has the label of the sample before it.
+pub spec fn unlocated_follow(phases: [Phase], flags: [Flags]) -> Bool {
+  flags.size == phases.size and every i, phase in phases {
+    flags[i].is_located() or phase is :stall or (i > 0 and phase == phases[i - 1])
+  }
+}
+
+spec fn Flight.is_blank_from(self, sample: Int) -> Bool {
+  (every leg in @legs { leg.last < sample })
+    and every i, phase in @phases { i < sample or phase is :stall }
+}
+
+// The flight so far, before the samples that aren't located are labeled.
+spec fn Flight.is_consistent(self, pressure: [F64], min_span: F64) -> Bool {
+  are_in_order(@legs)
+    and (every leg in @legs {
+      leg.is_labeled_in(@phases) and leg.covers(min_span, pressure)
+    })
+    and every i, phase in @phases {
+      if phase is :dive | :climb {
+        any leg in @legs { leg.first <= i <= leg.last }
+      }
+    }
+}
+
+// Whether all that's new since `earlier` is dives and climbs among `samples`.
+spec fn Flight.adds_to(self, earlier: Flight, samples: [Size]) -> Bool {
+  @phases.size == earlier.phases.size and every i, phase in @phases {
+    phase == earlier.phases[i] or (phase is :dive | :climb and samples.has(i))
   }
 }

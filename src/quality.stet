@@ -50,6 +50,16 @@ pub spec fn are_uncorrected(flags: [Flags]) -> Bool {
   }
 }
 
+// Whether two lists of flags differ only in what they mark as corrected.
+pub spec fn have_same_qualities(a: [Flags], b: [Flags]) -> Bool {
+  a.size == b.size and every i in 0..a.size {
+    a[i].time == b[i].time
+      and a[i].pressure == b[i].pressure
+      and a[i].temperature == b[i].temperature
+      and a[i].conductivity == b[i].conductivity
+  }
+}
+
 // These ranges take in any ocean, and leave out fill values such as -999.
 pub fn is_possible_pressure(dbar: F64) -> Bool { -5.0 <= dbar <= 12_000.0 }
 pub fn is_possible_temperature(celsius: F64) -> Bool { -3.0 <= celsius <= 45.0 }
@@ -96,12 +106,34 @@ pub fn assess(record: Record, settings: Settings) -> List<Flags> {
 
 // Returns the indexes of the samples whose flags pass a test.
 pub fn select(flags: [Flags], is_wanted: fn(Flags) -> Bool) -> List<Size> {
+  claim are_increasing(result)
+  claim every i in result { i < flags.size and is_wanted(flags[i]) }
+  claim every i in 0..flags.size {
+    if is_wanted(flags[i]) {
+      any k in 0..result.size { result[k] == i }
+    }
+  }
+
   var samples = List<Size>()
   for i, each in flags {
+    invariant are_increasing(samples)
+    invariant every j in samples { j < i and is_wanted(flags[j]) }
+    invariant every j in 0..i {
+      if is_wanted(flags[j]) {
+        any k in 0..samples.size { samples[k] == j }
+      }
+    }
+
     if is_wanted(each) { samples.push(i) }
   }
 
   samples
+}
+
+pub spec fn are_increasing(samples: [Size]) -> Bool {
+  every k in 0..samples.size {
+    every j in 0..k { samples[j] < samples[k] }
+  }
 }
 
 fn range_quality(reading: F64, is_possible: fn(F64) -> Bool) -> Quality {

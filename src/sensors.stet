@@ -44,6 +44,8 @@ pub fn correct(record: Record, flags: [Flags], correction: Correction, max_gap: 
     result.are_explained(record)
   }
 
+  claim quality.have_same_qualities(result.flags, flags)
+
   var readings = Readings {
     temperature: record.temperature,
     conductivity: record.conductivity,

@@ -31,6 +31,8 @@ pub fn best(
     trial.readings.are_explained(record)
   }
 
+  claim if result is some(trial) { quality.have_same_qualities(trial.readings.flags, flags) }
+
   var best: Trial? = none
   for correction in [
     Correction { lag: proposed.lag },
