@@ -76,6 +76,17 @@ export fn clean(
       and phases.unlocated_follow(result.phases, result.flags)
   }
 
+  // The report has the flags and the flight that these settings give, so their own claims hold of
+  // it.
+  claim if succeeds {
+    given = Record { time, pressure, temperature: old temperature, conductivity: old conductivity }
+    assessed = quality.assess(given, settings)
+    flown = phases.split(time, pressure, assessed, settings)
+    quality.have_same_qualities(result.flags, assessed)
+      and result.phases == flown.phases
+      and result.profiles.map(profile => profile.leg()) == flown.legs
+  }
+
   // A call is refused only for its sizes or its settings, and then nothing changes.
   claim succeeds
     == (pressure.size == time.size
@@ -113,17 +124,6 @@ export fn clean(
     every profile in result.profiles {
       profile.is_binned_from(cleaned, result.flags, result.phases, settings)
     }
-  }
-
-  // The profiles are the legs that were paired, and none is left out.
-  claim if succeeds {
-    given = Record { time, pressure, temperature: old temperature, conductivity: old conductivity }
-    cleaned = Record { time, pressure, temperature, conductivity }
-    legs = survey(given, settings).flight.legs
-    identical(
-      result.profiles,
-      binned(cleaned, result.flags, Flight { phases: result.phases, legs }, settings),
-    )
   }
 
   // A reading changes only if it's flagged as corrected. Then it was usable, and is still possible.

@@ -1,5 +1,7 @@
 // Splits the sawtooth of pressure into dives and climbs, and labels every sample.
 
+part proofs/phases
+
 import ./quality { Flags, are_increasing }
 import ./rates { rates }
 import ./settings { Settings }
@@ -14,6 +16,9 @@ pub table Direction | sign: F64 | phase: Phase {
   up                | -1.0      | :climb
 }
 
+// Pressure rises on the way down. The claims about a leg's span and speed rest on this.
+claim Direction.down.sign > 0.0 and Direction.up.sign < 0.0
+
 // One dive or climb, from the sample `first` to the sample `last`. It may have stalls inside it.
 pub data Leg { direction: Direction, first: Size, last: Size }
 
@@ -27,7 +32,15 @@ pub fn split(time: [F64], pressure: [F64], flags: [Flags], settings: Settings) -
   claim surface_is_labeled(result.phases, pressure, flags, settings.surface_pressure)
   claim unlocated_follow(result.phases, flags)
 
-  located = quality.select(flags, f => f.is_located())
+  // Inside a leg there's no pause, and the stalls are exactly the samples that move too slowly.
+  claim {
+    samples = quality.located(flags)
+    measured = rates(time, pressure, samples, settings.speed_window, settings.max_gap)
+    result.stalls_are_slow(samples, measured, settings.min_speed)
+      and result.has_no_pause(samples, time, settings.max_pause)
+  }
+
+  located = quality.located(flags)
   speeds = rates(time, pressure, located, settings.speed_window, settings.max_gap)
   var flight = Flight { phases: List.filled(time.size, Phase.stall), legs: [] }
 
@@ -37,6 +50,12 @@ pub fn split(time: [F64], pressure: [F64], flags: [Flags], settings: Settings) -
     invariant start <= k and flight.phases.size == time.size
     invariant flight.is_consistent(pressure, settings.min_span)
     invariant flight.is_blank_from(located.get(start) else time.size)
+    invariant flight.stalls_are_slow(located, speeds, settings.min_speed)
+    invariant flight.has_no_pause(located, time, settings.max_pause)
+    invariant every j in start + 1..k {
+      not (time[located[j]] - time[located[j - 1]] > settings.max_pause)
+    }
+
     invariant every j in start..k { not (pressure[located[j]] < settings.surface_pressure) }
     invariant every j in 0..k {
       (flight.phases[located[j]] is :surface) == (pressure[located[j]] < settings.surface_pressure)
@@ -46,7 +65,9 @@ pub fn split(time: [F64], pressure: [F64], flags: [Flags], settings: Settings) -
 
     is_at_surface = pressure[i] < settings.surface_pressure
     if is_at_surface or (k > start and time[i] - time[located[k - 1]] > settings.max_pause) {
+      spec earlier = flight
       flight.add_stretch(pressure, located[start..k], speeds[start..k], settings)
+      proof stretch_keeps_pace(earlier, flight, time, located, speeds, start, k, settings)
       start = k
     }
 
@@ -56,8 +77,12 @@ pub fn split(time: [F64], pressure: [F64], flags: [Flags], settings: Settings) -
     }
   }
 
+  spec earlier = flight
   flight.add_stretch(pressure, located[start..], speeds[start..], settings)
+  proof stretch_keeps_pace(earlier, flight, time, located, speeds, start, located.size, settings)
+  spec unfilled = flight
   label_unlocated(edit flight.phases, time, located, settings.max_gap)
+  proof filling_keeps_legs(unfilled, flight, pressure, flags, located, speeds, settings)
   flight
 }
 
@@ -69,22 +94,29 @@ fn Flight.add_stretch(
   speeds: [F64],
   settings: Settings,
 ) {
+  proved require speeds.size == samples.size
   proved require are_increasing(samples), every i in samples { i < @phases.size }
   proved require @is_consistent(pressure, settings.min_span)
   proved require samples.is_empty() or @is_blank_from(samples[0])
   claim @is_consistent(pressure, settings.min_span)
   claim @adds_to(old self, samples)
+  claim @stalls_are_slow(samples, speeds, settings.min_speed)
 
   found = swings(samples.map(i => pressure[i]), settings.min_span)
   for n, swing in found {
     invariant @is_consistent(pressure, settings.min_span)
     invariant @adds_to(old self, samples)
+    invariant @stalls_are_slow(samples, speeds, settings.min_speed)
     invariant n == found.size or @is_blank_from(samples[found[n].first])
 
     direction = swing.direction
     var moving = List<Size>()
     for k in swing.first..swing.last + 1 {
       invariant are_increasing(moving)
+      invariant every j in swing.first..k {
+        moving.has(samples[j]) == (speeds[j] * direction.sign >= settings.min_speed)
+      }
+
       invariant every i in moving {
         any j in swing.first..k { samples[j] == i }
       }
@@ -97,7 +129,6 @@ fn Flight.add_stretch(
 
     spec before = @phases
     for m, i in moving {
-      invariant @phases.size == before.size
       invariant every j in 0..before.size {
         @phases[j] == if moving[..m].has(j) { direction.phase } else { before[j] }
       }
@@ -247,27 +278,25 @@ pub spec fn unlocated_follow(phases: [Phase], flags: [Flags]) -> Bool {
   }
 }
 
-spec fn Flight.is_blank_from(self, sample: Int) -> Bool {
-  (every leg in @legs { leg.last < sample })
-    and every i, phase in @phases { i < sample or phase is :stall }
-}
-
-// The flight so far, before the samples that aren't located are labeled.
-spec fn Flight.is_consistent(self, pressure: [F64], min_span: F64) -> Bool {
-  are_in_order(@legs)
-    and (every leg in @legs {
-      leg.is_labeled_in(@phases) and leg.covers(min_span, pressure)
-    })
-    and every i, phase in @phases {
-      if phase is :dive | :climb {
-        any leg in @legs { leg.first <= i <= leg.last }
+// `speeds` has an item for each of `samples`.
+spec fn Flight.stalls_are_slow(self, samples: [Size], speeds: [F64], min_speed: F64) -> Bool {
+  speeds.size == samples.size and every leg in @legs {
+    every k, i in samples {
+      if leg.first <= i <= leg.last {
+        i < @phases.size
+          and (@phases[i] is not :stall) == (speeds[k] * leg.direction.sign >= min_speed)
       }
     }
+  }
 }
 
-// Whether all that's new since `earlier` is dives and climbs among `samples`.
-spec fn Flight.adds_to(self, earlier: Flight, samples: [Size]) -> Bool {
-  @phases.size == earlier.phases.size and every i, phase in @phases {
-    phase == earlier.phases[i] or (phase is :dive | :climb and samples.has(i))
+spec fn Flight.has_no_pause(self, samples: [Size], time: [F64], max_pause: F64) -> Bool {
+  every leg in @legs {
+    every k in 1..samples.size {
+      (before, after) = (samples[k - 1], samples[k])
+      if leg.first <= before < after <= leg.last {
+        after < time.size and not (time[after] - time[before] > max_pause)
+      }
+    }
   }
 }

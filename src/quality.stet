@@ -79,13 +79,10 @@ pub fn assess(record: Record, settings: Settings) -> List<Flags> {
     conductivity: range_quality(record.conductivity[i], is_possible_conductivity),
   })
 
-  for i in out_of_order(record.time, select(flags, f => f.is_located())) {
-    flags[i].time = :out_of_order
-  }
+  for i in out_of_order(record.time, located(flags)) { flags[i].time = :out_of_order }
 
   gap = settings.max_gap
-  located = select(flags, f => f.is_located())
-  for i in spikes(record.time, record.pressure, located, pressure_spike, gap) {
+  for i in spikes(record.time, record.pressure, located(flags), pressure_spike, gap) {
     flags[i].pressure = :spike
   }
 
@@ -104,6 +101,16 @@ pub fn assess(record: Record, settings: Settings) -> List<Flags> {
   flags
 }
 
+// Returns the indexes of the samples that are located.
+pub fn located(flags: [Flags]) -> List<Size> {
+  claim are_increasing(result), every i in result { i < flags.size }
+  claim every i, flag in flags {
+    result.has(i) == (flag.time is :good and flag.pressure is :good)
+  }
+
+  select(flags, f => f.is_located())
+}
+
 // Returns the indexes of the samples whose flags pass a test.
 pub fn select(flags: [Flags], is_wanted: fn(Flags) -> Bool) -> List<Size> {
   claim are_increasing(result)
@@ -116,14 +123,6 @@ pub fn select(flags: [Flags], is_wanted: fn(Flags) -> Bool) -> List<Size> {
 
   var samples = List<Size>()
   for i, each in flags {
-    invariant are_increasing(samples)
-    invariant every j in samples { j < i and is_wanted(flags[j]) }
-    invariant every j in 0..i {
-      if is_wanted(flags[j]) {
-        any k in 0..samples.size { samples[k] == j }
-      }
-    }
-
     if is_wanted(each) { samples.push(i) }
   }
 
