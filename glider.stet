@@ -106,6 +106,24 @@ export fn clean(
     }
   }
 
+  // The readings and flags that go out are exactly what `applied` makes of those that came in, with
+  // the caller's max_gap.
+  claim if succeeds {
+    given = Record { time, pressure, temperature: old temperature, conductivity: old conductivity }
+    if result.applied.is_nothing() {
+      quality.are_uncorrected(result.flags)
+    } else {
+      assessed = quality.assess(given, settings)
+      expected = sensors.correct(given, assessed, result.applied, settings.max_gap)
+      identical(temperature, expected.temperature)
+        and identical(conductivity, expected.conductivity)
+        and result.flags == expected.flags
+    }
+  }
+
+  // What's applied is none of the estimate, one half of it or all of it.
+  claim if succeeds { result.applied.is_part_of(result.estimated) }
+
   // Those are the true disagreements of the arrays that came in and went out, at the same places.
   claim if succeeds {
     given = Record { time, pressure, temperature: old temperature, conductivity: old conductivity }

@@ -18,6 +18,14 @@ pub data Correction {
 
 pub fn Correction.is_nothing(self) -> Bool { not (@lag > 0.0 or @heat_fraction > 0.0) }
 
+// Whether the lag and the stored heat are each either zero or just as they are in `whole`.
+pub spec fn Correction.is_part_of(self, whole: Correction) -> Bool {
+  (@lag == 0.0 or identical(@lag, whole.lag))
+    and ((@heat_fraction == 0.0 and @heat_time == 0.0)
+      or (identical(@heat_fraction, whole.heat_fraction)
+        and identical(@heat_time, whole.heat_time)))
+}
+
 // A copy of a record's readings, with flags that say which have been corrected.
 pub data Readings { temperature: List<F64>, conductivity: List<F64>, flags: List<Flags> }
 
@@ -45,6 +53,10 @@ pub fn correct(record: Record, flags: [Flags], correction: Correction, max_gap: 
   }
 
   claim quality.have_same_qualities(result.flags, flags)
+
+  // Each half leaves the other's readings alone.
+  claim correction.lag > 0.0 or identical(result.temperature[..], record.temperature)
+  claim correction.heat_fraction > 0.0 or identical(result.conductivity[..], record.conductivity)
 
   var readings = Readings {
     temperature: record.temperature,

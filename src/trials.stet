@@ -33,6 +33,22 @@ pub fn best(
 
   claim if result is some(trial) { quality.have_same_qualities(trial.readings.flags, flags) }
 
+  // The readings are those of the correction that's reported.
+  claim if result is some(trial) {
+    trial.correction.is_part_of(proposed)
+      and identical(
+        trial.readings,
+        sensors.correct(record, flags, trial.correction, settings.max_gap),
+      )
+  }
+
+  // A proposal is never refused if it removes enough of the disagreement.
+  claim if result is none and (proposed.lag > 0.0 or proposed.heat_fraction > 0.0) {
+    readings = sensors.correct(record, flags, proposed, settings.max_gap)
+    after = disagreement(readings.of(record), pairs).overall
+    not removes(before.overall, after, settings.min_improvement)
+  }
+
   var best: Trial? = none
   for correction in [
     Correction { lag: proposed.lag },
@@ -68,5 +84,10 @@ fn run(
 //
 // This is false for NaN, so a record with nothing to compare is never corrected.
 fn is_improvement(after: F64, before: F64, least: F64) -> Bool {
+  after < before and before * before - after * after >= least * least
+}
+
+// Whether going from one disagreement to another removes at least `least`, as Settings puts it.
+spec fn removes(before: F64, after: F64, least: F64) -> Bool {
   after < before and before * before - after * after >= least * least
 }
