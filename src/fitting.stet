@@ -59,7 +59,7 @@ type Model {
 }
 
 fn Model.new(record: Record, flags: [Flags], pairs: [Pair], max_gap: F64) -> Model {
-  samples = quality.select(flags, f => f.has_temperature())
+  samples = quality.with_temperature(flags)
   warming = sensors.warming(record, samples, max_gap)
   salinity_per_degree = samples.map(i => salinity_slope(record, i))
 

@@ -86,7 +86,7 @@ pub fn assess(record: Record, settings: Settings) -> List<Flags> {
     flags[i].pressure = :spike
   }
 
-  temperatures = select(flags, f => f.has_temperature())
+  temperatures = with_temperature(flags)
   temperature_spike = Tolerance { margin: settings.temperature_spike }
   for i in spikes(record.time, record.temperature, temperatures, temperature_spike, gap) {
     flags[i].temperature = :spike
@@ -109,6 +109,16 @@ pub fn located(flags: [Flags]) -> List<Size> {
   }
 
   select(flags, f => f.is_located())
+}
+
+// Returns the indexes of the samples that have a usable temperature.
+pub fn with_temperature(flags: [Flags]) -> List<Size> {
+  claim are_increasing(result), every i in result { i < flags.size }
+  claim every i, flag in flags {
+    result.has(i) == (flag.time is :good and flag.pressure is :good and flag.temperature is :good)
+  }
+
+  select(flags, f => f.has_temperature())
 }
 
 // Returns the indexes of the samples whose flags pass a test.

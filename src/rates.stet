@@ -4,8 +4,20 @@
 // so that faster sampling doesn't make it noisier. It never reaches across a gap, and it's zero for
 // samples whose gaps on both sides leave less than half a window.
 pub fn rates(time: [F64], values: [F64], samples: [Size], window: F64, max_gap: F64) -> List<F64> {
+  claim result.size == samples.size
+  claim every k, rate in result { is_unbroken_slope(rate, k, time, values, samples, max_gap) }
+
   var rates = List<F64>(), from = 0, to = 0
   for k, i in samples {
+    invariant rates.size == k and from <= max(k - 1, 0) and to <= max(samples.size - 1, 0)
+    invariant if k == 0 {
+      to == 0
+    } else {
+      to >= k - 1 and has_no_gap(time, samples, from, to, max_gap)
+    }
+
+    invariant every j, rate in rates { is_unbroken_slope(rate, j, time, values, samples, max_gap) }
+
     if k > 0 and time[i] - time[samples[k - 1]] > max_gap { from = k }
     while from + 1 < k and time[i] - time[samples[from + 1]] >= window / 2.0 { from += 1 }
 
@@ -13,6 +25,8 @@ pub fn rates(time: [F64], values: [F64], samples: [Size], window: F64, max_gap: 
     while to + 1 < samples.size
         and time[samples[to]] - time[i] < window / 2.0
         and time[samples[to + 1]] - time[samples[to]] <= max_gap {
+      invariant k <= to < samples.size and has_no_gap(time, samples, from, to, max_gap)
+
       to += 1
     }
 
@@ -23,4 +37,34 @@ pub fn rates(time: [F64], values: [F64], samples: [Size], window: F64, max_gap: 
   }
 
   rates
+}
+
+// Whether `rate` is zero, or is the slope between two samples that are on either side of
+// `samples[k]`, or at it, with no gap anywhere between them.
+pub spec fn is_unbroken_slope(
+  rate: F64,
+  k: Int,
+  time: [F64],
+  values: [F64],
+  samples: [Size],
+  max_gap: F64,
+) -> Bool {
+  rate == 0.0 or any from in 0..k + 1 {
+    any to in k..samples.size {
+      has_no_gap(time, samples, from, to, max_gap)
+        and is_slope(rate, time, values, samples[from], samples[to])
+    }
+  }
+}
+
+spec fn has_no_gap(time: [F64], samples: [Size], from: Int, to: Int, max_gap: F64) -> Bool {
+  0 <= from <= to < samples.size and every k in from + 1..to + 1 {
+    (before, after) = (samples[k - 1], samples[k])
+    max(before, after) < time.size and not (time[after] - time[before] > max_gap)
+  }
+}
+
+spec fn is_slope(rate: F64, time: [F64], values: [F64], first: Size, last: Size) -> Bool {
+  max(first, last) < min(time.size, values.size)
+    and identical(rate, (values[last] - values[first]) / (time[last] - time[first]))
 }

@@ -1,7 +1,7 @@
 // Undoes the slowness of the two sensors, given how slow they are.
 
 import ./quality { Flags, is_possible_conductivity, is_possible_temperature }
-import ./rates { rates }
+import ./rates { is_unbroken_slope, rates }
 import ./record { Record }
 import ./seawater
 
@@ -45,6 +45,16 @@ pub spec fn Readings.are_explained(self, record: Record) -> Bool {
     }
 }
 
+// Whether a sample's temperature has moved by `change`, or has stayed if that would be impossible.
+spec fn Readings.is_moved(self, record: Record, sample: Size, change: F64) -> Bool {
+  if sample >= min(record.size(), @temperature.size) { return false }
+  measured = record.temperature[sample]
+  identical(
+    @temperature[sample],
+    if -3.0 <= measured + change <= 45.0 { measured + change } else { measured },
+  )
+}
+
 // Returns the record's readings with a correction applied. The record is left as it is, so that the
 // correction can be judged first.
 pub fn correct(record: Record, flags: [Flags], correction: Correction, max_gap: F64) -> Readings {
@@ -58,17 +68,37 @@ pub fn correct(record: Record, flags: [Flags], correction: Correction, max_gap: 
   claim correction.lag > 0.0 or identical(result.temperature[..], record.temperature)
   claim correction.heat_fraction > 0.0 or identical(result.conductivity[..], record.conductivity)
 
+  // A temperature moves by the lag times a rate that wasn't measured across a gap. It stays as it
+  // was only if that would be impossible.
+  claim if correction.lag > 0.0 and flags.size == record.size() {
+    usable = quality.with_temperature(flags)
+    every k, rate in warming(record, usable, max_gap) {
+      is_unbroken_slope(rate, k, record.time, record.temperature, usable, max_gap)
+        and result.is_moved(record, usable[k], correction.lag * rate)
+    }
+  }
+
   var readings = Readings {
     temperature: record.temperature,
     conductivity: record.conductivity,
     flags,
   }
 
-  samples = quality.select(flags, f => f.has_temperature())
+  samples = quality.with_temperature(flags)
 
   // A thermometer trails the water by its time constant times its own rate of change.
   if correction.lag > 0.0 {
-    for k, rate in warming(record, samples, max_gap) {
+    warmings = warming(record, samples, max_gap)
+    for k, rate in warmings {
+      invariant quality.have_same_qualities(readings.flags, flags)
+      invariant flags.size != record.size() or every j in 0..k {
+        readings.is_moved(record, samples[j], correction.lag * warmings[j])
+      }
+
+      invariant flags.size != record.size() or every j in k..samples.size {
+        identical(readings.temperature[samples[j]], record.temperature[samples[j]])
+      }
+
       i = samples[k]
       readings.set_temperature(i, record.temperature[i] + correction.lag * rate)
     }

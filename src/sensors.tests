@@ -72,3 +72,33 @@ test "the wall catches up smoothly however sparse the samples, and forgets at a 
   expect excess[1].is_near(2.0 * (1.0 - (-5.0).exp()), 1e-12)
   expect excess[2].is_near(excess[1] * (-5.0).exp(), 1e-12)
 }
+
+// Returns the flags and the corrected readings of the samples `first..end`, taken by themselves.
+fn corrected_alone(samples: Samples, first: Size, end: Size, max_gap: F64) -> Readings {
+  record = Record {
+    time: samples.time[first..end],
+    pressure: samples.pressure[first..end],
+    temperature: samples.temperature[first..end],
+    conductivity: samples.conductivity[first..end],
+  }
+
+  correction = Correction { lag: 1.0, heat_fraction: 0.2, heat_time: 100.0 }
+  correct(record, quality.assess(record, Settings { max_gap }), correction, max_gap)
+}
+
+test "each side of a gap is flagged and corrected as if the other weren't there" (at: u8, gap: u8) {
+  var samples = Mission { dives: 1, interval: 3.0, noise: 0.01 }.fly()
+  (cut, size, max_gap) = (Int(at), samples.time.size, 4.0 + F64(gap))
+  for edit time in samples.time[cut..] { time += max_gap - 2.5 }
+
+  // With a neighbor on both sides, these would be spikes.
+  samples.temperature[cut] += 3.0
+  samples.conductivity[max(cut - 1, 0)] += 0.5
+
+  whole = corrected_alone(samples, 0, size, max_gap)
+  earlier = corrected_alone(samples, 0, cut, max_gap)
+  later = corrected_alone(samples, cut, size, max_gap)
+  expect whole.flags == earlier.flags + later.flags
+  expect whole.temperature == earlier.temperature + later.temperature
+  expect whole.conductivity == earlier.conductivity + later.conductivity
+}
