@@ -135,6 +135,15 @@ export fn clean(
       )
   }
 
+  // Those places are in neighboring profiles that go opposite ways, and none is in a gap.
+  claim if succeeds {
+    given = Record { time, pressure, temperature: old temperature, conductivity: old conductivity }
+    places = survey(given, settings).paired
+    flown = Flight { phases: result.phases, legs: result.profiles.map(profile => profile.leg()) }
+    result.pair_count == places.size
+      and every pair in places { pair.is_fair(given, result.flags, flown, settings) }
+  }
+
   // Each bin has the count and the mean of exactly the usable readings that went out, of its
   // profile and at its depth. So one that none fell in is empty.
   claim if succeeds {

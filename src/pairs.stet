@@ -1,6 +1,6 @@
 // Pairs each dive with its neighboring climbs, and measures how much they disagree.
 
-import ./phases { Flight, Leg }
+import ./phases { Flight, Leg, Phase }
 import ./quality { Flags }
 import ./record { Record }
 import ./settings { Settings }
@@ -35,6 +35,9 @@ pub data Pair { earlier: Size, temperatures: List<Match>, salinities: List<Match
 
 // Returns the neighboring legs that go opposite ways, and have some water in common.
 pub fn find(record: Record, flags: [Flags], flight: Flight, settings: Settings) -> List<Pair> {
+  proved require flags.size == record.size(), flight.phases.size == record.size()
+  claim every pair in result { pair.is_fair(record, flags, flight, settings) }
+
   var pairs = List<Pair>()
   for earlier in 0..flight.legs.size - 1 {
     (a, b) = (flight.legs[earlier], flight.legs[earlier + 1])
@@ -65,6 +68,8 @@ pub fn find(record: Record, flags: [Flags], flight: Flight, settings: Settings) 
 
 // Returns the leg's usable samples from the top down. Water that it crossed twice counts once.
 fn downward(record: Record, flight: Flight, leg: Leg, is_usable: fn(Size) -> Bool) -> List<Size> {
+  claim every i in result { is_part_of(i, leg, flight) and is_usable(i) }
+
   var samples = List<Size>(), farthest = -F64.infinity()
   for i in leg.first..=leg.last {
     progress = record.pressure[i] * leg.direction.sign
@@ -81,6 +86,12 @@ fn downward(record: Record, flight: Flight, leg: Leg, is_usable: fn(Size) -> Boo
 // Matches two profiles, each listed from the top down. The one with more samples is interpolated,
 // as that errs least.
 fn match_up(record: Record, a: [Size], b: [Size], max_gap: F64) -> List<Match> {
+  claim every each in result {
+    each.has_no_gap(record.time, max_gap)
+      and ((a.has(each.sample) and b.has(each.above) and b.has(each.below))
+        or (b.has(each.sample) and a.has(each.above) and a.has(each.below)))
+  }
+
   (sparse, dense) = if a.size <= b.size { (a, b) } else { (b, a) }
   var matches = List<Match>(), k = 1
   for sample in sparse {
@@ -125,6 +136,11 @@ const outlier_ratio = 5.0
 //
 // Where most pairs are in mixed water, those that show the lag stand out too. `floor` keeps them.
 pub fn remove_outliers(edit pairs: List<Pair>, record: Record, floor: F64) -> List<Size> {
+  claim pairs.size + result.size == old pairs.size
+  claim every pair in pairs {
+    any given in old pairs { identical(pair, given) }
+  }
+
   if pairs.is_empty() { return [] }
 
   overalls = List.filled_by(pairs.size, k => disagreement(record, pairs[k..k + 1]).overall)
@@ -141,4 +157,58 @@ fn sum_of_squares(matches: [Match], value: fn(Size) -> F64) -> F64 {
   var sum = 0.0
   for each in matches { sum += each.difference(value).powi(2) }
   sum
+}
+
+// Whether a pair compares a dive with the climb next to it, by usable readings of theirs alone, and
+// never interpolates across a gap.
+pub spec fn Pair.is_fair(
+  self,
+  record: Record,
+  flags: [Flags],
+  flight: Flight,
+  settings: Settings,
+) -> Bool {
+  a = flight.legs.get(@earlier) else return false
+  b = flight.legs.get(@earlier + 1) else return false
+  a.direction != b.direction
+    and max(a.last, b.first) < record.size()
+    and not (record.time[b.first] - record.time[a.last] > settings.max_pause)
+    and not @temperatures.is_empty()
+    and (every each in @temperatures { each.joins(a, b, flight) and each.has_temperatures(flags) })
+    and (every each in @salinities { each.joins(a, b, flight) and each.has_salinities(flags) })
+    and (every each in @temperatures { each.has_no_gap(record.time, settings.max_gap) })
+    and every each in @salinities { each.has_no_gap(record.time, settings.max_gap) }
+}
+
+spec fn Match.has_temperatures(self, flags: [Flags]) -> Bool {
+  max(@sample, max(@above, @below)) < flags.size
+    and flags[@sample].has_temperature()
+    and flags[@above].has_temperature()
+    and flags[@below].has_temperature()
+}
+
+spec fn Match.has_salinities(self, flags: [Flags]) -> Bool {
+  max(@sample, max(@above, @below)) < flags.size
+    and flags[@sample].has_salinity()
+    and flags[@above].has_salinity()
+    and flags[@below].has_salinity()
+}
+
+// Whether the sample is from one of two legs, and those that it's compared with are from the other.
+spec fn Match.joins(self, a: Leg, b: Leg, flight: Flight) -> Bool {
+  (is_part_of(@sample, a, flight)
+      and is_part_of(@above, b, flight)
+      and is_part_of(@below, b, flight))
+    or (is_part_of(@sample, b, flight)
+      and is_part_of(@above, a, flight)
+      and is_part_of(@below, a, flight))
+}
+
+spec fn Match.has_no_gap(self, time: [F64], max_gap: F64) -> Bool {
+  max(@above, @below) < time.size and (time[@below] - time[@above]).abs() <= max_gap
+}
+
+spec fn is_part_of(sample: Int, leg: Leg, flight: Flight) -> Bool {
+  leg.first <= sample <= leg.last
+    and flight.phases.get(sample) == if leg.direction is :down { Phase.dive } else { Phase.climb }
 }
