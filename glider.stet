@@ -92,7 +92,7 @@ export fn clean(
     == (pressure.size == time.size
       and temperature.size == time.size
       and conductivity.size == time.size
-      and settings.first_invalid() is none)
+      and settings.are_in_range())
   claim if fails {
     identical(temperature, old temperature) and identical(conductivity, old conductivity)
   }
@@ -150,6 +150,13 @@ export fn clean(
     cleaned = Record { time, pressure, temperature, conductivity }
     every profile in result.profiles {
       profile.is_binned_from(cleaned, result.flags, result.phases, settings)
+    }
+  }
+
+  // A reading is flagged as missing or out of range exactly if it is.
+  claim if succeeds {
+    every i, flag in result.flags {
+      flag.is_true_of(time[i], pressure[i], (old temperature)[i], (old conductivity)[i])
     }
   }
 

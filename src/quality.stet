@@ -30,7 +30,7 @@ pub fn Flags.has_salinity(self) -> Bool { @has_temperature() and @conductivity i
 // Whether the flags account for a temperature that was `measured` and is `now` something else.
 pub spec fn Flags.explains_temperature(self, measured: F64, now: F64) -> Bool {
   if @is_temperature_corrected {
-    @has_temperature() and is_possible_temperature(now)
+    @time is :good and @pressure is :good and @temperature is :good and -3.0 <= now <= 45.0
   } else {
     identical(now, measured)
   }
@@ -38,9 +38,47 @@ pub spec fn Flags.explains_temperature(self, measured: F64, now: F64) -> Bool {
 
 pub spec fn Flags.explains_conductivity(self, measured: F64, now: F64) -> Bool {
   if @is_conductivity_corrected {
-    @has_salinity() and is_possible_conductivity(now)
+    @time is :good
+      and @pressure is :good
+      and @temperature is :good
+      and @conductivity is :good
+      and 0.0 < now <= 10.0
   } else {
     identical(now, measured)
+  }
+}
+
+// Whether the flags say rightly which of these readings are missing or out of range.
+pub spec fn Flags.is_true_of(
+  self,
+  time: F64,
+  pressure: F64,
+  temperature: F64,
+  conductivity: F64,
+) -> Bool {
+  (if time.is_finite() { @time is :good | :out_of_order } else { @time is :missing })
+    and @pressure.suits(pressure, -5.0 <= pressure <= 12_000.0)
+    and @temperature.suits(temperature, -3.0 <= temperature <= 45.0)
+    and @conductivity.suits(conductivity, 0.0 < conductivity <= 10.0)
+}
+
+spec fn Quality.suits(self, reading: F64, is_in_range: Bool) -> Bool {
+  match self {
+    :good | :spike => is_in_range
+    :out_of_range => reading.is_finite() and not is_in_range
+    :missing => not reading.is_finite()
+    :out_of_order => false
+  }
+}
+
+spec fn are_true_of(flags: [Flags], record: Record) -> Bool {
+  flags.size == record.size() and every i, flag in flags {
+    flag.is_true_of(
+      record.time[i],
+      record.pressure[i],
+      record.temperature[i],
+      record.conductivity[i],
+    )
   }
 }
 
@@ -70,7 +108,7 @@ const pressure_spike = Tolerance { margin: 1.0, per_second: 0.5 }
 
 // Returns the flags of each sample. The times of the located samples strictly increase.
 pub fn assess(record: Record, settings: Settings) -> List<Flags> {
-  claim result.size == record.size(), are_uncorrected(result)
+  claim are_true_of(result, record), are_uncorrected(result)
 
   var flags = List.filled_by(record.size(), i => Flags {
     time: if record.time[i].is_finite() { :good } else { :missing },
@@ -153,6 +191,8 @@ fn range_quality(reading: F64, is_possible: fn(F64) -> Bool) -> Quality {
 // Dropping each time that isn't the latest so far would lose all that follows one stray date in
 // the future, so this keeps a longest increasing subsequence.
 fn out_of_order(time: [F64], samples: [Size]) -> List<Size> {
+  claim every i in result { samples.has(i) }
+
   // ends[n] is the earliest time that ends a subsequence with n samples before it, and ranks has
   // that n for each sample, or none if an earlier sample with the same time serves as well.
   var ends = List<F64>(), ranks = List<Size?>()
@@ -187,6 +227,8 @@ fn spikes(
   tolerance: Tolerance,
   max_gap: F64,
 ) -> List<Size> {
+  claim every i in result { samples.has(i) }
+
   var found = List<Size>()
   for k, i in samples {
     var reach = 0, above = 0, below = 0

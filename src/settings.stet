@@ -58,6 +58,8 @@ pub type Setting =
 
 // Returns the first setting that's out of its range.
 pub fn Settings.first_invalid(self) -> Setting? {
+  claim (result is none) == @are_in_range()
+
   Setting.all.first_where(setting => not @is_valid(setting))
 }
 
@@ -82,3 +84,24 @@ fn Settings.is_valid(self, setting: Setting) -> Bool {
 }
 
 fn is_positive(x: F64) -> Bool { x.is_finite() and x > 0.0 }
+
+// The ranges as the comments on Settings give them.
+pub spec fn Settings.are_in_range(self) -> Bool {
+  above_zero = [
+    @max_gap,
+    @temperature_spike,
+    @conductivity_spike,
+    @min_speed,
+    @speed_window,
+    @min_span,
+    @max_pause,
+    @max_heat_time,
+    @outlier_floor,
+  ]
+
+  (every x in above_zero { 0.0 < x < F64.infinity() })
+    and (every x in [@surface_pressure, @max_lag, @min_improvement] { 0.0 <= x < F64.infinity() })
+    and 0.01 <= @bin_size < F64.infinity()
+    and -90.0 <= @latitude <= 90.0
+    and 0.0 <= @max_heat_fraction <= 1.0
+}
