@@ -1,0 +1,112 @@
+import /glider { Report }
+
+import ./missions { Mission, Samples }
+
+fn report_of(take samples: Samples, settings: Settings) -> Report {
+  glider.clean(
+    samples.time,
+    samples.pressure,
+    edit samples.temperature,
+    edit samples.conductivity,
+    settings,
+  )
+}
+
+// Two dives with slow sensors. Samples 33 to 228 are the first dive, and the water is even from
+// about sample 180 on.
+fn two_dives() -> Samples {
+  Mission { dives: 2, interval: 2.0, lag: 2.0, heat_fraction: 0.2, heat_time: 30.0 }.fly()
+}
+
+// Each case tries values on both sides of where the outcome changes. The match has to name
+// every setting, so a new one can't go untested.
+test "each setting decides what it says it does" {
+  var samples = two_dives()
+  match each(Setting.all) {
+    :max_gap => {
+      expect report_of(samples, Settings { max_gap: 2.1 }).profiles.size == 4
+      expect report_of(samples, Settings { max_gap: 1.9 }).profiles.size == 0
+    }
+    :temperature_spike => {
+      samples.temperature[200] += 0.5
+      expect report_of(samples, Settings { temperature_spike: 0.49 }).flags[200].temperature
+        == :spike
+      expect report_of(samples, Settings { temperature_spike: 0.51 }).flags[200].temperature
+        == :good
+    }
+    :conductivity_spike => {
+      samples.conductivity[200] += 0.5
+      expect report_of(samples, Settings { conductivity_spike: 0.49 }).flags[200].conductivity
+        == :spike
+      expect report_of(samples, Settings { conductivity_spike: 0.51 }).flags[200].conductivity
+        == :good
+    }
+    :surface_pressure => {
+      expect samples.pressure[63].is_near(10.2, 1e-6)
+      expect report_of(samples, Settings { surface_pressure: 10.1 }).profiles[0].first == 63
+      expect report_of(samples, Settings { surface_pressure: 10.3 }).phases[63] == :surface
+    }
+    :min_speed => {
+      // The glider climbs at 0.12 dbar/s, and dives faster.
+      expect report_of(samples, Settings { min_speed: 0.11 }).phases.has(:climb)
+      expect report_of(samples, Settings { min_speed: 0.13 }).profiles.map(p => p.direction)
+        == [:down, :down]
+    }
+    :speed_window => {
+      held = samples.pressure[100]
+      samples.pressure[100..=110].fill(held)
+      expect report_of(samples, Settings { speed_window: 19.0 }).phases[105] == :stall
+      expect report_of(samples, Settings { speed_window: 21.0 }).phases[105] == :dive
+    }
+    :min_span => {
+      expect report_of(samples, Settings { min_span: 57.0 }).profiles.size == 4
+      expect report_of(samples, Settings { min_span: 60.0 }).profiles.size == 0
+    }
+    :max_pause => {
+      // The glider is at the surface for 78 s between its dives.
+      expect report_of(samples, Settings { max_pause: 80.0 }).pair_count == 3
+      expect report_of(samples, Settings { max_pause: 70.0 }).pair_count == 2
+    }
+    :bin_size => {
+      expect report_of(samples, Settings { bin_size: 10.0 }).profiles[0].bins.size == 6
+      expect report_of(samples, Settings { bin_size: 0.5 }).profiles[0].bins.size == 119
+    }
+    :latitude => {
+      // 1,059.7 dbar is 1,051.2 m down at the equator, and 1,045.7 m at a pole.
+      for edit pressure in samples.pressure { pressure += 1000.0 }
+      expect report_of(samples, Settings { latitude: 0.0 }).profiles[0].bins.size == 1052
+      expect report_of(samples, Settings { latitude: -90.0 }).profiles[0].bins.size == 1046
+    }
+    :max_lag => {
+      expect report_of(samples, Settings { max_lag: 1.5 }).applied.lag == 1.5
+      expect report_of(samples, Settings { max_lag: 0.0 }).flags
+        .all(f => not f.is_temperature_corrected)
+    }
+    :max_heat_fraction => {
+      expect report_of(samples, Settings { max_heat_fraction: 0.1 }).applied.heat_fraction == 0.1
+      expect report_of(samples, Settings { max_heat_fraction: 0.0 }).flags
+        .all(f => not f.is_conductivity_corrected)
+    }
+    :max_heat_time => {
+      expect report_of(samples, Settings { max_heat_time: 20.0 }).applied.heat_time
+        .is_near(20.0, 1e-9)
+      expect report_of(samples, Settings { max_heat_time: 0.25 }).estimated.heat_time <= 0.25
+      expect report_of(samples, Settings { max_heat_time: 50.0 }).applied.heat_time
+        .is_near(30.0, 1.0)
+    }
+    :min_improvement => {
+      // Nearly all of the disagreement can be removed, and no more than all.
+      all = report_of(samples, Settings {}).before.overall
+      expect not report_of(samples, Settings { min_improvement: 0.99 * all }).applied.is_nothing()
+      expect report_of(samples, Settings { min_improvement: 1.01 * all }).applied.is_nothing()
+    }
+    :outlier_floor => {
+      // The last climb is 0.5 °C too warm and has no salinity, which is 0.1 kg/m³.
+      samples = Mission { interval: 2.0 }.fly()
+      for edit temperature in samples.temperature[1190..] { temperature += 0.5 }
+      samples.conductivity[1190..].fill(F64.nan())
+      expect report_of(samples, Settings { outlier_floor: 0.09 }).outliers == [4]
+      expect report_of(samples, Settings { outlier_floor: 0.11 }).outliers == []
+    }
+  }
+}
