@@ -77,6 +77,23 @@ test "slow sensors are corrected in place, and the bins hold the true water" {
   }
 }
 
+test "where only half of the estimate is worth applying, the report says which" {
+  (lag, heat_fraction) = each((2.0, 0.02), (0.1, 0.3))
+  measured = Mission { lag, heat_fraction }.fly()
+  var samples = copy measured
+  report = clean_samples(edit samples, Settings { min_improvement: 0.03 })
+  expect report.estimated.lag > 0.0 and report.estimated.heat_fraction > 0.0
+  if lag == 2.0 {
+    expect report.applied == Correction { lag: report.estimated.lag }
+    expect samples.temperature != measured.temperature
+      and samples.conductivity == measured.conductivity
+  } else {
+    expect report.applied == Correction { ..report.estimated, lag: 0.0 }
+    expect samples.temperature == measured.temperature
+      and samples.conductivity != measured.conductivity
+  }
+}
+
 test "perfect sensors are left alone" {
   measured = Mission { noise: 0.002, seed: each(1..6) }.fly()
   var samples = copy measured

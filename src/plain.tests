@@ -1,11 +1,13 @@
 // A slow, plain version of the rules in NOTES.md, and tests that `clean` agrees with it. It calls
 // none of the library's steps, so that one slip can't change both.
 
-import /glider { Report }
+import /glider { Profile, Report }
 
 import ./missions { Samples }
 import ./phases { Direction, Leg, Phase }
 import ./quality { Quality }
+import ./seawater
+import ./sensors { Correction }
 import ./settings { Settings }
 import ./voyages { Voyage }
 
@@ -199,8 +201,152 @@ test "the labels and the profiles are those that a plain search finds" (seed: u3
   }) == legs
 }
 
+fn Outcome.with_temperature(self) -> List<Size> {
+  @located().filter(i => @report.flags[i].temperature is :good)
+}
+
+fn Outcome.with_salinity(self) -> List<Size> {
+  @with_temperature().filter(i => @report.flags[i].conductivity is :good)
+}
+
+// Returns those of `usable` at which the profile reached new water.
+fn Outcome.advances(self, profile: Profile, usable: [Size]) -> List<Size> {
+  (sign, label) = if profile.direction is :down { (1.0, Phase.dive) } else { (-1.0, Phase.climb) }
+  own = usable.filter(i => profile.first <= i <= profile.last and @report.phases[i] == label)
+  own.filter(i => own.all(j => j >= i or sign * (@given.pressure[i] - @given.pressure[j]) > 0.0))
+}
+
+// Returns the differences between the profile `earlier` and the next, at equal pressures.
+fn Outcome.differences(self, earlier: Size, usable: [Size], values: [F64]) -> List<F64> {
+  (a, b) =
+    (@advances(@report.profiles[earlier], usable), @advances(@report.profiles[earlier + 1], usable))
+  (sparse, dense) = if a.size <= b.size { (a, b) } else { (b, a) }
+  pressure = @given.pressure
+  downward = dense.sorted_by(i => pressure[i])
+  sparse.filter_map(i => {
+    k = try downward[min(1, downward.size)..].find_where(j => pressure[j] >= pressure[i])
+    (above, below) = (downward[k], downward[k + 1])
+    if pressure[above] > pressure[i] or @seconds_between(above, below) > @settings.max_gap {
+      return none
+    }
+
+    between = values[above] * (pressure[below] - pressure[i])
+      + values[below] * (pressure[i] - pressure[above])
+    some(values[i] - between / (pressure[below] - pressure[above]))
+  })
+}
+
+// Returns the disagreement in temperature, in salinity and overall. A pair is its earlier profile.
+fn Outcome.disagreement(self, pairs: [Size], samples: Samples) -> [F64; 3] {
+  salinity = @all().map(
+    i => seawater.salinity(samples.conductivity[i], samples.temperature[i], samples.pressure[i])
+  )
+  t = pairs.flat_map(pair => @differences(pair, @with_temperature(), samples.temperature))
+  s = pairs.flat_map(pair => @differences(pair, @with_salinity(), salinity))
+  density = t.sum(x => (0.2 * x).powi(2)) + s.sum(x => (0.8 * x).powi(2))
+  [
+    (t.sum(x => x * x) / F64(t.size)).sqrt(),
+    (s.sum(x => x * x) / F64(s.size)).sqrt(),
+    (density / F64(t.size)).sqrt(),
+  ]
+}
+
+// Returns the pairs that count, and the outliers.
+fn Outcome.plain_pairs(self) -> (List<Size>, List<Size>) {
+  profiles = @report.profiles
+  pairs = List.filled_by(max(profiles.size - 1, 0), k => Size(k)).filter(k => {
+    profiles[k].direction != profiles[k + 1].direction
+      and @seconds_between(profiles[k].last, profiles[k + 1].first) <= @settings.max_pause
+      and not @differences(k, @with_temperature(), @given.temperature).is_empty()
+  })
+
+  overalls = Map.of(pairs, pair => (pair, @disagreement([pair], @given)[2]))
+  median = overalls.values().sorted_by(x => x).get(pairs.size / 2) else 0.0
+  outliers = pairs.filter(k => overalls[k] > @settings.outlier_floor and overalls[k] > 5.0 * median)
+  (pairs.filter(pair => not outliers.has(pair)), outliers)
+}
+
+fn are_near(a: [F64], b: [F64]) -> Bool {
+  a.size == b.size and every i in 0..a.size {
+    a[i].is_near(b[i], 1e-9) or (a[i].is_nan() and b[i].is_nan())
+  }
+}
+
+test "the pairs and their disagreement are those that a plain search finds" (seed: u32) {
+  outcome = Outcome.new(seed)
+  (pairs, outliers) = outcome.plain_pairs()
+  Report { before, after, .. } = outcome.report
+  expect outcome.report.pair_count == pairs.size and outcome.report.outliers == outliers
+  expect are_near(
+    [before.temperature, before.salinity, before.overall],
+    outcome.disagreement(pairs, outcome.given),
+  )
+  expect are_near(
+    [after.temperature, after.salinity, after.overall],
+    outcome.disagreement(pairs, outcome.cleaned),
+  )
+}
+
+// Applies a correction by README.md's formulas. The wall's lag is the sum of what's left of each
+// change in the water since the last gap.
+fn Outcome.corrected(self, correction: Correction) -> Samples {
+  Correction { lag, heat_fraction, heat_time } = correction
+  var samples = copy @given
+  usable = @with_temperature()
+  for k, i in usable {
+    water = @given.temperature[i] + lag * @rate(usable, @given.temperature, k, 0.5)
+    if -3.0 <= water <= 45.0 { samples.temperature[i] = water }
+  }
+
+  for k, i in usable {
+    if heat_fraction == 0.0 or @report.flags[i].conductivity is not :good { continue }
+
+    var excess = 0.0
+    for n in @walk(usable, k, -1, F64.infinity())..k {
+      (a, b) = (usable[n], usable[n + 1])
+      warming = (samples.temperature[b] - samples.temperature[a]) / @seconds_between(a, b)
+      excess += warming * heat_time * (
+        (-@seconds_between(b, i) / heat_time).exp() - (-@seconds_between(a, i) / heat_time).exp()
+      )
+    }
+
+    water = samples.temperature[i]
+    conductivity = @given.conductivity[i] * seawater.temperature_factor(water)
+      / seawater.temperature_factor(water - heat_fraction * excess)
+    if 0.0 < conductivity <= 10.0 { samples.conductivity[i] = conductivity }
+  }
+
+  samples
+}
+
+test "the readings that go out are what the reported correction plainly gives" (seed: u32) {
+  outcome = Outcome.new(seed)
+  expected = outcome.corrected(outcome.report.applied)
+  expect are_near(outcome.cleaned.temperature, expected.temperature)
+  expect are_near(outcome.cleaned.conductivity, expected.conductivity)
+}
+
+test "as much of the estimate is applied as earns its place" (seed: u32) {
+  outcome = Outcome.new(seed)
+  (estimated, least) = (outcome.report.estimated, outcome.settings.min_improvement)
+  pairs = outcome.plain_pairs().0
+  var best = Correction {}, to_beat = outcome.disagreement(pairs, outcome.given)[2]
+  for correction in [
+    Correction { lag: estimated.lag },
+    Correction { ..estimated, lag: 0.0 },
+    estimated,
+  ] {
+    found = outcome.disagreement(pairs, outcome.corrected(correction))[2]
+    if found < to_beat and (to_beat.powi(2) - found.powi(2)).sqrt() >= least {
+      (best, to_beat) = (correction, found)
+    }
+  }
+
+  expect outcome.report.applied == best
+}
+
 // If the voyages lost their variety, the tests above would pass on nothing.
-test "the voyages have every kind of sample" {
+test "the voyages have every kind of sample and of outcome" {
   reports = List.filled_by(100, seed => Outcome.new(seed).report)
   for phase in Phase.all {
     expect reports.count(report => report.phases.has(phase)) >= 30
@@ -210,4 +356,11 @@ test "the voyages have every kind of sample" {
   expect reports.count(report => report.flags.any(flag => flag.pressure is :spike)) >= 10
   expect reports.count(report => report.flags.any(flag => flag.temperature is :spike)) >= 10
   expect reports.count(report => report.flags.any(flag => flag.conductivity is :spike)) >= 10
+  expect reports.count(report => not report.outliers.is_empty()) >= 5
+  for (has_lag, has_heat) in [(false, false), (true, false), (false, true), (true, true)] {
+    expect reports.count(
+      report => (report.applied.lag > 0.0, report.applied.heat_fraction > 0.0)
+        == (has_lag, has_heat)
+    ) >= 5
+  }
 }

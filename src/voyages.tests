@@ -12,7 +12,7 @@ pub fn Voyage.new(seed: Int) -> Voyage {
   var rng = random.new(seed)
   settings = some_settings(edit rng)
   var samples = wander(edit rng, settings)
-  for _ in 0..rng.below(12) { damage(edit samples, edit rng) }
+  for _ in 0..rng.below(30) { damage(edit samples, edit rng) }
   Voyage { samples, settings }
 }
 
@@ -31,10 +31,10 @@ fn some_settings(edit rng: random.Rng) -> Settings {
     max_pause: one_of(edit rng, [30.0, 200.0, 5000.0]),
     bin_size: one_of(edit rng, [0.25, 4.0]),
     latitude: one_of(edit rng, [-90.0, 0.0]),
-    max_lag: one_of(edit rng, [0.0, 1.0, 20.0, 20.0]),
-    max_heat_fraction: one_of(edit rng, [0.0, 0.05, 0.5, 0.5]),
+    max_lag: one_of(edit rng, [0.0, 1.0, 20.0, 20.0, 20.0]),
+    max_heat_fraction: one_of(edit rng, [0.0, 0.05, 0.5, 0.5, 0.5]),
     max_heat_time: one_of(edit rng, [5.0, 200.0]),
-    min_improvement: one_of(edit rng, [0.0, 0.01, 0.1]),
+    min_improvement: one_of(edit rng, [0.0, 0.02, 0.05, 0.1]),
     outlier_floor: one_of(edit rng, [0.01, 0.5]),
   }
 }
@@ -44,8 +44,9 @@ fn some_settings(edit rng: random.Rng) -> Settings {
 fn wander(edit rng: random.Rng, settings: Settings) -> Samples {
   var samples = Samples {}, time = 0.0, pressure = one_of(edit rng, [0.0, 30.0]), sign = 1.0
   var thermistor = true_temperature(pressure), wall = thermistor
-  (lag, heat_fraction) = (one_of(edit rng, [0.0, 2.0, 2.0]), one_of(edit rng, [0.0, 0.2, 0.2]))
-  for _ in 0..rng.below(14) {
+  (lag, heat_fraction) =
+    (one_of(edit rng, [0.0, 1.0, 2.0, 4.0]), one_of(edit rng, [0.0, 0.05, 0.1, 0.2]))
+  for _ in 0..rng.below(30) {
     speed = sign * one_of(edit rng, [0.0, 0.015625, 0.125, 0.25, 0.375, 0.375, 0.5, 0.5])
     interval = one_of(edit rng, [0.125, 1.0, 2.0, 2.0, 3.0, 4.0])
     fouling = if rng.below(8) == 0 { 0.5 } else { 0.0 }
