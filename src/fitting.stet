@@ -13,7 +13,7 @@
 import ./pairs { Match, Pair, density_per_degree, density_per_salinity }
 import ./quality { Flags }
 import ./record { Record }
-import ./search { minimize }
+import ./search { extra_narrowings, minimize }
 import ./seawater
 import ./sensors { Correction, excess_over_wall }
 import ./settings { Settings }
@@ -28,10 +28,33 @@ data Effort { scans: Size, narrowings: Size }
 const rough_effort = Effort { scans: 8, narrowings: 4 }
 const fine_effort = Effort { scans: 2, narrowings: 9 }
 
+// The searches' efforts suit limits of up to these many seconds. A wider range gets more, so that a
+// job which passes a huge number for "no limit" gets as good a fit.
+const usual_max_lag = 10.0
+const usual_max_heat_time = 120.0
+
+// Returns the effort that scans a range of heat_time at least as closely as the usual one.
+fn rough_effort_for(shortest: F64, longest: F64) -> Effort {
+  width = (longest.ln() - shortest.ln()) / (usual_max_heat_time.ln() - min_heat_time.ln())
+  scans = (F64(rough_effort.scans) * max(width, 1.0)).ceil().to_int(1, 1100)
+    else panic("both ends are finite and above zero")
+  Effort { ..rough_effort, scans }
+}
+
 pub fn fit(record: Record, flags: [Flags], pairs: [Pair], settings: Settings) -> Correction {
   var model = Model.new(record, flags, pairs, settings.max_gap)
-  (shortest, longest) = (min(min_heat_time, settings.max_heat_time), settings.max_heat_time)
-  rough = model.search(shortest, longest, rough_effort, record.time, pairs, settings)
+  shortest = min(min_heat_time, settings.max_heat_time)
+
+  // Walls that are slower than the whole record all look much alike, so they aren't searched.
+  duration = if model.samples is [first, .., last] {
+    record.time[last] - record.time[first]
+  } else {
+    0.0
+  }
+
+  longest = min(settings.max_heat_time, max(duration, usual_max_heat_time))
+  effort = rough_effort_for(shortest, longest)
+  rough = model.search(shortest, longest, effort, record.time, pairs, settings)
   if rough.heat_fraction == 0.0 { return rough }
 
   // Much stored heat makes the first order too coarse, and would bias the lag by several percent.
@@ -176,7 +199,8 @@ fn Cost.of(self, correction: Correction) -> F64 {
 }
 
 fn Cost.best(self, settings: Settings) -> Correction {
-  lag = minimize(0.0, settings.max_lag, 100, 16, x => @of(@best_with_lag(x, settings)))
+  narrowings = 16 + extra_narrowings(settings.max_lag / usual_max_lag)
+  lag = minimize(0.0, settings.max_lag, 100, narrowings, x => @of(@best_with_lag(x, settings)))
   @best_with_lag(lag, settings)
 }
 

@@ -86,3 +86,22 @@ test "no correction that's tried by brute force does noticeably better" {
     }
   }
 }
+
+test "a huge limit is as good as none" {
+  limit = each(1e3, 1e9, 1e30, F64.max_value())
+  settings = each(Settings { max_lag: limit }, Settings { max_heat_time: limit })
+  mission = Mission {
+    dives: 2,
+    interval: 2.0,
+    lag: each(0.5, 4.0),
+    heat_fraction: each(0.04, 0.2),
+    heat_time: each(8.0, 60.0),
+    noise: 0.001,
+  }
+
+  samples = mission.fly()
+  (found, usual) = (fitted(samples, settings), fitted(samples))
+  expect found.lag.is_near(usual.lag, 0.01 * usual.lag)
+  expect found.heat_fraction.is_near(usual.heat_fraction, 0.02 * usual.heat_fraction)
+  expect found.heat_time.is_near(usual.heat_time, 0.02 * usual.heat_time)
+}

@@ -31,4 +31,11 @@ pub fn minimize(low: F64, high: F64, scans: Size, narrowings: Size, cost: fn(F64
   best
 }
 
+// Returns how many more narrowings keep a search as precise, if its range is `ratio` times as wide.
+pub fn extra_narrowings(ratio: F64) -> Size {
+  if ratio <= 1.0 { return 0 }
+  (ratio.ln() / -(1.0 - golden_section).ln()).ceil().to_int(0, 1500)
+    else panic("the ratio is finite")
+}
+
 const golden_section = 0.381966011250105
