@@ -26,4 +26,4 @@
 - Readings at the surface and in stalls are corrected too. One that would be corrected out of its range stays as it was measured, and isn't flagged as corrected.
 - The lag alone, the stored heat alone and then both are tried, and each is taken only if it beats the best so far by `min_improvement`. So a gain that's at the level of noise isn't applied.
 - Outlying pairs don't count toward the fit or the disagreement, but their profiles are still corrected and binned, and their readings aren't flagged.
-- The stored heat's time constant is sought from 0.5 s up to `max_heat_time`, but not beyond the record's length or 120 s, whichever is more. After a gap, the cell is taken to hold none.
+- The stored heat's time constant is sought from 0.5 s up to `max_heat_time`, but not beyond the longest run of samples without a gap, or 120 s, whichever is more. After a gap, the cell is taken to hold none.

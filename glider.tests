@@ -1,6 +1,7 @@
 import random
 
 import ./src/missions { Mission, Samples, true_salinity, true_temperature }
+import ./src/voyages { Voyage }
 
 fn clean_samples(edit samples: Samples, settings: Settings = Settings {}) -> Report {
   clean(
@@ -210,4 +211,36 @@ test "a small lag is still corrected where waves cause nearly all the disagreeme
   report = clean_samples(edit samples)
   expect report.after.overall > 0.99 * report.before.overall
   expect report.applied.lag.is_near(0.6, 0.15)
+}
+
+// If anything were measured across a gap, in the fit or anywhere else, its length would matter.
+test "making the gaps longer changes nothing" (seed: u32) {
+  voyage = Voyage.new(seed)
+  settings = Settings { ..voyage.settings, max_pause: 1e9 }
+  var usual = copy voyage.samples, stretched = copy voyage.samples
+  var previous = F64.nan(), added = 0.0
+  for edit time in stretched.time {
+    if time.is_nan() { continue }
+    if time - previous > settings.max_gap { added += 1024.0 }
+    previous = time
+    time += added
+  }
+
+  // The text of a report has every number in full, and unlike == it can compare NaNs.
+  expect "{clean_samples(edit stretched, settings)}" == "{clean_samples(edit usual, settings)}"
+  expect same_bits(stretched.temperature, usual.temperature)
+  expect same_bits(stretched.conductivity, usual.conductivity)
+}
+
+test "what a bad reading holds changes nothing else" (seed: u32) {
+  Voyage { samples, settings } = Voyage.new(seed)
+  var usual = copy samples, swapped = copy samples
+  report = clean_samples(edit usual, settings)
+  for i, flags in report.flags {
+    if flags.pressure is :out_of_range { swapped.pressure[i] = 1e6 }
+    if flags.temperature is :out_of_range { swapped.temperature[i] = 99.0 }
+    if flags.conductivity is :out_of_range { swapped.conductivity[i] = 99.0 }
+  }
+
+  expect "{clean_samples(edit swapped, settings)}" == "{report}"
 }

@@ -45,13 +45,8 @@ pub fn fit(record: Record, flags: [Flags], pairs: [Pair], settings: Settings) ->
   var model = Model.new(record, flags, pairs, settings.max_gap)
   shortest = min(min_heat_time, settings.max_heat_time)
 
-  // Walls that are slower than the whole record all look much alike, so they aren't searched.
-  duration = if model.samples is [first, .., last] {
-    record.time[last] - record.time[first]
-  } else {
-    0.0
-  }
-
+  // Walls that are slower than the longest run of samples all look much alike, so aren't searched.
+  duration = longest_run(record.time, model.samples, settings.max_gap)
   longest = min(settings.max_heat_time, max(duration, usual_max_heat_time))
   effort = rough_effort_for(shortest, longest)
   rough = model.search(shortest, longest, effort, record.time, pairs, settings)
@@ -62,6 +57,17 @@ pub fn fit(record: Record, flags: [Flags], pairs: [Pair], settings: Settings) ->
   model.make_exact_at(rough, record, flags, settings.max_gap)
   (low, high) = (max(shortest, rough.heat_time / 1.25), min(longest, rough.heat_time * 1.25))
   model.search(low, high, fine_effort, record.time, pairs, settings)
+}
+
+// Returns the most seconds that `samples` go on for without a gap.
+fn longest_run(time: [F64], samples: [Size], max_gap: F64) -> F64 {
+  var longest = 0.0, start = 0
+  for k, i in samples {
+    if k > 0 and time[i] - time[samples[k - 1]] > max_gap { start = k }
+    longest = max(longest, time[i] - time[samples[start]])
+  }
+
+  longest
 }
 
 // The four terms of a formula above, at one sample.

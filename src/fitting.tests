@@ -105,3 +105,8 @@ test "a huge limit is as good as none" {
   expect found.heat_fraction.is_near(usual.heat_fraction, 0.02 * usual.heat_fraction)
   expect found.heat_time.is_near(usual.heat_time, 0.02 * usual.heat_time)
 }
+
+test "the longest run ends at a gap" {
+  time = [0.0, 5.0, 11.0, 16.0, 21.0, 27.0]
+  expect longest_run(time, [0, 1, 2, 3, 4, 5], 5.0) == 10.0 and longest_run(time, [], 5.0) == 0.0
+}
