@@ -244,3 +244,8 @@ test "what a bad reading holds changes nothing else" (seed: u32) {
 
   expect "{clean_samples(edit swapped, settings)}" == "{report}"
 }
+
+// This is one of UNESCO's check values, in the library's units.
+test "salinity takes conductivity, temperature and then pressure" {
+  expect salinity(5.14968, 19.9952, 2000.0).is_near(37.2456, 1e-4)
+}

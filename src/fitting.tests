@@ -110,3 +110,18 @@ test "the longest run ends at a gap" {
   time = [0.0, 5.0, 11.0, 16.0, 21.0, 27.0]
   expect longest_run(time, [0, 1, 2, 3, 4, 5], 5.0) == 10.0 and longest_run(time, [], 5.0) == 0.0
 }
+
+test "it looks as far as the settings allow" {
+  samples = Mission { dives: 1, lag: 12.0 }.fly()
+  expect fitted(samples, Settings { max_lag: 20.0 }).lag.is_near(12.0, 0.1)
+
+  slow_wall = Mission { heat_fraction: 0.1, heat_time: 200.0 }.fly()
+  expect fitted(slow_wall, Settings { max_heat_time: 400.0 }).heat_time.is_near(200.0, 10.0)
+}
+
+test "the stored heat's time constant is sought from half a second up" {
+  heat_time = each(0.2, 0.6)
+  samples = Mission { dives: 1, interval: 0.25, heat_fraction: 0.5, heat_time }.fly()
+  found = fitted(samples, Settings { max_lag: 0.0, max_heat_fraction: 0.5 })
+  expect found.heat_time.is_near(max(heat_time, 0.5), 0.01)
+}

@@ -95,3 +95,12 @@ test "the disagreement is what a plain search finds" (seed: u8) {
   expect found.temperature.is_near(temperature, 1e-9) and found.salinity.is_near(salinity, 1e-9)
   expect found.overall.is_near((0.2 * temperature).hypot(0.8 * salinity), 1e-9)
 }
+
+test "a pair that's exactly at the floor is no outlier" {
+  var samples = Mission {}.fly()
+  for edit temperature in samples.temperature[2380..] { temperature += 2.0 }
+  var pairs = pairs_of(samples)
+  worst = disagreement(samples.record(), pairs[4..]).overall
+  expect remove_outliers(edit pairs, samples.record(), worst) == []
+  expect remove_outliers(edit pairs, samples.record(), 0.999 * worst) == [4]
+}

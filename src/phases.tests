@@ -111,3 +111,8 @@ test "labels and legs agree on any path" (steps: List<i8>) {
     expect if leg.direction is :down { change >= 5.0 } else { change <= -5.0 }
   }
 }
+
+test "a profile may cover exactly min_span" {
+  expect split_sparse([3.0, 5.5, 8.0]).drawing() == "vvv"
+  expect split_sparse([8.0, 5.5, 3.0]).drawing() == "^^^"
+}
