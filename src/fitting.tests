@@ -125,3 +125,12 @@ test "the stored heat's time constant is sought from half a second up" {
   found = fitted(samples, Settings { max_lag: 0.0, max_heat_fraction: 0.5 })
   expect found.heat_time.is_near(max(heat_time, 0.5), 0.01)
 }
+
+test "where the stored heat is held down, the lag is the best for what's allowed" {
+  samples = Mission { dives: 2, interval: 2.0, lag: 3.0, heat_fraction: 0.1 }.fly()
+  found = fitted(samples, Settings { max_heat_fraction: each(0.0, 0.05) })
+  for change in [-0.05, 0.05] {
+    nearby = Correction { ..found, lag: max(0.0, found.lag + change) }
+    expect disagreement_after(samples, found) <= disagreement_after(samples, nearby)
+  }
+}
