@@ -70,14 +70,15 @@ export fn clean(
     phases.legs_match_labels(legs, result.phases, pressure, result.flags, settings.min_span)
   }
 
-  // The shallow samples are those at the surface, and one with no place starts nothing new.
+  // The located samples at the surface are exactly the shallow ones. A sample that isn't located is
+  // a stall, or follows the one before it.
   claim if succeeds {
     phases.surface_is_labeled(result.phases, pressure, result.flags, settings.surface_pressure)
       and phases.unlocated_follow(result.phases, result.flags)
   }
 
-  // The report has the flags and the flight that these settings give, so their own claims hold of
-  // it.
+  // The flags, labels and profiles are what `assess` and `split` give for these settings, so those
+  // functions' claims hold of the report.
   claim if succeeds {
     given = Record { time, pressure, temperature: old temperature, conductivity: old conductivity }
     assessed = quality.assess(given, settings)
@@ -124,7 +125,8 @@ export fn clean(
   // What's applied is none of the estimate, one half of it or all of it.
   claim if succeeds { result.applied.is_part_of(result.estimated) }
 
-  // Those are the true disagreements of the arrays that came in and went out, at the same places.
+  // The report has the true disagreements of the arrays that came in and went out, at the same
+  // places.
   claim if succeeds {
     given = Record { time, pressure, temperature: old temperature, conductivity: old conductivity }
     places = survey(given, settings).paired

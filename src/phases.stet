@@ -17,7 +17,7 @@ pub table Direction | sign: F64 | phase: Phase {
 }
 
 // Pressure rises on the way down. The claims about a leg's span and speed rest on this.
-claim Direction.down.sign > 0.0 and Direction.up.sign < 0.0
+claim Direction.down.sign == 1.0 and Direction.up.sign == -1.0
 
 // One dive or climb, from the sample `first` to the sample `last`. It may have stalls inside it.
 pub data Leg { direction: Direction, first: Size, last: Size }
