@@ -18,8 +18,7 @@ fn two_dives() -> Samples {
   Mission { dives: 2, interval: 2.0, lag: 2.0, heat_fraction: 0.2, heat_time: 30.0 }.fly()
 }
 
-// Each case tries values on both sides of where the outcome changes. The match has to name
-// every setting, so a new one can't go untested.
+// The match has to name every setting, so a new one can't go untested.
 test "each setting decides what it says it does" {
   var samples = two_dives()
   match each(Setting.all) {
