@@ -115,6 +115,24 @@ test "in well-mixed water, no reading moves by more than its noise's range" {
   }
 }
 
+// To save power, pilots often switch the sensors off soon after the turn, and on for the next dive.
+fn switch_off_climbs(edit samples: Samples, above: F64) {
+  for i in 1..samples.time.size {
+    if samples.pressure[i] < min(above, samples.pressure[i - 1]) {
+      (samples.temperature[i], samples.conductivity[i]) = (F64.nan(), F64.nan())
+    }
+  }
+}
+
+test "pairs that meet only in even water don't spoil the rest of the dives" {
+  var measured = Mission { dives: 6, noise: 0.002 }.fly()
+  switch_off_climbs(edit measured, above: 50.0)
+  var samples = copy measured
+  report = clean_samples(edit samples)
+  expect report.profiles[0].bins[27].salinity.value.is_near(true_salinity(27.7), 0.01)
+  expect report.pair_count == 11 and same_bits(samples.conductivity, measured.conductivity)
+}
+
 test "a second cleaning finds almost nothing more" {
   var samples = slow_sensors.fly()
   _ = clean_samples(edit samples)
