@@ -1,7 +1,7 @@
 import random
 
 import ./src/missions { Mission, Samples, true_salinity, true_temperature }
-import ./src/voyages { Voyage }
+import ./src/voyages { Voyage, one_of }
 
 fn clean_samples(edit samples: Samples, settings: Settings = Settings {}) -> Report {
   clean(
@@ -131,6 +131,28 @@ test "pairs that meet only in even water don't spoil the rest of the dives" {
   report = clean_samples(edit samples)
   expect report.profiles[0].bins[27].salinity.value.is_near(true_salinity(27.7), 0.01)
   expect report.pair_count == 11 and same_bits(samples.conductivity, measured.conductivity)
+}
+
+// The pairs meet in all of the water, in the faint tail of the warm water, or in even water alone.
+test "no more stored heat is applied than the cell has" (seed: u32) {
+  var rng = random.new(seed)
+  mission = Mission {
+    dives: 6,
+    interval: one_of(edit rng, [1.0, 2.0]),
+    lag: one_of(edit rng, [0.0, 0.6, 1.5]),
+    heat_fraction: one_of(edit rng, [0.0, 0.06, 0.15]),
+    noise: one_of(edit rng, [0.0005, 0.002, 0.01]),
+    seed,
+  }
+
+  var samples = mission.fly()
+  above = one_of(edit rng, [0.0, 35.0, 40.0, 45.0, 50.0])
+  switch_off_climbs(edit samples, above)
+  report = clean_samples(edit samples)
+  expect report.applied.heat_fraction <= mission.heat_fraction + 0.02
+
+  // Enough is still applied to leave little but the noise, which is worth about 1.5 times its size.
+  expect report.after.overall <= 2.0 * mission.noise + 0.0005
 }
 
 test "a second cleaning finds almost nothing more" {

@@ -16,7 +16,7 @@ pub fn Voyage.new(seed: Int) -> Voyage {
   Voyage { samples, settings }
 }
 
-fn one_of(edit rng: random.Rng, choices: [F64]) -> F64 { choices[rng.below(choices.size)] }
+pub fn one_of(edit rng: random.Rng, choices: [F64]) -> F64 { choices[rng.below(choices.size)] }
 
 // No setting has its default, so one that's ignored at any of its uses shows.
 fn some_settings(edit rng: random.Rng) -> Settings {
