@@ -9,7 +9,13 @@
 // where only c and d depend on heat_time. For one heat_time, the squared disagreement is then a
 // polynomial in the other two, whose coefficients take one pass over the record. So only the search
 // for heat_time has to go back to the samples.
+//
+// Salinity is worked out from temperature, so it has the thermometer's noise in it. Correcting for
+// stored heat cancels up to 2 × heat_fraction of that noise's square, whether or not the cell holds
+// any heat. The fit gives no credit for that, or in even water it would always take the most heat
+// that's allowed.
 
+import arrays
 import ./pairs { Match, Pair, density_per_degree, density_per_salinity }
 import ./quality { Flags }
 import ./record { Record }
@@ -85,6 +91,8 @@ type Model {
   // Salinity's terms at every sample of the record. Only those that have a salinity are read.
   salinity_terms: List<Terms>,
   temperature_products: Products,
+  // The noise that salinity's terms share with temperature's, in units of salinity.
+  noise_products: Products,
 }
 
 fn Model.new(record: Record, flags: [Flags], pairs: [Pair], max_gap: F64) -> Model {
@@ -92,14 +100,24 @@ fn Model.new(record: Record, flags: [Flags], pairs: [Pair], max_gap: F64) -> Mod
   warming = sensors.warming(record, samples, max_gap)
   salinity_per_degree = samples.map(i => salinity_slope(record, i))
 
-  var terms = List.filled(record.size(), [0.0; 4]), temperature_products = [[0.0; 4]; 4]
-  for k, i in samples { terms[i] = [record.temperature[i], warming[k], 0.0, 0.0] }
-  for pair in pairs {
-    add_products(edit temperature_products, pair.temperatures, terms)
+  var temperature_terms = List.filled(record.size(), [0.0; 4])
+  var salinity_terms = List.filled(record.size(), [0.0; 4])
+  for k, i in samples {
+    temperature_terms[i] = [record.temperature[i], warming[k], 0.0, 0.0]
+    salinity_terms[i] = [record.salinity(i), salinity_per_degree[k] * warming[k], 0.0, 0.0]
   }
 
-  for k, i in samples {
-    terms[i] = [record.salinity(i), salinity_per_degree[k] * warming[k], 0.0, 0.0]
+  var temperature_products = [[0.0; 4]; 4], noise_products = [[0.0; 4]; 4]
+  for pair in pairs {
+    add_products(edit temperature_products, pair.temperatures, temperature_terms)
+    for k, each in pair.salinities {
+      slope = salinity_slope(record, each.sample)
+      add_product(
+        edit noise_products,
+        noise(pair.salinities, k, salinity_terms),
+        arrays.map(noise(pair.salinities, k, temperature_terms), degrees => slope * degrees),
+      )
+    }
   }
 
   Model {
@@ -107,8 +125,9 @@ fn Model.new(record: Record, flags: [Flags], pairs: [Pair], max_gap: F64) -> Mod
     samples,
     warming,
     salinity_per_degree,
-    salinity_terms: terms,
+    salinity_terms,
     temperature_products,
+    noise_products,
   }
 }
 
@@ -179,29 +198,59 @@ fn Model.cost(self, heat_time: F64, pairs: [Pair]) -> Cost {
     add_products(edit salinity, pair.salinities, @salinity_terms)
   }
 
-  Cost { heat_time, temperature: @temperature_products, salinity }
+  Cost { heat_time, temperature: @temperature_products, salinity, noise: @noise_products }
 }
 
 fn add_products(edit products: Products, matches: [Match], terms: [Terms]) {
   for each in matches {
-    var differences = [0.0; 4]
-    for n in 0..4 { differences[n] = each.difference(i => terms[i][n]) }
-    for row in 0..4 {
-      for column in 0..4 {
-        products[row][column] += differences[row] * differences[column]
-      }
-    }
+    found = differences(each, terms)
+    add_product(edit products, found, found)
   }
 }
 
-// The disagreement as a function of lag and heat_fraction, for one heat_time.
-data Cost { heat_time: F64, temperature: Products, salinity: Products }
+fn add_product(edit products: Products, left: Terms, right: Terms) {
+  for row in 0..4 {
+    for column in 0..4 { products[row][column] += left[row] * right[column] }
+  }
+}
 
-// Returns the sum of the squared differences in density that a correction would leave.
+fn differences(at: Match, terms: [Terms]) -> Terms {
+  var found = [0.0; 4]
+  for n in 0..4 { found[n] = at.difference(i => terms[i][n]) }
+  found
+}
+
+// Returns a sample of the noise in a pair's differences, near `matches[k]`. The ocean and the
+// sensors' slowness change them smoothly from one match to the next, and noise doesn't.
+fn noise(matches: [Match], k: Size, terms: [Terms]) -> Terms {
+  // With too few matches to tell, it could all be noise.
+  if matches.size < 3 { return differences(matches[k], terms) }
+
+  // A second difference has six times the variance of the noise in it.
+  middle = k.clamp(1, matches.size - 2)
+  [a, b, c] = arrays.map([-1, 0, 1], step => differences(matches[middle + step], terms))
+  arrays.map([0, 1, 2, 3], n => (a[n] - 2.0 * b[n] + c[n]) / 6.0.sqrt())
+}
+
+// The disagreement as a function of lag and heat_fraction, for one heat_time.
+data Cost { heat_time: F64, temperature: Products, salinity: Products, noise: Products }
+
+// Returns the sum of the squared differences in density that a correction would leave, if it
+// cancelled no noise.
 fn Cost.of(self, correction: Correction) -> F64 {
   factors = factors_of(correction)
+  cancelled = 2.0 * correction.heat_fraction * @noise_at(correction.lag)
   density_per_degree.powi(2) * product(factors, @temperature, factors)
-    + density_per_salinity.powi(2) * product(factors, @salinity, factors)
+    + density_per_salinity.powi(2) * (product(factors, @salinity, factors) + cancelled)
+}
+
+// The noise is only an estimate, and too low a one would let some of it pass for stored heat.
+const noise_margin = 2.0
+
+// Returns the most that the thermometer's noise may add to the squared differences in salinity.
+fn Cost.noise_at(self, lag: F64) -> F64 {
+  factors = factors_of(Correction { lag })
+  noise_margin * max(product(factors, @noise, factors), 0.0)
 }
 
 fn Cost.best(self, settings: Settings) -> Correction {
@@ -213,7 +262,7 @@ fn Cost.best(self, settings: Settings) -> Correction {
 // For a fixed lag, the cost is a parabola in heat_fraction.
 fn Cost.best_with_lag(self, lag: F64, settings: Settings) -> Correction {
   (unheated, heat) = ([1.0, lag, 0.0, 0.0], [0.0, 0.0, 1.0, lag])
-  fraction = -product(unheated, @salinity, heat) / product(heat, @salinity, heat)
+  fraction = -(product(unheated, @salinity, heat) + @noise_at(lag)) / product(heat, @salinity, heat)
 
   // The fraction is NaN if there are no salinities, or the temperature never changed.
   if not (fraction > 0.0 and settings.max_heat_fraction > 0.0) { return Correction { lag } }
