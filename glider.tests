@@ -155,6 +155,16 @@ test "no more stored heat is applied than the cell has" (seed: u32) {
   expect report.after.overall <= 2.0 * mission.noise + 0.0005
 }
 
+test "pressure that's logged in whole dbar doesn't pass for a lag" {
+  var measured = Mission {}.fly()
+  for edit pressure in measured.pressure { pressure = pressure.round() }
+  var samples = copy measured
+  _ = clean_samples(edit samples)
+  for i, temperature in measured.temperature {
+    expect samples.temperature[i].is_near(temperature, 0.03)
+  }
+}
+
 test "a second cleaning finds almost nothing more" {
   var samples = slow_sensors.fly()
   _ = clean_samples(edit samples)
