@@ -165,6 +165,25 @@ test "pressure that's logged in whole dbar doesn't pass for a lag" {
   }
 }
 
+test "the lag that's found doesn't depend on how noisy or coarse the pressure is" (seed: u32) {
+  var rng = random.new(seed)
+  mission = Mission {
+    dives: 4,
+    interval: one_of(edit rng, [0.25, 0.5]),
+    jitter: 0.2,
+    lag: one_of(edit rng, [0.0, 0.6, 1.5]),
+    seed,
+  }
+
+  var samples = mission.fly()
+  (noise, step) = (one_of(edit rng, [0.0, 0.03, 0.1]), one_of(edit rng, [0.001, 0.1, 0.5]))
+  for edit pressure in samples.pressure {
+    pressure = ((pressure + noise * rng.normal()) / step).round() * step
+  }
+
+  expect clean_samples(edit samples).applied.lag.is_near(mission.lag, 0.25)
+}
+
 test "a second cleaning finds almost nothing more" {
   var samples = slow_sensors.fly()
   _ = clean_samples(edit samples)
