@@ -25,7 +25,7 @@
 - A profile never runs through the surface, so it begins or ends at `surface_pressure`.
 - A sample with no good time or pressure takes the label of the last one that has them, even just after a profile's last sample. At either end of the record, or in a gap, it's a stall, unless the gap begins and ends at the surface.
 - Bins leave out stalls and flagged readings. A bin's salinity is the mean of its samples' salinities.
-- A profile is paired with the next if that goes the other way. Each sample of the one with fewer samples is compared with the other, interpolated to the same pressure.
+- A profile is paired with the next if that goes the other way. Each sample of the one with fewer samples is compared with the other, interpolated to the same pressure. Where a profile has several samples at one pressure, only the middle one counts.
 - Readings at the surface and in stalls are corrected too. One that would be corrected out of its range stays as it was measured, and isn't flagged as corrected.
 - The lag alone, the stored heat alone and then both are tried, and each is taken only if it beats the best so far by `min_improvement`.
 - The fit gives stored heat no credit for cancelling the thermometer's noise. Where the pairs show little but noise, it finds too small a correction, or none.

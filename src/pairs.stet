@@ -66,21 +66,22 @@ pub fn find(record: Record, flags: [Flags], flight: Flight, settings: Settings) 
   pairs
 }
 
-// Returns the leg's usable samples from the top down. Water that it crossed twice counts once.
+// Returns the leg's usable samples from the top down, with one for each pressure.
+//
+// The choice mustn't favor samples whose pressure errs ahead of the glider, as taking the first to
+// reach each depth would, since that looks just like a lag. So where several have one pressure, the
+// middle one stands for them.
 fn downward(record: Record, flight: Flight, leg: Leg, is_usable: fn(Size) -> Bool) -> List<Size> {
   claim every i in result { is_part_of(i, leg, flight) and is_usable(i) }
 
-  var samples = List<Size>(), farthest = -F64.infinity()
+  var samples = List<Size>()
   for i in leg.first..=leg.last {
-    progress = record.pressure[i] * leg.direction.sign
-    if flight.phases[i] == leg.direction.phase and is_usable(i) and progress > farthest {
-      samples.push(i)
-      farthest = progress
-    }
+    if flight.phases[i] == leg.direction.phase and is_usable(i) { samples.push(i) }
   }
 
   if leg.direction is :up { samples.reverse() }
-  samples
+  samples.sort_by(i => record.pressure[i])
+  samples.chunks_by(i => record.pressure[i]).map(level => level[level.size / 2])
 }
 
 // Matches two profiles, each listed from the top down. The one with more samples is interpolated,

@@ -209,17 +209,20 @@ fn Outcome.with_salinity(self) -> List<Size> {
   @with_temperature().filter(i => @report.flags[i].conductivity is :good)
 }
 
-// Returns those of `usable` at which the profile reached new water.
-fn Outcome.advances(self, profile: Profile, usable: [Size]) -> List<Size> {
+// Returns the profile's part of `usable`, with only the middle one of those at each pressure.
+fn Outcome.levels(self, profile: Profile, usable: [Size]) -> List<Size> {
   (sign, label) = if profile.direction is :down { (1.0, Phase.dive) } else { (-1.0, Phase.climb) }
   own = usable.filter(i => profile.first <= i <= profile.last and @report.phases[i] == label)
-  own.filter(i => own.all(j => j >= i or sign * (@given.pressure[i] - @given.pressure[j]) > 0.0))
+  own.filter(i => {
+    level = own.filter(j => @given.pressure[j] == @given.pressure[i])
+    level.count(j => sign * F64(i - j) > 0.0) == level.size / 2
+  })
 }
 
 // Returns the differences between the profile `earlier` and the next, at equal pressures.
 fn Outcome.differences(self, earlier: Size, usable: [Size], values: [F64]) -> List<F64> {
   (a, b) =
-    (@advances(@report.profiles[earlier], usable), @advances(@report.profiles[earlier + 1], usable))
+    (@levels(@report.profiles[earlier], usable), @levels(@report.profiles[earlier + 1], usable))
   (sparse, dense) = if a.size <= b.size { (a, b) } else { (b, a) }
   pressure = @given.pressure
   downward = dense.sorted_by(i => pressure[i])
