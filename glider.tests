@@ -184,6 +184,14 @@ test "the lag that's found doesn't depend on how noisy or coarse the pressure is
   expect clean_samples(edit samples).applied.lag.is_near(mission.lag, 0.25)
 }
 
+test "a row of zeros from sensors that are starting up doesn't spoil the record" {
+  var samples = slow_sensors.fly()
+  samples.pressure[..100].fill(F64.nan())
+  (samples.pressure[99], samples.temperature[99], samples.conductivity[99]) = (0.0, 0.0, 0.0)
+  expect clean_samples(edit samples).applied.lag.is_near(1.5, 0.03)
+  expect samples.temperature[100].is_near(true_temperature(samples.pressure[100]), 0.01)
+}
+
 test "a second cleaning finds almost nothing more" {
   var samples = slow_sensors.fly()
   _ = clean_samples(edit samples)
