@@ -192,6 +192,48 @@ test "a row of zeros from sensors that are starting up doesn't spoil the record"
   expect samples.temperature[100].is_near(true_temperature(samples.pressure[100]), 0.01)
 }
 
+type Column = time | pressure | temperature | conductivity
+
+fn column_of(edit samples: Samples, column: Column) -> edit List<F64> {
+  match column {
+    :time => samples.time
+    :pressure => samples.pressure
+    :temperature => samples.temperature
+    :conductivity => samples.conductivity
+  }
+}
+
+test "one or two wild readings do no more harm than missing ones, wherever they are" (seed: u32) {
+  var rng = random.new(seed), wild = Mission { ..slow_sensors, dives: 2, interval: 2.0 }.fly()
+  (size, gap) = (wild.time.size, 10 + rng.below(800))
+  wild.time[gap..gap + 40].fill(F64.nan())
+
+  // They're at an end of the record or of the gap, or near one, or anywhere.
+  near = [0, gap, gap + 40, size, rng.below(size)][rng.below(5)]
+  start = (near - 4 + rng.below(8)).clamp(0, size - 1)
+  end = min(start + 1 + rng.below(2), size)
+  (column, error) =
+    [(Column.pressure, 20.0), (:temperature, 5.0), (:conductivity, 0.5)][rng.below(3)]
+  sign = one_of(edit rng, [1.0, -1.0])
+
+  var missing = copy wild
+  column_of(edit missing, column)[start..end].fill(F64.nan())
+  for edit reading in column_of(edit wild, column)[start..end] { reading += sign * error }
+
+  (found, expected) = (clean_samples(edit wild), clean_samples(edit missing))
+  expect found.applied == expected.applied and "{found.profiles}" == "{expected.profiles}"
+}
+
+test "no true reading is taken for a spike, wherever the record is cut" {
+  var samples = Mission { ..slow_sensors, dives: 2, interval: each(1.0, 5.0, 10.0) }.fly()
+  cut = 100.0 + 7.0 * F64(each(0..40))
+  for edit time in samples.time {
+    if cut < time < cut + 100.0 { time = F64.nan() }
+  }
+
+  expect clean_samples(edit samples).flags.all(f => f.time is :missing or f.has_salinity())
+}
+
 test "a second cleaning finds almost nothing more" {
   var samples = slow_sensors.fly()
   _ = clean_samples(edit samples)
@@ -223,19 +265,12 @@ test "a lone dive is binned, but never corrected" {
 
 fn same_bits(a: [F64], b: [F64]) -> Bool { a.map(x => x.bits()) == b.map(x => x.bits()) }
 
-type Column = time | pressure | temperature | conductivity
 data Damage { column: Column, at: u8, length: u8, value: F64 }
 
 test "the rules hold for a damaged record" (damages: List<Damage>) {
   var measured = Mission { ..slow_sensors, dives: 1, interval: 5.0 }.fly()
   for damage in damages {
-    edit column = match damage.column {
-      :time => measured.time
-      :pressure => measured.pressure
-      :temperature => measured.temperature
-      :conductivity => measured.conductivity
-    }
-
+    edit column = column_of(edit measured, damage.column)
     start = Int(damage.at) % column.size
     end = min(column.size, start + 1 + Int(damage.length) % 20)
     column[start..end].fill(damage.value)
