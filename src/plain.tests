@@ -34,7 +34,7 @@ fn Outcome.seconds_between(self, a: Size, b: Size) -> F64 {
 }
 
 // Returns those of `samples` that stand clear of most of their neighbors. Neighbors count in twos,
-// one on each side, and only within max_gap.
+// one on each side, and only within max_gap. Then it adds those that are wild at the end of a run.
 fn Outcome.spikes(
   self,
   samples: [Size],
@@ -63,7 +63,33 @@ fn Outcome.spikes(
     if is_spike { found.push(i) }
   }
 
-  found
+  rest = samples.filter(i => not found.has(i))
+  for order in [rest, rest.reversed()] {
+    for k in 0..order.size - 3 {
+      is_joined = List.filled_by(4, n => {
+        k + n > 0 and @seconds_between(order[k + n - 1], order[k + n]) <= @settings.max_gap
+      })
+
+      if is_joined != [false, true, true, true] { continue }
+
+      [a, b, c, d] = order[k..k + 4] else panic("there are four")
+      is_b_wild = @is_wild([b, c, d], values, margin, per_second)
+      if is_b_wild { found.push_unique(b) }
+      if @is_wild(if is_b_wild { [a, c, d] } else { [a, b, c] }, values, margin, per_second) {
+        found.push_unique(a)
+      }
+    }
+  }
+
+  found.sorted()
+}
+
+// Whether the first of three samples is too far from the second, for the slope of the other two.
+fn Outcome.is_wild(self, three: [Size; 3], values: [F64], margin: F64, per_second: F64) -> Bool {
+  [a, b, c] = three
+  seconds = @seconds_between(a, b)
+  slope = (values[c] - values[b]).abs() / @seconds_between(b, c)
+  (values[a] - values[b]).abs() > margin + per_second * seconds + 2.0 * slope * seconds
 }
 
 test "the spikes are those that a plain search finds" (seed: u32) {

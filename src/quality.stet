@@ -218,8 +218,9 @@ fn out_of_order(time: [F64], samples: [Size]) -> List<Size> {
 // How far a reading may be from a neighbor.
 data Tolerance { margin: F64, per_second: F64 = 0.0 }
 
-// Returns the samples that are far above most of their neighbors, or far below. That catches up to
-// two bad readings in a row, and passes a step of any size, such as the edge of the warm water.
+fn Tolerance.over(self, seconds: F64) -> F64 { @margin + @per_second * seconds }
+
+// Returns the samples whose values are spikes.
 fn spikes(
   time: [F64],
   values: [F64],
@@ -229,23 +230,71 @@ fn spikes(
 ) -> List<Size> {
   claim every i in result { samples.has(i) }
 
-  var found = List<Size>()
+  var found = List<Size>(), run = List<Size>()
   for k, i in samples {
-    var reach = 0, above = 0, below = 0
-    while reach < min(2, min(k, samples.size - 1 - k)) {
-      sides = [samples[k - reach - 1], samples[k + reach + 1]]
-      if time[i] - time[sides[0]] > max_gap or time[sides[1]] - time[i] > max_gap { break }
-
-      for j in sides {
-        allowed = tolerance.margin + tolerance.per_second * (time[j] - time[i]).abs()
-        above += Int(values[i] - values[j] > allowed)
-        below += Int(values[j] - values[i] > allowed)
-      }
-
-      reach += 1
+    if stands_out(time, values, samples, k, tolerance, max_gap) {
+      found.push(i)
+      continue
     }
 
-    if max(above, below) > reach { found.push(i) }
+    if run.last() is some(last) and time[i] - time[last] > max_gap {
+      found.append(wild_ends(time, values, run, tolerance))
+      run.clear()
+    }
+
+    run.push(i)
+  }
+
+  found + wild_ends(time, values, run, tolerance)
+}
+
+// Whether samples[k] is far above most of its neighbors, or far below. That catches up to two bad
+// readings in a row, and passes a step of any size, such as the edge of the warm water.
+fn stands_out(
+  time: [F64],
+  values: [F64],
+  samples: [Size],
+  k: Size,
+  tolerance: Tolerance,
+  max_gap: F64,
+) -> Bool {
+  i = samples[k]
+  var reach = 0, above = 0, below = 0
+  while reach < min(2, min(k, samples.size - 1 - k)) {
+    sides = [samples[k - reach - 1], samples[k + reach + 1]]
+    if time[i] - time[sides[0]] > max_gap or time[sides[1]] - time[i] > max_gap { break }
+
+    for j in sides {
+      allowed = tolerance.over((time[j] - time[i]).abs())
+      above += Int(values[i] - values[j] > allowed)
+      below += Int(values[j] - values[i] > allowed)
+    }
+
+    reach += 1
+  }
+
+  max(above, below) > reach
+}
+
+// The two readings at each end of a run with no gap have too few neighbors to stand out. So this
+// judges each by the next two good ones further in, and allows for twice the slope between those.
+fn wild_ends(time: [F64], values: [F64], run: [Size], tolerance: Tolerance) -> List<Size> {
+  claim every i in result { run.has(i) }
+
+  var found = List<Size>()
+  if run.size < 4 { return found }
+
+  for (end, inward) in [(0, 1), (run.size - 1, -1)] {
+    var near = run[end + 2 * inward], far = run[end + 3 * inward]
+    for i in [run[end + inward], run[end]] {
+      slope = ((values[far] - values[near]) / (time[far] - time[near])).abs()
+      seconds = (time[near] - time[i]).abs()
+      if (values[i] - values[near]).abs() > tolerance.over(seconds) + 2.0 * slope * seconds {
+        found.push(i)
+      } else {
+        (near, far) = (i, near)
+      }
+    }
   }
 
   found

@@ -65,6 +65,15 @@ test "one or two wild readings are spikes, and a step isn't" {
   expect temperature_spikes(seconds(7), [25.0, 25.0, 25.0, 15.0, 8.0, 8.0, 8.0]) == []
 }
 
+test "the readings at an end are judged by those further in" {
+  expect temperature_spikes(seconds(6), [0.0, 9.0, 9.0, 9.0, 9.0, 10.1]) == [0, 5]
+  expect temperature_spikes(seconds(6), [0.0, 0.0, 9.0, 9.0, 9.0, 10.0]) == [0, 1]
+  expect temperature_spikes(seconds(6), [9.0, 0.0, 0.0, 9.0, 9.0, 9.0]) == [1, 2]
+  expect temperature_spikes(seconds(5), [20.0, 13.0, 10.0, 9.0, 9.0]) == []
+  expect temperature_spikes(seconds(5), [20.1, 13.0, 10.0, 9.0, 9.0]) == [0]
+  expect temperature_spikes(seconds(3), [0.0, 9.0, 9.0]) == []
+}
+
 test "a reading isn't judged by those across a gap" {
   expect temperature_spikes([0.0, 61.0, 62.0], [10.0, 20.0, 10.0]) == []
   expect temperature_spikes([0.0, 1.0, 62.0], [10.0, 20.0, 10.0]) == []
