@@ -1,10 +1,15 @@
 # Notes
 
 ## Open questions
+The figures are from simulated records. In the first four, wrong readings go out flagged as good.
+
+- **Should a correction be refused when there's little to go on?** One pair is enough here, as SPEC.md asks only that the disagreement falls. A fouled climb among two dives isn't seen as an outlier, and the fit then puts the other profiles out by 1.6 °C and 2.7 in salinity. A lone pair that shares only ten samples puts salinity out by 0.5 to 4 in about a third of tries. The alternative is to require some number of pairs and samples, which would leave single dives uncorrected.
+- **Should a jump that no glider could make count as a gap?** Here it doesn't, and three bad readings in a row aren't spikes. Three temperatures of 0 °C in warm water move their good neighbors by 11 °C. Three wild pressures fill a bin 500 m down in a 60 m dive. A clock that's set back five minutes in mid-flight joins two depths, and a lag of 1.2 s is found as 0.2 s. A limit on jumps would stop these, but needs the sharpest real change that the pilots expect.
+- **Should outliers be judged after correcting, not before?** Here a pair is judged as it was measured, against `outlier_floor`. If most dives are in mixed water, the few that show a large lag are dropped, so a lag of 5 s goes uncorrected. With internal waves, the one or two that are left gave 4.2 s for 1.2 s. Yet a climb that's 0.02 S/m low is under the floor, and halves the lag that's found from six dives.
+- **Should the readings just after a gap be flagged?** The cell's stored heat is unknown there, and is taken as none. After a gap at the edge of the warm water, salinity is out by up to 0.3 until the wall catches up, and with only two dives a lag of 1.5 s is found as 1.0 s. The alternative is to leave those readings out for a few times `heat_time`.
 - **What is "the disagreement"?** SPEC.md doesn't define it. Here it's one number that takes in both temperature and salinity, each weighted by its effect on density. So a correction may give up a little of one for a larger gain in the other.
 - **Does one correction serve a whole record?** Here it does, as for a pumped sensor. An unpumped cell's stored heat varies with the glider's speed, which the job doesn't pass.
-- **Should a short record be corrected?** One pair is enough here, as SPEC.md asks only that the disagreement falls. With few pairs, though, a real change in the ocean can pass for a lag. The report gives the number of pairs.
-- **May a profile span a gap?** Here it may, unless the gap is longer than `max_pause`, and the pressure that it covers in the gap counts toward `min_span`. If the glider climbed unseen and dove again to about the same depth, the two dives become one.
+- **May a profile span a gap?** Here it may, unless the gap is longer than `max_pause`, and the pressure that it covers in the gap counts toward `min_span`. If the glider climbed unseen and dove again to about the same depth, the two dives become one, and their bins mix water from both. The alternative is to end a profile at every gap, as setting `max_pause` to `max_gap` does, but that also unpairs profiles across most surfacings.
 
 ## Rules that must always hold
 1. Time and pressure are never altered.

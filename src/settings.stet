@@ -31,7 +31,7 @@ pub data Settings {
   // The longest heat_time to consider, in seconds.
   max_heat_time: F64 = 120.0,
   // How much disagreement a correction has to remove, as √(before² − after²), in kg/m³. A fit
-  // nearly always gains a little, by smoothing noise. It may be zero.
+  // nearly always gains a little, by chance. It may be zero.
   min_improvement: F64 = 0.0005,
   // A pair is an outlier, and is ignored, if its overall disagreement is above this and is also
   // five times the median pair's.
