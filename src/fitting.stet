@@ -15,7 +15,6 @@
 // any heat. The fit gives no credit for that, or in even water it would always take the most heat
 // that's allowed.
 
-import arrays
 import ./pairs { Match, Pair, density_per_degree, density_per_salinity }
 import ./quality { Flags }
 import ./record { Record }
@@ -112,11 +111,9 @@ fn Model.new(record: Record, flags: [Flags], pairs: [Pair], max_gap: F64) -> Mod
     add_products(edit temperature_products, pair.temperatures, temperature_terms)
     for k, each in pair.salinities {
       slope = salinity_slope(record, each.sample)
-      add_product(
-        edit noise_products,
-        noise(pair.salinities, k, salinity_terms),
-        arrays.map(noise(pair.salinities, k, temperature_terms), degrees => slope * degrees),
-      )
+      var from_thermometer = noise(pair.salinities, k, temperature_terms)
+      for edit term in from_thermometer { term *= slope }
+      add_product(edit noise_products, noise(pair.salinities, k, salinity_terms), from_thermometer)
     }
   }
 
@@ -228,8 +225,14 @@ fn noise(matches: [Match], k: Size, terms: [Terms]) -> Terms {
 
   // A second difference has six times the variance of the noise in it.
   middle = k.clamp(1, matches.size - 2)
-  [a, b, c] = arrays.map([-1, 0, 1], step => differences(matches[middle + step], terms))
-  arrays.map([0, 1, 2, 3], n => (a[n] - 2.0 * b[n] + c[n]) / 6.0.sqrt())
+  (above, below) =
+    (differences(matches[middle - 1], terms), differences(matches[middle + 1], terms))
+  var found = differences(matches[middle], terms)
+  for n in 0..4 {
+    found[n] = (above[n] - 2.0 * found[n] + below[n]) / 6.0.sqrt()
+  }
+
+  found
 }
 
 // The disagreement as a function of lag and heat_fraction, for one heat_time.
