@@ -361,3 +361,66 @@ test "what a bad reading holds changes nothing else" (seed: u32) {
 test "salinity takes conductivity, temperature and then pressure" {
   expect salinity(5.14968, 19.9952, 2000.0).is_near(37.2456, 1e-4)
 }
+
+// The tests below begin with this record. It has a sample at each whole second, from 1 s.
+fn usual_record(dives: Size = 3) -> Samples {
+  var samples = Mission { dives, lag: 1.5, heat_fraction: 0.08, heat_time: 15.0 }.fly()
+  for edit time in samples.time { time = time.round() }
+  samples
+}
+
+// Returns the index of the usual record's sample at that time.
+fn at(second: Size) -> Size { second - 1 }
+
+// Returns the indexes of its samples from one time to another, including both.
+fn during(from: Size, to: Size) -> List<Size> { List.filled_by(to - from + 1, k => at(from + k)) }
+
+fn is_right(correction: Correction) -> Bool {
+  correction.lag.is_near(1.5, 0.02 * 1.5)
+    and correction.heat_fraction.is_near(0.08, 0.02 * 0.08)
+    and correction.heat_time.is_near(15.0, 0.02 * 15.0)
+}
+
+fn spikes_in(report: Report) -> List<Size> {
+  quality.select(report.flags, f => [f.pressure, f.temperature, f.conductivity].has(:spike))
+}
+
+test "three temperatures of zero are spikes, and don't spoil their neighbors" {
+  var samples = usual_record()
+  for i in during(120, 122) { samples.temperature[i] = 0.0 }
+  report = clean_samples(edit samples)
+  expect samples.temperature[at(119)].is_near(19.0, 0.01)
+  expect samples.temperature[at(123)].is_near(19.0, 0.01)
+  expect spikes_in(report) == during(120, 122)
+  expect during(120, 122).all(i => report.flags[i].temperature is :spike)
+  expect report.outliers == [] and is_right(report.applied)
+}
+
+test "ten low conductivities are spikes" {
+  var samples = usual_record()
+  for i in during(300, 309) { samples.conductivity[i] = 2.0 }
+  report = clean_samples(edit samples)
+  expect spikes_in(report) == during(300, 309)
+  expect during(300, 309).all(i => report.flags[i].conductivity is :spike)
+  expect report.outliers == [] and is_right(report.applied)
+}
+
+test "twenty rows of zeros add no profile, and don't spoil the fit" {
+  var samples = usual_record()
+  for i in during(300, 319) {
+    (samples.pressure[i], samples.temperature[i], samples.conductivity[i]) = (0.0, 0.0, 0.0)
+  }
+
+  report = clean_samples(edit samples)
+  expect report.profiles.size == 6 and is_right(report.applied)
+  expect quality.select(report.flags, f => f.pressure is :spike) == during(300, 319)
+}
+
+test "three wild pressures fill no bin" {
+  var samples = usual_record()
+  for i in during(300, 302) { samples.pressure[i] = 500.0 }
+  report = clean_samples(edit samples)
+  expect report.profiles.size == 6 and report.profiles.all(profile => profile.bins.size <= 60)
+  expect quality.select(report.flags, f => f.pressure is :spike) == during(300, 302)
+  expect is_right(report.applied)
+}
