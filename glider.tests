@@ -424,3 +424,24 @@ test "three wild pressures fill no bin" {
   expect quality.select(report.flags, f => f.pressure is :spike) == during(300, 302)
   expect is_right(report.applied)
 }
+
+test "bursts of wild readings do no more harm than missing ones" (seed: u32) {
+  var rng = random.new(seed), wild = Mission { ..slow_sensors, interval: 2.0 }.fly()
+  var missing = copy wild, end = rng.below(1200)
+  (column, error) =
+    [(Column.pressure, 20.0), (:temperature, 8.0), (:conductivity, 1.0)][rng.below(3)]
+
+  // They may follow each other closely, and each has good readings within a minute of each other.
+  for _ in 0..1 + rng.below(3) {
+    start = end + 3 + rng.below(30)
+    end = start + 3 + rng.below(26)
+    edit burst = column_of(edit wild, column)[start..end]
+    sign = if burst.all(reading => reading > error) { one_of(edit rng, [1.0, -1.0]) } else { 1.0 }
+    for edit reading in burst { reading += sign * error * (1.0 + 0.05 * rng.float()) }
+    column_of(edit missing, column)[start..end].fill(F64.nan())
+  }
+
+  (found, expected) = (clean_samples(edit wild), clean_samples(edit missing))
+  expect found.applied == expected.applied and "{found.profiles}" == "{expected.profiles}"
+  expect "{found.flags}" == "{expected.flags}".replace("missing", "spike")
+}
