@@ -20,13 +20,17 @@ The figures are from simulated records. In the first four, wrong readings go out
 6. A call that's refused changes nothing.
 7. The report is true of what went out: the profiles agree with the labels, the bins with the readings, and `applied` with how the readings changed.
 8. No rate, spike test, stored heat or interpolation reaches across a gap.
+9. The readings of a flagged burst have no part in the correction or the bins.
 
 ## Other rules
 - A reading is out of range unless pressure is -5 to 12,000 dbar, temperature is -3 to 45 °C, and conductivity is above 0 and at most 10 S/m.
 - Times needn't be in order. The fewest samples that spoil the order are flagged, and of two with the same time the first is kept. Samples are never sorted.
-- A spike is one or two readings that stand clear of most of their four nearest neighbors. Neighbors count in twos, one on each side, and only within `max_gap` of it. So three bad readings in a row pass.
+- A spike is one or two readings that stand clear of most of their four nearest neighbors. Neighbors count in twos, one on each side, and only within `max_gap` of it.
 - Each of the two readings at an end of the record or of a gap is also a spike if it stands clear of the next good one further in, by the usual allowance plus twice what the slope beyond that one explains. That takes four readings with no gap. A true step just there is flagged too.
 - Pressure's allowance for a spike is 1 dbar, plus 0.5 dbar for each second between the readings.
+- After a sensor's spike test, a *jump* is a change between neighboring good readings, with no gap between them, of more than: 5 dbar plus 0.5 dbar a second, `temperature_spike` plus `max_warming` a second, or `conductivity_spike` plus a tenth of `max_warming` a second.
+- A sensor's jumps are taken in order. If the next goes the other way, and the good readings just outside the two are at most `max_gap` apart, the good ones between are a *burst*. They're flagged as spikes, and both jumps are used up.
+- Pressure's spikes and bursts are found before the other sensors' readings are looked at. No spike test is repeated.
 - A sample's temperature is used only if its time and pressure are good, and its conductivity only if its temperature is good too.
 - A profile never runs through the surface, so it begins or ends at `surface_pressure`.
 - A sample with no good time or pressure takes the label of the last one that has them, even just after a profile's last sample. At either end of the record, or in a gap, it's a stall, unless the gap begins and ends at the surface.

@@ -50,6 +50,7 @@ test "a bad setting is refused by name" {
   expect clean_nothing(Settings { max_heat_time: bad }) fails :bad_setting(:max_heat_time)
   expect clean_nothing(Settings { min_improvement: bad }) fails :bad_setting(:min_improvement)
   expect clean_nothing(Settings { outlier_floor: bad }) fails :bad_setting(:outlier_floor)
+  expect clean_nothing(Settings { max_warming: bad }) fails :bad_setting(:max_warming)
 }
 
 test "settings are accepted at the ends of their ranges" {
@@ -57,6 +58,7 @@ test "settings are accepted at the ends of their ranges" {
   expect clean_nothing(settings).profiles.is_empty()
   expect clean_nothing(Settings { bin_size: 0.009 }) fails :bad_setting(:bin_size)
   expect clean_nothing(Settings { min_span: 0.0 }) fails :bad_setting(:min_span)
+  expect clean_nothing(Settings { max_warming: 0.0 }) fails :bad_setting(:max_warming)
 }
 
 const slow_sensors = Mission { lag: 1.5, heat_fraction: 0.15, heat_time: 20.0, noise: 0.001 }

@@ -92,21 +92,65 @@ fn Outcome.is_wild(self, three: [Size; 3], values: [F64], margin: F64, per_secon
   (values[a] - values[b]).abs() > margin + per_second * seconds + 2.0 * slope * seconds
 }
 
+// Two neighboring good readings that are too far apart.
+data Jump { before: Size, after: Size }
+
+// Returns one sensor's spikes, with its bursts. `spike` and `jump` are each a margin, and what's
+// added to it for each second.
+fn Outcome.judge(
+  self,
+  samples: [Size],
+  values: [F64],
+  spike: (F64, F64),
+  jump: (F64, F64),
+) -> List<Size> {
+  var spikes = @spikes(samples, values, spike.0, spike.1)
+  good = samples.filter(i => not spikes.has(i))
+  var jumps =
+    List.filled_by(max(good.size - 1, 0), k => Jump { before: good[k], after: good[k + 1] })
+  jumps.retain(each => {
+    seconds = @seconds_between(each.before, each.after)
+    seconds <= @settings.max_gap
+      and (values[each.after] - values[each.before]).abs() > jump.0 + jump.1 * seconds
+  })
+
+  var n = 0
+  while n + 1 < jumps.size {
+    (a, b) = (jumps[n], jumps[n + 1])
+    if (values[a.after] - values[a.before]) * (values[b.after] - values[b.before]) < 0.0
+        and @seconds_between(a.before, b.after) <= @settings.max_gap {
+      spikes += good.filter(i => a.before < i < b.after)
+      jumps.remove_range(n, n + 2)
+    } else {
+      n += 1
+    }
+  }
+
+  spikes.sorted()
+}
+
 test "the spikes are those that a plain search finds" (seed: u32) {
   outcome = Outcome.new(seed)
-  (given, settings, flags) = (outcome.given, outcome.settings, outcome.report.flags)
+  (given, flags) = (outcome.given, outcome.report.flags)
+  Settings { temperature_spike, conductivity_spike, max_warming, .. } = outcome.settings
   placed = outcome.all().filter(i => given.time[i].is_finite() and -5.0 <= given.pressure[i])
-  pressure_spikes = outcome.spikes(placed, given.pressure, 1.0, 0.5)
+  pressure_spikes = outcome.judge(placed, given.pressure, (1.0, 0.5), (5.0, 0.5))
   expect outcome.all().filter(i => flags[i].pressure is :spike) == pressure_spikes
 
   located = placed.filter(i => not pressure_spikes.has(i))
-  temperatures = located.filter(i => -3.0 <= given.temperature[i])
-  expect outcome.all().filter(i => flags[i].temperature is :spike)
-    == outcome.spikes(temperatures, given.temperature, settings.temperature_spike, 0.0)
+  expect outcome.all().filter(i => flags[i].temperature is :spike) == outcome.judge(
+    located.filter(i => -3.0 <= given.temperature[i] <= 45.0),
+    given.temperature,
+    (temperature_spike, 0.0),
+    (temperature_spike, max_warming),
+  )
 
-  conductivities = located.filter(i => 0.0 < given.conductivity[i])
-  expect outcome.all().filter(i => flags[i].conductivity is :spike)
-    == outcome.spikes(conductivities, given.conductivity, settings.conductivity_spike, 0.0)
+  expect outcome.all().filter(i => flags[i].conductivity is :spike) == outcome.judge(
+    located.filter(i => 0.0 < given.conductivity[i]),
+    given.conductivity,
+    (conductivity_spike, 0.0),
+    (conductivity_spike, max_warming / 10.0),
+  )
 }
 
 // The later tests take the report's flags as they are.

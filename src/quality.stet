@@ -103,8 +103,11 @@ pub fn is_possible_pressure(dbar: F64) -> Bool { -5.0 <= dbar <= 12_000.0 }
 pub fn is_possible_temperature(celsius: F64) -> Bool { -3.0 <= celsius <= 45.0 }
 pub fn is_possible_conductivity(siemens: F64) -> Bool { 0.0 < siemens <= 10.0 }
 
-// Waves account for the margin, and no glider sinks or rises at this rate.
-const pressure_spike = Tolerance { margin: 1.0, per_second: 0.5 }
+// Waves account for the margins, and no glider sinks or rises at this rate.
+const pressure_limits = Limits {
+  spike: Tolerance { margin: 1.0, per_second: 0.5 },
+  jump: Tolerance { margin: 5.0, per_second: 0.5 },
+}
 
 // Returns the flags of each sample. The times of the located samples strictly increase.
 pub fn assess(record: Record, settings: Settings) -> List<Flags> {
@@ -120,19 +123,19 @@ pub fn assess(record: Record, settings: Settings) -> List<Flags> {
   for i in out_of_order(record.time, located(flags)) { flags[i].time = :out_of_order }
 
   gap = settings.max_gap
-  for i in spikes(record.time, record.pressure, located(flags), pressure_spike, gap) {
+  for i in judge(record.time, record.pressure, located(flags), pressure_limits, gap) {
     flags[i].pressure = :spike
   }
 
   temperatures = with_temperature(flags)
-  temperature_spike = Tolerance { margin: settings.temperature_spike }
-  for i in spikes(record.time, record.temperature, temperatures, temperature_spike, gap) {
+  temperature_limits = Limits.new(settings.temperature_spike, settings.max_warming)
+  for i in judge(record.time, record.temperature, temperatures, temperature_limits, gap) {
     flags[i].temperature = :spike
   }
 
   conductivities = select(flags, f => f.is_located() and f.conductivity is :good)
-  conductivity_spike = Tolerance { margin: settings.conductivity_spike }
-  for i in spikes(record.time, record.conductivity, conductivities, conductivity_spike, gap) {
+  conductivity_limits = Limits.new(settings.conductivity_spike, settings.max_warming / 10.0)
+  for i in judge(record.time, record.conductivity, conductivities, conductivity_limits, gap) {
     flags[i].conductivity = :spike
   }
 
@@ -220,6 +223,22 @@ data Tolerance { margin: F64, per_second: F64 = 0.0 }
 
 fn Tolerance.over(self, seconds: F64) -> F64 { @margin + @per_second * seconds }
 
+// How far one sensor's reading may stand clear of its neighbors, and may be from the one before.
+data Limits { spike: Tolerance, jump: Tolerance }
+
+fn Limits.new(margin: F64, max_rate: F64) -> Limits {
+  Limits { spike: Tolerance { margin }, jump: Tolerance { margin, per_second: max_rate } }
+}
+
+// Returns the samples whose values are spikes, or are in bursts among the rest.
+fn judge(time: [F64], values: [F64], samples: [Size], limits: Limits, max_gap: F64) -> List<Size> {
+  claim every i in result { samples.has(i) }
+
+  found = spikes(time, values, samples, limits.spike, max_gap)
+  wild = Set.of(found)
+  found + bursts(time, values, samples.filter(i => not wild.has(i)), limits.jump, max_gap)
+}
+
 // Returns the samples whose values are spikes.
 fn spikes(
   time: [F64],
@@ -294,6 +313,39 @@ fn wild_ends(time: [F64], values: [F64], run: [Size], tolerance: Tolerance) -> L
       } else {
         (near, far) = (i, near)
       }
+    }
+  }
+
+  found
+}
+
+// Returns the samples that lie between a jump and one that soon goes back the other way.
+fn bursts(
+  time: [F64],
+  values: [F64],
+  samples: [Size],
+  tolerance: Tolerance,
+  max_gap: F64,
+) -> List<Size> {
+  claim every i in result { samples.has(i) }
+
+  var found = List<Size>()
+
+  // The latest jump, unless it's used up, is from samples[waiting - 1] to samples[waiting].
+  var waiting: Size? = none, was_rise = false
+  for k in 1..samples.size {
+    (before, after) = (samples[k - 1], samples[k])
+    (change, seconds) = (values[after] - values[before], time[after] - time[before])
+    if not (change.abs() > tolerance.over(seconds) and seconds <= max_gap) { continue }
+
+    is_rise = change > 0.0
+    if waiting is some(start)
+        and is_rise != was_rise
+        and time[after] - time[samples[start - 1]] <= max_gap {
+      found.extend(samples[start..k])
+      waiting = none
+    } else {
+      (waiting, was_rise) = (k, is_rise)
     }
   }
 

@@ -90,3 +90,35 @@ test "a conductivity spike leaves the temperature usable" {
   flags = flags_of(seconds(3), steady(3, 5.0), steady(3, 10.0), [4.0, 3.8, 4.0])[1]
   expect flags.conductivity == :spike and flags.has_temperature() and not flags.has_salinity()
 }
+
+// Returns three readings of each value, which is too many for the spike test.
+fn in_threes(values: [F64]) -> List<F64> { values.flat_map(value => steady(3, value)) }
+
+test "a burst lies between a jump and the next, if that goes the other way" {
+  expect temperature_spikes(seconds(9), in_threes([9.0, 11.1, 9.0])) == [3, 4, 5]
+  expect temperature_spikes(seconds(9), in_threes([9.0, 11.0, 9.0])) == []
+  expect temperature_spikes(seconds(9), in_threes([9.0, 14.0, 19.0])) == []
+  expect temperature_spikes(seconds(12), in_threes([9.0, 14.0, 19.0, 9.0])) == [6, 7, 8]
+}
+
+test "a jump that ends one burst doesn't begin another" {
+  expect temperature_spikes(seconds(15), in_threes([9.0, 0.0, 9.0, 0.0, 9.0]))
+    == [3, 4, 5, 9, 10, 11]
+}
+
+test "the good readings around a burst are at most max_gap apart" {
+  expect temperature_spikes(seconds(65), steady(3, 9.0) + steady(59, 0.0) + steady(3, 9.0)).size
+    == 59
+  expect temperature_spikes(seconds(66), steady(3, 9.0) + steady(60, 0.0) + steady(3, 9.0)) == []
+}
+
+test "a missing reading inside a burst is still missing" {
+  expect temperature_spikes(seconds(10), [9.0, 9.0, 9.0, 0.0, nan, 0.0, 0.0, 9.0, 9.0, 9.0])
+    == [3, 5, 6]
+}
+
+test "pressure may change by 5 dbar, and 0.5 dbar for each second" {
+  (wild, expected) = each((55.5, Quality.good), (55.6, Quality.spike))
+  flags = flags_of(seconds(9), in_threes([50.0, wild, 50.0]), steady(9, 10.0), steady(9, 4.0))
+  expect flags[4].pressure == expected
+}

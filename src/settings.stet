@@ -36,6 +36,9 @@ pub data Settings {
   // A pair is an outlier, and is ignored, if its overall disagreement is above this and is also
   // five times the median pair's.
   outlier_floor: F64 = 0.2,
+  // The fastest that temperature can really rise or fall, in °C per second. A change that's faster
+  // by more than temperature_spike is a jump. Conductivity is allowed a tenth of it, in S/m.
+  max_warming: F64 = 1.0,
 }
 
 // Names a field of Settings.
@@ -55,6 +58,7 @@ pub type Setting =
   | max_heat_time
   | min_improvement
   | outlier_floor
+  | max_warming
 
 // Returns the first setting that's out of its range.
 pub fn Settings.first_invalid(self) -> Setting? {
@@ -80,6 +84,7 @@ fn Settings.is_valid(self, setting: Setting) -> Bool {
     :max_heat_time => is_positive(@max_heat_time)
     :min_improvement => @min_improvement == 0.0 or is_positive(@min_improvement)
     :outlier_floor => is_positive(@outlier_floor)
+    :max_warming => is_positive(@max_warming)
   }
 }
 
@@ -97,6 +102,7 @@ pub spec fn Settings.are_in_range(self) -> Bool {
     @max_pause,
     @max_heat_time,
     @outlier_floor,
+    @max_warming,
   ]
 
   (every x in above_zero { 0.0 < x < F64.infinity() })

@@ -107,5 +107,13 @@ test "each setting decides what it says it does" {
       expect report_of(samples, Settings { outlier_floor: 0.09 }).outliers == [4]
       expect report_of(samples, Settings { outlier_floor: 0.11 }).outliers == []
     }
+    :max_warming => {
+      // In 2 s, temperature may change by 1 + 2 × max_warming, and conductivity by a tenth of that.
+      for edit temperature in samples.temperature[200..205] { temperature += 5.0 }
+      for edit conductivity in samples.conductivity[210..215] { conductivity += 0.5 }
+      strict = report_of(samples, Settings { max_warming: 1.9 }).flags
+      expect strict[200].temperature == :spike and strict[210].conductivity == :spike
+      expect report_of(samples, Settings { max_warming: 2.1 }).flags.all(f => f.has_salinity())
+    }
   }
 }

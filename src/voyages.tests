@@ -36,6 +36,7 @@ fn some_settings(edit rng: random.Rng) -> Settings {
     max_heat_time: one_of(edit rng, [5.0, 200.0]),
     min_improvement: one_of(edit rng, [0.0, 0.02, 0.05, 0.1]),
     outlier_floor: one_of(edit rng, [0.01, 0.5]),
+    max_warming: one_of(edit rng, [0.125, 0.5, 2.0]),
   }
 }
 
@@ -77,7 +78,7 @@ fn damage(edit samples: Samples, edit rng: random.Rng) {
   if samples.time.is_empty() { return }
   start = rng.below(samples.time.size)
   end = min(samples.time.size, start + [1, 1, 2, 3, 12][rng.below(5)])
-  error = one_of(edit rng, [F64.nan(), -999.0, 0.75, -1.5, 2.0, -6.0])
+  error = one_of(edit rng, [F64.nan(), -999.0, 0.75, -1.5, 2.0, -6.0, 9.0])
   match rng.below(4) {
     0 => samples.time[start..end].fill(F64.nan())
     1 => for edit x in samples.pressure[start..end] { x += error }

@@ -145,7 +145,7 @@ static void no_record_stops_a_call(void) {
     glider_Settings s = glider_default_settings();
     double *fields[] = {&s.max_gap,  &s.temperature_spike, &s.conductivity_spike, &s.surface_pressure,
                         &s.min_speed, &s.speed_window,      &s.min_span,           &s.max_pause,
-                        &s.max_lag,  &s.max_heat_time,     &s.outlier_floor};
+                        &s.max_lag,  &s.max_heat_time,     &s.outlier_floor,      &s.max_warming};
     for (int n = rand() % 4; n > 0; n--) *fields[rand() % COUNT(fields)] = sizes[rand() % COUNT(sizes)];
 
     glider_Report report = clean_with(record, s);
