@@ -447,3 +447,21 @@ test "bursts of wild readings do no more harm than missing ones" (seed: u32) {
   expect found.applied == expected.applied and "{found.profiles}" == "{expected.profiles}"
   expect "{found.flags}" == "{expected.flags}".replace("missing", "spike")
 }
+
+test "a clock that's set back doesn't join two depths" {
+  var samples = usual_record()
+  for edit time in samples.time[at(1101)..] { time -= 150.0 }
+  report = clean_samples(edit samples)
+  expect quality.select(report.flags, f => f.time is :out_of_order) == during(1101, 1250)
+  expect samples.temperature[at(1100)].is_near(18.985, 0.01)
+  expect samples.temperature[at(1251)].is_near(9.080, 0.01)
+  expect report.profiles.size == 6 and is_right(report.applied)
+}
+
+test "zeros that last too long for a burst don't spoil their neighbors" {
+  var samples = usual_record()
+  for i in during(300, 399) { samples.temperature[i] = 0.0 }
+  expect spikes_in(clean_samples(edit samples)) == []
+  expect samples.temperature[at(299)].is_near(9.04, 0.01)
+  expect samples.temperature[at(400)].is_near(9.00, 0.01)
+}
