@@ -465,3 +465,25 @@ test "zeros that last too long for a burst don't spoil their neighbors" {
   expect samples.temperature[at(299)].is_near(9.04, 0.01)
   expect samples.temperature[at(400)].is_near(9.00, 0.01)
 }
+
+test "right temperatures go out right, wherever the clock or a sensor jumps" (seed: u32) {
+  var rng = random.new(seed), samples = usual_record(dives: 6)
+  (start, length) = (10 + rng.below(4000), 65 + rng.below(200))
+  var end = start
+  if rng.below(2) == 0 {
+    // The thermometer is stuck for too long to be a burst.
+    end += length
+    samples.temperature[start..end].fill(one_of(edit rng, [0.0, 30.0]))
+  } else {
+    // The clock is set back, and the glider is at another depth by the time that it has caught up.
+    lost = samples.pressure[start + length..].find_where(
+      pressure => (pressure - samples.pressure[start - 1]).abs() > 6.0
+    ) else panic("it goes on flying")
+    for edit time in samples.time[start..] { time -= F64(length + lost) }
+  }
+
+  report = clean_samples(edit samples)
+  for i in quality.with_temperature(report.flags).filter(i => not (start <= i < end)) {
+    expect samples.temperature[i].is_near(true_temperature(samples.pressure[i]), 0.05)
+  }
+}

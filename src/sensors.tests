@@ -102,3 +102,23 @@ test "each side of a gap is flagged and corrected as if the other weren't there"
   expect whole.temperature == earlier.temperature + later.temperature
   expect whole.conductivity == earlier.conductivity + later.conductivity
 }
+
+test "each side of a lone jump is flagged and corrected as if the other weren't there" (
+  at: u8,
+  is_in_pressure: Bool,
+  is_rise: Bool,
+) {
+  var samples = Mission { dives: 1, interval: 3.0, noise: 0.01 }.fly()
+  (cut, size) = (Int(at) + 3, samples.time.size)
+  (start, end) = if is_rise { (cut, size) } else { (0, cut) }
+  for i in start..end {
+    if is_in_pressure { samples.pressure[i] += 8.0 } else { samples.temperature[i] += 5.0 }
+  }
+
+  whole = corrected_alone(samples, 0, size, 60.0)
+  (earlier, later) =
+    (corrected_alone(samples, 0, cut, 60.0), corrected_alone(samples, cut, size, 60.0))
+  expect whole.flags == earlier.flags + later.flags
+  expect whole.temperature == earlier.temperature + later.temperature
+  expect whole.conductivity == earlier.conductivity + later.conductivity
+}
