@@ -1,10 +1,9 @@
 # Notes
 
 ## Open questions
-The figures are from simulated records. In the first four, wrong readings go out flagged as good.
+The figures are from simulated records. In the first three, wrong readings go out flagged as good.
 
 - **Should a correction be refused when there's little to go on?** One pair is enough here, as SPEC.md asks only that the disagreement falls. A fouled climb among two dives isn't seen as an outlier, and the fit then puts the other profiles out by 1.6 °C and 2.7 in salinity. A lone pair that shares only ten samples puts salinity out by 0.5 to 4 in about a third of tries. The alternative is to require some number of pairs and samples, which would leave single dives uncorrected.
-- **Should a jump that no glider could make count as a gap?** Here it doesn't, and three bad readings in a row aren't spikes. Three temperatures of 0 °C in warm water move their good neighbors by 11 °C. Three wild pressures fill a bin 500 m down in a 60 m dive. A clock that's set back five minutes in mid-flight joins two depths, and a lag of 1.2 s is found as 0.2 s. A limit on jumps would stop these, but needs the sharpest real change that the pilots expect.
 - **Should outliers be judged after correcting, not before?** Here a pair is judged as it was measured, against `outlier_floor`. If most dives are in mixed water, the few that show a large lag are dropped, so a lag of 5 s goes uncorrected. With internal waves, the one or two that are left gave 4.2 s for 1.2 s. Yet a climb that's 0.02 S/m low is under the floor, and halves the lag that's found from six dives.
 - **Should the readings just after a gap be flagged?** The cell's stored heat is unknown there, and is taken as none. After a gap at the edge of the warm water, salinity is out by up to 0.3 until the wall catches up, and with only two dives a lag of 1.5 s is found as 1.0 s. The alternative is to leave those readings out for a few times `heat_time`.
 - **What is "the disagreement"?** SPEC.md doesn't define it. Here it's one number that takes in both temperature and salinity, each weighted by its effect on density. So a correction may give up a little of one for a larger gain in the other.
@@ -19,7 +18,7 @@ The figures are from simulated records. In the first four, wrong readings go out
 5. A reading that's flagged as bad is left as it was, and a good one is never made impossible.
 6. A call that's refused changes nothing.
 7. The report is true of what went out: the profiles agree with the labels, the bins with the readings, and `applied` with how the readings changed.
-8. No rate, spike test, stored heat or interpolation reaches across a gap.
+8. No rate, spike test, stored heat or interpolation reaches across a gap, including a jump that counts as one. A sensor's own spike test comes before its jumps are known.
 9. The readings of a flagged burst have no part in the correction or the bins.
 
 ## Other rules
@@ -30,7 +29,8 @@ The figures are from simulated records. In the first four, wrong readings go out
 - Pressure's allowance for a spike is 1 dbar, plus 0.5 dbar for each second between the readings.
 - After a sensor's spike test, a *jump* is a change between neighboring good readings, with no gap between them, of more than: 5 dbar plus 0.5 dbar a second, `temperature_spike` plus `max_warming` a second, or `conductivity_spike` plus a tenth of `max_warming` a second.
 - A sensor's jumps are taken in order. If the next goes the other way, and the good readings just outside the two are at most `max_gap` apart, the good ones between are a *burst*. They're flagged as spikes, and both jumps are used up.
-- Pressure's spikes and bursts are found before the other sensors' readings are looked at. No spike test is repeated.
+- A jump that's left in pressure counts as a gap. One in temperature does too, but only for correcting and comparing. One in conductivity changes nothing.
+- Pressure's spikes, bursts and jumps are found before the other sensors' readings are looked at. No spike test is repeated.
 - A sample's temperature is used only if its time and pressure are good, and its conductivity only if its temperature is good too.
 - A profile never runs through the surface, so it begins or ends at `surface_pressure`.
 - A sample with no good time or pressure takes the label of the last one that has them, even just after a profile's last sample. At either end of the record, or in a gap, it's a stall, unless the gap begins and ends at the surface.

@@ -2,9 +2,10 @@
 
 import ./src/bins { Bin, Grid, Part }
 import ./src/fitting
+import ./src/gaps { Gaps }
 import ./src/pairs { Disagreement, Pair, disagreement }
 import ./src/phases { Direction, Flight, Leg, Phase }
-import ./src/quality { Flags }
+import ./src/quality { Assessment, Flags }
 import ./src/record { Record }
 import ./src/seawater
 import ./src/sensors { Correction }
@@ -82,8 +83,8 @@ export fn clean(
   claim if succeeds {
     given = Record { time, pressure, temperature: old temperature, conductivity: old conductivity }
     assessed = quality.assess(given, settings)
-    flown = phases.split(time, pressure, assessed, settings)
-    quality.have_same_qualities(result.flags, assessed)
+    flown = phases.split(time, pressure, assessed.flags, assessed.gaps, settings)
+    quality.have_same_qualities(result.flags, assessed.flags)
       and result.phases == flown.phases
       and result.profiles.map(profile => profile.leg()) == flown.legs
   }
@@ -108,14 +109,14 @@ export fn clean(
   }
 
   // The readings and flags that go out are exactly what `applied` makes of those that came in, with
-  // the caller's max_gap.
+  // the gaps that `assess` finds.
   claim if succeeds {
     given = Record { time, pressure, temperature: old temperature, conductivity: old conductivity }
     if result.applied.is_nothing() {
       quality.are_uncorrected(result.flags)
     } else {
       assessed = quality.assess(given, settings)
-      expected = sensors.correct(given, assessed, result.applied, settings.max_gap)
+      expected = sensors.correct(given, assessed.flags, result.applied, assessed.temperature_gaps)
       identical(temperature, expected.temperature)
         and identical(conductivity, expected.conductivity)
         and result.flags == expected.flags
@@ -142,8 +143,10 @@ export fn clean(
     given = Record { time, pressure, temperature: old temperature, conductivity: old conductivity }
     places = survey(given, settings).paired
     flown = Flight { phases: result.phases, legs: result.profiles.map(profile => profile.leg()) }
+    gaps = quality.assess(given, settings).temperature_gaps
     result.pair_count == places.size
-      and every pair in places { pair.is_fair(given, result.flags, flown, settings) }
+      and identical(gaps.max_gap, settings.max_gap)
+      and every pair in places { pair.is_fair(given, result.flags, gaps, flown, settings) }
   }
 
   // Each bin has the count and the mean of exactly the usable readings that went out, of its
@@ -177,9 +180,9 @@ export fn clean(
   if settings.first_invalid() is some(setting) { fail :bad_setting(setting) }
 
   measured = Record { time, pressure, temperature, conductivity }
-  Survey { flags, flight, paired, outliers } = take survey(measured, settings)
+  Survey { flags, gaps, flight, paired, outliers } = take survey(measured, settings)
   before = disagreement(measured, paired)
-  estimated = fitting.fit(measured, flags, paired, settings)
+  estimated = fitting.fit(measured, flags, gaps, paired, settings)
 
   var report = Report {
     flags,
@@ -193,7 +196,7 @@ export fn clean(
     applied: Correction {},
   }
 
-  trial = trials.best(measured, report.flags, paired, estimated, before, settings) else {
+  trial = trials.best(measured, report.flags, gaps, paired, estimated, before, settings) else {
     report.profiles = binned(measured, report.flags, flight, settings)
     return report
   }
@@ -211,14 +214,21 @@ export fn clean(
 }
 
 // What's decided from the readings as they were measured, before any correction.
-data Survey { flags: List<Flags>, flight: Flight, paired: List<Pair>, outliers: List<Size> }
+data Survey {
+  flags: List<Flags>,
+  // The gaps for correcting and comparing.
+  gaps: Gaps,
+  flight: Flight,
+  paired: List<Pair>,
+  outliers: List<Size>,
+}
 
 fn survey(record: Record, settings: Settings) -> Survey {
-  flags = quality.assess(record, settings)
-  flight = phases.split(record.time, record.pressure, flags, settings)
-  var paired = pairs.find(record, flags, flight, settings)
+  Assessment { flags, gaps, temperature_gaps } = quality.assess(record, settings)
+  flight = phases.split(record.time, record.pressure, flags, gaps, settings)
+  var paired = pairs.find(record, flags, temperature_gaps, flight, settings)
   outliers = pairs.remove_outliers(edit paired, record, settings.outlier_floor)
-  Survey { flags, flight, paired, outliers }
+  Survey { flags, gaps: temperature_gaps, flight, paired, outliers }
 }
 
 fn binned(record: Record, flags: [Flags], flight: Flight, settings: Settings) -> List<Profile> {

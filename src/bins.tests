@@ -15,7 +15,7 @@ fn dive_bins(
   labels = List.filled_by(time.size, i => if stalls.has(i) { Phase.stall } else { Phase.dive })
   leg = Leg { direction: :down, first: 0, last: time.size - 1 }
   grid = Grid { bin_size: 2.0, gravity: seawater.surface_gravity(45.0) }
-  fill(record, quality.assess(record, Settings {}), labels, leg, grid)
+  fill(record, quality.assess(record, Settings {}).flags, labels, leg, grid)
 }
 
 test "a bin holds the mean of its readings, and those between stay empty" {

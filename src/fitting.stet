@@ -15,6 +15,7 @@
 // any heat. The fit gives no credit for that, or in even water it would always take the most heat
 // that's allowed.
 
+import ./gaps { Gaps }
 import ./pairs { Match, Pair, density_per_degree, density_per_salinity }
 import ./quality { Flags }
 import ./record { Record }
@@ -46,29 +47,35 @@ fn rough_effort_for(shortest: F64, longest: F64) -> Effort {
   Effort { ..rough_effort, scans }
 }
 
-pub fn fit(record: Record, flags: [Flags], pairs: [Pair], settings: Settings) -> Correction {
-  var model = Model.new(record, flags, pairs, settings.max_gap)
+pub fn fit(
+  record: Record,
+  flags: [Flags],
+  gaps: Gaps,
+  pairs: [Pair],
+  settings: Settings,
+) -> Correction {
+  var model = Model.new(record, flags, pairs, gaps)
   shortest = min(min_heat_time, settings.max_heat_time)
 
   // Walls that are slower than the longest run of samples all look much alike, so aren't searched.
-  duration = longest_run(record.time, model.samples, settings.max_gap)
+  duration = longest_run(record.time, model.samples, gaps)
   longest = min(settings.max_heat_time, max(duration, usual_max_heat_time))
   effort = rough_effort_for(shortest, longest)
-  rough = model.search(shortest, longest, effort, record.time, pairs, settings)
+  rough = model.search(shortest, longest, effort, record.time, gaps, pairs, settings)
   if rough.heat_fraction == 0.0 { return rough }
 
   // Much stored heat makes the first order too coarse, and would bias the lag by several percent.
   // So the formula is made exact at the rough answer, and searched again around it.
-  model.make_exact_at(rough, record, flags, settings.max_gap)
+  model.make_exact_at(rough, record, flags, gaps)
   (low, high) = (max(shortest, rough.heat_time / 1.25), min(longest, rough.heat_time * 1.25))
-  model.search(low, high, fine_effort, record.time, pairs, settings)
+  model.search(low, high, fine_effort, record.time, gaps, pairs, settings)
 }
 
 // Returns the most seconds that `samples` go on for without a gap.
-fn longest_run(time: [F64], samples: [Size], max_gap: F64) -> F64 {
+fn longest_run(time: [F64], samples: [Size], gaps: Gaps) -> F64 {
   var longest = 0.0, start = 0
   for k, i in samples {
-    if k > 0 and time[i] - time[samples[k - 1]] > max_gap { start = k }
+    if k > 0 and not gaps.are_joined(time, samples[k - 1], i) { start = k }
     longest = max(longest, time[i] - time[samples[start]])
   }
 
@@ -94,9 +101,9 @@ type Model {
   noise_products: Products,
 }
 
-fn Model.new(record: Record, flags: [Flags], pairs: [Pair], max_gap: F64) -> Model {
+fn Model.new(record: Record, flags: [Flags], pairs: [Pair], gaps: Gaps) -> Model {
   samples = quality.with_temperature(flags)
-  warming = sensors.warming(record, samples, max_gap)
+  warming = sensors.warming(record, samples, gaps)
   salinity_per_degree = samples.map(i => salinity_slope(record, i))
 
   var temperature_terms = List.filled(record.size(), [0.0; 4])
@@ -143,13 +150,14 @@ fn Model.search(
   high: F64,
   effort: Effort,
   time: [F64],
+  gaps: Gaps,
   pairs: [Pair],
   settings: Settings,
 ) -> Correction {
   var best = Correction {}, least = F64.infinity()
   _ = minimize(low.ln(), high.ln(), effort.scans, effort.narrowings, log_heat_time => {
     heat_time = log_heat_time.exp().clamp(low, high)  // It may round to just outside.
-    @set_heat_time(heat_time, time, settings.max_gap)
+    @set_heat_time(heat_time, time, gaps)
     cost = @cost(heat_time, pairs)
     correction = cost.best(settings)
     found = cost.of(correction)
@@ -166,10 +174,10 @@ fn Model.make_exact_at(
   correction: Correction,
   record: Record,
   flags: [Flags],
-  max_gap: F64,
+  gaps: Gaps,
 ) {
-  @set_heat_time(correction.heat_time, record.time, max_gap)
-  readings = sensors.correct(record, flags, correction, max_gap)
+  @set_heat_time(correction.heat_time, record.time, gaps)
+  readings = sensors.correct(record, flags, correction, gaps)
   factors = factors_of(correction)
   for i in @samples {
     exact = seawater.salinity(readings.conductivity[i], readings.temperature[i], record.pressure[i])
@@ -178,11 +186,11 @@ fn Model.make_exact_at(
   }
 }
 
-fn Model.set_heat_time(edit self, heat_time: F64, time: [F64], max_gap: F64) {
+fn Model.set_heat_time(edit self, heat_time: F64, time: [F64], gaps: Gaps) {
   // The wall's response is linear, so its response to the corrected temperature is the sum of those
   // to the measured one and to what the lag adds.
-  measured = excess_over_wall(time, @samples, @temperature, heat_time, max_gap)
-  per_lag = excess_over_wall(time, @samples, @warming, heat_time, max_gap)
+  measured = excess_over_wall(time, @samples, @temperature, heat_time, gaps)
+  per_lag = excess_over_wall(time, @samples, @warming, heat_time, gaps)
   for k, i in @samples {
     @salinity_terms[i][2] = -@salinity_per_degree[k] * measured[k]
     @salinity_terms[i][3] = -@salinity_per_degree[k] * per_lag[k]

@@ -1,22 +1,23 @@
 import ./missions { Mission, Samples }
 import ./pairs as pairing
 import ./phases
+import ./quality { Assessment }
 
-fn flags_and_pairs(record: Record) -> (List<Flags>, List<Pair>) {
-  flags = quality.assess(record, Settings {})
-  flight = phases.split(record.time, record.pressure, flags, Settings {})
-  (flags, pairing.find(record, flags, flight, Settings {}))
+fn surveyed(record: Record) -> (List<Flags>, Gaps, List<Pair>) {
+  Assessment { flags, gaps, temperature_gaps } = quality.assess(record, Settings {})
+  flight = phases.split(record.time, record.pressure, flags, gaps, Settings {})
+  (flags, temperature_gaps, pairing.find(record, flags, temperature_gaps, flight, Settings {}))
 }
 
 fn fitted(samples: Samples, settings: Settings = Settings {}) -> Correction {
-  (flags, pairs) = flags_and_pairs(samples.record())
-  fit(samples.record(), flags, pairs, settings)
+  (flags, gaps, pairs) = surveyed(samples.record())
+  fit(samples.record(), flags, gaps, pairs, settings)
 }
 
 // The plain way to cost a correction, which is to apply it.
 fn disagreement_after(samples: Samples, correction: Correction) -> F64 {
-  (flags, pairs) = flags_and_pairs(samples.record())
-  readings = sensors.correct(samples.record(), flags, correction, 60.0)
+  (flags, gaps, pairs) = surveyed(samples.record())
+  readings = sensors.correct(samples.record(), flags, correction, gaps)
   corrected = Samples {
     ..samples,
     temperature: readings.temperature,
@@ -108,7 +109,9 @@ test "a huge limit is as good as none" {
 
 test "the longest run ends at a gap" {
   time = [0.0, 5.0, 11.0, 16.0, 21.0, 27.0]
-  expect longest_run(time, [0, 1, 2, 3, 4, 5], 5.0) == 10.0 and longest_run(time, [], 5.0) == 0.0
+  gaps = Gaps.new(6, 5.0)
+  expect longest_run(time, [0, 1, 2, 3, 4, 5], gaps) == 10.0 and longest_run(time, [], gaps) == 0.0
+  expect longest_run(time, [0, 1, 2, 3, 4, 5], gaps.and_before([3])) == 5.0
 }
 
 test "it looks as far as the settings allow" {

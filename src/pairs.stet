@@ -1,5 +1,6 @@
 // Pairs each dive with its neighboring climbs, and measures how much they disagree.
 
+import ./gaps { Gaps }
 import ./phases { Flight, Leg, Phase }
 import ./quality { Flags }
 import ./record { Record }
@@ -29,14 +30,20 @@ pub fn Match.difference(self, value: fn(Size) -> F64) -> F64 {
   value(@sample) - (above + @weight * (value(@below) - above))
 }
 
-// The leg `earlier` and the one after it. Where they're compared depends only on time, pressure and
-// flags, so every correction is judged at the same places.
+// The leg `earlier` and the one after it. Where they're compared depends only on time, pressure,
+// flags and gaps, so every correction is judged at the same places.
 pub data Pair { earlier: Size, temperatures: List<Match>, salinities: List<Match> }
 
 // Returns the neighboring legs that go opposite ways, and have some water in common.
-pub fn find(record: Record, flags: [Flags], flight: Flight, settings: Settings) -> List<Pair> {
+pub fn find(
+  record: Record,
+  flags: [Flags],
+  gaps: Gaps,
+  flight: Flight,
+  settings: Settings,
+) -> List<Pair> {
   proved require flags.size == record.size(), flight.phases.size == record.size()
-  claim every pair in result { pair.is_fair(record, flags, flight, settings) }
+  claim every pair in result { pair.is_fair(record, flags, gaps, flight, settings) }
 
   var pairs = List<Pair>()
   for earlier in 0..flight.legs.size - 1 {
@@ -50,13 +57,13 @@ pub fn find(record: Record, flags: [Flags], flight: Flight, settings: Settings) 
         record,
         downward(record, flight, a, i => flags[i].has_temperature()),
         downward(record, flight, b, i => flags[i].has_temperature()),
-        settings.max_gap,
+        gaps,
       ),
       salinities: match_up(
         record,
         downward(record, flight, a, i => flags[i].has_salinity()),
         downward(record, flight, b, i => flags[i].has_salinity()),
-        settings.max_gap,
+        gaps,
       ),
     }
 
@@ -86,9 +93,9 @@ fn downward(record: Record, flight: Flight, leg: Leg, is_usable: fn(Size) -> Boo
 
 // Matches two profiles, each listed from the top down. The one with more samples is interpolated,
 // as that errs least.
-fn match_up(record: Record, a: [Size], b: [Size], max_gap: F64) -> List<Match> {
+fn match_up(record: Record, a: [Size], b: [Size], gaps: Gaps) -> List<Match> {
   claim every each in result {
-    each.has_no_gap(record.time, max_gap)
+    each.has_no_gap(record.time, gaps)
       and ((a.has(each.sample) and b.has(each.above) and b.has(each.below))
         or (b.has(each.sample) and a.has(each.above) and a.has(each.below)))
   }
@@ -102,7 +109,7 @@ fn match_up(record: Record, a: [Size], b: [Size], max_gap: F64) -> List<Match> {
 
     (above, below) = (dense[k - 1], dense[k])
     weight = (pressure - record.pressure[above]) / (record.pressure[below] - record.pressure[above])
-    if weight >= 0.0 and (record.time[below] - record.time[above]).abs() <= max_gap {
+    if weight >= 0.0 and gaps.are_joined(record.time, above, below) {
       matches.push(Match { sample, above, below, weight })
     }
   }
@@ -166,6 +173,7 @@ pub spec fn Pair.is_fair(
   self,
   record: Record,
   flags: [Flags],
+  gaps: Gaps,
   flight: Flight,
   settings: Settings,
 ) -> Bool {
@@ -177,8 +185,8 @@ pub spec fn Pair.is_fair(
     and not @temperatures.is_empty()
     and (every each in @temperatures { each.joins(a, b, flight) and each.has_temperatures(flags) })
     and (every each in @salinities { each.joins(a, b, flight) and each.has_salinities(flags) })
-    and (every each in @temperatures { each.has_no_gap(record.time, settings.max_gap) })
-    and every each in @salinities { each.has_no_gap(record.time, settings.max_gap) }
+    and (every each in @temperatures { each.has_no_gap(record.time, gaps) })
+    and every each in @salinities { each.has_no_gap(record.time, gaps) }
 }
 
 spec fn Match.has_temperatures(self, flags: [Flags]) -> Bool {
@@ -205,8 +213,8 @@ spec fn Match.joins(self, a: Leg, b: Leg, flight: Flight) -> Bool {
       and is_part_of(@below, a, flight))
 }
 
-spec fn Match.has_no_gap(self, time: [F64], max_gap: F64) -> Bool {
-  max(@above, @below) < time.size and (time[@below] - time[@above]).abs() <= max_gap
+spec fn Match.has_no_gap(self, time: [F64], gaps: Gaps) -> Bool {
+  gaps.has_none_between(time, @above, @below)
 }
 
 spec fn is_part_of(sample: Int, leg: Leg, flight: Flight) -> Bool {

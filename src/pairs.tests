@@ -1,11 +1,12 @@
 import ./missions { Mission, Samples }
 import ./phases
-import ./quality
+import ./quality { Assessment }
 
 fn pairs_of(samples: Samples, settings: Settings = Settings {}) -> List<Pair> {
   record = samples.record()
-  flags = quality.assess(record, settings)
-  find(record, flags, phases.split(record.time, record.pressure, flags, settings), settings)
+  Assessment { flags, gaps, temperature_gaps } = quality.assess(record, settings)
+  flight = phases.split(record.time, record.pressure, flags, gaps, settings)
+  find(record, flags, temperature_gaps, flight, settings)
 }
 
 fn disagreement_of(samples: Samples) -> Disagreement {
@@ -85,8 +86,8 @@ test "the disagreement is what a plain search finds" (seed: u8) {
   samples =
     Mission { dives: 1, interval: 5.0, jitter: 0.3, lag: 2.0, noise: 0.01, wave: 1.0, seed }.fly()
   record = samples.record()
-  flags = quality.assess(record, Settings {})
-  labels = phases.split(record.time, record.pressure, flags, Settings {}).phases
+  Assessment { flags, gaps, .. } = quality.assess(record, Settings {})
+  labels = phases.split(record.time, record.pressure, flags, gaps, Settings {}).phases
   temperature = plain_disagreement(samples, labels, samples.temperature)
   salinity =
     plain_disagreement(samples, labels, List.filled_by(labels.size, i => record.salinity(i)))
@@ -103,4 +104,22 @@ test "a pair that's exactly at the floor is no outlier" {
   worst = disagreement(samples.record(), pairs[4..]).overall
   expect remove_outliers(edit pairs, samples.record(), worst) == []
   expect remove_outliers(edit pairs, samples.record(), 0.999 * worst) == [4]
+}
+
+test "nothing is interpolated across a jump" {
+  var samples = Mission { dives: 1 }.fly()
+  column = each("pressure", "temperature")
+  for i in 700..samples.time.size {
+    if column == "pressure" { samples.pressure[i] -= 6.0 } else { samples.temperature[i] += 5.0 }
+  }
+
+  // The climb is the one that's interpolated. This leaves room for a sample of the dive in the
+  // jump.
+  samples.temperature[700] = F64.nan()
+  [pair] = pairs_of(samples) else panic("there's one dive")
+  for matches in [pair.temperatures, pair.salinities] {
+    expect matches.any(each => 697 <= each.above < 700)
+      and matches.any(each => 700 < each.below <= 703)
+    expect matches.all(each => (each.above < 700) == (each.below < 700))
+  }
 }

@@ -2,6 +2,7 @@
 
 part proofs/phases
 
+import ./gaps { Gaps }
 import ./quality { Flags, are_increasing }
 import ./rates { rates }
 import ./settings { Settings }
@@ -25,7 +26,13 @@ pub data Leg { direction: Direction, first: Size, last: Size }
 // The phase of each sample, and the legs in order of time.
 pub data Flight { phases: List<Phase>, legs: List<Leg> }
 
-pub fn split(time: [F64], pressure: [F64], flags: [Flags], settings: Settings) -> Flight {
+pub fn split(
+  time: [F64],
+  pressure: [F64],
+  flags: [Flags],
+  gaps: Gaps,
+  settings: Settings,
+) -> Flight {
   proved require pressure.size == time.size, flags.size == time.size
   claim result.phases.size == time.size
   claim legs_match_labels(result.legs, result.phases, pressure, flags, settings.min_span)
@@ -35,13 +42,13 @@ pub fn split(time: [F64], pressure: [F64], flags: [Flags], settings: Settings) -
   // Inside a leg there's no pause, and the stalls are exactly the samples that move too slowly.
   claim {
     samples = quality.located(flags)
-    measured = rates(time, pressure, samples, settings.speed_window, settings.max_gap)
+    measured = rates(time, pressure, samples, settings.speed_window, gaps)
     result.stalls_are_slow(samples, measured, settings.min_speed)
       and result.has_no_pause(samples, time, settings.max_pause)
   }
 
   located = quality.located(flags)
-  speeds = rates(time, pressure, located, settings.speed_window, settings.max_gap)
+  speeds = rates(time, pressure, located, settings.speed_window, gaps)
   var flight = Flight { phases: List.filled(time.size, Phase.stall), legs: [] }
 
   // No leg runs through the surface or a pause, so each stretch between them is split by itself.
@@ -81,7 +88,7 @@ pub fn split(time: [F64], pressure: [F64], flags: [Flags], settings: Settings) -
   flight.add_stretch(pressure, located[start..], speeds[start..], settings)
   proof stretch_keeps_pace(earlier, flight, time, located, speeds, start, located.size, settings)
   spec unfilled = flight
-  label_unlocated(edit flight.phases, time, located, settings.max_gap)
+  label_unlocated(edit flight.phases, time, located, gaps)
   proof filling_keeps_legs(unfilled, flight, pressure, flags, located, speeds, settings)
   flight
 }
@@ -189,7 +196,7 @@ fn first_swing(pressures: [F64], min_span: F64) -> Leg? {
 // Gives each sample that has no good time or pressure the phase of the last one that has. In a gap
 // the glider could have done anything, so there it stays a stall, unless both ends are at the
 // surface, where the sensor is usually switched off.
-fn label_unlocated(edit phases: [Phase], time: [F64], located: [Size], max_gap: F64) {
+fn label_unlocated(edit phases: [Phase], time: [F64], located: [Size], gaps: Gaps) {
   proved require are_increasing(located), every i in located { i < phases.size }
   claim phases.size == old phases.size
   claim every i in 1..phases.size { phases[i] == (old phases)[i] or phases[i] == phases[i - 1] }
@@ -207,7 +214,7 @@ fn label_unlocated(edit phases: [Phase], time: [F64], located: [Size], max_gap: 
 
     (before, after) = (located[k - 1], located[k])
     is_afloat = phases[before] is :surface and phases[after] is :surface
-    if is_afloat or time[after] - time[before] <= max_gap {
+    if is_afloat or gaps.are_joined(time, before, after) {
       phase = phases[before]
       phases[before + 1..after].fill(phase)
     }

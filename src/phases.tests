@@ -7,7 +7,8 @@ const nan = F64.nan()
 fn split_record(time: [F64], pressure: [F64]) -> Flight {
   readings = List.filled(time.size, 4.0)
   record = Record { time, pressure, temperature: readings, conductivity: readings }
-  split(time, pressure, quality.assess(record, Settings {}), Settings {})
+  assessed = quality.assess(record, Settings {})
+  split(time, pressure, assessed.flags, assessed.gaps, Settings {})
 }
 
 // Splits pressures that are 20 seconds apart.
@@ -115,4 +116,9 @@ test "labels and legs agree on any path" (steps: List<i8>) {
 test "a profile may cover exactly min_span" {
   expect split_sparse([3.0, 5.5, 8.0]).drawing() == "vvv"
   expect split_sparse([8.0, 5.5, 3.0]).drawing() == "^^^"
+}
+
+test "a jump in pressure is a gap, so it gives no speed and what's lost in it is a stall" {
+  expect split_sparse([3.0, 6.0, 9.0, nan, 40.0, 43.0, 46.0]).drawing() == "vvv.vvv"
+  expect split_sparse([3.0, 3.0, 3.0, 3.0, 40.0, 40.0, 40.0, 40.0]).legs == []
 }

@@ -11,8 +11,22 @@ import ./sensors { Correction }
 import ./settings { Settings }
 import ./voyages { Voyage }
 
-// A voyage, and what `clean` made of it.
-data Outcome { given: Samples, settings: Settings, report: Report, cleaned: Samples }
+// Two neighboring good readings that are too far apart.
+data Jump { before: Size, after: Size }
+
+// One sensor's spikes, and the jumps that are left.
+data Verdict { spikes: List<Size> = [], jumps: List<Jump> = [] }
+
+// A voyage, what `clean` made of it, and the plain version's verdict on each sensor.
+data Outcome {
+  given: Samples,
+  settings: Settings,
+  report: Report,
+  cleaned: Samples,
+  pressure: Verdict = Verdict {},
+  temperature: Verdict = Verdict {},
+  conductivity: Verdict = Verdict {},
+}
 
 fn Outcome.new(seed: Int) -> Outcome {
   Voyage { samples, settings } = Voyage.new(seed)
@@ -24,7 +38,9 @@ fn Outcome.new(seed: Int) -> Outcome {
     edit cleaned.conductivity,
     settings,
   )
-  Outcome { given: samples, settings, report, cleaned }
+  var outcome = Outcome { given: samples, settings, report, cleaned }
+  outcome.judge_sensors()
+  outcome
 }
 
 fn Outcome.all(self) -> List<Size> { List.filled_by(@given.time.size, i => i) }
@@ -33,8 +49,17 @@ fn Outcome.seconds_between(self, a: Size, b: Size) -> F64 {
   (@given.time[b] - @given.time[a]).abs()
 }
 
+// A gap is for everything, or else just for correcting and comparing.
+type Purpose = everything | correcting
+
+fn Outcome.has_gap(self, a: Size, b: Size, purpose: Purpose = :everything) -> Bool {
+  jumps = @pressure.jumps + if purpose is :correcting { @temperature.jumps } else { [] }
+  @seconds_between(a, b) > @settings.max_gap
+    or jumps.any(jump => min(a, b) <= jump.before and jump.after <= max(a, b))
+}
+
 // Returns those of `samples` that stand clear of most of their neighbors. Neighbors count in twos,
-// one on each side, and only within max_gap. Then it adds those that are wild at the end of a run.
+// one on each side, and not across a gap. Then it adds those that are wild at the end of a run.
 fn Outcome.spikes(
   self,
   samples: [Size],
@@ -48,7 +73,7 @@ fn Outcome.spikes(
     for distance in [1, 2] {
       if samples.get(k - distance) is some(a)
           and samples.get(k + distance) is some(b)
-          and [a, b].all(j => @seconds_between(i, j) <= @settings.max_gap) {
+          and [a, b].all(j => not @has_gap(i, j)) {
         neighbors += [a, b]
       }
     }
@@ -66,9 +91,8 @@ fn Outcome.spikes(
   rest = samples.filter(i => not found.has(i))
   for order in [rest, rest.reversed()] {
     for k in 0..order.size - 3 {
-      is_joined = List.filled_by(4, n => {
-        k + n > 0 and @seconds_between(order[k + n - 1], order[k + n]) <= @settings.max_gap
-      })
+      is_joined =
+        List.filled_by(4, n => { k + n > 0 and not @has_gap(order[k + n - 1], order[k + n]) })
 
       if is_joined != [false, true, true, true] { continue }
 
@@ -92,25 +116,21 @@ fn Outcome.is_wild(self, three: [Size; 3], values: [F64], margin: F64, per_secon
   (values[a] - values[b]).abs() > margin + per_second * seconds + 2.0 * slope * seconds
 }
 
-// Two neighboring good readings that are too far apart.
-data Jump { before: Size, after: Size }
-
-// Returns one sensor's spikes, with its bursts. `spike` and `jump` are each a margin, and what's
-// added to it for each second.
+// `spike` and `jump` are each a margin, and what's added to it for each second.
 fn Outcome.judge(
   self,
   samples: [Size],
   values: [F64],
   spike: (F64, F64),
   jump: (F64, F64),
-) -> List<Size> {
+) -> Verdict {
   var spikes = @spikes(samples, values, spike.0, spike.1)
   good = samples.filter(i => not spikes.has(i))
   var jumps =
     List.filled_by(max(good.size - 1, 0), k => Jump { before: good[k], after: good[k + 1] })
   jumps.retain(each => {
     seconds = @seconds_between(each.before, each.after)
-    seconds <= @settings.max_gap
+    not @has_gap(each.before, each.after)
       and (values[each.after] - values[each.before]).abs() > jump.0 + jump.1 * seconds
   })
 
@@ -126,31 +146,36 @@ fn Outcome.judge(
     }
   }
 
-  spikes.sorted()
+  Verdict { spikes: spikes.sorted(), jumps }
 }
 
-test "the spikes are those that a plain search finds" (seed: u32) {
-  outcome = Outcome.new(seed)
-  (given, flags) = (outcome.given, outcome.report.flags)
-  Settings { temperature_spike, conductivity_spike, max_warming, .. } = outcome.settings
-  placed = outcome.all().filter(i => given.time[i].is_finite() and -5.0 <= given.pressure[i])
-  pressure_spikes = outcome.judge(placed, given.pressure, (1.0, 0.5), (5.0, 0.5))
-  expect outcome.all().filter(i => flags[i].pressure is :spike) == pressure_spikes
+fn Outcome.judge_sensors(edit self) {
+  Settings { temperature_spike, conductivity_spike, max_warming, .. } = @settings
+  placed = @all().filter(i => @given.time[i].is_finite() and -5.0 <= @given.pressure[i])
+  @pressure = @judge(placed, @given.pressure, (1.0, 0.5), (5.0, 0.5))
 
-  located = placed.filter(i => not pressure_spikes.has(i))
-  expect outcome.all().filter(i => flags[i].temperature is :spike) == outcome.judge(
-    located.filter(i => -3.0 <= given.temperature[i] <= 45.0),
-    given.temperature,
+  located = placed.filter(i => not @pressure.spikes.has(i))
+  @temperature = @judge(
+    located.filter(i => -3.0 <= @given.temperature[i] <= 45.0),
+    @given.temperature,
     (temperature_spike, 0.0),
     (temperature_spike, max_warming),
   )
 
-  expect outcome.all().filter(i => flags[i].conductivity is :spike) == outcome.judge(
-    located.filter(i => 0.0 < given.conductivity[i]),
-    given.conductivity,
+  @conductivity = @judge(
+    located.filter(i => 0.0 < @given.conductivity[i]),
+    @given.conductivity,
     (conductivity_spike, 0.0),
     (conductivity_spike, max_warming / 10.0),
   )
+}
+
+test "the spikes are those that a plain search finds" (seed: u32) {
+  outcome = Outcome.new(seed)
+  (all, flags) = (outcome.all(), outcome.report.flags)
+  expect all.filter(i => flags[i].pressure is :spike) == outcome.pressure.spikes
+  expect all.filter(i => flags[i].temperature is :spike) == outcome.temperature.spikes
+  expect all.filter(i => flags[i].conductivity is :spike) == outcome.conductivity.spikes
 }
 
 // The later tests take the report's flags as they are.
@@ -159,19 +184,26 @@ fn Outcome.located(self) -> List<Size> {
 }
 
 // Returns the slope of `values` at samples[k], from half a window before to half a window after.
-fn Outcome.rate(self, samples: [Size], values: [F64], k: Size, window: F64) -> F64 {
-  first = samples[@walk(samples, k, -1, window / 2.0)]
-  last = samples[@walk(samples, k, 1, window / 2.0)]
+fn Outcome.rate(
+  self,
+  samples: [Size],
+  values: [F64],
+  k: Size,
+  window: F64,
+  purpose: Purpose,
+) -> F64 {
+  first = samples[@walk(samples, k, -1, window / 2.0, purpose)]
+  last = samples[@walk(samples, k, 1, window / 2.0, purpose)]
   seconds = @seconds_between(first, last)
   if seconds < window / 2.0 { 0.0 } else { (values[last] - values[first]) / seconds }
 }
 
 // Steps away from samples[k] until that many seconds have passed, or there's a gap.
-fn Outcome.walk(self, samples: [Size], k: Size, step: Int, seconds: F64) -> Int {
+fn Outcome.walk(self, samples: [Size], k: Size, step: Int, seconds: F64, purpose: Purpose) -> Int {
   var at: Int = k
   while @seconds_between(samples[k], samples[at]) < seconds {
     next = samples.get(at + step) else break
-    if @seconds_between(samples[at], next) > @settings.max_gap { break }
+    if @has_gap(samples[at], next, purpose) { break }
     at += step
   }
 
@@ -232,7 +264,7 @@ fn Outcome.plain_flight(self) -> (List<Phase>, List<Leg>) {
   (located, pressure) = (@located(), @given.pressure)
   var labels = List.filled(pressure.size, Phase.stall), speeds = List.filled(pressure.size, 0.0)
   for k, i in located {
-    speeds[i] = @rate(located, pressure, k, @settings.speed_window)
+    speeds[i] = @rate(located, pressure, k, @settings.speed_window, :everything)
     if pressure[i] < @settings.surface_pressure { labels[i] = :surface }
   }
 
@@ -251,8 +283,7 @@ fn Outcome.plain_flight(self) -> (List<Phase>, List<Leg>) {
   for i in @all().filter(i => not located.has(i)) {
     before = located.last_where(j => j < i) else continue
     after = located.first_where(j => j > i) else continue
-    if @seconds_between(before, after) <= @settings.max_gap
-        or (labels[before] is :surface and labels[after] is :surface) {
+    if not @has_gap(before, after) or (labels[before] is :surface and labels[after] is :surface) {
       labels[i] = labels[before]
     }
   }
@@ -299,9 +330,7 @@ fn Outcome.differences(self, earlier: Size, usable: [Size], values: [F64]) -> Li
   sparse.filter_map(i => {
     k = try downward[min(1, downward.size)..].find_where(j => pressure[j] >= pressure[i])
     (above, below) = (downward[k], downward[k + 1])
-    if pressure[above] > pressure[i] or @seconds_between(above, below) > @settings.max_gap {
-      return none
-    }
+    if pressure[above] > pressure[i] or @has_gap(above, below, :correcting) { return none }
 
     between = values[above] * (pressure[below] - pressure[i])
       + values[below] * (pressure[i] - pressure[above])
@@ -367,7 +396,7 @@ fn Outcome.corrected(self, correction: Correction) -> Samples {
   var samples = copy @given
   usable = @with_temperature()
   for k, i in usable {
-    water = @given.temperature[i] + lag * @rate(usable, @given.temperature, k, 0.5)
+    water = @given.temperature[i] + lag * @rate(usable, @given.temperature, k, 0.5, :correcting)
     if -3.0 <= water <= 45.0 { samples.temperature[i] = water }
   }
 
@@ -375,7 +404,7 @@ fn Outcome.corrected(self, correction: Correction) -> Samples {
     if heat_fraction == 0.0 or @report.flags[i].conductivity is not :good { continue }
 
     var excess = 0.0
-    for n in @walk(usable, k, -1, F64.infinity())..k {
+    for n in @walk(usable, k, -1, F64.infinity(), :correcting)..k {
       (a, b) = (usable[n], usable[n + 1])
       warming = (samples.temperature[b] - samples.temperature[a]) / @seconds_between(a, b)
       excess += warming * heat_time * (
@@ -420,7 +449,11 @@ test "as much of the estimate is applied as earns its place" (seed: u32) {
 
 // If the voyages lost their variety, the tests above would pass on nothing.
 test "the voyages have every kind of sample and of outcome" {
-  reports = List.filled_by(100, seed => Outcome.new(seed).report)
+  outcomes = List.filled_by(100, seed => Outcome.new(seed))
+  expect outcomes.count(outcome => not outcome.pressure.jumps.is_empty()) >= 10
+  expect outcomes.count(outcome => not outcome.temperature.jumps.is_empty()) >= 10
+
+  reports = outcomes.map(outcome => outcome.report)
   for phase in Phase.all {
     expect reports.count(report => report.phases.has(phase)) >= 30
   }

@@ -1,5 +1,6 @@
 // Decides which readings can be trusted.
 
+import ./gaps { Gaps }
 import ./record { Record }
 import ./settings { Settings }
 
@@ -109,9 +110,20 @@ const pressure_limits = Limits {
   jump: Tolerance { margin: 5.0, per_second: 0.5 },
 }
 
-// Returns the flags of each sample. The times of the located samples strictly increase.
-pub fn assess(record: Record, settings: Settings) -> List<Flags> {
-  claim are_true_of(result, record), are_uncorrected(result)
+// Which readings can be trusted, and which can be used together.
+pub data Assessment {
+  // The flags of each sample. The times of the located samples strictly increase.
+  flags: List<Flags>,
+  // The gaps in time, and the jumps that are left in pressure.
+  gaps: Gaps,
+  // Those and the jumps that are left in temperature. They're for correcting and comparing.
+  temperature_gaps: Gaps,
+}
+
+pub fn assess(record: Record, settings: Settings) -> Assessment {
+  claim are_true_of(result.flags, record), are_uncorrected(result.flags)
+  claim identical(result.gaps.max_gap, settings.max_gap)
+  claim identical(result.temperature_gaps.max_gap, settings.max_gap)
 
   var flags = List.filled_by(record.size(), i => Flags {
     time: if record.time[i].is_finite() { :good } else { :missing },
@@ -122,24 +134,23 @@ pub fn assess(record: Record, settings: Settings) -> List<Flags> {
 
   for i in out_of_order(record.time, located(flags)) { flags[i].time = :out_of_order }
 
-  gap = settings.max_gap
-  for i in judge(record.time, record.pressure, located(flags), pressure_limits, gap) {
-    flags[i].pressure = :spike
-  }
+  time_gaps = Gaps.new(record.size(), settings.max_gap)
+  pressure = judge(record.time, record.pressure, located(flags), pressure_limits, time_gaps)
+  for i in pressure.spikes { flags[i].pressure = :spike }
+  gaps = time_gaps.and_before(pressure.jumps)
 
   temperatures = with_temperature(flags)
   temperature_limits = Limits.new(settings.temperature_spike, settings.max_warming)
-  for i in judge(record.time, record.temperature, temperatures, temperature_limits, gap) {
-    flags[i].temperature = :spike
-  }
+  temperature = judge(record.time, record.temperature, temperatures, temperature_limits, gaps)
+  for i in temperature.spikes { flags[i].temperature = :spike }
 
+  // Nothing is worked out from a change in conductivity, so a jump that's left there is no gap.
   conductivities = select(flags, f => f.is_located() and f.conductivity is :good)
   conductivity_limits = Limits.new(settings.conductivity_spike, settings.max_warming / 10.0)
-  for i in judge(record.time, record.conductivity, conductivities, conductivity_limits, gap) {
-    flags[i].conductivity = :spike
-  }
+  conductivity = judge(record.time, record.conductivity, conductivities, conductivity_limits, gaps)
+  for i in conductivity.spikes { flags[i].conductivity = :spike }
 
-  flags
+  Assessment { flags, temperature_gaps: gaps.and_before(temperature.jumps), gaps }
 }
 
 // Returns the indexes of the samples that are located.
@@ -230,13 +241,18 @@ fn Limits.new(margin: F64, max_rate: F64) -> Limits {
   Limits { spike: Tolerance { margin }, jump: Tolerance { margin, per_second: max_rate } }
 }
 
-// Returns the samples whose values are spikes, or are in bursts among the rest.
-fn judge(time: [F64], values: [F64], samples: [Size], limits: Limits, max_gap: F64) -> List<Size> {
-  claim every i in result { samples.has(i) }
+// One sensor's spikes, and the sample just after each jump that's left.
+data Faults { spikes: List<Size> = [], jumps: List<Size> = [] }
 
-  found = spikes(time, values, samples, limits.spike, max_gap)
+// Tests a sensor's readings for spikes, and then the rest for jumps.
+fn judge(time: [F64], values: [F64], samples: [Size], limits: Limits, gaps: Gaps) -> Faults {
+  claim every i in result.spikes { samples.has(i) }
+
+  found = spikes(time, values, samples, limits.spike, gaps)
   wild = Set.of(found)
-  found + bursts(time, values, samples.filter(i => not wild.has(i)), limits.jump, max_gap)
+  var faults = pair_jumps(time, values, samples.filter(i => not wild.has(i)), limits.jump, gaps)
+  faults.spikes.append(found)
+  faults
 }
 
 // Returns the samples whose values are spikes.
@@ -245,18 +261,18 @@ fn spikes(
   values: [F64],
   samples: [Size],
   tolerance: Tolerance,
-  max_gap: F64,
+  gaps: Gaps,
 ) -> List<Size> {
   claim every i in result { samples.has(i) }
 
   var found = List<Size>(), run = List<Size>()
   for k, i in samples {
-    if stands_out(time, values, samples, k, tolerance, max_gap) {
+    if stands_out(time, values, samples, k, tolerance, gaps) {
       found.push(i)
       continue
     }
 
-    if run.last() is some(last) and time[i] - time[last] > max_gap {
+    if run.last() is some(last) and not gaps.are_joined(time, last, i) {
       found.append(wild_ends(time, values, run, tolerance))
       run.clear()
     }
@@ -275,13 +291,13 @@ fn stands_out(
   samples: [Size],
   k: Size,
   tolerance: Tolerance,
-  max_gap: F64,
+  gaps: Gaps,
 ) -> Bool {
   i = samples[k]
   var reach = 0, above = 0, below = 0
   while reach < min(2, min(k, samples.size - 1 - k)) {
     sides = [samples[k - reach - 1], samples[k + reach + 1]]
-    if time[i] - time[sides[0]] > max_gap or time[sides[1]] - time[i] > max_gap { break }
+    if not (gaps.are_joined(time, sides[0], i) and gaps.are_joined(time, i, sides[1])) { break }
 
     for j in sides {
       allowed = tolerance.over((time[j] - time[i]).abs())
@@ -319,35 +335,41 @@ fn wild_ends(time: [F64], values: [F64], run: [Size], tolerance: Tolerance) -> L
   found
 }
 
-// Returns the samples that lie between a jump and one that soon goes back the other way.
-fn bursts(
+// Finds the jumps. Where the next soon goes back the other way, the readings between are a burst of
+// spikes, and both jumps are used up.
+fn pair_jumps(
   time: [F64],
   values: [F64],
   samples: [Size],
   tolerance: Tolerance,
-  max_gap: F64,
-) -> List<Size> {
-  claim every i in result { samples.has(i) }
+  gaps: Gaps,
+) -> Faults {
+  claim every i in result.spikes { samples.has(i) }
 
-  var found = List<Size>()
+  var faults = Faults {}
 
   // The latest jump, unless it's used up, is from samples[waiting - 1] to samples[waiting].
   var waiting: Size? = none, was_rise = false
   for k in 1..samples.size {
     (before, after) = (samples[k - 1], samples[k])
-    (change, seconds) = (values[after] - values[before], time[after] - time[before])
-    if not (change.abs() > tolerance.over(seconds) and seconds <= max_gap) { continue }
+    change = values[after] - values[before]
+    is_sudden = change.abs() > tolerance.over(time[after] - time[before])
+    if not (is_sudden and gaps.are_joined(time, before, after)) { continue }
 
     is_rise = change > 0.0
-    if waiting is some(start)
-        and is_rise != was_rise
-        and time[after] - time[samples[start - 1]] <= max_gap {
-      found.extend(samples[start..k])
-      waiting = none
-    } else {
-      (waiting, was_rise) = (k, is_rise)
+    if waiting is some(start) {
+      if is_rise != was_rise and time[after] - time[samples[start - 1]] <= gaps.max_gap {
+        faults.spikes.extend(samples[start..k])
+        waiting = none
+        continue
+      }
+
+      faults.jumps.push(samples[start])
     }
+
+    (waiting, was_rise) = (k, is_rise)
   }
 
-  found
+  if waiting is some(start) { faults.jumps.push(samples[start]) }
+  faults
 }

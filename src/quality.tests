@@ -4,7 +4,7 @@ fn steady(count: Size, value: F64) -> List<F64> { List.filled(count, value) }
 fn seconds(count: Size) -> List<F64> { List.filled_by(count, i => F64(i)) }
 
 fn flags_of(time: [F64], pressure: [F64], temperature: [F64], conductivity: [F64]) -> List<Flags> {
-  assess(Record { time, pressure, temperature, conductivity }, Settings {})
+  assess(Record { time, pressure, temperature, conductivity }, Settings {}).flags
 }
 
 fn bad_times(time: [F64]) -> List<Size> {

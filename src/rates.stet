@@ -1,11 +1,13 @@
+import ./gaps { Gaps }
+
 // Returns how fast `values` changes per second at each of `samples`, whose times must increase.
 //
 // A rate is measured between the nearest samples that are at least half a window before and after,
 // so that faster sampling doesn't make it noisier. It never reaches across a gap, and it's zero for
 // samples whose gaps on both sides leave less than half a window.
-pub fn rates(time: [F64], values: [F64], samples: [Size], window: F64, max_gap: F64) -> List<F64> {
+pub fn rates(time: [F64], values: [F64], samples: [Size], window: F64, gaps: Gaps) -> List<F64> {
   claim result.size == samples.size
-  claim every k, rate in result { is_unbroken_slope(rate, k, time, values, samples, max_gap) }
+  claim every k, rate in result { is_unbroken_slope(rate, k, time, values, samples, gaps) }
 
   var rates = List<F64>(), from = 0, to = 0
   for k, i in samples {
@@ -13,19 +15,19 @@ pub fn rates(time: [F64], values: [F64], samples: [Size], window: F64, max_gap: 
     invariant if k == 0 {
       to == 0
     } else {
-      to >= k - 1 and has_no_gap(time, samples, from, to, max_gap)
+      to >= k - 1 and has_no_gap(time, samples, from, to, gaps)
     }
 
-    invariant every j, rate in rates { is_unbroken_slope(rate, j, time, values, samples, max_gap) }
+    invariant every j, rate in rates { is_unbroken_slope(rate, j, time, values, samples, gaps) }
 
-    if k > 0 and time[i] - time[samples[k - 1]] > max_gap { from = k }
+    if k > 0 and not gaps.are_joined(time, samples[k - 1], i) { from = k }
     while from + 1 < k and time[i] - time[samples[from + 1]] >= window / 2.0 { from += 1 }
 
     to = max(to, k)
     while to + 1 < samples.size
         and time[samples[to]] - time[i] < window / 2.0
-        and time[samples[to + 1]] - time[samples[to]] <= max_gap {
-      invariant k <= to < samples.size and has_no_gap(time, samples, from, to, max_gap)
+        and gaps.are_joined(time, samples[to], samples[to + 1]) {
+      invariant k <= to < samples.size and has_no_gap(time, samples, from, to, gaps)
 
       to += 1
     }
@@ -47,21 +49,19 @@ pub spec fn is_unbroken_slope(
   time: [F64],
   values: [F64],
   samples: [Size],
-  max_gap: F64,
+  gaps: Gaps,
 ) -> Bool {
   rate == 0.0 or any from in 0..k + 1 {
     any to in k..samples.size {
-      has_no_gap(time, samples, from, to, max_gap)
+      has_no_gap(time, samples, from, to, gaps)
         and is_slope(rate, time, values, samples[from], samples[to])
     }
   }
 }
 
-spec fn has_no_gap(time: [F64], samples: [Size], from: Int, to: Int, max_gap: F64) -> Bool {
-  0 <= from <= to < samples.size and every k in from + 1..to + 1 {
-    (before, after) = (samples[k - 1], samples[k])
-    max(before, after) < time.size and not (time[after] - time[before] > max_gap)
-  }
+spec fn has_no_gap(time: [F64], samples: [Size], from: Int, to: Int, gaps: Gaps) -> Bool {
+  0 <= from <= to < samples.size
+    and every k in from + 1..to + 1 { gaps.has_none_between(time, samples[k - 1], samples[k]) }
 }
 
 spec fn is_slope(rate: F64, time: [F64], values: [F64], first: Size, last: Size) -> Bool {

@@ -1,5 +1,6 @@
 // Undoes the slowness of the two sensors, given how slow they are.
 
+import ./gaps { Gaps }
 import ./quality { Flags, is_possible_conductivity, is_possible_temperature }
 import ./rates { is_unbroken_slope, rates }
 import ./record { Record }
@@ -57,7 +58,7 @@ spec fn Readings.is_moved(self, record: Record, sample: Size, change: F64) -> Bo
 
 // Returns the record's readings with a correction applied. The record is left as it is, so that the
 // correction can be judged first.
-pub fn correct(record: Record, flags: [Flags], correction: Correction, max_gap: F64) -> Readings {
+pub fn correct(record: Record, flags: [Flags], correction: Correction, gaps: Gaps) -> Readings {
   claim if flags.size == record.size() and quality.are_uncorrected(flags) {
     result.are_explained(record)
   }
@@ -72,8 +73,8 @@ pub fn correct(record: Record, flags: [Flags], correction: Correction, max_gap: 
   // was only if that would be impossible.
   claim if correction.lag > 0.0 and flags.size == record.size() {
     usable = quality.with_temperature(flags)
-    every k, rate in warming(record, usable, max_gap) {
-      is_unbroken_slope(rate, k, record.time, record.temperature, usable, max_gap)
+    every k, rate in warming(record, usable, gaps) {
+      is_unbroken_slope(rate, k, record.time, record.temperature, usable, gaps)
         and result.is_moved(record, usable[k], correction.lag * rate)
     }
   }
@@ -88,7 +89,7 @@ pub fn correct(record: Record, flags: [Flags], correction: Correction, max_gap: 
 
   // A thermometer trails the water by its time constant times its own rate of change.
   if correction.lag > 0.0 {
-    warmings = warming(record, samples, max_gap)
+    warmings = warming(record, samples, gaps)
     for k, rate in warmings {
       invariant quality.have_same_qualities(readings.flags, flags)
       invariant flags.size != record.size() or every j in 0..k {
@@ -107,7 +108,7 @@ pub fn correct(record: Record, flags: [Flags], correction: Correction, max_gap: 
   // The conductivity was measured in water that the cell's wall had warmed or cooled.
   if correction.heat_fraction > 0.0 {
     water = samples.map(i => readings.temperature[i])
-    for k, excess in excess_over_wall(record.time, samples, water, correction.heat_time, max_gap) {
+    for k, excess in excess_over_wall(record.time, samples, water, correction.heat_time, gaps) {
       i = samples[k]
       in_cell = water[k] - correction.heat_fraction * excess
       scale = seawater.temperature_factor(water[k]) / seawater.temperature_factor(in_cell)
@@ -136,8 +137,8 @@ fn Readings.set_conductivity(edit self, sample: Size, conductivity: F64) {
 const warming_window = 0.5
 
 // Returns the rate of change of temperature at each of `samples`, in °C per second.
-pub fn warming(record: Record, samples: [Size], max_gap: F64) -> List<F64> {
-  rates(record.time, record.temperature, samples, warming_window, max_gap)
+pub fn warming(record: Record, samples: [Size], gaps: Gaps) -> List<F64> {
+  rates(record.time, record.temperature, samples, warming_window, gaps)
 }
 
 // Returns how much warmer the water is than a wall that follows it with the time constant
@@ -151,15 +152,15 @@ pub fn excess_over_wall(
   samples: [Size],
   water: [F64],
   heat_time: F64,
-  max_gap: F64,
+  gaps: Gaps,
 ) -> List<F64> {
   var excess = List.filled(samples.size, 0.0)
 
   // Most records repeat one interval, so its two factors are kept.
   var known_interval = 0.0, kept = 1.0, gained = 1.0
   for k in 1..samples.size {
+    if not gaps.are_joined(time, samples[k - 1], samples[k]) { continue }
     interval = time[samples[k]] - time[samples[k - 1]]
-    if interval > max_gap { continue }
     if interval != known_interval {
       lost = -(-interval / heat_time).expm1()
       (known_interval, kept, gained) = (interval, 1.0 - lost, lost * heat_time / interval)

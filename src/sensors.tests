@@ -1,8 +1,13 @@
 import ./missions { Mission, Samples, true_salinity, true_temperature }
 import ./settings { Settings }
 
-fn corrected(samples: Samples, correction: Correction) -> Readings {
-  correct(samples.record(), quality.assess(samples.record(), Settings {}), correction, 60.0)
+fn corrected(
+  samples: Samples,
+  correction: Correction,
+  settings: Settings = Settings {},
+) -> Readings {
+  assessed = quality.assess(samples.record(), settings)
+  correct(samples.record(), assessed.flags, correction, assessed.temperature_gaps)
 }
 
 // Returns the largest errors in temperature and in salinity.
@@ -60,14 +65,14 @@ test "a reading isn't corrected into the impossible" {
     conductivity: [3.0, 3.0, 3.0],
   }
 
-  readings = corrected(samples, Correction { lag: 1.0 })
+  readings = corrected(samples, Correction { lag: 1.0 }, Settings { max_warming: 5.0 })
   expect readings.temperature == [0.0, -2.5, -2.0]
   expect readings.flags.map(f => f.is_temperature_corrected) == [true, true, false]
 }
 
 test "the wall catches up smoothly however sparse the samples, and forgets at a gap" {
-  excess =
-    excess_over_wall([0.0, 50.0, 100.0, 161.0], [0, 1, 2, 3], [0.0, 10.0, 10.0, 20.0], 10.0, 60.0)
+  (time, water) = ([0.0, 50.0, 100.0, 161.0], [0.0, 10.0, 10.0, 20.0])
+  excess = excess_over_wall(time, [0, 1, 2, 3], water, 10.0, Gaps.new(4, 60.0))
   expect excess[0] == 0.0 and excess[3] == 0.0
   expect excess[1].is_near(2.0 * (1.0 - (-5.0).exp()), 1e-12)
   expect excess[2].is_near(excess[1] * (-5.0).exp(), 1e-12)
@@ -83,7 +88,8 @@ fn corrected_alone(samples: Samples, first: Size, end: Size, max_gap: F64) -> Re
   }
 
   correction = Correction { lag: 1.0, heat_fraction: 0.2, heat_time: 100.0 }
-  correct(record, quality.assess(record, Settings { max_gap }), correction, max_gap)
+  assessed = quality.assess(record, Settings { max_gap })
+  correct(record, assessed.flags, correction, assessed.temperature_gaps)
 }
 
 test "each side of a gap is flagged and corrected as if the other weren't there" (at: u8, gap: u8) {
@@ -108,7 +114,8 @@ test "each side of a lone jump is flagged and corrected as if the other weren't 
   is_in_pressure: Bool,
   is_rise: Bool,
 ) {
-  var samples = Mission { dives: 1, interval: 3.0, noise: 0.01 }.fly()
+  // With samples further apart, a step against the thermocline would have a spike at its edge.
+  var samples = Mission { dives: 1, interval: 2.0, noise: 0.01 }.fly()
   (cut, size) = (Int(at) + 3, samples.time.size)
   (start, end) = if is_rise { (cut, size) } else { (0, cut) }
   for i in start..end {

@@ -2,7 +2,7 @@
 // otherwise.
 pub data Settings {
   // Samples that are more than this many seconds apart have a gap between them. Nothing is
-  // measured or interpolated across one.
+  // measured or interpolated across one. It's also the longest that a burst of spikes can last.
   max_gap: F64 = 60.0,
   // A temperature that stands this many °C clear of its neighbors is a spike.
   temperature_spike: F64 = 1.0,

@@ -1,5 +1,6 @@
 // Decides how much of a proposed correction to apply, by trying it.
 
+import ./gaps { Gaps }
 import ./pairs { Disagreement, Pair, disagreement }
 import ./quality { Flags }
 import ./record { Record }
@@ -14,6 +15,7 @@ pub data Trial { correction: Correction, readings: Readings, disagreement: Disag
 pub fn best(
   record: Record,
   flags: [Flags],
+  gaps: Gaps,
   pairs: [Pair],
   proposed: Correction,
   before: Disagreement,
@@ -36,15 +38,12 @@ pub fn best(
   // The readings are those of the correction that's reported.
   claim if result is some(trial) {
     trial.correction.is_part_of(proposed)
-      and identical(
-        trial.readings,
-        sensors.correct(record, flags, trial.correction, settings.max_gap),
-      )
+      and identical(trial.readings, sensors.correct(record, flags, trial.correction, gaps))
   }
 
   // A proposal is never refused if it removes enough of the disagreement.
   claim if result is none and (proposed.lag > 0.0 or proposed.heat_fraction > 0.0) {
-    readings = sensors.correct(record, flags, proposed, settings.max_gap)
+    readings = sensors.correct(record, flags, proposed, gaps)
     after = disagreement(readings.of(record), pairs).overall
     not removes(before.overall, after, settings.min_improvement)
   }
@@ -57,7 +56,7 @@ pub fn best(
   ] {
     if correction.is_nothing() { continue }
 
-    trial = run(record, flags, pairs, correction, settings.max_gap)
+    trial = run(record, flags, pairs, correction, gaps)
     to_beat = best?.disagreement else before
     if is_improvement(trial.disagreement.overall, to_beat.overall, settings.min_improvement) {
       best = trial
@@ -67,14 +66,8 @@ pub fn best(
   best
 }
 
-fn run(
-  record: Record,
-  flags: [Flags],
-  pairs: [Pair],
-  correction: Correction,
-  max_gap: F64,
-) -> Trial {
-  readings = sensors.correct(record, flags, correction, max_gap)
+fn run(record: Record, flags: [Flags], pairs: [Pair], correction: Correction, gaps: Gaps) -> Trial {
+  readings = sensors.correct(record, flags, correction, gaps)
   found = disagreement(readings.of(record), pairs)
   Trial { correction, readings, disagreement: found }
 }

@@ -1,14 +1,23 @@
 import ./missions { Mission }
 import ./pairs as pairing
 import ./phases
+import ./quality { Assessment }
 
 fn chosen(mission: Mission, proposed: Correction, settings: Settings = Settings {}) -> Correction? {
   samples = mission.fly()
   record = samples.record()
-  flags = quality.assess(record, settings)
-  flight = phases.split(record.time, record.pressure, flags, settings)
-  pairs = pairing.find(record, flags, flight, settings)
-  best(record, flags, pairs, proposed, disagreement(record, pairs), settings)?.correction
+  Assessment { flags, gaps, temperature_gaps } = quality.assess(record, settings)
+  flight = phases.split(record.time, record.pressure, flags, gaps, settings)
+  pairs = pairing.find(record, flags, temperature_gaps, flight, settings)
+  best(
+    record,
+    flags,
+    temperature_gaps,
+    pairs,
+    proposed,
+    disagreement(record, pairs),
+    settings,
+  )?.correction
 }
 
 const lag_only = Correction { lag: 1.0 }

@@ -1,0 +1,34 @@
+// Says where a record is broken, so that nothing is measured from one side to the other.
+
+// A gap is more than `max_gap` seconds between two samples, or a jump that counts as one.
+pub data Gaps {
+  max_gap: F64,
+  // For each sample, the last one so far that comes just after such a jump, or else zero.
+  last_jump: List<Size>,
+}
+
+// Returns the gaps of a record of this size that has no jumps.
+pub fn Gaps.new(size: Size, max_gap: F64) -> Gaps {
+  Gaps { max_gap, last_jump: List.filled(size, 0) }
+}
+
+// Returns these gaps, and one just before each of the samples `jumps`.
+pub fn Gaps.and_before(self, jumps: [Size]) -> Gaps {
+  var last_jump = copy @last_jump
+  for i in jumps { last_jump[i] = i }
+  for i in 1..last_jump.size { last_jump[i] = max(last_jump[i], last_jump[i - 1]) }
+  Gaps { max_gap: @max_gap, last_jump }
+}
+
+// Whether two samples, in either order, have no gap between them.
+pub fn Gaps.are_joined(self, time: [F64], a: Size, b: Size) -> Bool {
+  (time[b] - time[a]).abs() <= @max_gap and @last_jump[max(a, b)] <= min(a, b)
+}
+
+// The same, for claims.
+pub spec fn Gaps.has_none_between(self, time: [F64], a: Size, b: Size) -> Bool {
+  (earlier, later) = (min(a, b), max(a, b))
+  later < min(time.size, @last_jump.size)
+    and (time[b] - time[a]).abs() <= @max_gap
+    and not (earlier < @last_jump[later])
+}
