@@ -487,3 +487,38 @@ test "right temperatures go out right, wherever the clock or a sensor jumps" (se
     expect samples.temperature[i].is_near(true_temperature(samples.pressure[i]), 0.05)
   }
 }
+
+fn is_unchanged(samples: Samples, measured: Samples) -> Bool {
+  same_bits(samples.temperature, measured.temperature)
+    and same_bits(samples.conductivity, measured.conductivity)
+}
+
+fn with_fouled_climb(dives: Size) -> Samples {
+  var samples = usual_record(dives)
+  for i in during(461, 959) { samples.conductivity[i] -= 0.4 }
+  samples
+}
+
+// Leaves each climb only the readings from one second of its dive to another.
+fn keep_of_climbs(edit samples: Samples, from: Size, to: Size) {
+  for i, time in samples.time {
+    second = time.floor_mod(960.0)
+    if second > 460.0 and not (F64(from) <= second <= F64(to)) {
+      (samples.temperature[i], samples.conductivity[i]) = (F64.nan(), F64.nan())
+    }
+  }
+}
+
+test "a fouled climb among two dives changes no reading" {
+  var samples = with_fouled_climb(dives: 2)
+  _ = clean_samples(edit samples)
+  expect is_unchanged(samples, with_fouled_climb(dives: 2))
+}
+
+test "climbs that have ten readings each change no reading" {
+  var measured = usual_record()
+  keep_of_climbs(edit measured, 790, 799)
+  var samples = copy measured
+  _ = clean_samples(edit samples)
+  expect is_unchanged(samples, measured)
+}
