@@ -522,3 +522,29 @@ test "climbs that have ten readings each change no reading" {
   _ = clean_samples(edit samples)
   expect is_unchanged(samples, measured)
 }
+
+// Returns how far the salinities of these samples are from the true water's, at worst.
+fn worst_salinity(samples: Samples, among: [Size]) -> F64 {
+  errors = among.map(i => (samples.record().salinity(i) - true_salinity(samples.pressure[i])).abs())
+  errors.max_by(error => error) else panic("there are samples")
+}
+
+test "few pairs, or pairs that barely meet, never make sound readings worse" (seed: u32) {
+  var rng = random.new(seed)
+  is_fouled = rng.below(2) == 0
+  dives = 1 + rng.below(if is_fouled { 2 } else { 6 })
+  var samples = usual_record(dives), fouled = List<Size>()
+  if is_fouled {
+    start = 1 + 480 * rng.below(2 * dives)
+    fouled = during(start, start + 479)
+    error = 0.02 + 0.5 * rng.float()
+    for i in fouled { samples.conductivity[i] -= error }
+  } else {
+    from = 470 + rng.below(440)
+    keep_of_climbs(edit samples, from, from + 3 + rng.below(37))
+  }
+
+  measured = copy samples
+  sound = quality.with_temperature(clean_samples(edit samples).flags).filter(i => not fouled.has(i))
+  expect worst_salinity(samples, sound) <= worst_salinity(measured, sound)
+}
