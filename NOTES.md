@@ -1,9 +1,8 @@
 # Notes
 
 ## Open questions
-The figures are from simulated records. In the first three, wrong readings go out flagged as good.
+The figures are from simulated records. In the first two, wrong readings go out flagged as good.
 
-- **Should a correction be refused when there's little to go on?** One pair is enough here, as SPEC.md asks only that the disagreement falls. A fouled climb among two dives isn't seen as an outlier, and the fit then puts the other profiles out by 1.6 °C and 2.7 in salinity. A lone pair that shares only ten samples puts salinity out by 0.5 to 4 in about a third of tries. The alternative is to require some number of pairs and samples, which would leave single dives uncorrected.
 - **Should outliers be judged after correcting, not before?** Here a pair is judged as it was measured, against `outlier_floor`. If most dives are in mixed water, the few that show a large lag are dropped, so a lag of 5 s goes uncorrected. With internal waves, the one or two that are left gave 4.2 s for 1.2 s. Yet a climb that's 0.02 S/m low is under the floor, and halves the lag that's found from six dives.
 - **Should the readings just after a gap be flagged?** The cell's stored heat is unknown there, and is taken as none. After a gap at the edge of the warm water, salinity is out by up to 0.3 until the wall catches up, and with only two dives a lag of 1.5 s is found as 1.0 s. The alternative is to leave those readings out for a few times `heat_time`.
 - **What is "the disagreement"?** SPEC.md doesn't define it. Here it's one number that takes in both temperature and salinity, each weighted by its effect on density. So a correction may give up a little of one for a larger gain in the other.
@@ -20,6 +19,7 @@ The figures are from simulated records. In the first three, wrong readings go ou
 7. The report is true of what went out: the profiles agree with the labels, the bins with the readings, and `applied` with how the readings changed.
 8. No rate, spike test, stored heat or interpolation reaches across a gap, including a jump that counts as one. A sensor's own spike test comes before its jumps are known.
 9. The readings of a flagged burst have no part in the correction or the bins.
+10. With fewer than `min_pairs` pairs that count, no reading changes.
 
 ## Other rules
 - A reading is out of range unless pressure is -5 to 12,000 dbar, temperature is -3 to 45 °C, and conductivity is above 0 and at most 10 S/m.
@@ -36,8 +36,9 @@ The figures are from simulated records. In the first three, wrong readings go ou
 - A sample with no good time or pressure takes the label of the last one that has them, even just after a profile's last sample. At either end of the record, or in a gap, it's a stall, unless the gap begins and ends at the surface.
 - Bins leave out stalls and flagged readings. A bin's salinity is the mean of its samples' salinities.
 - A profile is paired with the next if that goes the other way. Each sample of the one with fewer samples is compared with the other, interpolated to the same pressure. Where a profile has several samples at one pressure, only the middle one counts.
+- A pair counts toward `min_pairs`, outlier or not, if the shallowest and deepest pressures at which its temperatures are compared are at least `min_span` apart. With too few, the report still has `estimated`, the flags and the bins.
 - Readings at the surface and in stalls are corrected too. One that would be corrected out of its range stays as it was measured, and isn't flagged as corrected.
 - The lag alone, the stored heat alone and then both are tried, and each is taken only if it beats the best so far by `min_improvement`.
 - The fit gives stored heat no credit for cancelling the thermometer's noise. Where the pairs show little but noise, it finds too small a correction, or none.
-- Outlying pairs don't count toward the fit or the disagreement, but their profiles are still corrected and binned, and their readings aren't flagged.
+- Outliers are judged as measured, before any correction. They don't count toward the fit, the disagreement or `pair_count`, but their profiles are still corrected and binned, and their readings aren't flagged.
 - The stored heat's time constant is sought from 0.5 s up to `max_heat_time`, but not beyond the longest run of samples without a gap, or 120 s, whichever is more. After a gap, the cell is taken to hold none.

@@ -40,6 +40,8 @@ pub data Report {
   // The best fit, and as much of it as was applied. The rest of `applied` is zero.
   estimated: Correction,
   applied: Correction,
+  // How many pairs counted toward min_pairs, outliers or not. With too few, nothing was applied.
+  counted_pairs: Size,
 }
 
 // Why `clean` refused a call.
@@ -53,7 +55,7 @@ export fn default_settings() -> Settings { Settings {} }
 // reading that's missing.
 //
 // Temperature and conductivity are corrected in place, if that reduces the disagreement between
-// paired profiles. The bins are filled from the readings as they then are.
+// paired profiles, and enough pairs count. The bins are filled from the readings as they then are.
 export fn clean(
   time: [F64],
   pressure: [F64],
@@ -106,6 +108,22 @@ export fn clean(
     } else {
       result.after.overall < result.before.overall
     }
+  }
+
+  // With too few pairs that count, no reading changes.
+  claim if succeeds and result.counted_pairs < settings.min_pairs {
+    result.applied.is_nothing()
+      and identical(temperature, old temperature)
+      and identical(conductivity, old conductivity)
+  }
+
+  // No pair counts unless it's compared over min_span.
+  claim if succeeds {
+    given = Record { time, pressure, temperature: old temperature, conductivity: old conductivity }
+    assessed = quality.assess(given, settings)
+    flown = phases.split(time, pressure, assessed.flags, assessed.gaps, settings)
+    found = pairs.find(given, assessed.flags, assessed.temperature_gaps, flown, settings)
+    result.counted_pairs <= found.count(pair => pair.covers(settings.min_span, pressure))
   }
 
   // The readings and flags that go out are exactly what `applied` makes of those that came in, with
@@ -180,7 +198,7 @@ export fn clean(
   if settings.first_invalid() is some(setting) { fail :bad_setting(setting) }
 
   measured = Record { time, pressure, temperature, conductivity }
-  Survey { flags, gaps, flight, paired, outliers } = take survey(measured, settings)
+  Survey { flags, gaps, flight, paired, outliers, counted_pairs } = take survey(measured, settings)
   before = disagreement(measured, paired)
   estimated = fitting.fit(measured, flags, gaps, paired, settings)
 
@@ -194,9 +212,16 @@ export fn clean(
     after: before,
     estimated,
     applied: Correction {},
+    counted_pairs,
   }
 
-  trial = trials.best(measured, report.flags, gaps, paired, estimated, before, settings) else {
+  best = if counted_pairs >= settings.min_pairs {
+    trials.best(measured, report.flags, gaps, paired, estimated, before, settings)
+  } else {
+    none
+  }
+
+  trial = best else {
     report.profiles = binned(measured, report.flags, flight, settings)
     return report
   }
@@ -221,14 +246,16 @@ data Survey {
   flight: Flight,
   paired: List<Pair>,
   outliers: List<Size>,
+  counted_pairs: Size,
 }
 
 fn survey(record: Record, settings: Settings) -> Survey {
   Assessment { flags, gaps, temperature_gaps } = quality.assess(record, settings)
   flight = phases.split(record.time, record.pressure, flags, gaps, settings)
   var paired = pairs.find(record, flags, temperature_gaps, flight, settings)
+  counted_pairs = paired.count(pair => pair.counts(record.pressure, settings.min_span))
   outliers = pairs.remove_outliers(edit paired, record, settings.outlier_floor)
-  Survey { flags, gaps: temperature_gaps, flight, paired, outliers }
+  Survey { flags, gaps: temperature_gaps, flight, paired, outliers, counted_pairs }
 }
 
 fn binned(record: Record, flags: [Flags], flight: Flight, settings: Settings) -> List<Profile> {

@@ -13,6 +13,9 @@ fn clean_samples(edit samples: Samples, settings: Settings = Settings {}) -> Rep
   )
 }
 
+// A record of one or two dives is only corrected with these.
+const any_pair = Settings { min_pairs: 1 }
+
 fn clean_nothing(settings: Settings) -> Report {
   var temperature = List<F64>(), conductivity = List<F64>()
   clean([], [], edit temperature, edit conductivity, settings)
@@ -59,6 +62,8 @@ test "settings are accepted at the ends of their ranges" {
   expect clean_nothing(Settings { bin_size: 0.009 }) fails :bad_setting(:bin_size)
   expect clean_nothing(Settings { min_span: 0.0 }) fails :bad_setting(:min_span)
   expect clean_nothing(Settings { max_warming: 0.0 }) fails :bad_setting(:max_warming)
+  expect clean_nothing(Settings { min_pairs: 1 }).counted_pairs == 0
+  expect clean_nothing(Settings { min_pairs: each(0, -1) }) fails :bad_setting(:min_pairs)
 }
 
 const slow_sensors = Mission { lag: 1.5, heat_fraction: 0.15, heat_time: 20.0, noise: 0.001 }
@@ -222,7 +227,7 @@ test "one or two wild readings do no more harm than missing ones, wherever they 
   column_of(edit missing, column)[start..end].fill(F64.nan())
   for edit reading in column_of(edit wild, column)[start..end] { reading += sign * error }
 
-  (found, expected) = (clean_samples(edit wild), clean_samples(edit missing))
+  (found, expected) = (clean_samples(edit wild, any_pair), clean_samples(edit missing, any_pair))
   expect found.applied == expected.applied and "{found.profiles}" == "{expected.profiles}"
 }
 
@@ -258,7 +263,7 @@ test "a lone dive is binned, but never corrected" {
   var samples = slow_sensors.fly()
   samples.pressure[450..].fill(F64.nan())
   measured = copy samples.temperature
-  report = clean_samples(edit samples)
+  report = clean_samples(edit samples, any_pair)
   expect report.pair_count == 0
     and report.before.overall.is_nan()
     and samples.temperature == measured
@@ -279,11 +284,9 @@ test "the rules hold for a damaged record" (damages: List<Damage>) {
   }
 
   var samples = copy measured
-  report = clean_samples(edit samples)
+  report = clean_samples(edit samples, any_pair)
   expect report.phases.size == samples.time.size
-  expect report.after.overall < report.before.overall
-    or (same_bits(samples.temperature, measured.temperature)
-      and same_bits(samples.conductivity, measured.conductivity))
+  expect report.after.overall < report.before.overall or is_unchanged(samples, measured)
   for i, flags in report.flags {
     if flags.temperature is not :good {
       expect samples.temperature[i].bits() == measured.temperature[i].bits()
@@ -509,6 +512,23 @@ fn keep_of_climbs(edit samples: Samples, from: Size, to: Size) {
   }
 }
 
+test "two dives have an estimate, which is applied only if three pairs are enough" {
+  var samples = usual_record(dives: 2)
+  report = clean_samples(edit samples)
+  expect report.counted_pairs == 3 and report.pair_count == 3 and is_right(report.estimated)
+  expect report.applied == Correction {} and report.after == report.before
+  expect is_unchanged(samples, usual_record(dives: 2))
+  expect report.profiles.map(profile => profile.bins.size) == [60, 60, 60, 60]
+  expect clean_samples(edit samples, Settings { min_pairs: 3 }).applied == report.estimated
+}
+
+test "outliers count toward min_pairs" {
+  var samples = with_fouled_climb(dives: 3)
+  report = clean_samples(edit samples)
+  expect report.counted_pairs == 5 and report.pair_count == 3 and report.outliers == [0, 1]
+  expect is_right(report.applied)
+}
+
 test "a fouled climb among two dives changes no reading" {
   var samples = with_fouled_climb(dives: 2)
   _ = clean_samples(edit samples)
@@ -519,8 +539,8 @@ test "climbs that have ten readings each change no reading" {
   var measured = usual_record()
   keep_of_climbs(edit measured, 790, 799)
   var samples = copy measured
-  _ = clean_samples(edit samples)
-  expect is_unchanged(samples, measured)
+  report = clean_samples(edit samples)
+  expect report.counted_pairs == 0 and report.pair_count == 5 and is_unchanged(samples, measured)
 }
 
 // Returns how far the salinities of these samples are from the true water's, at worst.

@@ -31,8 +31,16 @@ pub fn Match.difference(self, value: fn(Size) -> F64) -> F64 {
 }
 
 // The leg `earlier` and the one after it. Where they're compared depends only on time, pressure,
-// flags and gaps, so every correction is judged at the same places.
+// flags and gaps, so every correction is judged at the same places. Each list is from the top down.
 pub data Pair { earlier: Size, temperatures: List<Match>, salinities: List<Match> }
+
+// Whether the pair is compared over enough water to count toward min_pairs.
+pub fn Pair.counts(self, pressure: [F64], min_span: F64) -> Bool {
+  claim if result { @covers(min_span, pressure) }
+
+  [top, .., bottom] = @temperatures else return false
+  pressure[bottom.sample] - pressure[top.sample] >= min_span
+}
 
 // Returns the neighboring legs that go opposite ways, and have some water in common.
 pub fn find(
@@ -187,6 +195,15 @@ pub spec fn Pair.is_fair(
     and (every each in @salinities { each.joins(a, b, flight) and each.has_salinities(flags) })
     and (every each in @temperatures { each.has_no_gap(record.time, gaps) })
     and every each in @salinities { each.has_no_gap(record.time, gaps) }
+}
+
+// Whether two of the pressures at which a pair's temperatures are compared are `span` apart.
+pub spec fn Pair.covers(self, span: F64, pressure: [F64]) -> Bool {
+  any a in @temperatures {
+    any b in @temperatures {
+      max(a.sample, b.sample) < pressure.size and pressure[b.sample] - pressure[a.sample] >= span
+    }
+  }
 }
 
 spec fn Match.has_temperatures(self, flags: [Flags]) -> Bool {

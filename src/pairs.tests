@@ -123,3 +123,10 @@ test "nothing is interpolated across a jump" {
     expect matches.all(each => (each.above < 700) == (each.below < 700))
   }
 }
+
+test "a pair counts if it's compared over exactly min_span" {
+  matches = [0, 1, 2].map(sample => Match { sample, above: 3, below: 4, weight: 0.5 })
+  pair = Pair { earlier: 0, temperatures: matches, salinities: [] }
+  expect pair.counts([10.0, 12.0, 15.0, 0.0, 20.0], 5.0)
+  expect not pair.counts([10.0, 12.0, 14.9, 0.0, 20.0], 5.0)
+}

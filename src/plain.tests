@@ -320,8 +320,9 @@ fn Outcome.levels(self, profile: Profile, usable: [Size]) -> List<Size> {
   })
 }
 
-// Returns the differences between the profile `earlier` and the next, at equal pressures.
-fn Outcome.differences(self, earlier: Size, usable: [Size], values: [F64]) -> List<F64> {
+// Returns each sample at which the profile `earlier` is compared with the next, and those of the
+// other profile that are just above and below it.
+fn Outcome.places(self, earlier: Size, usable: [Size]) -> List<(Size, Size, Size)> {
   (a, b) =
     (@levels(@report.profiles[earlier], usable), @levels(@report.profiles[earlier + 1], usable))
   (sparse, dense) = if a.size <= b.size { (a, b) } else { (b, a) }
@@ -331,10 +332,17 @@ fn Outcome.differences(self, earlier: Size, usable: [Size], values: [F64]) -> Li
     k = try downward[min(1, downward.size)..].find_where(j => pressure[j] >= pressure[i])
     (above, below) = (downward[k], downward[k + 1])
     if pressure[above] > pressure[i] or @has_gap(above, below, :correcting) { return none }
+    some((i, above, below))
+  })
+}
 
+// Returns the differences between the profile `earlier` and the next, at equal pressures.
+fn Outcome.differences(self, earlier: Size, usable: [Size], values: [F64]) -> List<F64> {
+  pressure = @given.pressure
+  @places(earlier, usable).map(((i, above, below)) => {
     between = values[above] * (pressure[below] - pressure[i])
       + values[below] * (pressure[i] - pressure[above])
-    some(values[i] - between / (pressure[below] - pressure[above]))
+    values[i] - between / (pressure[below] - pressure[above])
   })
 }
 
@@ -353,7 +361,7 @@ fn Outcome.disagreement(self, pairs: [Size], samples: Samples) -> [F64; 3] {
   ]
 }
 
-// Returns the pairs that count, and the outliers.
+// Returns the pairs that are used, and the outliers.
 fn Outcome.plain_pairs(self) -> (List<Size>, List<Size>) {
   profiles = @report.profiles
   pairs = List.filled_by(max(profiles.size - 1, 0), k => Size(k)).filter(k => {
@@ -368,6 +376,14 @@ fn Outcome.plain_pairs(self) -> (List<Size>, List<Size>) {
   (pairs.filter(pair => not outliers.has(pair)), outliers)
 }
 
+fn Outcome.counted_pairs(self) -> Int {
+  (used, outliers) = @plain_pairs()
+  (used + outliers).count(pair => {
+    pressures = @places(pair, @with_temperature()).map(place => @given.pressure[place.0])
+    pressures.any(a => pressures.any(b => b - a >= @settings.min_span))
+  })
+}
+
 fn are_near(a: [F64], b: [F64]) -> Bool {
   a.size == b.size and every i in 0..a.size {
     a[i].is_near(b[i], 1e-9) or (a[i].is_nan() and b[i].is_nan())
@@ -379,6 +395,7 @@ test "the pairs and their disagreement are those that a plain search finds" (see
   (pairs, outliers) = outcome.plain_pairs()
   Report { before, after, .. } = outcome.report
   expect outcome.report.pair_count == pairs.size and outcome.report.outliers == outliers
+  expect outcome.report.counted_pairs == outcome.counted_pairs()
   expect are_near(
     [before.temperature, before.salinity, before.overall],
     outcome.disagreement(pairs, outcome.given),
@@ -444,7 +461,8 @@ test "as much of the estimate is applied as earns its place" (seed: u32) {
     }
   }
 
-  expect outcome.report.applied == best
+  has_enough = outcome.counted_pairs() >= outcome.settings.min_pairs
+  expect outcome.report.applied == if has_enough { best } else { Correction {} }
 }
 
 // If the voyages lost their variety, the tests above would pass on nothing.
@@ -463,6 +481,7 @@ test "the voyages have every kind of sample and of outcome" {
   expect reports.count(report => report.flags.any(flag => flag.temperature is :spike)) >= 10
   expect reports.count(report => report.flags.any(flag => flag.conductivity is :spike)) >= 10
   expect reports.count(report => not report.outliers.is_empty()) >= 5
+  expect reports.count(report => report.counted_pairs < report.pair_count) >= 5
   for (has_lag, has_heat) in [(false, false), (true, false), (false, true), (true, true)] {
     expect reports.count(
       report => (report.applied.lag > 0.0, report.applied.heat_fraction > 0.0)

@@ -39,6 +39,8 @@ pub data Settings {
   // The fastest that temperature can really rise or fall, in °C per second. A change that's faster
   // by more than temperature_spike is a jump. Conductivity is allowed a tenth of it, in S/m.
   max_warming: F64 = 1.0,
+  // Nothing is corrected unless at least this many pairs are compared over min_span or more.
+  min_pairs: Int = 5,
 }
 
 // Names a field of Settings.
@@ -59,6 +61,7 @@ pub type Setting =
   | min_improvement
   | outlier_floor
   | max_warming
+  | min_pairs
 
 // Returns the first setting that's out of its range.
 pub fn Settings.first_invalid(self) -> Setting? {
@@ -85,6 +88,7 @@ fn Settings.is_valid(self, setting: Setting) -> Bool {
     :min_improvement => @min_improvement == 0.0 or is_positive(@min_improvement)
     :outlier_floor => is_positive(@outlier_floor)
     :max_warming => is_positive(@max_warming)
+    :min_pairs => @min_pairs >= 1
   }
 }
 
@@ -110,4 +114,5 @@ pub spec fn Settings.are_in_range(self) -> Bool {
     and 0.01 <= @bin_size < F64.infinity()
     and -90.0 <= @latitude <= 90.0
     and 0.0 <= @max_heat_fraction <= 1.0
+    and @min_pairs > 0
 }

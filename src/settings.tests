@@ -12,18 +12,18 @@ fn report_of(take samples: Samples, settings: Settings) -> Report {
   )
 }
 
-// Two dives with slow sensors. Samples 33 to 228 are the first dive, and the water is even from
+// Three dives with slow sensors. Samples 33 to 228 are the first dive, and the water is even from
 // about sample 180 on.
-fn two_dives() -> Samples {
-  Mission { dives: 2, interval: 2.0, lag: 2.0, heat_fraction: 0.2, heat_time: 30.0 }.fly()
+fn three_dives() -> Samples {
+  Mission { interval: 2.0, lag: 2.0, heat_fraction: 0.2, heat_time: 30.0 }.fly()
 }
 
 // The match has to name every setting, so a new one can't go untested.
 test "each setting decides what it says it does" {
-  var samples = two_dives()
+  var samples = three_dives()
   match each(Setting.all) {
     :max_gap => {
-      expect report_of(samples, Settings { max_gap: 2.1 }).profiles.size == 4
+      expect report_of(samples, Settings { max_gap: 2.1 }).profiles.size == 6
       expect report_of(samples, Settings { max_gap: 1.9 }).profiles.size == 0
     }
     :temperature_spike => {
@@ -49,7 +49,7 @@ test "each setting decides what it says it does" {
       // The glider climbs at 0.12 dbar/s, and dives faster.
       expect report_of(samples, Settings { min_speed: 0.11 }).phases.has(:climb)
       expect report_of(samples, Settings { min_speed: 0.13 }).profiles.map(p => p.direction)
-        == [:down, :down]
+        == [:down, :down, :down]
     }
     :speed_window => {
       held = samples.pressure[100]
@@ -58,13 +58,13 @@ test "each setting decides what it says it does" {
       expect report_of(samples, Settings { speed_window: 21.0 }).phases[105] == :dive
     }
     :min_span => {
-      expect report_of(samples, Settings { min_span: 57.0 }).profiles.size == 4
+      expect report_of(samples, Settings { min_span: 57.0 }).profiles.size == 6
       expect report_of(samples, Settings { min_span: 60.0 }).profiles.size == 0
     }
     :max_pause => {
       // The glider is at the surface for 78 s between its dives.
-      expect report_of(samples, Settings { max_pause: 80.0 }).pair_count == 3
-      expect report_of(samples, Settings { max_pause: 70.0 }).pair_count == 2
+      expect report_of(samples, Settings { max_pause: 80.0 }).pair_count == 5
+      expect report_of(samples, Settings { max_pause: 70.0 }).pair_count == 3
     }
     :bin_size => {
       expect report_of(samples, Settings { bin_size: 10.0 }).profiles[0].bins.size == 6
@@ -114,6 +114,10 @@ test "each setting decides what it says it does" {
       strict = report_of(samples, Settings { max_warming: 1.9 }).flags
       expect strict[200].temperature == :spike and strict[210].conductivity == :spike
       expect report_of(samples, Settings { max_warming: 2.1 }).flags.all(f => f.has_salinity())
+    }
+    :min_pairs => {
+      expect not report_of(samples, Settings { min_pairs: 5 }).applied.is_nothing()
+      expect report_of(samples, Settings { min_pairs: 6 }).applied.is_nothing()
     }
   }
 }

@@ -37,6 +37,7 @@ fn some_settings(edit rng: random.Rng) -> Settings {
     min_improvement: one_of(edit rng, [0.0, 0.02, 0.05, 0.1]),
     outlier_floor: one_of(edit rng, [0.01, 0.5]),
     max_warming: one_of(edit rng, [0.125, 0.5, 2.0]),
+    min_pairs: [1, 1, 2, 3][rng.below(4)],
   }
 }
 

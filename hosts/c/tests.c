@@ -26,6 +26,13 @@ static glider_Report clean_with(Record record, glider_Settings settings) {
 
 static glider_Report clean(Record record) { return clean_with(record, glider_default_settings()); }
 
+// By default, a record of one dive is never corrected.
+static glider_Settings one_dive_settings(void) {
+  glider_Settings settings = glider_default_settings();
+  settings.min_pairs = 1;
+  return settings;
+}
+
 static bool same_readings(Record a, Record b) {
   size_t bytes = a.size * sizeof(double);
   return memcmp(a.temperature, b.temperature, bytes) == 0 && memcmp(a.conductivity, b.conductivity, bytes) == 0;
@@ -62,7 +69,7 @@ static void time_and_pressure_are_never_written(void) {
 static void pressure_is_not_altered_through_an_overlap(void) {
   Record record = mission_fly(1), original = mission_fly(1), overlapping = record;
   overlapping.temperature = record.pressure;
-  glider_Settings settings = glider_default_settings();
+  glider_Settings settings = one_dive_settings();
   glider_ReportOrProblem result;
   EXPECT(glider_try_clean(NULL, ARRAYS(overlapping), &settings, &result) != glider_RETURNED);
   EXPECT(memcmp(record.pressure, original.pressure, record.size * sizeof(double)) == 0);
@@ -72,11 +79,16 @@ static void pressure_is_not_altered_through_an_overlap(void) {
 
 static void a_refusal_says_why_and_changes_nothing(void) {
   Record record = mission_fly(1), original = mission_fly(1);
-  glider_Settings settings = glider_default_settings();
+  glider_Settings settings = one_dive_settings();
   settings.bin_size = 0;
   glider_ReportOrProblem result = glider_clean(ARRAYS(record), &settings);
   EXPECT(result.kind == glider_ReportOrProblem_failed && result.failed.kind == glider_Problem_bad_setting);
   EXPECT(result.failed.bad_setting == glider_Setting_bin_size && same_readings(record, original));
+
+  settings = one_dive_settings();
+  settings.min_pairs = -1;
+  result = glider_clean(ARRAYS(record), &settings);
+  EXPECT(result.kind == glider_ReportOrProblem_failed && result.failed.bad_setting == glider_Setting_min_pairs);
   mission_free(&record);
   mission_free(&original);
 }
@@ -90,7 +102,7 @@ static void an_empty_record_needs_no_arrays(void) {
 // Small bins make filling them the step that needs most memory, and that comes after correcting.
 static void running_out_of_memory_changes_nothing(void) {
   Record record = mission_fly(1), original = mission_fly(1);
-  glider_Settings settings = glider_default_settings();
+  glider_Settings settings = one_dive_settings();
   settings.bin_size = 0.01;
   int stops = 0;
   for (size_t limit = 1000;; limit += 20000, stops++) {
@@ -142,7 +154,7 @@ static void no_record_stops_a_call(void) {
       for (size_t i = rand() % record.size, end = i + 1 + rand() % 6; i < end && i < record.size; i++) column[i] = reading;
     }
 
-    glider_Settings s = glider_default_settings();
+    glider_Settings s = one_dive_settings();
     double *fields[] = {&s.max_gap,  &s.temperature_spike, &s.conductivity_spike, &s.surface_pressure,
                         &s.min_speed, &s.speed_window,      &s.min_span,           &s.max_pause,
                         &s.max_lag,  &s.max_heat_time,     &s.outlier_floor,      &s.max_warming};
