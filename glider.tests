@@ -568,3 +568,20 @@ test "few pairs, or pairs that barely meet, never make sound readings worse" (se
   sound = quality.with_temperature(clean_samples(edit samples).flags).filter(i => not fouled.has(i))
   expect worst_salinity(samples, sound) <= worst_salinity(measured, sound)
 }
+
+// Takes out the usual record's samples from one time to another, including both.
+fn remove(edit samples: Samples, from: Size, to: Size) {
+  for column in Column.all {
+    column_of(edit samples, column).remove_range(at(from), at(to) + 1)
+  }
+}
+
+test "a gap from one dive to the next doesn't join them" {
+  var samples = usual_record()
+  remove(edit samples, 327, 1293)
+  report = clean_samples(edit samples)
+  expect report.profiles.map(profile => profile.direction) == [:down, :down, :up, :down, :up]
+  expect samples.time[report.profiles[0].last] == 326.0
+  expect samples.time[report.profiles[1].first] == 1294.0
+  expect report.pair_count == 3 and report.outliers == []
+}
