@@ -585,3 +585,19 @@ test "a gap from one dive to the next doesn't join them" {
   expect samples.time[report.profiles[1].first] == 1294.0
   expect report.pair_count == 3 and report.outliers == []
 }
+
+// The gap is within one dive or climb, or ends within 12 dbar of where it began in the next that
+// goes the same way. That may be further on, or further back.
+test "each profile is all that was seen of one true dive or climb" (seed: u32) {
+  var rng = random.new(seed), samples = usual_record()
+  (from, is_within) = ([200, 600][rng.below(2)] + rng.below(100), rng.below(3) == 0)
+  to = from + if is_within { 61 + rng.below(40) } else { 880 + rng.below(160) }
+  remove(edit samples, from, to)
+
+  // The glider turns at 460 s and at 960 s of each dive.
+  true_legs =
+    samples.time.map(time => 2.0 * (time / 960.0).floor() + F64(Int(time.floor_mod(960.0) > 460.0)))
+  profiles = clean_samples(edit samples).profiles
+  expect profiles.all(profile => true_legs[profile.first] == true_legs[profile.last])
+  expect profiles.size == if is_within { 6 } else { 5 }
+}
