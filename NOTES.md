@@ -7,7 +7,6 @@ The figures are from simulated records. In the first two, wrong readings go out 
 - **Should the readings just after a gap be flagged?** The cell's stored heat is unknown there, and is taken as none. After a gap at the edge of the warm water, salinity is out by up to 0.3 until the wall catches up, and with only two dives a lag of 1.5 s is found as 1.0 s. The alternative is to leave those readings out for a few times `heat_time`.
 - **What is "the disagreement"?** SPEC.md doesn't define it. Here it's one number that takes in both temperature and salinity, each weighted by its effect on density. So a correction may give up a little of one for a larger gain in the other.
 - **Does one correction serve a whole record?** Here it does, as for a pumped sensor. An unpumped cell's stored heat varies with the glider's speed, which the job doesn't pass.
-- **May a profile span a gap?** Here it may, unless the gap is longer than `max_pause`, and the pressure that it covers in the gap counts toward `min_span`. If the glider climbed unseen and dove again to about the same depth, the two dives become one, and their bins mix water from both. The alternative is to end a profile at every gap, as setting `max_pause` to `max_gap` does, but that also unpairs profiles across most surfacings.
 
 ## Rules that must always hold
 1. Time and pressure are never altered.
@@ -33,6 +32,7 @@ The figures are from simulated records. In the first two, wrong readings go out 
 - Pressure's spikes, bursts and jumps are found before the other sensors' readings are looked at. No spike test is repeated.
 - A sample's temperature is used only if its time and pressure are good, and its conductivity only if its temperature is good too.
 - A profile never runs through the surface, so it begins or ends at `surface_pressure`.
+- A profile may span a gap only if pressure moved its way by at least `min_speed` for each second of the gap, and that then counts toward `min_span`. Any other gap ends it. Profiles on either side of a gap are still paired, up to `max_pause`.
 - A sample with no good time or pressure takes the label of the last one that has them, even just after a profile's last sample. At either end of the record, or in a gap, it's a stall, unless the gap begins and ends at the surface.
 - Bins leave out stalls and flagged readings. A bin's salinity is the mean of its samples' salinities.
 - A profile is paired with the next if that goes the other way. Each sample of the one with fewer samples is compared with the other, interpolated to the same pressure. Where a profile has several samples at one pressure, only the middle one counts.

@@ -330,18 +330,26 @@ test "a small lag is still corrected where waves cause nearly all the disagreeme
   expect report.applied.lag.is_near(0.6, 0.15)
 }
 
-// If anything were measured across a gap, in the fit or anywhere else, its length would matter.
-test "making the gaps longer changes nothing" (seed: u32) {
-  voyage = Voyage.new(seed)
-  settings = Settings { ..voyage.settings, max_pause: 1e9 }
-  var usual = copy voyage.samples, stretched = copy voyage.samples
-  var previous = F64.nan(), added = 0.0
-  for edit time in stretched.time {
+fn with_longer_gaps(voyage: Voyage, extra: F64) -> Samples {
+  var samples = copy voyage.samples, previous = F64.nan(), added = 0.0
+  for edit time in samples.time {
     if time.is_nan() { continue }
-    if time - previous > settings.max_gap { added += 1024.0 }
+    if time - previous > voyage.settings.max_gap { added += extra }
     previous = time
     time += added
   }
+
+  samples
+}
+
+// If anything were measured across a gap, in the fit or anywhere else, its length would matter.
+test "making the gaps longer changes nothing, unless that ends a profile" (seed: u32) {
+  voyage = Voyage.new(seed)
+
+  // Either any movement is enough to span a gap, or the gaps are already too long to span.
+  (min_speed, extra) = each((1e-12, 0.0), (voyage.settings.min_speed, 16384.0))
+  settings = Settings { ..voyage.settings, max_pause: 1e9, min_speed }
+  var usual = with_longer_gaps(voyage, extra), stretched = with_longer_gaps(voyage, extra + 1024.0)
 
   // The text of a report has every number in full, and unlike == it can compare NaNs.
   expect "{clean_samples(edit stretched, settings)}" == "{clean_samples(edit usual, settings)}"

@@ -73,7 +73,7 @@ pub fn split(
     is_at_surface = pressure[i] < settings.surface_pressure
     if is_at_surface or (k > start and time[i] - time[located[k - 1]] > settings.max_pause) {
       spec earlier = flight
-      flight.add_stretch(pressure, located[start..k], speeds[start..k], settings)
+      flight.add_stretch(time, pressure, located[start..k], speeds[start..k], gaps, settings)
       proof stretch_keeps_pace(earlier, flight, time, located, speeds, start, k, settings)
       start = k
     }
@@ -85,7 +85,7 @@ pub fn split(
   }
 
   spec earlier = flight
-  flight.add_stretch(pressure, located[start..], speeds[start..], settings)
+  flight.add_stretch(time, pressure, located[start..], speeds[start..], gaps, settings)
   proof stretch_keeps_pace(earlier, flight, time, located, speeds, start, located.size, settings)
   spec unfilled = flight
   label_unlocated(edit flight.phases, time, located, gaps)
@@ -96,9 +96,11 @@ pub fn split(
 // Adds the legs of one stretch under water. `speeds` has an item for each of `samples`.
 fn Flight.add_stretch(
   edit self,
+  time: [F64],
   pressure: [F64],
   samples: [Size],
   speeds: [F64],
+  gaps: Gaps,
   settings: Settings,
 ) {
   proved require speeds.size == samples.size
@@ -109,7 +111,8 @@ fn Flight.add_stretch(
   claim @adds_to(old self, samples)
   claim @stalls_are_slow(samples, speeds, settings.min_speed)
 
-  found = swings(samples.map(i => pressure[i]), settings.min_span)
+  whole = swings(samples.map(i => pressure[i]), settings.min_span)
+  found = cut_at_gaps(whole, time, pressure, samples, gaps, settings.min_speed)
   for n, swing in found {
     invariant @is_consistent(pressure, settings.min_span)
     invariant @adds_to(old self, samples)
@@ -191,6 +194,35 @@ fn first_swing(pressures: [F64], min_span: F64) -> Leg? {
   }
 
   none
+}
+
+// Cuts each swing wherever there's a gap in which the glider didn't keep going its way, since it
+// may have turned twice unseen. The swings' ends are indexes into `samples`.
+fn cut_at_gaps(
+  whole: [Leg],
+  time: [F64],
+  pressure: [F64],
+  samples: [Size],
+  gaps: Gaps,
+  min_speed: F64,
+) -> List<Leg> {
+  var pieces = List<Leg>()
+  for swing in whole {
+    var first = swing.first
+    for k in swing.first + 1..swing.last + 1 {
+      (before, after) = (samples[k - 1], samples[k])
+      advance = (pressure[after] - pressure[before]) * swing.direction.sign
+      kept_going = advance >= min_speed * (time[after] - time[before])
+      if kept_going or gaps.are_joined(time, before, after) { continue }
+
+      pieces.push(Leg { ..swing, first, last: k - 1 })
+      first = k
+    }
+
+    pieces.push(Leg { ..swing, first })
+  }
+
+  pieces
 }
 
 // Gives each sample that has no good time or pressure the phase of the last one that has. In a gap

@@ -60,10 +60,28 @@ test "a slow drift is no profile, however far it goes" {
   expect split_sparse(List.filled_by(100, i => 50.0 + F64(i) * 0.2)).legs == []
 }
 
-test "a gap doesn't end a dive, but a pause does" {
+test "a gap in which the glider kept going doesn't end a dive, but a pause does" {
   pressure = [3.0, 6.0, 9.0, 30.0, 33.0, 36.0]
   expect split_record([0.0, 20.0, 40.0, 200.0, 220.0, 240.0], pressure).legs.size == 1
   expect split_record([0.0, 20.0, 40.0, 9000.0, 9020.0, 9040.0], pressure).legs.size == 2
+
+  deep = [3.0, 6.0, 9.0, 1030.0, 1033.0, 1036.0]
+  expect split_record([0.0, 20.0, 40.0, 3640.0, 3660.0, 3680.0], deep).legs.size == 1
+  expect split_record([0.0, 20.0, 40.0, 3641.0, 3661.0, 3681.0], deep).legs.size == 2
+}
+
+test "a profile spans a gap only if pressure moved its way at min_speed" {
+  time = [0.0, 20.0, 40.0, 140.0, 160.0, 180.0]
+  (moved, count) = each((2.0, 1), (1.9, 2), (0.0, 2), (-4.0, 2))
+  sign = each(1.0, -1.0)
+  pressure = [0.0, 3.0, 6.0, 6.0 + moved, 9.0 + moved, 12.0 + moved].map(x => 50.0 + sign * x)
+  flight = split_record(time, pressure)
+  expect flight.legs.size == count and not flight.phases.has(:stall)
+}
+
+test "each side of a gap that ends a profile has to cover min_span by itself" {
+  time = [0.0, 20.0, 40.0, 140.0, 160.0, 180.0]
+  expect split_record(time, [3.0, 6.0, 9.0, 10.0, 12.0, 14.0]).drawing() == "vvv..."
 }
 
 test "no climb is invented where the sensor only runs on dives" {

@@ -260,6 +260,17 @@ fn extreme(pressures: [F64], sign: F64) -> Size {
   pressures.find_min_by(pressure => -sign * pressure) else panic("there's a pressure")
 }
 
+// Returns the parts of a swing that lie between the gaps which no profile may span.
+fn Outcome.parts(self, sign: F64, swing: [Size]) -> List<(F64, List<Size>)> {
+  starts = swing.filter(i => {
+    before = swing.last_where(j => j < i) else return true
+    moved = sign * (@given.pressure[i] - @given.pressure[before])
+    @has_gap(before, i) and moved < @settings.min_speed * @seconds_between(before, i)
+  })
+
+  starts.map(start => (sign, swing.filter(i => starts.last_where(j => j <= i) == start)))
+}
+
 fn Outcome.plain_flight(self) -> (List<Phase>, List<Leg>) {
   (located, pressure) = (@located(), @given.pressure)
   var labels = List.filled(pressure.size, Phase.stall), speeds = List.filled(pressure.size, 0.0)
@@ -269,7 +280,8 @@ fn Outcome.plain_flight(self) -> (List<Phase>, List<Leg>) {
   }
 
   var legs = List<Leg>()
-  for (sign, swing) in @stretches().flat_map(stretch => @swings(stretch)) {
+  swings = @stretches().flat_map(stretch => @swings(stretch))
+  for (sign, swing) in swings.flat_map(((sign, whole)) => @parts(sign, whole)) {
     moving = swing.filter(i => sign * speeds[i] >= @settings.min_speed)
     if moving is [first, .., last]
         and sign * (pressure[last] - pressure[first]) >= @settings.min_span {

@@ -10,7 +10,8 @@ pub data Settings {
   conductivity_spike: F64 = 0.1,
   // A sample at less than this many dbar is at the surface. It may be zero.
   surface_pressure: F64 = 1.0,
-  // A glider that makes fewer dbar per second than this has stalled.
+  // A glider that makes fewer dbar per second than this has stalled. A gap ends a profile unless
+  // the glider went its way at least this fast.
   min_speed: F64 = 0.02,
   // Speed is averaged over this many seconds.
   speed_window: F64 = 10.0,
