@@ -609,3 +609,12 @@ test "each profile is all that was seen of one true dive or climb" (seed: u32) {
   expect profiles.all(profile => true_legs[profile.first] == true_legs[profile.last])
   expect profiles.size == if is_within { 6 } else { 5 }
 }
+
+test "salinity that's wrong just after a gap isn't flagged like the rest" {
+  var samples = usual_record()
+  remove(edit samples, 141, 239)
+  report = clean_samples(edit samples)
+  (just_after, later) = (at(141), at(1200))
+  expect samples.time[just_after] == 240.0 and worst_salinity(samples, [just_after]) > 0.1
+  expect report.flags[just_after] != report.flags[later]
+}
