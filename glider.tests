@@ -618,3 +618,22 @@ test "salinity that's wrong just after a gap isn't flagged like the rest" {
   expect samples.time[just_after] == 240.0 and worst_salinity(samples, [just_after]) > 0.1
   expect report.flags[just_after] != report.flags[later]
 }
+
+// The last sample is long after any gap, so its flags are those of a sound one.
+test "salinity that's flagged as sound is right, wherever the record is broken" (seed: u32) {
+  var rng = random.new(seed), samples = usual_record(dives: 6)
+
+  // The break ends in the thermocline of a dive or a climb.
+  end = 960 * rng.below(5) + [190, 710][rng.below(2)] + rng.below(80)
+  start = end - 65 - rng.below(100)
+  match rng.below(4) {
+    0 => remove(edit samples, 1, end % 960)
+    1 => remove(edit samples, start, end)
+    2 => samples.temperature[start..end].fill(F64.nan())
+    else => for edit time in samples.time[start..] { time -= F64(end - start) }
+  }
+
+  flags = clean_samples(edit samples).flags
+  sound = quality.select(flags, f => f == flags[flags.size - 1])
+  expect worst_salinity(samples, sound) < 0.03 and sound.size > flags.size - 300
+}
