@@ -4,7 +4,6 @@
 The figures are from simulated records. In the first two, wrong readings go out flagged as good.
 
 - **Should outliers be judged after correcting, not before?** Here a pair is judged as it was measured, against `outlier_floor`. If most dives are in mixed water, the few that show a large lag are dropped, so a lag of 5 s goes uncorrected. With internal waves, the one or two that are left gave 4.2 s for 1.2 s. Yet a climb that's 0.02 S/m low is under the floor, and halves the lag that's found from six dives.
-- **Should the readings just after a gap be flagged?** The cell's stored heat is unknown there, and is taken as none. After a gap at the edge of the warm water, salinity is out by up to 0.3 until the wall catches up, and with only two dives a lag of 1.5 s is found as 1.0 s. The alternative is to leave those readings out for a few times `heat_time`.
 - **What is "the disagreement"?** SPEC.md doesn't define it. Here it's one number that takes in both temperature and salinity, each weighted by its effect on density. So a correction may give up a little of one for a larger gain in the other.
 - **Does one correction serve a whole record?** Here it does, as for a pumped sensor. An unpumped cell's stored heat varies with the glider's speed, which the job doesn't pass.
 
@@ -42,3 +41,4 @@ The figures are from simulated records. In the first two, wrong readings go out 
 - The fit gives stored heat no credit for cancelling the thermometer's noise. Where the pairs show little but noise, it finds too small a correction, or none.
 - Outliers are judged as measured, before any correction. They don't count toward the fit, the disagreement or `pair_count`, but their profiles are still corrected and binned, and their readings aren't flagged.
 - The stored heat's time constant is sought from 0.5 s up to `max_heat_time`, but not beyond the longest run of samples without a gap, or 120 s, whichever is more. After a gap, the cell is taken to hold none.
+- `is_unsettled` is set exactly on each corrected conductivity that comes less than three times the applied `heat_time` after the first usable temperature of the record, or the first after a gap. It's still good, and is still compared and binned.

@@ -610,13 +610,22 @@ test "each profile is all that was seen of one true dive or climb" (seed: u32) {
   expect profiles.size == if is_within { 6 } else { 5 }
 }
 
-test "salinity that's wrong just after a gap isn't flagged like the rest" {
-  var samples = usual_record()
-  remove(edit samples, 141, 239)
+test "salinity just after the start or a gap is unsettled, but is still good and binned" {
+  var measured = usual_record()
+  remove(edit measured, 141, 239)
+  var samples = copy measured
   report = clean_samples(edit samples)
-  (just_after, later) = (at(141), at(1200))
-  expect samples.time[just_after] == 240.0 and worst_salinity(samples, [just_after]) > 0.1
-  expect report.flags[just_after] != report.flags[later]
+  expect report.profiles.size == 6 and report.applied.heat_time.is_near(14.6, 0.05)
+
+  // Three times that is just under 44 s.
+  unsettled = quality.select(report.flags, f => f.is_unsettled)
+  expect unsettled.map(i => samples.time[i])
+    == (during(1, 44) + during(240, 283)).map(i => F64(i + 1))
+  expect worst_salinity(samples, unsettled) > 0.1 and report.flags.all(f => f.has_salinity())
+  expect report.profiles[0].bins[27].salinity.count > 0
+
+  unheated = clean_samples(edit measured, Settings { max_heat_fraction: 0.0 })
+  expect unheated.applied.lag > 0.0 and unheated.flags.all(f => not f.is_unsettled)
 }
 
 // The last sample is long after any gap, so its flags are those of a sound one.

@@ -457,6 +457,19 @@ test "the readings that go out are what the reported correction plainly gives" (
   expect are_near(outcome.cleaned.conductivity, expected.conductivity)
 }
 
+test "the unsettled readings are those that a plain search finds" (seed: u32) {
+  outcome = Outcome.new(seed)
+  usable = outcome.with_temperature()
+  for i, flags in outcome.report.flags {
+    expect flags.is_unsettled
+      == (flags.is_conductivity_corrected and {
+        k = usable.find(i) else panic("only a usable reading is corrected")
+        start = usable[outcome.walk(usable, k, -1, F64.infinity(), :correcting)]
+        outcome.seconds_between(start, i) < 3.0 * outcome.report.applied.heat_time
+      })
+  }
+}
+
 test "as much of the estimate is applied as earns its place" (seed: u32) {
   outcome = Outcome.new(seed)
   (estimated, least) = (outcome.report.estimated, outcome.settings.min_improvement)

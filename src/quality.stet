@@ -17,6 +17,9 @@ pub data Flags {
   // Where one of these is false, that reading is exactly as it was measured.
   is_temperature_corrected: Bool = false,
   is_conductivity_corrected: Bool = false,
+  // The conductivity was corrected less than three times heat_time after the record's start or a
+  // gap, where the cell's stored heat is unknown. It's still good, but its salinity is less sure.
+  is_unsettled: Bool = false,
 }
 
 // A sample is located if we know when and how deep it was taken. Its other readings are of no use
@@ -45,7 +48,7 @@ pub spec fn Flags.explains_conductivity(self, measured: F64, now: F64) -> Bool {
       and @conductivity is :good
       and 0.0 < now <= 10.0
   } else {
-    identical(now, measured)
+    identical(now, measured) and not @is_unsettled
   }
 }
 
@@ -85,11 +88,13 @@ spec fn are_true_of(flags: [Flags], record: Record) -> Bool {
 
 pub spec fn are_uncorrected(flags: [Flags]) -> Bool {
   every flag in flags {
-    not flag.is_temperature_corrected and not flag.is_conductivity_corrected
+    not flag.is_temperature_corrected
+      and not flag.is_conductivity_corrected
+      and not flag.is_unsettled
   }
 }
 
-// Whether two lists of flags differ only in what they mark as corrected.
+// Whether two lists of flags differ only in what they say of corrections.
 pub spec fn have_same_qualities(a: [Flags], b: [Flags]) -> Bool {
   a.size == b.size and every i in 0..a.size {
     a[i].time == b[i].time

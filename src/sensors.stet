@@ -108,11 +108,16 @@ pub fn correct(record: Record, flags: [Flags], correction: Correction, gaps: Gap
   // The conductivity was measured in water that the cell's wall had warmed or cooled.
   if correction.heat_fraction > 0.0 {
     water = samples.map(i => readings.temperature[i])
+    var start = 0
     for k, excess in excess_over_wall(record.time, samples, water, correction.heat_time, gaps) {
       i = samples[k]
+      if k > 0 and not gaps.are_joined(record.time, samples[k - 1], i) { start = k }
+      elapsed = record.time[i] - record.time[samples[start]]
+      is_unsettled = elapsed < settling_times * correction.heat_time
+
       in_cell = water[k] - correction.heat_fraction * excess
       scale = seawater.temperature_factor(water[k]) / seawater.temperature_factor(in_cell)
-      readings.set_conductivity(i, record.conductivity[i] * scale)
+      readings.set_conductivity(i, record.conductivity[i] * scale, is_unsettled)
     }
   }
 
@@ -127,11 +132,15 @@ fn Readings.set_temperature(edit self, sample: Size, temperature: F64) {
   @flags[sample].is_temperature_corrected = true
 }
 
-fn Readings.set_conductivity(edit self, sample: Size, conductivity: F64) {
+fn Readings.set_conductivity(edit self, sample: Size, conductivity: F64, is_unsettled: Bool) {
   if not (@flags[sample].has_salinity() and is_possible_conductivity(conductivity)) { return }
   @conductivity[sample] = conductivity
   @flags[sample].is_conductivity_corrected = true
+  @flags[sample].is_unsettled = is_unsettled
 }
+
+// After this many times heat_time, only 5% is left of the heat that the cell held at a gap.
+const settling_times = 3.0
 
 // Over a shorter time than this many seconds, a change in temperature is mostly noise.
 const warming_window = 0.5

@@ -129,3 +129,15 @@ test "each side of a lone jump is flagged and corrected as if the other weren't 
   expect whole.temperature == earlier.temperature + later.temperature
   expect whole.conductivity == earlier.conductivity + later.conductivity
 }
+
+test "a conductivity is unsettled if it's corrected less than three heat times after a gap" {
+  var samples = Mission { dives: 1 }.fly()
+  for edit time in samples.time { time = time.round() }
+  samples.temperature[0] = F64.nan()
+  samples.conductivity[2] = F64.nan()
+  for edit temperature in samples.temperature[400..] { temperature += 5.0 }
+  for edit conductivity in samples.conductivity[500..] { conductivity += 0.5 }
+
+  flags = corrected(samples, Correction { heat_fraction: 0.1, heat_time: 1.0 }).flags
+  expect quality.select(flags, f => f.is_unsettled) == [1, 3, 400, 401, 402]
+}
