@@ -206,10 +206,22 @@ fn cut_at_gaps(
   gaps: Gaps,
   min_speed: F64,
 ) -> List<Leg> {
+  proved require are_in_order(whole),
+    every swing in whole { swing.first <= swing.last < samples.size }
+  claim are_in_order(result), every piece in result { piece.first <= piece.last < samples.size }
+
   var pieces = List<Leg>()
-  for swing in whole {
+  for n, swing in whole {
+    invariant are_in_order(pieces)
+    invariant every piece in pieces {
+      piece.first <= piece.last < (whole.get(n)?.first else samples.size)
+    }
+
     var first = swing.first
     for k in swing.first + 1..swing.last + 1 {
+      invariant first < k and are_in_order(pieces)
+      invariant every piece in pieces { piece.first <= piece.last < first }
+
       (before, after) = (samples[k - 1], samples[k])
       advance = (pressure[after] - pressure[before]) * swing.direction.sign
       kept_going = advance >= min_speed * (time[after] - time[before])
