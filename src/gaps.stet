@@ -14,9 +14,29 @@ pub fn Gaps.new(size: Size, max_gap: F64) -> Gaps {
 
 // Returns these gaps, and one just before each of the samples `jumps`.
 pub fn Gaps.and_before(self, jumps: [Size]) -> Gaps {
+  claim identical(result.max_gap, @max_gap), result.last_jump.size == @last_jump.size
+
+  // No gap is lost, and each new one comes between every sample before it and every one after.
+  claim every i, jump in @last_jump { jump <= result.last_jump[i] }
+  claim every jump in jumps {
+    every i in jump..@last_jump.size { jump <= result.last_jump[i] }
+  }
+
   var last_jump = copy @last_jump
-  for i in jumps { last_jump[i] = i }
-  for i in 1..last_jump.size { last_jump[i] = max(last_jump[i], last_jump[i - 1]) }
+  for n, i in jumps {
+    invariant every jump in jumps[..n] { jump < last_jump.size and jump <= last_jump[jump] }
+
+    last_jump[i] = max(last_jump[i], i)
+  }
+
+  for i in 1..last_jump.size {
+    invariant every jump in jumps {
+      every j in jump..max(i, jump + 1) { j < last_jump.size and jump <= last_jump[j] }
+    }
+
+    last_jump[i] = max(last_jump[i], last_jump[i - 1])
+  }
+
   Gaps { max_gap: @max_gap, last_jump }
 }
 

@@ -351,11 +351,27 @@ fn pair_jumps(
 ) -> Faults {
   claim every i in result.spikes { samples.has(i) }
 
+  // No jump goes unanswered. Each is left, or has a spike on one side.
+  claim every k in 1..samples.size {
+    (before, after) = (samples[k - 1], samples[k])
+    if is_jump(time, values, before, after, tolerance, gaps) {
+      result.jumps.has(after) or result.spikes.has(after) or result.spikes.has(before)
+    }
+  }
+
   var faults = Faults {}
 
   // The latest jump, unless it's used up, is from samples[waiting - 1] to samples[waiting].
   var waiting: Size? = none, was_rise = false
   for k in 1..samples.size {
+    invariant if waiting is some(start) { 1 <= start < k }
+    invariant every j in 1..k {
+      (before, after) = (samples[j - 1], samples[j])
+      if is_jump(time, values, before, after, tolerance, gaps) and waiting != some(j) {
+        faults.jumps.has(after) or faults.spikes.has(after) or faults.spikes.has(before)
+      }
+    }
+
     (before, after) = (samples[k - 1], samples[k])
     change = values[after] - values[before]
     is_sudden = change.abs() > tolerance.over(time[after] - time[before])
@@ -377,4 +393,18 @@ fn pair_jumps(
 
   if waiting is some(start) { faults.jumps.push(samples[start]) }
   faults
+}
+
+spec fn is_jump(
+  time: [F64],
+  values: [F64],
+  before: Size,
+  after: Size,
+  tolerance: Tolerance,
+  gaps: Gaps,
+) -> Bool {
+  max(before, after) < values.size
+    and gaps.has_none_between(time, before, after)
+    and (values[after] - values[before]).abs()
+      > tolerance.margin + tolerance.per_second * (time[after] - time[before])
 }

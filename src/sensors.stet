@@ -56,6 +56,24 @@ spec fn Readings.is_moved(self, record: Record, sample: Size, change: F64) -> Bo
   )
 }
 
+// Whether samples[k] comes less than that many seconds after the start of its run.
+spec fn is_soon_after_gap(time: [F64], samples: [Size], k: Size, seconds: F64, gaps: Gaps) -> Bool {
+  now = samples.get(k) else return false
+  start = samples.get(run_start(time, samples, k, gaps)) else return false
+  max(now, start) < time.size and time[now] - time[start] < seconds
+}
+
+// Returns where the run of `samples` that leads up to samples[k] without a gap begins.
+spec fn run_start(time: [F64], samples: [Size], k: Int, gaps: Gaps) -> Int {
+  decreases k
+
+  if 0 < k < samples.size and gaps.has_none_between(time, samples[k - 1], samples[k]) {
+    run_start(time, samples, k - 1, gaps)
+  } else {
+    max(k, 0)
+  }
+}
+
 // Returns the record's readings with a correction applied. The record is left as it is, so that the
 // correction can be judged first.
 pub fn correct(record: Record, flags: [Flags], correction: Correction, gaps: Gaps) -> Readings {
@@ -76,6 +94,16 @@ pub fn correct(record: Record, flags: [Flags], correction: Correction, gaps: Gap
     every k, rate in warming(record, usable, gaps) {
       is_unbroken_slope(rate, k, record.time, record.temperature, usable, gaps)
         and result.is_moved(record, usable[k], correction.lag * rate)
+    }
+  }
+
+  // The unsettled conductivities are exactly the corrected ones that come soon after a gap.
+  claim if flags.size == record.size() and quality.are_uncorrected(flags) {
+    usable = quality.with_temperature(flags)
+    every k, i in usable {
+      result.flags[i].is_unsettled
+        == (result.flags[i].is_conductivity_corrected
+          and is_soon_after_gap(record.time, usable, k, 3.0 * correction.heat_time, gaps))
     }
   }
 
@@ -110,6 +138,15 @@ pub fn correct(record: Record, flags: [Flags], correction: Correction, gaps: Gap
     water = samples.map(i => readings.temperature[i])
     var start = 0
     for k, excess in excess_over_wall(record.time, samples, water, correction.heat_time, gaps) {
+      invariant start == run_start(record.time, samples, k - 1, gaps)
+      invariant if flags.size == record.size() and quality.are_uncorrected(flags) {
+        every j, i in samples {
+          readings.flags[i].is_unsettled
+            == (readings.flags[i].is_conductivity_corrected
+              and is_soon_after_gap(record.time, samples, j, 3.0 * correction.heat_time, gaps))
+        }
+      }
+
       i = samples[k]
       if k > 0 and not gaps.are_joined(record.time, samples[k - 1], i) { start = k }
       elapsed = record.time[i] - record.time[samples[start]]
