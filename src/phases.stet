@@ -47,6 +47,12 @@ pub fn split(
       and result.has_no_pause(samples, time, settings.max_pause)
   }
 
+  // A leg spans a gap only if the glider kept going its way.
+  claim {
+    samples = quality.located(flags)
+    result.keeps_going(samples, time, pressure, gaps, settings.min_speed)
+  }
+
   located = quality.located(flags)
   speeds = rates(time, pressure, located, settings.speed_window, gaps)
   var flight = Flight { phases: List.filled(time.size, Phase.stall), legs: [] }
@@ -59,6 +65,7 @@ pub fn split(
     invariant flight.is_blank_from(located.get(start) else time.size)
     invariant flight.stalls_are_slow(located, speeds, settings.min_speed)
     invariant flight.has_no_pause(located, time, settings.max_pause)
+    invariant flight.keeps_going(located, time, pressure, gaps, settings.min_speed)
     invariant every j in start + 1..k {
       not (time[located[j]] - time[located[j - 1]] > settings.max_pause)
     }
@@ -75,6 +82,7 @@ pub fn split(
       spec earlier = flight
       flight.add_stretch(time, pressure, located[start..k], speeds[start..k], gaps, settings)
       proof stretch_keeps_pace(earlier, flight, time, located, speeds, start, k, settings)
+      proof stretch_keeps_going(earlier, flight, time, pressure, located, start, k, gaps, settings)
       start = k
     }
 
@@ -87,6 +95,9 @@ pub fn split(
   spec earlier = flight
   flight.add_stretch(time, pressure, located[start..], speeds[start..], gaps, settings)
   proof stretch_keeps_pace(earlier, flight, time, located, speeds, start, located.size, settings)
+  proof stretch_keeps_going(
+    earlier, flight, time, pressure, located, start, located.size, gaps, settings,
+  )
   spec unfilled = flight
   label_unlocated(edit flight.phases, time, located, gaps)
   proof filling_keeps_legs(unfilled, flight, pressure, flags, located, speeds, settings)
@@ -110,6 +121,7 @@ fn Flight.add_stretch(
   claim @is_consistent(pressure, settings.min_span)
   claim @adds_to(old self, samples)
   claim @stalls_are_slow(samples, speeds, settings.min_speed)
+  claim @keeps_going(samples, time, pressure, gaps, settings.min_speed)
 
   whole = swings(samples.map(i => pressure[i]), settings.min_span)
   found = cut_at_gaps(whole, time, pressure, samples, gaps, settings.min_speed)
@@ -117,6 +129,7 @@ fn Flight.add_stretch(
     invariant @is_consistent(pressure, settings.min_span)
     invariant @adds_to(old self, samples)
     invariant @stalls_are_slow(samples, speeds, settings.min_speed)
+    invariant @keeps_going(samples, time, pressure, gaps, settings.min_speed)
     invariant n == found.size or @is_blank_from(samples[found[n].first])
 
     direction = swing.direction
@@ -209,6 +222,11 @@ fn cut_at_gaps(
   proved require are_in_order(whole),
     every swing in whole { swing.first <= swing.last < samples.size }
   claim are_in_order(result), every piece in result { piece.first <= piece.last < samples.size }
+  claim every piece in result {
+    every k in piece.first + 1..piece.last + 1 {
+      piece.direction.may_step(samples[k - 1], samples[k], time, pressure, gaps, min_speed)
+    }
+  }
 
   var pieces = List<Leg>()
   for n, swing in whole {
@@ -350,4 +368,37 @@ spec fn Flight.has_no_pause(self, samples: [Size], time: [F64], max_pause: F64) 
       }
     }
   }
+}
+
+spec fn Flight.keeps_going(
+  self,
+  samples: [Size],
+  time: [F64],
+  pressure: [F64],
+  gaps: Gaps,
+  min_speed: F64,
+) -> Bool {
+  every leg in @legs {
+    every k in 1..samples.size {
+      (before, after) = (samples[k - 1], samples[k])
+      if leg.first <= before < after <= leg.last {
+        leg.direction.may_step(before, after, time, pressure, gaps, min_speed)
+      }
+    }
+  }
+}
+
+// Whether a leg that goes this way may have these two samples next to each other.
+spec fn Direction.may_step(
+  self,
+  before: Size,
+  after: Size,
+  time: [F64],
+  pressure: [F64],
+  gaps: Gaps,
+  min_speed: F64,
+) -> Bool {
+  max(before, after) < min(time.size, pressure.size)
+    and (gaps.has_none_between(time, before, after)
+      or (pressure[after] - pressure[before]) * @sign >= min_speed * (time[after] - time[before]))
 }

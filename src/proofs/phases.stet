@@ -57,6 +57,25 @@ proof fn stretch_keeps_pace(
   claim flight.has_no_pause(located, time, settings.max_pause)
 }
 
+// The same goes for the gaps that they span.
+proof fn stretch_keeps_going(
+  earlier: Flight,
+  flight: Flight,
+  time: [F64],
+  pressure: [F64],
+  located: [Size],
+  start: Size,
+  end: Size,
+  gaps: Gaps,
+  settings: Settings,
+) {
+  require start <= end <= located.size, are_increasing(located)
+  require flight.adds_to(earlier, located[start..end])
+  require earlier.keeps_going(located, time, pressure, gaps, settings.min_speed)
+  require flight.keeps_going(located[start..end], time, pressure, gaps, settings.min_speed)
+  claim flight.keeps_going(located, time, pressure, gaps, settings.min_speed)
+}
+
 // Labeling the samples that aren't located leaves the legs true.
 proof fn filling_keeps_legs(
   unfilled: Flight,
