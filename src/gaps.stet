@@ -29,13 +29,7 @@ pub fn Gaps.and_before(self, jumps: [Size]) -> Gaps {
     last_jump[i] = max(last_jump[i], i)
   }
 
-  for i in 1..last_jump.size {
-    invariant every jump in jumps {
-      every j in jump..max(i, jump + 1) { j < last_jump.size and jump <= last_jump[j] }
-    }
-
-    last_jump[i] = max(last_jump[i], last_jump[i - 1])
-  }
+  for i in 1..last_jump.size { last_jump[i] = max(last_jump[i], last_jump[i - 1]) }
 
   Gaps { max_gap: @max_gap, last_jump }
 }

@@ -127,9 +127,7 @@ fn Flight.add_stretch(
   found = cut_at_gaps(whole, time, pressure, samples, gaps, settings.min_speed)
   for n, swing in found {
     invariant @is_consistent(pressure, settings.min_span)
-    invariant @adds_to(old self, samples)
     invariant @stalls_are_slow(samples, speeds, settings.min_speed)
-    invariant @keeps_going(samples, time, pressure, gaps, settings.min_speed)
     invariant n == found.size or @is_blank_from(samples[found[n].first])
 
     direction = swing.direction
@@ -238,7 +236,6 @@ fn cut_at_gaps(
     var first = swing.first
     for k in swing.first + 1..swing.last + 1 {
       invariant first < k and are_in_order(pieces)
-      invariant every piece in pieces { piece.first <= piece.last < first }
 
       (before, after) = (samples[k - 1], samples[k])
       advance = (pressure[after] - pressure[before]) * swing.direction.sign

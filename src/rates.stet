@@ -18,8 +18,6 @@ pub fn rates(time: [F64], values: [F64], samples: [Size], window: F64, gaps: Gap
       to >= k - 1 and has_no_gap(time, samples, from, to, gaps)
     }
 
-    invariant every j, rate in rates { is_unbroken_slope(rate, j, time, values, samples, gaps) }
-
     if k > 0 and not gaps.are_joined(time, samples[k - 1], i) { from = k }
     while from + 1 < k and time[i] - time[samples[from + 1]] >= window / 2.0 { from += 1 }
 

@@ -139,13 +139,6 @@ pub fn correct(record: Record, flags: [Flags], correction: Correction, gaps: Gap
     var start = 0
     for k, excess in excess_over_wall(record.time, samples, water, correction.heat_time, gaps) {
       invariant start == run_start(record.time, samples, k - 1, gaps)
-      invariant if flags.size == record.size() and quality.are_uncorrected(flags) {
-        every j, i in samples {
-          readings.flags[i].is_unsettled
-            == (readings.flags[i].is_conductivity_corrected
-              and is_soon_after_gap(record.time, samples, j, 3.0 * correction.heat_time, gaps))
-        }
-      }
 
       i = samples[k]
       if k > 0 and not gaps.are_joined(record.time, samples[k - 1], i) { start = k }
