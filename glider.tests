@@ -646,3 +646,12 @@ test "salinity that's flagged as sound is right, wherever the record is broken" 
   sound = quality.select(flags, f => f == flags[flags.size - 1])
   expect worst_salinity(samples, sound) < 0.03 and sound.size > flags.size - 300
 }
+
+test "a burst that ends in two steps doesn't spoil the reading before it" {
+  var samples = usual_record()
+  for i in during(120, 122) { samples.temperature[i] = 0.0 }
+  samples.temperature[at(123)] = 10.0
+  _ = clean_samples(edit samples)
+  expect samples.temperature[at(119)].is_near(19.0, 0.01)
+  expect samples.temperature[at(124)].is_near(19.0, 0.01)
+}
