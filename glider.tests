@@ -655,3 +655,18 @@ test "a burst that ends in two steps doesn't spoil the reading before it" {
   expect samples.temperature[at(119)].is_near(19.0, 0.01)
   expect samples.temperature[at(124)].is_near(19.0, 0.01)
 }
+
+test "a burst does no more harm than missing readings, where the sensor comes back wrong" (
+  seed: u32,
+) {
+  var rng = random.new(seed), wild = usual_record(dives: 4)
+  (column, start) = ([Column.pressure, :temperature][rng.below(2)], 3 + rng.below(3000))
+  end = start + 3 + rng.below(10)
+  error = 10.0 * rng.float()
+  for edit reading in column_of(edit wild, column)[start..end] { reading += 24.0 }
+  for edit reading in column_of(edit wild, column)[end..] { reading += error }
+
+  var missing = copy wild
+  column_of(edit missing, column)[start..end].fill(F64.nan())
+  expect "{clean_samples(edit wild)}" == "{clean_samples(edit missing)}".replace("missing", "spike")
+}
