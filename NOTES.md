@@ -26,7 +26,7 @@ The figures are from simulated records. In the first two, wrong readings go out 
 - Each of the two readings at an end of the record or of a gap is also a spike if it stands clear of the next good one further in, by the usual allowance plus twice what the slope beyond that one explains. That takes four readings with no gap. A true step just there is flagged too.
 - Pressure's allowance for a spike is 1 dbar, plus 0.5 dbar for each second between the readings.
 - After a sensor's spike test, a *jump* is a change between neighboring good readings, with no gap between them, of more than: 5 dbar plus 0.5 dbar a second, `temperature_spike` plus `max_warming` a second, or `conductivity_spike` plus a tenth of `max_warming` a second.
-- A sensor's jumps are taken in order. If the next goes the other way, and the good readings just outside the two are at most `max_gap` apart, the good ones between are a *burst*. They're flagged as spikes, and both jumps are used up.
+- A sensor's jumps are taken in order. If the next goes the other way, and the good readings just outside the two are at most `max_gap` apart, the good ones between are a *burst*. They're flagged as spikes, and both jumps are used up. If there's then a jump between the two good readings, it's one that's left.
 - A jump that's left in pressure counts as a gap. One in temperature does too, but only for correcting and comparing. One in conductivity changes nothing.
 - Pressure's spikes, bursts and jumps are found before the other sensors' readings are looked at. No spike test is repeated.
 - A sample's temperature is used only if its time and pressure are good, and its conductivity only if its temperature is good too.

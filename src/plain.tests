@@ -128,25 +128,29 @@ fn Outcome.judge(
   good = samples.filter(i => not spikes.has(i))
   var jumps =
     List.filled_by(max(good.size - 1, 0), k => Jump { before: good[k], after: good[k + 1] })
-  jumps.retain(each => {
-    seconds = @seconds_between(each.before, each.after)
-    not @has_gap(each.before, each.after)
-      and (values[each.after] - values[each.before]).abs() > jump.0 + jump.1 * seconds
-  })
+  jumps.retain(each => @is_jump(each, values, jump))
 
-  var n = 0
+  var n = 0, hidden = List<Jump>()
   while n + 1 < jumps.size {
     (a, b) = (jumps[n], jumps[n + 1])
     if (values[a.after] - values[a.before]) * (values[b.after] - values[b.before]) < 0.0
         and @seconds_between(a.before, b.after) <= @settings.max_gap {
       spikes += good.filter(i => a.before < i < b.after)
       jumps.remove_range(n, n + 2)
+      across = Jump { before: a.before, after: b.after }
+      if @is_jump(across, values, jump) { hidden.push(across) }
     } else {
       n += 1
     }
   }
 
-  Verdict { spikes: spikes.sorted(), jumps }
+  Verdict { spikes: spikes.sorted(), jumps: jumps + hidden }
+}
+
+fn Outcome.is_jump(self, step: Jump, values: [F64], allowed: (F64, F64)) -> Bool {
+  seconds = @seconds_between(step.before, step.after)
+  not @has_gap(step.before, step.after)
+    and (values[step.after] - values[step.before]).abs() > allowed.0 + allowed.1 * seconds
 }
 
 fn Outcome.judge_sensors(edit self) {

@@ -139,23 +139,29 @@ pub fn assess(record: Record, settings: Settings) -> Assessment {
 
   for i in out_of_order(record.time, located(flags)) { flags[i].time = :out_of_order }
 
+  time = record.time
   time_gaps = Gaps.new(record.size(), settings.max_gap)
-  pressure = judge(record.time, record.pressure, located(flags), pressure_limits, time_gaps)
-  for i in pressure.spikes { flags[i].pressure = :spike }
-  gaps = time_gaps.and_before(pressure.jumps)
+  for i in judge(time, record.pressure, located(flags), pressure_limits, time_gaps) {
+    flags[i].pressure = :spike
+  }
 
-  temperatures = with_temperature(flags)
+  gaps = with_jumps(time, record.pressure, located(flags), pressure_limits.jump, time_gaps)
+
   temperature_limits = Limits.new(settings.temperature_spike, settings.max_warming)
-  temperature = judge(record.time, record.temperature, temperatures, temperature_limits, gaps)
-  for i in temperature.spikes { flags[i].temperature = :spike }
+  for i in judge(time, record.temperature, with_temperature(flags), temperature_limits, gaps) {
+    flags[i].temperature = :spike
+  }
 
   // Nothing is worked out from a change in conductivity, so a jump that's left there is no gap.
   conductivities = select(flags, f => f.is_located() and f.conductivity is :good)
   conductivity_limits = Limits.new(settings.conductivity_spike, settings.max_warming / 10.0)
-  conductivity = judge(record.time, record.conductivity, conductivities, conductivity_limits, gaps)
-  for i in conductivity.spikes { flags[i].conductivity = :spike }
+  for i in judge(time, record.conductivity, conductivities, conductivity_limits, gaps) {
+    flags[i].conductivity = :spike
+  }
 
-  Assessment { flags, temperature_gaps: gaps.and_before(temperature.jumps), gaps }
+  usable = with_temperature(flags)
+  temperature_gaps = with_jumps(time, record.temperature, usable, temperature_limits.jump, gaps)
+  Assessment { flags, gaps, temperature_gaps }
 }
 
 // Returns the indexes of the samples that are located.
@@ -246,18 +252,13 @@ fn Limits.new(margin: F64, max_rate: F64) -> Limits {
   Limits { spike: Tolerance { margin }, jump: Tolerance { margin, per_second: max_rate } }
 }
 
-// One sensor's spikes, and the sample just after each jump that's left.
-data Faults { spikes: List<Size> = [], jumps: List<Size> = [] }
-
-// Tests a sensor's readings for spikes, and then the rest for jumps.
-fn judge(time: [F64], values: [F64], samples: [Size], limits: Limits, gaps: Gaps) -> Faults {
-  claim every i in result.spikes { samples.has(i) }
+// Returns the samples whose values are spikes, or are in bursts among the rest.
+fn judge(time: [F64], values: [F64], samples: [Size], limits: Limits, gaps: Gaps) -> List<Size> {
+  claim every i in result { samples.has(i) }
 
   found = spikes(time, values, samples, limits.spike, gaps)
   wild = Set.of(found)
-  var faults = pair_jumps(time, values, samples.filter(i => not wild.has(i)), limits.jump, gaps)
-  faults.spikes.append(found)
-  faults
+  found + bursts(time, values, samples.filter(i => not wild.has(i)), limits.jump, gaps)
 }
 
 // Returns the samples whose values are spikes.
@@ -340,71 +341,59 @@ fn wild_ends(time: [F64], values: [F64], run: [Size], tolerance: Tolerance) -> L
   found
 }
 
-// Finds the jumps. Where the next soon goes back the other way, the readings between are a burst of
-// spikes, and both jumps are used up.
-fn pair_jumps(
+// Returns each k for which there's a jump from samples[k - 1] to samples[k], in order.
+fn jumps(
   time: [F64],
   values: [F64],
   samples: [Size],
   tolerance: Tolerance,
   gaps: Gaps,
-) -> Faults {
-  claim every i in result.spikes { samples.has(i) }
-
-  // No jump goes unanswered. Each is left, or has a spike on one side.
-  claim every k in 1..samples.size {
-    (before, after) = (samples[k - 1], samples[k])
-    if is_jump(time, values, before, after, tolerance, gaps) {
-      result.jumps.has(after) or result.spikes.has(after) or result.spikes.has(before)
-    }
-  }
-
-  var faults = Faults {}
-
-  // The latest jump, unless it's used up, is from samples[waiting - 1] to samples[waiting].
-  var waiting: Size? = none, was_rise = false
+) -> List<Size> {
+  var found = List<Size>()
   for k in 1..samples.size {
-    invariant if waiting is some(start) { 1 <= start < k }
-    invariant every j in 1..k {
-      (before, after) = (samples[j - 1], samples[j])
-      if is_jump(time, values, before, after, tolerance, gaps) and waiting != some(j) {
-        faults.jumps.has(after) or faults.spikes.has(after) or faults.spikes.has(before)
-      }
-    }
-
     (before, after) = (samples[k - 1], samples[k])
-    change = values[after] - values[before]
-    is_sudden = change.abs() > tolerance.over(time[after] - time[before])
-    if not (is_sudden and gaps.are_joined(time, before, after)) { continue }
-
-    is_rise = change > 0.0
-    if waiting is some(start) {
-      if is_rise != was_rise and time[after] - time[samples[start - 1]] <= gaps.max_gap {
-        faults.spikes.extend(samples[start..k])
-        waiting = none
-        continue
-      }
-
-      faults.jumps.push(samples[start])
-    }
-
-    (waiting, was_rise) = (k, is_rise)
+    is_sudden = (values[after] - values[before]).abs() > tolerance.over(time[after] - time[before])
+    if is_sudden and gaps.are_joined(time, before, after) { found.push(k) }
   }
 
-  if waiting is some(start) { faults.jumps.push(samples[start]) }
-  faults
+  found
 }
 
-spec fn is_jump(
+// Returns the samples that lie between a jump and the next, where that soon goes the other way.
+fn bursts(
   time: [F64],
   values: [F64],
-  before: Size,
-  after: Size,
+  samples: [Size],
   tolerance: Tolerance,
   gaps: Gaps,
-) -> Bool {
-  max(before, after) < values.size
-    and gaps.has_none_between(time, before, after)
-    and (values[after] - values[before]).abs()
-      > tolerance.margin + tolerance.per_second * (time[after] - time[before])
+) -> List<Size> {
+  claim every i in result { samples.has(i) }
+
+  // `waiting` is the jump before, unless that's used up.
+  var found = List<Size>(), waiting: Size? = none, was_rise = false
+  for k in jumps(time, values, samples, tolerance, gaps) {
+    is_rise = values[samples[k]] > values[samples[k - 1]]
+    if waiting is some(start)
+        and is_rise != was_rise
+        and time[samples[k]] - time[samples[start - 1]] <= gaps.max_gap {
+      found.extend(samples[start..k])
+      waiting = none
+    } else {
+      (waiting, was_rise) = (k, is_rise)
+    }
+  }
+
+  found
+}
+
+// Returns `gaps`, and one more at each jump among `samples`. Once the bursts are flagged, those are
+// the jumps that weren't used up, and any from the good reading before a burst to the one after it.
+fn with_jumps(
+  time: [F64],
+  values: [F64],
+  samples: [Size],
+  tolerance: Tolerance,
+  gaps: Gaps,
+) -> Gaps {
+  gaps.and_before(jumps(time, values, samples, tolerance, gaps).map(k => samples[k]))
 }
