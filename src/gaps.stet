@@ -14,10 +14,8 @@ pub fn Gaps.new(size: Size, max_gap: F64) -> Gaps {
 
 // Returns these gaps, and one just before each of the samples `jumps`.
 pub fn Gaps.and_before(self, jumps: [Size]) -> Gaps {
-  claim identical(result.max_gap, @max_gap), result.last_jump.size == @last_jump.size
-
   // No gap is lost, and each new one comes between every sample before it and every one after.
-  claim every i, jump in @last_jump { jump <= result.last_jump[i] }
+  claim result.includes(self)
   claim every jump in jumps {
     every i in jump..@last_jump.size { jump <= result.last_jump[i] }
   }
@@ -45,4 +43,11 @@ pub spec fn Gaps.has_none_between(self, time: [F64], a: Size, b: Size) -> Bool {
   later < min(time.size, @last_jump.size)
     and (time[b] - time[a]).abs() <= @max_gap
     and not (earlier < @last_jump[later])
+}
+
+// Whether each of the other's gaps is one of these.
+pub spec fn Gaps.includes(self, other: Gaps) -> Bool {
+  identical(@max_gap, other.max_gap)
+    and @last_jump.size == other.last_jump.size
+    and every i, jump in other.last_jump { jump <= @last_jump[i] }
 }

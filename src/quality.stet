@@ -130,6 +130,17 @@ pub fn assess(record: Record, settings: Settings) -> Assessment {
   claim identical(result.gaps.max_gap, settings.max_gap)
   claim identical(result.temperature_gaps.max_gap, settings.max_gap)
 
+  // Wherever neighboring readings that are used are too far apart, there's a gap between them.
+  claim has_no_pressure_jump(record, result.flags, result.gaps)
+  claim {
+    (samples, gaps) = (with_temperature(result.flags), result.temperature_gaps)
+    Settings { temperature_spike, max_warming, .. } = settings
+    have_no_jump(record.time, record.temperature, samples, temperature_spike, max_warming, gaps)
+  }
+
+  // A gap for the labels is one for correcting and comparing too.
+  claim result.temperature_gaps.includes(result.gaps)
+
   var flags = List.filled_by(record.size(), i => Flags {
     time: if record.time[i].is_finite() { :good } else { :missing },
     pressure: range_quality(record.pressure[i], is_possible_pressure),
@@ -146,9 +157,13 @@ pub fn assess(record: Record, settings: Settings) -> Assessment {
   }
 
   gaps = with_jumps(time, record.pressure, located(flags), pressure_limits.jump, time_gaps)
+  prove has_no_pressure_jump(record, flags, gaps)
+  spec placed = flags
 
   temperature_limits = Limits.new(settings.temperature_spike, settings.max_warming)
   for i in judge(time, record.temperature, with_temperature(flags), temperature_limits, gaps) {
+    invariant every j, flag in flags { flag.is_located() == placed[j].is_located() }
+
     flags[i].temperature = :spike
   }
 
@@ -156,6 +171,8 @@ pub fn assess(record: Record, settings: Settings) -> Assessment {
   conductivities = select(flags, f => f.is_located() and f.conductivity is :good)
   conductivity_limits = Limits.new(settings.conductivity_spike, settings.max_warming / 10.0)
   for i in judge(time, record.conductivity, conductivities, conductivity_limits, gaps) {
+    invariant every j, flag in flags { flag.is_located() == placed[j].is_located() }
+
     flags[i].conductivity = :spike
   }
 
@@ -349,6 +366,13 @@ fn jumps(
   tolerance: Tolerance,
   gaps: Gaps,
 ) -> List<Size> {
+  claim every k in result { 1 <= k < samples.size }
+  claim every k in 1..samples.size {
+    (before, after) = (samples[k - 1], samples[k])
+    result.has(k)
+      == is_jump(time, values, before, after, tolerance.margin, tolerance.per_second, gaps)
+  }
+
   var found = List<Size>()
   for k in 1..samples.size {
     (before, after) = (samples[k - 1], samples[k])
@@ -395,5 +419,47 @@ fn with_jumps(
   tolerance: Tolerance,
   gaps: Gaps,
 ) -> Gaps {
+  proved require are_increasing(samples)
+  claim have_no_jump(time, values, samples, tolerance.margin, tolerance.per_second, result)
+  claim result.includes(gaps)
+
   gaps.and_before(jumps(time, values, samples, tolerance, gaps).map(k => samples[k]))
+}
+
+spec fn has_no_pressure_jump(record: Record, flags: [Flags], gaps: Gaps) -> Bool {
+  every after in 0..flags.size {
+    every before in 0..after {
+      are_neighbors = flags[before].is_located()
+        and flags[after].is_located()
+        and every i in before + 1..after { not flags[i].is_located() }
+      not (are_neighbors and is_jump(record.time, record.pressure, before, after, 5.0, 0.5, gaps))
+    }
+  }
+}
+
+spec fn have_no_jump(
+  time: [F64],
+  values: [F64],
+  samples: [Size],
+  margin: F64,
+  per_second: F64,
+  gaps: Gaps,
+) -> Bool {
+  every k in 1..samples.size {
+    not is_jump(time, values, samples[k - 1], samples[k], margin, per_second, gaps)
+  }
+}
+
+spec fn is_jump(
+  time: [F64],
+  values: [F64],
+  before: Size,
+  after: Size,
+  margin: F64,
+  per_second: F64,
+  gaps: Gaps,
+) -> Bool {
+  max(before, after) < values.size
+    and gaps.has_none_between(time, before, after)
+    and (values[after] - values[before]).abs() > margin + per_second * (time[after] - time[before])
 }
