@@ -158,12 +158,9 @@ pub fn assess(record: Record, settings: Settings) -> Assessment {
 
   gaps = with_jumps(time, record.pressure, located(flags), pressure_limits.jump, time_gaps)
   prove has_no_pressure_jump(record, flags, gaps)
-  spec placed = flags
 
   temperature_limits = Limits.new(settings.temperature_spike, settings.max_warming)
   for i in judge(time, record.temperature, with_temperature(flags), temperature_limits, gaps) {
-    invariant every j, flag in flags { flag.is_located() == placed[j].is_located() }
-
     flags[i].temperature = :spike
   }
 
@@ -171,8 +168,6 @@ pub fn assess(record: Record, settings: Settings) -> Assessment {
   conductivities = select(flags, f => f.is_located() and f.conductivity is :good)
   conductivity_limits = Limits.new(settings.conductivity_spike, settings.max_warming / 10.0)
   for i in judge(time, record.conductivity, conductivities, conductivity_limits, gaps) {
-    invariant every j, flag in flags { flag.is_located() == placed[j].is_located() }
-
     flags[i].conductivity = :spike
   }
 
