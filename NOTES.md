@@ -1,11 +1,8 @@
 # Notes
 
 ## Open questions
-The figures are from simulated records. In the first two, wrong readings go out flagged as good.
-
-- **Should outliers be judged after correcting, not before?** Here a pair is judged as it was measured, against `outlier_floor`. If most dives are in mixed water, the few that show a large lag are dropped, so a lag of 5 s goes uncorrected. With internal waves, the one or two that are left gave 4.2 s for 1.2 s. Yet a climb that's 0.02 S/m low is under the floor, and halves the lag that's found from six dives.
-- **What is "the disagreement"?** SPEC.md doesn't define it. Here it's one number that takes in both temperature and salinity, each weighted by its effect on density. So a correction may give up a little of one for a larger gain in the other.
-- **Does one correction serve a whole record?** Here it does, as for a pumped sensor. An unpumped cell's stored heat varies with the glider's speed, which the job doesn't pass.
+- **Is a jump across a burst one that's left?** Flagging a burst makes neighbors of the good readings around it. Here a jump between those counts as a gap, just as if the burst's readings were missing, and it isn't paired with another. The alternative is to count only the jumps that were there before. Then in 19, 0, 0, 0, 10, 19 °C the first reading goes out as 16.3, flagged as good.
+- **May a burst of temperature or conductivity have a jump in pressure inside it?** Here it may, as only the time between its ends is tested. The alternative leaves those readings flagged as good.
 
 ## Rules that must always hold
 1. Time and pressure are never altered.
@@ -15,14 +12,14 @@ The figures are from simulated records. In the first two, wrong readings go out 
 5. A reading that's flagged as bad is left as it was, and a good one is never made impossible.
 6. A call that's refused changes nothing.
 7. The report is true of what went out: the profiles agree with the labels, the bins with the readings, and `applied` with how the readings changed.
-8. No rate, spike test, stored heat or interpolation reaches across a gap, including a jump that counts as one. A sensor's own spike test comes before its jumps are known.
+8. No rate, spike test, stored heat or interpolation reaches across a gap, including a jump that counts as one. A sensor's spike test comes before its own jumps are known.
 9. The readings of a flagged burst have no part in the correction or the bins.
 10. With fewer than `min_pairs` pairs that count, no reading changes.
 
 ## Other rules
 - A reading is out of range unless pressure is -5 to 12,000 dbar, temperature is -3 to 45 °C, and conductivity is above 0 and at most 10 S/m.
 - Times needn't be in order. The fewest samples that spoil the order are flagged, and of two with the same time the first is kept. Samples are never sorted.
-- A spike is one or two readings that stand clear of most of their four nearest neighbors. Neighbors count in twos, one on each side, and only within `max_gap` of it.
+- A spike is one or two readings that stand clear of most of their four nearest neighbors. Neighbors count in twos, one on each side, and only within `max_gap` of it, with no gap between.
 - Each of the two readings at an end of the record or of a gap is also a spike if it stands clear of the next good one further in, by the usual allowance plus twice what the slope beyond that one explains. That takes four readings with no gap. A true step just there is flagged too.
 - Pressure's allowance for a spike is 1 dbar, plus 0.5 dbar for each second between the readings.
 - After a sensor's spike test, a *jump* is a change between neighboring good readings, with no gap between them, of more than: 5 dbar plus 0.5 dbar a second, `temperature_spike` plus `max_warming` a second, or `conductivity_spike` plus a tenth of `max_warming` a second.
@@ -37,6 +34,7 @@ The figures are from simulated records. In the first two, wrong readings go out 
 - A profile is paired with the next if that goes the other way. Each sample of the one with fewer samples is compared with the other, interpolated to the same pressure. Where a profile has several samples at one pressure, only the middle one counts.
 - A pair counts toward `min_pairs`, outlier or not, if the shallowest and deepest pressures at which its temperatures are compared are at least `min_span` apart. With too few, the report still has `estimated`, the flags and the bins.
 - Readings at the surface and in stalls are corrected too. One that would be corrected out of its range stays as it was measured, and isn't flagged as corrected.
+- The disagreement is one number, so a correction may give up a little in temperature for a larger gain in salinity, or the reverse. One correction serves a whole record.
 - The lag alone, the stored heat alone and then both are tried, and each is taken only if it beats the best so far by `min_improvement`.
 - The fit gives stored heat no credit for cancelling the thermometer's noise. Where the pairs show little but noise, it finds too small a correction, or none.
 - Outliers are judged as measured, before any correction. They don't count toward the fit, the disagreement or `pair_count`, but their profiles are still corrected and binned, and their readings aren't flagged.
