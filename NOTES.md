@@ -1,20 +1,21 @@
 # Notes
 
 ## Open questions
-- **Is a jump across a burst one that's left?** Flagging a burst makes neighbors of the good readings around it. Here a jump between those counts as a gap, just as if the burst's readings were missing, and it isn't paired with another. The alternative is to count only the jumps that were there before. Then in 19, 0, 0, 0, 10, 19 °C the first reading goes out as 16.3, flagged as good.
-- **May a burst of temperature or conductivity have a jump in pressure inside it?** Here it may, as only the time between its ends is tested. The alternative leaves those readings flagged as good.
+None.
 
 ## Rules that must always hold
 1. Time and pressure are never altered.
 2. Every sample is labeled as exactly one of dive, climb, surface or stall.
-3. A correction is applied only if it reduces the disagreement between paired profiles.
+3. A correction, from any source, is applied only if it reduces the disagreement between paired profiles.
 4. A depth bin that no usable reading fell in stays empty.
 5. A reading that's flagged as bad is left as it was, and a good one is never made impossible.
 6. A call that's refused changes nothing.
 7. The report is true of what went out: the profiles agree with the labels, the bins with the readings, and `applied` with how the readings changed.
 8. No rate, spike test, stored heat or interpolation reaches across a gap, including a jump that counts as one. A sensor's spike test comes before its own jumps are known.
 9. The readings of a flagged burst have no part in the correction or the bins.
-10. With fewer than `min_pairs` pairs that count, no reading changes.
+10. With fewer than `min_pairs` pairs that count, readings change by exactly the known correction or not at all.
+11. A lag that's applied is exactly the known one, or an estimate whose `lag_error` is at most `max_lag_error`.
+12. A report's `applied` can always be passed as `known`, with the other settings unchanged.
 
 ## Other rules
 - A reading is out of range unless pressure is -5 to 12,000 dbar, temperature is -3 to 45 °C, and conductivity is above 0 and at most 10 S/m.
@@ -23,7 +24,7 @@
 - Each of the two readings at an end of the record or of a gap is also a spike if it stands clear of the next good one further in, by the usual allowance plus twice what the slope beyond that one explains. That takes four readings with no gap. A true step just there is flagged too.
 - Pressure's allowance for a spike is 1 dbar, plus 0.5 dbar for each second between the readings.
 - After a sensor's spike test, a *jump* is a change between neighboring good readings, with no gap between them, of more than: 5 dbar plus 0.5 dbar a second, `temperature_spike` plus `max_warming` a second, or `conductivity_spike` plus a tenth of `max_warming` a second.
-- A sensor's jumps are taken in order. If the next goes the other way, and the good readings just outside the two are at most `max_gap` apart, the good ones between are a *burst*. They're flagged as spikes, and both jumps are used up. If there's then a jump between the two good readings, it's one that's left.
+- A sensor's jumps are taken in order. If the next goes the other way, and the good readings just outside the two are at most `max_gap` apart, the good ones between are a *burst*. They're flagged as spikes, and both jumps are used up. If there's then a jump between the two good readings, it's one that's left, and isn't paired with another. A burst of temperature or conductivity may have a jump in pressure inside it.
 - A jump that's left in pressure counts as a gap. One in temperature does too, but only for correcting and comparing. One in conductivity changes nothing.
 - Pressure's spikes, bursts and jumps are found before the other sensors' readings are looked at. No spike test is repeated.
 - A sample's temperature is used only if its time and pressure are good, and its conductivity only if its temperature is good too.
@@ -32,10 +33,14 @@
 - A sample with no good time or pressure takes the label of the last one that has them, even just after a profile's last sample. At either end of the record, or in a gap, it's a stall, unless the gap begins and ends at the surface.
 - Bins leave out stalls and flagged readings. A bin's salinity is the mean of its samples' salinities.
 - A profile is paired with the next if that goes the other way. Each sample of the one with fewer samples is compared with the other, interpolated to the same pressure. Where a profile has several samples at one pressure, only the middle one counts.
-- A pair counts toward `min_pairs`, outlier or not, if the shallowest and deepest pressures at which its temperatures are compared are at least `min_span` apart. With too few, the report still has `estimated`, the flags and the bins.
+- A pair counts toward `min_pairs`, outlier or not, if the shallowest and deepest pressures at which its temperatures are compared are at least `min_span` apart. With too few, the report still has `estimated`, `lag_error`, the flags and the bins.
 - Readings at the surface and in stalls are corrected too. One that would be corrected out of its range stays as it was measured, and isn't flagged as corrected.
 - The disagreement is one number, so a correction may give up a little in temperature for a larger gain in salinity, or the reverse. One correction serves a whole record.
-- The lag alone, the stored heat alone and then both are tried, and each is taken only if it beats the best so far by `min_improvement`.
+- For `lag_error`, the n pairs of `pair_count` are numbered from 0 in order of time. With g the lesser of n and 10, pair k is in group k × g / n, rounded down. Each group is left out in turn, to find the lag that would make the other pairs' temperatures alone disagree least, whatever its size or sign, and ignoring temperature's range. `lag_error` is the square root of (g − 1) / g times the sum of those lags' squared differences from their mean. It's infinite if n is under 2, or if any of those lags isn't unique.
+- Each number of `known` is from zero to its limit: `max_lag`, `max_heat_fraction` or `max_heat_time`. Its heat time is above zero exactly if its heat fraction is. `max_lag_error` is above zero, and may be infinite, which trusts even an infinite `lag_error`.
+- The first of these that fits is the `source`: `nothing` if no pair counts; `estimated` if `min_pairs` count and `lag_error` is at most `max_lag_error`; `refitted`, at the known lag even if that's zero, if `min_pairs` count and `known` has no stored heat; `known` if it has a lag or stored heat; and otherwise `nothing`.
+- `estimated` never depends on `known` or `max_lag_error`. `proposed` and its `source` are reported even if nothing is applied. A refitted stored heat has the same limits as the estimate's, and the same care over noise.
+- Of an estimate, the lag alone, the stored heat alone and then both are tried, and each is taken only if it beats the best so far by `min_improvement`. A refitted or known correction is applied whole if it removes `min_improvement`. If it doesn't, nothing else is tried.
 - The fit gives stored heat no credit for cancelling the thermometer's noise. Where the pairs show little but noise, it finds too small a correction, or none.
 - Outliers are judged as measured, before any correction. They don't count toward the fit, the disagreement or `pair_count`, but their profiles are still corrected and binned, and their readings aren't flagged.
 - The stored heat's time constant is sought from 0.5 s up to `max_heat_time`, but not beyond the longest run of samples without a gap, or 120 s, whichever is more. After a gap, the cell is taken to hold none.
