@@ -10,6 +10,7 @@ import ./src/record { Record }
 import ./src/seawater
 import ./src/sensors { Correction }
 import ./src/settings { Setting, Settings }
+import ./src/spread
 import ./src/trials
 
 // One dive or climb.
@@ -42,6 +43,9 @@ pub data Report {
   applied: Correction,
   // How many pairs counted toward min_pairs, outliers or not. With too few, nothing was applied.
   counted_pairs: Size,
+  // How sure the lag is, as a standard error in seconds. It's infinite if there are fewer than two
+  // pairs, or if leaving out a group of them leaves nothing that shows a lag.
+  lag_error: F64,
 }
 
 // Why `clean` refused a call.
@@ -201,6 +205,7 @@ export fn clean(
   Survey { flags, gaps, flight, paired, outliers, counted_pairs } = take survey(measured, settings)
   before = disagreement(measured, paired)
   estimated = fitting.fit(measured, flags, gaps, paired, settings)
+  lag_error = spread.lag_error(measured, flags, gaps, paired)
 
   var report = Report {
     flags,
@@ -213,6 +218,7 @@ export fn clean(
     estimated,
     applied: Correction {},
     counted_pairs,
+    lag_error,
   }
 
   best = if counted_pairs >= settings.min_pairs {

@@ -670,3 +670,44 @@ test "a burst does no more harm than missing readings, where the sensor comes ba
   column_of(edit missing, column)[start..end].fill(F64.nan())
   expect "{clean_samples(edit wild)}" == "{clean_samples(edit missing)}".replace("missing", "spike")
 }
+
+const usual_sensors = Correction { lag: 1.5, heat_fraction: 0.08, heat_time: 15.0 }
+
+fn flown(dives: Size, wave: F64 = 0.0, slowness: Correction = usual_sensors) -> Samples {
+  Correction { lag, heat_fraction, heat_time } = slowness
+  Mission { dives, wave, lag, heat_fraction, heat_time }.fly()
+}
+
+fn lag_error_of(take samples: Samples) -> F64 { clean_samples(edit samples).lag_error }
+
+test "the lag is sure in calm water, and waves make it less so" {
+  expect lag_error_of(flown(dives: 3)) < 0.001
+  expect lag_error_of(flown(dives: 4, wave: 2.0, slowness: Correction {})).is_near(3.245, 0.01)
+  expect lag_error_of(flown(dives: 4, wave: 2.0)).is_near(3.270, 0.01)
+  expect lag_error_of(flown(dives: 30, wave: 1.0)).is_near(0.269, 0.005)
+}
+
+test "with under two pairs, nothing says how sure the lag is" {
+  expect clean_nothing(Settings {}).lag_error == F64.infinity()
+  expect lag_error_of(flown(dives: 1)) == F64.infinity()
+}
+
+test "in water of one temperature, no lag is better than another" {
+  var samples = flown(dives: 3)
+  samples.temperature.fill(10.0)
+  report = clean_samples(edit samples)
+  expect report.pair_count == 5 and report.lag_error == F64.infinity()
+}
+
+test "a lag that rests on one pair isn't sure, but the faintest sign of it in another counts" {
+  // Only the first dive has a thermocline, and it's in just one pair.
+  var samples = flown(dives: 3)
+  samples.temperature[at(400)..].fill(9.0)
+  samples.conductivity.fill(F64.nan())
+  settings = Settings { outlier_floor: 100.0 }
+  var faint = copy samples
+  expect clean_samples(edit samples, settings).lag_error == F64.infinity()
+
+  faint.temperature[at(2200)] += 1e-12
+  expect clean_samples(edit faint, settings).lag_error.is_finite()
+}

@@ -3,7 +3,7 @@
 
 import /glider { Profile, Report }
 
-import ./missions { Samples }
+import ./missions { Mission, Samples }
 import ./phases { Direction, Leg, Phase }
 import ./quality { Quality }
 import ./seawater
@@ -28,8 +28,10 @@ data Outcome {
   conductivity: Verdict = Verdict {},
 }
 
-fn Outcome.new(seed: Int) -> Outcome {
-  Voyage { samples, settings } = Voyage.new(seed)
+fn Outcome.new(seed: Int) -> Outcome { Outcome.of(Voyage.new(seed)) }
+
+fn Outcome.of(voyage: Voyage) -> Outcome {
+  Voyage { samples, settings } = voyage
   var cleaned = copy samples
   report = glider.clean(
     cleaned.time,
@@ -420,6 +422,59 @@ test "the pairs and their disagreement are those that a plain search finds" (see
     [after.temperature, after.salinity, after.overall],
     outcome.disagreement(pairs, outcome.cleaned),
   )
+}
+
+// The squared disagreement is a parabola in the lag, so three lags show where it's lowest.
+fn Outcome.plain_lag_error(self) -> F64 {
+  (pairs, usable) = (@plain_pairs().0, @with_temperature())
+  (n, g) = (pairs.size, min(pairs.size, 10))
+  if n < 2 { return F64.infinity() }
+
+  costs = [-1.0, 0.0, 1.0].map(lag => {
+    var lagged = copy @given.temperature
+    for k, i in usable {
+      lagged[i] += lag * @rate(usable, @given.temperature, k, 0.5, :correcting)
+    }
+
+    pairs.map(pair => @differences(pair, usable, lagged).sum(x => x * x))
+  })
+
+  var lags = List<F64>()
+  for group in 0..g {
+    others = List.filled_by(n, k => k).filter(k => k * g / n != group)
+    [behind, level, ahead] =
+      costs.map(cost => others.sum(k => cost[k])) else panic("there are three")
+    if behind == level and level == ahead { return F64.infinity() }
+    lags.push((behind - ahead) / (2.0 * (behind - 2.0 * level + ahead)))
+  }
+
+  mean = lags.sum() / F64(g)
+  (F64(g - 1) / F64(g) * lags.sum(lag => (lag - mean).powi(2))).sqrt()
+}
+
+fn Outcome.has_plain_lag_error(self) -> Bool {
+  (found, expected) = (@report.lag_error, @plain_lag_error())
+  if expected.is_finite() {
+    found.is_near(expected, 1e-4 * (1.0 + expected))
+  } else {
+    found == expected
+  }
+}
+
+test "lag_error is what leaving out each group plainly gives" (seed: u32) {
+  expect Outcome.new(seed).has_plain_lag_error()
+}
+
+// A voyage seldom has more than ten pairs.
+test "the groups are the plain ones where they differ in size, and leave out the outliers" {
+  var samples = Mission { dives: each(6, 7, 9, 13), interval: 10.0, lag: 1.5, wave: 1.0 }.fly()
+  is_fouled = each(false, true)
+  if is_fouled {
+    for edit conductivity in samples.conductivity[193..238] { conductivity -= 0.5 }
+  }
+
+  outcome = Outcome.of(Voyage { samples, settings: Settings { temperature_spike: 3.0 } })
+  expect outcome.report.outliers.is_empty() != is_fouled and outcome.has_plain_lag_error()
 }
 
 // Applies a correction by README.md's formulas. The wall's lag is the sum of what's left of each
