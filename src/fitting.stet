@@ -47,12 +47,15 @@ fn rough_effort_for(shortest: F64, longest: F64) -> Effort {
   Effort { ..rough_effort, scans }
 }
 
+// Returns the best correction within the settings' limits. Given `held_lag`, it has exactly that
+// lag, and only the stored heat is fitted.
 pub fn fit(
   record: Record,
   flags: [Flags],
   gaps: Gaps,
   pairs: [Pair],
   settings: Settings,
+  held_lag: F64? = none,
 ) -> Correction {
   var model = Model.new(record, flags, pairs, gaps)
   shortest = min(min_heat_time, settings.max_heat_time)
@@ -61,14 +64,14 @@ pub fn fit(
   duration = longest_run(record.time, model.samples, gaps)
   longest = min(settings.max_heat_time, max(duration, usual_max_heat_time))
   effort = rough_effort_for(shortest, longest)
-  rough = model.search(shortest, longest, effort, record.time, gaps, pairs, settings)
+  rough = model.search(shortest, longest, effort, record.time, gaps, pairs, settings, held_lag)
   if rough.heat_fraction == 0.0 { return rough }
 
   // Much stored heat makes the first order too coarse, and would bias the lag by several percent.
   // So the formula is made exact at the rough answer, and searched again around it.
   model.make_exact_at(rough, record, flags, gaps)
   (low, high) = (max(shortest, rough.heat_time / 1.25), min(longest, rough.heat_time * 1.25))
-  model.search(low, high, fine_effort, record.time, gaps, pairs, settings)
+  model.search(low, high, fine_effort, record.time, gaps, pairs, settings, held_lag)
 }
 
 // Returns the most seconds that `samples` go on for without a gap.
@@ -153,13 +156,14 @@ fn Model.search(
   gaps: Gaps,
   pairs: [Pair],
   settings: Settings,
+  held_lag: F64?,
 ) -> Correction {
-  var best = Correction {}, least = F64.infinity()
+  var best = Correction { lag: held_lag else 0.0 }, least = F64.infinity()
   _ = minimize(low.ln(), high.ln(), effort.scans, effort.narrowings, log_heat_time => {
     heat_time = log_heat_time.exp().clamp(low, high)  // It may round to just outside.
     @set_heat_time(heat_time, time, gaps)
     cost = @cost(heat_time, pairs)
-    correction = cost.best(settings)
+    correction = cost.best_with_lag(held_lag else cost.best_lag(settings), settings)
     found = cost.of(correction)
     if found < least { (best, least) = (correction, found) }
     found
@@ -264,10 +268,9 @@ fn Cost.noise_at(self, lag: F64) -> F64 {
   noise_margin * max(product(factors, @noise, factors), 0.0)
 }
 
-fn Cost.best(self, settings: Settings) -> Correction {
+fn Cost.best_lag(self, settings: Settings) -> F64 {
   narrowings = 16 + extra_narrowings(settings.max_lag / usual_max_lag)
-  lag = minimize(0.0, settings.max_lag, 100, narrowings, x => @of(@best_with_lag(x, settings)))
-  @best_with_lag(lag, settings)
+  minimize(0.0, settings.max_lag, 100, narrowings, x => @of(@best_with_lag(x, settings)))
 }
 
 // For a fixed lag, the cost is a parabola in heat_fraction.

@@ -9,9 +9,9 @@ fn surveyed(record: Record) -> (List<Flags>, Gaps, List<Pair>) {
   (flags, temperature_gaps, pairing.find(record, flags, temperature_gaps, flight, Settings {}))
 }
 
-fn fitted(samples: Samples, settings: Settings = Settings {}) -> Correction {
+fn fitted(samples: Samples, settings: Settings = Settings {}, held_lag: F64? = none) -> Correction {
   (flags, gaps, pairs) = surveyed(samples.record())
-  fit(samples.record(), flags, gaps, pairs, settings)
+  fit(samples.record(), flags, gaps, pairs, settings, held_lag)
 }
 
 // The plain way to cost a correction, which is to apply it.
@@ -136,4 +136,51 @@ test "where the stored heat is held down, the lag is the best for what's allowed
     nearby = Correction { ..found, lag: max(0.0, found.lag + change) }
     expect disagreement_after(samples, found) <= disagreement_after(samples, nearby)
   }
+}
+
+test "with the lag held at the true one, it recovers the stored heat" {
+  mission = Mission {
+    dives: 2,
+    lag: each(0.0, 1.0, 4.0),
+    heat_fraction: each(0.04, 0.3),
+    heat_time: each(8.0, 30.0),
+  }
+
+  found = fitted(mission.fly(), held_lag: mission.lag)
+  expect found.lag == mission.lag
+  expect found.heat_fraction.is_near(mission.heat_fraction, 0.03 * mission.heat_fraction)
+  expect found.heat_time.is_near(mission.heat_time, 0.03 * mission.heat_time)
+}
+
+test "with the lag held at a wrong one, the stored heat is the best for that" {
+  samples = Mission { dives: 2, interval: 2.0, lag: 1.0, heat_fraction: 0.2 }.fly()
+  lag = each(0.0, 0.5, 2.0)
+  found = fitted(samples, held_lag: lag)
+  expect found.lag == lag
+
+  least = disagreement_after(samples, found)
+  for heat_fraction in [0.0, 0.05, 0.1, 0.15, 0.2, 0.3, 0.5] {
+    for heat_time in [2.0, 5.0, 7.0, 10.0, 14.0, 20.0, 60.0] {
+      expect least
+        <= 1.01 * disagreement_after(samples, Correction { lag, heat_fraction, heat_time })
+    }
+  }
+}
+
+test "with the lag held, it keeps within the settings" {
+  samples = Mission { dives: 1, lag: 2.0, heat_fraction: 0.2, heat_time: 30.0 }.fly()
+  expect fitted(samples, Settings { max_heat_fraction: 0.1 }, 2.0).heat_fraction == 0.1
+  expect fitted(samples, Settings { max_heat_time: 10.0 }, 2.0).heat_time <= 10.0
+  expect fitted(samples, Settings { max_heat_fraction: 0.0 }, 2.0) == Correction { lag: 2.0 }
+}
+
+test "with the lag held, a noisy thermometer isn't taken for stored heat" {
+  lag = each(0.0, 1.5)
+  samples = Mission { dives: 4, lag, noise: 0.02, seed: each(1..4) }.fly()
+  expect fitted(samples, held_lag: lag).heat_fraction < 0.02
+}
+
+test "a lag is held even if its cost overflows" {
+  lag = F64.max_value()
+  expect fitted(Mission { dives: 1 }.fly(), Settings { max_lag: lag }, lag) == Correction { lag }
 }
