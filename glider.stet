@@ -222,7 +222,7 @@ export fn clean(
   }
 
   best = if counted_pairs >= settings.min_pairs {
-    trials.best(measured, report.flags, gaps, paired, estimated, before, settings)
+    trials.best(measured, report.flags, gaps, paired, estimated, :by_halves, before, settings)
   } else {
     none
   }

@@ -10,14 +10,19 @@ import ./settings { Settings }
 // A correction, the readings that it gives, and how much the pairs then disagree.
 pub data Trial { correction: Correction, readings: Readings, disagreement: Disagreement }
 
-// Tries the lag alone, the stored heat alone and then both. Each has to beat the best so far, which
-// starts as `before`, so neither half is carried in by the other. Returns none if none helps.
+// How a proposal may be applied.
+pub type Manner = by_halves | whole
+
+// By halves, it tries the lag alone, the stored heat alone and then both. Each has to beat the best
+// so far, which starts as `before`, so neither half is carried in by the other. Otherwise it tries
+// just the whole proposal. Returns none if nothing helps.
 pub fn best(
   record: Record,
   flags: [Flags],
   gaps: Gaps,
   pairs: [Pair],
   proposed: Correction,
+  manner: Manner,
   before: Disagreement,
   settings: Settings,
 ) -> Trial? {
@@ -48,12 +53,13 @@ pub fn best(
     not removes(before.overall, after, settings.min_improvement)
   }
 
+  candidates: List<Correction> = match manner {
+    :by_halves => [Correction { lag: proposed.lag }, Correction { ..proposed, lag: 0.0 }, proposed]
+    :whole => [proposed]
+  }
+
   var best: Trial? = none
-  for correction in [
-    Correction { lag: proposed.lag },
-    Correction { ..proposed, lag: 0.0 },
-    proposed,
-  ] {
+  for correction in candidates {
     if correction.is_nothing() { continue }
 
     trial = run(record, flags, pairs, correction, gaps)

@@ -3,7 +3,12 @@ import ./pairs as pairing
 import ./phases
 import ./quality { Assessment }
 
-fn chosen(mission: Mission, proposed: Correction, settings: Settings = Settings {}) -> Correction? {
+fn chosen(
+  mission: Mission,
+  proposed: Correction,
+  settings: Settings = Settings {},
+  manner: Manner = :by_halves,
+) -> Correction? {
   samples = mission.fly()
   record = samples.record()
   Assessment { flags, gaps, temperature_gaps } = quality.assess(record, settings)
@@ -15,6 +20,7 @@ fn chosen(mission: Mission, proposed: Correction, settings: Settings = Settings 
     temperature_gaps,
     pairs,
     proposed,
+    manner,
     disagreement(record, pairs),
     settings,
   )?.correction
@@ -31,14 +37,23 @@ test "only the halves that help are applied" {
   expect chosen(Mission {}, lag_and_heat) is none
 }
 
+test "a whole proposal is applied as it is or not at all, even where a half would do better" {
+  overheated = Correction { ..lag_and_heat, heat_fraction: 0.02 }
+  expect chosen(Mission { lag: 1.0 }, overheated) == lag_only
+  expect chosen(Mission { lag: 1.0 }, overheated, manner: :whole) == overheated
+  expect chosen(Mission { lag: 1.0 }, lag_and_heat, manner: :whole) is none
+  expect chosen(Mission { lag: 1.0 }, Correction {}, manner: :whole) is none
+}
+
 test "a correction that overshoots is refused" {
   expect chosen(Mission { lag: 0.4 }, lag_only) is none
 }
 
 test "a gain that's less than the settings ask for is refused" {
   // This lag gives a disagreement of 0.151, and half of it is left, so 0.131 is removed.
-  expect chosen(Mission { lag: 2.0 }, lag_only, Settings { min_improvement: 0.12 }) == lag_only
-  expect chosen(Mission { lag: 2.0 }, lag_only, Settings { min_improvement: 0.14 }) is none
+  (mission, manner) = (Mission { lag: 2.0 }, each(Manner.all))
+  expect chosen(mission, lag_only, Settings { min_improvement: 0.12 }, manner) == lag_only
+  expect chosen(mission, lag_only, Settings { min_improvement: 0.14 }, manner) is none
 }
 
 test "a tie or a NaN is no improvement" {
