@@ -5,6 +5,7 @@ import ./src/fitting
 import ./src/gaps { Gaps }
 import ./src/pairs { Disagreement, Pair, disagreement }
 import ./src/phases { Direction, Flight, Leg, Phase }
+import ./src/proposals { Source }
 import ./src/quality { Assessment, Flags }
 import ./src/record { Record }
 import ./src/seawater
@@ -38,7 +39,7 @@ pub data Report {
   // How much they disagreed as measured, and how much they do now.
   before: Disagreement,
   after: Disagreement,
-  // The best fit, and as much of it as was applied. The rest of `applied` is zero.
+  // The best fit, and as much of `proposed` as was applied. The rest of `applied` is zero.
   estimated: Correction,
   applied: Correction,
   // How many pairs counted toward min_pairs, outliers or not. With too few, nothing was applied.
@@ -46,6 +47,10 @@ pub data Report {
   // How sure the lag is, as a standard error in seconds. It's infinite if there are fewer than two
   // pairs, or if leaving out a group of them leaves nothing that shows a lag.
   lag_error: F64,
+  // The correction that was tried, and where it came from. An estimate may be applied in part, and
+  // any other is applied whole or not at all.
+  proposed: Correction,
+  source: Source,
 }
 
 // Why `clean` refused a call.
@@ -58,8 +63,8 @@ export fn default_settings() -> Settings { Settings {} }
 // pressure in dbar below the surface, temperature in °C and conductivity in S/m. Pass NaN for a
 // reading that's missing.
 //
-// Temperature and conductivity are corrected in place, if that reduces the disagreement between
-// paired profiles, and enough pairs count. The bins are filled from the readings as they then are.
+// Temperature and conductivity are corrected in place, if what's proposed reduces the disagreement
+// between paired profiles. The bins are filled from the readings as they then are.
 export fn clean(
   time: [F64],
   pressure: [F64],
@@ -145,8 +150,8 @@ export fn clean(
     }
   }
 
-  // What's applied is none of the estimate, one half of it or all of it.
-  claim if succeeds { result.applied.is_part_of(result.estimated) }
+  // What's applied is none of the proposal, one half of it or all of it.
+  claim if succeeds { result.applied.is_part_of(result.proposed) }
 
   // The report has the true disagreements of the arrays that came in and went out, at the same
   // places.
@@ -206,6 +211,12 @@ export fn clean(
   before = disagreement(measured, paired)
   estimated = fitting.fit(measured, flags, gaps, paired, settings)
   lag_error = spread.lag_error(measured, flags, gaps, paired)
+  source = proposals.source(counted_pairs, lag_error, settings)
+  proposed = match source {
+    :nothing => Correction {}
+    :estimated => estimated
+    :refitted => fitting.fit(measured, flags, gaps, paired, settings, held_lag: 0.0)
+  }
 
   var report = Report {
     flags,
@@ -219,14 +230,12 @@ export fn clean(
     applied: Correction {},
     counted_pairs,
     lag_error,
+    proposed,
+    source,
   }
 
-  best = if counted_pairs >= settings.min_pairs {
-    trials.best(measured, report.flags, gaps, paired, estimated, :by_halves, before, settings)
-  } else {
-    none
-  }
-
+  best =
+    trials.best(measured, report.flags, gaps, paired, proposed, source.manner(), before, settings)
   trial = best else {
     report.profiles = binned(measured, report.flags, flight, settings)
     return report

@@ -13,8 +13,8 @@ fn clean_samples(edit samples: Samples, settings: Settings = Settings {}) -> Rep
   )
 }
 
-// A record of one or two dives is only corrected with these.
-const any_pair = Settings { min_pairs: 1 }
+// With these, a record of one or two dives is corrected by its own estimate.
+const any_pair = Settings { min_pairs: 1, max_lag_error: F64.infinity() }
 
 fn clean_nothing(settings: Settings) -> Report {
   var temperature = List<F64>(), conductivity = List<F64>()
@@ -284,7 +284,7 @@ test "the rules hold for a damaged record" (damages: List<Damage>) {
   }
 
   var samples = copy measured
-  report = clean_samples(edit samples, any_pair)
+  report = clean_samples(edit samples, each(any_pair, Settings { min_pairs: 1 }))
   expect report.phases.size == samples.time.size
   expect report.after.overall < report.before.overall or is_unchanged(samples, measured)
   for i, flags in report.flags {
@@ -710,4 +710,63 @@ test "a lag that rests on one pair isn't sure, but the faintest sign of it in an
 
   faint.temperature[at(2200)] += 1e-12
   expect clean_samples(edit faint, settings).lag_error.is_finite()
+}
+
+test "max_lag_error has to be above zero, and may be infinite" {
+  bad = each(0.0, -1.0, -F64.infinity(), F64.nan())
+  expect clean_nothing(Settings { max_lag_error: bad }) fails :bad_setting(:max_lag_error)
+  expect clean_nothing(Settings { max_lag_error: F64.infinity() }).source == :nothing
+}
+
+// Returns how far the temperatures and the salinities are from those of the water that perfect
+// sensors would have measured, at worst.
+fn worst_errors(samples: Samples, dives: Size, wave: F64 = 0.0) -> (F64, F64) {
+  truth = Mission { dives, wave }.fly()
+  var temperature = 0.0, salinity = 0.0
+  for i in 0..truth.time.size {
+    temperature = max(temperature, (samples.temperature[i] - truth.temperature[i]).abs())
+    salinity = max(salinity, (samples.record().salinity(i) - truth.record().salinity(i)).abs())
+  }
+
+  (temperature, salinity)
+}
+
+test "a wave that passes for a lag changes no reading, unless every estimate is trusted" {
+  measured = flown(dives: 4, wave: 2.0, slowness: Correction {})
+  var samples = copy measured
+  report = clean_samples(edit samples)
+  expect report.estimated.lag.is_near(1.69, 0.01) and report.source == :refitted
+  expect is_unchanged(samples, measured)
+
+  trusting = clean_samples(edit samples, Settings { max_lag_error: F64.infinity() })
+  expect trusting.source == :estimated and trusting.estimated == report.estimated
+  expect worst_errors(samples, dives: 4, wave: 2.0).0.is_near(0.33, 0.005)
+}
+
+// With a wave of 2 dbar, this is the stored heat that reconciles four dives best.
+fn is_refitted_heat(correction: Correction) -> Bool {
+  correction.heat_fraction.is_near(0.068, 0.05 * 0.068)
+    and correction.heat_time.is_near(16.9, 0.05 * 16.9)
+}
+
+test "where the lag isn't sure, the stored heat is still corrected" {
+  measured = flown(dives: 4, wave: 2.0, slowness: Correction { ..usual_sensors, lag: 0.0 })
+  var samples = copy measured
+  report = clean_samples(edit samples)
+  expect report.source == :refitted and is_refitted_heat(report.applied)
+  expect same_bits(samples.temperature, measured.temperature)
+  expect worst_errors(measured, dives: 4, wave: 2.0).1.is_near(0.18, 0.005)
+  expect worst_errors(samples, dives: 4, wave: 2.0).1 < 0.02
+}
+
+test "thirty dives are sure enough of the lag by default, but not for a stricter job" {
+  measured = flown(dives: 30, wave: 1.0)
+  var samples = copy measured
+  strict = clean_samples(edit samples, Settings { max_lag_error: 0.25 })
+  expect strict.source == :refitted and same_bits(samples.temperature, measured.temperature)
+
+  samples = measured
+  report = clean_samples(edit samples)
+  expect report.pair_count == 59 and report.source == :estimated
+  expect report.applied.lag.is_near(1.54, 0.01)
 }

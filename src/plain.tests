@@ -529,24 +529,39 @@ test "the unsettled readings are those that a plain search finds" (seed: u32) {
   }
 }
 
-test "as much of the estimate is applied as earns its place" (seed: u32) {
+test "the first rule that fits decides what's proposed" (seed: u32) {
   outcome = Outcome.new(seed)
-  (estimated, least) = (outcome.report.estimated, outcome.settings.min_improvement)
+  Report { source, proposed, estimated, lag_error, .. } = outcome.report
+  Settings { min_pairs, max_lag_error, .. } = outcome.settings
+  counted = outcome.counted_pairs()
+  if counted >= min_pairs and lag_error <= max_lag_error {
+    expect source == :estimated and proposed == estimated
+  } else if counted >= min_pairs {
+    expect source == :refitted and proposed.lag == 0.0
+  } else {
+    expect source == :nothing and proposed == Correction {}
+  }
+}
+
+test "as much of the proposal is applied as earns its place" (seed: u32) {
+  outcome = Outcome.new(seed)
+  (proposed, least) = (outcome.report.proposed, outcome.settings.min_improvement)
   pairs = outcome.plain_pairs().0
   var best = Correction {}, to_beat = outcome.disagreement(pairs, outcome.given)[2]
   for correction in [
-    Correction { lag: estimated.lag },
-    Correction { ..estimated, lag: 0.0 },
-    estimated,
+    Correction { lag: proposed.lag },
+    Correction { ..proposed, lag: 0.0 },
+    proposed,
   ] {
+    if correction != proposed and outcome.report.source is not :estimated { continue }
+
     found = outcome.disagreement(pairs, outcome.corrected(correction))[2]
     if found < to_beat and (to_beat.powi(2) - found.powi(2)).sqrt() >= least {
       (best, to_beat) = (correction, found)
     }
   }
 
-  has_enough = outcome.counted_pairs() >= outcome.settings.min_pairs
-  expect outcome.report.applied == if has_enough { best } else { Correction {} }
+  expect outcome.report.applied == best
 }
 
 // If the voyages lost their variety, the tests above would pass on nothing.

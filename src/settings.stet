@@ -40,8 +40,11 @@ pub data Settings {
   // The fastest that temperature can really rise or fall, in °C per second. A change that's faster
   // by more than temperature_spike is a jump. Conductivity is allowed a tenth of it, in S/m.
   max_warming: F64 = 1.0,
-  // Nothing is corrected unless at least this many pairs are compared over min_span or more.
+  // No fit is applied unless at least this many pairs are compared over min_span or more.
   min_pairs: Int = 5,
+  // The estimate is proposed only if lag_error is at most this many seconds. It may be infinite,
+  // which trusts every estimate.
+  max_lag_error: F64 = 0.5,
 }
 
 // Names a field of Settings.
@@ -63,6 +66,7 @@ pub type Setting =
   | outlier_floor
   | max_warming
   | min_pairs
+  | max_lag_error
 
 // Returns the first setting that's out of its range.
 pub fn Settings.first_invalid(self) -> Setting? {
@@ -90,6 +94,7 @@ fn Settings.is_valid(self, setting: Setting) -> Bool {
     :outlier_floor => is_positive(@outlier_floor)
     :max_warming => is_positive(@max_warming)
     :min_pairs => @min_pairs >= 1
+    :max_lag_error => @max_lag_error > 0.0
   }
 }
 
@@ -116,4 +121,5 @@ pub spec fn Settings.are_in_range(self) -> Bool {
     and -90.0 <= @latitude <= 90.0
     and 0.0 <= @max_heat_fraction <= 1.0
     and @min_pairs > 0
+    and 0.0 < @max_lag_error <= F64.infinity()
 }

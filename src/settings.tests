@@ -119,5 +119,10 @@ test "each setting decides what it says it does" {
       expect not report_of(samples, Settings { min_pairs: 5 }).applied.is_nothing()
       expect report_of(samples, Settings { min_pairs: 6 }).applied.is_nothing()
     }
+    :max_lag_error => {
+      error = report_of(samples, Settings {}).lag_error
+      expect report_of(samples, Settings { max_lag_error: error }).applied.lag.is_near(2.0, 0.04)
+      expect report_of(samples, Settings { max_lag_error: 0.999 * error }).applied.lag == 0.0
+    }
   }
 }

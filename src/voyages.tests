@@ -13,7 +13,8 @@ pub fn Voyage.new(seed: Int) -> Voyage {
   settings = some_settings(edit rng)
   var samples = wander(edit rng, settings)
   for _ in 0..rng.below(30) { damage(edit samples, edit rng) }
-  Voyage { samples, settings }
+  max_lag_error = one_of(edit rng, [0.25, 2.0, F64.infinity(), F64.infinity()])
+  Voyage { samples, settings: Settings { ..settings, max_lag_error } }
 }
 
 pub fn one_of(edit rng: random.Rng, choices: [F64]) -> F64 { choices[rng.below(choices.size)] }

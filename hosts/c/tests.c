@@ -26,10 +26,11 @@ static glider_Report clean_with(Record record, glider_Settings settings) {
 
 static glider_Report clean(Record record) { return clean_with(record, glider_default_settings()); }
 
-// By default, a record of one dive is never corrected.
+// With these, a record of one dive is corrected by its own estimate.
 static glider_Settings one_dive_settings(void) {
   glider_Settings settings = glider_default_settings();
   settings.min_pairs = 1;
+  settings.max_lag_error = INFINITY;
   return settings;
 }
 
