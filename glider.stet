@@ -42,7 +42,7 @@ pub data Report {
   // The best fit, and as much of `proposed` as was applied. The rest of `applied` is zero.
   estimated: Correction,
   applied: Correction,
-  // How many pairs counted toward min_pairs, outliers or not. With too few, nothing was applied.
+  // How many pairs counted toward min_pairs, outliers or not. With too few, no fit was applied.
   counted_pairs: Size,
   // How sure the lag is, as a standard error in seconds. It's infinite if there are fewer than two
   // pairs, or if leaving out a group of them leaves nothing that shows a lag.
@@ -119,11 +119,12 @@ export fn clean(
     }
   }
 
-  // With too few pairs that count, no reading changes.
+  // With too few pairs that count, readings change by exactly the known correction or not at all.
   claim if succeeds and result.counted_pairs < settings.min_pairs {
-    result.applied.is_nothing()
-      and identical(temperature, old temperature)
-      and identical(conductivity, old conductivity)
+    (result.counted_pairs > 0 and identical(result.applied, settings.known))
+      or (result.applied.is_nothing()
+        and identical(temperature, old temperature)
+        and identical(conductivity, old conductivity))
   }
 
   // No pair counts unless it's compared over min_span.
@@ -215,7 +216,8 @@ export fn clean(
   proposed = match source {
     :nothing => Correction {}
     :estimated => estimated
-    :refitted => fitting.fit(measured, flags, gaps, paired, settings, held_lag: 0.0)
+    :refitted => fitting.fit(measured, flags, gaps, paired, settings, held_lag: settings.known.lag)
+    :known => settings.known
   }
 
   var report = Report {

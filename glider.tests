@@ -284,7 +284,8 @@ test "the rules hold for a damaged record" (damages: List<Damage>) {
   }
 
   var samples = copy measured
-  report = clean_samples(edit samples, each(any_pair, Settings { min_pairs: 1 }))
+  settings = each(any_pair, Settings { min_pairs: 1 }, Settings { known: usual_sensors })
+  report = clean_samples(edit samples, settings)
   expect report.phases.size == samples.time.size
   expect report.after.overall < report.before.overall or is_unchanged(samples, measured)
   for i, flags in report.flags {
@@ -769,4 +770,116 @@ test "thirty dives are sure enough of the lag by default, but not for a stricter
   report = clean_samples(edit samples)
   expect report.pair_count == 59 and report.source == :estimated
   expect report.applied.lag.is_near(1.54, 0.01)
+}
+
+fn correction_of(numbers: (F64, F64, F64)) -> Correction {
+  Correction { lag: numbers.0, heat_fraction: numbers.1, heat_time: numbers.2 }
+}
+
+test "a known correction that's out of range is refused, and changes nothing" {
+  (numbers, limits) = each(
+    ((-1.0, 0.0, 0.0), Settings {}),
+    ((10.5, 0.0, 0.0), Settings {}),
+    ((F64.nan(), 0.0, 0.0), Settings {}),
+    ((1.0, 0.1, 0.0), Settings {}),
+    ((1.0, 0.0, 15.0), Settings {}),
+    ((1.0, 0.1, 121.0), Settings {}),
+    ((1.5, 0.0, 0.0), Settings { max_lag: 0.0 }),
+    ((1.0, 0.2, 15.0), Settings { max_heat_fraction: 0.1 }),
+    ((1.0, -0.1, -15.0), Settings {}),
+    ((1.0, F64.nan(), F64.nan()), Settings {}),
+  )
+
+  var samples = flown(dives: 3)
+  settings = Settings { ..limits, known: correction_of(numbers) }
+  expect clean_samples(edit samples, settings) fails :bad_setting(:known)
+  expect is_unchanged(samples, flown(dives: 3))
+}
+
+test "a known correction is accepted at its limits" {
+  expect clean_nothing(Settings { known: correction_of((10.0, 1.0, 120.0)) }).source == :nothing
+}
+
+test "an estimate that's sure is applied, whatever is known" {
+  var samples = flown(dives: 3), informed = flown(dives: 3)
+  report = clean_samples(edit samples)
+  expect report.source == :estimated and is_right(report.applied)
+
+  settings = Settings { known: correction_of((3.0, 0.2, 10.0)) }
+  expect "{clean_samples(edit informed, settings)}" == "{report}"
+  expect is_unchanged(informed, samples)
+}
+
+test "among waves, a known correction brings back the true water" {
+  var samples = flown(dives: 4, wave: 2.0)
+  report = clean_samples(edit samples, Settings { known: usual_sensors })
+  expect report.source == :known and report.applied == usual_sensors
+  (temperature, salinity) = worst_errors(samples, dives: 4, wave: 2.0)
+  expect temperature < 0.001 and salinity < 0.001
+}
+
+test "among waves, the stored heat is refitted for a known lag" {
+  var samples = flown(dives: 4, wave: 2.0)
+  report = clean_samples(edit samples, Settings { known: Correction { lag: 1.5 } })
+  expect report.source == :refitted and report.applied.lag == 1.5
+  expect is_refitted_heat(report.applied) and worst_errors(samples, dives: 4, wave: 2.0).1 < 0.02
+}
+
+test "a long record's correction is carried to a single dive" {
+  var long = flown(dives: 30, wave: 1.0), samples = flown(dives: 1)
+  expect clean_samples(edit samples).source == :nothing and is_unchanged(samples, flown(dives: 1))
+
+  known = clean_samples(edit long).applied
+  report = clean_samples(edit samples, Settings { known })
+  expect report.counted_pairs == 1 and report.lag_error == F64.infinity()
+  expect report.source == :known and report.applied == known
+  expect worst_errors(samples, dives: 1).0 < 0.01
+
+  // The first 45 s are unsettled, and a little more, as three times this heat time is over 46 s.
+  expect 46.0 < 3.0 * known.heat_time < 47.0
+  expect quality.select(report.flags, f => f.is_unsettled) == during(1, 47)
+}
+
+test "a right correction is turned down if a wave makes it raise the disagreement" {
+  measured = flown(dives: 1, wave: 2.0)
+  var samples = copy measured
+  report = clean_samples(edit samples, Settings { known: usual_sensors })
+  expect report.source == :known and report.proposed == usual_sensors
+  expect report.applied == Correction {} and is_unchanged(samples, measured)
+
+  Survey { flags, gaps, paired, .. } = survey(measured.record(), Settings {})
+  readings = sensors.correct(measured.record(), flags, usual_sensors, gaps)
+  expect report.before.overall.is_near(0.040, 0.0005) and report.after == report.before
+  expect disagreement(readings.of(measured.record()), paired).overall.is_near(0.059, 0.0005)
+}
+
+test "a known correction is turned down whole, though its lag alone would help" {
+  lag_alone = Correction { lag: 1.5 }
+  measured = flown(dives: 1, slowness: lag_alone)
+  var samples = copy measured
+  known = correction_of((1.5, 0.3, 15.0))
+  report = clean_samples(edit samples, Settings { known })
+  expect report.source == :known and report.proposed == known
+  expect report.applied == Correction {} and is_unchanged(samples, measured)
+  expect clean_samples(edit samples, Settings { known: lag_alone }).applied == lag_alone
+}
+
+test "with no pair that counts, even a known correction changes no reading" {
+  // The climbs have no readings, or too few.
+  (last, pair_count) = each((0, 0), (799, 5))
+  var measured = flown(dives: 3)
+  keep_of_climbs(edit measured, 790, last)
+  var samples = copy measured
+  report = clean_samples(edit samples, Settings { known: usual_sensors })
+  expect report.pair_count == pair_count and (report.lag_error == F64.infinity()) == (last == 0)
+  expect report.source == :nothing and report.proposed == Correction {}
+  expect is_unchanged(samples, measured)
+}
+
+test "what's applied can be passed back as known, and the estimate stays as it was" (seed: u32) {
+  Voyage { samples, settings } = Voyage.new(seed)
+  var first = copy samples, second = copy samples
+  report = clean_samples(edit first, settings)
+  again = Settings { ..settings, known: report.applied, max_lag_error: each(1e-9, F64.infinity()) }
+  expect clean_samples(edit second, again).estimated == report.estimated
 }

@@ -5,6 +5,7 @@ import /glider { Profile, Report }
 
 import ./missions { Mission, Samples }
 import ./phases { Direction, Leg, Phase }
+import ./proposals { Source }
 import ./quality { Quality }
 import ./seawater
 import ./sensors { Correction }
@@ -532,12 +533,16 @@ test "the unsettled readings are those that a plain search finds" (seed: u32) {
 test "the first rule that fits decides what's proposed" (seed: u32) {
   outcome = Outcome.new(seed)
   Report { source, proposed, estimated, lag_error, .. } = outcome.report
-  Settings { min_pairs, max_lag_error, .. } = outcome.settings
+  Settings { min_pairs, max_lag_error, known, .. } = outcome.settings
   counted = outcome.counted_pairs()
-  if counted >= min_pairs and lag_error <= max_lag_error {
+  if counted == 0 {
+    expect source == :nothing and proposed == Correction {}
+  } else if counted >= min_pairs and lag_error <= max_lag_error {
     expect source == :estimated and proposed == estimated
-  } else if counted >= min_pairs {
-    expect source == :refitted and proposed.lag == 0.0
+  } else if counted >= min_pairs and known.heat_time == 0.0 {
+    expect source == :refitted and proposed.lag == known.lag
+  } else if known != Correction {} {
+    expect source == :known and proposed == known
   } else {
     expect source == :nothing and proposed == Correction {}
   }
@@ -562,6 +567,16 @@ test "as much of the proposal is applied as earns its place" (seed: u32) {
   }
 
   expect outcome.report.applied == best
+}
+
+// Few voyages come to a refitted or known correction, so this takes more of them.
+test "the voyages have proposals from every source, both applied and turned down" {
+  reports = List.filled_by(1000, seed => Outcome.new(seed).report)
+  for source in [Source.estimated, :refitted, :known] {
+    tried = reports.filter(report => report.source == source and not report.proposed.is_nothing())
+    expect tried.count(report => report.applied.is_nothing()) >= 5
+    expect tried.count(report => not report.applied.is_nothing()) >= 5
+  }
 }
 
 // If the voyages lost their variety, the tests above would pass on nothing.

@@ -1,3 +1,5 @@
+import ./sensors { Correction }
+
 // How a record is cleaned. Every number has to be finite, and above zero unless its comment says
 // otherwise.
 pub data Settings {
@@ -45,6 +47,10 @@ pub data Settings {
   // The estimate is proposed only if lag_error is at most this many seconds. It may be infinite,
   // which trusts every estimate.
   max_lag_error: F64 = 0.5,
+  // A correction from the maker or a longer record, to fall back on if the estimate isn't trusted.
+  // Each number is from zero to its limit above, and heat_time is zero exactly if heat_fraction is.
+  // A report's `applied` always fits the settings that it came from.
+  known: Correction = Correction {},
 }
 
 // Names a field of Settings.
@@ -67,6 +73,7 @@ pub type Setting =
   | max_warming
   | min_pairs
   | max_lag_error
+  | known
 
 // Returns the first setting that's out of its range.
 pub fn Settings.first_invalid(self) -> Setting? {
@@ -95,6 +102,10 @@ fn Settings.is_valid(self, setting: Setting) -> Bool {
     :max_warming => is_positive(@max_warming)
     :min_pairs => @min_pairs >= 1
     :max_lag_error => @max_lag_error > 0.0
+    :known => 0.0 <= @known.lag <= @max_lag
+      and 0.0 <= @known.heat_fraction <= @max_heat_fraction
+      and 0.0 <= @known.heat_time <= @max_heat_time
+      and (@known.heat_time > 0.0) == (@known.heat_fraction > 0.0)
   }
 }
 
@@ -122,4 +133,13 @@ pub spec fn Settings.are_in_range(self) -> Bool {
     and 0.0 <= @max_heat_fraction <= 1.0
     and @min_pairs > 0
     and 0.0 < @max_lag_error <= F64.infinity()
+    and @allow(@known)
+}
+
+// Whether a correction may be passed as `known`, along with these limits.
+pub spec fn Settings.allow(self, correction: Correction) -> Bool {
+  Correction { lag, heat_fraction, heat_time } = correction
+  0.0 <= lag <= @max_lag
+    and ((heat_fraction == 0.0 and heat_time == 0.0)
+      or (0.0 < heat_fraction <= @max_heat_fraction and 0.0 < heat_time <= @max_heat_time))
 }

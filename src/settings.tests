@@ -124,5 +124,10 @@ test "each setting decides what it says it does" {
       expect report_of(samples, Settings { max_lag_error: error }).applied.lag.is_near(2.0, 0.04)
       expect report_of(samples, Settings { max_lag_error: 0.999 * error }).applied.lag == 0.0
     }
+    :known => {
+      known = Correction { lag: 2.1, heat_fraction: 0.19, heat_time: 29.0 }
+      expect report_of(samples, Settings { min_pairs: 6, known }).applied == known
+      expect report_of(samples, Settings { min_pairs: 6 }).applied.is_nothing()
+    }
   }
 }

@@ -4,6 +4,7 @@ import random
 
 import ./missions { Samples, true_temperature }
 import ./seawater
+import ./sensors { Correction }
 import ./settings { Settings }
 
 pub data Voyage { samples: Samples, settings: Settings }
@@ -14,7 +15,15 @@ pub fn Voyage.new(seed: Int) -> Voyage {
   var samples = wander(edit rng, settings)
   for _ in 0..rng.below(30) { damage(edit samples, edit rng) }
   max_lag_error = one_of(edit rng, [0.25, 2.0, F64.infinity(), F64.infinity()])
-  Voyage { samples, settings: Settings { ..settings, max_lag_error } }
+  known = some_known(edit rng, settings)
+  Voyage { samples, settings: Settings { ..settings, max_lag_error, known } }
+}
+
+fn some_known(edit rng: random.Rng, settings: Settings) -> Correction {
+  lag = min(one_of(edit rng, [0.0, 1.0, 2.0]), settings.max_lag)
+  heat_fraction = min(one_of(edit rng, [0.0, 0.0, 0.05, 0.1]), settings.max_heat_fraction)
+  heat_time = if heat_fraction > 0.0 { min(15.0, settings.max_heat_time) } else { 0.0 }
+  Correction { lag, heat_fraction, heat_time }
 }
 
 pub fn one_of(edit rng: random.Rng, choices: [F64]) -> F64 { choices[rng.below(choices.size)] }
