@@ -90,6 +90,11 @@ static void a_refusal_says_why_and_changes_nothing(void) {
   settings.min_pairs = -1;
   result = glider_clean(ARRAYS(record), &settings);
   EXPECT(result.kind == glider_ReportOrProblem_failed && result.failed.bad_setting == glider_Setting_min_pairs);
+
+  settings = one_dive_settings();
+  settings.known.heat_time = 15;
+  result = glider_clean(ARRAYS(record), &settings);
+  EXPECT(result.kind == glider_ReportOrProblem_failed && result.failed.bad_setting == glider_Setting_known);
   mission_free(&record);
   mission_free(&original);
 }
@@ -162,17 +167,31 @@ static void no_record_stops_a_call(void) {
     for (int n = rand() % 4; n > 0; n--) *fields[rand() % COUNT(fields)] = sizes[rand() % COUNT(sizes)];
 
     glider_Report report = clean_with(record, s);
-    EXPECT(report.phases.size == record.size && report.flags.size == record.size);
+    EXPECT(report.phases.size == record.size && report.flags.size == record.size && report.lag_error >= 0);
+
+    // What was applied is accepted as known, and so is a correction that's at its limits.
+    glider_Correction knowns[] = {report.applied, {s.max_lag, 0, 0}, {s.max_lag, 1, s.max_heat_time}};
+    glider_drop_Report(&report);
+    s.known = knowns[round % COUNT(knowns)];
+    s.max_lag_error = 0.5;
+    report = clean_with(record, s);
     glider_drop_Report(&report);
     mission_free(&record);
   }
 }
 
-// This is a month at one sample a second.
-static void a_long_mission_is_cleaned_in_one_call(void) {
+// This is a month at one sample a second. Refitting is the most work that a call can be given.
+static void a_long_mission_is_cleaned_in_one_call(glider_Source source) {
   enum { DIVES = 1728 };
   Record record = mission_fly(DIVES);
-  glider_Report report = clean(record);
+  glider_Settings settings = glider_default_settings();
+  if (source == glider_Source_refitted) {
+    settings.max_lag_error = 1e-9;
+    settings.known.lag = MISSION_LAG;
+  }
+
+  glider_Report report = clean_with(record, settings);
+  EXPECT(report.source == source);
   EXPECT(report.profiles.size == 2 * DIVES && report.pair_count == 2 * DIVES - 1);
   EXPECT(fabs(report.applied.lag - MISSION_LAG) < 0.02);
   EXPECT(fabs(report.applied.heat_fraction - MISSION_HEAT_FRACTION) < 0.005);
@@ -192,6 +211,7 @@ int main(void) {
   running_out_of_memory_changes_nothing();
   threads_can_each_clean_a_record();
   no_record_stops_a_call();
-  a_long_mission_is_cleaned_in_one_call();
+  a_long_mission_is_cleaned_in_one_call(glider_Source_estimated);
+  a_long_mission_is_cleaned_in_one_call(glider_Source_refitted);
   puts("The C tests passed.");
 }
