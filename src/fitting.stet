@@ -21,7 +21,7 @@ import ./quality { Flags }
 import ./record { Record }
 import ./search { extra_narrowings, minimize }
 import ./seawater
-import ./sensors { Correction, excess_over_wall }
+import ./sensors { Correction, Wall }
 import ./settings { Settings }
 
 // The search for heat_time begins at this many seconds. A faster wall would pass for a lag.
@@ -192,12 +192,20 @@ fn Model.make_exact_at(
 
 fn Model.set_heat_time(edit self, heat_time: F64, time: [F64], gaps: Gaps) {
   // The wall's response is linear, so its response to the corrected temperature is the sum of those
-  // to the measured one and to what the lag adds.
-  measured = excess_over_wall(time, @samples, @temperature, heat_time, gaps)
-  per_lag = excess_over_wall(time, @samples, @warming, heat_time, gaps)
+  // to the measured one and to what the lag adds. They share one pass, which is most of a fit's
+  // time.
+  var wall = Wall.new(heat_time), measured = 0.0, per_lag = 0.0
   for k, i in @samples {
-    @salinity_terms[i][2] = -@salinity_per_degree[k] * measured[k]
-    @salinity_terms[i][3] = -@salinity_per_degree[k] * per_lag[k]
+    if k > 0 and gaps.are_joined(time, @samples[k - 1], i) {
+      interval = time[i] - time[@samples[k - 1]]
+      measured = wall.next_excess(measured, @temperature[k] - @temperature[k - 1], interval)
+      per_lag = wall.next_excess(per_lag, @warming[k] - @warming[k - 1], interval)
+    } else {
+      (measured, per_lag) = (0.0, 0.0)
+    }
+
+    @salinity_terms[i][2] = -@salinity_per_degree[k] * measured
+    @salinity_terms[i][3] = -@salinity_per_degree[k] * per_lag
   }
 }
 

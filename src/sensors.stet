@@ -181,11 +181,8 @@ pub fn warming(record: Record, samples: [Size], gaps: Gaps) -> List<F64> {
 }
 
 // Returns how much warmer the water is than a wall that follows it with the time constant
-// `heat_time`. `water` and the result have an item for each of `samples`.
-//
-// This is the model of Lueck and Picklo (1990), solved exactly for water that changes at a steady
-// rate between samples. Their recursive filter would ring when samples are far apart. After a gap,
-// the wall is taken to have caught up.
+// `heat_time`. `water` and the result have an item for each of `samples`. After a gap, the wall is
+// taken to have caught up.
 pub fn excess_over_wall(
   time: [F64],
   samples: [Size],
@@ -193,20 +190,30 @@ pub fn excess_over_wall(
   heat_time: F64,
   gaps: Gaps,
 ) -> List<F64> {
-  var excess = List.filled(samples.size, 0.0)
-
-  // Most records repeat one interval, so its two factors are kept.
-  var known_interval = 0.0, kept = 1.0, gained = 1.0
+  var excess = List.filled(samples.size, 0.0), wall = Wall.new(heat_time)
   for k in 1..samples.size {
     if not gaps.are_joined(time, samples[k - 1], samples[k]) { continue }
     interval = time[samples[k]] - time[samples[k - 1]]
-    if interval != known_interval {
-      lost = -(-interval / heat_time).expm1()
-      (known_interval, kept, gained) = (interval, 1.0 - lost, lost * heat_time / interval)
-    }
-
-    excess[k] = kept * excess[k - 1] + gained * (water[k] - water[k - 1])
+    excess[k] = wall.next_excess(excess[k - 1], water[k] - water[k - 1], interval)
   }
 
   excess
+}
+
+// The conductivity cell's wall. Intervals often repeat, so the last one's two factors are kept.
+pub type Wall { heat_time: F64, interval: F64 = 0.0, kept: F64 = 1.0, gained: F64 = 1.0 }
+
+pub fn Wall.new(heat_time: F64) -> Wall { Wall { heat_time } }
+
+// Returns the water's excess over the wall, once it has warmed by `change` in `interval` seconds.
+//
+// This is the model of Lueck and Picklo (1990), solved exactly for water that changes at a steady
+// rate between samples. Their recursive filter would ring when samples are far apart.
+pub fn Wall.next_excess(edit self, excess: F64, change: F64, interval: F64) -> F64 {
+  if interval != @interval {
+    lost = -(-interval / @heat_time).expm1()
+    (@interval, @kept, @gained) = (interval, 1.0 - lost, lost * @heat_time / interval)
+  }
+
+  @kept * excess + @gained * change
 }
