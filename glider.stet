@@ -1,7 +1,7 @@
 // Cleans an ocean glider's record, for a processing job that's written in C.
 
 import ./src/bins { Bin, Grid, Part }
-import ./src/fitting
+import ./src/fitting { Fit }
 import ./src/gaps { Gaps }
 import ./src/pairs { Disagreement, Pair, disagreement }
 import ./src/phases { Direction, Flight, Leg, Phase }
@@ -210,13 +210,14 @@ export fn clean(
   measured = Record { time, pressure, temperature, conductivity }
   Survey { flags, gaps, flight, paired, outliers, counted_pairs } = take survey(measured, settings)
   before = disagreement(measured, paired)
-  estimated = fitting.fit(measured, flags, gaps, paired, settings)
   lag_error = spread.lag_error(measured, flags, gaps, paired)
   source = proposals.source(counted_pairs, lag_error, settings)
+  held_lag = if source is :refitted { some(settings.known.lag) } else { none }
+  Fit { estimated, refitted } = fitting.fit(measured, flags, gaps, paired, settings, held_lag)
   proposed = match source {
     :nothing => Correction {}
     :estimated => estimated
-    :refitted => fitting.fit(measured, flags, gaps, paired, settings, held_lag: settings.known.lag)
+    :refitted => refitted else panic("a lag was held")
     :known => settings.known
   }
 

@@ -47,8 +47,10 @@ fn rough_effort_for(shortest: F64, longest: F64) -> Effort {
   Effort { ..rough_effort, scans }
 }
 
-// Returns the best correction within the settings' limits. Given `held_lag`, it has exactly that
-// lag, and only the stored heat is fitted.
+// The best correction within the settings' limits, and the best that has exactly the held lag.
+pub data Fit { estimated: Correction, refitted: Correction? }
+
+// It only refits if it's given a lag to hold, and that has no effect on the estimate.
 pub fn fit(
   record: Record,
   flags: [Flags],
@@ -56,7 +58,7 @@ pub fn fit(
   pairs: [Pair],
   settings: Settings,
   held_lag: F64? = none,
-) -> Correction {
+) -> Fit {
   var model = Model.new(record, flags, pairs, gaps)
   shortest = min(min_heat_time, settings.max_heat_time)
 
@@ -64,14 +66,21 @@ pub fn fit(
   duration = longest_run(record.time, model.samples, gaps)
   longest = min(settings.max_heat_time, max(duration, usual_max_heat_time))
   effort = rough_effort_for(shortest, longest)
-  rough = model.search(shortest, longest, effort, record.time, gaps, pairs, settings, held_lag)
-  if rough.heat_fraction == 0.0 { return rough }
 
-  // Much stored heat makes the first order too coarse, and would bias the lag by several percent.
-  // So the formula is made exact at the rough answer, and searched again around it.
-  model.make_exact_at(rough, record, flags, gaps)
-  (low, high) = (max(shortest, rough.heat_time / 1.25), min(longest, rough.heat_time * 1.25))
-  model.search(low, high, fine_effort, record.time, gaps, pairs, settings, held_lag)
+  // Refining changes the model, so both rough searches come first, and share most of their passes.
+  rough = model.search(shortest, longest, effort, record.time, gaps, pairs, settings, none)
+  rough_refit = held_lag.map(
+    lag => model.search(shortest, longest, effort, record.time, gaps, pairs, settings, lag)
+  )
+
+  Fit {
+    estimated: model.refine(rough, shortest, longest, record, flags, gaps, pairs, settings, none),
+    refitted: rough_refit.map(
+      found => model.refine(
+        found, shortest, longest, record, flags, gaps, pairs, settings, held_lag,
+      )
+    ),
+  }
 }
 
 // Returns the most seconds that `samples` go on for without a gap.
@@ -102,6 +111,8 @@ type Model {
   temperature_products: Products,
   // The noise that salinity's terms share with temperature's, in units of salinity.
   noise_products: Products,
+  // The costs that have been worked out, since salinity's first terms last changed.
+  costs: List<Cost> = [],
 }
 
 fn Model.new(record: Record, flags: [Flags], pairs: [Pair], gaps: Gaps) -> Model {
@@ -161,8 +172,7 @@ fn Model.search(
   var best = Correction { lag: held_lag else 0.0 }, least = F64.infinity()
   _ = minimize(low.ln(), high.ln(), effort.scans, effort.narrowings, log_heat_time => {
     heat_time = log_heat_time.exp().clamp(low, high)  // It may round to just outside.
-    @set_heat_time(heat_time, time, gaps)
-    cost = @cost(heat_time, pairs)
+    cost = @cost(heat_time, time, gaps, pairs)
     correction = cost.best_with_lag(held_lag else cost.best_lag(settings), settings)
     found = cost.of(correction)
     if found < least { (best, least) = (correction, found) }
@@ -170,6 +180,27 @@ fn Model.search(
   })
 
   best
+}
+
+// Much stored heat makes the first order too coarse, and would bias the lag by several percent. So
+// this makes the formula exact at the rough answer, and searches again around it.
+fn Model.refine(
+  edit self,
+  rough: Correction,
+  shortest: F64,
+  longest: F64,
+  record: Record,
+  flags: [Flags],
+  gaps: Gaps,
+  pairs: [Pair],
+  settings: Settings,
+  held_lag: F64?,
+) -> Correction {
+  if rough.heat_fraction == 0.0 { return rough }
+
+  @make_exact_at(rough, record, flags, gaps)
+  (low, high) = (max(shortest, rough.heat_time / 1.25), min(longest, rough.heat_time * 1.25))
+  @search(low, high, fine_effort, record.time, gaps, pairs, settings, held_lag)
 }
 
 // Adds to each sample's first term whatever the formula misses for this correction.
@@ -180,6 +211,7 @@ fn Model.make_exact_at(
   flags: [Flags],
   gaps: Gaps,
 ) {
+  @costs.clear()
   @set_heat_time(correction.heat_time, record.time, gaps)
   readings = sensors.correct(record, flags, correction, gaps)
   factors = factors_of(correction)
@@ -209,13 +241,18 @@ fn Model.set_heat_time(edit self, heat_time: F64, time: [F64], gaps: Gaps) {
   }
 }
 
-fn Model.cost(self, heat_time: F64, pairs: [Pair]) -> Cost {
+fn Model.cost(edit self, heat_time: F64, time: [F64], gaps: Gaps, pairs: [Pair]) -> Cost {
+  if @costs.first_where(cost => cost.heat_time == heat_time) is some(cost) { return cost }
+
+  @set_heat_time(heat_time, time, gaps)
   var salinity = [[0.0; 4]; 4]
   for pair in pairs {
     add_products(edit salinity, pair.salinities, @salinity_terms)
   }
 
-  Cost { heat_time, temperature: @temperature_products, salinity, noise: @noise_products }
+  cost = Cost { heat_time, temperature: @temperature_products, salinity, noise: @noise_products }
+  @costs.push(cost)
+  cost
 }
 
 fn add_products(edit products: Products, matches: [Match], terms: [Terms]) {

@@ -11,7 +11,8 @@ fn surveyed(record: Record) -> (List<Flags>, Gaps, List<Pair>) {
 
 fn fitted(samples: Samples, settings: Settings = Settings {}, held_lag: F64? = none) -> Correction {
   (flags, gaps, pairs) = surveyed(samples.record())
-  fit(samples.record(), flags, gaps, pairs, settings, held_lag)
+  Fit { estimated, refitted } = fit(samples.record(), flags, gaps, pairs, settings, held_lag)
+  refitted else estimated
 }
 
 // The plain way to cost a correction, which is to apply it.
@@ -183,4 +184,14 @@ test "with the lag held, a noisy thermometer isn't taken for stored heat" {
 test "a lag is held even if its cost overflows" {
   lag = F64.max_value()
   expect fitted(Mission { dives: 1 }.fly(), Settings { max_lag: lag }, lag) == Correction { lag }
+}
+
+test "a refit doesn't change the estimate, and nor does the estimate change the refit" {
+  samples = Mission { dives: 2, interval: 2.0, lag: 1.0, heat_fraction: 0.2, wave: 0.5 }.fly()
+  (flags, gaps, pairs) = surveyed(samples.record())
+  both = fit(samples.record(), flags, gaps, pairs, Settings {}, 0.0)
+  expect both.estimated == fitted(samples) and both.estimated.lag > 0.0
+
+  // With no lag allowed, the estimate is the same fit as that refit, but has the model to itself.
+  expect both.refitted == fitted(samples, Settings { max_lag: 0.0 })
 }
