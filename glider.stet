@@ -127,6 +127,40 @@ export fn clean(
         and identical(conductivity, old conductivity))
   }
 
+  // A lag that's applied is exactly the known one, or an estimate that's sure enough.
+  claim if succeeds and result.applied.lag != 0.0 {
+    identical(result.applied.lag, settings.known.lag)
+      or (identical(result.applied.lag, result.estimated.lag)
+        and result.lag_error <= settings.max_lag_error)
+  }
+
+  // The first rule that fits decides what's proposed.
+  claim if succeeds { result.is_proposed_by_the_rules(settings) }
+
+  // Only an estimate is split. Any other proposal is applied whole, if it removes min_improvement.
+  claim if succeeds and result.source is not :estimated {
+    result.applied == Correction {}
+      or (identical(result.applied, result.proposed)
+        and trials.removes(result.before.overall, result.after.overall, settings.min_improvement))
+  }
+
+  // No proposal is turned down if it would remove that much.
+  claim if succeeds and result.applied.is_nothing() and not result.proposed.is_nothing() {
+    given = Record { time, pressure, temperature: old temperature, conductivity: old conductivity }
+    Survey { flags, gaps, paired, .. } = survey(given, settings)
+    tried = disagreement(sensors.correct(given, flags, result.proposed, gaps).of(given), paired)
+    not trials.removes(result.before.overall, tried.overall, settings.min_improvement)
+  }
+
+  // lag_error is that of the readings that came in, and of the pairs that are compared. With under
+  // two of those, it's infinite.
+  claim if succeeds {
+    given = Record { time, pressure, temperature: old temperature, conductivity: old conductivity }
+    Survey { flags, gaps, paired, .. } = survey(given, settings)
+    identical(result.lag_error, spread.lag_error(given, flags, gaps, paired))
+      and (result.pair_count >= 2 or result.lag_error == F64.infinity())
+  }
+
   // No pair counts unless it's compared over min_span.
   claim if succeeds {
     given = Record { time, pressure, temperature: old temperature, conductivity: old conductivity }
@@ -289,6 +323,22 @@ fn binned(record: Record, flags: [Flags], flight: Flight, settings: Settings) ->
     last: leg.last,
     bins: bins.fill(record, flags, flight.phases, leg, grid),
   })
+}
+
+spec fn Report.is_proposed_by_the_rules(self, settings: Settings) -> Bool {
+  known = settings.known
+  has_enough = @counted_pairs >= settings.min_pairs
+  if @counted_pairs == 0 {
+    @source is :nothing and @proposed == Correction {}
+  } else if has_enough and @lag_error <= settings.max_lag_error {
+    @source is :estimated and identical(@proposed, @estimated)
+  } else if has_enough and known.heat_time == 0.0 {
+    @source is :refitted and identical(@proposed.lag, known.lag)
+  } else if known != Correction {} {
+    @source is :known and identical(@proposed, known)
+  } else {
+    @source is :nothing and @proposed == Correction {}
+  }
 }
 
 spec fn Profile.leg(self) -> Leg { Leg { direction: @direction, first: @first, last: @last } }

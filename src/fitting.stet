@@ -59,6 +59,10 @@ pub fn fit(
   settings: Settings,
   held_lag: F64? = none,
 ) -> Fit {
+  claim if held_lag is some(lag) {
+    result.refitted is some(refitted) and identical(refitted.lag, lag)
+  }
+
   var model = Model.new(record, flags, pairs, gaps)
   shortest = min(min_heat_time, settings.max_heat_time)
 
@@ -169,6 +173,8 @@ fn Model.search(
   settings: Settings,
   held_lag: F64?,
 ) -> Correction {
+  claim if held_lag is some(lag) { identical(result.lag, lag) }
+
   var best = Correction { lag: held_lag else 0.0 }, least = F64.infinity()
   _ = minimize(low.ln(), high.ln(), effort.scans, effort.narrowings, log_heat_time => {
     heat_time = log_heat_time.exp().clamp(low, high)  // It may round to just outside.

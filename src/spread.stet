@@ -12,6 +12,8 @@ const max_groups = 10
 
 // Returns the lag's standard error in seconds, which is infinite if the pairs can't show it.
 pub fn lag_error(record: Record, flags: [Flags], gaps: Gaps, pairs: [Pair]) -> F64 {
+  claim pairs.size >= 2 or result == F64.infinity()
+
   if pairs.size < 2 { return F64.infinity() }
 
   groups = grouped_sums(record, flags, gaps, pairs)

@@ -46,6 +46,12 @@ pub fn best(
       and identical(trial.readings, sensors.correct(record, flags, trial.correction, gaps))
   }
 
+  // A proposal that isn't split is applied just as it is, and only if it removes enough.
+  claim if result is some(trial) and manner is :whole {
+    identical(trial.correction, proposed)
+      and removes(before.overall, trial.disagreement.overall, settings.min_improvement)
+  }
+
   // A proposal is never refused if it removes enough of the disagreement.
   claim if result is none and (proposed.lag > 0.0 or proposed.heat_fraction > 0.0) {
     readings = sensors.correct(record, flags, proposed, gaps)
@@ -87,6 +93,6 @@ fn is_improvement(after: F64, before: F64, least: F64) -> Bool {
 }
 
 // Whether going from one disagreement to another removes at least `least`, as Settings puts it.
-spec fn removes(before: F64, after: F64, least: F64) -> Bool {
+pub spec fn removes(before: F64, after: F64, least: F64) -> Bool {
   after < before and before * before - after * after >= least * least
 }
