@@ -161,6 +161,11 @@ export fn clean(
       and (result.pair_count >= 2 or result.lag_error == F64.infinity())
   }
 
+  // What's applied can be passed as `known`, so long as the fit kept to its limits.
+  claim if succeeds and settings.allow(result.proposed) {
+    Settings { ..settings, known: result.applied }.are_in_range()
+  }
+
   // No pair counts unless it's compared over min_span.
   claim if succeeds {
     given = Record { time, pressure, temperature: old temperature, conductivity: old conductivity }

@@ -1,7 +1,10 @@
+import random
+
 import ./missions { Mission, Samples }
 import ./pairs as pairing
 import ./phases
 import ./quality { Assessment }
+import ./voyages { one_of }
 
 fn surveyed(record: Record) -> (List<Flags>, Gaps, List<Pair>) {
   Assessment { flags, gaps, temperature_gaps } = quality.assess(record, Settings {})
@@ -194,4 +197,22 @@ test "a refit doesn't change the estimate, and nor does the estimate change the 
 
   // With no lag allowed, the estimate is the same fit as that refit, but has the model to itself.
   expect both.refitted == fitted(samples, Settings { max_lag: 0.0 })
+}
+
+// These limits are reached, and rounding could take an answer just past one.
+test "a fit can be passed as known, whatever the limits" (seed: u32) {
+  var rng = random.new(seed)
+  samples =
+    Mission { dives: 1, interval: 10.0, lag: 4.0, heat_fraction: 0.3, heat_time: 60.0 }.fly()
+  scale = one_of(edit rng, [1e-320, 0.01, 1.0, 1.0, 1e300])
+  settings = Settings {
+    max_lag: scale * 5.0 * rng.float(),
+    max_heat_fraction: min(scale, 1.0) * 0.4 * rng.float(),
+    max_heat_time: scale * (1.0 + 70.0 * rng.float()),
+  }
+
+  for held_lag in [none, some(settings.max_lag)] {
+    known = fitted(samples, settings, held_lag)
+    expect Settings { ..settings, known }.first_invalid() is none
+  }
 }
