@@ -883,3 +883,18 @@ test "what's applied can be passed back as known, and the estimate stays as it w
   again = Settings { ..settings, known: report.applied, max_lag_error: each(1e-9, F64.infinity()) }
   expect clean_samples(edit second, again).estimated == report.estimated
 }
+
+// README.md gives this as a limit.
+test "a wave that's in step with the dives fools lag_error" {
+  var measured = flown(dives: 10, slowness: Correction {})
+  measured.conductivity.fill(F64.nan())
+  for i, time in measured.time {
+    lift = 0.5 * (360.0 * time / 960.0).to_radians().sin()
+    measured.temperature[i] = true_temperature(measured.pressure[i] - lift)
+  }
+
+  // Dives and climbs meet the thermocline 1 dbar apart, which they close at 0.27 dbar/s.
+  report = clean_samples(edit measured)
+  expect report.lag_error < 0.001 and report.source == :estimated
+  expect report.applied.lag.is_near(1.0 / 0.27, 0.1)
+}
