@@ -38,9 +38,8 @@ None.
 - The disagreement is one number, so a correction may give up a little in temperature for a larger gain in salinity, or the reverse. One correction serves a whole record.
 - For `lag_error`, the n pairs of `pair_count` are numbered from 0 in order of time. With g the lesser of n and 10, pair k is in group k × g / n, rounded down. Each group is left out in turn, to find the lag that would make the other pairs' temperatures alone disagree least, whatever its size or sign, and ignoring temperature's range. `lag_error` is the square root of (g − 1) / g times the sum of those lags' squared differences from their mean. It's infinite if n is under 2, or if any of those lags isn't unique.
 - Each number of `known` is from zero to its limit: `max_lag`, `max_heat_fraction` or `max_heat_time`. Its heat time is above zero exactly if its heat fraction is. `max_lag_error` is above zero, and may be infinite, which trusts even an infinite `lag_error`.
-- The first of these that fits is the `source`: `nothing` if no pair counts; `estimated` if `min_pairs` count and `lag_error` is at most `max_lag_error`; `refitted`, at the known lag even if that's zero, if `min_pairs` count and `known` has no stored heat; `known` if it has a lag or stored heat; and otherwise `nothing`.
 - `estimated` never depends on `known` or `max_lag_error`. `proposed` and its `source` are reported even if nothing is applied. A refitted stored heat has the same limits as the estimate's, and the same care over noise.
-- Of an estimate, the lag alone, the stored heat alone and then both are tried, and each is taken only if it beats the best so far by `min_improvement`. A refitted or known correction is applied whole if it removes `min_improvement`. If it doesn't, nothing else is tried.
+- Of an estimate, the lag alone, the stored heat alone and then both are tried, and each is taken only if it beats the best so far by `min_improvement`. If a refitted or known correction is turned down, nothing else is tried.
 - The fit gives stored heat no credit for cancelling the thermometer's noise. Where the pairs show little but noise, it finds too small a correction, or none.
 - Outliers are judged as measured, before any correction. They don't count toward the fit, the disagreement or `pair_count`, but their profiles are still corrected and binned, and their readings aren't flagged.
 - The stored heat's time constant is sought from 0.5 s up to `max_heat_time`, but not beyond the longest run of samples without a gap, or 120 s, whichever is more. After a gap, the cell is taken to hold none.
