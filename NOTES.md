@@ -1,13 +1,13 @@
 # Notes
 
 ## Open questions
-None.
+- **Should smoothing fill an empty bin from its neighbors?** The ticket for `smoothing` replaces "each mean" by its window's, but SPEC.md and rule 4 say that empty bins stay empty. The rule is kept: a mean whose own `count` is zero stays NaN, so a plot keeps its holes. That goes for each quantity by itself, so a bin with only temperatures gets no salinity.
 
 ## Rules that must always hold
 1. Time and pressure are never altered.
 2. Every sample is labeled as exactly one of dive, climb, surface or stall.
 3. A correction, from any source, is applied only if it reduces the disagreement between paired profiles.
-4. A depth bin that no usable reading fell in stays empty.
+4. A depth bin that no usable reading fell in stays empty, for any `smoothing`.
 5. A reading that's flagged as bad is left as it was, and a good one is never made impossible.
 6. A call that's refused changes nothing.
 7. The report is true of what went out: the profiles agree with the labels, the bins with the readings, and `applied` with how the readings changed.
@@ -16,6 +16,9 @@ None.
 10. With fewer than `min_pairs` pairs that count, readings change by exactly the known correction or not at all.
 11. A lag that's applied is exactly the known one, or an estimate whose `lag_error` is at most `max_lag_error`.
 12. A report's `applied` can always be passed as `known`, with the other settings unchanged.
+13. With `smoothing` at 0, a bin's means are exactly those of its own readings.
+14. Smoothing changes nothing but the values in bins. The arrays that go out, and the rest of the report, are the same for any `smoothing`.
+15. No bin takes anything from another profile, a stall or a reading that's flagged as bad.
 
 ## Other rules
 - A reading is out of range unless pressure is -5 to 12,000 dbar, temperature is -3 to 45 °C, and conductivity is above 0 and at most 10 S/m.
@@ -32,6 +35,8 @@ None.
 - A profile may span a gap only if pressure moved its way by at least `min_speed` for each second of the gap, and that then counts toward `min_span`. Any other gap ends it. Profiles on either side of a gap are still paired, up to `max_pause`.
 - A sample with no good time or pressure takes the label of the last one that has them, even just after a profile's last sample. At either end of the record, or in a gap, it's a stall, unless the gap begins and ends at the surface.
 - Bins leave out stalls and flagged readings. A bin's salinity is the mean of its samples' salinities.
+- `smoothing` is a whole number from 0 to 50. At n, bin k's means are of the readings in bins k − n to k + n of its profile, each weighing the same. The window is cut short at the profile's first and last bins. Each `count` is still that of the bin's own readings.
+- A window goes by depth alone, as a bin does. Empty bins count toward its width, and it takes readings from both sides of them, or of a gap that the profile spans.
 - A profile is paired with the next if that goes the other way. Each sample of the one with fewer samples is compared with the other, interpolated to the same pressure. Where a profile has several samples at one pressure, only the middle one counts.
 - A pair counts toward `min_pairs`, outlier or not, if the shallowest and deepest pressures at which its temperatures are compared are at least `min_span` apart. With too few, the report still has `estimated`, `lag_error`, the flags and the bins.
 - Readings at the surface and in stalls are corrected too. One that would be corrected out of its range stays as it was measured, and isn't flagged as corrected.
