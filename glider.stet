@@ -326,7 +326,7 @@ fn binned(record: Record, flags: [Flags], flight: Flight, settings: Settings) ->
     direction: leg.direction,
     first: leg.first,
     last: leg.last,
-    bins: bins.fill(record, flags, flight.phases, leg, grid),
+    bins: bins.fill(record, flags, flight.phases, leg, grid, settings.smoothing),
   })
 }
 

@@ -898,3 +898,120 @@ test "a wave that's in step with the dives fools lag_error" {
   expect report.lag_error < 0.001 and report.source == :estimated
   expect report.applied.lag.is_near(1.0 / 0.27, 0.1)
 }
+
+// It has one sample in each of bins 0 to 6, and nothing in it is corrected.
+fn short_dive() -> Samples {
+  Samples {
+    time: [0.0, 10.0, 20.0, 30.0, 40.0, 50.0, 60.0],
+    pressure: [0.5, 1.5, 2.5, 3.5, 4.5, 5.5, 6.5],
+    temperature: [20.0, 20.0, 19.4, 18.8, 18.8, 18.2, 18.2],
+    conductivity: [4.8, 4.8, 4.74, 4.68, 4.68, 4.62, 4.62],
+  }
+}
+
+// Adds a second sample to the short dive's bin 2.
+fn short_dive_with(temperature: F64, conductivity: F64) -> Samples {
+  var samples = short_dive()
+  samples.time.insert(3, 23.0)
+  samples.pressure.insert(3, 2.8)
+  samples.temperature.insert(3, temperature)
+  samples.conductivity.insert(3, conductivity)
+  samples
+}
+
+fn smoothed_bins(take samples: Samples, smoothing: Int, profile: Size = 0) -> List<Bin> {
+  report = clean_samples(edit samples, Settings { surface_pressure: 0.0, smoothing })
+  report.profiles[profile].bins
+}
+
+fn have_temperatures(bins: [Bin], expected: [F64]) -> Bool {
+  bins.size == expected.size
+    and every k, bin in bins { bin.temperature.value.is_near(expected[k], 1e-5) }
+}
+
+fn counts_of(bins: [Bin]) -> List<[Int; 3]> {
+  bins.map(bin => [bin.temperature.count, bin.conductivity.count, bin.salinity.count])
+}
+
+test "a smoothed bin has the means of itself and its neighbors" {
+  bins = smoothed_bins(short_dive(), 1)
+  expect have_temperatures(bins, [20.0, 19.8, 19.4, 19.0, 18.6, 18.4, 18.2])
+  for k, conductivity in [4.8, 4.78, 4.74, 4.7, 4.66, 4.64, 4.62] {
+    expect bins[k].conductivity.value.is_near(conductivity, 1e-5)
+  }
+
+  expect bins[3].salinity.value.is_near(35.07795, 1e-5)
+  expect smoothed_bins(short_dive(), 0)[3].salinity.value.is_near(35.08002, 1e-5)
+  expect counts_of(bins) == List.filled(7, [1, 1, 1])
+}
+
+test "a window is cut short at a profile's ends" {
+  expect have_temperatures(smoothed_bins(short_dive(), 2), [
+    19.8, 19.55, 19.4, 19.04, 18.68, 18.5, 18.4,
+  ])
+
+  bins = smoothed_bins(short_dive(), each(6, 50))
+  expect have_temperatures(bins, [19.05714; 7])
+  expect bins.all(bin => bin.salinity.value.is_near(35.07636, 1e-5))
+}
+
+test "each reading in a window weighs the same" {
+  bins = smoothed_bins(short_dive_with(19.0, 4.7), 1)
+  expect have_temperatures(bins, [20.0, 19.6, 19.3, 19.0, 18.6, 18.4, 18.2])
+  expect bins[1].conductivity.value.is_near(4.76, 1e-5)
+  expect bins[2].conductivity.value.is_near(4.73, 1e-5)
+  expect counts_of(bins) == List.filled_by(7, k => if k == 2 { [2, 2, 2] } else { [1, 1, 1] })
+}
+
+test "a window leaves out a missing conductivity, and a spike" {
+  usual = smoothed_bins(short_dive(), 1)
+  bins = smoothed_bins(short_dive_with(19.0, F64.nan()), 1)
+  expect have_temperatures(bins, [20.0, 19.6, 19.3, 19.0, 18.6, 18.4, 18.2])
+  expect bins.map(bin => (bin.conductivity, bin.salinity))
+    == usual.map(bin => (bin.conductivity, bin.salinity))
+  expect smoothed_bins(short_dive_with(30.0, each(4.7, F64.nan())), 1) == usual
+}
+
+test "a window takes nothing from another profile" {
+  var samples = short_dive()
+  for k in 0..7 {
+    samples.time.push(5000.0 + 10.0 * F64(k))
+    samples.pressure.push(6.5 - F64(k))
+    samples.temperature.push(18.0)
+    samples.conductivity.push(4.6)
+  }
+
+  expect smoothed_bins(samples, 1) == smoothed_bins(short_dive(), 1)
+  expect have_temperatures(smoothed_bins(samples, 1, profile: 1), [18.0; 7])
+}
+
+// Returns the text of all that a report has but the values in its bins.
+fn all_but_bin_values(take report: Report) -> Text {
+  for edit profile in report.profiles {
+    for edit bin in profile.bins {
+      (bin.temperature.value, bin.conductivity.value, bin.salinity.value) = (0.0, 0.0, 0.0)
+    }
+  }
+
+  "{report}"
+}
+
+test "smoothing blunts a thermocline, and changes nothing but the values in bins" {
+  var usual = flown(dives: 3), samples = flown(dives: 3)
+  sharp = clean_samples(edit usual, Settings { surface_pressure: 0.0 })
+  blunt = clean_samples(edit samples, Settings { surface_pressure: 0.0, smoothing: 2 })
+  for (k, was, now) in [(22, 16.63, 16.34), (26, 12.0, 12.19)] {
+    expect sharp.profiles[0].bins[k].temperature.value.is_near(was, 0.01)
+    expect blunt.profiles[0].bins[k].temperature.value.is_near(now, 0.01)
+  }
+
+  expect all_but_bin_values(blunt) == all_but_bin_values(sharp) and samples == usual
+}
+
+test "a smoothing that's out of range is refused, and changes nothing" {
+  var samples = flown(dives: 3)
+  smoothing = each(-1, 51, Int.min_value(), Int.max_value())
+  settings = Settings { surface_pressure: 0.0, smoothing }
+  expect clean_samples(edit samples, settings) fails :bad_setting(:smoothing)
+  expect samples == flown(dives: 3)
+}

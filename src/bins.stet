@@ -5,7 +5,8 @@ import ./quality { Flags }
 import ./record { Record }
 import ./seawater
 
-// The mean of the readings in a bin. If `count` is zero the bin is empty, and `value` is NaN.
+// The mean of the readings in a bin, and in those within `smoothing` bins of it. `count` is of the
+// bin's own readings. If that's zero the bin is empty, and `value` is NaN.
 pub data Mean { count: Size, value: F64 }
 
 // One layer of water. Conductivity and salinity come from the same samples.
@@ -16,10 +17,18 @@ pub data Grid { bin_size: F64, gravity: F64 }
 
 // Returns a leg's bins, from the surface down to its deepest sample. Stalls are left out, since a
 // hover would outweigh the rest of its bin, and the sensor then sits in the glider's wake.
-pub fn fill(record: Record, flags: [Flags], phases: [Phase], leg: Leg, grid: Grid) -> List<Bin> {
+pub fn fill(
+  record: Record,
+  flags: [Flags],
+  phases: [Phase],
+  leg: Leg,
+  grid: Grid,
+  smoothing: Int,
+) -> List<Bin> {
   require leg.first <= leg.last < record.size(),
     flags.size == record.size(),
-    phases.size == record.size()
+    phases.size == record.size(),
+    smoothing >= 0
 
   spec part = Part { record, flags, phases, leg, grid }
 
@@ -52,11 +61,40 @@ pub fn fill(record: Record, flags: [Flags], phases: [Phase], leg: Leg, grid: Gri
     }
   }
 
-  totals.map(total => Bin {
-    temperature: mean(total.temperature, total.temperature_count),
-    conductivity: mean(total.conductivity, total.salinity_count),
-    salinity: mean(total.salinity, total.salinity_count),
-  })
+  List.filled_by(totals.size, at => smoothed(totals, at, smoothing))
+}
+
+// Returns a bin with its own counts, and the means of its window.
+fn smoothed(totals: [Totals], at: Size, smoothing: Int) -> Bin {
+  own = totals[at]
+
+  // In a fine grid most bins are empty, and their windows aren't worth adding up.
+  window = if own.temperature_count == 0 and own.salinity_count == 0 {
+    own
+  } else {
+    pooled(totals, max(at - smoothing, 0), min(at + smoothing, totals.size - 1))
+  }
+
+  Bin {
+    temperature: mean(own.temperature_count, window.temperature, window.temperature_count),
+    conductivity: mean(own.salinity_count, window.conductivity, window.salinity_count),
+    salinity: mean(own.salinity_count, window.salinity, window.salinity_count),
+  }
+}
+
+// Adds up the bins from `first` to `last`, including both.
+fn pooled(totals: [Totals], first: Int, last: Int) -> Totals {
+  var window = totals[first]
+  for at in first + 1..last + 1 {
+    total = totals[at]
+    window.temperature_count += total.temperature_count
+    window.salinity_count += total.salinity_count
+    window.temperature += total.temperature
+    window.conductivity += total.conductivity
+    window.salinity += total.salinity
+  }
+
+  window
 }
 
 fn Grid.bin_at(self, pressure: F64) -> Size {
@@ -72,8 +110,8 @@ data Totals {
   salinity: F64 = 0.0,
 }
 
-fn mean(total: F64, count: Size) -> Mean {
-  Mean { count, value: if count == 0 { F64.nan() } else { total / F64(count) } }
+fn mean(count: Size, window_total: F64, window_count: Size) -> Mean {
+  Mean { count, value: if count == 0 { F64.nan() } else { window_total / F64(window_count) } }
 }
 
 // The part of a record that one profile's bins are filled from.

@@ -51,6 +51,9 @@ pub data Settings {
   // Each number is from zero to its limit above, and heat_time is zero exactly if heat_fraction is.
   // A report's `applied` always fits the settings that it came from.
   known: Correction = Correction {},
+  // Each bin's means also take in the readings of this many bins above it and below it, from 0 to
+  // 50. Its counts are still of its own readings, and an empty bin stays empty.
+  smoothing: Int = 0,
 }
 
 // Names a field of Settings.
@@ -74,6 +77,7 @@ pub type Setting =
   | min_pairs
   | max_lag_error
   | known
+  | smoothing
 
 // Returns the first setting that's out of its range.
 pub fn Settings.first_invalid(self) -> Setting? {
@@ -106,6 +110,7 @@ fn Settings.is_valid(self, setting: Setting) -> Bool {
       and 0.0 <= @known.heat_fraction <= @max_heat_fraction
       and 0.0 <= @known.heat_time <= @max_heat_time
       and (@known.heat_time > 0.0) == (@known.heat_fraction > 0.0)
+    :smoothing => 0 <= @smoothing <= 50
   }
 }
 
@@ -134,6 +139,7 @@ pub spec fn Settings.are_in_range(self) -> Bool {
     and @min_pairs > 0
     and 0.0 < @max_lag_error <= F64.infinity()
     and @allow(@known)
+    and 0 <= @smoothing <= 50
 }
 
 // Whether a correction may be passed as `known`, along with these limits.

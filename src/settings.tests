@@ -129,5 +129,11 @@ test "each setting decides what it says it does" {
       expect report_of(samples, Settings { min_pairs: 6, known }).applied == known
       expect report_of(samples, Settings { min_pairs: 6 }).applied.is_nothing()
     }
+    :smoothing => {
+      // The top bin's window reaches the cold water, from about 25 m down, only if it's wide.
+      narrow = report_of(samples, Settings { smoothing: 5 }).profiles[0].bins[1]
+      wide = report_of(samples, Settings { smoothing: 50 }).profiles[0].bins[1]
+      expect narrow.temperature.value.is_near(19.0, 0.01) and wide.temperature.value < 14.0
+    }
   }
 }
