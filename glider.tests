@@ -1008,6 +1008,14 @@ test "smoothing blunts a thermocline, and changes nothing but the values in bins
   expect all_but_bin_values(blunt) == all_but_bin_values(sharp) and samples == usual
 }
 
+test "any smoothing leaves the arrays and the rest of the report as they were" (seed: u32) {
+  Voyage { samples, settings } = Voyage.new(seed)
+  var usual = copy samples, smoothed = copy samples
+  sharp = clean_samples(edit usual, Settings { ..settings, smoothing: 0 })
+  blunt = clean_samples(edit smoothed, Settings { ..settings, smoothing: 1 + Int(seed) % 50 })
+  expect all_but_bin_values(blunt) == all_but_bin_values(sharp) and is_unchanged(smoothed, usual)
+}
+
 test "a smoothing that's out of range is refused, and changes nothing" {
   var samples = flown(dives: 3)
   smoothing = each(-1, 51, Int.min_value(), Int.max_value())

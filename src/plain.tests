@@ -3,6 +3,7 @@
 
 import /glider { Profile, Report }
 
+import ./bins { Mean }
 import ./missions { Mission, Samples }
 import ./phases { Direction, Leg, Phase }
 import ./proposals { Source }
@@ -569,6 +570,47 @@ test "as much of the proposal is applied as earns its place" (seed: u32) {
   expect outcome.report.applied == best
 }
 
+// Returns the bin and the index of each of the profile's samples that's among `usable`.
+fn Outcome.binned(self, profile: Profile, usable: [Size]) -> List<(Int, Size)> {
+  label = if profile.direction is :down { Phase.dive } else { Phase.climb }
+  usable.filter(i => profile.first <= i <= profile.last and @report.phases[i] == label).map(i => {
+    depth = seawater.depth(@given.pressure[i], seawater.surface_gravity(@settings.latitude))
+    ((depth / @settings.bin_size).floor().to_int() else panic("it's in range"), i)
+  })
+}
+
+// Whether each mean is of the values within `smoothing` bins, and counts those in its own.
+fn Outcome.are_plain(self, means: [Mean], binned: [(Int, Size)], values: [F64]) -> Bool {
+  every k, mean in means {
+    count = binned.count(((bin, _)) => bin == k)
+    window = binned.filter(((bin, _)) => (bin - k).abs() <= @settings.smoothing)
+    expected = if count == 0 {
+      F64.nan()
+    } else {
+      window.sum(((_, i)) => values[i]) / F64(window.size)
+    }
+
+    mean.count == count and are_near([mean.value], [expected])
+  }
+}
+
+test "the bins have the plain means of the readings that went out" (seed: u32) {
+  outcome = Outcome.new(seed)
+  Samples { pressure, temperature, conductivity, .. } = outcome.cleaned
+  salinity = outcome.all().map(i => seawater.salinity(conductivity[i], temperature[i], pressure[i]))
+  for profile in outcome.report.profiles {
+    bins = profile.bins
+    expect outcome.binned(profile, outcome.located()).map(((bin, _)) => bin).max() == bins.size - 1
+
+    with_temperature = outcome.binned(profile, outcome.with_temperature())
+    expect outcome.are_plain(bins.map(bin => bin.temperature), with_temperature, temperature)
+
+    with_salinity = outcome.binned(profile, outcome.with_salinity())
+    expect outcome.are_plain(bins.map(bin => bin.conductivity), with_salinity, conductivity)
+    expect outcome.are_plain(bins.map(bin => bin.salinity), with_salinity, salinity)
+  }
+}
+
 // Few voyages come to a refitted or known correction, so this takes more of them.
 test "the voyages have proposals from every source, both applied and turned down" {
   reports = List.filled_by(1000, seed => Outcome.new(seed).report)
@@ -584,6 +626,13 @@ test "the voyages have every kind of sample and of outcome" {
   outcomes = List.filled_by(100, seed => Outcome.new(seed))
   expect outcomes.count(outcome => not outcome.pressure.jumps.is_empty()) >= 10
   expect outcomes.count(outcome => not outcome.temperature.jumps.is_empty()) >= 10
+
+  // Some bins that are smoothed have a temperature and no salinity.
+  expect outcomes.count(outcome => {
+    bins = outcome.report.profiles.flat_map(profile => profile.bins)
+    outcome.settings.smoothing > 0
+      and bins.any(bin => bin.temperature.count > 0 and bin.salinity.count == 0)
+  }) >= 10
 
   reports = outcomes.map(outcome => outcome.report)
   for phase in Phase.all {

@@ -16,7 +16,8 @@ pub fn Voyage.new(seed: Int) -> Voyage {
   for _ in 0..rng.below(30) { damage(edit samples, edit rng) }
   max_lag_error = one_of(edit rng, [0.25, 2.0, F64.infinity(), F64.infinity()])
   known = some_known(edit rng, settings)
-  Voyage { samples, settings: Settings { ..settings, max_lag_error, known } }
+  smoothing = [0, 0, 1, 2, 7, 50][rng.below(6)]
+  Voyage { samples, settings: Settings { ..settings, max_lag_error, known, smoothing } }
 }
 
 fn some_known(edit rng: random.Rng, settings: Settings) -> Correction {
