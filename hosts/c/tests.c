@@ -95,6 +95,12 @@ static void a_refusal_says_why_and_changes_nothing(void) {
   settings.known.heat_time = 15;
   result = glider_clean(ARRAYS(record), &settings);
   EXPECT(result.kind == glider_ReportOrProblem_failed && result.failed.bad_setting == glider_Setting_known);
+
+  settings = one_dive_settings();
+  settings.smoothing = 51;
+  result = glider_clean(ARRAYS(record), &settings);
+  EXPECT(result.kind == glider_ReportOrProblem_failed && result.failed.bad_setting == glider_Setting_smoothing);
+  EXPECT(same_readings(record, original));
   mission_free(&record);
   mission_free(&original);
 }
@@ -174,6 +180,7 @@ static void no_record_stops_a_call(void) {
     glider_drop_Report(&report);
     s.known = knowns[round % COUNT(knowns)];
     s.max_lag_error = 0.5;
+    s.smoothing = round % 51;
     report = clean_with(record, s);
     glider_drop_Report(&report);
     mission_free(&record);
@@ -203,6 +210,23 @@ static void a_long_mission_is_cleaned_in_one_call(glider_Source source) {
   mission_free(&record);
 }
 
+// The dives are alike, so anything that built up along the record would show in the later ones.
+static void a_long_mission_is_smoothed_over_the_widest_window(void) {
+  enum { DIVES = 1728 };
+  Record record = mission_fly(DIVES);
+  glider_Settings settings = glider_default_settings();
+  settings.smoothing = 50;
+  glider_Report report = clean_with(record, settings);
+  EXPECT(report.profiles.size == 2 * DIVES);
+  for (size_t p = 0; p < report.profiles.size; p++) {
+    // Bin 45's window is the whole profile: 24 dbar at 19 C, and 65 at 9 C.
+    glider_Mean mean = report.profiles.data[p].bins.data[45].temperature;
+    EXPECT(mean.count > 0 && mean.count < 10 && fabs(mean.value - (24 * 19 + 65 * 9) / 89.0) < 0.1);
+  }
+  glider_drop_Report(&report);
+  mission_free(&record);
+}
+
 int main(void) {
   time_and_pressure_are_never_written();
   pressure_is_not_altered_through_an_overlap();
@@ -213,5 +237,6 @@ int main(void) {
   no_record_stops_a_call();
   a_long_mission_is_cleaned_in_one_call(glider_Source_estimated);
   a_long_mission_is_cleaned_in_one_call(glider_Source_refitted);
+  a_long_mission_is_smoothed_over_the_widest_window();
   puts("The C tests passed.");
 }
