@@ -216,8 +216,8 @@ export fn clean(
       and every pair in places { pair.is_fair(given, result.flags, gaps, flown, settings) }
   }
 
-  // Each bin has the count and the mean of exactly the usable readings that went out, of its
-  // profile and at its depth. So one that none fell in is empty.
+  // Each bin has the count of exactly the usable readings that went out, of its profile and at its
+  // depth. One that none fell in is empty, and any other has the mean of those in its window.
   claim if succeeds {
     cleaned = Record { time, pressure, temperature, conductivity }
     every profile in result.profiles {
@@ -356,7 +356,9 @@ spec fn Profile.is_binned_from(
   settings: Settings,
 ) -> Bool {
   grid = Grid { bin_size: settings.bin_size, gravity: seawater.surface_gravity(settings.latitude) }
-  Part { record, flags, phases, leg: @leg(), grid }.is_binned_as(@bins)
+  Part { record, flags, phases, leg: @leg(), grid, smoothing: settings.smoothing }.is_binned_as(
+    @bins
+  )
 }
 
 // Returns practical salinity (PSS-78), from conductivity in S/m, temperature in °C and pressure in

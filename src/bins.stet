@@ -30,7 +30,7 @@ pub fn fill(
     phases.size == record.size(),
     smoothing >= 0
 
-  spec part = Part { record, flags, phases, leg, grid }
+  spec part = Part { record, flags, phases, leg, grid, smoothing }
 
   claim part.is_binned_as(result)
 
@@ -66,6 +66,14 @@ pub fn fill(
 
 // Returns a bin with its own counts, and the means of its window.
 fn smoothed(totals: [Totals], at: Size, smoothing: Int) -> Bin {
+  require smoothing >= 0
+
+  claim every part: Part {
+    if part.smoothing == smoothing and part.has_totals(totals) {
+      part.has_means(result, at, totals.size)
+    }
+  }
+
   own = totals[at]
 
   // In a fine grid most bins are empty, and their windows aren't worth adding up.
@@ -84,8 +92,18 @@ fn smoothed(totals: [Totals], at: Size, smoothing: Int) -> Bin {
 
 // Adds up the bins from `first` to `last`, including both.
 fn pooled(totals: [Totals], first: Int, last: Int) -> Totals {
+  require first <= last
+
+  claim every part: Part {
+    if part.has_totals(totals) { part.pools_to(result, first, last) }
+  }
+
   var window = totals[first]
   for at in first + 1..last + 1 {
+    invariant every part: Part {
+      if part.has_totals(totals) { part.pools_to(window, first, at - 1) }
+    }
+
     total = totals[at]
     window.temperature_count += total.temperature_count
     window.salinity_count += total.salinity_count
@@ -115,16 +133,19 @@ fn mean(count: Size, window_total: F64, window_count: Size) -> Mean {
 }
 
 // The part of a record that one profile's bins are filled from.
-pub spec data Part { record: Record, flags: [Flags], phases: [Phase], leg: Leg, grid: Grid }
+pub spec data Part {
+  record: Record,
+  flags: [Flags],
+  phases: [Phase],
+  leg: Leg,
+  grid: Grid,
+  smoothing: Int,
+}
 
-// Whether each bin has the count and the mean of exactly the usable readings that fell in it, and
-// the last bin is that of the deepest sample.
+// Whether each bin has the count of exactly the usable readings that fell in it, and if there are
+// any, the mean of those in its window. The last bin is that of the deepest sample.
 pub spec fn Part.is_binned_as(self, bins: [Bin]) -> Bool {
-  (every b, bin in bins {
-    @has_mean(bin.temperature, :temperature, b)
-      and @has_mean(bin.conductivity, :conductivity, b)
-      and @has_mean(bin.salinity, :salinity, b)
-  })
+  (every b, bin in bins { @has_means(bin, b, bins.size) })
     and (every i in @leg.first..@leg.last + 1 {
       every b: Size {
         if @falls_in(b, i) { b < bins.size }
@@ -135,14 +156,50 @@ pub spec fn Part.is_binned_as(self, bins: [Bin]) -> Bool {
 
 type Quantity = temperature | conductivity | salinity
 
-spec fn Part.has_mean(self, mean: Mean, quantity: Quantity, bin: Int) -> Bool {
-  end = @leg.last + 1
-  mean.count == @count(quantity, bin, end)
+spec fn Part.has_means(self, means: Bin, bin: Int, bin_count: Int) -> Bool {
+  @has_mean(means.temperature, :temperature, bin, bin_count)
+    and @has_mean(means.conductivity, :conductivity, bin, bin_count)
+    and @has_mean(means.salinity, :salinity, bin, bin_count)
+}
+
+spec fn Part.has_mean(self, mean: Mean, quantity: Quantity, bin: Int, bin_count: Int) -> Bool {
+  (first, last) = (max(bin - @smoothing, 0), min(bin + @smoothing, bin_count - 1))
+  mean.count == @count(quantity, bin, @leg.last + 1)
     and if mean.count == 0 {
       mean.value.is_nan()
     } else {
-      identical(mean.value, @sum(quantity, bin, end) / F64(mean.count))
+      Size.of(@window_count(quantity, first, last)) is some(count)
+        and identical(mean.value, @window_sum(quantity, first, last) / F64(count))
     }
+}
+
+// Counts the usable readings in the bins from `first` to `last`, including both.
+spec fn Part.window_count(self, quantity: Quantity, first: Int, last: Int) -> Int {
+  decreases last - first
+
+  count = @count(quantity, last, @leg.last + 1)
+  if last <= first { count } else { @window_count(quantity, first, last - 1) + count }
+}
+
+// Adds up those readings, a bin at a time.
+spec fn Part.window_sum(self, quantity: Quantity, first: Int, last: Int) -> F64 {
+  decreases last - first
+
+  sum = @sum(quantity, last, @leg.last + 1)
+  if last <= first { sum } else { @window_sum(quantity, first, last - 1) + sum }
+}
+
+spec fn Part.has_totals(self, totals: [Totals]) -> Bool {
+  every b, total in totals { @adds_up_to(total, b, @leg.last + 1) }
+}
+
+spec fn Part.pools_to(self, window: Totals, first: Int, last: Int) -> Bool {
+  window.temperature_count == @window_count(:temperature, first, last)
+    and window.salinity_count == @window_count(:conductivity, first, last)
+    and window.salinity_count == @window_count(:salinity, first, last)
+    and identical(window.temperature, @window_sum(:temperature, first, last))
+    and identical(window.conductivity, @window_sum(:conductivity, first, last))
+    and identical(window.salinity, @window_sum(:salinity, first, last))
 }
 
 spec fn Part.adds_up_to(self, totals: Totals, bin: Int, end: Int) -> Bool {
