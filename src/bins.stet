@@ -173,6 +173,25 @@ spec fn Part.has_mean(self, mean: Mean, quantity: Quantity, bin: Int, bin_count:
     }
 }
 
+// With no smoothing, a mean is of exactly the bin's own readings.
+pub proof fn unsmoothed_bins_have_their_own_means(part: Part, bins: [Bin], at: Size) {
+  require part.smoothing == 0, at < bins.size, part.is_binned_as(bins)
+
+  claim part.has_own_mean(bins[at].temperature, :temperature, at)
+  claim part.has_own_mean(bins[at].conductivity, :conductivity, at)
+  claim part.has_own_mean(bins[at].salinity, :salinity, at)
+}
+
+spec fn Part.has_own_mean(self, mean: Mean, quantity: Quantity, bin: Int) -> Bool {
+  end = @leg.last + 1
+  mean.count == @count(quantity, bin, end)
+    and if mean.count == 0 {
+      mean.value.is_nan()
+    } else {
+      identical(mean.value, @sum(quantity, bin, end) / F64(mean.count))
+    }
+}
+
 // Counts the usable readings in the bins from `first` to `last`, including both.
 spec fn Part.window_count(self, quantity: Quantity, first: Int, last: Int) -> Int {
   decreases last - first
