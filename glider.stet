@@ -1,5 +1,7 @@
 // Cleans an ocean glider's record, for a processing job that's written in C.
 
+part src/proofs/glider
+
 import ./src/bins { Bin, Grid, Part }
 import ./src/fitting { Fit }
 import ./src/gaps { Gaps }

@@ -192,6 +192,21 @@ spec fn Part.has_own_mean(self, mean: Mean, quantity: Quantity, bin: Int) -> Boo
     }
 }
 
+// Smoothing changes neither how many bins there are, nor their counts.
+pub proof fn smoothing_keeps_counts(part: Part, smoothing: Int, bins: [Bin], others: [Bin]) {
+  require part.is_binned_as(bins), Part { ..part, smoothing }.is_binned_as(others)
+
+  claim have_same_counts(bins, others)
+}
+
+pub spec fn have_same_counts(bins: [Bin], others: [Bin]) -> Bool {
+  bins.size == others.size and every b, bin in bins {
+    bin.temperature.count == others[b].temperature.count
+      and bin.conductivity.count == others[b].conductivity.count
+      and bin.salinity.count == others[b].salinity.count
+  }
+}
+
 // Counts the usable readings in the bins from `first` to `last`, including both.
 spec fn Part.window_count(self, quantity: Quantity, first: Int, last: Int) -> Int {
   decreases last - first
