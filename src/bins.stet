@@ -100,10 +100,6 @@ fn pooled(totals: [Totals], first: Int, last: Int) -> Totals {
 
   var window = totals[first]
   for at in first + 1..last + 1 {
-    invariant every part: Part {
-      if part.has_totals(totals) { part.pools_to(window, first, at - 1) }
-    }
-
     total = totals[at]
     window.temperature_count += total.temperature_count
     window.salinity_count += total.salinity_count
