@@ -35,8 +35,7 @@
 - A profile may span a gap only if pressure moved its way by at least `min_speed` for each second of the gap, and that then counts toward `min_span`. Any other gap ends it. Profiles on either side of a gap are still paired, up to `max_pause`.
 - A sample with no good time or pressure takes the label of the last one that has them, even just after a profile's last sample. At either end of the record, or in a gap, it's a stall, unless the gap begins and ends at the surface.
 - Bins leave out stalls and flagged readings. A bin's salinity is the mean of its samples' salinities.
-- `smoothing` is a whole number from 0 to 50. At n, bin k's means are of the readings in bins k − n to k + n of its profile, each weighing the same. The window is cut short at the profile's first and last bins. Each `count` is still that of the bin's own readings.
-- A window goes by depth alone, as a bin does. Empty bins count toward its width, and it takes readings from both sides of them, or of a gap that the profile spans.
+- A window for `smoothing` goes by depth alone, as a bin does. Empty bins count toward its width, and it takes readings from both sides of them, or of a gap that the profile spans.
 - A profile is paired with the next if that goes the other way. Each sample of the one with fewer samples is compared with the other, interpolated to the same pressure. Where a profile has several samples at one pressure, only the middle one counts.
 - A pair counts toward `min_pairs`, outlier or not, if the shallowest and deepest pressures at which its temperatures are compared are at least `min_span` apart. With too few, the report still has `estimated`, `lag_error`, the flags and the bins.
 - Readings at the surface and in stalls are corrected too. One that would be corrected out of its range stays as it was measured, and isn't flagged as corrected.
