@@ -55,10 +55,9 @@ pub fn smoothing_changes_only_bins(
       and identical(conductivity, other_conductivity)
       and identical(report, Report { ..other, profiles: report.profiles })
       and report.profiles.size == other.profiles.size
-      and every p,
-    profile in report.profiles {
-      profile.is_alike_but_for_values(other.profiles[p])
-    },
+      and every p in 0..report.profiles.size {
+        report.profiles[p].is_alike_but_for_values(other.profiles[p])
+      }
   )
 }
 
