@@ -1,13 +1,13 @@
 # Notes
 
 ## Open questions
-- **Should smoothing fill an empty bin from its neighbors?** The ticket for `smoothing` replaces "each mean" by its window's, but SPEC.md and rule 4 say that empty bins stay empty. The rule is kept: a mean whose own `count` is zero stays NaN, so a plot keeps its holes. That goes for each quantity by itself, so a bin with only temperatures gets no salinity.
+None.
 
 ## Rules that must always hold
 1. Time and pressure are never altered.
 2. Every sample is labeled as exactly one of dive, climb, surface or stall.
 3. A correction, from any source, is applied only if it reduces the disagreement between paired profiles.
-4. A depth bin that no usable reading fell in stays empty, for any `smoothing`.
+4. A depth bin that no usable reading fell in stays empty, for any `smoothing`. That goes for each quantity by itself, so a bin with only temperatures gets no salinity.
 5. A reading that's flagged as bad is left as it was, and a good one is never made impossible.
 6. A call that's refused changes nothing.
 7. The report is true of what went out: the profiles agree with the labels, the bins with the readings, and `applied` with how the readings changed.
