@@ -6,8 +6,16 @@ import ./record { Record }
 import ./seawater
 
 pub data Mission {
-  // How many times the glider dives to 60 dbar and comes back to the surface.
+  // How many times the glider waits at the top, dives to the bottom and comes back.
   dives: Size = 3,
+  // The wait is in seconds, the top and the bottom in dbar, and the speeds in dbar per second.
+  wait: F64 = 60.0,
+  top: F64 = 0.0,
+  bottom: F64 = 60.0,
+  sinking: F64 = 0.15,
+  rising: F64 = 0.12,
+  // The pressure at which the warm water ends.
+  thermocline: F64 = 25.0,
   // The seconds between samples, which each vary by up to the fraction `jitter`.
   interval: F64 = 1.0,
   jitter: F64 = 0.0,
@@ -37,37 +45,42 @@ pub fn Samples.record(self) -> Record {
   }
 }
 
-// The warm, fresher water ends at about 25 dbar.
-pub fn true_temperature(pressure: F64) -> F64 { 14.0 - 5.0 * ((pressure - 25.0) / 4.0).tanh() }
+// The warm, fresher water usually ends at about 25 dbar.
+pub fn true_temperature(pressure: F64, thermocline: F64 = 25.0) -> F64 {
+  14.0 - 5.0 * ((pressure - thermocline) / 4.0).tanh()
+}
+
 pub fn true_salinity(pressure: F64) -> F64 { 34.5 + 0.3 * ((pressure - 27.0) / 8.0).tanh() }
 
-const seconds_per_dive = 960.0
+// It's usually 960, with the bottom turn at 460.
+fn Mission.seconds_per_dive(self) -> F64 {
+  @wait + (@bottom - @top) / @sinking + (@bottom - @top) / @rising
+}
 
-// The glider floats for a minute, sinks at 0.15 dbar/s and rises at 0.12.
-fn pressure_at(time: F64) -> F64 {
-  t = time.floor_mod(seconds_per_dive)
-  max(0.0, min((t - 60.0) * 0.15, (seconds_per_dive - t) * 0.12))
+fn Mission.pressure_at(self, time: F64) -> F64 {
+  t = time.floor_mod(@seconds_per_dive())
+  @top + max(0.0, min((t - @wait) * @sinking, (@seconds_per_dive() - t) * @rising))
 }
 
 // Steps the sensors' differential equations in small steps, so it shares no formula with the
 // corrections.
 pub fn Mission.fly(self) -> Samples {
   var samples = Samples {}, rng = random.new(@seed), time = 0.0
-  var thermistor = true_temperature(0.0), wall = true_temperature(0.0)
-  while time < F64(@dives) * seconds_per_dive {
+  var thermistor = true_temperature(@top, @thermocline), wall = thermistor
+  while time < F64(@dives) * @seconds_per_dive() {
     step = @interval * (1.0 + @jitter * (2.0 * rng.float() - 1.0)) / 20.0
     for _ in 0..20 {
-      water = true_temperature(@water_at(time + step / 2.0))
+      water = true_temperature(@water_at(time + step / 2.0), @thermocline)
       thermistor = water + (thermistor - water) * (-step / @lag).exp()
       wall = water + (wall - water) * (-step / @heat_time).exp()
       time += step
     }
 
-    water = true_temperature(@water_at(time))
+    water = true_temperature(@water_at(time), @thermocline)
     cell = water + @heat_fraction * (wall - water)
-    conductivity = conductivity_of(true_salinity(@water_at(time)), cell, pressure_at(time))
+    conductivity = conductivity_of(true_salinity(@water_at(time)), cell, @pressure_at(time))
     samples.time.push(time)
-    samples.pressure.push(pressure_at(time))
+    samples.pressure.push(@pressure_at(time))
     samples.temperature.push((if @lag == 0.0 { water } else { thermistor }) + @noise * rng.normal())
     samples.conductivity.push(conductivity + @noise / 10.0 * rng.normal())
   }
@@ -76,7 +89,7 @@ pub fn Mission.fly(self) -> Samples {
 }
 
 // Returns the pressure at which the water that's around the glider would rest.
-fn Mission.water_at(self, time: F64) -> F64 { pressure_at(time) + @wave * (time / 271.0).sin() }
+fn Mission.water_at(self, time: F64) -> F64 { @pressure_at(time) + @wave * (time / 271.0).sin() }
 
 fn conductivity_of(salinity: F64, temperature: F64, pressure: F64) -> F64 {
   var conductivity = 4.0
