@@ -1,6 +1,7 @@
 import random
 
 import ./src/missions { Mission, Samples, true_salinity, true_temperature }
+import ./src/quality { Quality }
 import ./src/voyages { Voyage, one_of }
 
 fn clean_samples(edit samples: Samples, settings: Settings = Settings {}) -> Report {
@@ -1022,4 +1023,47 @@ test "a smoothing that's out of range is refused, and changes nothing" {
   settings = Settings { surface_pressure: 0.0, smoothing }
   expect clean_samples(edit samples, settings) fails :bad_setting(:smoothing)
   expect samples == flown(dives: 3)
+}
+
+const usual_mission = Mission { lag: 1.5, heat_fraction: 0.08, heat_time: 15.0 }
+
+// Gives the cell this reading wherever it's out of the water, and returns those samples.
+fn put_in_air(edit samples: Samples, reading: F64 = 0.0005) -> List<Size> {
+  var in_air = List<Size>()
+  for i, pressure in samples.pressure {
+    if pressure < 0.2 {
+      samples.conductivity[i] = reading
+      in_air.push(i)
+    }
+  }
+
+  in_air
+}
+
+test "after a long time in the air, a bubble is flagged and the readings before it aren't" {
+  var samples = Mission { ..usual_mission, wait: 300.0 }.fly()
+  in_air = put_in_air(edit samples)
+  for i in during(1530, 1534) { samples.conductivity[i] -= 1.0 }
+  report = clean_samples(edit samples)
+  expect quality.select(report.flags, f => f.conductivity is :out_of_range) == in_air
+  expect spikes_in(report) == during(1530, 1534)
+  expect report.profiles[2].bins[1..=6].all(bin => bin.salinity.value.is_near(34.2, 0.01))
+}
+
+test "air isn't binned where pressure reads high" {
+  var samples = usual_mission.fly()
+  _ = put_in_air(edit samples)
+  for edit pressure in samples.pressure { pressure += 1.2 }
+  profiles = clean_samples(edit samples).profiles
+  expect profiles.size == 6
+  expect profiles.all(profile => profile.bins[1].salinity.value.is_near(34.2, 0.01))
+}
+
+test "a conductivity of 0.002 is a lake's, and less is out of range" {
+  (reading, expected, count) = each((0.002, Quality.good, 1), (0.0019, Quality.out_of_range, 0))
+  var samples = short_dive()
+  samples.conductivity.fill(reading)
+  report = clean_samples(edit samples, Settings { surface_pressure: 0.0 })
+  expect report.flags.all(f => f.conductivity == expected)
+  expect counts_of(report.profiles[0].bins) == List.filled(7, [1, count, count])
 }
