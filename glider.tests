@@ -1027,12 +1027,12 @@ test "a smoothing that's out of range is refused, and changes nothing" {
 
 const usual_mission = Mission { lag: 1.5, heat_fraction: 0.08, heat_time: 15.0 }
 
-// Gives the cell this reading wherever it's out of the water, and returns those samples.
-fn put_in_air(edit samples: Samples, reading: F64 = 0.0005) -> List<Size> {
+// Has the cell read what it would wherever it's out of the water, and returns those samples.
+fn put_in_air(edit samples: Samples) -> List<Size> {
   var in_air = List<Size>()
   for i, pressure in samples.pressure {
     if pressure < 0.2 {
-      samples.conductivity[i] = reading
+      samples.conductivity[i] = 0.0005
       in_air.push(i)
     }
   }
@@ -1066,4 +1066,27 @@ test "a conductivity of 0.002 is a lake's, and less is out of range" {
   report = clean_samples(edit samples, Settings { surface_pressure: 0.0 })
   expect report.flags.all(f => f.conductivity == expected)
   expect counts_of(report.profiles[0].bins) == List.filled(7, [1, count, count])
+}
+
+test "readings in air do no more harm than missing ones, wherever they are" (seed: u32) {
+  var rng = random.new(seed)
+  Voyage { samples, settings } = Voyage.new(seed)
+  var dry = copy samples, missing = copy samples, is_in_air = false
+  for i in 0..samples.time.size {
+    if rng.below(20) == 0 { is_in_air = not is_in_air }
+    if is_in_air {
+      (dry.conductivity[i], missing.conductivity[i]) = (0.002 * rng.float(), F64.nan())
+    }
+  }
+
+  measured = copy dry.conductivity
+  var found = clean_samples(edit dry, settings)
+  for i, edit flags in found.flags {
+    if missing.conductivity[i].is_nan() and not measured[i].is_nan() {
+      expect flags.conductivity == :out_of_range and dry.conductivity[i] == measured[i]
+      (flags.conductivity, dry.conductivity[i]) = (:missing, F64.nan())
+    }
+  }
+
+  expect "{found}" == "{clean_samples(edit missing, settings)}" and is_unchanged(dry, missing)
 }

@@ -171,7 +171,7 @@ fn Outcome.judge_sensors(edit self) {
   )
 
   @conductivity = @judge(
-    located.filter(i => 0.0 < @given.conductivity[i]),
+    located.filter(i => 0.002 <= @given.conductivity[i]),
     @given.conductivity,
     (conductivity_spike, 0.0),
     (conductivity_spike, max_warming / 10.0),
@@ -505,7 +505,7 @@ fn Outcome.corrected(self, correction: Correction) -> Samples {
     water = samples.temperature[i]
     conductivity = @given.conductivity[i] * seawater.temperature_factor(water)
       / seawater.temperature_factor(water - heat_fraction * excess)
-    if 0.0 < conductivity <= 10.0 { samples.conductivity[i] = conductivity }
+    if 0.002 <= conductivity <= 10.0 { samples.conductivity[i] = conductivity }
   }
 
   samples

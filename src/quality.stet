@@ -46,7 +46,7 @@ pub spec fn Flags.explains_conductivity(self, measured: F64, now: F64) -> Bool {
       and @pressure is :good
       and @temperature is :good
       and @conductivity is :good
-      and 0.0 < now <= 10.0
+      and 0.002 <= now <= 10.0
   } else {
     identical(now, measured) and not @is_unsettled
   }
@@ -63,7 +63,7 @@ pub spec fn Flags.is_true_of(
   (if time.is_finite() { @time is :good | :out_of_order } else { @time is :missing })
     and @pressure.suits(pressure, -5.0 <= pressure <= 12_000.0)
     and @temperature.suits(temperature, -3.0 <= temperature <= 45.0)
-    and @conductivity.suits(conductivity, 0.0 < conductivity <= 10.0)
+    and @conductivity.suits(conductivity, 0.002 <= conductivity <= 10.0)
 }
 
 spec fn Quality.suits(self, reading: F64, is_in_range: Bool) -> Bool {
