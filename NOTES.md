@@ -19,9 +19,10 @@ None.
 13. With `smoothing` at 0, a bin's means are exactly those of its own readings.
 14. Smoothing changes nothing but the values in bins. The arrays that go out, and the rest of the report, are the same for any `smoothing`.
 15. No bin takes anything from another profile, a stall or a reading that's flagged as bad.
+16. No conductivity under 0.002 S/m is flagged as good, or has any part in the correction or the bins.
 
 ## Other rules
-- A reading is out of range unless pressure is -5 to 12,000 dbar, temperature is -3 to 45 °C, and conductivity is above 0 and at most 10 S/m.
+- A reading is out of range unless pressure is -5 to 12,000 dbar, temperature is -3 to 45 °C, and conductivity is 0.002 to 10 S/m.
 - Times needn't be in order. The fewest samples that spoil the order are flagged, and of two with the same time the first is kept. Samples are never sorted.
 - A spike is one or two readings that stand clear of most of their four nearest neighbors. Neighbors count in twos, one on each side, and only within `max_gap` of it, with no gap between.
 - Each of the two readings at an end of the record or of a gap is also a spike if it stands clear of the next good one further in, by the usual allowance plus twice what the slope beyond that one explains. That takes four readings with no gap. A true step just there is flagged too.

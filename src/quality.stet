@@ -107,7 +107,9 @@ pub spec fn have_same_qualities(a: [Flags], b: [Flags]) -> Bool {
 // These ranges take in any ocean, and leave out fill values such as -999.
 pub fn is_possible_pressure(dbar: F64) -> Bool { -5.0 <= dbar <= 12_000.0 }
 pub fn is_possible_temperature(celsius: F64) -> Bool { -3.0 <= celsius <= 45.0 }
-pub fn is_possible_conductivity(siemens: F64) -> Bool { 0.0 < siemens <= 10.0 }
+
+// A cell in the air reads about 0.0005 S/m, and one in a lake reads more than this.
+pub fn is_possible_conductivity(siemens: F64) -> Bool { 0.002 <= siemens <= 10.0 }
 
 // Waves account for the margins, and no glider sinks or rises at this rate.
 const pressure_limits = Limits {
