@@ -1090,3 +1090,41 @@ test "readings in air do no more harm than missing ones, wherever they are" (see
 
   expect "{found}" == "{clean_samples(edit missing, settings)}" and is_unchanged(dry, missing)
 }
+
+// Returns the samples of dives and climbs whose readings are all usable.
+fn profiled(report: Report) -> List<Size> {
+  usable = quality.select(report.flags, f => f.has_salinity())
+  usable.filter(i => report.phases[i] is :dive | :climb)
+}
+
+const sparse_turns = Mission { ..usual_mission, lag: 1.2, thermocline: 58.0, interval: 20.0 }
+
+test "a turn in the thermocline has no spike, and its salinity improves" {
+  interval = each(10.0, 15.0, 20.0)
+  measured = Mission { ..sparse_turns, interval }.fly()
+  var samples = copy measured
+  report = clean_samples(edit samples)
+  expect spikes_in(report) == []
+
+  (before, after) =
+    (worst_salinity(measured, profiled(report)), worst_salinity(samples, profiled(report)))
+  expect after < before
+  if interval == 20.0 { expect before.is_near(0.10, 0.005) and after < 0.05 }
+}
+
+test "a wild reading at a turn in the thermocline is the only spike" {
+  var samples = sparse_turns.fly()
+  (column, wild) = each((Column.temperature, 0.0), (:temperature, 30.0), (:conductivity, 1.0))
+  expect samples.time[22] == 460.0
+  column_of(edit samples, column)[22] = wild
+  report = clean_samples(edit samples)
+  expect spikes_in(report) == [22]
+  expect (report.flags[22].temperature is :spike) == (column is :temperature)
+  expect (report.flags[22].conductivity is :spike) == (column is :conductivity)
+}
+
+test "a small spike at a turn in even water is still a spike" {
+  var samples = usual_record()
+  samples.temperature[at(460)] += 1.5
+  expect spikes_in(clean_samples(edit samples)) == [at(460)]
+}
