@@ -1128,3 +1128,67 @@ test "a small spike at a turn in even water is still a spike" {
   samples.temperature[at(460)] += 1.5
   expect spikes_in(clean_samples(edit samples)) == [at(460)]
 }
+
+// A glider that never waits, and turns in or near the thermocline at its top or its bottom.
+fn some_turns(edit rng: random.Rng) -> Mission {
+  Mission {
+    ..sparse_turns,
+    wait: 0.0,
+    top: 10.0,
+    bottom: 60.0 + 3.0 * rng.float(),
+    thermocline: one_of(edit rng, [10.0, 60.0]) - 6.0 + 12.0 * rng.float(),
+    interval: 5.0 + 13.0 * rng.float(),
+    jitter: 0.1,
+    noise: 0.002,
+    seed: rng.below(1_000_000),
+  }
+}
+
+// Returns the first sample after the second dive's top or bottom, whichever has the thermocline.
+fn after_turn(mission: Mission, samples: Samples) -> Size {
+  span = mission.bottom - mission.top
+  (down, up) = (span / mission.sinking, span / mission.rising)
+  turn = down + up + if mission.thermocline > 30.0 { down } else { 0.0 }
+  samples.time.partition_point(time => time < turn)
+}
+
+test "no sound reading is a spike at a turn, even with a gap just before or after it" (seed: u32) {
+  var rng = random.new(seed)
+  mission = some_turns(edit rng)
+  var samples = mission.fly()
+  (turn, kept) = (after_turn(mission, samples), 1 + rng.below(4))
+  match rng.below(3) {
+    0 => samples.time[turn + kept..turn + kept + 14].fill(F64.nan())
+    1 => samples.time[turn - kept - 14..turn - kept].fill(F64.nan())
+    else => {}
+  }
+
+  expect spikes_in(clean_samples(edit samples)) == []
+}
+
+fn expect_wild_readings_found(seed: Int) {
+  var rng = random.new(seed)
+  mission = some_turns(edit rng)
+  var samples = mission.fly()
+  first = after_turn(mission, samples) - 1 - rng.below(2)
+  wild = List.filled_by(1 + rng.below(2), k => Size(first + 1 + k))
+  (column, value) = [
+    (Column.temperature, 0.0),
+    (:temperature, 30.0),
+    (:conductivity, 1.0),
+    (:conductivity, 6.0),
+  ][rng.below(4)]
+  for i in wild { column_of(edit samples, column)[i] = value }
+
+  // As on any steep slope, a wild neighbor can tip the spike test against a sound reading.
+  found = spikes_in(clean_samples(edit samples))
+  expect wild.all(i => found.has(i)) and found.all(i => wild.any(j => (i - j).abs() <= 2))
+}
+
+test "one or two wild readings at a turn are spikes" (seed: u32) {
+  expect_wild_readings_found(seed)
+}
+
+test "the second of two wild readings isn't taken for the trend that the first interrupts" {
+  expect_wild_readings_found(180588481)
+}

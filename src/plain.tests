@@ -16,8 +16,8 @@ import ./voyages { Voyage }
 // Two neighboring good readings that are too far apart.
 data Jump { before: Size, after: Size }
 
-// One sensor's spikes, and the jumps that are left.
-data Verdict { spikes: List<Size> = [], jumps: List<Jump> = [] }
+// One sensor's spikes, the jumps that are left, and the readings that a turn cleared.
+data Verdict { spikes: List<Size> = [], jumps: List<Jump> = [], cleared: List<Size> = [] }
 
 // A voyage, what `clean` made of it, and the plain version's verdict on each sensor.
 data Outcome {
@@ -120,6 +120,60 @@ fn Outcome.is_wild(self, three: [Size; 3], values: [F64], margin: F64, per_secon
   (values[a] - values[b]).abs() > margin + per_second * seconds + 2.0 * slope * seconds
 }
 
+// Returns the suspects that are at a turn and follow a trend.
+fn Outcome.cleared(
+  self,
+  samples: [Size],
+  suspects: [Size],
+  values: [F64],
+  margin: F64,
+) -> List<Size> {
+  var runs = List<List<Size>>(), cleared = List<Size>()
+  for k, i in samples {
+    if k == 0 or @has_gap(samples[k - 1], i) { runs.push([]) }
+    runs[runs.size - 1].push(i)
+  }
+
+  for run in runs {
+    swings = @swings(run).map(((_, swing)) => swing)
+    turns = run[1..max(run.size - 1, 1)].filter(
+      i => swings.first()?.first() == i or swings.any(swing => swing.last() == i)
+    )
+
+    for turn in turns {
+      for order in [run, run.reversed()] {
+        for k, i in order {
+          past = k - (order.find(turn) else panic("it's in the run"))
+          furthest = if order.last_items(2).has(i) { 4 } else { 1 }
+          if not (suspects.has(i) and -2 <= past <= furthest) { continue }
+
+          var good = List<Size>()
+          for j in order[..k].last_items(3) {
+            if suspects.has(j) and not cleared.has(j) { good.clear() } else { good.push(j) }
+          }
+
+          if @follows(i, good, values, margin) { cleared.push_unique(i) }
+        }
+      }
+    }
+  }
+
+  cleared
+}
+
+// Whether a sample carries on from those of `good`, which lead up to it.
+fn Outcome.follows(self, i: Size, good: [Size], values: [F64], margin: F64) -> Bool {
+  pressure = @given.pressure
+  near = good.last() else return false
+  far = good.last_where(
+    j => 3.0 * (pressure[j] - pressure[near]).abs() > (pressure[i] - pressure[near]).abs()
+  ) else return false
+
+  gradient = (values[far] - values[near]) / (pressure[far] - pressure[near])
+  furthest = values[near] + 2.0 * gradient * (pressure[i] - pressure[near])
+  min(values[near], furthest) - margin <= values[i] <= max(values[near], furthest) + margin
+}
+
 // `spike` and `jump` are each a margin, and what's added to it for each second.
 fn Outcome.judge(
   self,
@@ -127,8 +181,11 @@ fn Outcome.judge(
   values: [F64],
   spike: (F64, F64),
   jump: (F64, F64),
+  minds_turns: Bool = true,
 ) -> Verdict {
-  var spikes = @spikes(samples, values, spike.0, spike.1)
+  suspects = @spikes(samples, values, spike.0, spike.1)
+  cleared = if minds_turns { @cleared(samples, suspects, values, spike.0) } else { [] }
+  var spikes = suspects.filter(i => not cleared.has(i))
   good = samples.filter(i => not spikes.has(i))
   var jumps =
     List.filled_by(max(good.size - 1, 0), k => Jump { before: good[k], after: good[k + 1] })
@@ -148,7 +205,7 @@ fn Outcome.judge(
     }
   }
 
-  Verdict { spikes: spikes.sorted(), jumps: jumps + hidden }
+  Verdict { spikes: spikes.sorted(), jumps: jumps + hidden, cleared }
 }
 
 fn Outcome.is_jump(self, step: Jump, values: [F64], allowed: (F64, F64)) -> Bool {
@@ -160,7 +217,7 @@ fn Outcome.is_jump(self, step: Jump, values: [F64], allowed: (F64, F64)) -> Bool
 fn Outcome.judge_sensors(edit self) {
   Settings { temperature_spike, conductivity_spike, max_warming, .. } = @settings
   placed = @all().filter(i => @given.time[i].is_finite() and -5.0 <= @given.pressure[i])
-  @pressure = @judge(placed, @given.pressure, (1.0, 0.5), (5.0, 0.5))
+  @pressure = @judge(placed, @given.pressure, (1.0, 0.5), (5.0, 0.5), minds_turns: false)
 
   located = placed.filter(i => not @pressure.spikes.has(i))
   @temperature = @judge(
@@ -179,11 +236,16 @@ fn Outcome.judge_sensors(edit self) {
 }
 
 test "the spikes are those that a plain search finds" (seed: u32) {
-  outcome = Outcome.new(seed)
+  outcome = each(Outcome.new(seed), Outcome.of(Voyage.zigzag(seed)))
   (all, flags) = (outcome.all(), outcome.report.flags)
   expect all.filter(i => flags[i].pressure is :spike) == outcome.pressure.spikes
   expect all.filter(i => flags[i].temperature is :spike) == outcome.temperature.spikes
   expect all.filter(i => flags[i].conductivity is :spike) == outcome.conductivity.spikes
+}
+
+test "many zigzags have readings that a turn clears, and others that are spikes" {
+  verdicts = List.filled_by(100, seed => Outcome.of(Voyage.zigzag(seed)).temperature)
+  expect verdicts.count(each => not each.cleared.is_empty() and not each.spikes.is_empty()) >= 30
 }
 
 // The later tests take the report's flags as they are.

@@ -2,7 +2,7 @@
 
 import random
 
-import ./missions { Samples, true_temperature }
+import ./missions { Mission, Samples, true_temperature }
 import ./seawater
 import ./sensors { Correction }
 import ./settings { Settings }
@@ -18,6 +18,25 @@ pub fn Voyage.new(seed: Int) -> Voyage {
   known = some_known(edit rng, settings)
   smoothing = [0, 0, 1, 2, 7, 50][rng.below(6)]
   Voyage { samples, settings: Settings { ..settings, max_lag_error, known, smoothing } }
+}
+
+// Few voyages turn in the thermocline with samples far apart. This kind always does.
+pub fn Voyage.zigzag(seed: Int) -> Voyage {
+  var rng = random.new(seed)
+  settings = Settings { ..some_settings(edit rng), max_gap: one_of(edit rng, [30.0, 90.0]) }
+  var samples = Mission {
+    dives: 8,
+    wait: one_of(edit rng, [0.0, 20.0]),
+    top: one_of(edit rng, [10.0, 22.0]),
+    bottom: 28.0,
+    interval: one_of(edit rng, [10.0, 20.0]),
+    jitter: 0.4,
+    lag: 1.5,
+    seed,
+  }.fly()
+
+  for _ in 0..rng.below(15) { damage(edit samples, edit rng) }
+  Voyage { samples, settings }
 }
 
 fn some_known(edit rng: random.Rng, settings: Settings) -> Correction {
