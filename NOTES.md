@@ -26,6 +26,8 @@ None.
 - Times needn't be in order. The fewest samples that spoil the order are flagged, and of two with the same time the first is kept. Samples are never sorted.
 - A spike is one or two readings that stand clear of most of their four nearest neighbors. Neighbors count in twos, one on each side, and only within `max_gap` of it, with no gap between.
 - Each of the two readings at an end of the record or of a gap is also a spike if it stands clear of the next good one further in, by the usual allowance plus twice what the slope beyond that one explains. That takes four readings with no gap. A true step just there is flagged too.
+- For the spike test, a *turn* is a top or a bottom, by `min_span`, among a sensor's readings with no gap, and isn't the first or last of them. Each turn is approached from before and then from after. A temperature or conductivity that would be a spike is good if it follows the trend behind it, and is from two readings short of the turn to one past it. The last two before an end or a gap may be up to four past. One that's cleared counts as good for the next.
+- That trend runs from the reading just behind to the first of the next two whose pressure differs from it by more than a third of the distance to be carried. There's none if a spike comes first.
 - Pressure's allowance for a spike is 1 dbar, plus 0.5 dbar for each second between the readings.
 - After a sensor's spike test, a *jump* is a change between neighboring good readings, with no gap between them, of more than: 5 dbar plus 0.5 dbar a second, `temperature_spike` plus `max_warming` a second, or `conductivity_spike` plus a tenth of `max_warming` a second.
 - A sensor's jumps are taken in order. If the next goes the other way, and the good readings just outside the two are at most `max_gap` apart, the good ones between are a *burst*. They're flagged as spikes, and both jumps are used up. If there's then a jump between the two good readings, it's one that's left, and isn't paired with another. A burst of temperature or conductivity may have a jump in pressure inside it.

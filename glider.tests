@@ -1109,7 +1109,9 @@ test "a turn in the thermocline has no spike, and its salinity improves" {
   (before, after) =
     (worst_salinity(measured, profiled(report)), worst_salinity(samples, profiled(report)))
   expect after < before
-  if interval == 20.0 { expect before.is_near(0.10, 0.005) and after < 0.05 }
+  if interval == 20.0 {
+    expect before.is_near(0.10, 0.005) and after < 0.05 and report.applied.lag.is_near(1.9, 0.05)
+  }
 }
 
 test "a wild reading at a turn in the thermocline is the only spike" {
@@ -1191,4 +1193,27 @@ test "one or two wild readings at a turn are spikes" (seed: u32) {
 
 test "the second of two wild readings isn't taken for the trend that the first interrupts" {
   expect_wild_readings_found(180588481)
+}
+
+test "a peak that would be cleared at a turn is a spike where the glider doesn't turn" {
+  var samples = sparse_turns.fly()
+  samples.pressure = samples.time.map(time => 0.15 * time)
+  expect spikes_in(clean_samples(edit samples)) == [22, 23, 70, 71, 118, 119]
+}
+
+// README.md gives the next two as limits.
+test "at a turn in the thermocline, a reading may be 3 °C wrong and pass" {
+  (error, count) = each((3.0, 0), (4.0, 1))
+  var samples = sparse_turns.fly()
+  samples.temperature[22] -= error
+  expect spikes_in(clean_samples(edit samples)).size == count
+}
+
+test "sparser turns in the thermocline have their salinity made worse, and then get spikes" {
+  measured = Mission { ..sparse_turns, interval: 25.0 }.fly()
+  var samples = copy measured, sparser = Mission { ..sparse_turns, interval: 30.0 }.fly()
+  among = profiled(clean_samples(edit samples))
+  expect worst_salinity(measured, among).is_near(0.14, 0.005)
+  expect worst_salinity(samples, among).is_near(0.23, 0.005)
+  expect spikes_in(clean_samples(edit sparser)).size == 6
 }

@@ -32,6 +32,18 @@ pub fn Gaps.and_before(self, jumps: [Size]) -> Gaps {
   Gaps { max_gap: @max_gap, last_jump }
 }
 
+// Splits `samples` at each gap.
+pub fn Gaps.runs(self, time: [F64], samples: [Size]) -> List<[Size]> {
+  var runs = List<[Size]>(), start = 0
+  for k in 1..=samples.size {
+    if k < samples.size and @are_joined(time, samples[k - 1], samples[k]) { continue }
+    runs.push(samples[start..k])
+    start = k
+  }
+
+  runs
+}
+
 // Whether two samples, in either order, have no gap between them.
 pub fn Gaps.are_joined(self, time: [F64], a: Size, b: Size) -> Bool {
   (time[b] - time[a]).abs() <= @max_gap and @last_jump[max(a, b)] <= min(a, b)

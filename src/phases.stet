@@ -163,7 +163,7 @@ fn Flight.add_stretch(
 
 // Cuts a series of pressures at each extreme that's followed by a retreat of at least `min_span`.
 // Smaller wiggles, from noise or waves, don't count as turns.
-fn swings(pressures: [F64], min_span: F64) -> List<Leg> {
+pub fn swings(pressures: [F64], min_span: F64) -> List<Leg> {
   claim are_in_order(result), every swing in result { swing.first <= swing.last < pressures.size }
 
   var swing = first_swing(pressures, min_span) else return []

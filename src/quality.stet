@@ -3,6 +3,7 @@
 import ./gaps { Gaps }
 import ./record { Record }
 import ./settings { Settings }
+import ./turns { Series }
 
 // What's wrong with a reading, if anything. `missing` is NaN or infinite, and only a time can be
 // `out_of_order`.
@@ -154,22 +155,21 @@ pub fn assess(record: Record, settings: Settings) -> Assessment {
 
   time = record.time
   time_gaps = Gaps.new(record.size(), settings.max_gap)
-  for i in judge(time, record.pressure, located(flags), pressure_limits, time_gaps) {
-    flags[i].pressure = :spike
-  }
+  for i in judge_pressure(record, located(flags), time_gaps) { flags[i].pressure = :spike }
 
   gaps = with_jumps(time, record.pressure, located(flags), pressure_limits.jump, time_gaps)
   prove has_no_pressure_jump(record, flags, gaps)
 
+  (temperatures, min_span) = (with_temperature(flags), settings.min_span)
   temperature_limits = Limits.new(settings.temperature_spike, settings.max_warming)
-  for i in judge(time, record.temperature, with_temperature(flags), temperature_limits, gaps) {
+  for i in judge(record, record.temperature, temperatures, temperature_limits, min_span, gaps) {
     flags[i].temperature = :spike
   }
 
   // Nothing is worked out from a change in conductivity, so a jump that's left there is no gap.
   conductivities = select(flags, f => f.is_located() and f.conductivity is :good)
   conductivity_limits = Limits.new(settings.conductivity_spike, settings.max_warming / 10.0)
-  for i in judge(time, record.conductivity, conductivities, conductivity_limits, gaps) {
+  for i in judge(record, record.conductivity, conductivities, conductivity_limits, min_span, gaps) {
     flags[i].conductivity = :spike
   }
 
@@ -266,13 +266,34 @@ fn Limits.new(margin: F64, max_rate: F64) -> Limits {
   Limits { spike: Tolerance { margin }, jump: Tolerance { margin, per_second: max_rate } }
 }
 
-// Returns the samples whose values are spikes, or are in bursts among the rest.
-fn judge(time: [F64], values: [F64], samples: [Size], limits: Limits, gaps: Gaps) -> List<Size> {
+// Returns the samples whose pressures are spikes, or are in bursts among the rest.
+fn judge_pressure(record: Record, samples: [Size], gaps: Gaps) -> List<Size> {
   claim every i in result { samples.has(i) }
 
-  found = spikes(time, values, samples, limits.spike, gaps)
-  wild = Set.of(found)
-  found + bursts(time, values, samples.filter(i => not wild.has(i)), limits.jump, gaps)
+  found = spikes(record.time, record.pressure, samples, pressure_limits.spike, gaps)
+  found + bursts(record.time, record.pressure, without(samples, found), pressure_limits.jump, gaps)
+}
+
+// The same for temperature or conductivity, where a turn may explain what looks like a spike.
+fn judge(
+  record: Record,
+  values: [F64],
+  samples: [Size],
+  limits: Limits,
+  min_span: F64,
+  gaps: Gaps,
+) -> List<Size> {
+  claim every i in result { samples.has(i) }
+
+  suspects = spikes(record.time, values, samples, limits.spike, gaps)
+  series = Series { record, values, samples, margin: limits.spike.margin }
+  found = series.unexplained(suspects, min_span, gaps)
+  found + bursts(record.time, values, without(samples, found), limits.jump, gaps)
+}
+
+fn without(samples: [Size], unwanted: [Size]) -> List<Size> {
+  set = Set.of(unwanted)
+  samples.filter(i => not set.has(i))
 }
 
 // Returns the samples whose values are spikes.
