@@ -1217,3 +1217,43 @@ test "sparser turns in the thermocline have their salinity made worse, and then 
   expect worst_salinity(samples, among).is_near(0.23, 0.005)
   expect spikes_in(clean_samples(edit sparser)).size == 6
 }
+
+const deep_dives = Mission {
+  ..usual_mission,
+  bottom: 1000.0,
+  sinking: 0.125,
+  rising: 0.125,
+  thermocline: 75.0,
+  noise: 0.002,
+}
+
+fn worst_temperature(samples: Samples, among: [Size], thermocline: F64) -> F64 {
+  errors = among.map(
+    i => (samples.temperature[i] - true_temperature(samples.pressure[i], thermocline)).abs()
+  )
+  errors.max_by(error => error) else panic("there are samples")
+}
+
+fn rms_salinity(samples: Samples, among: [Size]) -> F64 {
+  errors = among.map(i => samples.record().salinity(i) - true_salinity(samples.pressure[i]))
+  (errors.sum(error => error * error) / F64(errors.size)).sqrt()
+}
+
+test "noise doesn't shrink the lag on deep dives, at one sample a second or at four" {
+  measured = Mission { ..deep_dives, interval: each(1.0, 0.25) }.fly()
+  var samples = copy measured
+  report = clean_samples(edit samples)
+  expect report.source == :estimated and report.applied.lag.is_near(1.5, 0.1)
+
+  among = profiled(report)
+  expect worst_temperature(samples, among, deep_dives.thermocline) < 0.06
+  expect rms_salinity(measured, among).is_near(0.0064, 0.00005)
+  expect rms_salinity(samples, among) < rms_salinity(measured, among)
+}
+
+test "noise on deep dives isn't taken for a lag or stored heat" {
+  measured = Mission { ..deep_dives, lag: 0.0, heat_fraction: 0.0, interval: each(1.0, 0.25) }.fly()
+  var samples = copy measured
+  _ = clean_samples(edit samples)
+  expect is_unchanged(samples, measured)
+}
