@@ -1257,3 +1257,45 @@ test "noise on deep dives isn't taken for a lag or stored heat" {
   _ = clean_samples(edit samples)
   expect is_unchanged(samples, measured)
 }
+
+// Cleans one dive and its climb, and expects the true sensors and truer salinity.
+fn expect_noise_does_no_harm(mission: Mission) {
+  measured = Mission { ..mission, dives: 1 }.fly()
+  var samples = copy measured
+  report = clean_samples(edit samples, any_pair)
+  expect report.applied.lag.is_near(mission.lag, 0.1)
+  expect report.estimated.heat_fraction.is_near(mission.heat_fraction, 0.015)
+  expect rms_salinity(samples, profiled(report)) < rms_salinity(measured, profiled(report))
+}
+
+test "the correction doesn't depend on how much even water there is" (seed: u32) {
+  var rng = random.new(seed)
+  interval = one_of(edit rng, [0.125, 0.25, 1.0, 2.0, 4.0])
+  expect_noise_does_no_harm(Mission {
+    ..deep_dives,
+    bottom: 150.0 + 1000.0 * interval * rng.float(),
+    interval,
+    jitter: one_of(edit rng, [0.0, 0.2]),
+    lag: one_of(edit rng, [0.6, 1.5, 2.5]),
+    heat_fraction: one_of(edit rng, [0.0, 0.08]),
+    noise: one_of(edit rng, [0.0005, 0.002, 0.003]),
+    seed,
+  })
+}
+
+test "nor does it in the deepest trench" {
+  expect_noise_does_no_harm(Mission {
+    ..deep_dives,
+    bottom: 11_000.0,
+    interval: each(0.25, 1.0, 10.0),
+  })
+}
+
+// The few readings that show a change there are all that stands between the fit and the noise.
+test "noise isn't taken for slow sensors where pairs barely reach the thermocline" (seed: u32) {
+  var rng = random.new(seed)
+  var samples = Mission { noise: one_of(edit rng, [0.002, 0.01, 0.05]), seed }.fly()
+  switch_off_climbs(edit samples, above: 32.0 + 12.0 * rng.float())
+  estimated = clean_samples(edit samples).estimated
+  expect estimated.lag < 0.5 and estimated.heat_fraction < 0.02
+}
