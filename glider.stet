@@ -14,6 +14,7 @@ import ./src/seawater
 import ./src/sensors { Correction }
 import ./src/settings { Setting, Settings }
 import ./src/spread
+import ./src/thermometer { Warming }
 import ./src/trials
 
 // One dive or climb.
@@ -149,8 +150,9 @@ export fn clean(
   // No proposal is turned down if it would remove that much.
   claim if succeeds and result.applied.is_nothing() and not result.proposed.is_nothing() {
     given = Record { time, pressure, temperature: old temperature, conductivity: old conductivity }
-    Survey { flags, gaps, paired, .. } = survey(given, settings)
-    tried = disagreement(sensors.correct(given, flags, result.proposed, gaps).of(given), paired)
+    Survey { flags, warming, gaps, paired, .. } = survey(given, settings)
+    readings = sensors.correct(given, flags, warming, result.proposed, gaps)
+    tried = disagreement(readings.of(given), paired)
     not trials.removes(result.before.overall, tried.overall, settings.min_improvement)
   }
 
@@ -158,8 +160,8 @@ export fn clean(
   // two of those, it's infinite.
   claim if succeeds {
     given = Record { time, pressure, temperature: old temperature, conductivity: old conductivity }
-    Survey { flags, gaps, paired, .. } = survey(given, settings)
-    identical(result.lag_error, spread.lag_error(given, flags, gaps, paired))
+    Survey { flags, warming, paired, .. } = survey(given, settings)
+    identical(result.lag_error, spread.lag_error(given, flags, warming, paired))
       and (result.pair_count >= 2 or result.lag_error == F64.infinity())
   }
 
@@ -184,8 +186,9 @@ export fn clean(
     if result.applied.is_nothing() {
       quality.are_uncorrected(result.flags)
     } else {
-      assessed = quality.assess(given, settings)
-      expected = sensors.correct(given, assessed.flags, result.applied, assessed.temperature_gaps)
+      Assessment { flags, temperature_gaps, .. } = quality.assess(given, settings)
+      warming = thermometer.warming(given, flags, temperature_gaps)
+      expected = sensors.correct(given, flags, warming, result.applied, temperature_gaps)
       identical(temperature, expected.temperature)
         and identical(conductivity, expected.conductivity)
         and result.flags == expected.flags
@@ -249,12 +252,14 @@ export fn clean(
   if settings.first_invalid() is some(setting) { fail :bad_setting(setting) }
 
   measured = Record { time, pressure, temperature, conductivity }
-  Survey { flags, gaps, flight, paired, outliers, counted_pairs } = take survey(measured, settings)
+  Survey { flags, warming, gaps, flight, paired, outliers, counted_pairs } =
+    take survey(measured, settings)
   before = disagreement(measured, paired)
-  lag_error = spread.lag_error(measured, flags, gaps, paired)
+  lag_error = spread.lag_error(measured, flags, warming, paired)
   source = proposals.source(counted_pairs, lag_error, settings)
   held_lag = if source is :refitted { some(settings.known.lag) } else { none }
-  Fit { estimated, refitted } = fitting.fit(measured, flags, gaps, paired, settings, held_lag)
+  Fit { estimated, refitted } =
+    fitting.fit(measured, flags, warming, gaps, paired, settings, held_lag)
   proposed = match source {
     :nothing => Correction {}
     :estimated => estimated
@@ -278,8 +283,17 @@ export fn clean(
     source,
   }
 
-  best =
-    trials.best(measured, report.flags, gaps, paired, proposed, source.manner(), before, settings)
+  best = trials.best(
+    measured,
+    report.flags,
+    warming,
+    gaps,
+    paired,
+    proposed,
+    source.manner(),
+    before,
+    settings,
+  )
   trial = best else {
     report.profiles = binned(measured, report.flags, flight, settings)
     return report
@@ -300,6 +314,7 @@ export fn clean(
 // What's decided from the readings as they were measured, before any correction.
 data Survey {
   flags: List<Flags>,
+  warming: Warming,
   // The gaps for correcting and comparing.
   gaps: Gaps,
   flight: Flight,
@@ -314,7 +329,8 @@ fn survey(record: Record, settings: Settings) -> Survey {
   var paired = pairs.find(record, flags, temperature_gaps, flight, settings)
   counted_pairs = paired.count(pair => pair.counts(record.pressure, settings.min_span))
   outliers = pairs.remove_outliers(edit paired, record, settings.outlier_floor)
-  Survey { flags, gaps: temperature_gaps, flight, paired, outliers, counted_pairs }
+  warming = thermometer.warming(record, flags, temperature_gaps)
+  Survey { flags, warming, gaps: temperature_gaps, flight, paired, outliers, counted_pairs }
 }
 
 fn binned(record: Record, flags: [Flags], flight: Flight, settings: Settings) -> List<Profile> {

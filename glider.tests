@@ -848,8 +848,8 @@ test "a right correction is turned down if a wave makes it raise the disagreemen
   expect report.source == :known and report.proposed == usual_sensors
   expect report.applied == Correction {} and is_unchanged(samples, measured)
 
-  Survey { flags, gaps, paired, .. } = survey(measured.record(), Settings {})
-  readings = sensors.correct(measured.record(), flags, usual_sensors, gaps)
+  Survey { flags, warming, gaps, paired, .. } = survey(measured.record(), Settings {})
+  readings = sensors.correct(measured.record(), flags, warming, usual_sensors, gaps)
   expect report.before.overall.is_near(0.040, 0.0005) and report.after == report.before
   expect disagreement(readings.of(measured.record()), paired).overall.is_near(0.059, 0.0005)
 }

@@ -23,6 +23,7 @@ import ./search { extra_narrowings, minimize }
 import ./seawater
 import ./sensors { Correction, Wall }
 import ./settings { Settings }
+import ./thermometer { Warming }
 
 // The search for heat_time begins at this many seconds. A faster wall would pass for a lag.
 const min_heat_time = 0.5
@@ -54,6 +55,7 @@ pub data Fit { estimated: Correction, refitted: Correction? }
 pub fn fit(
   record: Record,
   flags: [Flags],
+  warming: Warming,
   gaps: Gaps,
   pairs: [Pair],
   settings: Settings,
@@ -63,7 +65,7 @@ pub fn fit(
     result.refitted is some(refitted) and identical(refitted.lag, lag)
   }
 
-  var model = Model.new(record, flags, pairs, gaps)
+  var model = Model.new(record, flags, warming, pairs)
   shortest = min(min_heat_time, settings.max_heat_time)
 
   // Walls that are slower than the longest run of samples all look much alike, so aren't searched.
@@ -105,10 +107,10 @@ type Terms = [F64; 4]
 type Products = [[F64; 4]; 4]
 
 type Model {
-  // The samples that have a temperature. The next three lists have an item for each.
+  // The samples that have a temperature. The lists up to salinity_per_degree have an item for each.
   samples: List<Size>,
   temperature: List<F64>,
-  warming: List<F64>,
+  warming: Warming,
   salinity_per_degree: List<F64>,
   // Salinity's terms at every sample of the record. Only those that have a salinity are read.
   salinity_terms: List<Terms>,
@@ -119,16 +121,15 @@ type Model {
   costs: List<Cost> = [],
 }
 
-fn Model.new(record: Record, flags: [Flags], pairs: [Pair], gaps: Gaps) -> Model {
+fn Model.new(record: Record, flags: [Flags], warming: Warming, pairs: [Pair]) -> Model {
   samples = quality.with_temperature(flags)
-  warming = sensors.warming(record, samples, gaps)
   salinity_per_degree = samples.map(i => salinity_slope(record, i))
 
   var temperature_terms = List.filled(record.size(), [0.0; 4])
   var salinity_terms = List.filled(record.size(), [0.0; 4])
   for k, i in samples {
-    temperature_terms[i] = [record.temperature[i], warming[k], 0.0, 0.0]
-    salinity_terms[i] = [record.salinity(i), salinity_per_degree[k] * warming[k], 0.0, 0.0]
+    temperature_terms[i] = [record.temperature[i], warming.rates[k], 0.0, 0.0]
+    salinity_terms[i] = [record.salinity(i), salinity_per_degree[k] * warming.rates[k], 0.0, 0.0]
   }
 
   var temperature_products = [[0.0; 4]; 4], noise_products = [[0.0; 4]; 4]
@@ -219,7 +220,7 @@ fn Model.make_exact_at(
 ) {
   @costs.clear()
   @set_heat_time(correction.heat_time, record.time, gaps)
-  readings = sensors.correct(record, flags, correction, gaps)
+  readings = sensors.correct(record, flags, @warming, correction, gaps)
   factors = factors_of(correction)
   for i in @samples {
     exact = seawater.salinity(readings.conductivity[i], readings.temperature[i], record.pressure[i])
@@ -237,7 +238,7 @@ fn Model.set_heat_time(edit self, heat_time: F64, time: [F64], gaps: Gaps) {
     if k > 0 and gaps.are_joined(time, @samples[k - 1], i) {
       interval = time[i] - time[@samples[k - 1]]
       measured = wall.next_excess(measured, @temperature[k] - @temperature[k - 1], interval)
-      per_lag = wall.next_excess(per_lag, @warming[k] - @warming[k - 1], interval)
+      per_lag = wall.next_excess(per_lag, @warming.rates[k] - @warming.rates[k - 1], interval)
     } else {
       (measured, per_lag) = (0.0, 0.0)
     }

@@ -2,9 +2,9 @@
 
 import ./gaps { Gaps }
 import ./quality { Flags, is_possible_conductivity, is_possible_temperature }
-import ./rates { is_unbroken_slope, rates }
 import ./record { Record }
 import ./seawater
+import ./thermometer { Warming }
 
 // How slow the sensors are.
 pub data Correction {
@@ -76,7 +76,13 @@ spec fn run_start(time: [F64], samples: [Size], k: Int, gaps: Gaps) -> Int {
 
 // Returns the record's readings with a correction applied. The record is left as it is, so that the
 // correction can be judged first.
-pub fn correct(record: Record, flags: [Flags], correction: Correction, gaps: Gaps) -> Readings {
+pub fn correct(
+  record: Record,
+  flags: [Flags],
+  warming: Warming,
+  correction: Correction,
+  gaps: Gaps,
+) -> Readings {
   claim if flags.size == record.size() and quality.are_uncorrected(flags) {
     result.are_explained(record)
   }
@@ -87,13 +93,11 @@ pub fn correct(record: Record, flags: [Flags], correction: Correction, gaps: Gap
   claim correction.lag > 0.0 or identical(result.temperature[..], record.temperature)
   claim correction.heat_fraction > 0.0 or identical(result.conductivity[..], record.conductivity)
 
-  // A temperature moves by the lag times a rate that wasn't measured across a gap. It stays as it
-  // was only if that would be impossible.
+  // A temperature moves by the lag times its rate of warming. It stays as it was only if that would
+  // be impossible.
   claim if correction.lag > 0.0 and flags.size == record.size() {
-    usable = quality.with_temperature(flags)
-    every k, rate in warming(record, usable, gaps) {
-      is_unbroken_slope(rate, k, record.time, record.temperature, usable, gaps)
-        and result.is_moved(record, usable[k], correction.lag * rate)
+    every k, i in quality.with_temperature(flags) {
+      k < warming.rates.size and result.is_moved(record, i, correction.lag * warming.rates[k])
     }
   }
 
@@ -117,19 +121,18 @@ pub fn correct(record: Record, flags: [Flags], correction: Correction, gaps: Gap
 
   // A thermometer trails the water by its time constant times its own rate of change.
   if correction.lag > 0.0 {
-    warmings = warming(record, samples, gaps)
-    for k, rate in warmings {
+    for k, i in samples {
+      invariant k <= warming.rates.size
       invariant quality.have_same_qualities(readings.flags, flags)
       invariant flags.size != record.size() or every j in 0..k {
-        readings.is_moved(record, samples[j], correction.lag * warmings[j])
+        readings.is_moved(record, samples[j], correction.lag * warming.rates[j])
       }
 
       invariant flags.size != record.size() or every j in k..samples.size {
         identical(readings.temperature[samples[j]], record.temperature[samples[j]])
       }
 
-      i = samples[k]
-      readings.set_temperature(i, record.temperature[i] + correction.lag * rate)
+      readings.set_temperature(i, record.temperature[i] + correction.lag * warming.rates[k])
     }
   }
 
@@ -171,14 +174,6 @@ fn Readings.set_conductivity(edit self, sample: Size, conductivity: F64, is_unse
 
 // After this many times heat_time, only 5% is left of the heat that the cell held at a gap.
 const settling_times = 3.0
-
-// Over a shorter time than this many seconds, a change in temperature is mostly noise.
-const warming_window = 0.5
-
-// Returns the rate of change of temperature at each of `samples`, in °C per second.
-pub fn warming(record: Record, samples: [Size], gaps: Gaps) -> List<F64> {
-  rates(record.time, record.temperature, samples, warming_window, gaps)
-}
 
 // Returns how much warmer the water is than a wall that follows it with the time constant
 // `heat_time`. `water` and the result have an item for each of `samples`. After a gap, the wall is

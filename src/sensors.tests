@@ -7,7 +7,8 @@ fn corrected(
   settings: Settings = Settings {},
 ) -> Readings {
   assessed = quality.assess(samples.record(), settings)
-  correct(samples.record(), assessed.flags, correction, assessed.temperature_gaps)
+  warming = thermometer.warming(samples.record(), assessed.flags, assessed.temperature_gaps)
+  correct(samples.record(), assessed.flags, warming, correction, assessed.temperature_gaps)
 }
 
 // Returns the largest errors in temperature and in salinity.
@@ -89,7 +90,8 @@ fn corrected_alone(samples: Samples, first: Size, end: Size, max_gap: F64) -> Re
 
   correction = Correction { lag: 1.0, heat_fraction: 0.2, heat_time: 100.0 }
   assessed = quality.assess(record, Settings { max_gap })
-  correct(record, assessed.flags, correction, assessed.temperature_gaps)
+  warming = thermometer.warming(record, assessed.flags, assessed.temperature_gaps)
+  correct(record, assessed.flags, warming, correction, assessed.temperature_gaps)
 }
 
 test "each side of a gap is flagged and corrected as if the other weren't there" (at: u8, gap: u8) {

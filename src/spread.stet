@@ -1,22 +1,21 @@
 // Says how sure the lag is, by how far it moves when some of the pairs are left out. This is the
 // grouped jackknife. A sensor's lag is the same in every pair, and an internal wave's isn't.
 
-import ./gaps { Gaps }
 import ./pairs { Pair }
 import ./quality { Flags }
 import ./record { Record }
-import ./sensors
+import ./thermometer { Warming }
 
 // Neighboring pairs share a profile and often a wave, so they're left out together.
 const max_groups = 10
 
 // Returns the lag's standard error in seconds, which is infinite if the pairs can't show it.
-pub fn lag_error(record: Record, flags: [Flags], gaps: Gaps, pairs: [Pair]) -> F64 {
+pub fn lag_error(record: Record, flags: [Flags], warming: Warming, pairs: [Pair]) -> F64 {
   claim pairs.size >= 2 or result == F64.infinity()
 
   if pairs.size < 2 { return F64.infinity() }
 
-  groups = grouped_sums(record, flags, gaps, pairs)
+  groups = grouped_sums(record, flags, warming, pairs)
   lags = List.filled_by(groups.size, k => best_lag(groups[..k] + groups[k + 1..]))
   if not lags.all(lag => lag.is_finite()) { return F64.infinity() }
 
@@ -29,17 +28,17 @@ pub fn lag_error(record: Record, flags: [Flags], gaps: Gaps, pairs: [Pair]) -> F
 // These are the sums of t × w and of w², over a group's matches.
 data Sums { products: F64 = 0.0, squares: F64 = 0.0 }
 
-fn grouped_sums(record: Record, flags: [Flags], gaps: Gaps, pairs: [Pair]) -> List<Sums> {
+fn grouped_sums(record: Record, flags: [Flags], warming: Warming, pairs: [Pair]) -> List<Sums> {
   samples = quality.with_temperature(flags)
-  var warming = List.filled(record.size(), 0.0)
-  for k, rate in sensors.warming(record, samples, gaps) { warming[samples[k]] = rate }
+  var rates = List.filled(record.size(), 0.0)
+  for k, rate in warming.rates { rates[samples[k]] = rate }
 
   count = min(pairs.size, max_groups)
   var groups = List.filled(count, Sums {})
   for k, pair in pairs {
     edit sums = groups[k * count / pairs.size]
     for each in pair.temperatures {
-      per_lag = each.difference(i => warming[i])
+      per_lag = each.difference(i => rates[i])
       sums.products += each.difference(i => record.temperature[i]) * per_lag
       sums.squares += per_lag * per_lag
     }

@@ -6,6 +6,7 @@ import ./quality { Flags }
 import ./record { Record }
 import ./sensors { Correction, Readings }
 import ./settings { Settings }
+import ./thermometer { Warming }
 
 // A correction, the readings that it gives, and how much the pairs then disagree.
 pub data Trial { correction: Correction, readings: Readings, disagreement: Disagreement }
@@ -19,6 +20,7 @@ pub type Manner = by_halves | whole
 pub fn best(
   record: Record,
   flags: [Flags],
+  warming: Warming,
   gaps: Gaps,
   pairs: [Pair],
   proposed: Correction,
@@ -43,7 +45,7 @@ pub fn best(
   // The readings are those of the correction that's reported.
   claim if result is some(trial) {
     trial.correction.is_part_of(proposed)
-      and identical(trial.readings, sensors.correct(record, flags, trial.correction, gaps))
+      and identical(trial.readings, sensors.correct(record, flags, warming, trial.correction, gaps))
   }
 
   // A proposal that isn't split is applied just as it is, and only if it removes enough.
@@ -54,7 +56,7 @@ pub fn best(
 
   // A proposal is never refused if it removes enough of the disagreement.
   claim if result is none and (proposed.lag > 0.0 or proposed.heat_fraction > 0.0) {
-    readings = sensors.correct(record, flags, proposed, gaps)
+    readings = sensors.correct(record, flags, warming, proposed, gaps)
     after = disagreement(readings.of(record), pairs).overall
     not removes(before.overall, after, settings.min_improvement)
   }
@@ -68,7 +70,7 @@ pub fn best(
   for correction in candidates {
     if correction.is_nothing() { continue }
 
-    trial = run(record, flags, pairs, correction, gaps)
+    trial = run(record, flags, warming, pairs, correction, gaps)
     to_beat = best?.disagreement else before
     if is_improvement(trial.disagreement.overall, to_beat.overall, settings.min_improvement) {
       best = trial
@@ -78,8 +80,15 @@ pub fn best(
   best
 }
 
-fn run(record: Record, flags: [Flags], pairs: [Pair], correction: Correction, gaps: Gaps) -> Trial {
-  readings = sensors.correct(record, flags, correction, gaps)
+fn run(
+  record: Record,
+  flags: [Flags],
+  warming: Warming,
+  pairs: [Pair],
+  correction: Correction,
+  gaps: Gaps,
+) -> Trial {
+  readings = sensors.correct(record, flags, warming, correction, gaps)
   found = disagreement(readings.of(record), pairs)
   Trial { correction, readings, disagreement: found }
 }

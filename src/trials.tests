@@ -17,6 +17,7 @@ fn chosen(
   best(
     record,
     flags,
+    thermometer.warming(record, flags, temperature_gaps),
     temperature_gaps,
     pairs,
     proposed,
