@@ -1299,3 +1299,28 @@ test "noise isn't taken for slow sensors where pairs barely reach the thermoclin
   estimated = clean_samples(edit samples).estimated
   expect estimated.lag < 0.5 and estimated.heat_fraction < 0.02
 }
+
+test "the lag is corrected right up to a sharp turn in the thermocline" (seed: u32) {
+  mission = Mission { ..usual_mission, thermocline: 58.0, interval: 0.5, noise: 0.002, seed }
+  var samples = mission.fly()
+  among = profiled(clean_samples(edit samples))
+
+  // A window that spans the turn costs about 0.02 °C, and noise up to as much again.
+  expect worst_temperature(samples, among, mission.thermocline) < 0.04
+}
+
+// README.md gives these as limits.
+test "more noise shrinks the lag" {
+  (noise, lag) = each((0.01, 1.44), (0.02, 1.36), (0.05, 0.92))
+  var samples = Mission { ..deep_dives, noise }.fly()
+  expect clean_samples(edit samples).applied.lag.is_near(lag, 0.04)
+}
+
+test "so does noise that's hidden by coarse readings" {
+  var samples = Mission { ..deep_dives, interval: 0.25 }.fly()
+  for edit temperature in samples.temperature {
+    temperature = (100.0 * temperature).round() / 100.0
+  }
+
+  expect clean_samples(edit samples).applied.lag.is_near(0.9, 0.05)
+}

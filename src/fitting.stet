@@ -13,7 +13,9 @@
 // Salinity is worked out from temperature, so it has the thermometer's noise in it. Correcting for
 // stored heat cancels up to 2 × heat_fraction of that noise's square, whether or not the cell holds
 // any heat. The fit gives no credit for that, or in even water it would always take the most heat
-// that's allowed.
+// that's allowed. That noise can only be estimated, and over a deep dive the margin for it would
+// outweigh real stored heat. So the fit's wall follows steadied temperatures, which have next to
+// none.
 
 import ./gaps { Gaps }
 import ./pairs { Match, Pair, density_per_degree, density_per_salinity }
@@ -65,7 +67,7 @@ pub fn fit(
     result.refitted is some(refitted) and identical(refitted.lag, lag)
   }
 
-  var model = Model.new(record, flags, warming, pairs)
+  var model = Model.new(record, flags, warming, pairs, gaps)
   shortest = min(min_heat_time, settings.max_heat_time)
 
   // Walls that are slower than the longest run of samples all look much alike, so aren't searched.
@@ -109,7 +111,7 @@ type Products = [[F64; 4]; 4]
 type Model {
   // The samples that have a temperature. The lists up to salinity_per_degree have an item for each.
   samples: List<Size>,
-  temperature: List<F64>,
+  steadied: List<F64>,
   warming: Warming,
   salinity_per_degree: List<F64>,
   // Salinity's terms at every sample of the record. Only those that have a salinity are read.
@@ -121,7 +123,14 @@ type Model {
   costs: List<Cost> = [],
 }
 
-fn Model.new(record: Record, flags: [Flags], warming: Warming, pairs: [Pair]) -> Model {
+// Where only a few samples show a change, their noise could pass for any correction. So each half
+// has a cost that's fixed by the thermometer's variance, and doesn't grow with the record. These
+// keep a chance lag under about 0.3 s and a chance heat_fraction under 0.01. With ordinary noise,
+// they're a thousandth of what a thermocline shows.
+const lag_doubt = 2700.0
+const heat_doubt = 1000.0
+
+fn Model.new(record: Record, flags: [Flags], warming: Warming, pairs: [Pair], gaps: Gaps) -> Model {
   samples = quality.with_temperature(flags)
   salinity_per_degree = samples.map(i => salinity_slope(record, i))
 
@@ -135,6 +144,12 @@ fn Model.new(record: Record, flags: [Flags], warming: Warming, pairs: [Pair]) ->
   var temperature_products = [[0.0; 4]; 4], noise_products = [[0.0; 4]; 4]
   for pair in pairs {
     add_products(edit temperature_products, pair.temperatures, temperature_terms)
+  }
+
+  // The stored heat can only cancel the noise that's left in the temperatures which drive it.
+  steadied = warming.steadied(record, samples, gaps)
+  for k, i in samples { temperature_terms[i][0] = steadied[k] }
+  for pair in pairs {
     for k, each in pair.salinities {
       slope = salinity_slope(record, each.sample)
       var from_thermometer = noise(pair.salinities, k, temperature_terms)
@@ -143,9 +158,13 @@ fn Model.new(record: Record, flags: [Flags], warming: Warming, pairs: [Pair]) ->
     }
   }
 
+  variance = warming.noise.sum(noise => noise * noise) / F64(max(samples.size, 1))
+  temperature_products[1][1] += lag_doubt * variance
+  noise_products[0][0] += heat_doubt * variance
+
   Model {
-    temperature: samples.map(i => record.temperature[i]),
     samples,
+    steadied,
     warming,
     salinity_per_degree,
     salinity_terms,
@@ -237,7 +256,7 @@ fn Model.set_heat_time(edit self, heat_time: F64, time: [F64], gaps: Gaps) {
   for k, i in @samples {
     if k > 0 and gaps.are_joined(time, @samples[k - 1], i) {
       interval = time[i] - time[@samples[k - 1]]
-      measured = wall.next_excess(measured, @temperature[k] - @temperature[k - 1], interval)
+      measured = wall.next_excess(measured, @steadied[k] - @steadied[k - 1], interval)
       per_lag = wall.next_excess(per_lag, @warming.rates[k] - @warming.rates[k - 1], interval)
     } else {
       (measured, per_lag) = (0.0, 0.0)

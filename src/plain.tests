@@ -62,6 +62,16 @@ fn Outcome.has_gap(self, a: Size, b: Size, purpose: Purpose = :everything) -> Bo
     or jumps.any(jump => min(a, b) <= jump.before and jump.after <= max(a, b))
 }
 
+fn Outcome.runs(self, samples: [Size], purpose: Purpose) -> List<List<Size>> {
+  var runs = List<List<Size>>()
+  for k, i in samples {
+    if k == 0 or @has_gap(samples[k - 1], i, purpose) { runs.push([]) }
+    runs[runs.size - 1].push(i)
+  }
+
+  runs
+}
+
 // Returns those of `samples` that stand clear of most of their neighbors. Neighbors count in twos,
 // one on each side, and not across a gap. Then it adds those that are wild at the end of a run.
 fn Outcome.spikes(
@@ -128,13 +138,8 @@ fn Outcome.cleared(
   values: [F64],
   margin: F64,
 ) -> List<Size> {
-  var runs = List<List<Size>>(), cleared = List<Size>()
-  for k, i in samples {
-    if k == 0 or @has_gap(samples[k - 1], i) { runs.push([]) }
-    runs[runs.size - 1].push(i)
-  }
-
-  for run in runs {
+  var cleared = List<Size>()
+  for run in @runs(samples, :everything) {
     swings = @swings(run).map(((_, swing)) => swing)
     turns = run[1..max(run.size - 1, 1)].filter(
       i => swings.first()?.first() == i or swings.any(swing => swing.last() == i)
@@ -278,6 +283,50 @@ fn Outcome.walk(self, samples: [Size], k: Size, step: Int, seconds: F64, purpose
   }
 
   at
+}
+
+// Returns the thermometer's noise in a run that has no gap.
+fn Outcome.noise(self, run: [Size]) -> F64 {
+  (time, temperature) = (@given.time, @given.temperature)
+  bends = List.filled_by(max(run.size - 2, 0), k => {
+    (a, b, c) = (run[k], run[k + 1], run[k + 2])
+    between = temperature[a] * (time[c] - time[b]) + temperature[c] * (time[b] - time[a])
+    if time[c] - time[a] > 32.0 {
+      F64.nan()
+    } else {
+      temperature[b] - between / (time[c] - time[a])
+    }
+  })
+
+  products = List.filled_by(max(bends.size - 1, 0), k => bends[k] * bends[k + 1])
+  blocks = products.filter(x => not x.is_nan()).chunks(8).filter(block => block.size == 8)
+  if blocks.size < 4 { return 0.0 }
+
+  quartile = blocks.map(block => -block.sum() / 8.0).sorted_by(x => x)[blocks.size / 4]
+  if quartile > 0.0 { (2.5 * quartile).sqrt() } else { 0.0 }
+}
+
+// Returns the rate of warming at each usable temperature.
+fn Outcome.warming(self) -> List<F64> {
+  var found = List<F64>()
+  for run in @runs(@with_temperature(), :correcting) {
+    least = 40.0 * @noise(run)
+    for k in 0..run.size {
+      first_plain = [0.5, 1.0, 2.0, 4.0, 8.0, 16.0, 32.0, 64.0].first_where(
+        window => [k - 1, k, k + 1].any(j => {
+          0 <= j < run.size
+            and window * @rate(run, @given.temperature, j, window, :correcting).abs() >= least
+        })
+      )
+      found.push(
+        first_plain.map(
+          window => @rate(run, @given.temperature, k, max(window / 2.0, 0.5), :correcting)
+        ) else 0.0
+      )
+    }
+  }
+
+  found
 }
 
 // Returns the runs of located samples that have neither the surface nor a pause in them.
@@ -494,11 +543,10 @@ fn Outcome.plain_lag_error(self) -> F64 {
   (n, g) = (pairs.size, min(pairs.size, 10))
   if n < 2 { return F64.infinity() }
 
+  warming = @warming()
   costs = [-1.0, 0.0, 1.0].map(lag => {
     var lagged = copy @given.temperature
-    for k, i in usable {
-      lagged[i] += lag * @rate(usable, @given.temperature, k, 0.5, :correcting)
-    }
+    for k, i in usable { lagged[i] += lag * warming[k] }
 
     pairs.map(pair => @differences(pair, usable, lagged).sum(x => x * x))
   })
@@ -546,9 +594,9 @@ test "the groups are the plain ones where they differ in size, and leave out the
 fn Outcome.corrected(self, correction: Correction) -> Samples {
   Correction { lag, heat_fraction, heat_time } = correction
   var samples = copy @given
-  usable = @with_temperature()
+  (usable, rates) = (@with_temperature(), @warming())
   for k, i in usable {
-    water = @given.temperature[i] + lag * @rate(usable, @given.temperature, k, 0.5, :correcting)
+    water = @given.temperature[i] + lag * rates[k]
     if -3.0 <= water <= 45.0 { samples.temperature[i] = water }
   }
 
@@ -688,6 +736,12 @@ test "the voyages have every kind of sample and of outcome" {
   outcomes = List.filled_by(100, seed => Outcome.new(seed))
   expect outcomes.count(outcome => not outcome.pressure.jumps.is_empty()) >= 10
   expect outcomes.count(outcome => not outcome.temperature.jumps.is_empty()) >= 10
+
+  // Some have runs whose noise can be told, and others whose noise can't.
+  expect outcomes.count(outcome => {
+    noises = outcome.runs(outcome.with_temperature(), :correcting).map(run => outcome.noise(run))
+    noises.has(0.0) and noises.any(noise => noise > 0.0)
+  }) >= 30
 
   // Some bins that are smoothed have a temperature and no salinity.
   expect outcomes.count(outcome => {

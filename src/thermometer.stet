@@ -1,4 +1,8 @@
-// Measures how fast the thermometer's reading changes.
+// Measures how fast the thermometer's reading changes, without taking its noise for a change.
+//
+// The lag multiplies that rate. Any noise in it is added to the readings, and counts against a lag
+// in every meter of even water, however plainly a thermocline shows one. So a slow change is
+// measured over a long window, and one that can't be told from noise counts as none.
 
 import ./gaps { Gaps }
 import ./quality { Flags }
@@ -9,11 +13,22 @@ import ./record { Record }
 pub data Warming {
   // In °C per second.
   rates: List<F64>,
+  // The noise's standard deviation in °C, which is the same from one gap to the next. It's zero
+  // where it can't be told.
+  noise: List<F64>,
 }
 
 // Over a shorter time than this many seconds, a change in temperature is mostly noise.
 const shortest_window = 0.5
+const windows = [64.0, 32.0, 16.0, 8.0, 4.0, 2.0, 1.0, shortest_window]
 
+// Whether a change in temperature stands well clear of the noise. Salinity is so sensitive to the
+// noise in a rate that half of this ratio would shrink the lag by up to 8%.
+fn is_plain(change: F64, noise: F64) -> Bool { change.abs() >= 40.0 * noise }
+
+// A rate is measured over the window just short of the first that shows a plain change. The first
+// itself may only just reach a step, and would spread that to the even water beside it. With no
+// noise, every rate is over the shortest window.
 pub fn warming(record: Record, flags: [Flags], gaps: Gaps) -> Warming {
   // No rate is measured across a gap.
   claim {
@@ -24,5 +39,83 @@ pub fn warming(record: Record, flags: [Flags], gaps: Gaps) -> Warming {
   }
 
   samples = quality.with_temperature(flags)
-  Warming { rates: rates(record.time, record.temperature, samples, shortest_window, gaps) }
+  var noise = List<F64>()
+  for run in gaps.runs(record.time, samples) { noise.grow_by(run.size, noise_of(record, run)) }
+
+  var found = List.filled(samples.size, 0.0), was_plain = List.filled(samples.size, false)
+  for window in windows {
+    measured = rates(record.time, record.temperature, samples, window, gaps)
+    for k, rate in measured {
+      // Around a sharp turn, a window's ends are alike. A neighbor's window still shows the change.
+      is_now_plain = [k, max(k - 1, 0), min(k + 1, samples.size - 1)].any(j => {
+        is_plain(measured[j] * window, noise[j])
+          and gaps.are_joined(record.time, samples[j], samples[k])
+      })
+
+      if was_plain[k] or (is_now_plain and window == shortest_window) { found[k] = rate }
+      was_plain[k] = is_now_plain
+    }
+  }
+
+  Warming { rates: found, noise }
+}
+
+// Returns the temperatures of `samples`, with each step that isn't plain replaced by what the rates
+// give for it. They're free of noise in even water, but may drift, so only their changes are of
+// use.
+pub fn Warming.steadied(self, record: Record, samples: [Size], gaps: Gaps) -> List<F64> {
+  Record { time, temperature, .. } = record
+  var found = List<F64>(), removed = 0.0
+  for k, i in samples {
+    if k > 0 and gaps.are_joined(time, samples[k - 1], i) {
+      (step, interval) =
+        (temperature[i] - temperature[samples[k - 1]], time[i] - time[samples[k - 1]])
+      if not is_plain(step, @noise[k]) {
+        removed += step - interval * (@rates[k - 1] + @rates[k]) / 2.0
+      }
+    }
+
+    found.push(temperature[i] - removed)
+  }
+
+  found
+}
+
+// The noise's variance is measured in blocks of this many samples, and a run needs this many.
+const block_size = 8
+const min_blocks = 4
+
+// A quarter of the blocks of pure noise show less than this share of its variance.
+const quiet_share = 0.4
+
+// Noise bends neighboring readings opposite ways, and the product of their bends averages minus its
+// variance. Water bends them the same way, except at a step, so this goes by the quieter blocks.
+fn noise_of(record: Record, run: [Size]) -> F64 {
+  var products = List<F64>(), last: F64? = none
+  for k in 1..run.size - 1 {
+    now = bend(record, run[k - 1], run[k], run[k + 1])
+    if last is some(a) and now is some(b) { products.push(a * b) }
+    last = now
+  }
+
+  count = products.size / block_size
+  if count < min_blocks { return 0.0 }
+
+  var variances =
+    List.filled_by(count, n => -products[n * block_size..][..block_size].sum() / F64(block_size))
+  variances.sort_by(x => x)
+  (max(variances[count / 4], 0.0) / quiet_share).sqrt()
+}
+
+// Between neighbors that are more than this many seconds apart, water bends as sharply as noise.
+const max_bend_span = 32.0
+
+// Returns how far a temperature is off the line between its neighbors.
+fn bend(record: Record, before: Size, i: Size, after: Size) -> F64? {
+  Record { time, temperature, .. } = record
+  span = time[after] - time[before]
+  if span > max_bend_span { return none }
+
+  slope = (temperature[after] - temperature[before]) / span
+  temperature[i] - temperature[before] - slope * (time[i] - time[before])
 }

@@ -6,7 +6,7 @@ Disagreement after: 0.003 C, 0.002 in salinity
 
   depth   first profile  second profile
  21.5 m   17.40   34.32   17.39   34.33
- 22.5 m   16.63   34.35   16.59   34.35
+ 22.5 m   16.63   34.35   16.60   34.35
  23.5 m   15.56   34.38   15.58   34.38
  24.5 m   14.41   34.41   14.39   34.42
  25.5 m   13.20   34.45   13.15   34.45
