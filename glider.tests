@@ -1324,3 +1324,34 @@ test "so does noise that's hidden by coarse readings" {
 
   expect clean_samples(edit samples).applied.lag.is_near(0.9, 0.05)
 }
+
+fn only(samples: Samples, kept: [Size]) -> Samples {
+  Samples {
+    time: kept.map(i => samples.time[i]),
+    pressure: kept.map(i => samples.pressure[i]),
+    temperature: kept.map(i => samples.temperature[i]),
+    conductivity: kept.map(i => samples.conductivity[i]),
+  }
+}
+
+test "a dive just after a gap keeps its first sample, which counts toward min_span" {
+  size = each(7, 6)
+  var samples = only(short_dive(), List.filled_by(2 * size, k => k % size))
+  for edit time in samples.time[size..] { time += 1000.0 }
+  report = clean_samples(edit samples, Settings { surface_pressure: 0.0 })
+  expect report.phases == List.filled(2 * size, Phase.dive) and report.profiles.size == 2
+  expect report.profiles.all(profile => counts_of(profile.bins) == List.filled(size, [1, 1, 1]))
+}
+
+test "where the sensor runs only on dives or only on climbs, each is whole" {
+  (direction, first, last) = each((Direction.down, 74.0, 460.0), (Direction.up, 461.0, 943.0))
+  whole = usual_record()
+  var samples = only(whole, during(1, 2880).filter(i => {
+    whole.pressure[i] > 2.0 and (whole.time[i].floor_mod(960.0) <= 460.0) == (direction is :down)
+  }))
+
+  report = clean_samples(edit samples)
+  expect report.phases.all(phase => phase == direction.phase)
+  expect report.profiles.map(p => (p.direction, samples.time[p.first], samples.time[p.last]))
+    == [0.0, 960.0, 1920.0].map(start => (direction, start + first, start + last))
+}

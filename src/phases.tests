@@ -86,7 +86,7 @@ test "each side of a gap that ends a profile has to cover min_span by itself" {
 
 test "no climb is invented where the sensor only runs on dives" {
   flight = split_sparse([3.0, 6.0, 9.0, 12.0, nan, nan, nan, nan, 3.0, 6.0, 9.0, 12.0])
-  expect flight.drawing() == "vvvv.....vvv"
+  expect flight.drawing() == "vvvv....vvvv"
 }
 
 test "a sample with no usable pressure follows the one before it" {
