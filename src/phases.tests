@@ -140,3 +140,47 @@ test "a jump in pressure is a gap, so it gives no speed and what's lost in it is
   expect split_sparse([3.0, 6.0, 9.0, nan, 40.0, 43.0, 46.0]).drawing() == "vvv.vvv"
   expect split_sparse([3.0, 3.0, 3.0, 3.0, 40.0, 40.0, 40.0, 40.0]).legs == []
 }
+
+// Returns pressures that set off from anywhere, perhaps after a wiggle, and then go one way.
+fn some_leg(edit rng: random.Rng) -> List<F64> {
+  sign = if rng.below(2) == 0 { 1.0 } else { -1.0 }
+  var pressure: List<F64> = [40.0 + 0.5 * F64(rng.below(80))]
+  for _ in 0..rng.below(3) { pressure.push(pressure[0] + 0.25 * F64(rng.below(5) - 2)) }
+  for _ in 0..rng.below(10) { pressure.push(pressure[pressure.size - 1] + sign * 1.25) }
+  pressure
+}
+
+test "no sample of a profile is lost to what came before a gap or a jump" (seed: u32) {
+  var rng = random.new(seed), earlier = List<F64>()
+  for _ in 0..1 + rng.below(2) { earlier += some_leg(edit rng) }
+  later = some_leg(edit rng)
+  is_jump = rng.below(2) == 0 and (later[0] - earlier[earlier.size - 1]).abs() > 10.0
+  wait = if is_jump { 0.0 } else { [100.0, 1000.0, 3000.0][rng.below(3)] }
+  time = List.filled_by(
+    earlier.size + later.size,
+    i => 2.0 * F64(i) + if i < earlier.size { 0.0 } else { wait },
+  )
+  gaps = Gaps.new(time.size, 60.0).and_before(if is_jump { [earlier.size] } else { [] })
+  flags = List.filled(time.size, Flags {
+    time: :good,
+    pressure: :good,
+    temperature: :good,
+    conductivity: :good,
+  })
+
+  whole = split(time, earlier + later, flags, gaps, Settings {})
+  for i, phase in split_record(time[earlier.size..], later).phases {
+    expect phase is :stall or whole.phases[earlier.size + i] == phase
+  }
+}
+
+test "a wiggle just after a gap doesn't cost a short profile" {
+  time = [0.0, 2.0, 4.0, 100.0, 102.0, 104.0, 106.0, 108.0, 110.0]
+  flight = split_record(time, [58.0, 59.0, 60.0, 56.5, 56.0, 57.25, 58.5, 59.75, 61.0])
+  expect flight.drawing() == "....vvvvv"
+}
+
+test "a profile after a gap keeps its first sample, even if the gap carried on the one before" {
+  flight = split_sparse([3.0, 6.0, 9.0, nan, nan, nan, nan, 30.0, 27.5, 25.0])
+  expect flight.drawing() == "vvv....^^^"
+}

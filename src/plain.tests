@@ -379,6 +379,27 @@ fn extreme(pressures: [F64], sign: F64) -> Size {
   pressures.find_min_by(pressure => -sign * pressure) else panic("there's a pressure")
 }
 
+// Whether a sample's stretch has a gap before it, and has stayed within min_span of it since.
+fn Outcome.is_just_after_gap(self, sample: Size) -> Bool {
+  stretch = @stretches().first_where(each => each.has(sample)) else panic("it's under water")
+  [_, .., run] = @runs(stretch.filter(i => i <= sample), :everything) else return false
+  run.all(i => (@given.pressure[i] - @given.pressure[sample]).abs() < @settings.min_span)
+}
+
+// The sample at a turn that's just after a gap goes to the next swing, if it's moving that way.
+fn Outcome.swings_after_gaps(self, stretch: [Size], speeds: [F64]) -> List<(F64, List<Size>)> {
+  var swings = @swings(stretch)
+  for n in 1..swings.size {
+    turn = swings[n - 1].1.last() else panic("a swing has a sample")
+    if @is_just_after_gap(turn) and swings[n].0 * speeds[turn] >= @settings.min_speed {
+      _ = swings[n - 1].1.pop()
+      swings[n].1.insert(0, turn)
+    }
+  }
+
+  swings
+}
+
 // Returns the parts of a swing that lie between the gaps which no profile may span.
 fn Outcome.parts(self, sign: F64, swing: [Size]) -> List<(F64, List<Size>)> {
   starts = swing.filter(i => {
@@ -399,9 +420,17 @@ fn Outcome.plain_flight(self) -> (List<Phase>, List<Leg>) {
   }
 
   var legs = List<Leg>()
-  swings = @stretches().flat_map(stretch => @swings(stretch))
+  swings = @stretches().flat_map(stretch => @swings_after_gaps(stretch, speeds))
   for (sign, swing) in swings.flat_map(((sign, whole)) => @parts(sign, whole)) {
-    moving = swing.filter(i => sign * speeds[i] >= @settings.min_speed)
+    var moving = swing.filter(i => sign * speeds[i] >= @settings.min_speed)
+
+    // Just after a gap, one that's too short has a second chance, from its extreme.
+    if moving is [first, .., last]
+        and sign * (pressure[last] - pressure[first]) < @settings.min_span
+        and @is_just_after_gap(first) {
+      moving.remove_range(0, extreme(moving.map(i => pressure[i]), -sign))
+    }
+
     if moving is [first, .., last]
         and sign * (pressure[last] - pressure[first]) >= @settings.min_span {
       legs.push(Leg { direction: if sign > 0.0 { :down } else { :up }, first, last })
