@@ -20,6 +20,7 @@ None.
 14. Smoothing changes nothing but the values in bins. The arrays that go out, and the rest of the report, are the same for any `smoothing`.
 15. No bin takes anything from another profile, a stall or a reading that's flagged as bad.
 16. No conductivity under 0.002 S/m is flagged as good, or has any part in the correction or the bins.
+17. A profile doesn't lose its first sample to a gap before it.
 
 ## Other rules
 - A reading is out of range unless pressure is -5 to 12,000 dbar, temperature is -3 to 45 °C, and conductivity is 0.002 to 10 S/m.
@@ -36,6 +37,8 @@ None.
 - A sample's temperature is used only if its time and pressure are good, and its conductivity only if its temperature is good too.
 - A profile never runs through the surface, so it begins or ends at `surface_pressure`.
 - A profile may span a gap only if pressure moved its way by at least `min_speed` for each second of the gap, and that then counts toward `min_span`. Any other gap ends it. Profiles on either side of a gap are still paired, up to `max_pause`.
+- The sample at a turn ends a profile, or is a stall. But if pressure has stayed within `min_span` of it since a gap, the glider may have turned in the gap. Then it begins the next profile, if it's moving that way, and counts toward `min_span`.
+- If a wiggle just after a gap would leave a profile short of `min_span`, the profile begins at the wiggle's extreme, as at a record's start.
 - A sample with no good time or pressure takes the label of the last one that has them, even just after a profile's last sample. At either end of the record, or in a gap, it's a stall, unless the gap begins and ends at the surface.
 - Bins leave out stalls and flagged readings. A bin's salinity is the mean of its samples' salinities.
 - A window for `smoothing` goes by depth alone, as a bin does. Empty bins count toward its width, and it takes readings from both sides of them, or of a gap that the profile spans.

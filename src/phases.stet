@@ -123,7 +123,8 @@ fn Flight.add_stretch(
   claim @stalls_are_slow(samples, speeds, settings.min_speed)
   claim @keeps_going(samples, time, pressure, gaps, settings.min_speed)
 
-  whole = swings(samples.map(i => pressure[i]), settings.min_span)
+  turned = swings(samples.map(i => pressure[i]), settings.min_span)
+  whole = begin_after_gaps(turned, time, pressure, samples, speeds, gaps, settings)
   found = cut_at_gaps(whole, time, pressure, samples, gaps, settings.min_speed)
   for n, swing in found {
     invariant @is_consistent(pressure, settings.min_span)
@@ -131,15 +132,16 @@ fn Flight.add_stretch(
     invariant n == found.size or @is_blank_from(samples[found[n].first])
 
     direction = swing.direction
+    start = swing.start(time, pressure, samples, speeds, gaps, settings)
     var moving = List<Size>()
-    for k in swing.first..swing.last + 1 {
+    for k in start..swing.last + 1 {
       invariant are_increasing(moving)
-      invariant every j in swing.first..k {
+      invariant every j in start..k {
         moving.has(samples[j]) == (speeds[j] * direction.sign >= settings.min_speed)
       }
 
       invariant every i in moving {
-        any j in swing.first..k { samples[j] == i }
+        any j in start..k { samples[j] == i }
       }
 
       if speeds[k] * direction.sign >= settings.min_speed { moving.push(samples[k]) }
@@ -205,6 +207,84 @@ fn first_swing(pressures: [F64], min_span: F64) -> Leg? {
   }
 
   none
+}
+
+// A turn's sample ends a swing. But where the glider turned in a gap, that sample is the first that
+// was seen of the next swing, so this moves it there. The swings' ends are indexes into `samples`.
+fn begin_after_gaps(
+  turned: [Leg],
+  time: [F64],
+  pressure: [F64],
+  samples: [Size],
+  speeds: [F64],
+  gaps: Gaps,
+  settings: Settings,
+) -> List<Leg> {
+  proved require are_in_order(turned),
+    every swing in turned { swing.first <= swing.last < samples.size }
+  claim are_in_order(result), every swing in result { swing.first <= swing.last < samples.size }
+
+  var found = List<Leg>(), moved: Size? = none
+  for n, swing in turned {
+    invariant are_in_order(found), every done in found { done.first <= done.last < samples.size }
+    invariant if moved is some(turn) { n > 0 and turn == turned[n - 1].last }
+    invariant n == turned.size or every done in found { done.last < (moved else turned[n].first) }
+
+    (first, turn) = (moved else swing.first, swing.last)
+    is_next_way = n + 1 < turned.size and -speeds[turn] * swing.direction.sign >= settings.min_speed
+    if is_next_way
+        and is_just_after_gap(samples[..=turn], time, pressure, gaps, settings.min_span) {
+      if first < turn { found.push(Leg { ..swing, first, last: turn - 1 }) }
+      moved = turn
+    } else {
+      found.push(Leg { ..swing, first })
+      moved = none
+    }
+  }
+
+  found
+}
+
+// Whether the glider has made no more than a wiggle between a gap and the last of `samples`.
+fn is_just_after_gap(
+  samples: [Size],
+  time: [F64],
+  pressure: [F64],
+  gaps: Gaps,
+  min_span: F64,
+) -> Bool {
+  for k in reverse 1..samples.size {
+    if (pressure[samples[k]] - pressure[samples[samples.size - 1]]).abs() >= min_span { break }
+    if not gaps.are_joined(time, samples[k - 1], samples[k]) { return true }
+  }
+
+  false
+}
+
+// Returns where a swing's profile may begin. If a wiggle just after a gap would leave it too short,
+// that's at the wiggle's extreme, as it is at a record's start.
+fn Leg.start(
+  self,
+  time: [F64],
+  pressure: [F64],
+  samples: [Size],
+  speeds: [F64],
+  gaps: Gaps,
+  settings: Settings,
+) -> Size {
+  claim result >= @first
+
+  moving = List
+    .filled_by(@last + 1 - @first, n => @first + n)
+    .filter(k => speeds[k] * @direction.sign >= settings.min_speed)
+  [first, .., last] = moving else return @first
+  span = (pressure[samples[last]] - pressure[samples[first]]) * @direction.sign
+  if span >= settings.min_span
+      or not is_just_after_gap(samples[..=first], time, pressure, gaps, settings.min_span) {
+    return @first
+  }
+
+  moving.min_by(k => pressure[samples[k]] * @direction.sign) else panic("two are moving")
 }
 
 // Cuts each swing wherever there's a gap in which the glider didn't keep going its way, since it
