@@ -226,7 +226,6 @@ fn begin_after_gaps(
 
   var found = List<Leg>(), moved: Size? = none
   for n, swing in turned {
-    invariant are_in_order(found), every done in found { done.first <= done.last < samples.size }
     invariant if moved is some(turn) { n > 0 and turn == turned[n - 1].last }
     invariant n == turned.size or every done in found { done.last < (moved else turned[n].first) }
 

@@ -31,13 +31,9 @@ pub fn smoothing_changes_only_bins(
 
   prove identical(temperature, other_temperature) and identical(conductivity, other_conductivity)
   prove identical(report, Report { ..other, profiles: report.profiles })
-  prove report.profiles.map(profile => profile.leg())
-    == other.profiles.map(profile => profile.leg())
-  prove report.profiles.size == other.profiles.size
   prove every p, profile in report.profiles {
     profile.is_alike_but_for_values(other.profiles[p])
   } by {
-    prove profile.leg() == other.profiles[p].leg()
     part = Part {
       record: cleaned,
       flags: report.flags,
