@@ -30,6 +30,10 @@ import ./thermometer { Warming }
 // The search for heat_time begins at this many seconds. A faster wall would pass for a lag.
 const min_heat_time = 0.5
 
+// In a long record, a cell that stores no heat shows less than this by chance. Refining and trying
+// that would double the time that a call takes.
+const min_heat_fraction = 0.0005
+
 // Each step of a search for heat_time takes a pass over the record. The rough search finds it to
 // within about 15%, and the fine one 0.5%. An error of a few percent would show up in the lag.
 data Effort { scans: Size, narrowings: Size }
@@ -222,7 +226,7 @@ fn Model.refine(
   settings: Settings,
   held_lag: F64?,
 ) -> Correction {
-  if rough.heat_fraction == 0.0 { return rough }
+  if rough.heat_fraction <= min_heat_fraction { return Correction { lag: rough.lag } }
 
   @make_exact_at(rough, record, flags, gaps)
   (low, high) = (max(shortest, rough.heat_time / 1.25), min(longest, rough.heat_time * 1.25))

@@ -218,3 +218,8 @@ test "a fit can be passed as known, whatever the limits" (seed: u32) {
     expect Settings { ..settings, known }.first_invalid() is none
   }
 }
+
+test "in a long record, a cell that stores no heat is found to store none at all" {
+  samples = Mission { dives: 60, lag: each(0.0, 1.5), noise: 0.002, seed: each(1..4) }.fly()
+  expect fitted(samples).heat_fraction == 0.0
+}
