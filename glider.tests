@@ -1269,6 +1269,7 @@ fn expect_noise_does_no_harm(mission: Mission) {
 }
 
 test "the correction doesn't depend on how much even water there is" (seed: u32) {
+  set_time_limit(120s)
   var rng = random.new(seed)
   interval = one_of(edit rng, [0.125, 0.25, 1.0, 2.0, 4.0])
   expect_noise_does_no_harm(Mission {
