@@ -1,6 +1,6 @@
 import random
 
-import ./src/missions { Mission, Samples, true_salinity, true_temperature }
+import ./src/missions { Layers, Mission, Samples, true_salinity, true_temperature }
 import ./src/quality { Quality }
 import ./src/voyages { Voyage, one_of }
 
@@ -1227,11 +1227,15 @@ const deep_dives = Mission {
   noise: 0.002,
 }
 
-fn worst_temperature(samples: Samples, among: [Size], thermocline: F64) -> F64 {
-  errors = among.map(
-    i => (samples.temperature[i] - true_temperature(samples.pressure[i], thermocline)).abs()
-  )
+fn worst_temperature(samples: Samples, among: [Size], mission: Mission) -> F64 {
+  errors =
+    among.map(i => (samples.temperature[i] - mission.temperature_at(samples.pressure[i])).abs())
   errors.max_by(error => error) else panic("there are samples")
+}
+
+fn rms_temperature(samples: Samples, among: [Size], mission: Mission) -> F64 {
+  errors = among.map(i => samples.temperature[i] - mission.temperature_at(samples.pressure[i]))
+  (errors.sum(error => error * error) / F64(errors.size)).sqrt()
 }
 
 fn rms_salinity(samples: Samples, among: [Size]) -> F64 {
@@ -1246,7 +1250,7 @@ test "noise doesn't shrink the lag on deep dives, at one sample a second or at f
   expect report.source == :estimated and report.applied.lag.is_near(1.5, 0.1)
 
   among = profiled(report)
-  expect worst_temperature(samples, among, deep_dives.thermocline) < 0.06
+  expect worst_temperature(samples, among, deep_dives) < 0.06
   expect rms_salinity(measured, among).is_near(0.0064, 0.00005)
   expect rms_salinity(samples, among) < rms_salinity(measured, among)
 }
@@ -1307,7 +1311,7 @@ test "the lag is corrected right up to a sharp turn in the thermocline" (seed: u
   among = profiled(clean_samples(edit samples))
 
   // A window that spans the turn costs about 0.02 °C, and noise up to as much again.
-  expect worst_temperature(samples, among, mission.thermocline) < 0.04
+  expect worst_temperature(samples, among, mission) < 0.04
 }
 
 // README.md gives these as limits.
@@ -1324,6 +1328,63 @@ test "so does noise that's hidden by coarse readings" {
   }
 
   expect clean_samples(edit samples).applied.lag.is_near(0.9, 0.05)
+}
+
+fn layered(amplitude: F64, spacing: F64, interval: F64) -> Mission {
+  Mission { ..usual_mission, layers: [Layers { amplitude, spacing }], interval }
+}
+
+test "thin layers don't shrink the lag, with a sample every 5 s" {
+  mission = Mission { ..layered(0.05, 1.7, 5.0), noise: each(0.0, 0.002), dives: each(3, 10) }
+  measured = mission.fly()
+  var samples = copy measured
+  report = clean_samples(edit samples)
+  expect report.source == :estimated and report.applied.lag.is_near(1.5, 0.15)
+
+  among = profiled(report)
+  expect worst_temperature(measured, among, mission).is_near(0.31, 0.01)
+  expect worst_temperature(samples, among, mission) < 0.06
+  expect rms_salinity(measured, among).is_near(0.032, 0.001) and rms_salinity(samples, among) < 0.02
+}
+
+test "nor do they with a sample every 4 or 8 s" {
+  mission = each(layered(0.05, 1.5, 4.0), layered(0.1, 3.0, 8.0))
+  var samples = mission.fly()
+  report = clean_samples(edit samples)
+  expect 1.2 <= report.applied.lag <= 1.9
+  expect worst_temperature(samples, profiled(report), mission) < 0.08
+}
+
+test "nor do they where there's no mixed layer or thermocline" {
+  mission = Mission { ..each(layered(0.02, 1.7, 5.0), layered(0.02, 3.0, 8.0)), gradient: 0.1 }
+  measured = mission.fly()
+  var samples = copy measured
+  report = clean_samples(edit samples)
+  expect report.applied.lag.is_near(1.5, 0.3)
+  expect rms_temperature(measured, profiled(report), mission) > 0.02
+  expect rms_temperature(samples, profiled(report), mission) < 0.01
+}
+
+test "with a sample every 5 s, neither layers nor noise are taken for slow sensors" {
+  mission = each(layered(0.05, 1.7, 5.0), Mission { interval: 5.0, noise: 0.002 })
+  measured = Mission { ..mission, lag: 0.0, heat_fraction: 0.0 }.fly()
+  var samples = copy measured
+  _ = clean_samples(edit samples)
+  expect is_unchanged(samples, measured)
+}
+
+test "a sample each second follows thin layers closely" {
+  mission = layered(0.05, 1.7, 1.0)
+  var samples = mission.fly()
+  report = clean_samples(edit samples)
+  expect report.applied.lag.is_near(1.5, 0.05)
+  expect worst_temperature(samples, profiled(report), mission) < 0.01
+}
+
+test "deep, noisy dives keep their lag, whether samples are close or sparse" {
+  var samples = Mission { ..deep_dives, interval: each(0.25, 1.0, 5.0, 10.0) }.fly()
+  report = clean_samples(edit samples)
+  expect report.applied.lag.is_near(1.5, 0.1) and rms_salinity(samples, profiled(report)) < 0.004
 }
 
 fn only(samples: Samples, kept: [Size]) -> Samples {

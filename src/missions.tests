@@ -1,5 +1,6 @@
 // Simulates a glider with slow sensors, in water whose true state is known.
 
+import math { tau }
 import random
 
 import ./record { Record }
@@ -16,6 +17,9 @@ pub data Mission {
   rising: F64 = 0.12,
   // The pressure at which the warm water ends.
   thermocline: F64 = 25.0,
+  // In place of the thermocline, the water may cool from 20 °C by this much for each dbar.
+  gradient: F64? = none,
+  layers: List<Layers> = [],
   // The seconds between samples, which each vary by up to the fraction `jitter`.
   interval: F64 = 1.0,
   jitter: F64 = 0.0,
@@ -28,6 +32,9 @@ pub data Mission {
   wave: F64 = 0.0,
   seed: Int = 1,
 }
+
+// A sine of pressure that's added to the water's temperature, in °C, dbar and radians.
+pub data Layers { amplitude: F64, spacing: F64, phase: F64 = 0.0 }
 
 pub data Samples {
   time: List<F64> = [],
@@ -52,6 +59,12 @@ pub fn true_temperature(pressure: F64, thermocline: F64 = 25.0) -> F64 {
 
 pub fn true_salinity(pressure: F64) -> F64 { 34.5 + 0.3 * ((pressure - 27.0) / 8.0).tanh() }
 
+pub fn Mission.temperature_at(self, pressure: F64) -> F64 {
+  smooth =
+    @gradient.map(slope => 20.0 - slope * pressure) else true_temperature(pressure, @thermocline)
+  smooth + @layers.sum(each => each.amplitude * (tau * pressure / each.spacing + each.phase).sin())
+}
+
 // It's usually 960, with the bottom turn at 460.
 fn Mission.seconds_per_dive(self) -> F64 {
   @wait + (@bottom - @top) / @sinking + (@bottom - @top) / @rising
@@ -66,17 +79,17 @@ fn Mission.pressure_at(self, time: F64) -> F64 {
 // corrections.
 pub fn Mission.fly(self) -> Samples {
   var samples = Samples {}, rng = random.new(@seed), time = 0.0
-  var thermistor = true_temperature(@top, @thermocline), wall = thermistor
+  var thermistor = @temperature_at(@top), wall = thermistor
   while time < F64(@dives) * @seconds_per_dive() {
     step = @interval * (1.0 + @jitter * (2.0 * rng.float() - 1.0)) / 20.0
     for _ in 0..20 {
-      water = true_temperature(@water_at(time + step / 2.0), @thermocline)
+      water = @temperature_at(@water_at(time + step / 2.0))
       thermistor = water + (thermistor - water) * (-step / @lag).exp()
       wall = water + (wall - water) * (-step / @heat_time).exp()
       time += step
     }
 
-    water = true_temperature(@water_at(time), @thermocline)
+    water = @temperature_at(@water_at(time))
     cell = water + @heat_fraction * (wall - water)
     conductivity = conductivity_of(true_salinity(@water_at(time)), cell, @pressure_at(time))
     samples.time.push(time)
