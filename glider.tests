@@ -1365,6 +1365,33 @@ test "nor do they where there's no mixed layer or thermocline" {
   expect rms_temperature(samples, profiled(report), mission) < 0.01
 }
 
+// The layers are irregular, and lie in a sharp thermocline or a steady gradient.
+test "faint layers leave a sparse record its lag, whatever their spacing" (seed: u32) {
+  var rng = random.new(seed)
+  is_sharp = rng.below(2) == 0
+  mission = Mission {
+    ..usual_mission,
+    gradient: if is_sharp { none } else { 0.15 + 0.1 * rng.float() },
+    layers: List.filled_by(3, _ => Layers {
+      amplitude: (if is_sharp { 0.025 } else { 0.01 }) * rng.float(),
+      spacing: 1.0 + 4.0 * rng.float(),
+      phase: 6.0 * rng.float(),
+    }),
+    interval: 4.0 + 6.0 * rng.float(),
+    jitter: one_of(edit rng, [0.0, 0.1, 0.3]),
+    noise: one_of(edit rng, [0.0, 0.002]),
+    seed,
+  }
+
+  measured = mission.fly()
+  var samples = copy measured
+  report = clean_samples(edit samples)
+  expect report.applied.lag.is_near(1.5, 0.4)
+
+  among = profiled(report)
+  expect rms_temperature(samples, among, mission) < rms_temperature(measured, among, mission) / 2.0
+}
+
 test "with a sample every 5 s, neither layers nor noise are taken for slow sensors" {
   mission = each(layered(0.05, 1.7, 5.0), Mission { interval: 5.0, noise: 0.002 })
   measured = Mission { ..mission, lag: 0.0, heat_fraction: 0.0 }.fly()
