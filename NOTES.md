@@ -51,6 +51,7 @@ None.
 - `estimated` never depends on `known` or `max_lag_error`. `proposed` and its `source` are reported even if nothing is applied. A refitted stored heat has the same limits as the estimate's, and the same care over noise.
 - Of an estimate, the lag alone, the stored heat alone and then both are tried, and each is taken only if it beats the best so far by `min_improvement`. If a refitted or known correction is turned down, nothing else is tried.
 - The thermometer's noise is measured for each run of usable temperatures without a gap, from the quietest quarter of its blocks of eight samples. Where it can't be measured, it's taken as zero.
+- A run is *sparse* if over three quarters of its samples, but for its ends, have their two neighbors more than 6.5 s apart. Its noise is then taken as 0.003 °C at most, even where its samples are close.
 - Of windows of 0.5, 1, 2 and so on up to 64 s, one is *plain* if its rate times its length is at least 40 times the noise, at the sample or a neighbor in its run. The rate of warming is that of the window before the first plain one, or of 0.5 s if that's plain. If none is, it's zero, so noise in even water leaves `lag_error` infinite.
 - The fit gives stored heat no credit for cancelling the thermometer's noise, and noise in even water doesn't count against either half. Where the pairs show little but noise, it finds too small a correction, or none. A best heat fraction of 0.0005 or less is taken as none.
 - Outliers are judged as measured, before any correction. They don't count toward the fit, the disagreement or `pair_count`, but their profiles are still corrected and binned, and their readings aren't flagged.

@@ -4,7 +4,7 @@
 import /glider { Profile, Report }
 
 import ./bins { Mean }
-import ./missions { Mission, Samples }
+import ./missions { Layers, Mission, Samples }
 import ./phases { Direction, Leg, Phase }
 import ./proposals { Source }
 import ./quality { Quality }
@@ -303,7 +303,10 @@ fn Outcome.noise(self, run: [Size]) -> F64 {
   if blocks.size < 4 { return 0.0 }
 
   quartile = blocks.map(block => -block.sum() / 8.0).sorted_by(x => x)[blocks.size / 4]
-  if quartile > 0.0 { (2.5 * quartile).sqrt() } else { 0.0 }
+  noise = if quartile > 0.0 { (2.5 * quartile).sqrt() } else { 0.0 }
+  spans = List.filled_by(bends.size, k => @seconds_between(run[k], run[k + 2]))
+  is_sparse = F64(spans.count(span => span > 6.5)) > 0.75 * F64(spans.size)
+  if is_sparse and noise > 0.003 { 0.003 } else { noise }
 }
 
 // Returns the rate of warming at each usable temperature.
@@ -655,6 +658,24 @@ test "the readings that go out are what the reported correction plainly gives" (
   expected = outcome.corrected(outcome.report.applied)
   expect are_near(outcome.cleaned.temperature, expected.temperature)
   expect are_near(outcome.cleaned.conductivity, expected.conductivity)
+}
+
+// A voyage is seldom sparse for long, and has little noise. These are on both sides of each limit.
+test "so are those of layered or noisy water, whether samples are close or sparse" {
+  samples = Mission {
+    layers: [Layers { amplitude: each(0.0, 0.05), spacing: 1.3 }],
+    interval: each(3.0, 3.4, 3.6, 5.0),
+    jitter: 0.3,
+    lag: 1.5,
+    noise: each(0.002, 0.01),
+  }.fly()
+
+  outcome = Outcome.of(Voyage { samples, settings: Settings {} })
+  expect outcome.report.applied.lag > 0.0 and outcome.has_plain_lag_error()
+  expect are_near(
+    outcome.cleaned.temperature,
+    outcome.corrected(outcome.report.applied).temperature,
+  )
 }
 
 test "the unsettled readings are those that a plain search finds" (seed: u32) {

@@ -104,7 +104,26 @@ fn noise_of(record: Record, run: [Size]) -> F64 {
   var variances =
     List.filled_by(count, n => -products[n * block_size..][..block_size].sum() / F64(block_size))
   variances.sort_by(x => x)
-  (max(variances[count / 4], 0.0) / quiet_share).sqrt()
+  noise = (max(variances[count / 4], 0.0) / quiet_share).sqrt()
+  if is_sparse(record.time, run) { min(noise, max_sparse_noise) } else { noise }
+}
+
+// Thin layers bend sparse readings opposite ways too, and may leave no block quiet. So sparse
+// readings are believed only up to a sound thermometer's noise, and the rest is put down to the
+// water. A lower limit would let layers that the samples can't follow into the fit.
+const max_sparse_noise = 0.003
+
+// Neighbors are this many seconds apart at most, where samples are 3 s apart and a little uneven.
+const max_close_span = 6.5
+
+// Whether too few samples have close neighbors to make up the quietest quarter of a run.
+fn is_sparse(time: [F64], run: [Size]) -> Bool {
+  var close = 0
+  for k in 1..run.size - 1 {
+    close += Int(time[run[k + 1]] - time[run[k - 1]] <= max_close_span)
+  }
+
+  4 * close < run.size - 2
 }
 
 // Between neighbors that are more than this many seconds apart, water bends as sharply as noise.

@@ -25,8 +25,32 @@ test "the noise is found, and neither a thermocline nor uneven times pass for it
   noise = each(0.0, 0.002, 0.02)
   mission = Mission { dives: 10, bottom: 200.0, interval: each(0.25, 1.0, 5.0), jitter: 0.3, noise }
 
-  // Smooth bends count against noise, so it errs low.
-  expect 0.75 * noise <= warming_of(mission.fly()).noise[0] <= 1.1 * noise + 1e-9
+  found = warming_of(mission.fly()).noise[0]
+  if mission.interval == 5.0 and noise == 0.02 {
+    expect found == 0.003
+  } else {
+    // Smooth bends count against noise, so it errs low.
+    expect 0.75 * noise <= found <= 1.1 * noise + 1e-9
+  }
+}
+
+test "much noise is believed at 3 s apart but not at 4, however uneven the times" {
+  mission = Mission { bottom: 200.0, jitter: each(0.0, 0.1, 0.4), noise: 0.02 }
+  expect warming_of(Mission { ..mission, interval: 3.0 }.fly()).noise[0].is_near(0.02, 0.005)
+  expect warming_of(Mission { ..mission, interval: 4.0 }.fly()).noise[0] == 0.003
+}
+
+test "where the rate changes, much noise is believed if a quarter of the samples are close" {
+  // Of the 1,000 samples that have two neighbors, this many have them at most 6 s apart.
+  close = each(249, 250)
+  var samples = Mission { thermocline: 1000.0, noise: 0.02 }.fly()
+  samples.time[1002..].fill(F64.nan())
+  for i in 1..1002 {
+    samples.time[i] = samples.time[i - 1] + if i <= close { 1.0 } else { 5.0 }
+  }
+
+  found = warming_of(samples).noise[0]
+  expect if close == 250 { found.is_near(0.02, 0.005) } else { found == 0.003 }
 }
 
 test "a sharp thermocline isn't taken for noise where samples are far apart" {
