@@ -23,7 +23,7 @@ import ./quality { Flags }
 import ./record { Record }
 import ./search { extra_narrowings, minimize }
 import ./seawater
-import ./sensors { Correction, Wall }
+import ./sensors { Correction, follow_wall }
 import ./settings { Settings }
 import ./thermometer { Warming }
 
@@ -80,10 +80,8 @@ pub fn fit(
   effort = rough_effort_for(shortest, longest)
 
   // Refining changes the model, so both rough searches come first, and share most of their passes.
-  rough = model.search(shortest, longest, effort, record.time, gaps, pairs, settings, none)
-  rough_refit = held_lag.map(
-    lag => model.search(shortest, longest, effort, record.time, gaps, pairs, settings, lag)
-  )
+  rough = model.search(shortest, longest, effort, pairs, settings, none)
+  rough_refit = held_lag.map(lag => model.search(shortest, longest, effort, pairs, settings, lag))
 
   Fit {
     estimated: model.refine(rough, shortest, longest, record, flags, gaps, pairs, settings, none),
@@ -115,6 +113,7 @@ type Products = [[F64; 4]; 4]
 type Model {
   // The samples that have a temperature. The lists up to salinity_per_degree have an item for each.
   samples: List<Size>,
+  intervals: List<F64>,
   steadied: List<F64>,
   warming: Warming,
   salinity_per_degree: List<F64>,
@@ -167,6 +166,7 @@ fn Model.new(record: Record, flags: [Flags], warming: Warming, pairs: [Pair], ga
   noise_products[0][0] += heat_doubt * variance
 
   Model {
+    intervals: gaps.intervals(record.time, samples),
     samples,
     steadied,
     warming,
@@ -191,8 +191,6 @@ fn Model.search(
   low: F64,
   high: F64,
   effort: Effort,
-  time: [F64],
-  gaps: Gaps,
   pairs: [Pair],
   settings: Settings,
   held_lag: F64?,
@@ -202,7 +200,7 @@ fn Model.search(
   var best = Correction { lag: held_lag else 0.0 }, least = F64.infinity()
   _ = minimize(low.ln(), high.ln(), effort.scans, effort.narrowings, log_heat_time => {
     heat_time = log_heat_time.exp().clamp(low, high)  // It may round to just outside.
-    cost = @cost(heat_time, time, gaps, pairs)
+    cost = @cost(heat_time, pairs)
     correction = cost.best_with_lag(held_lag else cost.best_lag(settings), settings)
     found = cost.of(correction)
     if found < least { (best, least) = (correction, found) }
@@ -230,7 +228,7 @@ fn Model.refine(
 
   @make_exact_at(rough, record, flags, gaps)
   (low, high) = (max(shortest, rough.heat_time / 1.25), min(longest, rough.heat_time * 1.25))
-  @search(low, high, fine_effort, record.time, gaps, pairs, settings, held_lag)
+  @search(low, high, fine_effort, pairs, settings, held_lag)
 }
 
 // Adds to each sample's first term whatever the formula misses for this correction.
@@ -242,7 +240,7 @@ fn Model.make_exact_at(
   gaps: Gaps,
 ) {
   @costs.clear()
-  @set_heat_time(correction.heat_time, record.time, gaps)
+  @set_heat_time(correction.heat_time)
   readings = sensors.correct(record, flags, @warming, correction, gaps)
   factors = factors_of(correction)
   for i in @samples {
@@ -252,29 +250,24 @@ fn Model.make_exact_at(
   }
 }
 
-fn Model.set_heat_time(edit self, heat_time: F64, time: [F64], gaps: Gaps) {
+fn Model.set_heat_time(edit self, heat_time: F64) {
   // The wall's response is linear, so its response to the corrected temperature is the sum of those
   // to the measured one and to what the lag adds. They share one pass, which is most of a fit's
   // time.
-  var wall = Wall.new(heat_time), measured = 0.0, per_lag = 0.0
-  for k, i in @samples {
-    if k > 0 and gaps.are_joined(time, @samples[k - 1], i) {
-      interval = time[i] - time[@samples[k - 1]]
-      measured = wall.next_excess(measured, @steadied[k] - @steadied[k - 1], interval)
-      per_lag = wall.next_excess(per_lag, @warming.rates[k] - @warming.rates[k - 1], interval)
-    } else {
-      (measured, per_lag) = (0.0, 0.0)
-    }
-
-    @salinity_terms[i][2] = -@salinity_per_degree[k] * measured
-    @salinity_terms[i][3] = -@salinity_per_degree[k] * per_lag
-  }
+  var measured = 0.0, per_lag = 0.0
+  follow_wall(@intervals, heat_time, (k, step) => {
+    measured = step.next_excess(measured, @steadied[k] - @steadied[k - 1])
+    per_lag = step.next_excess(per_lag, @warming.rates[k] - @warming.rates[k - 1])
+    edit terms = @salinity_terms[@samples[k]]
+    terms[2] = -@salinity_per_degree[k] * measured
+    terms[3] = -@salinity_per_degree[k] * per_lag
+  })
 }
 
-fn Model.cost(edit self, heat_time: F64, time: [F64], gaps: Gaps, pairs: [Pair]) -> Cost {
+fn Model.cost(edit self, heat_time: F64, pairs: [Pair]) -> Cost {
   if @costs.first_where(cost => cost.heat_time == heat_time) is some(cost) { return cost }
 
-  @set_heat_time(heat_time, time, gaps)
+  @set_heat_time(heat_time)
   var salinity = [[0.0; 4]; 4]
   for pair in pairs {
     add_products(edit salinity, pair.salinities, @salinity_terms)

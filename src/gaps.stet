@@ -44,6 +44,14 @@ pub fn Gaps.runs(self, time: [F64], samples: [Size]) -> List<[Size]> {
   runs
 }
 
+// Returns the seconds that lead up to each of `samples`, which are infinite where a run begins.
+pub fn Gaps.intervals(self, time: [F64], samples: [Size]) -> List<F64> {
+  List.filled_by(samples.size, k => {
+    is_joined = k > 0 and @are_joined(time, samples[k - 1], samples[k])
+    if is_joined { time[samples[k]] - time[samples[k - 1]] } else { F64.infinity() }
+  })
+}
+
 // Whether two samples, in either order, have no gap between them.
 pub fn Gaps.are_joined(self, time: [F64], a: Size, b: Size) -> Bool {
   (time[b] - time[a]).abs() <= @max_gap and @last_jump[max(a, b)] <= min(a, b)

@@ -185,30 +185,49 @@ pub fn excess_over_wall(
   heat_time: F64,
   gaps: Gaps,
 ) -> List<F64> {
-  var excess = List.filled(samples.size, 0.0), wall = Wall.new(heat_time)
-  for k in 1..samples.size {
-    if not gaps.are_joined(time, samples[k - 1], samples[k]) { continue }
-    interval = time[samples[k]] - time[samples[k - 1]]
-    excess[k] = wall.next_excess(excess[k - 1], water[k] - water[k - 1], interval)
-  }
+  var excess = List.filled(samples.size, 0.0)
+  follow_wall(gaps.intervals(time, samples), heat_time, (k, step) => {
+    excess[k] = step.next_excess(excess[k - 1], water[k] - water[k - 1])
+  })
 
   excess
 }
 
-// The conductivity cell's wall. Intervals often repeat, so the last one's two factors are kept.
-pub type Wall { heat_time: F64, interval: F64 = 0.0, kept: F64 = 1.0, gained: F64 = 1.0 }
+// How the conductivity cell's wall follows the water from one sample to the next.
+pub type WallStep { kept: F64, gained: F64 }
 
-pub fn Wall.new(heat_time: F64) -> Wall { Wall { heat_time } }
-
-// Returns the water's excess over the wall, once it has warmed by `change` in `interval` seconds.
-//
-// This is the model of Lueck and Picklo (1990), solved exactly for water that changes at a steady
-// rate between samples. Their recursive filter would ring when samples are far apart.
-pub fn Wall.next_excess(edit self, excess: F64, change: F64, interval: F64) -> F64 {
-  if interval != @interval {
-    lost = -(-interval / @heat_time).expm1()
-    (@interval, @kept, @gained) = (interval, 1.0 - lost, lost * @heat_time / interval)
-  }
-
+// Returns the water's excess over the wall, once it has warmed by `change`.
+pub fn WallStep.next_excess(self, excess: F64, change: F64) -> F64 {
   @kept * excess + @gained * change
+}
+
+// Steps are worked out this many at a time, apart from their use, so that it's done in vectors.
+const batch_size = 256
+
+// Calls `visit` for each sample but the first, in order, with the step that leads to it.
+// `intervals` is as `Gaps.intervals` gives it.
+pub fn follow_wall(intervals: [F64], heat_time: F64, visit: fn(Size, WallStep)) {
+  var kept = [0.0; batch_size], gained = [0.0; batch_size]
+  for start in 1..intervals.size by batch_size {
+    batch = intervals[start..].first_items(batch_size)
+
+    // On a steady clock, the last batch's steps serve again.
+    is_repeat = start > batch_size and batch == intervals[start - batch_size..start]
+    if not is_repeat { solve_wall(batch, heat_time, edit kept, edit gained) }
+    for n in 0..batch.size {
+      visit(start + n, WallStep { kept: kept[n], gained: gained[n] })
+    }
+  }
+}
+
+// This is the model of Lueck and Picklo (1990), solved exactly for water that changes at a steady
+// rate between samples. Their recursive filter would ring when samples are far apart. An infinite
+// interval leaves no excess.
+simd fn solve_wall(intervals: [F64], heat_time: F64, edit kept: [F64], edit gained: [F64]) {
+  require intervals.size <= min(kept.size, gained.size)
+
+  for n, interval in intervals {
+    lost = -(-interval / heat_time).expm1()
+    (kept[n], gained[n]) = (1.0 - lost, lost * heat_time / interval)
+  }
 }

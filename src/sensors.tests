@@ -79,6 +79,15 @@ test "the wall catches up smoothly however sparse the samples, and forgets at a 
   expect excess[2].is_near(excess[1] * (-5.0).exp(), 1e-12)
 }
 
+test "the wall follows a steady warming exactly, wherever a steady clock skips a beat" {
+  skipped = each(1, 255, 256, 257, 512, 513, 900, 1099)
+  time = List.filled_by(1100, k => F64(k + Int(k >= skipped)))
+  samples = List.filled_by(time.size, k => Size(k))
+  for k, excess in excess_over_wall(time, samples, time, 500.0, Gaps.new(time.size, 60.0)) {
+    expect excess.is_near(500.0 * (1.0 - (-time[k] / 500.0).exp()), 1e-9)
+  }
+}
+
 // Returns the flags and the corrected readings of the samples `first..end`, taken by themselves.
 fn corrected_alone(samples: Samples, first: Size, end: Size, max_gap: F64) -> Readings {
   record = Record {
