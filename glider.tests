@@ -1414,6 +1414,31 @@ test "deep, noisy dives keep their lag, whether samples are close or sparse" {
   expect report.applied.lag.is_near(1.5, 0.1) and rms_salinity(samples, profiled(report)) < 0.004
 }
 
+// README.md gives the next two as limits.
+test "layers can still pass for noise, and those that the samples can't follow sway the lag" {
+  (mission, lag) = each(
+    (layered(0.05, 1.0, 3.0), 0.7),
+    (Mission { ..layered(0.02, 1.7, 5.0), gradient: 0.05 }, 1.4),
+    (Mission { ..layered(0.02, 1.7, 5.0), gradient: 0.03 }, 0.2),
+    (layered(0.1, 1.7, 5.0), 1.1),
+    (Mission { ..layered(0.1, 1.7, 5.0), gradient: 0.1 }, 4.1),
+  )
+
+  var samples = mission.fly()
+  report = clean_samples(edit samples)
+  expect report.applied.lag.is_near(lag, 0.05) and report.lag_error < 0.001
+}
+
+test "where samples are sparse, a noisy thermometer can pass for a slow one" {
+  (noise, worst) = each((0.02, 0.3), (0.05, 0.8))
+  lags = List.filled_by(20, seed => {
+    var samples = Mission { gradient: 0.1, interval: 5.0, noise, seed }.fly()
+    clean_samples(edit samples).applied.lag
+  })
+
+  expect (lags.max_by(lag => lag) else panic("there are 20")).is_near(worst, 0.05)
+}
+
 fn only(samples: Samples, kept: [Size]) -> Samples {
   Samples {
     time: kept.map(i => samples.time[i]),
