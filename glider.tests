@@ -1,28 +1,13 @@
 import random
 
-import ./src/missions { Layers, Mission, Samples, true_salinity, true_temperature }
+import ./src/missions { Layers, Mission, true_salinity, true_temperature }
 import ./src/quality { Quality }
+import ./src/samples { Column, Samples, any_pair, same_bits }
 import ./src/voyages { Voyage, one_of }
 
-fn clean_samples(edit samples: Samples, settings: Settings = Settings {}) -> Report {
-  clean(
-    samples.time,
-    samples.pressure,
-    edit samples.temperature,
-    edit samples.conductivity,
-    settings,
-  )
+test "an empty record has an empty report" {
+  expect Samples {}.report(default_settings()).flags == []
 }
-
-// With these, a record of one or two dives is corrected by its own estimate.
-const any_pair = Settings { min_pairs: 1, max_lag_error: F64.infinity() }
-
-fn clean_nothing(settings: Settings) -> Report {
-  var temperature = List<F64>(), conductivity = List<F64>()
-  clean([], [], edit temperature, edit conductivity, settings)
-}
-
-test "an empty record has an empty report" { expect clean_nothing(default_settings()).flags == [] }
 
 test "arrays of different sizes are refused" {
   short = each(0..4)
@@ -39,39 +24,45 @@ test "arrays of different sizes are refused" {
 
 test "a bad setting is refused by name" {
   bad = each(-100.0, F64.nan(), F64.infinity())
-  expect clean_nothing(Settings { max_gap: bad }) fails :bad_setting(:max_gap)
-  expect clean_nothing(Settings { temperature_spike: bad }) fails :bad_setting(:temperature_spike)
-  expect clean_nothing(Settings { conductivity_spike: bad }) fails :bad_setting(:conductivity_spike)
-  expect clean_nothing(Settings { surface_pressure: bad }) fails :bad_setting(:surface_pressure)
-  expect clean_nothing(Settings { min_speed: bad }) fails :bad_setting(:min_speed)
-  expect clean_nothing(Settings { speed_window: bad }) fails :bad_setting(:speed_window)
-  expect clean_nothing(Settings { min_span: bad }) fails :bad_setting(:min_span)
-  expect clean_nothing(Settings { max_pause: bad }) fails :bad_setting(:max_pause)
-  expect clean_nothing(Settings { bin_size: bad }) fails :bad_setting(:bin_size)
-  expect clean_nothing(Settings { latitude: bad }) fails :bad_setting(:latitude)
-  expect clean_nothing(Settings { max_lag: bad }) fails :bad_setting(:max_lag)
-  expect clean_nothing(Settings { max_heat_fraction: bad }) fails :bad_setting(:max_heat_fraction)
-  expect clean_nothing(Settings { max_heat_time: bad }) fails :bad_setting(:max_heat_time)
-  expect clean_nothing(Settings { min_improvement: bad }) fails :bad_setting(:min_improvement)
-  expect clean_nothing(Settings { outlier_floor: bad }) fails :bad_setting(:outlier_floor)
-  expect clean_nothing(Settings { max_warming: bad }) fails :bad_setting(:max_warming)
+  expect Samples {}.report(Settings { max_gap: bad }) fails :bad_setting(:max_gap)
+  expect Samples {}.report(Settings { temperature_spike: bad }) fails :bad_setting(
+    :temperature_spike
+  )
+  expect Samples {}.report(Settings { conductivity_spike: bad }) fails :bad_setting(
+    :conductivity_spike
+  )
+  expect Samples {}.report(Settings { surface_pressure: bad }) fails :bad_setting(:surface_pressure)
+  expect Samples {}.report(Settings { min_speed: bad }) fails :bad_setting(:min_speed)
+  expect Samples {}.report(Settings { speed_window: bad }) fails :bad_setting(:speed_window)
+  expect Samples {}.report(Settings { min_span: bad }) fails :bad_setting(:min_span)
+  expect Samples {}.report(Settings { max_pause: bad }) fails :bad_setting(:max_pause)
+  expect Samples {}.report(Settings { bin_size: bad }) fails :bad_setting(:bin_size)
+  expect Samples {}.report(Settings { latitude: bad }) fails :bad_setting(:latitude)
+  expect Samples {}.report(Settings { max_lag: bad }) fails :bad_setting(:max_lag)
+  expect Samples {}.report(Settings { max_heat_fraction: bad }) fails :bad_setting(
+    :max_heat_fraction
+  )
+  expect Samples {}.report(Settings { max_heat_time: bad }) fails :bad_setting(:max_heat_time)
+  expect Samples {}.report(Settings { min_improvement: bad }) fails :bad_setting(:min_improvement)
+  expect Samples {}.report(Settings { outlier_floor: bad }) fails :bad_setting(:outlier_floor)
+  expect Samples {}.report(Settings { max_warming: bad }) fails :bad_setting(:max_warming)
 }
 
 test "settings are accepted at the ends of their ranges" {
   settings = Settings { surface_pressure: 0.0, bin_size: 0.01, latitude: each(-90.0, 90.0) }
-  expect clean_nothing(settings).profiles.is_empty()
-  expect clean_nothing(Settings { bin_size: 0.009 }) fails :bad_setting(:bin_size)
-  expect clean_nothing(Settings { min_span: 0.0 }) fails :bad_setting(:min_span)
-  expect clean_nothing(Settings { max_warming: 0.0 }) fails :bad_setting(:max_warming)
-  expect clean_nothing(Settings { min_pairs: 1 }).counted_pairs == 0
-  expect clean_nothing(Settings { min_pairs: each(0, -1) }) fails :bad_setting(:min_pairs)
+  expect Samples {}.report(settings).profiles.is_empty()
+  expect Samples {}.report(Settings { bin_size: 0.009 }) fails :bad_setting(:bin_size)
+  expect Samples {}.report(Settings { min_span: 0.0 }) fails :bad_setting(:min_span)
+  expect Samples {}.report(Settings { max_warming: 0.0 }) fails :bad_setting(:max_warming)
+  expect Samples {}.report(Settings { min_pairs: 1 }).counted_pairs == 0
+  expect Samples {}.report(Settings { min_pairs: each(0, -1) }) fails :bad_setting(:min_pairs)
 }
 
 const slow_sensors = Mission { lag: 1.5, heat_fraction: 0.15, heat_time: 20.0, noise: 0.001 }
 
 test "slow sensors are corrected in place, and the bins hold the true water" {
   var samples = slow_sensors.fly()
-  report = clean_samples(edit samples, Settings { bin_size: 0.5 })
+  report = samples.clean(Settings { bin_size: 0.5 })
   expect report.profiles.size == 6 and report.pair_count == 5
   expect report.applied == report.estimated and report.applied.lag.is_near(1.5, 0.03)
   expect report.after.overall < report.before.overall / 20.0
@@ -90,7 +81,7 @@ test "where only half of the estimate is worth applying, the report says which" 
   (lag, heat_fraction) = each((2.0, 0.02), (0.1, 0.3))
   measured = Mission { lag, heat_fraction }.fly()
   var samples = copy measured
-  report = clean_samples(edit samples, Settings { min_improvement: 0.03 })
+  report = samples.clean(Settings { min_improvement: 0.03 })
   expect report.estimated.lag > 0.0 and report.estimated.heat_fraction > 0.0
   if lag == 2.0 {
     expect report.applied == Correction { lag: report.estimated.lag }
@@ -106,7 +97,7 @@ test "where only half of the estimate is worth applying, the report says which" 
 test "perfect sensors are left alone" {
   measured = Mission { noise: 0.002, seed: each(1..6) }.fly()
   var samples = copy measured
-  report = clean_samples(edit samples)
+  report = samples.clean()
   expect report.applied == Correction {} and report.after == report.before and samples == measured
 }
 
@@ -116,27 +107,18 @@ test "in well-mixed water, no reading moves by more than its noise's range" {
   for edit conductivity in measured.conductivity { conductivity = 3.8 + 0.0002 * rng.normal() }
 
   var samples = copy measured
-  _ = clean_samples(edit samples)
+  _ = samples.clean()
   for i in 0..samples.time.size {
     expect samples.temperature[i].is_near(measured.temperature[i], 0.002)
     expect samples.conductivity[i].is_near(measured.conductivity[i], 0.001)
   }
 }
 
-// To save power, pilots often switch the sensors off soon after the turn, and on for the next dive.
-fn switch_off_climbs(edit samples: Samples, above: F64) {
-  for i in 1..samples.time.size {
-    if samples.pressure[i] < min(above, samples.pressure[i - 1]) {
-      (samples.temperature[i], samples.conductivity[i]) = (F64.nan(), F64.nan())
-    }
-  }
-}
-
 test "pairs that meet only in even water don't spoil the rest of the dives" {
   var measured = Mission { dives: 6, noise: 0.002 }.fly()
-  switch_off_climbs(edit measured, above: 50.0)
+  measured.keep_of_climbs(top: 50.0)
   var samples = copy measured
-  report = clean_samples(edit samples)
+  report = samples.clean()
   expect report.profiles[0].bins[27].salinity.value.is_near(true_salinity(27.7), 0.01)
   expect report.pair_count == 11 and same_bits(samples.conductivity, measured.conductivity)
 }
@@ -154,9 +136,8 @@ test "no more stored heat is applied than the cell has" (seed: u32) {
   }
 
   var samples = mission.fly()
-  above = one_of(edit rng, [0.0, 35.0, 40.0, 45.0, 50.0])
-  switch_off_climbs(edit samples, above)
-  report = clean_samples(edit samples)
+  samples.keep_of_climbs(top: one_of(edit rng, [0.0, 35.0, 40.0, 45.0, 50.0]))
+  report = samples.clean()
   expect report.applied.heat_fraction <= mission.heat_fraction + 0.02
 
   // Enough is still applied to leave little but the noise, which is worth about 1.5 times its size.
@@ -167,7 +148,7 @@ test "pressure that's logged in whole dbar doesn't pass for a lag" {
   var measured = Mission {}.fly()
   for edit pressure in measured.pressure { pressure = pressure.round() }
   var samples = copy measured
-  _ = clean_samples(edit samples)
+  _ = samples.clean()
   for i, temperature in measured.temperature {
     expect samples.temperature[i].is_near(temperature, 0.03)
   }
@@ -189,26 +170,15 @@ test "the lag that's found doesn't depend on how noisy or coarse the pressure is
     pressure = ((pressure + noise * rng.normal()) / step).round() * step
   }
 
-  expect clean_samples(edit samples).applied.lag.is_near(mission.lag, 0.25)
+  expect samples.clean().applied.lag.is_near(mission.lag, 0.25)
 }
 
 test "a row of zeros from sensors that are starting up doesn't spoil the record" {
   var samples = slow_sensors.fly()
   samples.pressure[..100].fill(F64.nan())
   (samples.pressure[99], samples.temperature[99], samples.conductivity[99]) = (0.0, 0.0, 0.0)
-  expect clean_samples(edit samples).applied.lag.is_near(1.5, 0.03)
+  expect samples.clean().applied.lag.is_near(1.5, 0.03)
   expect samples.temperature[100].is_near(true_temperature(samples.pressure[100]), 0.01)
-}
-
-type Column = time | pressure | temperature | conductivity
-
-fn column_of(edit samples: Samples, column: Column) -> edit List<F64> {
-  match column {
-    :time => samples.time
-    :pressure => samples.pressure
-    :temperature => samples.temperature
-    :conductivity => samples.conductivity
-  }
 }
 
 test "one or two wild readings do no more harm than missing ones, wherever they are" (seed: u32) {
@@ -225,10 +195,10 @@ test "one or two wild readings do no more harm than missing ones, wherever they 
   sign = one_of(edit rng, [1.0, -1.0])
 
   var missing = copy wild
-  column_of(edit missing, column)[start..end].fill(F64.nan())
-  for edit reading in column_of(edit wild, column)[start..end] { reading += sign * error }
+  missing.column(column)[start..end].fill(F64.nan())
+  for edit reading in wild.column(column)[start..end] { reading += sign * error }
 
-  (found, expected) = (clean_samples(edit wild, any_pair), clean_samples(edit missing, any_pair))
+  (found, expected) = (wild.clean(any_pair), missing.clean(any_pair))
   expect found.applied == expected.applied and "{found.profiles}" == "{expected.profiles}"
 }
 
@@ -239,14 +209,14 @@ test "no true reading is taken for a spike, wherever the record is cut" {
     if cut < time < cut + 100.0 { time = F64.nan() }
   }
 
-  expect clean_samples(edit samples).flags.all(f => f.time is :missing or f.has_salinity())
+  expect samples.clean().flags.all(f => f.time is :missing or f.has_salinity())
 }
 
 test "a second cleaning finds almost nothing more" {
   var samples = slow_sensors.fly()
-  _ = clean_samples(edit samples)
+  _ = samples.clean()
   once = copy samples.temperature
-  _ = clean_samples(edit samples)
+  _ = samples.clean()
   for i, temperature in once { expect samples.temperature[i].is_near(temperature, 0.002) }
 }
 
@@ -256,7 +226,7 @@ test "a thermometer that runs ahead isn't made worse" {
   measured.conductivity.fill(F64.nan())
 
   var samples = copy measured
-  expect clean_samples(edit samples).applied == Correction {}
+  expect samples.clean().applied == Correction {}
   expect samples.temperature == measured.temperature
 }
 
@@ -264,21 +234,19 @@ test "a lone dive is binned, but never corrected" {
   var samples = slow_sensors.fly()
   samples.pressure[450..].fill(F64.nan())
   measured = copy samples.temperature
-  report = clean_samples(edit samples, any_pair)
+  report = samples.clean(any_pair)
   expect report.pair_count == 0
     and report.before.overall.is_nan()
     and samples.temperature == measured
   expect report.profiles.map(profile => profile.bins.size) == [59]
 }
 
-fn same_bits(a: [F64], b: [F64]) -> Bool { a.map(x => x.bits()) == b.map(x => x.bits()) }
-
 data Damage { column: Column, at: u8, length: u8, value: F64 }
 
 test "the rules hold for a damaged record" (damages: List<Damage>) {
   var measured = Mission { ..slow_sensors, dives: 1, interval: 5.0 }.fly()
   for damage in damages {
-    edit column = column_of(edit measured, damage.column)
+    edit column = measured.column(damage.column)
     start = Int(damage.at) % column.size
     end = min(column.size, start + 1 + Int(damage.length) % 20)
     column[start..end].fill(damage.value)
@@ -286,9 +254,9 @@ test "the rules hold for a damaged record" (damages: List<Damage>) {
 
   var samples = copy measured
   settings = each(any_pair, Settings { min_pairs: 1 }, Settings { known: usual_sensors })
-  report = clean_samples(edit samples, settings)
+  report = samples.clean(settings)
   expect report.phases.size == samples.time.size
-  expect report.after.overall < report.before.overall or is_unchanged(samples, measured)
+  expect report.after.overall < report.before.overall or samples.has_readings_of(measured)
   for i, flags in report.flags {
     if flags.temperature is not :good {
       expect samples.temperature[i].bits() == measured.temperature[i].bits()
@@ -311,7 +279,7 @@ test "the rules hold for a damaged record" (damages: List<Damage>) {
 test "a cell that's fouled for one dive doesn't spoil the fit" {
   var samples = Mission { ..slow_sensors, dives: 6 }.fly()
   for edit conductivity in samples.conductivity[1930..2380] { conductivity -= 0.3 }
-  report = clean_samples(edit samples)
+  report = samples.clean()
   expect report.applied.lag.is_near(1.5, 0.03) and report.applied.heat_fraction.is_near(0.15, 0.01)
   expect report.outliers == [3, 4] and report.pair_count == 9
 }
@@ -320,14 +288,14 @@ test "the few pairs that cross a thermocline aren't taken for outliers" {
   var samples = Mission { dives: 6, lag: 1.5 }.fly()
   samples.temperature[1920..].fill(19.0)
   samples.conductivity[1920..].fill(4.6)
-  report = clean_samples(edit samples)
+  report = samples.clean()
   expect report.outliers == [3] and report.applied.lag.is_near(1.5, 0.03)  // 3 is the front itself.
 }
 
 test "a small lag is still corrected where waves cause nearly all the disagreement" {
   var samples =
     Mission { dives: 100, interval: 3.0, lag: 0.6, heat_fraction: 0.06, wave: 2.0 }.fly()
-  report = clean_samples(edit samples)
+  report = samples.clean()
   expect report.after.overall > 0.99 * report.before.overall
   expect report.applied.lag.is_near(0.6, 0.15)
 }
@@ -354,7 +322,7 @@ test "making the gaps longer changes nothing, unless that ends a profile" (seed:
   var usual = with_longer_gaps(voyage, extra), stretched = with_longer_gaps(voyage, extra + 1024.0)
 
   // The text of a report has every number in full, and unlike == it can compare NaNs.
-  expect "{clean_samples(edit stretched, settings)}" == "{clean_samples(edit usual, settings)}"
+  expect "{stretched.clean(settings)}" == "{usual.clean(settings)}"
   expect same_bits(stretched.temperature, usual.temperature)
   expect same_bits(stretched.conductivity, usual.conductivity)
 }
@@ -362,14 +330,14 @@ test "making the gaps longer changes nothing, unless that ends a profile" (seed:
 test "what a bad reading holds changes nothing else" (seed: u32) {
   Voyage { samples, settings } = Voyage.new(seed)
   var usual = copy samples, swapped = copy samples
-  report = clean_samples(edit usual, settings)
+  report = usual.clean(settings)
   for i, flags in report.flags {
     if flags.pressure is :out_of_range { swapped.pressure[i] = 1e6 }
     if flags.temperature is :out_of_range { swapped.temperature[i] = 99.0 }
     if flags.conductivity is :out_of_range { swapped.conductivity[i] = 99.0 }
   }
 
-  expect "{clean_samples(edit swapped, settings)}" == "{report}"
+  expect "{swapped.clean(settings)}" == "{report}"
 }
 
 // This is one of UNESCO's check values, in the library's units.
@@ -403,7 +371,7 @@ fn spikes_in(report: Report) -> List<Size> {
 test "three temperatures of zero are spikes, and don't spoil their neighbors" {
   var samples = usual_record()
   for i in during(120, 122) { samples.temperature[i] = 0.0 }
-  report = clean_samples(edit samples)
+  report = samples.clean()
   expect samples.temperature[at(119)].is_near(19.0, 0.01)
   expect samples.temperature[at(123)].is_near(19.0, 0.01)
   expect spikes_in(report) == during(120, 122)
@@ -414,7 +382,7 @@ test "three temperatures of zero are spikes, and don't spoil their neighbors" {
 test "ten low conductivities are spikes" {
   var samples = usual_record()
   for i in during(300, 309) { samples.conductivity[i] = 2.0 }
-  report = clean_samples(edit samples)
+  report = samples.clean()
   expect spikes_in(report) == during(300, 309)
   expect during(300, 309).all(i => report.flags[i].conductivity is :spike)
   expect report.outliers == [] and is_right(report.applied)
@@ -426,7 +394,7 @@ test "twenty rows of zeros add no profile, and don't spoil the fit" {
     (samples.pressure[i], samples.temperature[i], samples.conductivity[i]) = (0.0, 0.0, 0.0)
   }
 
-  report = clean_samples(edit samples)
+  report = samples.clean()
   expect report.profiles.size == 6 and is_right(report.applied)
   expect quality.select(report.flags, f => f.pressure is :spike) == during(300, 319)
 }
@@ -434,7 +402,7 @@ test "twenty rows of zeros add no profile, and don't spoil the fit" {
 test "three wild pressures fill no bin" {
   var samples = usual_record()
   for i in during(300, 302) { samples.pressure[i] = 500.0 }
-  report = clean_samples(edit samples)
+  report = samples.clean()
   expect report.profiles.size == 6 and report.profiles.all(profile => profile.bins.size <= 60)
   expect quality.select(report.flags, f => f.pressure is :spike) == during(300, 302)
   expect is_right(report.applied)
@@ -450,13 +418,13 @@ test "bursts of wild readings do no more harm than missing ones" (seed: u32) {
   for _ in 0..1 + rng.below(3) {
     start = end + 3 + rng.below(30)
     end = start + 3 + rng.below(26)
-    edit burst = column_of(edit wild, column)[start..end]
+    edit burst = wild.column(column)[start..end]
     sign = if burst.all(reading => reading > error) { one_of(edit rng, [1.0, -1.0]) } else { 1.0 }
     for edit reading in burst { reading += sign * error * (1.0 + 0.05 * rng.float()) }
-    column_of(edit missing, column)[start..end].fill(F64.nan())
+    missing.column(column)[start..end].fill(F64.nan())
   }
 
-  (found, expected) = (clean_samples(edit wild), clean_samples(edit missing))
+  (found, expected) = (wild.clean(), missing.clean())
   expect found.applied == expected.applied and "{found.profiles}" == "{expected.profiles}"
   expect "{found.flags}" == "{expected.flags}".replace("missing", "spike")
 }
@@ -464,7 +432,7 @@ test "bursts of wild readings do no more harm than missing ones" (seed: u32) {
 test "a clock that's set back doesn't join two depths" {
   var samples = usual_record()
   for edit time in samples.time[at(1101)..] { time -= 150.0 }
-  report = clean_samples(edit samples)
+  report = samples.clean()
   expect quality.select(report.flags, f => f.time is :out_of_order) == during(1101, 1250)
   expect samples.temperature[at(1100)].is_near(18.985, 0.01)
   expect samples.temperature[at(1251)].is_near(9.080, 0.01)
@@ -474,7 +442,7 @@ test "a clock that's set back doesn't join two depths" {
 test "zeros that last too long for a burst don't spoil their neighbors" {
   var samples = usual_record()
   for i in during(300, 399) { samples.temperature[i] = 0.0 }
-  expect spikes_in(clean_samples(edit samples)) == []
+  expect spikes_in(samples.clean()) == []
   expect samples.temperature[at(299)].is_near(9.04, 0.01)
   expect samples.temperature[at(400)].is_near(9.00, 0.01)
 }
@@ -495,15 +463,10 @@ test "right temperatures go out right, wherever the clock or a sensor jumps" (se
     for edit time in samples.time[start..] { time -= F64(length + lost) }
   }
 
-  report = clean_samples(edit samples)
+  report = samples.clean()
   for i in quality.with_temperature(report.flags).filter(i => not (start <= i < end)) {
     expect samples.temperature[i].is_near(true_temperature(samples.pressure[i]), 0.05)
   }
-}
-
-fn is_unchanged(samples: Samples, measured: Samples) -> Bool {
-  same_bits(samples.temperature, measured.temperature)
-    and same_bits(samples.conductivity, measured.conductivity)
 }
 
 fn with_fouled_climb(dives: Size) -> Samples {
@@ -512,45 +475,35 @@ fn with_fouled_climb(dives: Size) -> Samples {
   samples
 }
 
-// Leaves each climb only the readings from one second of its dive to another.
-fn keep_of_climbs(edit samples: Samples, from: Size, to: Size) {
-  for i, time in samples.time {
-    second = time.floor_mod(960.0)
-    if second > 460.0 and not (F64(from) <= second <= F64(to)) {
-      (samples.temperature[i], samples.conductivity[i]) = (F64.nan(), F64.nan())
-    }
-  }
-}
-
 test "two dives have an estimate, which is applied only if three pairs are enough" {
   var samples = usual_record(dives: 2)
-  report = clean_samples(edit samples)
+  report = samples.clean()
   expect report.counted_pairs == 3 and report.pair_count == 3 and is_right(report.estimated)
   expect report.applied == Correction {} and report.after == report.before
-  expect is_unchanged(samples, usual_record(dives: 2))
+  expect samples.has_readings_of(usual_record(dives: 2))
   expect report.profiles.map(profile => profile.bins.size) == [60, 60, 60, 60]
-  expect clean_samples(edit samples, Settings { min_pairs: 3 }).applied == report.estimated
+  expect samples.clean(Settings { min_pairs: 3 }).applied == report.estimated
 }
 
 test "outliers count toward min_pairs" {
   var samples = with_fouled_climb(dives: 3)
-  report = clean_samples(edit samples)
+  report = samples.clean()
   expect report.counted_pairs == 5 and report.pair_count == 3 and report.outliers == [0, 1]
   expect is_right(report.applied)
 }
 
 test "a fouled climb among two dives changes no reading" {
   var samples = with_fouled_climb(dives: 2)
-  _ = clean_samples(edit samples)
-  expect is_unchanged(samples, with_fouled_climb(dives: 2))
+  _ = samples.clean()
+  expect samples.has_readings_of(with_fouled_climb(dives: 2))
 }
 
 test "climbs that have ten readings each change no reading" {
   var measured = usual_record()
-  keep_of_climbs(edit measured, 790, 799)
+  measured.keep_of_climbs(top: 19.3, bottom: 20.5)
   var samples = copy measured
-  report = clean_samples(edit samples)
-  expect report.counted_pairs == 0 and report.pair_count == 5 and is_unchanged(samples, measured)
+  report = samples.clean()
+  expect report.counted_pairs == 0 and report.pair_count == 5 and samples.has_readings_of(measured)
 }
 
 // Returns how far the salinities of these samples are from the true water's, at worst.
@@ -570,26 +523,19 @@ test "few pairs, or pairs that barely meet, never make sound readings worse" (se
     error = 0.02 + 0.5 * rng.float()
     for i in fouled { samples.conductivity[i] -= error }
   } else {
-    from = 470 + rng.below(440)
-    keep_of_climbs(edit samples, from, from + 3 + rng.below(37))
+    // Each climb keeps 4 to 40 readings, which are 0.12 dbar apart.
+    bottom = 0.12 * (490.5 - F64(rng.below(440)))
+    samples.keep_of_climbs(top: bottom - 0.12 * F64(4 + rng.below(37)), bottom: bottom)
   }
 
   measured = copy samples
-  sound = quality.with_temperature(clean_samples(edit samples).flags).filter(i => not fouled.has(i))
+  sound = quality.with_temperature(samples.clean().flags).filter(i => not fouled.has(i))
   expect worst_salinity(samples, sound) <= worst_salinity(measured, sound)
 }
 
-// Takes out the usual record's samples from one time to another, including both.
-fn remove(edit samples: Samples, from: Size, to: Size) {
-  for column in Column.all {
-    column_of(edit samples, column).remove_range(at(from), at(to) + 1)
-  }
-}
-
 test "a gap from one dive to the next doesn't join them" {
-  var samples = usual_record()
-  remove(edit samples, 327, 1293)
-  report = clean_samples(edit samples)
+  var samples = usual_record().without(327, 1293)
+  report = samples.clean()
   expect report.profiles.map(profile => profile.direction) == [:down, :down, :up, :down, :up]
   expect samples.time[report.profiles[0].last] == 326.0
   expect samples.time[report.profiles[1].first] == 1294.0
@@ -599,24 +545,23 @@ test "a gap from one dive to the next doesn't join them" {
 // The gap is within one dive or climb, or ends within 12 dbar of where it began in the next that
 // goes the same way. That may be further on, or further back.
 test "each profile is all that was seen of one true dive or climb" (seed: u32) {
-  var rng = random.new(seed), samples = usual_record()
+  var rng = random.new(seed)
   (from, is_within) = ([200, 600][rng.below(2)] + rng.below(100), rng.below(3) == 0)
   to = from + if is_within { 61 + rng.below(40) } else { 880 + rng.below(160) }
-  remove(edit samples, from, to)
+  var samples = usual_record().without(from, to)
 
   // The glider turns at 460 s and at 960 s of each dive.
   true_legs =
     samples.time.map(time => 2.0 * (time / 960.0).floor() + F64(Int(time.floor_mod(960.0) > 460.0)))
-  profiles = clean_samples(edit samples).profiles
+  profiles = samples.clean().profiles
   expect profiles.all(profile => true_legs[profile.first] == true_legs[profile.last])
   expect profiles.size == if is_within { 6 } else { 5 }
 }
 
 test "salinity just after the start or a gap is unsettled, but is still good and binned" {
-  var measured = usual_record()
-  remove(edit measured, 141, 239)
+  var measured = usual_record().without(141, 239)
   var samples = copy measured
-  report = clean_samples(edit samples)
+  report = samples.clean()
   expect report.profiles.size == 6 and report.applied.heat_time.is_near(14.6, 0.05)
 
   // Three times that is just under 44 s.
@@ -626,7 +571,7 @@ test "salinity just after the start or a gap is unsettled, but is still good and
   expect worst_salinity(samples, unsettled) > 0.1 and report.flags.all(f => f.has_salinity())
   expect report.profiles[0].bins[27].salinity.count > 0
 
-  unheated = clean_samples(edit measured, Settings { max_heat_fraction: 0.0 })
+  unheated = measured.clean(Settings { max_heat_fraction: 0.0 })
   expect unheated.applied.lag > 0.0 and unheated.flags.all(f => not f.is_unsettled)
 }
 
@@ -638,13 +583,13 @@ test "salinity that's flagged as sound is right, wherever the record is broken" 
   end = 960 * rng.below(5) + [190, 710][rng.below(2)] + rng.below(80)
   start = end - 65 - rng.below(100)
   match rng.below(4) {
-    0 => remove(edit samples, 1, end % 960)
-    1 => remove(edit samples, start, end)
+    0 => samples = samples.without(1, end % 960)
+    1 => samples = samples.without(start, end)
     2 => samples.temperature[start..end].fill(F64.nan())
     else => for edit time in samples.time[start..] { time -= F64(end - start) }
   }
 
-  flags = clean_samples(edit samples).flags
+  flags = samples.clean().flags
   sound = quality.select(flags, f => f == flags[flags.size - 1])
   expect worst_salinity(samples, sound) < 0.03 and sound.size > flags.size - 300
 }
@@ -653,7 +598,7 @@ test "a burst that ends in two steps doesn't spoil the reading before it" {
   var samples = usual_record()
   for i in during(120, 122) { samples.temperature[i] = 0.0 }
   samples.temperature[at(123)] = 10.0
-  _ = clean_samples(edit samples)
+  _ = samples.clean()
   expect samples.temperature[at(119)].is_near(19.0, 0.01)
   expect samples.temperature[at(124)].is_near(19.0, 0.01)
 }
@@ -665,12 +610,12 @@ test "a burst does no more harm than missing readings, where the sensor comes ba
   (column, start) = ([Column.pressure, :temperature][rng.below(2)], 3 + rng.below(3000))
   end = start + 3 + rng.below(10)
   error = 10.0 * rng.float()
-  for edit reading in column_of(edit wild, column)[start..end] { reading += 24.0 }
-  for edit reading in column_of(edit wild, column)[end..] { reading += error }
+  for edit reading in wild.column(column)[start..end] { reading += 24.0 }
+  for edit reading in wild.column(column)[end..] { reading += error }
 
   var missing = copy wild
-  column_of(edit missing, column)[start..end].fill(F64.nan())
-  expect "{clean_samples(edit wild)}" == "{clean_samples(edit missing)}".replace("missing", "spike")
+  missing.column(column)[start..end].fill(F64.nan())
+  expect "{wild.clean()}" == "{missing.clean()}".replace("missing", "spike")
 }
 
 const usual_sensors = Correction { lag: 1.5, heat_fraction: 0.08, heat_time: 15.0 }
@@ -680,24 +625,22 @@ fn flown(dives: Size, wave: F64 = 0.0, slowness: Correction = usual_sensors) -> 
   Mission { dives, wave, lag, heat_fraction, heat_time }.fly()
 }
 
-fn lag_error_of(take samples: Samples) -> F64 { clean_samples(edit samples).lag_error }
-
 test "the lag is sure in calm water, and waves make it less so" {
-  expect lag_error_of(flown(dives: 3)) < 0.001
-  expect lag_error_of(flown(dives: 4, wave: 2.0, slowness: Correction {})).is_near(3.245, 0.01)
-  expect lag_error_of(flown(dives: 4, wave: 2.0)).is_near(3.270, 0.01)
-  expect lag_error_of(flown(dives: 30, wave: 1.0)).is_near(0.269, 0.005)
+  expect flown(dives: 3).report().lag_error < 0.001
+  expect flown(dives: 4, wave: 2.0, slowness: Correction {}).report().lag_error.is_near(3.245, 0.01)
+  expect flown(dives: 4, wave: 2.0).report().lag_error.is_near(3.270, 0.01)
+  expect flown(dives: 30, wave: 1.0).report().lag_error.is_near(0.269, 0.005)
 }
 
 test "with under two pairs, nothing says how sure the lag is" {
-  expect clean_nothing(Settings {}).lag_error == F64.infinity()
-  expect lag_error_of(flown(dives: 1)) == F64.infinity()
+  expect Samples {}.report().lag_error == F64.infinity()
+  expect flown(dives: 1).report().lag_error == F64.infinity()
 }
 
 test "in water of one temperature, no lag is better than another" {
   var samples = flown(dives: 3)
   samples.temperature.fill(10.0)
-  report = clean_samples(edit samples)
+  report = samples.clean()
   expect report.pair_count == 5 and report.lag_error == F64.infinity()
 }
 
@@ -708,16 +651,16 @@ test "a lag that rests on one pair isn't sure, but the faintest sign of it in an
   samples.conductivity.fill(F64.nan())
   settings = Settings { outlier_floor: 100.0 }
   var faint = copy samples
-  expect clean_samples(edit samples, settings).lag_error == F64.infinity()
+  expect samples.clean(settings).lag_error == F64.infinity()
 
   faint.temperature[at(2200)] += 1e-12
-  expect clean_samples(edit faint, settings).lag_error.is_finite()
+  expect faint.clean(settings).lag_error.is_finite()
 }
 
 test "max_lag_error has to be above zero, and may be infinite" {
   bad = each(0.0, -1.0, -F64.infinity(), F64.nan())
-  expect clean_nothing(Settings { max_lag_error: bad }) fails :bad_setting(:max_lag_error)
-  expect clean_nothing(Settings { max_lag_error: F64.infinity() }).source == :nothing
+  expect Samples {}.report(Settings { max_lag_error: bad }) fails :bad_setting(:max_lag_error)
+  expect Samples {}.report(Settings { max_lag_error: F64.infinity() }).source == :nothing
 }
 
 // Returns how far the temperatures and the salinities are from those of the water that perfect
@@ -736,11 +679,11 @@ fn worst_errors(samples: Samples, dives: Size, wave: F64 = 0.0) -> (F64, F64) {
 test "a wave that passes for a lag changes no reading, unless every estimate is trusted" {
   measured = flown(dives: 4, wave: 2.0, slowness: Correction {})
   var samples = copy measured
-  report = clean_samples(edit samples)
+  report = samples.clean()
   expect report.estimated.lag.is_near(1.69, 0.01) and report.source == :refitted
-  expect is_unchanged(samples, measured)
+  expect samples.has_readings_of(measured)
 
-  trusting = clean_samples(edit samples, Settings { max_lag_error: F64.infinity() })
+  trusting = samples.clean(Settings { max_lag_error: F64.infinity() })
   expect trusting.source == :estimated and trusting.estimated == report.estimated
   expect worst_errors(samples, dives: 4, wave: 2.0).0.is_near(0.33, 0.005)
 }
@@ -754,7 +697,7 @@ fn is_refitted_heat(correction: Correction) -> Bool {
 test "where the lag isn't sure, the stored heat is still corrected" {
   measured = flown(dives: 4, wave: 2.0, slowness: Correction { ..usual_sensors, lag: 0.0 })
   var samples = copy measured
-  report = clean_samples(edit samples)
+  report = samples.clean()
   expect report.source == :refitted and is_refitted_heat(report.applied)
   expect same_bits(samples.temperature, measured.temperature)
   expect worst_errors(measured, dives: 4, wave: 2.0).1.is_near(0.18, 0.005)
@@ -764,11 +707,11 @@ test "where the lag isn't sure, the stored heat is still corrected" {
 test "thirty dives are sure enough of the lag by default, but not for a stricter job" {
   measured = flown(dives: 30, wave: 1.0)
   var samples = copy measured
-  strict = clean_samples(edit samples, Settings { max_lag_error: 0.25 })
+  strict = samples.clean(Settings { max_lag_error: 0.25 })
   expect strict.source == :refitted and same_bits(samples.temperature, measured.temperature)
 
   samples = measured
-  report = clean_samples(edit samples)
+  report = samples.clean()
   expect report.pair_count == 59 and report.source == :estimated
   expect report.applied.lag.is_near(1.54, 0.01)
 }
@@ -793,27 +736,27 @@ test "a known correction that's out of range is refused, and changes nothing" {
 
   var samples = flown(dives: 3)
   settings = Settings { ..limits, known: correction_of(numbers) }
-  expect clean_samples(edit samples, settings) fails :bad_setting(:known)
-  expect is_unchanged(samples, flown(dives: 3))
+  expect samples.clean(settings) fails :bad_setting(:known)
+  expect samples.has_readings_of(flown(dives: 3))
 }
 
 test "a known correction is accepted at its limits" {
-  expect clean_nothing(Settings { known: correction_of((10.0, 1.0, 120.0)) }).source == :nothing
+  expect Samples {}.report(Settings { known: correction_of((10.0, 1.0, 120.0)) }).source == :nothing
 }
 
 test "an estimate that's sure is applied, whatever is known" {
   var samples = flown(dives: 3), informed = flown(dives: 3)
-  report = clean_samples(edit samples)
+  report = samples.clean()
   expect report.source == :estimated and is_right(report.applied)
 
   settings = Settings { known: correction_of((3.0, 0.2, 10.0)) }
-  expect "{clean_samples(edit informed, settings)}" == "{report}"
-  expect is_unchanged(informed, samples)
+  expect "{informed.clean(settings)}" == "{report}"
+  expect informed.has_readings_of(samples)
 }
 
 test "among waves, a known correction brings back the true water" {
   var samples = flown(dives: 4, wave: 2.0)
-  report = clean_samples(edit samples, Settings { known: usual_sensors })
+  report = samples.clean(Settings { known: usual_sensors })
   expect report.source == :known and report.applied == usual_sensors
   (temperature, salinity) = worst_errors(samples, dives: 4, wave: 2.0)
   expect temperature < 0.001 and salinity < 0.001
@@ -821,17 +764,17 @@ test "among waves, a known correction brings back the true water" {
 
 test "among waves, the stored heat is refitted for a known lag" {
   var samples = flown(dives: 4, wave: 2.0)
-  report = clean_samples(edit samples, Settings { known: Correction { lag: 1.5 } })
+  report = samples.clean(Settings { known: Correction { lag: 1.5 } })
   expect report.source == :refitted and report.applied.lag == 1.5
   expect is_refitted_heat(report.applied) and worst_errors(samples, dives: 4, wave: 2.0).1 < 0.02
 }
 
 test "a long record's correction is carried to a single dive" {
   var long = flown(dives: 30, wave: 1.0), samples = flown(dives: 1)
-  expect clean_samples(edit samples).source == :nothing and is_unchanged(samples, flown(dives: 1))
+  expect samples.clean().source == :nothing and samples.has_readings_of(flown(dives: 1))
 
-  known = clean_samples(edit long).applied
-  report = clean_samples(edit samples, Settings { known })
+  known = long.clean().applied
+  report = samples.clean(Settings { known })
   expect report.counted_pairs == 1 and report.lag_error == F64.infinity()
   expect report.source == :known and report.applied == known
   expect worst_errors(samples, dives: 1).0 < 0.01
@@ -844,9 +787,9 @@ test "a long record's correction is carried to a single dive" {
 test "a right correction is turned down if a wave makes it raise the disagreement" {
   measured = flown(dives: 1, wave: 2.0)
   var samples = copy measured
-  report = clean_samples(edit samples, Settings { known: usual_sensors })
+  report = samples.clean(Settings { known: usual_sensors })
   expect report.source == :known and report.proposed == usual_sensors
-  expect report.applied == Correction {} and is_unchanged(samples, measured)
+  expect report.applied == Correction {} and samples.has_readings_of(measured)
 
   Survey { flags, warming, gaps, paired, .. } = survey(measured.record(), Settings {})
   readings = sensors.correct(measured.record(), flags, warming, usual_sensors, gaps)
@@ -859,30 +802,31 @@ test "a known correction is turned down whole, though its lag alone would help" 
   measured = flown(dives: 1, slowness: lag_alone)
   var samples = copy measured
   known = correction_of((1.5, 0.3, 15.0))
-  report = clean_samples(edit samples, Settings { known })
+  report = samples.clean(Settings { known })
   expect report.source == :known and report.proposed == known
-  expect report.applied == Correction {} and is_unchanged(samples, measured)
-  expect clean_samples(edit samples, Settings { known: lag_alone }).applied == lag_alone
+  expect report.applied == Correction {} and samples.has_readings_of(measured)
+  expect samples.clean(Settings { known: lag_alone }).applied == lag_alone
 }
 
 test "with no pair that counts, even a known correction changes no reading" {
   // The climbs have no readings, or too few.
-  (last, pair_count) = each((0, 0), (799, 5))
+  (top, pair_count) = each((100.0, 0), (19.3, 5))
   var measured = flown(dives: 3)
-  keep_of_climbs(edit measured, 790, last)
+  measured.keep_of_climbs(top, bottom: 20.5)
   var samples = copy measured
-  report = clean_samples(edit samples, Settings { known: usual_sensors })
-  expect report.pair_count == pair_count and (report.lag_error == F64.infinity()) == (last == 0)
+  report = samples.clean(Settings { known: usual_sensors })
+  expect report.pair_count == pair_count
+    and (report.lag_error == F64.infinity()) == (pair_count == 0)
   expect report.source == :nothing and report.proposed == Correction {}
-  expect is_unchanged(samples, measured)
+  expect samples.has_readings_of(measured)
 }
 
 test "what's applied can be passed back as known, and the estimate stays as it was" (seed: u32) {
   Voyage { samples, settings } = Voyage.new(seed)
   var first = copy samples, second = copy samples
-  report = clean_samples(edit first, settings)
+  report = first.clean(settings)
   again = Settings { ..settings, known: report.applied, max_lag_error: each(1e-9, F64.infinity()) }
-  expect clean_samples(edit second, again).estimated == report.estimated
+  expect second.clean(again).estimated == report.estimated
 }
 
 // README.md gives this as a limit.
@@ -895,7 +839,7 @@ test "a wave that's in step with the dives fools lag_error" {
   }
 
   // Dives and climbs meet the thermocline 1 dbar apart, which they close at 0.27 dbar/s.
-  report = clean_samples(edit measured)
+  report = measured.clean()
   expect report.lag_error < 0.001 and report.source == :estimated
   expect report.applied.lag.is_near(1.0 / 0.27, 0.1)
 }
@@ -920,9 +864,8 @@ fn short_dive_with(temperature: F64, conductivity: F64) -> Samples {
   samples
 }
 
-fn smoothed_bins(take samples: Samples, smoothing: Int, profile: Size = 0) -> List<Bin> {
-  report = clean_samples(edit samples, Settings { surface_pressure: 0.0, smoothing })
-  report.profiles[profile].bins
+fn smoothed_bins(samples: Samples, smoothing: Int, profile: Size = 0) -> List<Bin> {
+  samples.report(Settings { surface_pressure: 0.0, smoothing }).profiles[profile].bins
 }
 
 fn have_temperatures(bins: [Bin], expected: [F64]) -> Bool {
@@ -999,8 +942,8 @@ fn all_but_bin_values(take report: Report) -> Text {
 
 test "smoothing blunts a thermocline, and changes nothing but the values in bins" {
   var usual = flown(dives: 3), samples = flown(dives: 3)
-  sharp = clean_samples(edit usual, Settings { surface_pressure: 0.0 })
-  blunt = clean_samples(edit samples, Settings { surface_pressure: 0.0, smoothing: 2 })
+  sharp = usual.clean(Settings { surface_pressure: 0.0 })
+  blunt = samples.clean(Settings { surface_pressure: 0.0, smoothing: 2 })
   for (k, was, now) in [(22, 16.63, 16.34), (26, 12.0, 12.19)] {
     expect sharp.profiles[0].bins[k].temperature.value.is_near(was, 0.01)
     expect blunt.profiles[0].bins[k].temperature.value.is_near(now, 0.01)
@@ -1012,16 +955,16 @@ test "smoothing blunts a thermocline, and changes nothing but the values in bins
 test "any smoothing leaves the arrays and the rest of the report as they were" (seed: u32) {
   Voyage { samples, settings } = Voyage.new(seed)
   var usual = copy samples, smoothed = copy samples
-  sharp = clean_samples(edit usual, Settings { ..settings, smoothing: 0 })
-  blunt = clean_samples(edit smoothed, Settings { ..settings, smoothing: 1 + Int(seed) % 50 })
-  expect all_but_bin_values(blunt) == all_but_bin_values(sharp) and is_unchanged(smoothed, usual)
+  sharp = usual.clean(Settings { ..settings, smoothing: 0 })
+  blunt = smoothed.clean(Settings { ..settings, smoothing: 1 + Int(seed) % 50 })
+  expect all_but_bin_values(blunt) == all_but_bin_values(sharp) and smoothed.has_readings_of(usual)
 }
 
 test "a smoothing that's out of range is refused, and changes nothing" {
   var samples = flown(dives: 3)
   smoothing = each(-1, 51, Int.min_value(), Int.max_value())
   settings = Settings { surface_pressure: 0.0, smoothing }
-  expect clean_samples(edit samples, settings) fails :bad_setting(:smoothing)
+  expect samples.clean(settings) fails :bad_setting(:smoothing)
   expect samples == flown(dives: 3)
 }
 
@@ -1044,7 +987,7 @@ test "after a long time in the air, a bubble is flagged and the readings before 
   var samples = Mission { ..usual_mission, wait: 300.0 }.fly()
   in_air = put_in_air(edit samples)
   for i in during(1530, 1534) { samples.conductivity[i] -= 1.0 }
-  report = clean_samples(edit samples)
+  report = samples.clean()
   expect quality.select(report.flags, f => f.conductivity is :out_of_range) == in_air
   expect spikes_in(report) == during(1530, 1534)
   expect report.profiles[2].bins[1..=6].all(bin => bin.salinity.value.is_near(34.2, 0.01))
@@ -1054,7 +997,7 @@ test "air isn't binned where pressure reads high" {
   var samples = usual_mission.fly()
   _ = put_in_air(edit samples)
   for edit pressure in samples.pressure { pressure += 1.2 }
-  profiles = clean_samples(edit samples).profiles
+  profiles = samples.clean().profiles
   expect profiles.size == 6
   expect profiles.all(profile => profile.bins[1].salinity.value.is_near(34.2, 0.01))
 }
@@ -1063,7 +1006,7 @@ test "a conductivity of 0.002 is a lake's, and less is out of range" {
   (reading, expected, count) = each((0.002, Quality.good, 1), (0.0019, Quality.out_of_range, 0))
   var samples = short_dive()
   samples.conductivity.fill(reading)
-  report = clean_samples(edit samples, Settings { surface_pressure: 0.0 })
+  report = samples.clean(Settings { surface_pressure: 0.0 })
   expect report.flags.all(f => f.conductivity == expected)
   expect counts_of(report.profiles[0].bins) == List.filled(7, [1, count, count])
 }
@@ -1080,7 +1023,7 @@ test "readings in air do no more harm than missing ones, wherever they are" (see
   }
 
   measured = copy dry.conductivity
-  var found = clean_samples(edit dry, settings)
+  var found = dry.clean(settings)
   for i, edit flags in found.flags {
     if missing.conductivity[i].is_nan() and not measured[i].is_nan() {
       expect flags.conductivity == :out_of_range and dry.conductivity[i] == measured[i]
@@ -1088,7 +1031,7 @@ test "readings in air do no more harm than missing ones, wherever they are" (see
     }
   }
 
-  expect "{found}" == "{clean_samples(edit missing, settings)}" and is_unchanged(dry, missing)
+  expect "{found}" == "{missing.clean(settings)}" and dry.has_readings_of(missing)
 }
 
 // Returns the samples of dives and climbs whose readings are all usable.
@@ -1103,7 +1046,7 @@ test "a turn in the thermocline has no spike, and its salinity improves" {
   interval = each(10.0, 15.0, 20.0)
   measured = Mission { ..sparse_turns, interval }.fly()
   var samples = copy measured
-  report = clean_samples(edit samples)
+  report = samples.clean()
   expect spikes_in(report) == []
 
   (before, after) =
@@ -1118,8 +1061,8 @@ test "a wild reading at a turn in the thermocline is the only spike" {
   var samples = sparse_turns.fly()
   (column, wild) = each((Column.temperature, 0.0), (:temperature, 30.0), (:conductivity, 1.0))
   expect samples.time[22] == 460.0
-  column_of(edit samples, column)[22] = wild
-  report = clean_samples(edit samples)
+  samples.column(column)[22] = wild
+  report = samples.clean()
   expect spikes_in(report) == [22]
   expect (report.flags[22].temperature is :spike) == (column is :temperature)
   expect (report.flags[22].conductivity is :spike) == (column is :conductivity)
@@ -1128,7 +1071,7 @@ test "a wild reading at a turn in the thermocline is the only spike" {
 test "a small spike at a turn in even water is still a spike" {
   var samples = usual_record()
   samples.temperature[at(460)] += 1.5
-  expect spikes_in(clean_samples(edit samples)) == [at(460)]
+  expect spikes_in(samples.clean()) == [at(460)]
 }
 
 // A glider that never waits, and turns in or near the thermocline at its top or its bottom.
@@ -1165,7 +1108,7 @@ test "no sound reading is a spike at a turn, even with a gap just before or afte
     else => {}
   }
 
-  expect spikes_in(clean_samples(edit samples)) == []
+  expect spikes_in(samples.clean()) == []
 }
 
 fn expect_wild_readings_found(seed: Int) {
@@ -1180,10 +1123,10 @@ fn expect_wild_readings_found(seed: Int) {
     (:conductivity, 1.0),
     (:conductivity, 6.0),
   ][rng.below(4)]
-  for i in wild { column_of(edit samples, column)[i] = value }
+  for i in wild { samples.column(column)[i] = value }
 
   // As on any steep slope, a wild neighbor can tip the spike test against a sound reading.
-  found = spikes_in(clean_samples(edit samples))
+  found = spikes_in(samples.clean())
   expect wild.all(i => found.has(i)) and found.all(i => wild.any(j => (i - j).abs() <= 2))
 }
 
@@ -1198,7 +1141,7 @@ test "the second of two wild readings isn't taken for the trend that the first i
 test "a peak that would be cleared at a turn is a spike where the glider doesn't turn" {
   var samples = sparse_turns.fly()
   samples.pressure = samples.time.map(time => 0.15 * time)
-  expect spikes_in(clean_samples(edit samples)) == [22, 23, 70, 71, 118, 119]
+  expect spikes_in(samples.clean()) == [22, 23, 70, 71, 118, 119]
 }
 
 // README.md gives the next two as limits.
@@ -1206,16 +1149,16 @@ test "at a turn in the thermocline, a reading may be 3 °C wrong and pass" {
   (error, count) = each((3.0, 0), (4.0, 1))
   var samples = sparse_turns.fly()
   samples.temperature[22] -= error
-  expect spikes_in(clean_samples(edit samples)).size == count
+  expect spikes_in(samples.clean()).size == count
 }
 
 test "sparser turns in the thermocline have their salinity made worse, and then get spikes" {
   measured = Mission { ..sparse_turns, interval: 25.0 }.fly()
   var samples = copy measured, sparser = Mission { ..sparse_turns, interval: 30.0 }.fly()
-  among = profiled(clean_samples(edit samples))
+  among = profiled(samples.clean())
   expect worst_salinity(measured, among).is_near(0.14, 0.005)
   expect worst_salinity(samples, among).is_near(0.23, 0.005)
-  expect spikes_in(clean_samples(edit sparser)).size == 6
+  expect spikes_in(sparser.clean()).size == 6
 }
 
 const deep_dives = Mission {
@@ -1246,7 +1189,7 @@ fn rms_salinity(samples: Samples, among: [Size]) -> F64 {
 test "noise doesn't shrink the lag on deep dives, at one sample a second or at four" {
   measured = Mission { ..deep_dives, interval: each(1.0, 0.25) }.fly()
   var samples = copy measured
-  report = clean_samples(edit samples)
+  report = samples.clean()
   expect report.source == :estimated and report.applied.lag.is_near(1.5, 0.1)
 
   among = profiled(report)
@@ -1258,15 +1201,15 @@ test "noise doesn't shrink the lag on deep dives, at one sample a second or at f
 test "noise on deep dives isn't taken for a lag or stored heat" {
   measured = Mission { ..deep_dives, lag: 0.0, heat_fraction: 0.0, interval: each(1.0, 0.25) }.fly()
   var samples = copy measured
-  _ = clean_samples(edit samples)
-  expect is_unchanged(samples, measured)
+  _ = samples.clean()
+  expect samples.has_readings_of(measured)
 }
 
 // Cleans one dive and its climb, and expects the true sensors and truer salinity.
 fn expect_noise_does_no_harm(mission: Mission) {
   measured = Mission { ..mission, dives: 1 }.fly()
   var samples = copy measured
-  report = clean_samples(edit samples, any_pair)
+  report = samples.clean(any_pair)
   expect report.applied.lag.is_near(mission.lag, 0.1)
   expect report.estimated.heat_fraction.is_near(mission.heat_fraction, 0.015)
   expect rms_salinity(samples, profiled(report)) < rms_salinity(measured, profiled(report))
@@ -1300,15 +1243,15 @@ test "nor does it in the deepest trench" {
 test "noise isn't taken for slow sensors where pairs barely reach the thermocline" (seed: u32) {
   var rng = random.new(seed)
   var samples = Mission { noise: one_of(edit rng, [0.002, 0.01, 0.05]), seed }.fly()
-  switch_off_climbs(edit samples, above: 32.0 + 12.0 * rng.float())
-  estimated = clean_samples(edit samples).estimated
+  samples.keep_of_climbs(top: 32.0 + 12.0 * rng.float())
+  estimated = samples.clean().estimated
   expect estimated.lag < 0.5 and estimated.heat_fraction < 0.02
 }
 
 test "the lag is corrected right up to a sharp turn in the thermocline" (seed: u32) {
   mission = Mission { ..usual_mission, thermocline: 58.0, interval: 0.5, noise: 0.002, seed }
   var samples = mission.fly()
-  among = profiled(clean_samples(edit samples))
+  among = profiled(samples.clean())
 
   // A window that spans the turn costs about 0.02 °C, and noise up to as much again.
   expect worst_temperature(samples, among, mission) < 0.04
@@ -1318,7 +1261,7 @@ test "the lag is corrected right up to a sharp turn in the thermocline" (seed: u
 test "more noise shrinks the lag" {
   (noise, lag) = each((0.01, 1.44), (0.02, 1.36), (0.05, 0.92))
   var samples = Mission { ..deep_dives, noise }.fly()
-  expect clean_samples(edit samples).applied.lag.is_near(lag, 0.04)
+  expect samples.clean().applied.lag.is_near(lag, 0.04)
 }
 
 test "so does noise that's hidden by coarse readings" {
@@ -1327,7 +1270,7 @@ test "so does noise that's hidden by coarse readings" {
     temperature = (100.0 * temperature).round() / 100.0
   }
 
-  expect clean_samples(edit samples).applied.lag.is_near(0.9, 0.05)
+  expect samples.clean().applied.lag.is_near(0.9, 0.05)
 }
 
 fn layered(amplitude: F64, spacing: F64, interval: F64) -> Mission {
@@ -1338,7 +1281,7 @@ test "thin layers don't shrink the lag, with a sample every 5 s" {
   mission = Mission { ..layered(0.05, 1.7, 5.0), noise: each(0.0, 0.002), dives: each(3, 10) }
   measured = mission.fly()
   var samples = copy measured
-  report = clean_samples(edit samples)
+  report = samples.clean()
   expect report.source == :estimated and report.applied.lag.is_near(1.5, 0.15)
 
   among = profiled(report)
@@ -1350,7 +1293,7 @@ test "thin layers don't shrink the lag, with a sample every 5 s" {
 test "nor do they with a sample every 4 or 8 s" {
   mission = each(layered(0.05, 1.5, 4.0), layered(0.1, 3.0, 8.0))
   var samples = mission.fly()
-  report = clean_samples(edit samples)
+  report = samples.clean()
   expect 1.2 <= report.applied.lag <= 1.9
   expect worst_temperature(samples, profiled(report), mission) < 0.08
 }
@@ -1359,7 +1302,7 @@ test "nor do they where there's no mixed layer or thermocline" {
   mission = Mission { ..each(layered(0.02, 1.7, 5.0), layered(0.02, 3.0, 8.0)), gradient: 0.1 }
   measured = mission.fly()
   var samples = copy measured
-  report = clean_samples(edit samples)
+  report = samples.clean()
   expect report.applied.lag.is_near(1.5, 0.3)
   expect rms_temperature(measured, profiled(report), mission) > 0.02
   expect rms_temperature(samples, profiled(report), mission) < 0.01
@@ -1385,7 +1328,7 @@ test "faint layers leave a sparse record its lag, whatever their spacing" (seed:
 
   measured = mission.fly()
   var samples = copy measured
-  report = clean_samples(edit samples)
+  report = samples.clean()
   expect report.applied.lag.is_near(1.5, 0.4)
 
   among = profiled(report)
@@ -1396,21 +1339,21 @@ test "with a sample every 5 s, neither layers nor noise are taken for slow senso
   mission = each(layered(0.05, 1.7, 5.0), Mission { interval: 5.0, noise: 0.002 })
   measured = Mission { ..mission, lag: 0.0, heat_fraction: 0.0 }.fly()
   var samples = copy measured
-  _ = clean_samples(edit samples)
-  expect is_unchanged(samples, measured)
+  _ = samples.clean()
+  expect samples.has_readings_of(measured)
 }
 
 test "a sample each second follows thin layers closely" {
   mission = layered(0.05, 1.7, 1.0)
   var samples = mission.fly()
-  report = clean_samples(edit samples)
+  report = samples.clean()
   expect report.applied.lag.is_near(1.5, 0.05)
   expect worst_temperature(samples, profiled(report), mission) < 0.01
 }
 
 test "deep, noisy dives keep their lag, whether samples are close or sparse" {
   var samples = Mission { ..deep_dives, interval: each(0.25, 1.0, 5.0, 10.0) }.fly()
-  report = clean_samples(edit samples)
+  report = samples.clean()
   expect report.applied.lag.is_near(1.5, 0.1) and rms_salinity(samples, profiled(report)) < 0.004
 }
 
@@ -1425,7 +1368,7 @@ test "layers can still pass for noise, and those that the samples can't follow s
   )
 
   var samples = mission.fly()
-  report = clean_samples(edit samples)
+  report = samples.clean()
   expect report.applied.lag.is_near(lag, 0.05) and report.lag_error < 0.001
 }
 
@@ -1433,26 +1376,17 @@ test "where samples are sparse, a noisy thermometer can pass for a slow one" {
   (noise, worst) = each((0.02, 0.3), (0.05, 0.8))
   lags = List.filled_by(20, seed => {
     var samples = Mission { gradient: 0.1, interval: 5.0, noise, seed }.fly()
-    clean_samples(edit samples).applied.lag
+    samples.clean().applied.lag
   })
 
   expect (lags.max_by(lag => lag) else panic("there are 20")).is_near(worst, 0.05)
 }
 
-fn only(samples: Samples, kept: [Size]) -> Samples {
-  Samples {
-    time: kept.map(i => samples.time[i]),
-    pressure: kept.map(i => samples.pressure[i]),
-    temperature: kept.map(i => samples.temperature[i]),
-    conductivity: kept.map(i => samples.conductivity[i]),
-  }
-}
-
 test "a dive just after a gap keeps its first sample, which counts toward min_span" {
   size = each(7, 6)
-  var samples = only(short_dive(), List.filled_by(2 * size, k => k % size))
+  var samples = short_dive().only(List.filled_by(2 * size, k => k % size))
   for edit time in samples.time[size..] { time += 1000.0 }
-  report = clean_samples(edit samples, Settings { surface_pressure: 0.0 })
+  report = samples.clean(Settings { surface_pressure: 0.0 })
   expect report.phases == List.filled(2 * size, Phase.dive) and report.profiles.size == 2
   expect report.profiles.all(profile => counts_of(profile.bins) == List.filled(size, [1, 1, 1]))
 }
@@ -1460,11 +1394,11 @@ test "a dive just after a gap keeps its first sample, which counts toward min_sp
 test "where the sensor runs only on dives or only on climbs, each is whole" {
   (direction, first, last) = each((Direction.down, 74.0, 460.0), (Direction.up, 461.0, 943.0))
   whole = usual_record()
-  var samples = only(whole, during(1, 2880).filter(i => {
+  var samples = whole.only(during(1, 2880).filter(i => {
     whole.pressure[i] > 2.0 and (whole.time[i].floor_mod(960.0) <= 460.0) == (direction is :down)
   }))
 
-  report = clean_samples(edit samples)
+  report = samples.clean()
   expect report.phases.all(phase => phase == direction.phase)
   expect report.profiles.map(p => (p.direction, samples.time[p.first], samples.time[p.last]))
     == [0.0, 960.0, 1920.0].map(start => (direction, start + first, start + last))

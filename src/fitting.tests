@@ -1,9 +1,10 @@
 import random
 
-import ./missions { Mission, Samples }
+import ./missions { Mission }
 import ./pairs as pairing
 import ./phases
 import ./quality { Assessment }
+import ./samples { Samples }
 import ./voyages { one_of }
 
 fn surveyed(record: Record) -> (List<Flags>, Warming, Gaps, List<Pair>) {

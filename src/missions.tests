@@ -3,7 +3,7 @@
 import math { tau }
 import random
 
-import ./record { Record }
+import ./samples { Samples }
 import ./seawater
 
 pub data Mission {
@@ -35,22 +35,6 @@ pub data Mission {
 
 // A sine of pressure that's added to the water's temperature, in °C, dbar and radians.
 pub data Layers { amplitude: F64, spacing: F64, phase: F64 = 0.0 }
-
-pub data Samples {
-  time: List<F64> = [],
-  pressure: List<F64> = [],
-  temperature: List<F64> = [],
-  conductivity: List<F64> = [],
-}
-
-pub fn Samples.record(self) -> Record {
-  Record {
-    time: @time,
-    pressure: @pressure,
-    temperature: @temperature,
-    conductivity: @conductivity,
-  }
-}
 
 // The warm, fresher water usually ends at about 25 dbar.
 pub fn true_temperature(pressure: F64, thermocline: F64 = 25.0) -> F64 {

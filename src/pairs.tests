@@ -1,6 +1,7 @@
-import ./missions { Mission, Samples }
+import ./missions { Mission }
 import ./phases
 import ./quality { Assessment }
+import ./samples { Samples }
 
 fn pairs_of(samples: Samples, settings: Settings = Settings {}) -> List<Pair> {
   record = samples.record()

@@ -4,10 +4,11 @@
 import /glider { Profile, Report }
 
 import ./bins { Mean }
-import ./missions { Layers, Mission, Samples }
+import ./missions { Layers, Mission }
 import ./phases { Direction, Leg, Phase }
 import ./proposals { Source }
 import ./quality { Quality }
+import ./samples { Samples }
 import ./seawater
 import ./sensors { Correction }
 import ./settings { Settings }
@@ -35,13 +36,7 @@ fn Outcome.new(seed: Int) -> Outcome { Outcome.of(Voyage.new(seed)) }
 fn Outcome.of(voyage: Voyage) -> Outcome {
   Voyage { samples, settings } = voyage
   var cleaned = copy samples
-  report = glider.clean(
-    cleaned.time,
-    cleaned.pressure,
-    edit cleaned.temperature,
-    edit cleaned.conductivity,
-    settings,
-  )
+  report = cleaned.clean(settings)
   var outcome = Outcome { given: samples, settings, report, cleaned }
   outcome.judge_sensors()
   outcome

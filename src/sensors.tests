@@ -1,4 +1,5 @@
-import ./missions { Mission, Samples, true_salinity, true_temperature }
+import ./missions { Mission, true_salinity, true_temperature }
+import ./samples { Samples }
 import ./settings { Settings }
 
 fn corrected(

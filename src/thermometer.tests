@@ -1,6 +1,7 @@
 import random
 
-import ./missions { Mission, Samples }
+import ./missions { Mission }
+import ./samples { Samples }
 import ./settings { Settings }
 
 fn warming_of(samples: Samples) -> Warming {

@@ -2,7 +2,8 @@
 
 import random
 
-import ./missions { Mission, Samples, true_temperature }
+import ./missions { Mission, true_temperature }
+import ./samples { Samples }
 import ./seawater
 import ./sensors { Correction }
 import ./settings { Settings }
