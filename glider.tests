@@ -1,8 +1,11 @@
 import random
 
-import ./src/missions { Layers, Mission, true_salinity, true_temperature }
+import ./src/missions {
+  Layers, Mission, at, during, is_right, slow_sensors, usual_mission, usual_record, usual_sensors,
+  true_salinity, true_temperature,
+}
 import ./src/quality { Quality }
-import ./src/samples { Column, Samples, any_pair, same_bits }
+import ./src/samples { Column, Samples, any_pair, profiled, same_bits, spikes_in }
 import ./src/voyages { Voyage, one_of }
 
 test "an empty record has an empty report" {
@@ -57,8 +60,6 @@ test "settings are accepted at the ends of their ranges" {
   expect Samples {}.report(Settings { min_pairs: 1 }).counted_pairs == 0
   expect Samples {}.report(Settings { min_pairs: each(0, -1) }) fails :bad_setting(:min_pairs)
 }
-
-const slow_sensors = Mission { lag: 1.5, heat_fraction: 0.15, heat_time: 20.0, noise: 0.001 }
 
 test "slow sensors are corrected in place, and the bins hold the true water" {
   var samples = slow_sensors.fly()
@@ -345,29 +346,6 @@ test "salinity takes conductivity, temperature and then pressure" {
   expect salinity(5.14968, 19.9952, 2000.0).is_near(37.2456, 1e-4)
 }
 
-// The tests below begin with this record. It has a sample at each whole second, from 1 s.
-fn usual_record(dives: Size = 3) -> Samples {
-  var samples = Mission { dives, lag: 1.5, heat_fraction: 0.08, heat_time: 15.0 }.fly()
-  for edit time in samples.time { time = time.round() }
-  samples
-}
-
-// Returns the index of the usual record's sample at that time.
-fn at(second: Size) -> Size { second - 1 }
-
-// Returns the indexes of its samples from one time to another, including both.
-fn during(from: Size, to: Size) -> List<Size> { List.filled_by(to - from + 1, k => at(from + k)) }
-
-fn is_right(correction: Correction) -> Bool {
-  correction.lag.is_near(1.5, 0.02 * 1.5)
-    and correction.heat_fraction.is_near(0.08, 0.02 * 0.08)
-    and correction.heat_time.is_near(15.0, 0.02 * 15.0)
-}
-
-fn spikes_in(report: Report) -> List<Size> {
-  quality.select(report.flags, f => [f.pressure, f.temperature, f.conductivity].has(:spike))
-}
-
 test "three temperatures of zero are spikes, and don't spoil their neighbors" {
   var samples = usual_record()
   for i in during(120, 122) { samples.temperature[i] = 0.0 }
@@ -506,12 +484,6 @@ test "climbs that have ten readings each change no reading" {
   expect report.counted_pairs == 0 and report.pair_count == 5 and samples.has_readings_of(measured)
 }
 
-// Returns how far the salinities of these samples are from the true water's, at worst.
-fn worst_salinity(samples: Samples, among: [Size]) -> F64 {
-  errors = among.map(i => (samples.record().salinity(i) - true_salinity(samples.pressure[i])).abs())
-  errors.max_by(error => error) else panic("there are samples")
-}
-
 test "few pairs, or pairs that barely meet, never make sound readings worse" (seed: u32) {
   var rng = random.new(seed)
   is_fouled = rng.below(2) == 0
@@ -530,7 +502,8 @@ test "few pairs, or pairs that barely meet, never make sound readings worse" (se
 
   measured = copy samples
   sound = quality.with_temperature(samples.clean().flags).filter(i => not fouled.has(i))
-  expect worst_salinity(samples, sound) <= worst_salinity(measured, sound)
+  expect usual_mission.errors(samples, sound).salinity.worst
+    <= usual_mission.errors(measured, sound).salinity.worst
 }
 
 test "a gap from one dive to the next doesn't join them" {
@@ -568,7 +541,8 @@ test "salinity just after the start or a gap is unsettled, but is still good and
   unsettled = quality.select(report.flags, f => f.is_unsettled)
   expect unsettled.map(i => samples.time[i])
     == (during(1, 44) + during(240, 283)).map(i => F64(i + 1))
-  expect worst_salinity(samples, unsettled) > 0.1 and report.flags.all(f => f.has_salinity())
+  expect usual_mission.errors(samples, unsettled).salinity.worst > 0.1
+    and report.flags.all(f => f.has_salinity())
   expect report.profiles[0].bins[27].salinity.count > 0
 
   unheated = measured.clean(Settings { max_heat_fraction: 0.0 })
@@ -591,7 +565,8 @@ test "salinity that's flagged as sound is right, wherever the record is broken" 
 
   flags = samples.clean().flags
   sound = quality.select(flags, f => f == flags[flags.size - 1])
-  expect worst_salinity(samples, sound) < 0.03 and sound.size > flags.size - 300
+  expect usual_mission.errors(samples, sound).salinity.worst < 0.03
+    and sound.size > flags.size - 300
 }
 
 test "a burst that ends in two steps doesn't spoil the reading before it" {
@@ -618,27 +593,24 @@ test "a burst does no more harm than missing readings, where the sensor comes ba
   expect "{wild.clean()}" == "{missing.clean()}".replace("missing", "spike")
 }
 
-const usual_sensors = Correction { lag: 1.5, heat_fraction: 0.08, heat_time: 15.0 }
-
-fn flown(dives: Size, wave: F64 = 0.0, slowness: Correction = usual_sensors) -> Samples {
-  Correction { lag, heat_fraction, heat_time } = slowness
-  Mission { dives, wave, lag, heat_fraction, heat_time }.fly()
-}
+const among_waves = Mission { ..usual_mission, dives: 4, wave: 2.0 }
+const perfect_among_waves = Mission { ..among_waves, lag: 0.0, heat_fraction: 0.0 }
+const thirty_dives = Mission { ..usual_mission, dives: 30, wave: 1.0 }
 
 test "the lag is sure in calm water, and waves make it less so" {
-  expect flown(dives: 3).report().lag_error < 0.001
-  expect flown(dives: 4, wave: 2.0, slowness: Correction {}).report().lag_error.is_near(3.245, 0.01)
-  expect flown(dives: 4, wave: 2.0).report().lag_error.is_near(3.270, 0.01)
-  expect flown(dives: 30, wave: 1.0).report().lag_error.is_near(0.269, 0.005)
+  expect usual_record().report().lag_error < 0.001
+  expect perfect_among_waves.fly().report().lag_error.is_near(3.245, 0.01)
+  expect among_waves.fly().report().lag_error.is_near(3.270, 0.01)
+  expect thirty_dives.fly().report().lag_error.is_near(0.269, 0.005)
 }
 
 test "with under two pairs, nothing says how sure the lag is" {
   expect Samples {}.report().lag_error == F64.infinity()
-  expect flown(dives: 1).report().lag_error == F64.infinity()
+  expect usual_record(dives: 1).report().lag_error == F64.infinity()
 }
 
 test "in water of one temperature, no lag is better than another" {
-  var samples = flown(dives: 3)
+  var samples = usual_record()
   samples.temperature.fill(10.0)
   report = samples.clean()
   expect report.pair_count == 5 and report.lag_error == F64.infinity()
@@ -646,7 +618,7 @@ test "in water of one temperature, no lag is better than another" {
 
 test "a lag that rests on one pair isn't sure, but the faintest sign of it in another counts" {
   // Only the first dive has a thermocline, and it's in just one pair.
-  var samples = flown(dives: 3)
+  var samples = usual_record()
   samples.temperature[at(400)..].fill(9.0)
   samples.conductivity.fill(F64.nan())
   settings = Settings { outlier_floor: 100.0 }
@@ -663,21 +635,8 @@ test "max_lag_error has to be above zero, and may be infinite" {
   expect Samples {}.report(Settings { max_lag_error: F64.infinity() }).source == :nothing
 }
 
-// Returns how far the temperatures and the salinities are from those of the water that perfect
-// sensors would have measured, at worst.
-fn worst_errors(samples: Samples, dives: Size, wave: F64 = 0.0) -> (F64, F64) {
-  truth = Mission { dives, wave }.fly()
-  var temperature = 0.0, salinity = 0.0
-  for i in 0..truth.time.size {
-    temperature = max(temperature, (samples.temperature[i] - truth.temperature[i]).abs())
-    salinity = max(salinity, (samples.record().salinity(i) - truth.record().salinity(i)).abs())
-  }
-
-  (temperature, salinity)
-}
-
 test "a wave that passes for a lag changes no reading, unless every estimate is trusted" {
-  measured = flown(dives: 4, wave: 2.0, slowness: Correction {})
+  measured = perfect_among_waves.fly()
   var samples = copy measured
   report = samples.clean()
   expect report.estimated.lag.is_near(1.69, 0.01) and report.source == :refitted
@@ -685,27 +644,27 @@ test "a wave that passes for a lag changes no reading, unless every estimate is 
 
   trusting = samples.clean(Settings { max_lag_error: F64.infinity() })
   expect trusting.source == :estimated and trusting.estimated == report.estimated
-  expect worst_errors(samples, dives: 4, wave: 2.0).0.is_near(0.33, 0.005)
+  expect among_waves.errors(samples).temperature.worst.is_near(0.33, 0.005)
 }
 
-// With a wave of 2 dbar, this is the stored heat that reconciles four dives best.
+// This is the stored heat that best reconciles the dives among waves.
 fn is_refitted_heat(correction: Correction) -> Bool {
   correction.heat_fraction.is_near(0.068, 0.05 * 0.068)
     and correction.heat_time.is_near(16.9, 0.05 * 16.9)
 }
 
 test "where the lag isn't sure, the stored heat is still corrected" {
-  measured = flown(dives: 4, wave: 2.0, slowness: Correction { ..usual_sensors, lag: 0.0 })
+  measured = Mission { ..among_waves, lag: 0.0 }.fly()
   var samples = copy measured
   report = samples.clean()
   expect report.source == :refitted and is_refitted_heat(report.applied)
   expect same_bits(samples.temperature, measured.temperature)
-  expect worst_errors(measured, dives: 4, wave: 2.0).1.is_near(0.18, 0.005)
-  expect worst_errors(samples, dives: 4, wave: 2.0).1 < 0.02
+  expect among_waves.errors(measured).salinity.worst.is_near(0.18, 0.005)
+  expect among_waves.errors(samples).salinity.worst < 0.02
 }
 
 test "thirty dives are sure enough of the lag by default, but not for a stricter job" {
-  measured = flown(dives: 30, wave: 1.0)
+  measured = thirty_dives.fly()
   var samples = copy measured
   strict = samples.clean(Settings { max_lag_error: 0.25 })
   expect strict.source == :refitted and same_bits(samples.temperature, measured.temperature)
@@ -734,10 +693,10 @@ test "a known correction that's out of range is refused, and changes nothing" {
     ((1.0, F64.nan(), F64.nan()), Settings {}),
   )
 
-  var samples = flown(dives: 3)
+  var samples = usual_record()
   settings = Settings { ..limits, known: correction_of(numbers) }
   expect samples.clean(settings) fails :bad_setting(:known)
-  expect samples.has_readings_of(flown(dives: 3))
+  expect samples.has_readings_of(usual_record())
 }
 
 test "a known correction is accepted at its limits" {
@@ -745,7 +704,7 @@ test "a known correction is accepted at its limits" {
 }
 
 test "an estimate that's sure is applied, whatever is known" {
-  var samples = flown(dives: 3), informed = flown(dives: 3)
+  var samples = usual_record(), informed = usual_record()
   report = samples.clean()
   expect report.source == :estimated and is_right(report.applied)
 
@@ -755,29 +714,29 @@ test "an estimate that's sure is applied, whatever is known" {
 }
 
 test "among waves, a known correction brings back the true water" {
-  var samples = flown(dives: 4, wave: 2.0)
+  var samples = among_waves.fly()
   report = samples.clean(Settings { known: usual_sensors })
   expect report.source == :known and report.applied == usual_sensors
-  (temperature, salinity) = worst_errors(samples, dives: 4, wave: 2.0)
-  expect temperature < 0.001 and salinity < 0.001
+  errors = among_waves.errors(samples)
+  expect errors.temperature.worst < 0.001 and errors.salinity.worst < 0.001
 }
 
 test "among waves, the stored heat is refitted for a known lag" {
-  var samples = flown(dives: 4, wave: 2.0)
+  var samples = among_waves.fly()
   report = samples.clean(Settings { known: Correction { lag: 1.5 } })
   expect report.source == :refitted and report.applied.lag == 1.5
-  expect is_refitted_heat(report.applied) and worst_errors(samples, dives: 4, wave: 2.0).1 < 0.02
+  expect is_refitted_heat(report.applied) and among_waves.errors(samples).salinity.worst < 0.02
 }
 
 test "a long record's correction is carried to a single dive" {
-  var long = flown(dives: 30, wave: 1.0), samples = flown(dives: 1)
-  expect samples.clean().source == :nothing and samples.has_readings_of(flown(dives: 1))
+  var long = thirty_dives.fly(), samples = usual_record(dives: 1)
+  expect samples.clean().source == :nothing and samples.has_readings_of(usual_record(dives: 1))
 
   known = long.clean().applied
   report = samples.clean(Settings { known })
   expect report.counted_pairs == 1 and report.lag_error == F64.infinity()
   expect report.source == :known and report.applied == known
-  expect worst_errors(samples, dives: 1).0 < 0.01
+  expect usual_mission.errors(samples).temperature.worst < 0.01
 
   // The first 45 s are unsettled, and a little more, as three times this heat time is over 46 s.
   expect 46.0 < 3.0 * known.heat_time < 47.0
@@ -785,7 +744,7 @@ test "a long record's correction is carried to a single dive" {
 }
 
 test "a right correction is turned down if a wave makes it raise the disagreement" {
-  measured = flown(dives: 1, wave: 2.0)
+  measured = Mission { ..among_waves, dives: 1 }.fly()
   var samples = copy measured
   report = samples.clean(Settings { known: usual_sensors })
   expect report.source == :known and report.proposed == usual_sensors
@@ -799,7 +758,7 @@ test "a right correction is turned down if a wave makes it raise the disagreemen
 
 test "a known correction is turned down whole, though its lag alone would help" {
   lag_alone = Correction { lag: 1.5 }
-  measured = flown(dives: 1, slowness: lag_alone)
+  measured = Mission { dives: 1, lag: lag_alone.lag }.fly()
   var samples = copy measured
   known = correction_of((1.5, 0.3, 15.0))
   report = samples.clean(Settings { known })
@@ -811,7 +770,7 @@ test "a known correction is turned down whole, though its lag alone would help" 
 test "with no pair that counts, even a known correction changes no reading" {
   // The climbs have no readings, or too few.
   (top, pair_count) = each((100.0, 0), (19.3, 5))
-  var measured = flown(dives: 3)
+  var measured = usual_record()
   measured.keep_of_climbs(top, bottom: 20.5)
   var samples = copy measured
   report = samples.clean(Settings { known: usual_sensors })
@@ -831,7 +790,7 @@ test "what's applied can be passed back as known, and the estimate stays as it w
 
 // README.md gives this as a limit.
 test "a wave that's in step with the dives fools lag_error" {
-  var measured = flown(dives: 10, slowness: Correction {})
+  var measured = Mission { dives: 10 }.fly()
   measured.conductivity.fill(F64.nan())
   for i, time in measured.time {
     lift = 0.5 * (360.0 * time / 960.0).to_radians().sin()
@@ -941,7 +900,7 @@ fn all_but_bin_values(take report: Report) -> Text {
 }
 
 test "smoothing blunts a thermocline, and changes nothing but the values in bins" {
-  var usual = flown(dives: 3), samples = flown(dives: 3)
+  var usual = usual_record(), samples = usual_record()
   sharp = usual.clean(Settings { surface_pressure: 0.0 })
   blunt = samples.clean(Settings { surface_pressure: 0.0, smoothing: 2 })
   for (k, was, now) in [(22, 16.63, 16.34), (26, 12.0, 12.19)] {
@@ -961,14 +920,12 @@ test "any smoothing leaves the arrays and the rest of the report as they were" (
 }
 
 test "a smoothing that's out of range is refused, and changes nothing" {
-  var samples = flown(dives: 3)
+  var samples = usual_record()
   smoothing = each(-1, 51, Int.min_value(), Int.max_value())
   settings = Settings { surface_pressure: 0.0, smoothing }
   expect samples.clean(settings) fails :bad_setting(:smoothing)
-  expect samples == flown(dives: 3)
+  expect samples == usual_record()
 }
-
-const usual_mission = Mission { lag: 1.5, heat_fraction: 0.08, heat_time: 15.0 }
 
 // Has the cell read what it would wherever it's out of the water, and returns those samples.
 fn put_in_air(edit samples: Samples) -> List<Size> {
@@ -1034,12 +991,6 @@ test "readings in air do no more harm than missing ones, wherever they are" (see
   expect "{found}" == "{missing.clean(settings)}" and dry.has_readings_of(missing)
 }
 
-// Returns the samples of dives and climbs whose readings are all usable.
-fn profiled(report: Report) -> List<Size> {
-  usable = quality.select(report.flags, f => f.has_salinity())
-  usable.filter(i => report.phases[i] is :dive | :climb)
-}
-
 const sparse_turns = Mission { ..usual_mission, lag: 1.2, thermocline: 58.0, interval: 20.0 }
 
 test "a turn in the thermocline has no spike, and its salinity improves" {
@@ -1049,8 +1000,8 @@ test "a turn in the thermocline has no spike, and its salinity improves" {
   report = samples.clean()
   expect spikes_in(report) == []
 
-  (before, after) =
-    (worst_salinity(measured, profiled(report)), worst_salinity(samples, profiled(report)))
+  before = sparse_turns.errors(measured, profiled(report)).salinity.worst
+  after = sparse_turns.errors(samples, profiled(report)).salinity.worst
   expect after < before
   if interval == 20.0 {
     expect before.is_near(0.10, 0.005) and after < 0.05 and report.applied.lag.is_near(1.9, 0.05)
@@ -1156,8 +1107,8 @@ test "sparser turns in the thermocline have their salinity made worse, and then 
   measured = Mission { ..sparse_turns, interval: 25.0 }.fly()
   var samples = copy measured, sparser = Mission { ..sparse_turns, interval: 30.0 }.fly()
   among = profiled(samples.clean())
-  expect worst_salinity(measured, among).is_near(0.14, 0.005)
-  expect worst_salinity(samples, among).is_near(0.23, 0.005)
+  expect sparse_turns.errors(measured, among).salinity.worst.is_near(0.14, 0.005)
+  expect sparse_turns.errors(samples, among).salinity.worst.is_near(0.23, 0.005)
   expect spikes_in(sparser.clean()).size == 6
 }
 
@@ -1170,22 +1121,6 @@ const deep_dives = Mission {
   noise: 0.002,
 }
 
-fn worst_temperature(samples: Samples, among: [Size], mission: Mission) -> F64 {
-  errors =
-    among.map(i => (samples.temperature[i] - mission.temperature_at(samples.pressure[i])).abs())
-  errors.max_by(error => error) else panic("there are samples")
-}
-
-fn rms_temperature(samples: Samples, among: [Size], mission: Mission) -> F64 {
-  errors = among.map(i => samples.temperature[i] - mission.temperature_at(samples.pressure[i]))
-  (errors.sum(error => error * error) / F64(errors.size)).sqrt()
-}
-
-fn rms_salinity(samples: Samples, among: [Size]) -> F64 {
-  errors = among.map(i => samples.record().salinity(i) - true_salinity(samples.pressure[i]))
-  (errors.sum(error => error * error) / F64(errors.size)).sqrt()
-}
-
 test "noise doesn't shrink the lag on deep dives, at one sample a second or at four" {
   measured = Mission { ..deep_dives, interval: each(1.0, 0.25) }.fly()
   var samples = copy measured
@@ -1193,9 +1128,9 @@ test "noise doesn't shrink the lag on deep dives, at one sample a second or at f
   expect report.source == :estimated and report.applied.lag.is_near(1.5, 0.1)
 
   among = profiled(report)
-  expect worst_temperature(samples, among, deep_dives) < 0.06
-  expect rms_salinity(measured, among).is_near(0.0064, 0.00005)
-  expect rms_salinity(samples, among) < rms_salinity(measured, among)
+  (before, after) = (deep_dives.errors(measured, among), deep_dives.errors(samples, among))
+  expect after.temperature.worst < 0.06
+  expect before.salinity.rms.is_near(0.0064, 0.00005) and after.salinity.rms < before.salinity.rms
 }
 
 test "noise on deep dives isn't taken for a lag or stored heat" {
@@ -1212,7 +1147,9 @@ fn expect_noise_does_no_harm(mission: Mission) {
   report = samples.clean(any_pair)
   expect report.applied.lag.is_near(mission.lag, 0.1)
   expect report.estimated.heat_fraction.is_near(mission.heat_fraction, 0.015)
-  expect rms_salinity(samples, profiled(report)) < rms_salinity(measured, profiled(report))
+
+  among = profiled(report)
+  expect mission.errors(samples, among).salinity.rms < mission.errors(measured, among).salinity.rms
 }
 
 test "the correction doesn't depend on how much even water there is" (seed: u32) {
@@ -1254,7 +1191,7 @@ test "the lag is corrected right up to a sharp turn in the thermocline" (seed: u
   among = profiled(samples.clean())
 
   // A window that spans the turn costs about 0.02 °C, and noise up to as much again.
-  expect worst_temperature(samples, among, mission) < 0.04
+  expect mission.errors(samples, among).temperature.worst < 0.04
 }
 
 // README.md gives these as limits.
@@ -1285,9 +1222,9 @@ test "thin layers don't shrink the lag, with a sample every 5 s" {
   expect report.source == :estimated and report.applied.lag.is_near(1.5, 0.15)
 
   among = profiled(report)
-  expect worst_temperature(measured, among, mission).is_near(0.31, 0.01)
-  expect worst_temperature(samples, among, mission) < 0.06
-  expect rms_salinity(measured, among).is_near(0.032, 0.001) and rms_salinity(samples, among) < 0.02
+  (before, after) = (mission.errors(measured, among), mission.errors(samples, among))
+  expect before.temperature.worst.is_near(0.31, 0.01) and after.temperature.worst < 0.06
+  expect before.salinity.rms.is_near(0.032, 0.001) and after.salinity.rms < 0.02
 }
 
 test "nor do they with a sample every 4 or 8 s" {
@@ -1295,7 +1232,7 @@ test "nor do they with a sample every 4 or 8 s" {
   var samples = mission.fly()
   report = samples.clean()
   expect 1.2 <= report.applied.lag <= 1.9
-  expect worst_temperature(samples, profiled(report), mission) < 0.08
+  expect mission.errors(samples, profiled(report)).temperature.worst < 0.08
 }
 
 test "nor do they where there's no mixed layer or thermocline" {
@@ -1304,8 +1241,8 @@ test "nor do they where there's no mixed layer or thermocline" {
   var samples = copy measured
   report = samples.clean()
   expect report.applied.lag.is_near(1.5, 0.3)
-  expect rms_temperature(measured, profiled(report), mission) > 0.02
-  expect rms_temperature(samples, profiled(report), mission) < 0.01
+  expect mission.errors(measured, profiled(report)).temperature.rms > 0.02
+  expect mission.errors(samples, profiled(report)).temperature.rms < 0.01
 }
 
 // The layers are irregular, and lie in a sharp thermocline or a steady gradient.
@@ -1332,7 +1269,8 @@ test "faint layers leave a sparse record its lag, whatever their spacing" (seed:
   expect report.applied.lag.is_near(1.5, 0.4)
 
   among = profiled(report)
-  expect rms_temperature(samples, among, mission) < rms_temperature(measured, among, mission) / 2.0
+  expect mission.errors(samples, among).temperature.rms
+    < mission.errors(measured, among).temperature.rms / 2.0
 }
 
 test "with a sample every 5 s, neither layers nor noise are taken for slow sensors" {
@@ -1348,13 +1286,14 @@ test "a sample each second follows thin layers closely" {
   var samples = mission.fly()
   report = samples.clean()
   expect report.applied.lag.is_near(1.5, 0.05)
-  expect worst_temperature(samples, profiled(report), mission) < 0.01
+  expect mission.errors(samples, profiled(report)).temperature.worst < 0.01
 }
 
 test "deep, noisy dives keep their lag, whether samples are close or sparse" {
   var samples = Mission { ..deep_dives, interval: each(0.25, 1.0, 5.0, 10.0) }.fly()
   report = samples.clean()
-  expect report.applied.lag.is_near(1.5, 0.1) and rms_salinity(samples, profiled(report)) < 0.004
+  expect report.applied.lag.is_near(1.5, 0.1)
+  expect deep_dives.errors(samples, profiled(report)).salinity.rms < 0.004
 }
 
 // README.md gives the next two as limits.

@@ -5,6 +5,7 @@ import random
 
 import ./samples { Samples }
 import ./seawater
+import ./sensors { Correction }
 
 pub data Mission {
   // How many times the glider waits at the top, dives to the bottom and comes back.
@@ -32,6 +33,41 @@ pub data Mission {
   wave: F64 = 0.0,
   seed: Int = 1,
 }
+
+// Most tests fly this mission, or one that differs from it in a few fields.
+pub const usual_sensors = Correction { lag: 1.5, heat_fraction: 0.08, heat_time: 15.0 }
+
+pub const usual_mission = Mission {
+  lag: usual_sensors.lag,
+  heat_fraction: usual_sensors.heat_fraction,
+  heat_time: usual_sensors.heat_time,
+}
+
+// Whether each number is within 2% of the usual sensors'.
+pub fn is_right(found: Correction) -> Bool {
+  Correction { lag, heat_fraction, heat_time } = usual_sensors
+  found.lag.is_near(lag, 0.02 * lag)
+    and found.heat_fraction.is_near(heat_fraction, 0.02 * heat_fraction)
+    and found.heat_time.is_near(heat_time, 0.02 * heat_time)
+}
+
+// Flies the usual mission, with a sample at exactly each whole second from 1 s.
+pub fn usual_record(dives: Size = 3) -> Samples {
+  var samples = Mission { ..usual_mission, dives }.fly()
+  for edit time in samples.time { time = time.round() }
+  samples
+}
+
+// Returns the index of the usual record's sample at that time.
+pub fn at(second: Size) -> Size { second - 1 }
+
+// Returns the indexes of its samples from one time to another, including both.
+pub fn during(from: Size, to: Size) -> List<Size> {
+  List.filled_by(to - from + 1, k => at(from + k))
+}
+
+// This has a little noise, and a cell that stores more heat than the usual one.
+pub const slow_sensors = Mission { lag: 1.5, heat_fraction: 0.15, heat_time: 20.0, noise: 0.001 }
 
 // A sine of pressure that's added to the water's temperature, in °C, dbar and radians.
 pub data Layers { amplitude: F64, spacing: F64, phase: F64 = 0.0 }
@@ -86,7 +122,9 @@ pub fn Mission.fly(self) -> Samples {
 }
 
 // Returns the pressure at which the water that's around the glider would rest.
-fn Mission.water_at(self, time: F64) -> F64 { @pressure_at(time) + @wave * (time / 271.0).sin() }
+fn Mission.water_at(self, time: F64) -> F64 { @pressure_at(time) + @wave_at(time) }
+
+fn Mission.wave_at(self, time: F64) -> F64 { @wave * (time / 271.0).sin() }
 
 fn conductivity_of(salinity: F64, temperature: F64, pressure: F64) -> F64 {
   var conductivity = 4.0
@@ -95,4 +133,28 @@ fn conductivity_of(salinity: F64, temperature: F64, pressure: F64) -> F64 {
   }
 
   conductivity
+}
+
+// The largest of some errors, and their root mean square. Both are NaN if any error is.
+pub data ErrorSize { worst: F64, rms: F64 }
+
+fn ErrorSize.of(errors: [F64]) -> ErrorSize {
+  rms = (errors.sum(error => error * error) / F64(errors.size)).sqrt()
+  worst = errors.max_by(error => error.abs()) else panic("there are samples")
+  ErrorSize { worst: if rms.is_nan() { rms } else { worst.abs() }, rms }
+}
+
+pub data Errors { temperature: ErrorSize, salinity: ErrorSize }
+
+// Returns how far the readings are from the true water, at the samples `among` or else at all.
+pub fn Mission.errors(self, samples: Samples, among: [Size]? = none) -> Errors {
+  var temperature = List<F64>(), salinity = List<F64>()
+  all = samples.all()
+  for i in among else all[..] {
+    water = samples.pressure[i] + @wave_at(samples.time[i])
+    temperature.push(samples.temperature[i] - @temperature_at(water))
+    salinity.push(samples.record().salinity(i) - true_salinity(water))
+  }
+
+  Errors { temperature: ErrorSize.of(temperature), salinity: ErrorSize.of(salinity) }
 }

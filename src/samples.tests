@@ -2,6 +2,7 @@
 
 import /glider { Report }
 
+import ./quality
 import ./record { Record }
 import ./settings { Settings }
 
@@ -30,6 +31,16 @@ pub fn Samples.clean(edit self, settings: Settings = Settings {}) -> Report {
 pub fn Samples.report(self, settings: Settings = Settings {}) -> Report {
   var cleaned = copy self
   cleaned.clean(settings)
+}
+
+pub fn spikes_in(report: Report) -> List<Size> {
+  quality.select(report.flags, f => [f.pressure, f.temperature, f.conductivity].has(:spike))
+}
+
+// Returns the samples of dives and climbs whose readings are all usable.
+pub fn profiled(report: Report) -> List<Size> {
+  usable = quality.select(report.flags, f => f.has_salinity())
+  usable.filter(i => report.phases[i] is :dive | :climb)
 }
 
 // With these, a record of one or two dives is corrected by its own estimate.

@@ -1,4 +1,4 @@
-import ./missions { Mission, true_salinity, true_temperature }
+import ./missions { Mission, true_temperature }
 import ./samples { Samples }
 import ./settings { Settings }
 
@@ -12,27 +12,16 @@ fn corrected(
   correct(samples.record(), assessed.flags, warming, correction, assessed.temperature_gaps)
 }
 
-// Returns the largest errors in temperature and in salinity.
-fn worst_errors(samples: Samples, correction: Correction) -> (F64, F64) {
-  readings = corrected(samples, correction)
-  var temperature = 0.0, salinity = 0.0
-  for i, pressure in samples.pressure {
-    found = seawater.salinity(readings.conductivity[i], readings.temperature[i], pressure)
-    temperature = max(temperature, (readings.temperature[i] - true_temperature(pressure)).abs())
-    salinity = max(salinity, (found - true_salinity(pressure)).abs())
-  }
-
-  (temperature, salinity)
-}
-
 test "the true correction brings back the true water" {
-  samples = Mission { lag: 1.5, heat_fraction: 0.1, heat_time: 15.0, jitter: each(0.0, 0.3) }.fly()
-  (temperature, salinity) = worst_errors(samples, Correction {})
-  expect temperature > 0.25 and salinity > 0.05
+  mission = Mission { lag: 1.5, heat_fraction: 0.1, heat_time: 15.0, jitter: each(0.0, 0.3) }
+  samples = mission.fly()
+  before = mission.errors(samples)
+  expect before.temperature.worst > 0.25 and before.salinity.worst > 0.05
 
-  (left_in_temperature, left_in_salinity) =
-    worst_errors(samples, Correction { lag: 1.5, heat_fraction: 0.1, heat_time: 15.0 })
-  expect left_in_temperature < 0.003 and left_in_salinity < 0.003
+  Readings { temperature, conductivity, .. } =
+    corrected(samples, Correction { lag: 1.5, heat_fraction: 0.1, heat_time: 15.0 })
+  after = mission.errors(Samples { ..samples, temperature, conductivity })
+  expect after.temperature.worst < 0.003 and after.salinity.worst < 0.003
 }
 
 test "each correction touches only its own readings" {
