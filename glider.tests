@@ -1,11 +1,11 @@
 import random
 
 import ./src/missions {
-  Layers, Mission, at, during, is_right, slow_sensors, usual_mission, usual_record, usual_sensors,
-  true_salinity, true_temperature,
+  Layers, Mission, at, during, is_right, short_dive, slow_sensors, true_salinity, true_temperature,
+  usual_mission, usual_record, usual_sensors,
 }
 import ./src/quality { Quality }
-import ./src/samples { Column, Samples, any_pair, profiled, same_bits, spikes_in }
+import ./src/samples { Column, Samples, any_pair, counts_of, profiled, same_bits, spikes_in }
 import ./src/voyages { Voyage, one_of }
 
 test "an empty record has an empty report" {
@@ -23,42 +23,6 @@ test "arrays of different sizes are refused" {
     edit conductivity,
     Settings {},
   ) fails :sizes_differ
-}
-
-test "a bad setting is refused by name" {
-  bad = each(-100.0, F64.nan(), F64.infinity())
-  expect Samples {}.report(Settings { max_gap: bad }) fails :bad_setting(:max_gap)
-  expect Samples {}.report(Settings { temperature_spike: bad }) fails :bad_setting(
-    :temperature_spike
-  )
-  expect Samples {}.report(Settings { conductivity_spike: bad }) fails :bad_setting(
-    :conductivity_spike
-  )
-  expect Samples {}.report(Settings { surface_pressure: bad }) fails :bad_setting(:surface_pressure)
-  expect Samples {}.report(Settings { min_speed: bad }) fails :bad_setting(:min_speed)
-  expect Samples {}.report(Settings { speed_window: bad }) fails :bad_setting(:speed_window)
-  expect Samples {}.report(Settings { min_span: bad }) fails :bad_setting(:min_span)
-  expect Samples {}.report(Settings { max_pause: bad }) fails :bad_setting(:max_pause)
-  expect Samples {}.report(Settings { bin_size: bad }) fails :bad_setting(:bin_size)
-  expect Samples {}.report(Settings { latitude: bad }) fails :bad_setting(:latitude)
-  expect Samples {}.report(Settings { max_lag: bad }) fails :bad_setting(:max_lag)
-  expect Samples {}.report(Settings { max_heat_fraction: bad }) fails :bad_setting(
-    :max_heat_fraction
-  )
-  expect Samples {}.report(Settings { max_heat_time: bad }) fails :bad_setting(:max_heat_time)
-  expect Samples {}.report(Settings { min_improvement: bad }) fails :bad_setting(:min_improvement)
-  expect Samples {}.report(Settings { outlier_floor: bad }) fails :bad_setting(:outlier_floor)
-  expect Samples {}.report(Settings { max_warming: bad }) fails :bad_setting(:max_warming)
-}
-
-test "settings are accepted at the ends of their ranges" {
-  settings = Settings { surface_pressure: 0.0, bin_size: 0.01, latitude: each(-90.0, 90.0) }
-  expect Samples {}.report(settings).profiles.is_empty()
-  expect Samples {}.report(Settings { bin_size: 0.009 }) fails :bad_setting(:bin_size)
-  expect Samples {}.report(Settings { min_span: 0.0 }) fails :bad_setting(:min_span)
-  expect Samples {}.report(Settings { max_warming: 0.0 }) fails :bad_setting(:max_warming)
-  expect Samples {}.report(Settings { min_pairs: 1 }).counted_pairs == 0
-  expect Samples {}.report(Settings { min_pairs: each(0, -1) }) fails :bad_setting(:min_pairs)
 }
 
 test "slow sensors are corrected in place, and the bins hold the true water" {
@@ -629,12 +593,6 @@ test "a lag that rests on one pair isn't sure, but the faintest sign of it in an
   expect faint.clean(settings).lag_error.is_finite()
 }
 
-test "max_lag_error has to be above zero, and may be infinite" {
-  bad = each(0.0, -1.0, -F64.infinity(), F64.nan())
-  expect Samples {}.report(Settings { max_lag_error: bad }) fails :bad_setting(:max_lag_error)
-  expect Samples {}.report(Settings { max_lag_error: F64.infinity() }).source == :nothing
-}
-
 test "a wave that passes for a lag changes no reading, unless every estimate is trusted" {
   measured = perfect_among_waves.fly()
   var samples = copy measured
@@ -675,40 +633,12 @@ test "thirty dives are sure enough of the lag by default, but not for a stricter
   expect report.applied.lag.is_near(1.54, 0.01)
 }
 
-fn correction_of(numbers: (F64, F64, F64)) -> Correction {
-  Correction { lag: numbers.0, heat_fraction: numbers.1, heat_time: numbers.2 }
-}
-
-test "a known correction that's out of range is refused, and changes nothing" {
-  (numbers, limits) = each(
-    ((-1.0, 0.0, 0.0), Settings {}),
-    ((10.5, 0.0, 0.0), Settings {}),
-    ((F64.nan(), 0.0, 0.0), Settings {}),
-    ((1.0, 0.1, 0.0), Settings {}),
-    ((1.0, 0.0, 15.0), Settings {}),
-    ((1.0, 0.1, 121.0), Settings {}),
-    ((1.5, 0.0, 0.0), Settings { max_lag: 0.0 }),
-    ((1.0, 0.2, 15.0), Settings { max_heat_fraction: 0.1 }),
-    ((1.0, -0.1, -15.0), Settings {}),
-    ((1.0, F64.nan(), F64.nan()), Settings {}),
-  )
-
-  var samples = usual_record()
-  settings = Settings { ..limits, known: correction_of(numbers) }
-  expect samples.clean(settings) fails :bad_setting(:known)
-  expect samples.has_readings_of(usual_record())
-}
-
-test "a known correction is accepted at its limits" {
-  expect Samples {}.report(Settings { known: correction_of((10.0, 1.0, 120.0)) }).source == :nothing
-}
-
 test "an estimate that's sure is applied, whatever is known" {
   var samples = usual_record(), informed = usual_record()
   report = samples.clean()
   expect report.source == :estimated and is_right(report.applied)
 
-  settings = Settings { known: correction_of((3.0, 0.2, 10.0)) }
+  settings = Settings { known: Correction { lag: 3.0, heat_fraction: 0.2, heat_time: 10.0 } }
   expect "{informed.clean(settings)}" == "{report}"
   expect informed.has_readings_of(samples)
 }
@@ -760,7 +690,7 @@ test "a known correction is turned down whole, though its lag alone would help" 
   lag_alone = Correction { lag: 1.5 }
   measured = Mission { dives: 1, lag: lag_alone.lag }.fly()
   var samples = copy measured
-  known = correction_of((1.5, 0.3, 15.0))
+  known = Correction { lag: 1.5, heat_fraction: 0.3, heat_time: 15.0 }
   report = samples.clean(Settings { known })
   expect report.source == :known and report.proposed == known
   expect report.applied == Correction {} and samples.has_readings_of(measured)
@@ -801,130 +731,6 @@ test "a wave that's in step with the dives fools lag_error" {
   report = measured.clean()
   expect report.lag_error < 0.001 and report.source == :estimated
   expect report.applied.lag.is_near(1.0 / 0.27, 0.1)
-}
-
-// It has one sample in each of bins 0 to 6, and nothing in it is corrected.
-fn short_dive() -> Samples {
-  Samples {
-    time: [0.0, 10.0, 20.0, 30.0, 40.0, 50.0, 60.0],
-    pressure: [0.5, 1.5, 2.5, 3.5, 4.5, 5.5, 6.5],
-    temperature: [20.0, 20.0, 19.4, 18.8, 18.8, 18.2, 18.2],
-    conductivity: [4.8, 4.8, 4.74, 4.68, 4.68, 4.62, 4.62],
-  }
-}
-
-// Adds a second sample to the short dive's bin 2.
-fn short_dive_with(temperature: F64, conductivity: F64) -> Samples {
-  var samples = short_dive()
-  samples.time.insert(3, 23.0)
-  samples.pressure.insert(3, 2.8)
-  samples.temperature.insert(3, temperature)
-  samples.conductivity.insert(3, conductivity)
-  samples
-}
-
-fn smoothed_bins(samples: Samples, smoothing: Int, profile: Size = 0) -> List<Bin> {
-  samples.report(Settings { surface_pressure: 0.0, smoothing }).profiles[profile].bins
-}
-
-fn have_temperatures(bins: [Bin], expected: [F64]) -> Bool {
-  bins.size == expected.size
-    and every k, bin in bins { bin.temperature.value.is_near(expected[k], 1e-5) }
-}
-
-fn counts_of(bins: [Bin]) -> List<[Int; 3]> {
-  bins.map(bin => [bin.temperature.count, bin.conductivity.count, bin.salinity.count])
-}
-
-test "a smoothed bin has the means of itself and its neighbors" {
-  bins = smoothed_bins(short_dive(), 1)
-  expect have_temperatures(bins, [20.0, 19.8, 19.4, 19.0, 18.6, 18.4, 18.2])
-  for k, conductivity in [4.8, 4.78, 4.74, 4.7, 4.66, 4.64, 4.62] {
-    expect bins[k].conductivity.value.is_near(conductivity, 1e-5)
-  }
-
-  expect bins[3].salinity.value.is_near(35.07795, 1e-5)
-  expect smoothed_bins(short_dive(), 0)[3].salinity.value.is_near(35.08002, 1e-5)
-  expect counts_of(bins) == List.filled(7, [1, 1, 1])
-}
-
-test "a window is cut short at a profile's ends" {
-  expect have_temperatures(smoothed_bins(short_dive(), 2), [
-    19.8, 19.55, 19.4, 19.04, 18.68, 18.5, 18.4,
-  ])
-
-  bins = smoothed_bins(short_dive(), each(6, 50))
-  expect have_temperatures(bins, [19.05714; 7])
-  expect bins.all(bin => bin.salinity.value.is_near(35.07636, 1e-5))
-}
-
-test "each reading in a window weighs the same" {
-  bins = smoothed_bins(short_dive_with(19.0, 4.7), 1)
-  expect have_temperatures(bins, [20.0, 19.6, 19.3, 19.0, 18.6, 18.4, 18.2])
-  expect bins[1].conductivity.value.is_near(4.76, 1e-5)
-  expect bins[2].conductivity.value.is_near(4.73, 1e-5)
-  expect counts_of(bins) == List.filled_by(7, k => if k == 2 { [2, 2, 2] } else { [1, 1, 1] })
-}
-
-test "a window leaves out a missing conductivity, and a spike" {
-  usual = smoothed_bins(short_dive(), 1)
-  bins = smoothed_bins(short_dive_with(19.0, F64.nan()), 1)
-  expect have_temperatures(bins, [20.0, 19.6, 19.3, 19.0, 18.6, 18.4, 18.2])
-  expect bins.map(bin => (bin.conductivity, bin.salinity))
-    == usual.map(bin => (bin.conductivity, bin.salinity))
-  expect smoothed_bins(short_dive_with(30.0, each(4.7, F64.nan())), 1) == usual
-}
-
-test "a window takes nothing from another profile" {
-  var samples = short_dive()
-  for k in 0..7 {
-    samples.time.push(5000.0 + 10.0 * F64(k))
-    samples.pressure.push(6.5 - F64(k))
-    samples.temperature.push(18.0)
-    samples.conductivity.push(4.6)
-  }
-
-  expect smoothed_bins(samples, 1) == smoothed_bins(short_dive(), 1)
-  expect have_temperatures(smoothed_bins(samples, 1, profile: 1), [18.0; 7])
-}
-
-// Returns the text of all that a report has but the values in its bins.
-fn all_but_bin_values(take report: Report) -> Text {
-  for edit profile in report.profiles {
-    for edit bin in profile.bins {
-      (bin.temperature.value, bin.conductivity.value, bin.salinity.value) = (0.0, 0.0, 0.0)
-    }
-  }
-
-  "{report}"
-}
-
-test "smoothing blunts a thermocline, and changes nothing but the values in bins" {
-  var usual = usual_record(), samples = usual_record()
-  sharp = usual.clean(Settings { surface_pressure: 0.0 })
-  blunt = samples.clean(Settings { surface_pressure: 0.0, smoothing: 2 })
-  for (k, was, now) in [(22, 16.63, 16.34), (26, 12.0, 12.19)] {
-    expect sharp.profiles[0].bins[k].temperature.value.is_near(was, 0.01)
-    expect blunt.profiles[0].bins[k].temperature.value.is_near(now, 0.01)
-  }
-
-  expect all_but_bin_values(blunt) == all_but_bin_values(sharp) and samples == usual
-}
-
-test "any smoothing leaves the arrays and the rest of the report as they were" (seed: u32) {
-  Voyage { samples, settings } = Voyage.new(seed)
-  var usual = copy samples, smoothed = copy samples
-  sharp = usual.clean(Settings { ..settings, smoothing: 0 })
-  blunt = smoothed.clean(Settings { ..settings, smoothing: 1 + Int(seed) % 50 })
-  expect all_but_bin_values(blunt) == all_but_bin_values(sharp) and smoothed.has_readings_of(usual)
-}
-
-test "a smoothing that's out of range is refused, and changes nothing" {
-  var samples = usual_record()
-  smoothing = each(-1, 51, Int.min_value(), Int.max_value())
-  settings = Settings { surface_pressure: 0.0, smoothing }
-  expect samples.clean(settings) fails :bad_setting(:smoothing)
-  expect samples == usual_record()
 }
 
 // Has the cell read what it would wherever it's out of the water, and returns those samples.

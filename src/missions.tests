@@ -158,3 +158,13 @@ pub fn Mission.errors(self, samples: Samples, among: [Size]? = none) -> Errors {
 
   Errors { temperature: ErrorSize.of(temperature), salinity: ErrorSize.of(salinity) }
 }
+
+// This dive has one sample in each of bins 0 to 6, and nothing in it is corrected.
+pub fn short_dive() -> Samples {
+  Samples {
+    time: [0.0, 10.0, 20.0, 30.0, 40.0, 50.0, 60.0],
+    pressure: [0.5, 1.5, 2.5, 3.5, 4.5, 5.5, 6.5],
+    temperature: [20.0, 20.0, 19.4, 18.8, 18.8, 18.2, 18.2],
+    conductivity: [4.8, 4.8, 4.74, 4.68, 4.68, 4.62, 4.62],
+  }
+}

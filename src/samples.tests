@@ -2,6 +2,7 @@
 
 import /glider { Report }
 
+import ./bins { Bin }
 import ./quality
 import ./record { Record }
 import ./settings { Settings }
@@ -88,4 +89,8 @@ pub fn Samples.keep_of_climbs(edit self, top: F64, bottom: F64 = F64.infinity())
       (@temperature[i], @conductivity[i]) = (F64.nan(), F64.nan())
     }
   }
+}
+
+pub fn counts_of(bins: [Bin]) -> List<[Int; 3]> {
+  bins.map(bin => [bin.temperature.count, bin.conductivity.count, bin.salinity.count])
 }

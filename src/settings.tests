@@ -1,4 +1,4 @@
-import ./missions { Mission }
+import ./missions { Mission, usual_record }
 import ./samples { Samples }
 
 // Three dives with slow sensors. Samples 33 to 228 are the first dive, and the water is even from
@@ -119,4 +119,80 @@ test "each setting decides what it says it does" {
       expect narrow.temperature.value.is_near(19.0, 0.01) and wide.temperature.value < 14.0
     }
   }
+}
+
+test "a bad setting is refused by name" {
+  bad = each(-100.0, F64.nan(), F64.infinity())
+  expect Samples {}.report(Settings { max_gap: bad }) fails :bad_setting(:max_gap)
+  expect Samples {}.report(Settings { temperature_spike: bad }) fails :bad_setting(
+    :temperature_spike
+  )
+  expect Samples {}.report(Settings { conductivity_spike: bad }) fails :bad_setting(
+    :conductivity_spike
+  )
+  expect Samples {}.report(Settings { surface_pressure: bad }) fails :bad_setting(:surface_pressure)
+  expect Samples {}.report(Settings { min_speed: bad }) fails :bad_setting(:min_speed)
+  expect Samples {}.report(Settings { speed_window: bad }) fails :bad_setting(:speed_window)
+  expect Samples {}.report(Settings { min_span: bad }) fails :bad_setting(:min_span)
+  expect Samples {}.report(Settings { max_pause: bad }) fails :bad_setting(:max_pause)
+  expect Samples {}.report(Settings { bin_size: bad }) fails :bad_setting(:bin_size)
+  expect Samples {}.report(Settings { latitude: bad }) fails :bad_setting(:latitude)
+  expect Samples {}.report(Settings { max_lag: bad }) fails :bad_setting(:max_lag)
+  expect Samples {}.report(Settings { max_heat_fraction: bad }) fails :bad_setting(
+    :max_heat_fraction
+  )
+  expect Samples {}.report(Settings { max_heat_time: bad }) fails :bad_setting(:max_heat_time)
+  expect Samples {}.report(Settings { min_improvement: bad }) fails :bad_setting(:min_improvement)
+  expect Samples {}.report(Settings { outlier_floor: bad }) fails :bad_setting(:outlier_floor)
+  expect Samples {}.report(Settings { max_warming: bad }) fails :bad_setting(:max_warming)
+}
+
+test "settings are accepted at the ends of their ranges" {
+  settings = Settings { surface_pressure: 0.0, bin_size: 0.01, latitude: each(-90.0, 90.0) }
+  expect Samples {}.report(settings).profiles.is_empty()
+  expect Samples {}.report(Settings { bin_size: 0.009 }) fails :bad_setting(:bin_size)
+  expect Samples {}.report(Settings { min_span: 0.0 }) fails :bad_setting(:min_span)
+  expect Samples {}.report(Settings { max_warming: 0.0 }) fails :bad_setting(:max_warming)
+  expect Samples {}.report(Settings { min_pairs: 1 }).counted_pairs == 0
+  expect Samples {}.report(Settings { min_pairs: each(0, -1) }) fails :bad_setting(:min_pairs)
+}
+
+test "max_lag_error has to be above zero, and may be infinite" {
+  bad = each(0.0, -1.0, -F64.infinity(), F64.nan())
+  expect Samples {}.report(Settings { max_lag_error: bad }) fails :bad_setting(:max_lag_error)
+  expect Samples {}.report(Settings { max_lag_error: F64.infinity() }).source == :nothing
+}
+
+test "a smoothing that's out of range is refused, and changes nothing" {
+  var samples = usual_record()
+  smoothing = each(-1, 51, Int.min_value(), Int.max_value())
+  settings = Settings { surface_pressure: 0.0, smoothing }
+  expect samples.clean(settings) fails :bad_setting(:smoothing)
+  expect samples == usual_record()
+}
+
+test "a known correction that's out of range is refused, and changes nothing" {
+  ((lag, heat_fraction, heat_time), limits) = each(
+    ((-1.0, 0.0, 0.0), Settings {}),
+    ((10.5, 0.0, 0.0), Settings {}),
+    ((F64.nan(), 0.0, 0.0), Settings {}),
+    ((1.0, 0.1, 0.0), Settings {}),
+    ((1.0, 0.0, 15.0), Settings {}),
+    ((1.0, 0.1, 121.0), Settings {}),
+    ((1.5, 0.0, 0.0), Settings { max_lag: 0.0 }),
+    ((1.0, 0.2, 15.0), Settings { max_heat_fraction: 0.1 }),
+    ((1.0, -0.1, -15.0), Settings {}),
+    ((1.0, F64.nan(), F64.nan()), Settings {}),
+  )
+
+  var samples = usual_record()
+  settings = Settings { ..limits, known: Correction { lag, heat_fraction, heat_time } }
+  expect samples.clean(settings) fails :bad_setting(:known)
+  expect samples.has_readings_of(usual_record())
+}
+
+test "a known correction is accepted at its limits" {
+  expect Samples {}.report(Settings {
+    known: Correction { lag: 10.0, heat_fraction: 1.0, heat_time: 120.0 },
+  }).source == :nothing
 }
