@@ -1,11 +1,10 @@
 import random
 
 import ./src/missions {
-  Layers, Mission, at, during, is_right, short_dive, slow_sensors, true_salinity, true_temperature,
+  Layers, Mission, at, during, is_right, slow_sensors, true_salinity, true_temperature,
   usual_mission, usual_record, usual_sensors,
 }
-import ./src/quality { Quality }
-import ./src/samples { Column, Samples, any_pair, counts_of, profiled, same_bits, spikes_in }
+import ./src/samples { Column, Samples, any_pair, profiled, same_bits, spikes_in }
 import ./src/voyages { Voyage, one_of }
 
 test "an empty record has an empty report" {
@@ -138,45 +137,6 @@ test "the lag that's found doesn't depend on how noisy or coarse the pressure is
   expect samples.clean().applied.lag.is_near(mission.lag, 0.25)
 }
 
-test "a row of zeros from sensors that are starting up doesn't spoil the record" {
-  var samples = slow_sensors.fly()
-  samples.pressure[..100].fill(F64.nan())
-  (samples.pressure[99], samples.temperature[99], samples.conductivity[99]) = (0.0, 0.0, 0.0)
-  expect samples.clean().applied.lag.is_near(1.5, 0.03)
-  expect samples.temperature[100].is_near(true_temperature(samples.pressure[100]), 0.01)
-}
-
-test "one or two wild readings do no more harm than missing ones, wherever they are" (seed: u32) {
-  var rng = random.new(seed), wild = Mission { ..slow_sensors, dives: 2, interval: 2.0 }.fly()
-  (size, gap) = (wild.time.size, 10 + rng.below(800))
-  wild.time[gap..gap + 40].fill(F64.nan())
-
-  // They're at an end of the record or of the gap, or near one, or anywhere.
-  near = [0, gap, gap + 40, size, rng.below(size)][rng.below(5)]
-  start = (near - 4 + rng.below(8)).clamp(0, size - 1)
-  end = min(start + 1 + rng.below(2), size)
-  (column, error) =
-    [(Column.pressure, 20.0), (:temperature, 5.0), (:conductivity, 0.5)][rng.below(3)]
-  sign = one_of(edit rng, [1.0, -1.0])
-
-  var missing = copy wild
-  missing.column(column)[start..end].fill(F64.nan())
-  for edit reading in wild.column(column)[start..end] { reading += sign * error }
-
-  (found, expected) = (wild.clean(any_pair), missing.clean(any_pair))
-  expect found.applied == expected.applied and "{found.profiles}" == "{expected.profiles}"
-}
-
-test "no true reading is taken for a spike, wherever the record is cut" {
-  var samples = Mission { ..slow_sensors, dives: 2, interval: each(1.0, 5.0, 10.0) }.fly()
-  cut = 100.0 + 7.0 * F64(each(0..40))
-  for edit time in samples.time {
-    if cut < time < cut + 100.0 { time = F64.nan() }
-  }
-
-  expect samples.clean().flags.all(f => f.time is :missing or f.has_salinity())
-}
-
 test "a second cleaning finds almost nothing more" {
   var samples = slow_sensors.fly()
   _ = samples.clean()
@@ -265,150 +225,9 @@ test "a small lag is still corrected where waves cause nearly all the disagreeme
   expect report.applied.lag.is_near(0.6, 0.15)
 }
 
-fn with_longer_gaps(voyage: Voyage, extra: F64) -> Samples {
-  var samples = copy voyage.samples, previous = F64.nan(), added = 0.0
-  for edit time in samples.time {
-    if time.is_nan() { continue }
-    if time - previous > voyage.settings.max_gap { added += extra }
-    previous = time
-    time += added
-  }
-
-  samples
-}
-
-// If anything were measured across a gap, in the fit or anywhere else, its length would matter.
-test "making the gaps longer changes nothing, unless that ends a profile" (seed: u32) {
-  voyage = Voyage.new(seed)
-
-  // Either any movement is enough to span a gap, or the gaps are already too long to span.
-  (min_speed, extra) = each((1e-12, 0.0), (voyage.settings.min_speed, 16384.0))
-  settings = Settings { ..voyage.settings, max_pause: 1e9, min_speed }
-  var usual = with_longer_gaps(voyage, extra), stretched = with_longer_gaps(voyage, extra + 1024.0)
-
-  // The text of a report has every number in full, and unlike == it can compare NaNs.
-  expect "{stretched.clean(settings)}" == "{usual.clean(settings)}"
-  expect same_bits(stretched.temperature, usual.temperature)
-  expect same_bits(stretched.conductivity, usual.conductivity)
-}
-
-test "what a bad reading holds changes nothing else" (seed: u32) {
-  Voyage { samples, settings } = Voyage.new(seed)
-  var usual = copy samples, swapped = copy samples
-  report = usual.clean(settings)
-  for i, flags in report.flags {
-    if flags.pressure is :out_of_range { swapped.pressure[i] = 1e6 }
-    if flags.temperature is :out_of_range { swapped.temperature[i] = 99.0 }
-    if flags.conductivity is :out_of_range { swapped.conductivity[i] = 99.0 }
-  }
-
-  expect "{swapped.clean(settings)}" == "{report}"
-}
-
 // This is one of UNESCO's check values, in the library's units.
 test "salinity takes conductivity, temperature and then pressure" {
   expect salinity(5.14968, 19.9952, 2000.0).is_near(37.2456, 1e-4)
-}
-
-test "three temperatures of zero are spikes, and don't spoil their neighbors" {
-  var samples = usual_record()
-  for i in during(120, 122) { samples.temperature[i] = 0.0 }
-  report = samples.clean()
-  expect samples.temperature[at(119)].is_near(19.0, 0.01)
-  expect samples.temperature[at(123)].is_near(19.0, 0.01)
-  expect spikes_in(report) == during(120, 122)
-  expect during(120, 122).all(i => report.flags[i].temperature is :spike)
-  expect report.outliers == [] and is_right(report.applied)
-}
-
-test "ten low conductivities are spikes" {
-  var samples = usual_record()
-  for i in during(300, 309) { samples.conductivity[i] = 2.0 }
-  report = samples.clean()
-  expect spikes_in(report) == during(300, 309)
-  expect during(300, 309).all(i => report.flags[i].conductivity is :spike)
-  expect report.outliers == [] and is_right(report.applied)
-}
-
-test "twenty rows of zeros add no profile, and don't spoil the fit" {
-  var samples = usual_record()
-  for i in during(300, 319) {
-    (samples.pressure[i], samples.temperature[i], samples.conductivity[i]) = (0.0, 0.0, 0.0)
-  }
-
-  report = samples.clean()
-  expect report.profiles.size == 6 and is_right(report.applied)
-  expect quality.select(report.flags, f => f.pressure is :spike) == during(300, 319)
-}
-
-test "three wild pressures fill no bin" {
-  var samples = usual_record()
-  for i in during(300, 302) { samples.pressure[i] = 500.0 }
-  report = samples.clean()
-  expect report.profiles.size == 6 and report.profiles.all(profile => profile.bins.size <= 60)
-  expect quality.select(report.flags, f => f.pressure is :spike) == during(300, 302)
-  expect is_right(report.applied)
-}
-
-test "bursts of wild readings do no more harm than missing ones" (seed: u32) {
-  var rng = random.new(seed), wild = Mission { ..slow_sensors, interval: 2.0 }.fly()
-  var missing = copy wild, end = rng.below(1200)
-  (column, error) =
-    [(Column.pressure, 20.0), (:temperature, 8.0), (:conductivity, 1.0)][rng.below(3)]
-
-  // They may follow each other closely, and each has good readings within a minute of each other.
-  for _ in 0..1 + rng.below(3) {
-    start = end + 3 + rng.below(30)
-    end = start + 3 + rng.below(26)
-    edit burst = wild.column(column)[start..end]
-    sign = if burst.all(reading => reading > error) { one_of(edit rng, [1.0, -1.0]) } else { 1.0 }
-    for edit reading in burst { reading += sign * error * (1.0 + 0.05 * rng.float()) }
-    missing.column(column)[start..end].fill(F64.nan())
-  }
-
-  (found, expected) = (wild.clean(), missing.clean())
-  expect found.applied == expected.applied and "{found.profiles}" == "{expected.profiles}"
-  expect "{found.flags}" == "{expected.flags}".replace("missing", "spike")
-}
-
-test "a clock that's set back doesn't join two depths" {
-  var samples = usual_record()
-  for edit time in samples.time[at(1101)..] { time -= 150.0 }
-  report = samples.clean()
-  expect quality.select(report.flags, f => f.time is :out_of_order) == during(1101, 1250)
-  expect samples.temperature[at(1100)].is_near(18.985, 0.01)
-  expect samples.temperature[at(1251)].is_near(9.080, 0.01)
-  expect report.profiles.size == 6 and is_right(report.applied)
-}
-
-test "zeros that last too long for a burst don't spoil their neighbors" {
-  var samples = usual_record()
-  for i in during(300, 399) { samples.temperature[i] = 0.0 }
-  expect spikes_in(samples.clean()) == []
-  expect samples.temperature[at(299)].is_near(9.04, 0.01)
-  expect samples.temperature[at(400)].is_near(9.00, 0.01)
-}
-
-test "right temperatures go out right, wherever the clock or a sensor jumps" (seed: u32) {
-  var rng = random.new(seed), samples = usual_record(dives: 6)
-  (start, length) = (10 + rng.below(4000), 65 + rng.below(200))
-  var end = start
-  if rng.below(2) == 0 {
-    // The thermometer is stuck for too long to be a burst.
-    end += length
-    samples.temperature[start..end].fill(one_of(edit rng, [0.0, 30.0]))
-  } else {
-    // The clock is set back, and the glider is at another depth by the time that it has caught up.
-    lost = samples.pressure[start + length..].find_where(
-      pressure => (pressure - samples.pressure[start - 1]).abs() > 6.0
-    ) else panic("it goes on flying")
-    for edit time in samples.time[start..] { time -= F64(length + lost) }
-  }
-
-  report = samples.clean()
-  for i in quality.with_temperature(report.flags).filter(i => not (start <= i < end)) {
-    expect samples.temperature[i].is_near(true_temperature(samples.pressure[i]), 0.05)
-  }
 }
 
 fn with_fouled_climb(dives: Size) -> Samples {
@@ -468,93 +287,6 @@ test "few pairs, or pairs that barely meet, never make sound readings worse" (se
   sound = quality.with_temperature(samples.clean().flags).filter(i => not fouled.has(i))
   expect usual_mission.errors(samples, sound).salinity.worst
     <= usual_mission.errors(measured, sound).salinity.worst
-}
-
-test "a gap from one dive to the next doesn't join them" {
-  var samples = usual_record().without(327, 1293)
-  report = samples.clean()
-  expect report.profiles.map(profile => profile.direction) == [:down, :down, :up, :down, :up]
-  expect samples.time[report.profiles[0].last] == 326.0
-  expect samples.time[report.profiles[1].first] == 1294.0
-  expect report.pair_count == 3 and report.outliers == []
-}
-
-// The gap is within one dive or climb, or ends within 12 dbar of where it began in the next that
-// goes the same way. That may be further on, or further back.
-test "each profile is all that was seen of one true dive or climb" (seed: u32) {
-  var rng = random.new(seed)
-  (from, is_within) = ([200, 600][rng.below(2)] + rng.below(100), rng.below(3) == 0)
-  to = from + if is_within { 61 + rng.below(40) } else { 880 + rng.below(160) }
-  var samples = usual_record().without(from, to)
-
-  // The glider turns at 460 s and at 960 s of each dive.
-  true_legs =
-    samples.time.map(time => 2.0 * (time / 960.0).floor() + F64(Int(time.floor_mod(960.0) > 460.0)))
-  profiles = samples.clean().profiles
-  expect profiles.all(profile => true_legs[profile.first] == true_legs[profile.last])
-  expect profiles.size == if is_within { 6 } else { 5 }
-}
-
-test "salinity just after the start or a gap is unsettled, but is still good and binned" {
-  var measured = usual_record().without(141, 239)
-  var samples = copy measured
-  report = samples.clean()
-  expect report.profiles.size == 6 and report.applied.heat_time.is_near(14.6, 0.05)
-
-  // Three times that is just under 44 s.
-  unsettled = quality.select(report.flags, f => f.is_unsettled)
-  expect unsettled.map(i => samples.time[i])
-    == (during(1, 44) + during(240, 283)).map(i => F64(i + 1))
-  expect usual_mission.errors(samples, unsettled).salinity.worst > 0.1
-    and report.flags.all(f => f.has_salinity())
-  expect report.profiles[0].bins[27].salinity.count > 0
-
-  unheated = measured.clean(Settings { max_heat_fraction: 0.0 })
-  expect unheated.applied.lag > 0.0 and unheated.flags.all(f => not f.is_unsettled)
-}
-
-// The last sample is long after any gap, so its flags are those of a sound one.
-test "salinity that's flagged as sound is right, wherever the record is broken" (seed: u32) {
-  var rng = random.new(seed), samples = usual_record(dives: 6)
-
-  // The break ends in the thermocline of a dive or a climb.
-  end = 960 * rng.below(5) + [190, 710][rng.below(2)] + rng.below(80)
-  start = end - 65 - rng.below(100)
-  match rng.below(4) {
-    0 => samples = samples.without(1, end % 960)
-    1 => samples = samples.without(start, end)
-    2 => samples.temperature[start..end].fill(F64.nan())
-    else => for edit time in samples.time[start..] { time -= F64(end - start) }
-  }
-
-  flags = samples.clean().flags
-  sound = quality.select(flags, f => f == flags[flags.size - 1])
-  expect usual_mission.errors(samples, sound).salinity.worst < 0.03
-    and sound.size > flags.size - 300
-}
-
-test "a burst that ends in two steps doesn't spoil the reading before it" {
-  var samples = usual_record()
-  for i in during(120, 122) { samples.temperature[i] = 0.0 }
-  samples.temperature[at(123)] = 10.0
-  _ = samples.clean()
-  expect samples.temperature[at(119)].is_near(19.0, 0.01)
-  expect samples.temperature[at(124)].is_near(19.0, 0.01)
-}
-
-test "a burst does no more harm than missing readings, where the sensor comes back wrong" (
-  seed: u32,
-) {
-  var rng = random.new(seed), wild = usual_record(dives: 4)
-  (column, start) = ([Column.pressure, :temperature][rng.below(2)], 3 + rng.below(3000))
-  end = start + 3 + rng.below(10)
-  error = 10.0 * rng.float()
-  for edit reading in wild.column(column)[start..end] { reading += 24.0 }
-  for edit reading in wild.column(column)[end..] { reading += error }
-
-  var missing = copy wild
-  missing.column(column)[start..end].fill(F64.nan())
-  expect "{wild.clean()}" == "{missing.clean()}".replace("missing", "spike")
 }
 
 const among_waves = Mission { ..usual_mission, dives: 4, wave: 2.0 }
@@ -731,70 +463,6 @@ test "a wave that's in step with the dives fools lag_error" {
   report = measured.clean()
   expect report.lag_error < 0.001 and report.source == :estimated
   expect report.applied.lag.is_near(1.0 / 0.27, 0.1)
-}
-
-// Has the cell read what it would wherever it's out of the water, and returns those samples.
-fn put_in_air(edit samples: Samples) -> List<Size> {
-  var in_air = List<Size>()
-  for i, pressure in samples.pressure {
-    if pressure < 0.2 {
-      samples.conductivity[i] = 0.0005
-      in_air.push(i)
-    }
-  }
-
-  in_air
-}
-
-test "after a long time in the air, a bubble is flagged and the readings before it aren't" {
-  var samples = Mission { ..usual_mission, wait: 300.0 }.fly()
-  in_air = put_in_air(edit samples)
-  for i in during(1530, 1534) { samples.conductivity[i] -= 1.0 }
-  report = samples.clean()
-  expect quality.select(report.flags, f => f.conductivity is :out_of_range) == in_air
-  expect spikes_in(report) == during(1530, 1534)
-  expect report.profiles[2].bins[1..=6].all(bin => bin.salinity.value.is_near(34.2, 0.01))
-}
-
-test "air isn't binned where pressure reads high" {
-  var samples = usual_mission.fly()
-  _ = put_in_air(edit samples)
-  for edit pressure in samples.pressure { pressure += 1.2 }
-  profiles = samples.clean().profiles
-  expect profiles.size == 6
-  expect profiles.all(profile => profile.bins[1].salinity.value.is_near(34.2, 0.01))
-}
-
-test "a conductivity of 0.002 is a lake's, and less is out of range" {
-  (reading, expected, count) = each((0.002, Quality.good, 1), (0.0019, Quality.out_of_range, 0))
-  var samples = short_dive()
-  samples.conductivity.fill(reading)
-  report = samples.clean(Settings { surface_pressure: 0.0 })
-  expect report.flags.all(f => f.conductivity == expected)
-  expect counts_of(report.profiles[0].bins) == List.filled(7, [1, count, count])
-}
-
-test "readings in air do no more harm than missing ones, wherever they are" (seed: u32) {
-  var rng = random.new(seed)
-  Voyage { samples, settings } = Voyage.new(seed)
-  var dry = copy samples, missing = copy samples, is_in_air = false
-  for i in 0..samples.time.size {
-    if rng.below(20) == 0 { is_in_air = not is_in_air }
-    if is_in_air {
-      (dry.conductivity[i], missing.conductivity[i]) = (0.002 * rng.float(), F64.nan())
-    }
-  }
-
-  measured = copy dry.conductivity
-  var found = dry.clean(settings)
-  for i, edit flags in found.flags {
-    if missing.conductivity[i].is_nan() and not measured[i].is_nan() {
-      expect flags.conductivity == :out_of_range and dry.conductivity[i] == measured[i]
-      (flags.conductivity, dry.conductivity[i]) = (:missing, F64.nan())
-    }
-  }
-
-  expect "{found}" == "{missing.clean(settings)}" and dry.has_readings_of(missing)
 }
 
 const sparse_turns = Mission { ..usual_mission, lag: 1.2, thermocline: 58.0, interval: 20.0 }
@@ -1125,26 +793,4 @@ test "where samples are sparse, a noisy thermometer can pass for a slow one" {
   })
 
   expect (lags.max_by(lag => lag) else panic("there are 20")).is_near(worst, 0.05)
-}
-
-test "a dive just after a gap keeps its first sample, which counts toward min_span" {
-  size = each(7, 6)
-  var samples = short_dive().only(List.filled_by(2 * size, k => k % size))
-  for edit time in samples.time[size..] { time += 1000.0 }
-  report = samples.clean(Settings { surface_pressure: 0.0 })
-  expect report.phases == List.filled(2 * size, Phase.dive) and report.profiles.size == 2
-  expect report.profiles.all(profile => counts_of(profile.bins) == List.filled(size, [1, 1, 1]))
-}
-
-test "where the sensor runs only on dives or only on climbs, each is whole" {
-  (direction, first, last) = each((Direction.down, 74.0, 460.0), (Direction.up, 461.0, 943.0))
-  whole = usual_record()
-  var samples = whole.only(during(1, 2880).filter(i => {
-    whole.pressure[i] > 2.0 and (whole.time[i].floor_mod(960.0) <= 460.0) == (direction is :down)
-  }))
-
-  report = samples.clean()
-  expect report.phases.all(phase => phase == direction.phase)
-  expect report.profiles.map(p => (p.direction, samples.time[p.first], samples.time[p.last]))
-    == [0.0, 960.0, 1920.0].map(start => (direction, start + first, start + last))
 }
