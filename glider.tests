@@ -1,10 +1,10 @@
 import random
 
 import ./src/missions {
-  Layers, Mission, at, during, is_right, slow_sensors, true_salinity, true_temperature,
+  Mission, at, deep_dives, during, is_right, slow_sensors, true_salinity, true_temperature,
   usual_mission, usual_record, usual_sensors,
 }
-import ./src/samples { Column, Samples, any_pair, profiled, same_bits, spikes_in }
+import ./src/samples { Column, Samples, any_pair, profiled, same_bits }
 import ./src/voyages { Voyage, one_of }
 
 test "an empty record has an empty report" {
@@ -450,151 +450,6 @@ test "what's applied can be passed back as known, and the estimate stays as it w
   expect second.clean(again).estimated == report.estimated
 }
 
-// README.md gives this as a limit.
-test "a wave that's in step with the dives fools lag_error" {
-  var measured = Mission { dives: 10 }.fly()
-  measured.conductivity.fill(F64.nan())
-  for i, time in measured.time {
-    lift = 0.5 * (360.0 * time / 960.0).to_radians().sin()
-    measured.temperature[i] = true_temperature(measured.pressure[i] - lift)
-  }
-
-  // Dives and climbs meet the thermocline 1 dbar apart, which they close at 0.27 dbar/s.
-  report = measured.clean()
-  expect report.lag_error < 0.001 and report.source == :estimated
-  expect report.applied.lag.is_near(1.0 / 0.27, 0.1)
-}
-
-const sparse_turns = Mission { ..usual_mission, lag: 1.2, thermocline: 58.0, interval: 20.0 }
-
-test "a turn in the thermocline has no spike, and its salinity improves" {
-  interval = each(10.0, 15.0, 20.0)
-  measured = Mission { ..sparse_turns, interval }.fly()
-  var samples = copy measured
-  report = samples.clean()
-  expect spikes_in(report) == []
-
-  before = sparse_turns.errors(measured, profiled(report)).salinity.worst
-  after = sparse_turns.errors(samples, profiled(report)).salinity.worst
-  expect after < before
-  if interval == 20.0 {
-    expect before.is_near(0.10, 0.005) and after < 0.05 and report.applied.lag.is_near(1.9, 0.05)
-  }
-}
-
-test "a wild reading at a turn in the thermocline is the only spike" {
-  var samples = sparse_turns.fly()
-  (column, wild) = each((Column.temperature, 0.0), (:temperature, 30.0), (:conductivity, 1.0))
-  expect samples.time[22] == 460.0
-  samples.column(column)[22] = wild
-  report = samples.clean()
-  expect spikes_in(report) == [22]
-  expect (report.flags[22].temperature is :spike) == (column is :temperature)
-  expect (report.flags[22].conductivity is :spike) == (column is :conductivity)
-}
-
-test "a small spike at a turn in even water is still a spike" {
-  var samples = usual_record()
-  samples.temperature[at(460)] += 1.5
-  expect spikes_in(samples.clean()) == [at(460)]
-}
-
-// A glider that never waits, and turns in or near the thermocline at its top or its bottom.
-fn some_turns(edit rng: random.Rng) -> Mission {
-  Mission {
-    ..sparse_turns,
-    wait: 0.0,
-    top: 10.0,
-    bottom: 60.0 + 3.0 * rng.float(),
-    thermocline: one_of(edit rng, [10.0, 60.0]) - 6.0 + 12.0 * rng.float(),
-    interval: 5.0 + 13.0 * rng.float(),
-    jitter: 0.1,
-    noise: 0.002,
-    seed: rng.below(1_000_000),
-  }
-}
-
-// Returns the first sample after the second dive's top or bottom, whichever has the thermocline.
-fn after_turn(mission: Mission, samples: Samples) -> Size {
-  span = mission.bottom - mission.top
-  (down, up) = (span / mission.sinking, span / mission.rising)
-  turn = down + up + if mission.thermocline > 30.0 { down } else { 0.0 }
-  samples.time.partition_point(time => time < turn)
-}
-
-test "no sound reading is a spike at a turn, even with a gap just before or after it" (seed: u32) {
-  var rng = random.new(seed)
-  mission = some_turns(edit rng)
-  var samples = mission.fly()
-  (turn, kept) = (after_turn(mission, samples), 1 + rng.below(4))
-  match rng.below(3) {
-    0 => samples.time[turn + kept..turn + kept + 14].fill(F64.nan())
-    1 => samples.time[turn - kept - 14..turn - kept].fill(F64.nan())
-    else => {}
-  }
-
-  expect spikes_in(samples.clean()) == []
-}
-
-fn expect_wild_readings_found(seed: Int) {
-  var rng = random.new(seed)
-  mission = some_turns(edit rng)
-  var samples = mission.fly()
-  first = after_turn(mission, samples) - 1 - rng.below(2)
-  wild = List.filled_by(1 + rng.below(2), k => Size(first + 1 + k))
-  (column, value) = [
-    (Column.temperature, 0.0),
-    (:temperature, 30.0),
-    (:conductivity, 1.0),
-    (:conductivity, 6.0),
-  ][rng.below(4)]
-  for i in wild { samples.column(column)[i] = value }
-
-  // As on any steep slope, a wild neighbor can tip the spike test against a sound reading.
-  found = spikes_in(samples.clean())
-  expect wild.all(i => found.has(i)) and found.all(i => wild.any(j => (i - j).abs() <= 2))
-}
-
-test "one or two wild readings at a turn are spikes" (seed: u32) {
-  expect_wild_readings_found(seed)
-}
-
-test "the second of two wild readings isn't taken for the trend that the first interrupts" {
-  expect_wild_readings_found(180588481)
-}
-
-test "a peak that would be cleared at a turn is a spike where the glider doesn't turn" {
-  var samples = sparse_turns.fly()
-  samples.pressure = samples.time.map(time => 0.15 * time)
-  expect spikes_in(samples.clean()) == [22, 23, 70, 71, 118, 119]
-}
-
-// README.md gives the next two as limits.
-test "at a turn in the thermocline, a reading may be 3 °C wrong and pass" {
-  (error, count) = each((3.0, 0), (4.0, 1))
-  var samples = sparse_turns.fly()
-  samples.temperature[22] -= error
-  expect spikes_in(samples.clean()).size == count
-}
-
-test "sparser turns in the thermocline have their salinity made worse, and then get spikes" {
-  measured = Mission { ..sparse_turns, interval: 25.0 }.fly()
-  var samples = copy measured, sparser = Mission { ..sparse_turns, interval: 30.0 }.fly()
-  among = profiled(samples.clean())
-  expect sparse_turns.errors(measured, among).salinity.worst.is_near(0.14, 0.005)
-  expect sparse_turns.errors(samples, among).salinity.worst.is_near(0.23, 0.005)
-  expect spikes_in(sparser.clean()).size == 6
-}
-
-const deep_dives = Mission {
-  ..usual_mission,
-  bottom: 1000.0,
-  sinking: 0.125,
-  rising: 0.125,
-  thermocline: 75.0,
-  noise: 0.002,
-}
-
 test "noise doesn't shrink the lag on deep dives, at one sample a second or at four" {
   measured = Mission { ..deep_dives, interval: each(1.0, 0.25) }.fly()
   var samples = copy measured
@@ -642,7 +497,7 @@ test "the correction doesn't depend on how much even water there is" (seed: u32)
   })
 }
 
-test "nor does it in the deepest trench" {
+test "noise doesn't shrink the correction even in the deepest trench" {
   expect_noise_does_no_harm(Mission {
     ..deep_dives,
     bottom: 11_000.0,
@@ -659,138 +514,9 @@ test "noise isn't taken for slow sensors where pairs barely reach the thermoclin
   expect estimated.lag < 0.5 and estimated.heat_fraction < 0.02
 }
 
-test "the lag is corrected right up to a sharp turn in the thermocline" (seed: u32) {
-  mission = Mission { ..usual_mission, thermocline: 58.0, interval: 0.5, noise: 0.002, seed }
-  var samples = mission.fly()
-  among = profiled(samples.clean())
-
-  // A window that spans the turn costs about 0.02 °C, and noise up to as much again.
-  expect mission.errors(samples, among).temperature.worst < 0.04
-}
-
-// README.md gives these as limits.
-test "more noise shrinks the lag" {
-  (noise, lag) = each((0.01, 1.44), (0.02, 1.36), (0.05, 0.92))
-  var samples = Mission { ..deep_dives, noise }.fly()
-  expect samples.clean().applied.lag.is_near(lag, 0.04)
-}
-
-test "so does noise that's hidden by coarse readings" {
-  var samples = Mission { ..deep_dives, interval: 0.25 }.fly()
-  for edit temperature in samples.temperature {
-    temperature = (100.0 * temperature).round() / 100.0
-  }
-
-  expect samples.clean().applied.lag.is_near(0.9, 0.05)
-}
-
-fn layered(amplitude: F64, spacing: F64, interval: F64) -> Mission {
-  Mission { ..usual_mission, layers: [Layers { amplitude, spacing }], interval }
-}
-
-test "thin layers don't shrink the lag, with a sample every 5 s" {
-  mission = Mission { ..layered(0.05, 1.7, 5.0), noise: each(0.0, 0.002), dives: each(3, 10) }
-  measured = mission.fly()
-  var samples = copy measured
-  report = samples.clean()
-  expect report.source == :estimated and report.applied.lag.is_near(1.5, 0.15)
-
-  among = profiled(report)
-  (before, after) = (mission.errors(measured, among), mission.errors(samples, among))
-  expect before.temperature.worst.is_near(0.31, 0.01) and after.temperature.worst < 0.06
-  expect before.salinity.rms.is_near(0.032, 0.001) and after.salinity.rms < 0.02
-}
-
-test "nor do they with a sample every 4 or 8 s" {
-  mission = each(layered(0.05, 1.5, 4.0), layered(0.1, 3.0, 8.0))
-  var samples = mission.fly()
-  report = samples.clean()
-  expect 1.2 <= report.applied.lag <= 1.9
-  expect mission.errors(samples, profiled(report)).temperature.worst < 0.08
-}
-
-test "nor do they where there's no mixed layer or thermocline" {
-  mission = Mission { ..each(layered(0.02, 1.7, 5.0), layered(0.02, 3.0, 8.0)), gradient: 0.1 }
-  measured = mission.fly()
-  var samples = copy measured
-  report = samples.clean()
-  expect report.applied.lag.is_near(1.5, 0.3)
-  expect mission.errors(measured, profiled(report)).temperature.rms > 0.02
-  expect mission.errors(samples, profiled(report)).temperature.rms < 0.01
-}
-
-// The layers are irregular, and lie in a sharp thermocline or a steady gradient.
-test "faint layers leave a sparse record its lag, whatever their spacing" (seed: u32) {
-  var rng = random.new(seed)
-  is_sharp = rng.below(2) == 0
-  mission = Mission {
-    ..usual_mission,
-    gradient: if is_sharp { none } else { 0.15 + 0.1 * rng.float() },
-    layers: List.filled_by(3, _ => Layers {
-      amplitude: (if is_sharp { 0.025 } else { 0.01 }) * rng.float(),
-      spacing: 1.0 + 4.0 * rng.float(),
-      phase: 6.0 * rng.float(),
-    }),
-    interval: 4.0 + 6.0 * rng.float(),
-    jitter: one_of(edit rng, [0.0, 0.1, 0.3]),
-    noise: one_of(edit rng, [0.0, 0.002]),
-    seed,
-  }
-
-  measured = mission.fly()
-  var samples = copy measured
-  report = samples.clean()
-  expect report.applied.lag.is_near(1.5, 0.4)
-
-  among = profiled(report)
-  expect mission.errors(samples, among).temperature.rms
-    < mission.errors(measured, among).temperature.rms / 2.0
-}
-
-test "with a sample every 5 s, neither layers nor noise are taken for slow sensors" {
-  mission = each(layered(0.05, 1.7, 5.0), Mission { interval: 5.0, noise: 0.002 })
-  measured = Mission { ..mission, lag: 0.0, heat_fraction: 0.0 }.fly()
-  var samples = copy measured
-  _ = samples.clean()
-  expect samples.has_readings_of(measured)
-}
-
-test "a sample each second follows thin layers closely" {
-  mission = layered(0.05, 1.7, 1.0)
-  var samples = mission.fly()
-  report = samples.clean()
-  expect report.applied.lag.is_near(1.5, 0.05)
-  expect mission.errors(samples, profiled(report)).temperature.worst < 0.01
-}
-
 test "deep, noisy dives keep their lag, whether samples are close or sparse" {
   var samples = Mission { ..deep_dives, interval: each(0.25, 1.0, 5.0, 10.0) }.fly()
   report = samples.clean()
   expect report.applied.lag.is_near(1.5, 0.1)
   expect deep_dives.errors(samples, profiled(report)).salinity.rms < 0.004
-}
-
-// README.md gives the next two as limits.
-test "layers can still pass for noise, and those that the samples can't follow sway the lag" {
-  (mission, lag) = each(
-    (layered(0.05, 1.0, 3.0), 0.7),
-    (Mission { ..layered(0.02, 1.7, 5.0), gradient: 0.05 }, 1.4),
-    (Mission { ..layered(0.02, 1.7, 5.0), gradient: 0.03 }, 0.2),
-    (layered(0.1, 1.7, 5.0), 1.1),
-    (Mission { ..layered(0.1, 1.7, 5.0), gradient: 0.1 }, 4.1),
-  )
-
-  var samples = mission.fly()
-  report = samples.clean()
-  expect report.applied.lag.is_near(lag, 0.05) and report.lag_error < 0.001
-}
-
-test "where samples are sparse, a noisy thermometer can pass for a slow one" {
-  (noise, worst) = each((0.02, 0.3), (0.05, 0.8))
-  lags = List.filled_by(20, seed => {
-    var samples = Mission { gradient: 0.1, interval: 5.0, noise, seed }.fly()
-    samples.clean().applied.lag
-  })
-
-  expect (lags.max_by(lag => lag) else panic("there are 20")).is_near(worst, 0.05)
 }

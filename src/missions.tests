@@ -168,3 +168,20 @@ pub fn short_dive() -> Samples {
     conductivity: [4.8, 4.8, 4.74, 4.68, 4.68, 4.62, 4.62],
   }
 }
+
+// The glider turns in the thermocline, with samples far apart.
+pub const sparse_turns = Mission { ..usual_mission, lag: 1.2, thermocline: 58.0, interval: 20.0 }
+
+// Nearly all of this water is even, so nearly all that the thermometer shows is noise.
+pub const deep_dives = Mission {
+  ..usual_mission,
+  bottom: 1000.0,
+  sinking: 0.125,
+  rising: 0.125,
+  thermocline: 75.0,
+  noise: 0.002,
+}
+
+pub fn layered(amplitude: F64, spacing: F64, interval: F64) -> Mission {
+  Mission { ..usual_mission, layers: [Layers { amplitude, spacing }], interval }
+}

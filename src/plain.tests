@@ -656,7 +656,7 @@ test "the readings that go out are what the reported correction plainly gives" (
 }
 
 // A voyage is seldom sparse for long, and has little noise. These are on both sides of each limit.
-test "so are those of layered or noisy water, whether samples are close or sparse" {
+test "layered or noisy water is corrected as it plainly is, whether samples are close or sparse" {
   samples = Mission {
     layers: [Layers { amplitude: each(0.0, 0.05), spacing: 1.3 }],
     interval: each(3.0, 3.4, 3.6, 5.0),
