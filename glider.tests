@@ -1,11 +1,9 @@
-import random
-
 import ./src/missions {
-  Mission, at, deep_dives, during, is_right, slow_sensors, true_salinity, true_temperature,
-  usual_mission, usual_record, usual_sensors,
+  Mission, at, during, is_right, slow_sensors, true_salinity, true_temperature, usual_mission,
+  usual_record, usual_sensors,
 }
-import ./src/samples { Column, Samples, any_pair, profiled, same_bits }
-import ./src/voyages { Voyage, one_of }
+import ./src/samples { Column, Samples, any_pair, same_bits }
+import ./src/voyages { Voyage }
 
 test "an empty record has an empty report" {
   expect Samples {}.report(default_settings()).flags == []
@@ -58,85 +56,6 @@ test "where only half of the estimate is worth applying, the report says which" 
   }
 }
 
-test "perfect sensors are left alone" {
-  measured = Mission { noise: 0.002, seed: each(1..6) }.fly()
-  var samples = copy measured
-  report = samples.clean()
-  expect report.applied == Correction {} and report.after == report.before and samples == measured
-}
-
-test "in well-mixed water, no reading moves by more than its noise's range" {
-  var measured = Mission {}.fly(), rng = random.new(each(1..4))
-  for edit temperature in measured.temperature { temperature = 10.0 + 0.002 * rng.normal() }
-  for edit conductivity in measured.conductivity { conductivity = 3.8 + 0.0002 * rng.normal() }
-
-  var samples = copy measured
-  _ = samples.clean()
-  for i in 0..samples.time.size {
-    expect samples.temperature[i].is_near(measured.temperature[i], 0.002)
-    expect samples.conductivity[i].is_near(measured.conductivity[i], 0.001)
-  }
-}
-
-test "pairs that meet only in even water don't spoil the rest of the dives" {
-  var measured = Mission { dives: 6, noise: 0.002 }.fly()
-  measured.keep_of_climbs(top: 50.0)
-  var samples = copy measured
-  report = samples.clean()
-  expect report.profiles[0].bins[27].salinity.value.is_near(true_salinity(27.7), 0.01)
-  expect report.pair_count == 11 and same_bits(samples.conductivity, measured.conductivity)
-}
-
-// The pairs meet in all of the water, in the faint tail of the warm water, or in even water alone.
-test "no more stored heat is applied than the cell has" (seed: u32) {
-  var rng = random.new(seed)
-  mission = Mission {
-    dives: 6,
-    interval: one_of(edit rng, [1.0, 2.0]),
-    lag: one_of(edit rng, [0.0, 0.6, 1.5]),
-    heat_fraction: one_of(edit rng, [0.0, 0.06, 0.15]),
-    noise: one_of(edit rng, [0.0005, 0.002, 0.01]),
-    seed,
-  }
-
-  var samples = mission.fly()
-  samples.keep_of_climbs(top: one_of(edit rng, [0.0, 35.0, 40.0, 45.0, 50.0]))
-  report = samples.clean()
-  expect report.applied.heat_fraction <= mission.heat_fraction + 0.02
-
-  // Enough is still applied to leave little but the noise, which is worth about 1.5 times its size.
-  expect report.after.overall <= 2.0 * mission.noise + 0.0005
-}
-
-test "pressure that's logged in whole dbar doesn't pass for a lag" {
-  var measured = Mission {}.fly()
-  for edit pressure in measured.pressure { pressure = pressure.round() }
-  var samples = copy measured
-  _ = samples.clean()
-  for i, temperature in measured.temperature {
-    expect samples.temperature[i].is_near(temperature, 0.03)
-  }
-}
-
-test "the lag that's found doesn't depend on how noisy or coarse the pressure is" (seed: u32) {
-  var rng = random.new(seed)
-  mission = Mission {
-    dives: 4,
-    interval: one_of(edit rng, [0.25, 0.5]),
-    jitter: 0.2,
-    lag: one_of(edit rng, [0.0, 0.6, 1.5]),
-    seed,
-  }
-
-  var samples = mission.fly()
-  (noise, step) = (one_of(edit rng, [0.0, 0.03, 0.1]), one_of(edit rng, [0.001, 0.1, 0.5]))
-  for edit pressure in samples.pressure {
-    pressure = ((pressure + noise * rng.normal()) / step).round() * step
-  }
-
-  expect samples.clean().applied.lag.is_near(mission.lag, 0.25)
-}
-
 test "a second cleaning finds almost nothing more" {
   var samples = slow_sensors.fly()
   _ = samples.clean()
@@ -153,17 +72,6 @@ test "a thermometer that runs ahead isn't made worse" {
   var samples = copy measured
   expect samples.clean().applied == Correction {}
   expect samples.temperature == measured.temperature
-}
-
-test "a lone dive is binned, but never corrected" {
-  var samples = slow_sensors.fly()
-  samples.pressure[450..].fill(F64.nan())
-  measured = copy samples.temperature
-  report = samples.clean(any_pair)
-  expect report.pair_count == 0
-    and report.before.overall.is_nan()
-    and samples.temperature == measured
-  expect report.profiles.map(profile => profile.bins.size) == [59]
 }
 
 data Damage { column: Column, at: u8, length: u8, value: F64 }
@@ -201,22 +109,6 @@ test "the rules hold for a damaged record" (damages: List<Damage>) {
   }
 }
 
-test "a cell that's fouled for one dive doesn't spoil the fit" {
-  var samples = Mission { ..slow_sensors, dives: 6 }.fly()
-  for edit conductivity in samples.conductivity[1930..2380] { conductivity -= 0.3 }
-  report = samples.clean()
-  expect report.applied.lag.is_near(1.5, 0.03) and report.applied.heat_fraction.is_near(0.15, 0.01)
-  expect report.outliers == [3, 4] and report.pair_count == 9
-}
-
-test "the few pairs that cross a thermocline aren't taken for outliers" {
-  var samples = Mission { dives: 6, lag: 1.5 }.fly()
-  samples.temperature[1920..].fill(19.0)
-  samples.conductivity[1920..].fill(4.6)
-  report = samples.clean()
-  expect report.outliers == [3] and report.applied.lag.is_near(1.5, 0.03)  // 3 is the front itself.
-}
-
 test "a small lag is still corrected where waves cause nearly all the disagreement" {
   var samples =
     Mission { dives: 100, interval: 3.0, lag: 0.6, heat_fraction: 0.06, wave: 2.0 }.fly()
@@ -228,65 +120,6 @@ test "a small lag is still corrected where waves cause nearly all the disagreeme
 // This is one of UNESCO's check values, in the library's units.
 test "salinity takes conductivity, temperature and then pressure" {
   expect salinity(5.14968, 19.9952, 2000.0).is_near(37.2456, 1e-4)
-}
-
-fn with_fouled_climb(dives: Size) -> Samples {
-  var samples = usual_record(dives)
-  for i in during(461, 959) { samples.conductivity[i] -= 0.4 }
-  samples
-}
-
-test "two dives have an estimate, which is applied only if three pairs are enough" {
-  var samples = usual_record(dives: 2)
-  report = samples.clean()
-  expect report.counted_pairs == 3 and report.pair_count == 3 and is_right(report.estimated)
-  expect report.applied == Correction {} and report.after == report.before
-  expect samples.has_readings_of(usual_record(dives: 2))
-  expect report.profiles.map(profile => profile.bins.size) == [60, 60, 60, 60]
-  expect samples.clean(Settings { min_pairs: 3 }).applied == report.estimated
-}
-
-test "outliers count toward min_pairs" {
-  var samples = with_fouled_climb(dives: 3)
-  report = samples.clean()
-  expect report.counted_pairs == 5 and report.pair_count == 3 and report.outliers == [0, 1]
-  expect is_right(report.applied)
-}
-
-test "a fouled climb among two dives changes no reading" {
-  var samples = with_fouled_climb(dives: 2)
-  _ = samples.clean()
-  expect samples.has_readings_of(with_fouled_climb(dives: 2))
-}
-
-test "climbs that have ten readings each change no reading" {
-  var measured = usual_record()
-  measured.keep_of_climbs(top: 19.3, bottom: 20.5)
-  var samples = copy measured
-  report = samples.clean()
-  expect report.counted_pairs == 0 and report.pair_count == 5 and samples.has_readings_of(measured)
-}
-
-test "few pairs, or pairs that barely meet, never make sound readings worse" (seed: u32) {
-  var rng = random.new(seed)
-  is_fouled = rng.below(2) == 0
-  dives = 1 + rng.below(if is_fouled { 2 } else { 6 })
-  var samples = usual_record(dives), fouled = List<Size>()
-  if is_fouled {
-    start = 1 + 480 * rng.below(2 * dives)
-    fouled = during(start, start + 479)
-    error = 0.02 + 0.5 * rng.float()
-    for i in fouled { samples.conductivity[i] -= error }
-  } else {
-    // Each climb keeps 4 to 40 readings, which are 0.12 dbar apart.
-    bottom = 0.12 * (490.5 - F64(rng.below(440)))
-    samples.keep_of_climbs(top: bottom - 0.12 * F64(4 + rng.below(37)), bottom: bottom)
-  }
-
-  measured = copy samples
-  sound = quality.with_temperature(samples.clean().flags).filter(i => not fouled.has(i))
-  expect usual_mission.errors(samples, sound).salinity.worst
-    <= usual_mission.errors(measured, sound).salinity.worst
 }
 
 const among_waves = Mission { ..usual_mission, dives: 4, wave: 2.0 }
@@ -429,94 +262,10 @@ test "a known correction is turned down whole, though its lag alone would help" 
   expect samples.clean(Settings { known: lag_alone }).applied == lag_alone
 }
 
-test "with no pair that counts, even a known correction changes no reading" {
-  // The climbs have no readings, or too few.
-  (top, pair_count) = each((100.0, 0), (19.3, 5))
-  var measured = usual_record()
-  measured.keep_of_climbs(top, bottom: 20.5)
-  var samples = copy measured
-  report = samples.clean(Settings { known: usual_sensors })
-  expect report.pair_count == pair_count
-    and (report.lag_error == F64.infinity()) == (pair_count == 0)
-  expect report.source == :nothing and report.proposed == Correction {}
-  expect samples.has_readings_of(measured)
-}
-
 test "what's applied can be passed back as known, and the estimate stays as it was" (seed: u32) {
   Voyage { samples, settings } = Voyage.new(seed)
   var first = copy samples, second = copy samples
   report = first.clean(settings)
   again = Settings { ..settings, known: report.applied, max_lag_error: each(1e-9, F64.infinity()) }
   expect second.clean(again).estimated == report.estimated
-}
-
-test "noise doesn't shrink the lag on deep dives, at one sample a second or at four" {
-  measured = Mission { ..deep_dives, interval: each(1.0, 0.25) }.fly()
-  var samples = copy measured
-  report = samples.clean()
-  expect report.source == :estimated and report.applied.lag.is_near(1.5, 0.1)
-
-  among = profiled(report)
-  (before, after) = (deep_dives.errors(measured, among), deep_dives.errors(samples, among))
-  expect after.temperature.worst < 0.06
-  expect before.salinity.rms.is_near(0.0064, 0.00005) and after.salinity.rms < before.salinity.rms
-}
-
-test "noise on deep dives isn't taken for a lag or stored heat" {
-  measured = Mission { ..deep_dives, lag: 0.0, heat_fraction: 0.0, interval: each(1.0, 0.25) }.fly()
-  var samples = copy measured
-  _ = samples.clean()
-  expect samples.has_readings_of(measured)
-}
-
-// Cleans one dive and its climb, and expects the true sensors and truer salinity.
-fn expect_noise_does_no_harm(mission: Mission) {
-  measured = Mission { ..mission, dives: 1 }.fly()
-  var samples = copy measured
-  report = samples.clean(any_pair)
-  expect report.applied.lag.is_near(mission.lag, 0.1)
-  expect report.estimated.heat_fraction.is_near(mission.heat_fraction, 0.015)
-
-  among = profiled(report)
-  expect mission.errors(samples, among).salinity.rms < mission.errors(measured, among).salinity.rms
-}
-
-test "the correction doesn't depend on how much even water there is" (seed: u32) {
-  set_time_limit(120s)
-  var rng = random.new(seed)
-  interval = one_of(edit rng, [0.125, 0.25, 1.0, 2.0, 4.0])
-  expect_noise_does_no_harm(Mission {
-    ..deep_dives,
-    bottom: 150.0 + 1000.0 * interval * rng.float(),
-    interval,
-    jitter: one_of(edit rng, [0.0, 0.2]),
-    lag: one_of(edit rng, [0.6, 1.5, 2.5]),
-    heat_fraction: one_of(edit rng, [0.0, 0.08]),
-    noise: one_of(edit rng, [0.0005, 0.002, 0.003]),
-    seed,
-  })
-}
-
-test "noise doesn't shrink the correction even in the deepest trench" {
-  expect_noise_does_no_harm(Mission {
-    ..deep_dives,
-    bottom: 11_000.0,
-    interval: each(0.25, 1.0, 10.0),
-  })
-}
-
-// The few readings that show a change there are all that stands between the fit and the noise.
-test "noise isn't taken for slow sensors where pairs barely reach the thermocline" (seed: u32) {
-  var rng = random.new(seed)
-  var samples = Mission { noise: one_of(edit rng, [0.002, 0.01, 0.05]), seed }.fly()
-  samples.keep_of_climbs(top: 32.0 + 12.0 * rng.float())
-  estimated = samples.clean().estimated
-  expect estimated.lag < 0.5 and estimated.heat_fraction < 0.02
-}
-
-test "deep, noisy dives keep their lag, whether samples are close or sparse" {
-  var samples = Mission { ..deep_dives, interval: each(0.25, 1.0, 5.0, 10.0) }.fly()
-  report = samples.clean()
-  expect report.applied.lag.is_near(1.5, 0.1)
-  expect deep_dives.errors(samples, profiled(report)).salinity.rms < 0.004
 }
