@@ -3,7 +3,7 @@
 import ./src/missions {
   Mission, slow_sensors, true_salinity, true_temperature, usual_mission, usual_sensors,
 }
-import ./src/samples { Column, Samples, any_pair }
+import ./src/samples { Column, Samples, any_pair, same_bits }
 
 test "an empty record has an empty report" {
   expect Samples {}.report(default_settings()).flags == []
@@ -20,6 +20,11 @@ test "arrays of different sizes are refused" {
     edit conductivity,
     Settings {},
   ) fails :sizes_differ
+}
+
+test "sizes are checked before settings" {
+  samples = Samples { time: [1.0] }
+  expect samples.report(Settings { max_gap: -1.0 }) fails :sizes_differ
 }
 
 test "slow sensors are corrected in place, and the bins hold the true water" {
@@ -54,6 +59,20 @@ test "where only half of the estimate is worth applying, the report says which" 
     expect samples.temperature == measured.temperature
       and samples.conductivity != measured.conductivity
   }
+}
+
+test "a small stored heat is corrected" {
+  applied = Mission { ..usual_mission, heat_fraction: 0.002 }.fly().report().applied
+  expect applied.heat_fraction.is_near(0.002, 0.0002) and applied.lag.is_near(1.5, 0.01)
+}
+
+test "a stored heat that's too small to be more than chance is taken as none" {
+  measured = Mission { ..usual_mission, heat_fraction: 0.0003 }.fly()
+  var samples = copy measured
+  report = samples.clean()
+  expect report.estimated.heat_fraction == 0.0 and report.estimated.heat_time == 0.0
+  expect same_bits(samples.conductivity, measured.conductivity)
+  expect report.applied.lag.is_near(1.5, 0.01)
 }
 
 test "a second cleaning finds almost nothing more" {

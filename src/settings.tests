@@ -147,6 +147,11 @@ test "a bad setting is refused by name" {
   expect Samples {}.report(Settings { max_warming: bad }) fails :bad_setting(:max_warming)
 }
 
+test "of two bad settings, the earlier field is named" {
+  expect Samples {}.report(Settings { max_gap: -1.0, smoothing: 51 }) fails :bad_setting(:max_gap)
+  expect Samples {}.report(Settings { bin_size: 0.0, min_pairs: 0 }) fails :bad_setting(:bin_size)
+}
+
 test "settings are accepted at the ends of their ranges" {
   settings = Settings { surface_pressure: 0.0, bin_size: 0.01, latitude: each(-90.0, 90.0) }
   expect Samples {}.report(settings).profiles.is_empty()

@@ -1,8 +1,13 @@
 // The figures behind the limits in README.md. These tests show what the library gets wrong, so one
 // that fails may mean that a limit has been mended.
 
-import /src/missions { Mission, deep_dives, layered, sparse_turns, true_temperature }
-import /src/samples { profiled, spikes_in }
+import /src/missions {
+  Mission, at, deep_dives, during, is_right, layered, sparse_turns, true_temperature, usual_mission,
+  usual_record, usual_sensors,
+}
+import /src/quality
+import /src/samples { Samples, counts_of, profiled, spikes_in }
+import /src/settings { Settings }
 
 test "a wave that's in step with the dives fools lag_error" {
   var measured = Mission { dives: 10 }.fly()
@@ -71,4 +76,66 @@ test "where samples are sparse, a noisy thermometer can pass for a slow one" {
   })
 
   expect (lags.max_by(lag => lag) else panic("there are 20")).is_near(worst, 0.05)
+}
+
+// Returns the usual record with three temperatures of zero from that second, and again every 40 s.
+// It also returns where they are.
+fn with_bursts(from: Size) -> (Samples, List<Size>) {
+  var samples = usual_record()
+  zeros = during(from, 2880).filter(i => (i - at(from)) % 40 < 3)
+  for i in zeros { samples.temperature[i] = 0.0 }
+  (samples, zeros)
+}
+
+test "repeated bursts are flagged, unless one at the start turns the flags inside out" {
+  (later, later_zeros) = with_bursts(from: 41)
+  usual = later.report()
+  expect later_zeros.size == 213 and spikes_in(usual) == later_zeros and is_right(usual.applied)
+
+  (measured, zeros) = with_bursts(from: 1)
+  var samples = copy measured
+  flags = samples.clean().flags
+  expect zeros.size == 216 and zeros.all(i => flags[i].temperature is :good)
+  expect flags.count(f => f.temperature is :spike) == 2627 and samples.has_readings_of(measured)
+}
+
+test "a ragged burst is only partly flagged" {
+  var samples = usual_record()
+  for i in during(120, 124) { samples.temperature[i] = 10.0 }
+  for i in during(125, 129) { samples.temperature[i] = 0.0 }
+  expect spikes_in(samples.report()) == during(125, 129)
+}
+
+test "a frozen thermometer isn't flagged, and shrinks the lag" {
+  var samples = usual_record()
+  held = samples.temperature[at(220)]
+  for i in during(220, 229) { samples.temperature[i] = held }
+  report = samples.report()
+  expect spikes_in(report) == [] and report.source == :estimated
+  expect report.applied.lag.is_near(1.07, 0.01)
+}
+
+test "of two rows with the same time, the second is lost even if it has the readings" {
+  var measured = usual_record().only(during(1, 2880).flat_map(i => [i, i]))
+  for i in 0..measured.time.size by 2 {
+    (measured.temperature[i], measured.conductivity[i]) = (F64.nan(), F64.nan())
+  }
+
+  var samples = copy measured
+  report = samples.clean()
+  expect quality.select(report.flags, f => f.time is :out_of_order)
+    == measured.all().filter(i => i % 2 == 1)
+  expect report.profiles.size == 6
+  expect report.profiles.all(profile => counts_of(profile.bins).all(counts => counts == [0, 0, 0]))
+  expect report.source == :nothing and samples.has_readings_of(measured)
+}
+
+test "cleaning the same arrays again can apply a known correction twice" {
+  mission = Mission { ..usual_mission, dives: 1, wave: -2.0 }
+  var samples = mission.fly()
+  settings = Settings { known: usual_sensors }
+  expect samples.clean(settings).applied == usual_sensors
+  expect mission.errors(samples).temperature.worst < 0.001
+  expect samples.clean(settings).applied == usual_sensors
+  expect mission.errors(samples).temperature.worst.is_near(0.27, 0.01)
 }
