@@ -16,8 +16,10 @@ pub data Mission {
   bottom: F64 = 60.0,
   sinking: F64 = 0.15,
   rising: F64 = 0.12,
-  // The pressure at which the warm water ends.
+  // The pressure at which the warm water ends, and about half of the dbar that it fades over.
   thermocline: F64 = 25.0,
+  thermocline_width: F64 = 4.0,
+  halocline: Halocline = Halocline {},
   // In place of the thermocline, the water may cool from 20 °C by this much for each dbar.
   gradient: F64? = none,
   layers: List<Layers> = [],
@@ -73,15 +75,20 @@ pub const slow_sensors = Mission { lag: 1.5, heat_fraction: 0.15, heat_time: 20.
 pub data Layers { amplitude: F64, spacing: F64, phase: F64 = 0.0 }
 
 // The warm, fresher water usually ends at about 25 dbar.
-pub fn true_temperature(pressure: F64, thermocline: F64 = 25.0) -> F64 {
-  14.0 - 5.0 * ((pressure - thermocline) / 4.0).tanh()
+pub fn true_temperature(pressure: F64, thermocline: F64 = 25.0, width: F64 = 4.0) -> F64 {
+  14.0 - 5.0 * ((pressure - thermocline) / width).tanh()
 }
 
-pub fn true_salinity(pressure: F64) -> F64 { 34.5 + 0.3 * ((pressure - 27.0) / 8.0).tanh() }
+// Salinity is `middle` at 27 dbar, and `change` less well above that or more well below.
+pub data Halocline { middle: F64 = 34.5, change: F64 = 0.3, width: F64 = 8.0 }
+
+pub fn true_salinity(pressure: F64, halocline: Halocline = Halocline {}) -> F64 {
+  halocline.middle + halocline.change * ((pressure - 27.0) / halocline.width).tanh()
+}
 
 pub fn Mission.temperature_at(self, pressure: F64) -> F64 {
-  smooth =
-    @gradient.map(slope => 20.0 - slope * pressure) else true_temperature(pressure, @thermocline)
+  smooth = @gradient.map(slope => 20.0 - slope * pressure)
+    else true_temperature(pressure, @thermocline, @thermocline_width)
   smooth + @layers.sum(each => each.amplitude * (tau * pressure / each.spacing + each.phase).sin())
 }
 
@@ -111,7 +118,8 @@ pub fn Mission.fly(self) -> Samples {
 
     water = @temperature_at(@water_at(time))
     cell = water + @heat_fraction * (wall - water)
-    conductivity = conductivity_of(true_salinity(@water_at(time)), cell, @pressure_at(time))
+    conductivity =
+      conductivity_of(true_salinity(@water_at(time), @halocline), cell, @pressure_at(time))
     samples.time.push(time)
     samples.pressure.push(@pressure_at(time))
     samples.temperature.push((if @lag == 0.0 { water } else { thermistor }) + @noise * rng.normal())
@@ -153,7 +161,7 @@ pub fn Mission.errors(self, samples: Samples, among: [Size]? = none) -> Errors {
   for i in among else all[..] {
     water = samples.pressure[i] + @wave_at(samples.time[i])
     temperature.push(samples.temperature[i] - @temperature_at(water))
-    salinity.push(samples.record().salinity(i) - true_salinity(water))
+    salinity.push(samples.record().salinity(i) - true_salinity(water, @halocline))
   }
 
   Errors { temperature: ErrorSize.of(temperature), salinity: ErrorSize.of(salinity) }

@@ -2,11 +2,12 @@
 // that fails may mean that a limit has been mended.
 
 import /src/missions {
-  Mission, at, deep_dives, during, is_right, layered, sparse_turns, true_temperature, usual_mission,
-  usual_record, usual_sensors,
+  Halocline, Mission, at, deep_dives, during, is_right, layered, sparse_turns, true_temperature,
+  usual_mission, usual_record, usual_sensors,
 }
 import /src/quality
 import /src/samples { Samples, counts_of, profiled, spikes_in }
+import /src/sensors { Correction }
 import /src/settings { Settings }
 
 test "a wave that's in step with the dives fools lag_error" {
@@ -138,4 +139,100 @@ test "cleaning the same arrays again can apply a known correction twice" {
   expect mission.errors(samples).temperature.worst < 0.001
   expect samples.clean(settings).applied == usual_sensors
   expect mission.errors(samples).temperature.worst.is_near(0.27, 0.01)
+}
+
+test "a real thin layer is flagged in every profile, where samples are sparse" {
+  var samples = Mission { interval: 10.0 }.fly()
+  for i, pressure in samples.pressure {
+    samples.temperature[i] -= 4.0 * (-((pressure - 40.0) / 2.0).powi(2)).exp()
+  }
+
+  expect spikes_in(samples.report()).size == 12
+}
+
+test "a thermocline that's faster than max_warming spoils the fit" {
+  (max_warming, heat_fraction) = each((1.0, 0.34), (10.0, 0.085))
+  samples = Mission { ..usual_mission, dives: 5, lag: 0.5, thermocline_width: 0.25 }.fly()
+  applied = samples.report(Settings { max_warming }).applied
+  expect applied.heat_fraction.is_near(heat_fraction, 0.005)
+}
+
+test "in a strong halocline, a refit among waves can make salinity worse" {
+  halocline = Halocline { middle: 31.0, change: 2.0, width: 4.0 }
+  mission = Mission { ..usual_mission, dives: 4, wave: -2.0, halocline }
+  var samples = mission.fly()
+  expect mission.errors(samples).salinity.worst.is_near(0.09, 0.005)
+  expect samples.clean().source == :refitted
+  expect mission.errors(samples).salinity.worst.is_near(0.16, 0.005)
+}
+
+test "in a fjord, temperature can give up much for salinity" {
+  mission = Mission { dives: 10, halocline: Halocline { middle: 20.0, change: 10.0, width: 4.0 } }
+
+  // The sensors are perfect, but both read 1 s late.
+  var samples = mission.fly()
+  for i in reverse 1..samples.time.size {
+    samples.temperature[i] = samples.temperature[i - 1]
+    samples.conductivity[i] = samples.conductivity[i - 1]
+  }
+
+  before = mission.errors(samples)
+  expect samples.clean().lag_error < 0.001
+  after = mission.errors(samples)
+  expect before.temperature.worst.is_near(0.19, 0.01) and after.temperature.worst.is_near(0.5, 0.01)
+  expect before.salinity.worst.is_near(0.38, 0.01) and after.salinity.worst.is_near(0.1, 0.01)
+}
+
+test "a known lag without stored heat can make a single dive's salinity worse" {
+  mission = Mission { ..usual_mission, dives: 1, heat_fraction: 0.105, heat_time: 8.0 }
+  var samples = mission.fly()
+  before = mission.errors(samples)
+  expect samples.clean(Settings { known: Correction { lag: 1.5 } }).applied.lag == 1.5
+  expect mission.errors(samples).salinity.worst > before.salinity.worst
+}
+
+test "a steady trend passes for a lag, where surfacings are too long to pair across" {
+  var samples = Mission { dives: 10 }.fly()
+  samples.conductivity.fill(F64.nan())
+  for i, edit time in samples.time {
+    samples.temperature[i] = true_temperature(samples.pressure[i] + time / 2000.0)
+    time += 4000.0 * (time / 960.0).floor()
+  }
+
+  report = samples.report()
+  expect report.applied.lag.is_near(1.0, 0.1) and report.lag_error < 0.02
+}
+
+test "a dropout that's just short of max_gap passes for a lag" {
+  expect Mission {}.fly().without(745, 800).report().applied.lag.is_near(0.66, 0.01)
+}
+
+test "a lag that's neither sure nor known is left in" {
+  report = Mission { ..usual_mission, dives: 10, wave: 1.5 }.fly().report()
+  expect report.lag_error.is_near(1.5, 0.05) and report.applied.lag == 0.0
+}
+
+test "a clock that's set back too little for a jump shrinks the lag" {
+  var samples = usual_record()
+  for edit time in samples.time[at(225)..] { time -= 8.0 }
+  expect samples.report().applied.lag.is_near(0.9, 0.05)
+}
+
+test "mild fouling is kept, and so is fouling in most of the pairs" {
+  (dives, climbs, error, lag) = each((6, 1, 0.02, 0.86), (3, 2, 0.4, 10.0))
+  var samples = usual_record(dives)
+  for n in 0..climbs {
+    for i in during(960 * n + 461, 960 * n + 959) { samples.conductivity[i] -= error }
+  }
+
+  report = samples.report()
+  expect report.outliers == [] and report.applied.lag.is_near(lag, 0.01)
+}
+
+test "two dives are joined, where a gap between them looks like slow sinking" {
+  samples = usual_record().without(161, 1380)
+  expect samples.report().profiles.size == 4
+
+  stricter = each(Settings { min_speed: 0.05 }, Settings { max_pause: 600.0 })
+  expect samples.report(stricter).profiles.size == 5
 }
