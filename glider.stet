@@ -160,8 +160,8 @@ export fn clean(
   // two of those, it's infinite.
   claim if succeeds {
     given = Record { time, pressure, temperature: old temperature, conductivity: old conductivity }
-    Survey { flags, warming, paired, .. } = survey(given, settings)
-    identical(result.lag_error, spread.lag_error(given, flags, warming, paired))
+    Survey { warming, paired, .. } = survey(given, settings)
+    identical(result.lag_error, spread.lag_error(given, warming, paired))
       and (result.pair_count >= 2 or result.lag_error == F64.infinity())
   }
 
@@ -255,7 +255,7 @@ export fn clean(
   Survey { flags, warming, gaps, flight, paired, outliers, counted_pairs } =
     take survey(measured, settings)
   before = disagreement(measured, paired)
-  lag_error = spread.lag_error(measured, flags, warming, paired)
+  lag_error = spread.lag_error(measured, warming, paired)
   source = proposals.source(counted_pairs, lag_error, settings)
   held_lag = if source is :refitted { some(settings.known.lag) } else { none }
   Fit { estimated, refitted } =

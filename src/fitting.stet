@@ -17,7 +17,7 @@
 // outweigh real stored heat. So the fit's wall follows steadied temperatures, which have next to
 // none.
 
-import ./gaps { Gaps }
+import ./gaps { Gaps, Run }
 import ./pairs { Match, Pair, density_per_degree, density_per_salinity }
 import ./quality { Flags }
 import ./record { Record }
@@ -71,11 +71,11 @@ pub fn fit(
     result.refitted is some(refitted) and identical(refitted.lag, lag)
   }
 
-  var model = Model.new(record, flags, warming, pairs, gaps)
+  var model = Model.new(record, warming, pairs)
   shortest = min(min_heat_time, settings.max_heat_time)
 
   // Walls that are slower than the longest run of samples all look much alike, so aren't searched.
-  duration = longest_run(record.time, model.samples, gaps)
+  duration = longest_run(record.time, warming.samples, warming.runs)
   longest = min(settings.max_heat_time, max(duration, usual_max_heat_time))
   effort = rough_effort_for(shortest, longest)
 
@@ -94,14 +94,9 @@ pub fn fit(
 }
 
 // Returns the most seconds that `samples` go on for without a gap.
-fn longest_run(time: [F64], samples: [Size], gaps: Gaps) -> F64 {
-  var longest = 0.0, start = 0
-  for k, i in samples {
-    if k > 0 and not gaps.are_joined(time, samples[k - 1], i) { start = k }
-    longest = max(longest, time[i] - time[samples[start]])
-  }
-
-  longest
+fn longest_run(time: [F64], samples: [Size], runs: [Run]) -> F64 {
+  durations = runs.map(run => time[samples[run.end - 1]] - time[samples[run.start]])
+  durations.max_by(seconds => seconds) else 0.0
 }
 
 // The four terms of a formula above, at one sample.
@@ -111,11 +106,9 @@ type Terms = [F64; 4]
 type Products = [[F64; 4]; 4]
 
 type Model {
-  // The samples that have a temperature. The lists up to salinity_per_degree have an item for each.
-  samples: List<Size>,
-  intervals: List<F64>,
+  warming: read Warming,
+  // These have an item for each of the warming's samples.
   steadied: List<F64>,
-  warming: Warming,
   salinity_per_degree: List<F64>,
   // Salinity's terms at every sample of the record. Only those that have a salinity are read.
   salinity_terms: List<Terms>,
@@ -133,8 +126,8 @@ type Model {
 const lag_doubt = 2700.0
 const heat_doubt = 1000.0
 
-fn Model.new(record: Record, flags: [Flags], warming: Warming, pairs: [Pair], gaps: Gaps) -> Model {
-  samples = quality.with_temperature(flags)
+fn Model.new(record: Record, warming: Warming, pairs: [Pair]) -> Model {
+  samples = warming.samples
   salinity_per_degree = samples.map(i => salinity_slope(record, i))
 
   var temperature_terms = List.filled(record.size(), [0.0; 4])
@@ -150,7 +143,7 @@ fn Model.new(record: Record, flags: [Flags], warming: Warming, pairs: [Pair], ga
   }
 
   // The stored heat can only cancel the noise that's left in the temperatures which drive it.
-  steadied = warming.steadied(record, samples, gaps)
+  steadied = warming.steadied(record.temperature)
   for k, i in samples { temperature_terms[i][0] = steadied[k] }
   for pair in pairs {
     for k, each in pair.salinities {
@@ -166,8 +159,6 @@ fn Model.new(record: Record, flags: [Flags], warming: Warming, pairs: [Pair], ga
   noise_products[0][0] += heat_doubt * variance
 
   Model {
-    intervals: gaps.intervals(record.time, samples),
-    samples,
     steadied,
     warming,
     salinity_per_degree,
@@ -243,7 +234,7 @@ fn Model.make_exact_at(
   @set_heat_time(correction.heat_time)
   readings = sensors.correct(record, flags, @warming, correction, gaps)
   factors = factors_of(correction)
-  for i in @samples {
+  for i in @warming.samples {
     exact = seawater.salinity(readings.conductivity[i], readings.temperature[i], record.pressure[i])
     edit terms = @salinity_terms[i]
     terms[0] = exact - factors[1] * terms[1] - factors[2] * terms[2] - factors[3] * terms[3]
@@ -255,10 +246,10 @@ fn Model.set_heat_time(edit self, heat_time: F64) {
   // to the measured one and to what the lag adds. They share one pass, which is most of a fit's
   // time.
   var measured = 0.0, per_lag = 0.0
-  follow_wall(@intervals, heat_time, (k, step) => {
+  follow_wall(@warming.intervals, heat_time, (k, step) => {
     measured = step.next_excess(measured, @steadied[k] - @steadied[k - 1])
     per_lag = step.next_excess(per_lag, @warming.rates[k] - @warming.rates[k - 1])
-    edit terms = @salinity_terms[@samples[k]]
+    edit terms = @salinity_terms[@warming.samples[k]]
     terms[2] = -@salinity_per_degree[k] * measured
     terms[3] = -@salinity_per_degree[k] * per_lag
   })

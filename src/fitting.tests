@@ -115,10 +115,11 @@ test "a huge limit is as good as none" {
 }
 
 test "the longest run ends at a gap" {
-  time = [0.0, 5.0, 11.0, 16.0, 21.0, 27.0]
+  (time, all) = ([0.0, 5.0, 11.0, 16.0, 21.0, 27.0], [0, 1, 2, 3, 4, 5].map(i => Size(i)))
   gaps = Gaps.new(6, 5.0)
-  expect longest_run(time, [0, 1, 2, 3, 4, 5], gaps) == 10.0 and longest_run(time, [], gaps) == 0.0
-  expect longest_run(time, [0, 1, 2, 3, 4, 5], gaps.and_before([3])) == 5.0
+  expect longest_run(time, all, gaps.runs(time, all)) == 10.0
+  expect longest_run(time, [], gaps.runs(time, [])) == 0.0
+  expect longest_run(time, all, gaps.and_before([3]).runs(time, all)) == 5.0
 }
 
 test "it looks as far as the settings allow" {

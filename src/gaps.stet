@@ -32,12 +32,19 @@ pub fn Gaps.and_before(self, jumps: [Size]) -> Gaps {
   Gaps { max_gap: @max_gap, last_jump }
 }
 
+// The items `start..end` of a list of samples, which have no gap between them.
+pub data Run { start: Size, end: Size }
+
+pub fn Run.of(self, samples: [Size]) -> [Size] { samples[@start..@end] }
+
 // Splits `samples` at each gap.
-pub fn Gaps.runs(self, time: [F64], samples: [Size]) -> List<[Size]> {
-  var runs = List<[Size]>(), start = 0
-  for k in 1..=samples.size {
+pub fn Gaps.runs(self, time: [F64], samples: [Size]) -> List<Run> {
+  claim every run in result { @is_run(run, time, samples) }
+
+  var runs = List<Run>(), start = 0
+  for k in 1..samples.size + 1 {
     if k < samples.size and @are_joined(time, samples[k - 1], samples[k]) { continue }
-    runs.push(samples[start..k])
+    runs.push(Run { start, end: k })
     start = k
   }
 
@@ -45,11 +52,13 @@ pub fn Gaps.runs(self, time: [F64], samples: [Size]) -> List<[Size]> {
 }
 
 // Returns the seconds that lead up to each of `samples`, which are infinite where a run begins.
-pub fn Gaps.intervals(self, time: [F64], samples: [Size]) -> List<F64> {
-  List.filled_by(samples.size, k => {
-    is_joined = k > 0 and @are_joined(time, samples[k - 1], samples[k])
-    if is_joined { time[samples[k]] - time[samples[k - 1]] } else { F64.infinity() }
-  })
+pub fn intervals(time: [F64], samples: [Size], runs: [Run]) -> List<F64> {
+  var found = List.filled(samples.size, F64.infinity())
+  for run in runs {
+    for k in run.start + 1..run.end { found[k] = time[samples[k]] - time[samples[k - 1]] }
+  }
+
+  found
 }
 
 // Whether two samples, in either order, have no gap between them.
@@ -70,4 +79,21 @@ pub spec fn Gaps.includes(self, other: Gaps) -> Bool {
   identical(@max_gap, other.max_gap)
     and @last_jump.size == other.last_jump.size
     and every i, jump in other.last_jump { jump <= @last_jump[i] }
+}
+
+// Whether the run begins just after a gap or at the start, and has none in it.
+pub spec fn Gaps.is_run(self, run: Run, time: [F64], samples: [Size]) -> Bool {
+  run.start < run.end <= samples.size
+    and every k in run.start..run.end { @run_start(time, samples, k) == run.start }
+}
+
+// Returns where the run of `samples` that leads up to samples[k] without a gap begins.
+pub spec fn Gaps.run_start(self, time: [F64], samples: [Size], k: Int) -> Int {
+  decreases k
+
+  if 0 < k < samples.size and @has_none_between(time, samples[k - 1], samples[k]) {
+    @run_start(time, samples, k - 1)
+  } else {
+    max(k, 0)
+  }
 }

@@ -306,22 +306,16 @@ fn spikes(
 ) -> List<Size> {
   claim every i in result { samples.has(i) }
 
-  var found = List<Size>(), run = List<Size>()
+  var found = List<Size>(), rest = List<Size>()
   for k, i in samples {
-    if stands_out(time, values, samples, k, tolerance, gaps) {
-      found.push(i)
-      continue
-    }
-
-    if run.last() is some(last) and not gaps.are_joined(time, last, i) {
-      found.append(wild_ends(time, values, run, tolerance))
-      run.clear()
-    }
-
-    run.push(i)
+    if stands_out(time, values, samples, k, tolerance, gaps) { found.push(i) } else { rest.push(i) }
   }
 
-  found + wild_ends(time, values, run, tolerance)
+  for run in gaps.runs(time, rest) {
+    found.append(wild_ends(time, values, run.of(rest), tolerance))
+  }
+
+  found
 }
 
 // Whether samples[k] is far above most of its neighbors, or far below. That catches up to two bad

@@ -59,19 +59,8 @@ spec fn Readings.is_moved(self, record: Record, sample: Size, change: F64) -> Bo
 // Whether samples[k] comes less than that many seconds after the start of its run.
 spec fn is_soon_after_gap(time: [F64], samples: [Size], k: Size, seconds: F64, gaps: Gaps) -> Bool {
   now = samples.get(k) else return false
-  start = samples.get(run_start(time, samples, k, gaps)) else return false
+  start = samples.get(gaps.run_start(time, samples, k)) else return false
   max(now, start) < time.size and time[now] - time[start] < seconds
-}
-
-// Returns where the run of `samples` that leads up to samples[k] without a gap begins.
-spec fn run_start(time: [F64], samples: [Size], k: Int, gaps: Gaps) -> Int {
-  decreases k
-
-  if 0 < k < samples.size and gaps.has_none_between(time, samples[k - 1], samples[k]) {
-    run_start(time, samples, k - 1, gaps)
-  } else {
-    max(k, 0)
-  }
 }
 
 // Returns the record's readings with a correction applied. The record is left as it is, so that the
@@ -117,7 +106,7 @@ pub fn correct(
     flags,
   }
 
-  samples = quality.with_temperature(flags)
+  samples = warming.samples
 
   // A thermometer trails the water by its time constant times its own rate of change.
   if correction.lag > 0.0 {
@@ -139,18 +128,16 @@ pub fn correct(
   // The conductivity was measured in water that the cell's wall had warmed or cooled.
   if correction.heat_fraction > 0.0 {
     water = samples.map(i => readings.temperature[i])
-    var start = 0
-    for k, excess in excess_over_wall(record.time, samples, water, correction.heat_time, gaps) {
-      invariant start == run_start(record.time, samples, k - 1, gaps)
+    excess = excess_over_wall(warming.intervals, water, correction.heat_time)
+    for run in warming.runs {
+      for k in run.start..run.end {
+        elapsed = record.time[samples[k]] - record.time[samples[run.start]]
+        is_unsettled = elapsed < settling_times * correction.heat_time
 
-      i = samples[k]
-      if k > 0 and not gaps.are_joined(record.time, samples[k - 1], i) { start = k }
-      elapsed = record.time[i] - record.time[samples[start]]
-      is_unsettled = elapsed < settling_times * correction.heat_time
-
-      in_cell = water[k] - correction.heat_fraction * excess
-      scale = seawater.temperature_factor(water[k]) / seawater.temperature_factor(in_cell)
-      readings.set_conductivity(i, record.conductivity[i] * scale, is_unsettled)
+        in_cell = water[k] - correction.heat_fraction * excess[k]
+        scale = seawater.temperature_factor(water[k]) / seawater.temperature_factor(in_cell)
+        readings.set_conductivity(samples[k], record.conductivity[samples[k]] * scale, is_unsettled)
+      }
     }
   }
 
@@ -176,17 +163,11 @@ fn Readings.set_conductivity(edit self, sample: Size, conductivity: F64, is_unse
 const settling_times = 3.0
 
 // Returns how much warmer the water is than a wall that follows it with the time constant
-// `heat_time`. `water` and the result have an item for each of `samples`. After a gap, the wall is
-// taken to have caught up.
-pub fn excess_over_wall(
-  time: [F64],
-  samples: [Size],
-  water: [F64],
-  heat_time: F64,
-  gaps: Gaps,
-) -> List<F64> {
-  var excess = List.filled(samples.size, 0.0)
-  follow_wall(gaps.intervals(time, samples), heat_time, (k, step) => {
+// `heat_time`. Each list has an item for each sample. After a gap, the wall is taken to have caught
+// up.
+fn excess_over_wall(intervals: [F64], water: [F64], heat_time: F64) -> List<F64> {
+  var excess = List.filled(water.size, 0.0)
+  follow_wall(intervals, heat_time, (k, step) => {
     excess[k] = step.next_excess(excess[k - 1], water[k] - water[k - 1])
   })
 
@@ -205,7 +186,7 @@ pub fn WallStep.next_excess(self, excess: F64, change: F64) -> F64 {
 const batch_size = 256
 
 // Calls `visit` for each sample but the first, in order, with the step that leads to it.
-// `intervals` is as `Gaps.intervals` gives it.
+// `intervals` is as `gaps.intervals` gives it.
 pub fn follow_wall(intervals: [F64], heat_time: F64, visit: fn(Size, WallStep)) {
   var kept = [0.0; batch_size], gained = [0.0; batch_size]
   for start in 1..intervals.size by batch_size {

@@ -61,9 +61,14 @@ test "a reading isn't corrected into the impossible" {
   expect readings.flags.map(f => f.is_temperature_corrected) == [true, true, false]
 }
 
+fn intervals_of(time: [F64]) -> List<F64> {
+  samples = List.filled_by(time.size, k => Size(k))
+  gaps.intervals(time, samples, Gaps.new(time.size, 60.0).runs(time, samples))
+}
+
 test "the wall catches up smoothly however sparse the samples, and forgets at a gap" {
   (time, water) = ([0.0, 50.0, 100.0, 161.0], [0.0, 10.0, 10.0, 20.0])
-  excess = excess_over_wall(time, [0, 1, 2, 3], water, 10.0, Gaps.new(4, 60.0))
+  excess = excess_over_wall(intervals_of(time), water, 10.0)
   expect excess[0] == 0.0 and excess[3] == 0.0
   expect excess[1].is_near(2.0 * (1.0 - (-5.0).exp()), 1e-12)
   expect excess[2].is_near(excess[1] * (-5.0).exp(), 1e-12)
@@ -72,8 +77,7 @@ test "the wall catches up smoothly however sparse the samples, and forgets at a 
 test "the wall follows a steady warming exactly, wherever a steady clock skips a beat" {
   skipped = each(1, 255, 256, 257, 512, 513, 900, 1099)
   time = List.filled_by(1100, k => F64(k + Int(k >= skipped)))
-  samples = List.filled_by(time.size, k => Size(k))
-  for k, excess in excess_over_wall(time, samples, time, 500.0, Gaps.new(time.size, 60.0)) {
+  for k, excess in excess_over_wall(intervals_of(time), time, 500.0) {
     expect excess.is_near(500.0 * (1.0 - (-time[k] / 500.0).exp()), 1e-9)
   }
 }

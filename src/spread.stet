@@ -2,7 +2,6 @@
 // grouped jackknife. A sensor's lag is the same in every pair, and an internal wave's isn't.
 
 import ./pairs { Pair }
-import ./quality { Flags }
 import ./record { Record }
 import ./thermometer { Warming }
 
@@ -10,12 +9,12 @@ import ./thermometer { Warming }
 const max_groups = 10
 
 // Returns the lag's standard error in seconds, which is infinite if the pairs can't show it.
-pub fn lag_error(record: Record, flags: [Flags], warming: Warming, pairs: [Pair]) -> F64 {
+pub fn lag_error(record: Record, warming: Warming, pairs: [Pair]) -> F64 {
   claim pairs.size >= 2 or result == F64.infinity()
 
   if pairs.size < 2 { return F64.infinity() }
 
-  groups = grouped_sums(record, flags, warming, pairs)
+  groups = grouped_sums(record, warming, pairs)
   lags = List.filled_by(groups.size, k => best_lag(groups[..k] + groups[k + 1..]))
   if not lags.all(lag => lag.is_finite()) { return F64.infinity() }
 
@@ -28,11 +27,8 @@ pub fn lag_error(record: Record, flags: [Flags], warming: Warming, pairs: [Pair]
 // These are the sums of t × w and of w², over a group's matches.
 data Sums { products: F64 = 0.0, squares: F64 = 0.0 }
 
-fn grouped_sums(record: Record, flags: [Flags], warming: Warming, pairs: [Pair]) -> List<Sums> {
-  samples = quality.with_temperature(flags)
-  var rates = List.filled(record.size(), 0.0)
-  for k, rate in warming.rates { rates[samples[k]] = rate }
-
+fn grouped_sums(record: Record, warming: Warming, pairs: [Pair]) -> List<Sums> {
+  rates = warming.by_sample(warming.rates, record.size())
   count = min(pairs.size, max_groups)
   var groups = List.filled(count, Sums {})
   for k, pair in pairs {

@@ -4,18 +4,30 @@
 // in every meter of even water, however plainly a thermocline shows one. So a slow change is
 // measured over a long window, and one that can't be told from noise counts as none.
 
-import ./gaps { Gaps }
+import ./gaps { Gaps, Run, intervals }
 import ./quality { Flags }
 import ./rates { is_unbroken_slope, rates }
 import ./record { Record }
 
-// Each list has an item for each sample that has a usable temperature.
+// The usable temperatures, and how they change. Each list but `runs` has an item for each of
+// `samples`.
 pub data Warming {
+  samples: List<Size>,
+  runs: List<Run>,
+  // The seconds since the sample before, which are infinite where a run begins.
+  intervals: List<F64>,
   // In °C per second.
   rates: List<F64>,
-  // The noise's standard deviation in °C, which is the same from one gap to the next. It's zero
-  // where it can't be told.
+  // The noise's standard deviation in °C, which is the same throughout a run. It's zero where it
+  // can't be told.
   noise: List<F64>,
+}
+
+// Spreads values that go with `samples` over a whole record of that size, with zeros between.
+pub fn Warming.by_sample(self, values: [F64], size: Size) -> List<F64> {
+  var found = List.filled(size, 0.0)
+  for k, i in @samples { found[i] = values[k] }
+  found
 }
 
 // Over a shorter time than this many seconds, a change in temperature is mostly noise.
@@ -30,6 +42,9 @@ fn is_plain(change: F64, noise: F64) -> Bool { change.abs() >= 40.0 * noise }
 // itself may only just reach a step, and would spread that to the even water beside it. With no
 // noise, every rate is over the shortest window.
 pub fn warming(record: Record, flags: [Flags], gaps: Gaps) -> Warming {
+  claim result.samples == quality.with_temperature(flags)
+  claim every run in result.runs { gaps.is_run(run, record.time, result.samples) }
+
   // No rate is measured across a gap.
   claim {
     usable = quality.with_temperature(flags)
@@ -39,8 +54,9 @@ pub fn warming(record: Record, flags: [Flags], gaps: Gaps) -> Warming {
   }
 
   samples = quality.with_temperature(flags)
+  runs = gaps.runs(record.time, samples)
   var noise = List<F64>()
-  for run in gaps.runs(record.time, samples) { noise.grow_by(run.size, noise_of(record, run)) }
+  for run in runs { noise.grow_to(run.end, noise_of(record, run.of(samples))) }
 
   var found = List.filled(samples.size, 0.0), was_plain = List.filled(samples.size, false)
   for window in windows {
@@ -57,25 +73,24 @@ pub fn warming(record: Record, flags: [Flags], gaps: Gaps) -> Warming {
     }
   }
 
-  Warming { rates: found, noise }
+  Warming { intervals: intervals(record.time, samples, runs), samples, runs, rates: found, noise }
 }
 
 // Returns the temperatures of `samples`, with each step that isn't plain replaced by what the rates
 // give for it. They're free of noise in even water, but may drift, so only their changes are of
 // use.
-pub fn Warming.steadied(self, record: Record, samples: [Size], gaps: Gaps) -> List<F64> {
-  Record { time, temperature, .. } = record
+pub fn Warming.steadied(self, temperature: [F64]) -> List<F64> {
   var found = List<F64>(), removed = 0.0
-  for k, i in samples {
-    if k > 0 and gaps.are_joined(time, samples[k - 1], i) {
-      (step, interval) =
-        (temperature[i] - temperature[samples[k - 1]], time[i] - time[samples[k - 1]])
+  for run in @runs {
+    found.push(temperature[@samples[run.start]] - removed)
+    for k in run.start + 1..run.end {
+      step = temperature[@samples[k]] - temperature[@samples[k - 1]]
       if not is_plain(step, @noise[k]) {
-        removed += step - interval * (@rates[k - 1] + @rates[k]) / 2.0
+        removed += step - @intervals[k] * (@rates[k - 1] + @rates[k]) / 2.0
       }
-    }
 
-    found.push(temperature[i] - removed)
+      found.push(temperature[@samples[k]] - removed)
+    }
   }
 
   found

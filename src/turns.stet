@@ -16,7 +16,8 @@ pub fn Series.unexplained(self, suspects: [Size], min_span: F64, gaps: Gaps) -> 
   claim every i in result { suspects.has(i) }
 
   var wild = Set.of(suspects)
-  for run in gaps.runs(@record.time, @samples) {
+  for unbroken in gaps.runs(@record.time, @samples) {
+    run = unbroken.of(@samples)
     for turn in turns(run.map(i => @record.pressure[i]), min_span) {
       for step in [1, -1] {
         for past in -2..=4 {
