@@ -32,7 +32,7 @@ pub fn Warming.by_sample(self, values: [F64], size: Size) -> List<F64> {
 
 // Over a shorter time than this many seconds, a change in temperature is mostly noise.
 const shortest_window = 0.5
-const windows = [64.0, 32.0, 16.0, 8.0, 4.0, 2.0, 1.0, shortest_window]
+const windows = [shortest_window, 1.0, 2.0, 4.0, 8.0, 16.0, 32.0, 64.0]
 
 // Whether a change in temperature stands well clear of the noise. Salinity is so sensitive to the
 // noise in a rate that half of this ratio would shrink the lag by up to 8%.
@@ -58,22 +58,28 @@ pub fn warming(record: Record, flags: [Flags], gaps: Gaps) -> Warming {
   var noise = List<F64>()
   for run in runs { noise.grow_to(run.end, noise_of(record, run.of(samples))) }
 
-  var found = List.filled(samples.size, 0.0), was_plain = List.filled(samples.size, false)
+  var found = List.filled(samples.size, 0.0), is_found = List.filled(samples.size, false)
+  var shorter = List<F64>()
   for window in windows {
     measured = rates(record.time, record.temperature, samples, window, gaps)
-    for k, rate in measured {
-      // Around a sharp turn, a window's ends are alike. A neighbor's window still shows the change.
-      is_now_plain = [k, max(k - 1, 0), min(k + 1, samples.size - 1)].any(j => {
-        is_plain(measured[j] * window, noise[j])
-          and gaps.are_joined(record.time, samples[j], samples[k])
-      })
-
-      if was_plain[k] or (is_now_plain and window == shortest_window) { found[k] = rate }
-      was_plain[k] = is_now_plain
+    for run in runs {
+      for k in run.start..run.end {
+        if is_found[k] or not is_plain_around(k, run, measured, window, noise[k]) { continue }
+        found[k] = if shorter.is_empty() { measured[k] } else { shorter[k] }
+        is_found[k] = true
+      }
     }
+
+    shorter = measured
   }
 
   Warming { intervals: intervals(record.time, samples, runs), samples, runs, rates: found, noise }
+}
+
+// Whether the window shows a plain change at `k`, or at a neighbor in its run. Around a sharp turn,
+// a window's ends are alike, but a neighbor's window still shows the change.
+fn is_plain_around(k: Size, run: Run, measured: [F64], window: F64, noise: F64) -> Bool {
+  measured[max(k - 1, run.start)..min(k + 2, run.end)].any(rate => is_plain(rate * window, noise))
 }
 
 // Returns the temperatures of `samples`, with each step that isn't plain replaced by what the rates
