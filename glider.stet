@@ -3,6 +3,7 @@
 part src/proofs/glider
 
 import ./src/bins { Bin, Grid, Part }
+import ./src/correction { Correction }
 import ./src/fitting { Fit }
 import ./src/gaps { Gaps }
 import ./src/pairs { Disagreement, Pair, disagreement }
@@ -11,7 +12,7 @@ import ./src/proposals { Source }
 import ./src/quality { Assessment, Flags }
 import ./src/record { Record }
 import ./src/seawater
-import ./src/sensors { Correction }
+import ./src/sensors
 import ./src/settings { Setting, Settings }
 import ./src/spread
 import ./src/thermometer { Warming }

@@ -1,4 +1,3 @@
-import ./quality
 import ./settings { Settings }
 
 const nan = F64.nan()

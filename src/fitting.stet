@@ -17,13 +17,14 @@
 // outweigh real stored heat. So the fit's wall follows steadied temperatures, which have next to
 // none.
 
+import ./correction { Correction }
 import ./gaps { Gaps, Run }
 import ./pairs { Match, Pair, density_per_degree, density_per_salinity }
 import ./quality { Flags }
 import ./record { Record }
 import ./search { extra_narrowings, minimize }
 import ./seawater
-import ./sensors { Correction, follow_wall }
+import ./sensors { follow_wall }
 import ./settings { Settings }
 import ./thermometer { Warming }
 

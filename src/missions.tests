@@ -3,9 +3,9 @@
 import math { tau }
 import random
 
+import ./correction { Correction }
 import ./samples { Samples }
 import ./seawater
-import ./sensors { Correction }
 
 pub data Mission {
   // How many times the glider waits at the top, dives to the bottom and comes back.

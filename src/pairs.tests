@@ -1,5 +1,4 @@
 import ./missions { Mission }
-import ./phases
 import ./quality { Assessment }
 import ./samples { Samples }
 

@@ -4,13 +4,12 @@
 import /glider { Profile, Report }
 
 import ./bins { Mean }
+import ./correction { Correction }
 import ./missions { Layers, Mission }
-import ./phases { Direction, Leg, Phase }
+import ./phases { Leg, Phase }
 import ./proposals { Source }
-import ./quality { Quality }
 import ./samples { Samples }
 import ./seawater
-import ./sensors { Correction }
 import ./settings { Settings }
 import ./voyages { Voyage }
 

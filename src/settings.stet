@@ -1,4 +1,4 @@
-import ./sensors { Correction }
+import ./correction { Correction }
 
 // How a record is cleaned. Every number has to be finite, and above zero unless its comment says
 // otherwise.

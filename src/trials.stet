@@ -1,10 +1,11 @@
 // Decides how much of a proposed correction to apply, by trying it.
 
+import ./correction { Correction }
 import ./gaps { Gaps }
 import ./pairs { Disagreement, Pair, disagreement }
 import ./quality { Flags }
 import ./record { Record }
-import ./sensors { Correction, Readings }
+import ./sensors { Readings }
 import ./settings { Settings }
 import ./thermometer { Warming }
 

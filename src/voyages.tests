@@ -2,10 +2,10 @@
 
 import random
 
+import ./correction { Correction }
 import ./missions { Mission, true_temperature }
 import ./samples { Samples }
 import ./seawater
-import ./sensors { Correction }
 import ./settings { Settings }
 
 pub data Voyage { samples: Samples, settings: Settings }

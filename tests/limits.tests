@@ -1,13 +1,13 @@
 // The figures behind the limits in README.md. These tests show what the library gets wrong, so one
 // that fails may mean that a limit has been mended.
 
+import /src/correction { Correction }
 import /src/missions {
   Halocline, Mission, at, deep_dives, during, is_right, layered, sparse_turns, true_temperature,
   usual_mission, usual_record, usual_sensors,
 }
 import /src/quality
 import /src/samples { Samples, counts_of, profiled, spikes_in }
-import /src/sensors { Correction }
 import /src/settings { Settings }
 
 test "a wave that's in step with the dives fools lag_error" {

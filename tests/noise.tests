@@ -2,9 +2,9 @@
 
 import random
 
+import /src/correction { Correction }
 import /src/missions { Mission, deep_dives, true_salinity }
 import /src/samples { any_pair, profiled, same_bits }
-import /src/sensors { Correction }
 import /src/voyages { one_of }
 
 test "perfect sensors are left alone" {

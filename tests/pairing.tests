@@ -2,12 +2,12 @@
 
 import random
 
+import /src/correction { Correction }
 import /src/missions {
   Mission, during, is_right, slow_sensors, usual_mission, usual_record, usual_sensors,
 }
 import /src/quality
 import /src/samples { Samples, any_pair }
-import /src/sensors { Correction }
 import /src/settings { Settings }
 
 test "a lone dive is binned, but never corrected" {

@@ -1,9 +1,9 @@
 // How sure the lag is, and whether the estimate, a refit or the known correction is then used.
 
+import /src/correction { Correction }
 import /src/missions { Mission, at, during, is_right, usual_mission, usual_record, usual_sensors }
 import /src/quality
 import /src/samples { Samples, same_bits }
-import /src/sensors { Correction }
 import /src/settings { Settings }
 import /src/voyages { Voyage }
 
