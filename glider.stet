@@ -5,8 +5,7 @@ part src/proofs/glider
 import ./src/bins { Bin, Grid, Part }
 import ./src/correction { Correction }
 import ./src/fitting { Fit }
-import ./src/gaps { Gaps }
-import ./src/pairs { Disagreement, Pair, disagreement }
+import ./src/pairs { Disagreement, disagreement }
 import ./src/phases { Direction, Flight, Leg, Phase }
 import ./src/proposals { Source }
 import ./src/quality { Assessment, Flags }
@@ -15,7 +14,8 @@ import ./src/seawater
 import ./src/sensors
 import ./src/settings { Setting, Settings }
 import ./src/spread
-import ./src/thermometer { Warming }
+import ./src/survey { Survey }
+import ./src/thermometer
 import ./src/trials
 
 // One dive or climb.
@@ -98,7 +98,7 @@ export fn clean(
   claim if succeeds {
     given = Record { time, pressure, temperature: old temperature, conductivity: old conductivity }
     assessed = quality.assess(given, settings)
-    flown = phases.split(time, pressure, assessed.flags, assessed.gaps, settings)
+    flown = phases.split(time, pressure, assessed.flags, assessed.pressure_gaps, settings)
     quality.have_same_qualities(result.flags, assessed.flags)
       and result.phases == flown.phases
       and result.profiles.map(profile => profile.leg()) == flown.legs
@@ -151,9 +151,9 @@ export fn clean(
   // No proposal is turned down if it would remove that much.
   claim if succeeds and result.applied.is_nothing() and not result.proposed.is_nothing() {
     given = Record { time, pressure, temperature: old temperature, conductivity: old conductivity }
-    Survey { flags, warming, gaps, paired, .. } = survey(given, settings)
-    readings = sensors.correct(given, flags, warming, result.proposed, gaps)
-    tried = disagreement(readings.of(given), paired)
+    surveyed = Survey.new(given, settings)
+    readings = sensors.correct(surveyed, result.proposed)
+    tried = disagreement(readings.of(given), surveyed.pairs)
     not trials.removes(result.before.overall, tried.overall, settings.min_improvement)
   }
 
@@ -161,8 +161,7 @@ export fn clean(
   // two of those, it's infinite.
   claim if succeeds {
     given = Record { time, pressure, temperature: old temperature, conductivity: old conductivity }
-    Survey { warming, paired, .. } = survey(given, settings)
-    identical(result.lag_error, spread.lag_error(given, warming, paired))
+    identical(result.lag_error, spread.lag_error(Survey.new(given, settings)))
       and (result.pair_count >= 2 or result.lag_error == F64.infinity())
   }
 
@@ -175,7 +174,7 @@ export fn clean(
   claim if succeeds {
     given = Record { time, pressure, temperature: old temperature, conductivity: old conductivity }
     assessed = quality.assess(given, settings)
-    flown = phases.split(time, pressure, assessed.flags, assessed.gaps, settings)
+    flown = phases.split(time, pressure, assessed.flags, assessed.pressure_gaps, settings)
     found = pairs.find(given, assessed.flags, assessed.temperature_gaps, flown, settings)
     result.counted_pairs <= found.count(pair => pair.covers(settings.min_span, pressure))
   }
@@ -188,9 +187,13 @@ export fn clean(
       quality.are_uncorrected(result.flags)
     } else {
       Assessment { flags, temperature_gaps, .. } = quality.assess(given, settings)
-      warming = thermometer.warming(given, flags, temperature_gaps)
-      expected = sensors.correct(given, flags, warming, result.applied, temperature_gaps)
-      identical(temperature, expected.temperature)
+      surveyed = Survey.new(given, settings)
+      expected = sensors.correct(surveyed, result.applied)
+      identical(surveyed.record, given)
+        and surveyed.flags == flags
+        and identical(surveyed.temperature_gaps, temperature_gaps)
+        and identical(surveyed.warming, thermometer.warming(given, flags, temperature_gaps))
+        and identical(temperature, expected.temperature)
         and identical(conductivity, expected.conductivity)
         and result.flags == expected.flags
     }
@@ -203,7 +206,7 @@ export fn clean(
   // places.
   claim if succeeds {
     given = Record { time, pressure, temperature: old temperature, conductivity: old conductivity }
-    places = survey(given, settings).paired
+    places = Survey.new(given, settings).pairs
     identical(result.before, disagreement(given, places))
       and identical(
         result.after,
@@ -214,7 +217,7 @@ export fn clean(
   // Those places are in neighboring profiles that go opposite ways, and none is in a gap.
   claim if succeeds {
     given = Record { time, pressure, temperature: old temperature, conductivity: old conductivity }
-    places = survey(given, settings).paired
+    places = Survey.new(given, settings).pairs
     flown = Flight { phases: result.phases, legs: result.profiles.map(profile => profile.leg()) }
     gaps = quality.assess(given, settings).temperature_gaps
     result.pair_count == places.size
@@ -253,14 +256,12 @@ export fn clean(
   if settings.first_invalid() is some(setting) { fail :bad_setting(setting) }
 
   measured = Record { time, pressure, temperature, conductivity }
-  Survey { flags, warming, gaps, flight, paired, outliers, counted_pairs } =
-    take survey(measured, settings)
-  before = disagreement(measured, paired)
-  lag_error = spread.lag_error(measured, warming, paired)
+  survey = Survey.new(measured, settings)
+  Survey { flags, flight, outliers, counted_pairs, before, .. } = survey
+  lag_error = spread.lag_error(survey)
   source = proposals.source(counted_pairs, lag_error, settings)
   held_lag = if source is :refitted { some(settings.known.lag) } else { none }
-  Fit { estimated, refitted } =
-    fitting.fit(measured, flags, warming, gaps, paired, settings, held_lag)
+  Fit { estimated, refitted } = fitting.fit(survey, settings, held_lag)
   proposed = match source {
     :nothing => Correction {}
     :estimated => estimated
@@ -272,7 +273,7 @@ export fn clean(
     flags,
     phases: flight.phases,
     profiles: [],
-    pair_count: paired.size,
+    pair_count: survey.pairs.size,
     outliers,
     before,
     after: before,
@@ -284,17 +285,7 @@ export fn clean(
     source,
   }
 
-  best = trials.best(
-    measured,
-    report.flags,
-    warming,
-    gaps,
-    paired,
-    proposed,
-    source.manner(),
-    before,
-    settings,
-  )
+  best = trials.best(survey, proposed, source.manner(), settings.min_improvement)
   trial = best else {
     report.profiles = binned(measured, report.flags, flight, settings)
     return report
@@ -310,28 +301,6 @@ export fn clean(
   temperature.copy_from(readings.temperature)
   conductivity.copy_from(readings.conductivity)
   report
-}
-
-// What's decided from the readings as they were measured, before any correction.
-data Survey {
-  flags: List<Flags>,
-  warming: Warming,
-  // The gaps for correcting and comparing.
-  gaps: Gaps,
-  flight: Flight,
-  paired: List<Pair>,
-  outliers: List<Size>,
-  counted_pairs: Size,
-}
-
-fn survey(record: Record, settings: Settings) -> Survey {
-  Assessment { flags, gaps, temperature_gaps } = quality.assess(record, settings)
-  flight = phases.split(record.time, record.pressure, flags, gaps, settings)
-  var paired = pairs.find(record, flags, temperature_gaps, flight, settings)
-  counted_pairs = paired.count(pair => pair.counts(record.pressure, settings.min_span))
-  outliers = pairs.remove_outliers(edit paired, record, settings.outlier_floor)
-  warming = thermometer.warming(record, flags, temperature_gaps)
-  Survey { flags, warming, gaps: temperature_gaps, flight, paired, outliers, counted_pairs }
 }
 
 fn binned(record: Record, flags: [Flags], flight: Flight, settings: Settings) -> List<Profile> {

@@ -132,16 +132,3 @@ test "the rules hold for a damaged record" (damages: List<Damage>) {
 test "salinity takes conductivity, temperature and then pressure" {
   expect salinity(5.14968, 19.9952, 2000.0).is_near(37.2456, 1e-4)
 }
-
-test "a right correction is turned down if a wave makes it raise the disagreement" {
-  measured = Mission { ..usual_mission, dives: 1, wave: 2.0 }.fly()
-  var samples = copy measured
-  report = samples.clean(Settings { known: usual_sensors })
-  expect report.source == :known and report.proposed == usual_sensors
-  expect report.applied == Correction {} and samples.has_readings_of(measured)
-
-  Survey { flags, warming, gaps, paired, .. } = survey(measured.record(), Settings {})
-  readings = sensors.correct(measured.record(), flags, warming, usual_sensors, gaps)
-  expect report.before.overall.is_near(0.040, 0.0005) and report.after == report.before
-  expect disagreement(readings.of(measured.record()), paired).overall.is_near(0.059, 0.0005)
-}

@@ -18,14 +18,14 @@
 // none.
 
 import ./correction { Correction }
-import ./gaps { Gaps, Run }
-import ./pairs { Match, Pair, density_per_degree, density_per_salinity }
-import ./quality { Flags }
+import ./gaps { Run }
+import ./pairs { Match, density_per_degree, density_per_salinity }
 import ./record { Record }
 import ./search { extra_narrowings, minimize }
 import ./seawater
 import ./sensors { follow_wall }
 import ./settings { Settings }
+import ./survey { Survey }
 import ./thermometer { Warming }
 
 // The search for heat_time begins at this many seconds. A faster wall would pass for a lag.
@@ -59,38 +59,26 @@ fn rough_effort_for(shortest: F64, longest: F64) -> Effort {
 pub data Fit { estimated: Correction, refitted: Correction? }
 
 // It only refits if it's given a lag to hold, and that has no effect on the estimate.
-pub fn fit(
-  record: Record,
-  flags: [Flags],
-  warming: Warming,
-  gaps: Gaps,
-  pairs: [Pair],
-  settings: Settings,
-  held_lag: F64? = none,
-) -> Fit {
+pub fn fit(survey: Survey, settings: Settings, held_lag: F64? = none) -> Fit {
   claim if held_lag is some(lag) {
     result.refitted is some(refitted) and identical(refitted.lag, lag)
   }
 
-  var model = Model.new(record, warming, pairs)
+  var model = Model.new(survey)
   shortest = min(min_heat_time, settings.max_heat_time)
 
   // Walls that are slower than the longest run of samples all look much alike, so aren't searched.
-  duration = longest_run(record.time, warming.samples, warming.runs)
+  duration = longest_run(survey.record.time, survey.warming.samples, survey.warming.runs)
   longest = min(settings.max_heat_time, max(duration, usual_max_heat_time))
   effort = rough_effort_for(shortest, longest)
 
   // Refining changes the model, so both rough searches come first, and share most of their passes.
-  rough = model.search(shortest, longest, effort, pairs, settings, none)
-  rough_refit = held_lag.map(lag => model.search(shortest, longest, effort, pairs, settings, lag))
+  rough = model.search(shortest, longest, effort, settings, none)
+  rough_refit = held_lag.map(lag => model.search(shortest, longest, effort, settings, lag))
 
   Fit {
-    estimated: model.refine(rough, shortest, longest, record, flags, gaps, pairs, settings, none),
-    refitted: rough_refit.map(
-      found => model.refine(
-        found, shortest, longest, record, flags, gaps, pairs, settings, held_lag,
-      )
-    ),
+    estimated: model.refine(rough, shortest, longest, settings, none),
+    refitted: rough_refit.map(found => model.refine(found, shortest, longest, settings, held_lag)),
   }
 }
 
@@ -107,7 +95,7 @@ type Terms = [F64; 4]
 type Products = [[F64; 4]; 4]
 
 type Model {
-  warming: read Warming,
+  survey: read Survey,
   // These have an item for each of the warming's samples.
   steadied: List<F64>,
   salinity_per_degree: List<F64>,
@@ -127,7 +115,8 @@ type Model {
 const lag_doubt = 2700.0
 const heat_doubt = 1000.0
 
-fn Model.new(record: Record, warming: Warming, pairs: [Pair]) -> Model {
+fn Model.new(survey: Survey) -> Model {
+  Survey { record, warming, pairs, .. } = survey
   samples = warming.samples
   salinity_per_degree = samples.map(i => salinity_slope(record, i))
 
@@ -160,8 +149,8 @@ fn Model.new(record: Record, warming: Warming, pairs: [Pair]) -> Model {
   noise_products[0][0] += heat_doubt * variance
 
   Model {
+    survey,
     steadied,
-    warming,
     salinity_per_degree,
     salinity_terms,
     temperature_products,
@@ -183,7 +172,6 @@ fn Model.search(
   low: F64,
   high: F64,
   effort: Effort,
-  pairs: [Pair],
   settings: Settings,
   held_lag: F64?,
 ) -> Correction {
@@ -192,7 +180,7 @@ fn Model.search(
   var best = Correction { lag: held_lag else 0.0 }, least = F64.infinity()
   _ = minimize(low.ln(), high.ln(), effort.scans, effort.narrowings, log_heat_time => {
     heat_time = log_heat_time.exp().clamp(low, high)  // It may round to just outside.
-    cost = @cost(heat_time, pairs)
+    cost = @cost(heat_time)
     correction = cost.best_with_lag(held_lag else cost.best_lag(settings), settings)
     found = cost.of(correction)
     if found < least { (best, least) = (correction, found) }
@@ -209,34 +197,24 @@ fn Model.refine(
   rough: Correction,
   shortest: F64,
   longest: F64,
-  record: Record,
-  flags: [Flags],
-  gaps: Gaps,
-  pairs: [Pair],
   settings: Settings,
   held_lag: F64?,
 ) -> Correction {
   if rough.heat_fraction <= min_heat_fraction { return Correction { lag: rough.lag } }
 
-  @make_exact_at(rough, record, flags, gaps)
+  @make_exact_at(rough)
   (low, high) = (max(shortest, rough.heat_time / 1.25), min(longest, rough.heat_time * 1.25))
-  @search(low, high, fine_effort, pairs, settings, held_lag)
+  @search(low, high, fine_effort, settings, held_lag)
 }
 
 // Adds to each sample's first term whatever the formula misses for this correction.
-fn Model.make_exact_at(
-  edit self,
-  correction: Correction,
-  record: Record,
-  flags: [Flags],
-  gaps: Gaps,
-) {
+fn Model.make_exact_at(edit self, correction: Correction) {
   @costs.clear()
   @set_heat_time(correction.heat_time)
-  readings = sensors.correct(record, flags, @warming, correction, gaps)
-  factors = factors_of(correction)
-  for i in @warming.samples {
-    exact = seawater.salinity(readings.conductivity[i], readings.temperature[i], record.pressure[i])
+  readings = sensors.correct(@survey, correction)
+  (corrected, factors) = (readings.of(@survey.record), factors_of(correction))
+  for i in @survey.warming.samples {
+    exact = corrected.salinity(i)
     edit terms = @salinity_terms[i]
     terms[0] = exact - factors[1] * terms[1] - factors[2] * terms[2] - factors[3] * terms[3]
   }
@@ -246,22 +224,23 @@ fn Model.set_heat_time(edit self, heat_time: F64) {
   // The wall's response is linear, so its response to the corrected temperature is the sum of those
   // to the measured one and to what the lag adds. They share one pass, which is most of a fit's
   // time.
+  Warming { samples, intervals, rates, .. } = @survey.warming
   var measured = 0.0, per_lag = 0.0
-  follow_wall(@warming.intervals, heat_time, (k, step) => {
+  follow_wall(intervals, heat_time, (k, step) => {
     measured = step.next_excess(measured, @steadied[k] - @steadied[k - 1])
-    per_lag = step.next_excess(per_lag, @warming.rates[k] - @warming.rates[k - 1])
-    edit terms = @salinity_terms[@warming.samples[k]]
+    per_lag = step.next_excess(per_lag, rates[k] - rates[k - 1])
+    edit terms = @salinity_terms[samples[k]]
     terms[2] = -@salinity_per_degree[k] * measured
     terms[3] = -@salinity_per_degree[k] * per_lag
   })
 }
 
-fn Model.cost(edit self, heat_time: F64, pairs: [Pair]) -> Cost {
+fn Model.cost(edit self, heat_time: F64) -> Cost {
   if @costs.first_where(cost => cost.heat_time == heat_time) is some(cost) { return cost }
 
   @set_heat_time(heat_time)
   var salinity = [[0.0; 4]; 4]
-  for pair in pairs {
+  for pair in @survey.pairs {
     add_products(edit salinity, pair.salinities, @salinity_terms)
   }
 

@@ -1,37 +1,19 @@
 import random
 
+import ./gaps { Gaps }
 import ./missions { Mission }
-import ./pairs as pairing
-import ./phases
-import ./quality { Assessment }
 import ./samples { Samples }
+import ./trials { Trial }
 import ./voyages { one_of }
 
-fn surveyed(record: Record) -> (List<Flags>, Warming, Gaps, List<Pair>) {
-  Assessment { flags, gaps, temperature_gaps } = quality.assess(record, Settings {})
-  flight = phases.split(record.time, record.pressure, flags, gaps, Settings {})
-  pairs = pairing.find(record, flags, temperature_gaps, flight, Settings {})
-  (flags, thermometer.warming(record, flags, temperature_gaps), temperature_gaps, pairs)
-}
-
 fn fitted(samples: Samples, settings: Settings = Settings {}, held_lag: F64? = none) -> Correction {
-  (flags, warming, gaps, pairs) = surveyed(samples.record())
-  Fit { estimated, refitted } =
-    fit(samples.record(), flags, warming, gaps, pairs, settings, held_lag)
+  Fit { estimated, refitted } = fit(samples.survey(), settings, held_lag)
   refitted else estimated
 }
 
 // The plain way to cost a correction, which is to apply it.
 fn disagreement_after(samples: Samples, correction: Correction) -> F64 {
-  (flags, warming, gaps, pairs) = surveyed(samples.record())
-  readings = sensors.correct(samples.record(), flags, warming, correction, gaps)
-  corrected = Samples {
-    ..samples,
-    temperature: readings.temperature,
-    conductivity: readings.conductivity,
-  }
-
-  pairing.disagreement(corrected.record(), pairs).overall
+  Trial.new(samples.survey(), correction).disagreement.overall
 }
 
 test "it recovers what the sensors were given" {
@@ -195,8 +177,7 @@ test "a lag is held even if its cost overflows" {
 
 test "a refit doesn't change the estimate, and nor does the estimate change the refit" {
   samples = Mission { dives: 2, interval: 2.0, lag: 1.0, heat_fraction: 0.2, wave: 0.5 }.fly()
-  (flags, warming, gaps, pairs) = surveyed(samples.record())
-  both = fit(samples.record(), flags, warming, gaps, pairs, Settings {}, 0.0)
+  both = fit(samples.survey(), Settings {}, 0.0)
   expect both.estimated == fitted(samples) and both.estimated.lag > 0.0
 
   // With no lag allowed, the estimate is the same fit as that refit, but has the model to itself.

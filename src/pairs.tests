@@ -1,12 +1,9 @@
 import ./missions { Mission }
-import ./quality { Assessment }
 import ./samples { Samples }
 
+// Returns all of the pairs, since none is an outlier with this floor.
 fn pairs_of(samples: Samples, settings: Settings = Settings {}) -> List<Pair> {
-  record = samples.record()
-  Assessment { flags, gaps, temperature_gaps } = quality.assess(record, settings)
-  flight = phases.split(record.time, record.pressure, flags, gaps, settings)
-  find(record, flags, temperature_gaps, flight, settings)
+  samples.survey(Settings { ..settings, outlier_floor: F64.infinity() }).pairs
 }
 
 fn disagreement_of(samples: Samples) -> Disagreement {
@@ -65,7 +62,7 @@ test "nothing is interpolated across a gap" {
 }
 
 // Returns the root mean square of the climb less the dive, by searching the climb for each sample.
-fn plain_disagreement(samples: Samples, labels: [phases.Phase], values: [F64]) -> F64 {
+fn plain_disagreement(samples: Samples, labels: [Phase], values: [F64]) -> F64 {
   var squares = List<F64>()
   for i, pressure in samples.pressure {
     for j in 1..labels.size {
@@ -86,8 +83,7 @@ test "the disagreement is what a plain search finds" (seed: u8) {
   samples =
     Mission { dives: 1, interval: 5.0, jitter: 0.3, lag: 2.0, noise: 0.01, wave: 1.0, seed }.fly()
   record = samples.record()
-  Assessment { flags, gaps, .. } = quality.assess(record, Settings {})
-  labels = phases.split(record.time, record.pressure, flags, gaps, Settings {}).phases
+  labels = samples.survey().flight.phases
   temperature = plain_disagreement(samples, labels, samples.temperature)
   salinity =
     plain_disagreement(samples, labels, List.filled_by(labels.size, i => record.salinity(i)))

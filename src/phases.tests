@@ -1,14 +1,12 @@
 import random
 
-import ./record { Record }
+import ./samples { Samples }
 
 const nan = F64.nan()
 
 fn split_record(time: [F64], pressure: [F64]) -> Flight {
   readings = List.filled(time.size, 4.0)
-  record = Record { time, pressure, temperature: readings, conductivity: readings }
-  assessed = quality.assess(record, Settings {})
-  split(time, pressure, assessed.flags, assessed.gaps, Settings {})
+  Samples { time, pressure, temperature: readings, conductivity: readings }.survey().flight
 }
 
 // Splits pressures that are 20 seconds apart.

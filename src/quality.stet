@@ -123,18 +123,18 @@ pub data Assessment {
   // The flags of each sample. The times of the located samples strictly increase.
   flags: List<Flags>,
   // The gaps in time, and the jumps that are left in pressure.
-  gaps: Gaps,
+  pressure_gaps: Gaps,
   // Those and the jumps that are left in temperature. They're for correcting and comparing.
   temperature_gaps: Gaps,
 }
 
 pub fn assess(record: Record, settings: Settings) -> Assessment {
   claim are_true_of(result.flags, record), are_uncorrected(result.flags)
-  claim identical(result.gaps.max_gap, settings.max_gap)
+  claim identical(result.pressure_gaps.max_gap, settings.max_gap)
   claim identical(result.temperature_gaps.max_gap, settings.max_gap)
 
   // Wherever neighboring readings that are used are too far apart, there's a gap between them.
-  claim has_no_pressure_jump(record, result.flags, result.gaps)
+  claim has_no_pressure_jump(record, result.flags, result.pressure_gaps)
   claim {
     (samples, gaps) = (with_temperature(result.flags), result.temperature_gaps)
     Settings { temperature_spike, max_warming, .. } = settings
@@ -142,7 +142,7 @@ pub fn assess(record: Record, settings: Settings) -> Assessment {
   }
 
   // A gap for the labels is one for correcting and comparing too.
-  claim result.temperature_gaps.includes(result.gaps)
+  claim result.temperature_gaps.includes(result.pressure_gaps)
 
   var flags = List.filled_by(record.size(), i => Flags {
     time: if record.time[i].is_finite() { :good } else { :missing },
@@ -175,7 +175,7 @@ pub fn assess(record: Record, settings: Settings) -> Assessment {
 
   usable = with_temperature(flags)
   temperature_gaps = with_jumps(time, record.temperature, usable, temperature_limits.jump, gaps)
-  Assessment { flags, gaps, temperature_gaps }
+  Assessment { flags, pressure_gaps: gaps, temperature_gaps }
 }
 
 // Returns the indexes of the samples that are located.

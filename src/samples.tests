@@ -6,6 +6,7 @@ import ./bins { Bin }
 import ./quality
 import ./record { Record }
 import ./settings { Settings }
+import ./survey { Survey }
 
 pub data Samples {
   time: List<F64> = [],
@@ -21,6 +22,11 @@ pub fn Samples.record(self) -> Record {
     temperature: @temperature,
     conductivity: @conductivity,
   }
+}
+
+// What `clean` would decide before any correction, for a test of one of its steps.
+pub fn Samples.survey(self, settings: Settings = Settings {}) -> Survey {
+  Survey.new(@record(), settings)
 }
 
 // Corrects the readings in place, as a job would.

@@ -5,7 +5,7 @@ import ./gaps { Gaps }
 import ./quality { Flags, is_possible_conductivity, is_possible_temperature }
 import ./record { Record }
 import ./seawater
-import ./thermometer { Warming }
+import ./survey { Survey }
 
 // A copy of a record's readings, with flags that say which have been corrected.
 pub data Readings { temperature: List<F64>, conductivity: List<F64>, flags: List<Flags> }
@@ -45,59 +45,51 @@ spec fn is_soon_after_gap(time: [F64], samples: [Size], k: Size, seconds: F64, g
 
 // Returns the record's readings with a correction applied. The record is left as it is, so that the
 // correction can be judged first.
-pub fn correct(
-  record: Record,
-  flags: [Flags],
-  warming: Warming,
-  correction: Correction,
-  gaps: Gaps,
-) -> Readings {
-  claim if flags.size == record.size() and quality.are_uncorrected(flags) {
-    result.are_explained(record)
-  }
-
-  claim quality.have_same_qualities(result.flags, flags)
+pub fn correct(survey: Survey, correction: Correction) -> Readings {
+  claim result.are_explained(survey.record), quality.have_same_qualities(result.flags, survey.flags)
 
   // Each half leaves the other's readings alone.
-  claim correction.lag > 0.0 or identical(result.temperature[..], record.temperature)
-  claim correction.heat_fraction > 0.0 or identical(result.conductivity[..], record.conductivity)
+  claim correction.lag > 0.0 or identical(result.temperature[..], survey.record.temperature)
+  claim correction.heat_fraction > 0.0
+    or identical(result.conductivity[..], survey.record.conductivity)
 
   // A temperature moves by the lag times its rate of warming. It stays as it was only if that would
   // be impossible.
-  claim if correction.lag > 0.0 and flags.size == record.size() {
-    every k, i in quality.with_temperature(flags) {
-      k < warming.rates.size and result.is_moved(record, i, correction.lag * warming.rates[k])
+  claim if correction.lag > 0.0 {
+    rates = survey.warming.rates
+    every k, i in quality.with_temperature(survey.flags) {
+      k < rates.size and result.is_moved(survey.record, i, correction.lag * rates[k])
     }
   }
 
   // The unsettled conductivities are exactly the corrected ones that come soon after a gap.
-  claim if flags.size == record.size() and quality.are_uncorrected(flags) {
-    usable = quality.with_temperature(flags)
+  claim {
+    (usable, gaps) = (quality.with_temperature(survey.flags), survey.temperature_gaps)
     every k, i in usable {
       result.flags[i].is_unsettled
         == (result.flags[i].is_conductivity_corrected
-          and is_soon_after_gap(record.time, usable, k, 3.0 * correction.heat_time, gaps))
+          and is_soon_after_gap(survey.record.time, usable, k, 3.0 * correction.heat_time, gaps))
     }
   }
 
+  Survey { record, flags, warming, .. } = survey
+  samples = warming.samples
   var readings = Readings {
     temperature: record.temperature,
     conductivity: record.conductivity,
     flags,
   }
 
-  samples = warming.samples
-
   // A thermometer trails the water by its time constant times its own rate of change.
   if correction.lag > 0.0 {
     for k, i in samples {
       invariant k <= warming.rates.size
       invariant quality.have_same_qualities(readings.flags, flags)
-      invariant flags.size != record.size() or every j in 0..k {
+      invariant every j in 0..k {
         readings.is_moved(record, samples[j], correction.lag * warming.rates[j])
       }
 
-      invariant flags.size != record.size() or every j in k..samples.size {
+      invariant every j in k..samples.size {
         identical(readings.temperature[samples[j]], record.temperature[samples[j]])
       }
 

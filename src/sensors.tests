@@ -2,16 +2,6 @@ import ./missions { Mission, true_temperature }
 import ./samples { Samples }
 import ./settings { Settings }
 
-fn corrected(
-  samples: Samples,
-  correction: Correction,
-  settings: Settings = Settings {},
-) -> Readings {
-  assessed = quality.assess(samples.record(), settings)
-  warming = thermometer.warming(samples.record(), assessed.flags, assessed.temperature_gaps)
-  correct(samples.record(), assessed.flags, warming, correction, assessed.temperature_gaps)
-}
-
 test "the true correction brings back the true water" {
   mission = Mission { lag: 1.5, heat_fraction: 0.1, heat_time: 15.0, jitter: each(0.0, 0.3) }
   samples = mission.fly()
@@ -19,18 +9,18 @@ test "the true correction brings back the true water" {
   expect before.temperature.worst > 0.25 and before.salinity.worst > 0.05
 
   Readings { temperature, conductivity, .. } =
-    corrected(samples, Correction { lag: 1.5, heat_fraction: 0.1, heat_time: 15.0 })
+    correct(samples.survey(), Correction { lag: 1.5, heat_fraction: 0.1, heat_time: 15.0 })
   after = mission.errors(Samples { ..samples, temperature, conductivity })
   expect after.temperature.worst < 0.003 and after.salinity.worst < 0.003
 }
 
 test "each correction touches only its own readings" {
   samples = Mission { dives: 1 }.fly()
-  lagged = corrected(samples, Correction { lag: 1.0 })
+  lagged = correct(samples.survey(), Correction { lag: 1.0 })
   expect lagged.conductivity == samples.conductivity and lagged.temperature != samples.temperature
   expect lagged.flags.all(f => f.is_temperature_corrected and not f.is_conductivity_corrected)
 
-  heated = corrected(samples, Correction { heat_fraction: 0.1, heat_time: 10.0 })
+  heated = correct(samples.survey(), Correction { heat_fraction: 0.1, heat_time: 10.0 })
   expect heated.temperature == samples.temperature and heated.conductivity != samples.conductivity
   expect heated.flags.all(f => f.is_conductivity_corrected and not f.is_temperature_corrected)
 }
@@ -39,7 +29,7 @@ test "a bad reading is left alone, and doesn't spread to its neighbors" {
   var samples = Mission { dives: 1, lag: 1.0 }.fly()
   samples.temperature[220] = each(F64.nan(), -999.0, 30.0)
   samples.conductivity[230] = -999.0
-  readings = corrected(samples, Correction { lag: 1.0, heat_fraction: 0.1, heat_time: 10.0 })
+  readings = correct(samples.survey(), Correction { lag: 1.0, heat_fraction: 0.1, heat_time: 10.0 })
   expect readings.temperature[220].bits() == samples.temperature[220].bits()
   expect readings.conductivity[220] == samples.conductivity[220]
     and readings.conductivity[230] == -999.0
@@ -56,7 +46,7 @@ test "a reading isn't corrected into the impossible" {
     conductivity: [3.0, 3.0, 3.0],
   }
 
-  readings = corrected(samples, Correction { lag: 1.0 }, Settings { max_warming: 5.0 })
+  readings = correct(samples.survey(Settings { max_warming: 5.0 }), Correction { lag: 1.0 })
   expect readings.temperature == [0.0, -2.5, -2.0]
   expect readings.flags.map(f => f.is_temperature_corrected) == [true, true, false]
 }
@@ -84,17 +74,9 @@ test "the wall follows a steady warming exactly, wherever a steady clock skips a
 
 // Returns the flags and the corrected readings of the samples `first..end`, taken by themselves.
 fn corrected_alone(samples: Samples, first: Size, end: Size, max_gap: F64) -> Readings {
-  record = Record {
-    time: samples.time[first..end],
-    pressure: samples.pressure[first..end],
-    temperature: samples.temperature[first..end],
-    conductivity: samples.conductivity[first..end],
-  }
-
+  alone = samples.only(samples.all()[first..end])
   correction = Correction { lag: 1.0, heat_fraction: 0.2, heat_time: 100.0 }
-  assessed = quality.assess(record, Settings { max_gap })
-  warming = thermometer.warming(record, assessed.flags, assessed.temperature_gaps)
-  correct(record, assessed.flags, warming, correction, assessed.temperature_gaps)
+  correct(alone.survey(Settings { max_gap }), correction)
 }
 
 test "each side of a gap is flagged and corrected as if the other weren't there" (at: u8, gap: u8) {
@@ -143,6 +125,6 @@ test "a conductivity is unsettled if it's corrected less than three heat times a
   for edit temperature in samples.temperature[400..] { temperature += 5.0 }
   for edit conductivity in samples.conductivity[500..] { conductivity += 0.5 }
 
-  flags = corrected(samples, Correction { heat_fraction: 0.1, heat_time: 1.0 }).flags
+  flags = correct(samples.survey(), Correction { heat_fraction: 0.1, heat_time: 1.0 }).flags
   expect quality.select(flags, f => f.is_unsettled) == [1, 3, 400, 401, 402]
 }

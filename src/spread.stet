@@ -1,20 +1,18 @@
 // Says how sure the lag is, by how far it moves when some of the pairs are left out. This is the
 // grouped jackknife. A sensor's lag is the same in every pair, and an internal wave's isn't.
 
-import ./pairs { Pair }
-import ./record { Record }
-import ./thermometer { Warming }
+import ./survey { Survey }
 
 // Neighboring pairs share a profile and often a wave, so they're left out together.
 const max_groups = 10
 
 // Returns the lag's standard error in seconds, which is infinite if the pairs can't show it.
-pub fn lag_error(record: Record, warming: Warming, pairs: [Pair]) -> F64 {
-  claim pairs.size >= 2 or result == F64.infinity()
+pub fn lag_error(survey: Survey) -> F64 {
+  claim survey.pairs.size >= 2 or result == F64.infinity()
 
-  if pairs.size < 2 { return F64.infinity() }
+  if survey.pairs.size < 2 { return F64.infinity() }
 
-  groups = grouped_sums(record, warming, pairs)
+  groups = grouped_sums(survey)
   lags = List.filled_by(groups.size, k => best_lag(groups[..k] + groups[k + 1..]))
   if not lags.all(lag => lag.is_finite()) { return F64.infinity() }
 
@@ -27,8 +25,9 @@ pub fn lag_error(record: Record, warming: Warming, pairs: [Pair]) -> F64 {
 // These are the sums of t × w and of w², over a group's matches.
 data Sums { products: F64 = 0.0, squares: F64 = 0.0 }
 
-fn grouped_sums(record: Record, warming: Warming, pairs: [Pair]) -> List<Sums> {
-  rates = warming.by_sample(warming.rates, record.size())
+fn grouped_sums(survey: Survey) -> List<Sums> {
+  Survey { record, pairs, .. } = survey
+  rates = survey.by_sample(survey.warming.rates)
   count = min(pairs.size, max_groups)
   var groups = List.filled(count, Sums {})
   for k, pair in pairs {

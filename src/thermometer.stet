@@ -23,13 +23,6 @@ pub data Warming {
   noise: List<F64>,
 }
 
-// Spreads values that go with `samples` over a whole record of that size, with zeros between.
-pub fn Warming.by_sample(self, values: [F64], size: Size) -> List<F64> {
-  var found = List.filled(size, 0.0)
-  for k, i in @samples { found[i] = values[k] }
-  found
-}
-
 // Over a shorter time than this many seconds, a change in temperature is mostly noise.
 const shortest_window = 0.5
 const windows = [shortest_window, 1.0, 2.0, 4.0, 8.0, 16.0, 32.0, 64.0]

@@ -2,12 +2,8 @@ import random
 
 import ./missions { Mission }
 import ./samples { Samples }
-import ./settings { Settings }
 
-fn warming_of(samples: Samples) -> Warming {
-  assessed = quality.assess(samples.record(), Settings {})
-  warming(samples.record(), assessed.flags, assessed.temperature_gaps)
-}
+fn warming_of(samples: Samples) -> Warming { samples.survey().warming }
 
 // Returns 1,000 s at four samples a second, with noise of 0.002 °C added to `water`.
 fn noisy(water: fn(F64) -> F64) -> Samples {

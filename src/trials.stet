@@ -1,13 +1,10 @@
 // Decides how much of a proposed correction to apply, by trying it.
 
 import ./correction { Correction }
-import ./gaps { Gaps }
-import ./pairs { Disagreement, Pair, disagreement }
-import ./quality { Flags }
-import ./record { Record }
+import ./pairs { Disagreement, disagreement }
+import ./quality
 import ./sensors { Readings }
-import ./settings { Settings }
-import ./thermometer { Warming }
+import ./survey { Survey }
 
 // A correction, the readings that it gives, and how much the pairs then disagree.
 pub data Trial { correction: Correction, readings: Readings, disagreement: Disagreement }
@@ -16,50 +13,40 @@ pub data Trial { correction: Correction, readings: Readings, disagreement: Disag
 pub type Manner = by_halves | whole
 
 // By halves, it tries the lag alone, the stored heat alone and then both. Each has to beat the best
-// so far, which starts as `before`, so neither half is carried in by the other. Otherwise it tries
-// just the whole proposal. Returns none if nothing helps.
-pub fn best(
-  record: Record,
-  flags: [Flags],
-  warming: Warming,
-  gaps: Gaps,
-  pairs: [Pair],
-  proposed: Correction,
-  manner: Manner,
-  before: Disagreement,
-  settings: Settings,
-) -> Trial? {
+// so far, which starts as no correction, so neither half is carried in by the other. Otherwise it
+// tries just the whole proposal. Returns none if nothing helps.
+pub fn best(survey: Survey, proposed: Correction, manner: Manner, min_improvement: F64) -> Trial? {
   claim if result is some(trial) {
     not trial.correction.is_nothing()
-      and trial.disagreement.overall < before.overall
-      and identical(trial.disagreement, disagreement(trial.readings.of(record), pairs))
+      and trial.disagreement.overall < survey.before.overall
+      and identical(
+        trial.disagreement,
+        disagreement(trial.readings.of(survey.record), survey.pairs),
+      )
   }
 
-  claim if result is some(trial)
-      and flags.size == record.size()
-      and quality.are_uncorrected(flags) {
-    trial.readings.are_explained(record)
+  claim if result is some(trial) { trial.readings.are_explained(survey.record) }
+  claim if result is some(trial) {
+    quality.have_same_qualities(trial.readings.flags, survey.flags)
   }
-
-  claim if result is some(trial) { quality.have_same_qualities(trial.readings.flags, flags) }
 
   // The readings are those of the correction that's reported.
   claim if result is some(trial) {
     trial.correction.is_part_of(proposed)
-      and identical(trial.readings, sensors.correct(record, flags, warming, trial.correction, gaps))
+      and identical(trial.readings, sensors.correct(survey, trial.correction))
   }
 
   // A proposal that isn't split is applied just as it is, and only if it removes enough.
   claim if result is some(trial) and manner is :whole {
     identical(trial.correction, proposed)
-      and removes(before.overall, trial.disagreement.overall, settings.min_improvement)
+      and removes(survey.before.overall, trial.disagreement.overall, min_improvement)
   }
 
   // A proposal is never refused if it removes enough of the disagreement.
   claim if result is none and (proposed.lag > 0.0 or proposed.heat_fraction > 0.0) {
-    readings = sensors.correct(record, flags, warming, proposed, gaps)
-    after = disagreement(readings.of(record), pairs).overall
-    not removes(before.overall, after, settings.min_improvement)
+    readings = sensors.correct(survey, proposed)
+    after = disagreement(readings.of(survey.record), survey.pairs).overall
+    not removes(survey.before.overall, after, min_improvement)
   }
 
   candidates: List<Correction> = match manner {
@@ -71,26 +58,17 @@ pub fn best(
   for correction in candidates {
     if correction.is_nothing() { continue }
 
-    trial = run(record, flags, warming, pairs, correction, gaps)
-    to_beat = best?.disagreement else before
-    if is_improvement(trial.disagreement.overall, to_beat.overall, settings.min_improvement) {
-      best = trial
-    }
+    trial = Trial.new(survey, correction)
+    to_beat = best?.disagreement else survey.before
+    if is_improvement(trial.disagreement.overall, to_beat.overall, min_improvement) { best = trial }
   }
 
   best
 }
 
-fn run(
-  record: Record,
-  flags: [Flags],
-  warming: Warming,
-  pairs: [Pair],
-  correction: Correction,
-  gaps: Gaps,
-) -> Trial {
-  readings = sensors.correct(record, flags, warming, correction, gaps)
-  found = disagreement(readings.of(record), pairs)
+pub fn Trial.new(survey: Survey, correction: Correction) -> Trial {
+  readings = sensors.correct(survey, correction)
+  found = disagreement(readings.of(survey.record), survey.pairs)
   Trial { correction, readings, disagreement: found }
 }
 

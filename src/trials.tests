@@ -1,7 +1,5 @@
 import ./missions { Mission }
-import ./pairs as pairing
-import ./phases
-import ./quality { Assessment }
+import ./settings { Settings }
 
 fn chosen(
   mission: Mission,
@@ -10,21 +8,7 @@ fn chosen(
   manner: Manner = :by_halves,
 ) -> Correction? {
   samples = mission.fly()
-  record = samples.record()
-  Assessment { flags, gaps, temperature_gaps } = quality.assess(record, settings)
-  flight = phases.split(record.time, record.pressure, flags, gaps, settings)
-  pairs = pairing.find(record, flags, temperature_gaps, flight, settings)
-  best(
-    record,
-    flags,
-    thermometer.warming(record, flags, temperature_gaps),
-    temperature_gaps,
-    pairs,
-    proposed,
-    manner,
-    disagreement(record, pairs),
-    settings,
-  )?.correction
+  best(samples.survey(settings), proposed, manner, settings.min_improvement)?.correction
 }
 
 const lag_only = Correction { lag: 1.0 }

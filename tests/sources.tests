@@ -5,6 +5,7 @@ import /src/missions { Mission, at, during, is_right, usual_mission, usual_recor
 import /src/quality
 import /src/samples { Samples, same_bits }
 import /src/settings { Settings }
+import /src/trials { Trial }
 import /src/voyages { Voyage }
 
 const among_waves = Mission { ..usual_mission, dives: 4, wave: 2.0 }
@@ -129,6 +130,17 @@ test "a long record's correction is carried to a single dive" {
   // The first 45 s are unsettled, and a little more, as three times this heat time is over 46 s.
   expect 46.0 < 3.0 * known.heat_time < 47.0
   expect quality.select(report.flags, f => f.is_unsettled) == during(1, 47)
+}
+
+test "a right correction is turned down if a wave makes it raise the disagreement" {
+  measured = Mission { ..among_waves, dives: 1 }.fly()
+  var samples = copy measured
+  report = samples.clean(Settings { known: usual_sensors })
+  expect report.source == :known and report.proposed == usual_sensors
+  expect report.applied == Correction {} and samples.has_readings_of(measured)
+
+  expect report.before.overall.is_near(0.040, 0.0005) and report.after == report.before
+  expect Trial.new(measured.survey(), usual_sensors).disagreement.overall.is_near(0.059, 0.0005)
 }
 
 test "a known correction is turned down whole, though its lag alone would help" {
