@@ -4,10 +4,9 @@ part src/proofs/glider
 
 import ./src/bins { Bin, Grid, Part }
 import ./src/correction { Correction }
-import ./src/fitting { Fit }
 import ./src/pairs { Disagreement, disagreement }
 import ./src/phases { Direction, Flight, Leg, Phase }
-import ./src/proposals { Source }
+import ./src/proposals { Proposal, Source }
 import ./src/quality { Assessment, Flags }
 import ./src/record { Record }
 import ./src/seawater
@@ -255,51 +254,35 @@ export fn clean(
 
   if settings.first_invalid() is some(setting) { fail :bad_setting(setting) }
 
-  measured = Record { time, pressure, temperature, conductivity }
-  survey = Survey.new(measured, settings)
-  Survey { flags, flight, outliers, counted_pairs, before, .. } = survey
+  survey = Survey.new(Record { time, pressure, temperature, conductivity }, settings)
   lag_error = spread.lag_error(survey)
-  source = proposals.source(counted_pairs, lag_error, settings)
-  held_lag = if source is :refitted { some(settings.known.lag) } else { none }
-  Fit { estimated, refitted } = fitting.fit(survey, settings, held_lag)
-  proposed = match source {
-    :nothing => Correction {}
-    :estimated => estimated
-    :refitted => refitted else panic("a lag was held")
-    :known => settings.known
-  }
+  Proposal { source, proposed, estimated } = Proposal.new(survey, lag_error, settings)
+  trial = trials.best(survey, proposed, source.manner(), settings.min_improvement)
 
-  var report = Report {
+  outgoing = if trial is some(kept) { kept.readings.of(survey.record) } else { survey.record }
+  flags = if trial is some(kept) { kept.readings.flags[..] } else { survey.flags[..] }
+  report = Report {
     flags,
-    phases: flight.phases,
-    profiles: [],
+    phases: survey.flight.phases,
+    profiles: binned(outgoing, flags, survey.flight, settings),
     pair_count: survey.pairs.size,
-    outliers,
-    before,
-    after: before,
+    outliers: survey.outliers,
+    before: survey.before,
+    after: trial?.disagreement else survey.before,
     estimated,
-    applied: Correction {},
-    counted_pairs,
+    applied: trial?.correction else Correction {},
+    counted_pairs: survey.counted_pairs,
     lag_error,
     proposed,
     source,
   }
 
-  best = trials.best(survey, proposed, source.manner(), settings.min_improvement)
-  trial = best else {
-    report.profiles = binned(measured, report.flags, flight, settings)
-    return report
+  // The job's arrays are written last, so that running out of memory can't leave them half done.
+  if trial is some(kept) {
+    temperature.copy_from(kept.readings.temperature)
+    conductivity.copy_from(kept.readings.conductivity)
   }
 
-  readings = trial.readings
-  report.profiles = binned(readings.of(measured), readings.flags, flight, settings)
-  report.flags = readings.flags
-  report.after = trial.disagreement
-  report.applied = trial.correction
-
-  // The job's arrays are written last, so that running out of memory can't leave them half done.
-  temperature.copy_from(readings.temperature)
-  conductivity.copy_from(readings.conductivity)
   report
 }
 

@@ -39,7 +39,7 @@ const min_heat_fraction = 0.0005
 // within about 15%, and the fine one 0.5%. An error of a few percent would show up in the lag.
 data Effort { scans: Size, narrowings: Size }
 
-const rough_effort = Effort { scans: 8, narrowings: 4 }
+const usual_rough_effort = Effort { scans: 8, narrowings: 4 }
 const fine_effort = Effort { scans: 2, narrowings: 9 }
 
 // The searches' efforts suit limits of up to these many seconds. A wider range gets more, so that a
@@ -47,38 +47,44 @@ const fine_effort = Effort { scans: 2, narrowings: 9 }
 const usual_max_lag = 10.0
 const usual_max_heat_time = 120.0
 
-// Returns the effort that scans a range of heat_time at least as closely as the usual one.
-fn rough_effort_for(shortest: F64, longest: F64) -> Effort {
-  width = (longest.ln() - shortest.ln()) / (usual_max_heat_time.ln() - min_heat_time.ln())
-  scans = (F64(rough_effort.scans) * max(width, 1.0)).ceil().to_int(1, 1100)
-    else panic("both ends are finite and above zero")
-  Effort { ..rough_effort, scans }
+// Returns the best correction within the settings' limits.
+pub fn estimate(survey: Survey, settings: Settings) -> Correction {
+  var model = Model.new(survey)
+  bounds = Bounds.new(survey, settings)
+  rough = search(edit model, bounds, bounds.rough_effort())
+  refine(edit model, bounds, rough)
 }
 
-// The best correction within the settings' limits, and the best that has exactly the held lag.
-pub data Fit { estimated: Correction, refitted: Correction? }
+pub data Fit { estimated: Correction, refitted: Correction }
 
-// It only refits if it's given a lag to hold, and that has no effect on the estimate.
-pub fn fit(survey: Survey, settings: Settings, held_lag: F64? = none) -> Fit {
-  claim if held_lag is some(lag) {
-    result.refitted is some(refitted) and identical(refitted.lag, lag)
-  }
+// Returns the same estimate, and also the best correction that has exactly this lag.
+pub fn estimate_and_refit(survey: Survey, settings: Settings, lag: F64) -> Fit {
+  claim identical(result.refitted.lag, lag)
 
   var model = Model.new(survey)
-  shortest = min(min_heat_time, settings.max_heat_time)
-
-  // Walls that are slower than the longest run of samples all look much alike, so aren't searched.
-  duration = longest_run(survey.record.time, survey.warming.samples, survey.warming.runs)
-  longest = min(settings.max_heat_time, max(duration, usual_max_heat_time))
-  effort = rough_effort_for(shortest, longest)
+  free = Bounds.new(survey, settings)
+  held = Bounds { ..free, lag: :held(lag) }
 
   // Refining changes the model, so both rough searches come first, and share most of their passes.
-  rough = model.search(shortest, longest, effort, settings, none)
-  rough_refit = held_lag.map(lag => model.search(shortest, longest, effort, settings, lag))
+  rough = search(edit model, free, free.rough_effort())
+  rough_refit = search(edit model, held, held.rough_effort())
+  estimated = refine(edit model, free, rough)
+  Fit { estimated, refitted: refine(edit model, held, rough_refit) }
+}
 
-  Fit {
-    estimated: model.refine(rough, shortest, longest, settings, none),
-    refitted: rough_refit.map(found => model.refine(found, shortest, longest, settings, held_lag)),
+// The corrections that a search chooses among. Their heat_time is from `shortest` to `longest`.
+data Bounds { lag: Lag, max_heat_fraction: F64, shortest: F64, longest: F64 }
+
+type Lag = up_to(F64) | held(F64)
+
+fn Bounds.new(survey: Survey, settings: Settings) -> Bounds {
+  // Walls that are slower than the longest run of samples all look much alike, so aren't searched.
+  duration = longest_run(survey.record.time, survey.warming.samples, survey.warming.runs)
+  Bounds {
+    lag: :up_to(settings.max_lag),
+    max_heat_fraction: settings.max_heat_fraction,
+    shortest: min(min_heat_time, settings.max_heat_time),
+    longest: min(settings.max_heat_time, max(duration, usual_max_heat_time)),
   }
 }
 
@@ -86,6 +92,56 @@ pub fn fit(survey: Survey, settings: Settings, held_lag: F64? = none) -> Fit {
 fn longest_run(time: [F64], samples: [Size], runs: [Run]) -> F64 {
   durations = runs.map(run => time[samples[run.end - 1]] - time[samples[run.start]])
   durations.max_by(seconds => seconds) else 0.0
+}
+
+// Returns the effort that scans the range of heat_time at least as closely as the usual one.
+fn Bounds.rough_effort(self) -> Effort {
+  width = (@longest.ln() - @shortest.ln()) / (usual_max_heat_time.ln() - min_heat_time.ln())
+  scans = (F64(usual_rough_effort.scans) * max(width, 1.0)).ceil().to_int(1, 1100)
+    else panic("both ends are finite and above zero")
+  Effort { ..usual_rough_effort, scans }
+}
+
+// Returns the correction within the bounds that costs least.
+fn search(edit model: Model, bounds: Bounds, effort: Effort) -> Correction {
+  claim if bounds.lag is :held(lag) { identical(result.lag, lag) }
+
+  Bounds { shortest, longest, .. } = bounds
+  var best = Correction {}, least = F64.infinity()
+  if bounds.lag is :held(lag) { best.lag = lag }
+
+  _ = minimize(shortest.ln(), longest.ln(), effort.scans, effort.narrowings, log_heat_time => {
+    cost = model.cost(log_heat_time.exp().clamp(shortest, longest))  // It may round to outside.
+    correction = cost.best_with_lag(best_lag(cost, bounds), bounds.max_heat_fraction)
+    found = cost.of(correction)
+    if found < least { (best, least) = (correction, found) }
+    found
+  })
+
+  best
+}
+
+fn best_lag(cost: Cost, bounds: Bounds) -> F64 {
+  match bounds.lag {
+    :held(lag) => lag
+    :up_to(max_lag) => {
+      narrowings = 16 + extra_narrowings(max_lag / usual_max_lag)
+      minimize(0.0, max_lag, 100, narrowings, lag => {
+        cost.of(cost.best_with_lag(lag, bounds.max_heat_fraction))
+      })
+    }
+  }
+}
+
+// Much stored heat makes the first order too coarse, and would bias the lag by several percent. So
+// this makes the model exact at the rough answer, and searches again around it.
+fn refine(edit model: Model, bounds: Bounds, rough: Correction) -> Correction {
+  if rough.heat_fraction <= min_heat_fraction { return Correction { lag: rough.lag } }
+
+  model.make_exact_at(rough)
+  shortest = max(bounds.shortest, rough.heat_time / 1.25)
+  longest = min(bounds.longest, rough.heat_time * 1.25)
+  search(edit model, Bounds { ..bounds, shortest, longest }, fine_effort)
 }
 
 // The four terms of a formula above, at one sample.
@@ -164,47 +220,6 @@ fn salinity_slope(record: Record, i: Size) -> F64 {
   warmer =
     seawater.salinity(record.conductivity[i], record.temperature[i] + step, record.pressure[i])
   (warmer - record.salinity(i)) / step
-}
-
-// Returns the best correction whose heat_time is from `low` to `high`.
-fn Model.search(
-  edit self,
-  low: F64,
-  high: F64,
-  effort: Effort,
-  settings: Settings,
-  held_lag: F64?,
-) -> Correction {
-  claim if held_lag is some(lag) { identical(result.lag, lag) }
-
-  var best = Correction { lag: held_lag else 0.0 }, least = F64.infinity()
-  _ = minimize(low.ln(), high.ln(), effort.scans, effort.narrowings, log_heat_time => {
-    heat_time = log_heat_time.exp().clamp(low, high)  // It may round to just outside.
-    cost = @cost(heat_time)
-    correction = cost.best_with_lag(held_lag else cost.best_lag(settings), settings)
-    found = cost.of(correction)
-    if found < least { (best, least) = (correction, found) }
-    found
-  })
-
-  best
-}
-
-// Much stored heat makes the first order too coarse, and would bias the lag by several percent. So
-// this makes the formula exact at the rough answer, and searches again around it.
-fn Model.refine(
-  edit self,
-  rough: Correction,
-  shortest: F64,
-  longest: F64,
-  settings: Settings,
-  held_lag: F64?,
-) -> Correction {
-  if rough.heat_fraction <= min_heat_fraction { return Correction { lag: rough.lag } }
-
-  @make_exact_at(rough)
-  (low, high) = (max(shortest, rough.heat_time / 1.25), min(longest, rough.heat_time * 1.25))
-  @search(low, high, fine_effort, settings, held_lag)
 }
 
 // Adds to each sample's first term whatever the formula misses for this correction.
@@ -307,23 +322,14 @@ fn Cost.noise_at(self, lag: F64) -> F64 {
   noise_margin * max(product(factors, @noise, factors), 0.0)
 }
 
-fn Cost.best_lag(self, settings: Settings) -> F64 {
-  narrowings = 16 + extra_narrowings(settings.max_lag / usual_max_lag)
-  minimize(0.0, settings.max_lag, 100, narrowings, x => @of(@best_with_lag(x, settings)))
-}
-
 // For a fixed lag, the cost is a parabola in heat_fraction.
-fn Cost.best_with_lag(self, lag: F64, settings: Settings) -> Correction {
+fn Cost.best_with_lag(self, lag: F64, max_heat_fraction: F64) -> Correction {
   (unheated, heat) = ([1.0, lag, 0.0, 0.0], [0.0, 0.0, 1.0, lag])
   fraction = -(product(unheated, @salinity, heat) + @noise_at(lag)) / product(heat, @salinity, heat)
 
   // The fraction is NaN if there are no salinities, or the temperature never changed.
-  if not (fraction > 0.0 and settings.max_heat_fraction > 0.0) { return Correction { lag } }
-  Correction {
-    lag,
-    heat_fraction: min(fraction, settings.max_heat_fraction),
-    heat_time: @heat_time,
-  }
+  if not (fraction > 0.0 and max_heat_fraction > 0.0) { return Correction { lag } }
+  Correction { lag, heat_fraction: min(fraction, max_heat_fraction), heat_time: @heat_time }
 }
 
 // Returns what each of the four terms is multiplied by.

@@ -7,8 +7,8 @@ import ./trials { Trial }
 import ./voyages { one_of }
 
 fn fitted(samples: Samples, settings: Settings = Settings {}, held_lag: F64? = none) -> Correction {
-  Fit { estimated, refitted } = fit(samples.survey(), settings, held_lag)
-  refitted else estimated
+  lag = held_lag else return estimate(samples.survey(), settings)
+  estimate_and_refit(samples.survey(), settings, lag).refitted
 }
 
 // The plain way to cost a correction, which is to apply it.
@@ -177,7 +177,7 @@ test "a lag is held even if its cost overflows" {
 
 test "a refit doesn't change the estimate, and nor does the estimate change the refit" {
   samples = Mission { dives: 2, interval: 2.0, lag: 1.0, heat_fraction: 0.2, wave: 0.5 }.fly()
-  both = fit(samples.survey(), Settings {}, 0.0)
+  both = estimate_and_refit(samples.survey(), Settings {}, 0.0)
   expect both.estimated == fitted(samples) and both.estimated.lag > 0.0
 
   // With no lag allowed, the estimate is the same fit as that refit, but has the model to itself.
