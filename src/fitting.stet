@@ -1,32 +1,15 @@
 // Estimates the correction that best reconciles the pairs. It only proposes one: what's applied is
 // decided from the corrected readings themselves.
 //
-// A correction is small, so at each sample, to first order,
-//
-//   temperature = measured + lag × warming
-//   salinity    = a + lag × b + heat_fraction × (c + lag × d)
-//
-// where only c and d depend on heat_time. For one heat_time, the squared disagreement is then a
-// polynomial in the other two, whose coefficients take one pass over the record. So only the search
-// for heat_time has to go back to the samples.
-//
-// Salinity is worked out from temperature, so it has the thermometer's noise in it. Correcting for
-// stored heat cancels up to 2 × heat_fraction of that noise's square, whether or not the cell holds
-// any heat. The fit gives no credit for that, or in even water it would always take the most heat
-// that's allowed. That noise can only be estimated, and over a deep dive the margin for it would
-// outweigh real stored heat. So the fit's wall follows steadied temperatures, which have next to
-// none.
+// The search is here. fit/model.stet says what a correction would cost, and fit/noise.stet keeps
+// the thermometer's noise out of that.
 
 import ./correction { Correction }
+import ./fit/model { Cost, Model }
 import ./gaps { Run }
-import ./pairs { Match, density_per_degree, density_per_salinity }
-import ./record { Record }
 import ./search { extra_narrowings, minimize }
-import ./seawater
-import ./sensors { follow_wall }
 import ./settings { Settings }
 import ./survey { Survey }
-import ./thermometer { Warming }
 
 // The search for heat_time begins at this many seconds. A faster wall would pass for a lag.
 const min_heat_time = 0.5
@@ -142,206 +125,4 @@ fn refine(edit model: Model, bounds: Bounds, rough: Correction) -> Correction {
   shortest = max(bounds.shortest, rough.heat_time / 1.25)
   longest = min(bounds.longest, rough.heat_time * 1.25)
   search(edit model, Bounds { ..bounds, shortest, longest }, fine_effort)
-}
-
-// The four terms of a formula above, at one sample.
-type Terms = [F64; 4]
-
-// For each two terms, the sum over all matches of the product of their differences.
-type Products = [[F64; 4]; 4]
-
-type Model {
-  survey: read Survey,
-  // These have an item for each of the warming's samples.
-  steadied: List<F64>,
-  salinity_per_degree: List<F64>,
-  // Salinity's terms at every sample of the record. Only those that have a salinity are read.
-  salinity_terms: List<Terms>,
-  temperature_products: Products,
-  // The noise that salinity's terms share with temperature's, in units of salinity.
-  noise_products: Products,
-  // The costs that have been worked out, since salinity's first terms last changed.
-  costs: List<Cost> = [],
-}
-
-// Where only a few samples show a change, their noise could pass for any correction. So each half
-// has a cost that's fixed by the thermometer's variance, and doesn't grow with the record. These
-// keep a chance lag under about 0.3 s and a chance heat_fraction under 0.01. With ordinary noise,
-// they're a thousandth of what a thermocline shows.
-const lag_doubt = 2700.0
-const heat_doubt = 1000.0
-
-fn Model.new(survey: Survey) -> Model {
-  Survey { record, warming, pairs, .. } = survey
-  samples = warming.samples
-  salinity_per_degree = samples.map(i => salinity_slope(record, i))
-
-  var temperature_terms = List.filled(record.size(), [0.0; 4])
-  var salinity_terms = List.filled(record.size(), [0.0; 4])
-  for k, i in samples {
-    temperature_terms[i] = [record.temperature[i], warming.rates[k], 0.0, 0.0]
-    salinity_terms[i] = [record.salinity(i), salinity_per_degree[k] * warming.rates[k], 0.0, 0.0]
-  }
-
-  var temperature_products = [[0.0; 4]; 4], noise_products = [[0.0; 4]; 4]
-  for pair in pairs {
-    add_products(edit temperature_products, pair.temperatures, temperature_terms)
-  }
-
-  // The stored heat can only cancel the noise that's left in the temperatures which drive it.
-  steadied = warming.steadied(record.temperature)
-  for k, i in samples { temperature_terms[i][0] = steadied[k] }
-  for pair in pairs {
-    for k, each in pair.salinities {
-      slope = salinity_slope(record, each.sample)
-      var from_thermometer = noise(pair.salinities, k, temperature_terms)
-      for edit term in from_thermometer { term *= slope }
-      add_product(edit noise_products, noise(pair.salinities, k, salinity_terms), from_thermometer)
-    }
-  }
-
-  variance = warming.noise.sum(noise => noise * noise) / F64(max(samples.size, 1))
-  temperature_products[1][1] += lag_doubt * variance
-  noise_products[0][0] += heat_doubt * variance
-
-  Model {
-    survey,
-    steadied,
-    salinity_per_degree,
-    salinity_terms,
-    temperature_products,
-    noise_products,
-  }
-}
-
-// Returns how much the salinity that's worked out for a sample changes with its temperature.
-fn salinity_slope(record: Record, i: Size) -> F64 {
-  step = 0.001
-  warmer =
-    seawater.salinity(record.conductivity[i], record.temperature[i] + step, record.pressure[i])
-  (warmer - record.salinity(i)) / step
-}
-
-// Adds to each sample's first term whatever the formula misses for this correction.
-fn Model.make_exact_at(edit self, correction: Correction) {
-  @costs.clear()
-  @set_heat_time(correction.heat_time)
-  readings = sensors.correct(@survey, correction)
-  (corrected, factors) = (readings.of(@survey.record), factors_of(correction))
-  for i in @survey.warming.samples {
-    exact = corrected.salinity(i)
-    edit terms = @salinity_terms[i]
-    terms[0] = exact - factors[1] * terms[1] - factors[2] * terms[2] - factors[3] * terms[3]
-  }
-}
-
-fn Model.set_heat_time(edit self, heat_time: F64) {
-  // The wall's response is linear, so its response to the corrected temperature is the sum of those
-  // to the measured one and to what the lag adds. They share one pass, which is most of a fit's
-  // time.
-  Warming { samples, intervals, rates, .. } = @survey.warming
-  var measured = 0.0, per_lag = 0.0
-  follow_wall(intervals, heat_time, (k, step) => {
-    measured = step.next_excess(measured, @steadied[k] - @steadied[k - 1])
-    per_lag = step.next_excess(per_lag, rates[k] - rates[k - 1])
-    edit terms = @salinity_terms[samples[k]]
-    terms[2] = -@salinity_per_degree[k] * measured
-    terms[3] = -@salinity_per_degree[k] * per_lag
-  })
-}
-
-fn Model.cost(edit self, heat_time: F64) -> Cost {
-  if @costs.first_where(cost => cost.heat_time == heat_time) is some(cost) { return cost }
-
-  @set_heat_time(heat_time)
-  var salinity = [[0.0; 4]; 4]
-  for pair in @survey.pairs {
-    add_products(edit salinity, pair.salinities, @salinity_terms)
-  }
-
-  cost = Cost { heat_time, temperature: @temperature_products, salinity, noise: @noise_products }
-  @costs.push(cost)
-  cost
-}
-
-fn add_products(edit products: Products, matches: [Match], terms: [Terms]) {
-  for each in matches {
-    found = differences(each, terms)
-    add_product(edit products, found, found)
-  }
-}
-
-fn add_product(edit products: Products, left: Terms, right: Terms) {
-  for row in 0..4 {
-    for column in 0..4 { products[row][column] += left[row] * right[column] }
-  }
-}
-
-fn differences(at: Match, terms: [Terms]) -> Terms {
-  var found = [0.0; 4]
-  for n in 0..4 { found[n] = at.difference(i => terms[i][n]) }
-  found
-}
-
-// Returns a sample of the noise in a pair's differences, near `matches[k]`. The ocean and the
-// sensors' slowness change them smoothly from one match to the next, and noise doesn't.
-fn noise(matches: [Match], k: Size, terms: [Terms]) -> Terms {
-  // With too few matches to tell, it could all be noise.
-  if matches.size < 3 { return differences(matches[k], terms) }
-
-  // A second difference has six times the variance of the noise in it.
-  middle = k.clamp(1, matches.size - 2)
-  (above, below) =
-    (differences(matches[middle - 1], terms), differences(matches[middle + 1], terms))
-  var found = differences(matches[middle], terms)
-  for n in 0..4 {
-    found[n] = (above[n] - 2.0 * found[n] + below[n]) / 6.0.sqrt()
-  }
-
-  found
-}
-
-// The disagreement as a function of lag and heat_fraction, for one heat_time.
-data Cost { heat_time: F64, temperature: Products, salinity: Products, noise: Products }
-
-// Returns the sum of the squared differences in density that a correction would leave, if it
-// cancelled no noise.
-fn Cost.of(self, correction: Correction) -> F64 {
-  factors = factors_of(correction)
-  cancelled = 2.0 * correction.heat_fraction * @noise_at(correction.lag)
-  density_per_degree.powi(2) * product(factors, @temperature, factors)
-    + density_per_salinity.powi(2) * (product(factors, @salinity, factors) + cancelled)
-}
-
-// The noise is only an estimate, and too low a one would let some of it pass for stored heat.
-const noise_margin = 2.0
-
-// Returns the most that the thermometer's noise may add to the squared differences in salinity.
-fn Cost.noise_at(self, lag: F64) -> F64 {
-  factors = factors_of(Correction { lag })
-  noise_margin * max(product(factors, @noise, factors), 0.0)
-}
-
-// For a fixed lag, the cost is a parabola in heat_fraction.
-fn Cost.best_with_lag(self, lag: F64, max_heat_fraction: F64) -> Correction {
-  (unheated, heat) = ([1.0, lag, 0.0, 0.0], [0.0, 0.0, 1.0, lag])
-  fraction = -(product(unheated, @salinity, heat) + @noise_at(lag)) / product(heat, @salinity, heat)
-
-  // The fraction is NaN if there are no salinities, or the temperature never changed.
-  if not (fraction > 0.0 and max_heat_fraction > 0.0) { return Correction { lag } }
-  Correction { lag, heat_fraction: min(fraction, max_heat_fraction), heat_time: @heat_time }
-}
-
-// Returns what each of the four terms is multiplied by.
-fn factors_of(correction: Correction) -> Terms {
-  [1.0, correction.lag, correction.heat_fraction, correction.heat_fraction * correction.lag]
-}
-
-fn product(left: Terms, products: Products, right: Terms) -> F64 {
-  var sum = 0.0
-  for row in 0..4 {
-    for column in 0..4 { sum += left[row] * products[row][column] * right[column] }
-  }
-
-  sum
 }

@@ -29,7 +29,7 @@ const windows = [shortest_window, 1.0, 2.0, 4.0, 8.0, 16.0, 32.0, 64.0]
 
 // Whether a change in temperature stands well clear of the noise. Salinity is so sensitive to the
 // noise in a rate that half of this ratio would shrink the lag by up to 8%.
-fn is_plain(change: F64, noise: F64) -> Bool { change.abs() >= 40.0 * noise }
+pub fn is_plain(change: F64, noise: F64) -> Bool { change.abs() >= 40.0 * noise }
 
 // A rate is measured over the window just short of the first that shows a plain change. The first
 // itself may only just reach a step, and would spread that to the even water beside it. With no
@@ -73,26 +73,6 @@ pub fn warming(record: Record, flags: [Flags], gaps: Gaps) -> Warming {
 // a window's ends are alike, but a neighbor's window still shows the change.
 fn is_plain_around(k: Size, run: Run, measured: [F64], window: F64, noise: F64) -> Bool {
   measured[max(k - 1, run.start)..min(k + 2, run.end)].any(rate => is_plain(rate * window, noise))
-}
-
-// Returns the temperatures of `samples`, with each step that isn't plain replaced by what the rates
-// give for it. They're free of noise in even water, but may drift, so only their changes are of
-// use.
-pub fn Warming.steadied(self, temperature: [F64]) -> List<F64> {
-  var found = List<F64>(), removed = 0.0
-  for run in @runs {
-    found.push(temperature[@samples[run.start]] - removed)
-    for k in run.start + 1..run.end {
-      step = temperature[@samples[k]] - temperature[@samples[k - 1]]
-      if not is_plain(step, @noise[k]) {
-        removed += step - @intervals[k] * (@rates[k - 1] + @rates[k]) / 2.0
-      }
-
-      found.push(temperature[@samples[k]] - removed)
-    }
-  }
-
-  found
 }
 
 // The noise's variance is measured in blocks of this many samples, and a run needs this many.
