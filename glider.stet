@@ -4,8 +4,9 @@ part src/proofs/glider
 
 import ./src/bins { Bin, Grid, Part }
 import ./src/correction { Correction }
+import ./src/motion { Direction, Phase }
 import ./src/pairs { Disagreement, disagreement }
-import ./src/phases { Direction, Flight, Leg, Phase }
+import ./src/phases { Flight, Leg }
 import ./src/proposals { Proposal, Source }
 import ./src/quality { Assessment, Flags }
 import ./src/record { Record }

@@ -2,7 +2,8 @@
 
 part proofs/bins
 
-import ./phases { Leg, Phase }
+import ./motion { Phase }
+import ./phases { Leg }
 import ./quality { Flags }
 import ./record { Record }
 import ./seawater

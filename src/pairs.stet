@@ -1,7 +1,8 @@
 // Pairs each dive with its neighboring climbs, and measures how much they disagree.
 
 import ./gaps { Gaps }
-import ./phases { Flight, Leg, Phase }
+import ./motion { Phase }
+import ./phases { Flight, Leg }
 import ./quality { Flags }
 import ./record { Record }
 import ./settings { Settings }

@@ -3,22 +3,11 @@
 part proofs/phases
 
 import ./gaps { Gaps }
+import ./motion { Direction, Phase }
 import ./quality { Flags, are_increasing }
 import ./rates { rates }
 import ./settings { Settings }
-
-// What the glider was doing. A stall is any time below the surface that isn't known to be part of a
-// dive or a climb, such as a turn, a hover or a short slip backward.
-pub type Phase = dive | climb | surface | stall
-
-// Which way a profile goes.
-pub table Direction | sign: F64 | phase: Phase {
-  down              | 1.0       | :dive
-  up                | -1.0      | :climb
-}
-
-// Pressure rises on the way down. The claims about a leg's span and speed rest on this.
-claim Direction.down.sign == 1.0 and Direction.up.sign == -1.0
+import ./swings { Swing }
 
 // One dive or climb, from the sample `first` to the sample `last`. It may have stalls inside it.
 pub data Leg { direction: Direction, first: Size, last: Size }
@@ -123,7 +112,7 @@ fn Flight.add_stretch(
   claim @stalls_are_slow(samples, speeds, settings.min_speed)
   claim @keeps_going(samples, time, pressure, gaps, settings.min_speed)
 
-  turned = swings(samples.map(i => pressure[i]), settings.min_span)
+  turned = swings.find(samples.map(i => pressure[i]), settings.min_span)
   whole = begin_after_gaps(turned, time, pressure, samples, speeds, gaps, settings)
   found = cut_at_gaps(whole, time, pressure, samples, gaps, settings.min_speed)
   for n, swing in found {
@@ -132,7 +121,7 @@ fn Flight.add_stretch(
     invariant n == found.size or @is_blank_from(samples[found[n].first])
 
     direction = swing.direction
-    start = swing.start(time, pressure, samples, speeds, gaps, settings)
+    start = start_of(swing, time, pressure, samples, speeds, gaps, settings)
     var moving = List<Size>()
     for k in start..swing.last + 1 {
       invariant are_increasing(moving)
@@ -163,68 +152,21 @@ fn Flight.add_stretch(
   }
 }
 
-// Cuts a series of pressures at each extreme that's followed by a retreat of at least `min_span`.
-// Smaller wiggles, from noise or waves, don't count as turns.
-pub fn swings(pressures: [F64], min_span: F64) -> List<Leg> {
-  claim are_in_order(result), every swing in result { swing.first <= swing.last < pressures.size }
-
-  var swing = first_swing(pressures, min_span) else return []
-  var swings = List<Leg>()
-  for k in swing.last + 1..pressures.size {
-    invariant swing.first <= swing.last < k and are_in_order(swings)
-    invariant every done in swings { done.first <= done.last < swing.first }
-
-    advance = (pressures[k] - pressures[swing.last]) * swing.direction.sign
-    if advance > 0.0 {
-      swing.last = k
-    } else if advance <= -min_span {
-      swings.push(swing)
-      direction: Direction = if swing.direction is :down { :up } else { :down }
-      swing = Leg { direction, first: swing.last + 1, last: k }
-    }
-  }
-
-  swings.push(swing)
-  swings
-}
-
-// Returns the start of the first swing, up to where it has covered `min_span`.
-fn first_swing(pressures: [F64], min_span: F64) -> Leg? {
-  claim if result is some(swing) { swing.first <= swing.last < pressures.size }
-
-  var top = 0, bottom = 0
-  for k, pressure in pressures {
-    if pressure - pressures[top] >= min_span {
-      return Leg { direction: :down, first: top, last: k }
-    }
-
-    if pressures[bottom] - pressure >= min_span {
-      return Leg { direction: :up, first: bottom, last: k }
-    }
-
-    if pressure < pressures[top] { top = k }
-    if pressure > pressures[bottom] { bottom = k }
-  }
-
-  none
-}
-
 // A turn's sample ends a swing. But where the glider turned in a gap, that sample is the first that
 // was seen of the next swing, so this moves it there. The swings' ends are indexes into `samples`.
 fn begin_after_gaps(
-  turned: [Leg],
+  turned: [Swing],
   time: [F64],
   pressure: [F64],
   samples: [Size],
   speeds: [F64],
   gaps: Gaps,
   settings: Settings,
-) -> List<Leg> {
-  proved require are_in_order(turned),
-    every swing in turned { swing.first <= swing.last < samples.size }
-  claim are_in_order(result), every swing in result { swing.first <= swing.last < samples.size }
+) -> List<Swing> {
+  proved require swings.are_in_order(turned, samples.size)
+  claim swings.are_in_order(result, samples.size)
 
-  var found = List<Leg>(), moved: Size? = none
+  var found = List<Swing>(), moved: Size? = none
   for n, swing in turned {
     invariant if moved is some(turn) { n > 0 and turn == turned[n - 1].last }
     invariant n == turned.size or every done in found { done.last < (moved else turned[n].first) }
@@ -233,10 +175,10 @@ fn begin_after_gaps(
     is_next_way = n + 1 < turned.size and -speeds[turn] * swing.direction.sign >= settings.min_speed
     if is_next_way
         and is_just_after_gap(samples[..=turn], time, pressure, gaps, settings.min_span) {
-      if first < turn { found.push(Leg { ..swing, first, last: turn - 1 }) }
+      if first < turn { found.push(Swing { ..swing, first, last: turn - 1 }) }
       moved = turn
     } else {
-      found.push(Leg { ..swing, first })
+      found.push(Swing { ..swing, first })
       moved = none
     }
   }
@@ -262,8 +204,8 @@ fn is_just_after_gap(
 
 // Returns where a swing's profile may begin. If a wiggle just after a gap would leave it too short,
 // that's at the wiggle's extreme, as it is at a record's start.
-fn Leg.start(
-  self,
+fn start_of(
+  swing: Swing,
   time: [F64],
   pressure: [F64],
   samples: [Size],
@@ -271,61 +213,60 @@ fn Leg.start(
   gaps: Gaps,
   settings: Settings,
 ) -> Size {
-  claim result >= @first
+  claim result >= swing.first
 
   moving = List
-    .filled_by(@last + 1 - @first, n => @first + n)
-    .filter(k => speeds[k] * @direction.sign >= settings.min_speed)
-  [first, .., last] = moving else return @first
-  span = (pressure[samples[last]] - pressure[samples[first]]) * @direction.sign
+    .filled_by(swing.last + 1 - swing.first, n => swing.first + n)
+    .filter(k => speeds[k] * swing.direction.sign >= settings.min_speed)
+  [first, .., last] = moving else return swing.first
+  span = (pressure[samples[last]] - pressure[samples[first]]) * swing.direction.sign
   if span >= settings.min_span
       or not is_just_after_gap(samples[..=first], time, pressure, gaps, settings.min_span) {
-    return @first
+    return swing.first
   }
 
-  moving.min_by(k => pressure[samples[k]] * @direction.sign) else panic("two are moving")
+  moving.min_by(k => pressure[samples[k]] * swing.direction.sign) else panic("two are moving")
 }
 
 // Cuts each swing wherever there's a gap in which the glider didn't keep going its way, since it
 // may have turned twice unseen. The swings' ends are indexes into `samples`.
 fn cut_at_gaps(
-  whole: [Leg],
+  whole: [Swing],
   time: [F64],
   pressure: [F64],
   samples: [Size],
   gaps: Gaps,
   min_speed: F64,
-) -> List<Leg> {
-  proved require are_in_order(whole),
-    every swing in whole { swing.first <= swing.last < samples.size }
-  claim are_in_order(result), every piece in result { piece.first <= piece.last < samples.size }
+) -> List<Swing> {
+  proved require swings.are_in_order(whole, samples.size)
+  claim swings.are_in_order(result, samples.size)
   claim every piece in result {
     every k in piece.first + 1..piece.last + 1 {
-      piece.direction.may_step(samples[k - 1], samples[k], time, pressure, gaps, min_speed)
+      may_step(piece.direction, samples[k - 1], samples[k], time, pressure, gaps, min_speed)
     }
   }
 
-  var pieces = List<Leg>()
+  var pieces = List<Swing>()
   for n, swing in whole {
-    invariant are_in_order(pieces)
+    invariant swings.are_in_order(pieces, samples.size)
     invariant every piece in pieces {
       piece.first <= piece.last < (whole.get(n)?.first else samples.size)
     }
 
     var first = swing.first
     for k in swing.first + 1..swing.last + 1 {
-      invariant first < k and are_in_order(pieces)
+      invariant first < k and swings.are_in_order(pieces, samples.size)
 
       (before, after) = (samples[k - 1], samples[k])
       advance = (pressure[after] - pressure[before]) * swing.direction.sign
       kept_going = advance >= min_speed * (time[after] - time[before])
       if kept_going or gaps.are_joined(time, before, after) { continue }
 
-      pieces.push(Leg { ..swing, first, last: k - 1 })
+      pieces.push(Swing { ..swing, first, last: k - 1 })
       first = k
     }
 
-    pieces.push(Leg { ..swing, first })
+    pieces.push(Swing { ..swing, first })
   }
 
   pieces
@@ -458,15 +399,15 @@ spec fn Flight.keeps_going(
     every k in 1..samples.size {
       (before, after) = (samples[k - 1], samples[k])
       if leg.first <= before < after <= leg.last {
-        leg.direction.may_step(before, after, time, pressure, gaps, min_speed)
+        may_step(leg.direction, before, after, time, pressure, gaps, min_speed)
       }
     }
   }
 }
 
 // Whether a leg that goes this way may have these two samples next to each other.
-spec fn Direction.may_step(
-  self,
+spec fn may_step(
+  direction: Direction,
   before: Size,
   after: Size,
   time: [F64],
@@ -476,5 +417,6 @@ spec fn Direction.may_step(
 ) -> Bool {
   max(before, after) < min(time.size, pressure.size)
     and (gaps.has_none_between(time, before, after)
-      or (pressure[after] - pressure[before]) * @sign >= min_speed * (time[after] - time[before]))
+      or (pressure[after] - pressure[before]) * direction.sign
+        >= min_speed * (time[after] - time[before]))
 }

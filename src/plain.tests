@@ -6,7 +6,8 @@ import /glider { Profile, Report }
 import ./bins { Mean }
 import ./correction { Correction }
 import ./missions { Layers, Mission }
-import ./phases { Leg, Phase }
+import ./motion { Phase }
+import ./phases { Leg }
 import ./proposals { Source }
 import ./samples { Samples }
 import ./seawater

@@ -4,8 +4,8 @@
 // all from shallower water or all from deeper, so in a thermocline a sound reading doesn't.
 
 import ./gaps { Gaps }
-import ./phases
 import ./record { Record }
+import ./swings
 
 // One sensor's readings, and by how much one may miss a trend.
 pub data Series { record: Record, values: [F64], samples: [Size], margin: F64 }
@@ -41,8 +41,8 @@ pub fn Series.unexplained(self, suspects: [Size], min_span: F64, gaps: Gaps) -> 
 
 // Returns where the pressure is at a top or a bottom, and is seen on both sides of it.
 fn turns(pressures: [F64], min_span: F64) -> List<Size> {
-  swings = phases.swings(pressures, min_span)
-  ends = swings.first_items(1).map(swing => swing.first) + swings.map(swing => swing.last)
+  found = swings.find(pressures, min_span)
+  ends = found.first_items(1).map(swing => swing.first) + found.map(swing => swing.last)
   ends.filter(k => 0 < k < pressures.size - 1)
 }
 

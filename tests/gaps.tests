@@ -5,7 +5,7 @@ import random
 import /src/missions {
   at, during, is_right, short_dive, true_temperature, usual_mission, usual_record,
 }
-import /src/phases { Direction, Phase }
+import /src/motion { Direction, Phase }
 import /src/quality
 import /src/samples { Samples, counts_of, same_bits, spikes_in }
 import /src/settings { Settings }
