@@ -7,6 +7,7 @@ import ./motion { Direction, Phase }
 import ./quality { Flags, are_increasing }
 import ./rates { rates }
 import ./settings { Settings }
+import ./stretches { Stretch, may_step }
 import ./swings { Swing }
 
 // One dive or climb, from the sample `first` to the sample `last`. It may have stalls inside it.
@@ -112,164 +113,21 @@ fn Flight.add_stretch(
   claim @stalls_are_slow(samples, speeds, settings.min_speed)
   claim @keeps_going(samples, time, pressure, gaps, settings.min_speed)
 
-  turned = swings.find(samples.map(i => pressure[i]), settings.min_span)
-  whole = begin_after_gaps(turned, time, pressure, samples, speeds, gaps, settings)
-  found = cut_at_gaps(whole, time, pressure, samples, gaps, settings.min_speed)
-  for n, swing in found {
-    invariant @is_consistent(pressure, settings.min_span)
-    invariant @stalls_are_slow(samples, speeds, settings.min_speed)
+  Settings { min_speed, min_span, .. } = settings
+  stretch = Stretch { time, pressure, samples, speeds, gaps, min_speed, min_span }
+  found = stretch.profiles()
+  for n, profile in found {
+    invariant @is_consistent(pressure, min_span)
+    invariant @stalls_are_slow(samples, speeds, min_speed)
     invariant n == found.size or @is_blank_from(samples[found[n].first])
 
-    direction = swing.direction
-    start = start_of(swing, time, pressure, samples, speeds, gaps, settings)
-    var moving = List<Size>()
-    for k in start..swing.last + 1 {
-      invariant are_increasing(moving)
-      invariant every j in start..k {
-        moving.has(samples[j]) == (speeds[j] * direction.sign >= settings.min_speed)
-      }
-
-      invariant every i in moving {
-        any j in start..k { samples[j] == i }
-      }
-
-      if speeds[k] * direction.sign >= settings.min_speed { moving.push(samples[k]) }
+    Swing { direction, first, last } = profile
+    for k in first..last + 1 {
+      if stretch.is_moving(k, direction) { @phases[samples[k]] = direction.phase }
     }
 
-    [first, .., last] = moving else continue
-    if (pressure[last] - pressure[first]) * direction.sign < settings.min_span { continue }
-
-    spec before = @phases
-    for m, i in moving {
-      invariant every j in 0..before.size {
-        @phases[j] == if moving[..m].has(j) { direction.phase } else { before[j] }
-      }
-
-      @phases[i] = direction.phase
-    }
-
-    @legs.push(Leg { direction, first, last })
+    @legs.push(Leg { direction, first: samples[first], last: samples[last] })
   }
-}
-
-// A turn's sample ends a swing. But where the glider turned in a gap, that sample is the first that
-// was seen of the next swing, so this moves it there. The swings' ends are indexes into `samples`.
-fn begin_after_gaps(
-  turned: [Swing],
-  time: [F64],
-  pressure: [F64],
-  samples: [Size],
-  speeds: [F64],
-  gaps: Gaps,
-  settings: Settings,
-) -> List<Swing> {
-  proved require swings.are_in_order(turned, samples.size)
-  claim swings.are_in_order(result, samples.size)
-
-  var found = List<Swing>(), moved: Size? = none
-  for n, swing in turned {
-    invariant if moved is some(turn) { n > 0 and turn == turned[n - 1].last }
-    invariant n == turned.size or every done in found { done.last < (moved else turned[n].first) }
-
-    (first, turn) = (moved else swing.first, swing.last)
-    is_next_way = n + 1 < turned.size and -speeds[turn] * swing.direction.sign >= settings.min_speed
-    if is_next_way
-        and is_just_after_gap(samples[..=turn], time, pressure, gaps, settings.min_span) {
-      if first < turn { found.push(Swing { ..swing, first, last: turn - 1 }) }
-      moved = turn
-    } else {
-      found.push(Swing { ..swing, first })
-      moved = none
-    }
-  }
-
-  found
-}
-
-// Whether the glider has made no more than a wiggle between a gap and the last of `samples`.
-fn is_just_after_gap(
-  samples: [Size],
-  time: [F64],
-  pressure: [F64],
-  gaps: Gaps,
-  min_span: F64,
-) -> Bool {
-  for k in reverse 1..samples.size {
-    if (pressure[samples[k]] - pressure[samples[samples.size - 1]]).abs() >= min_span { break }
-    if not gaps.are_joined(time, samples[k - 1], samples[k]) { return true }
-  }
-
-  false
-}
-
-// Returns where a swing's profile may begin. If a wiggle just after a gap would leave it too short,
-// that's at the wiggle's extreme, as it is at a record's start.
-fn start_of(
-  swing: Swing,
-  time: [F64],
-  pressure: [F64],
-  samples: [Size],
-  speeds: [F64],
-  gaps: Gaps,
-  settings: Settings,
-) -> Size {
-  claim result >= swing.first
-
-  moving = List
-    .filled_by(swing.last + 1 - swing.first, n => swing.first + n)
-    .filter(k => speeds[k] * swing.direction.sign >= settings.min_speed)
-  [first, .., last] = moving else return swing.first
-  span = (pressure[samples[last]] - pressure[samples[first]]) * swing.direction.sign
-  if span >= settings.min_span
-      or not is_just_after_gap(samples[..=first], time, pressure, gaps, settings.min_span) {
-    return swing.first
-  }
-
-  moving.min_by(k => pressure[samples[k]] * swing.direction.sign) else panic("two are moving")
-}
-
-// Cuts each swing wherever there's a gap in which the glider didn't keep going its way, since it
-// may have turned twice unseen. The swings' ends are indexes into `samples`.
-fn cut_at_gaps(
-  whole: [Swing],
-  time: [F64],
-  pressure: [F64],
-  samples: [Size],
-  gaps: Gaps,
-  min_speed: F64,
-) -> List<Swing> {
-  proved require swings.are_in_order(whole, samples.size)
-  claim swings.are_in_order(result, samples.size)
-  claim every piece in result {
-    every k in piece.first + 1..piece.last + 1 {
-      may_step(piece.direction, samples[k - 1], samples[k], time, pressure, gaps, min_speed)
-    }
-  }
-
-  var pieces = List<Swing>()
-  for n, swing in whole {
-    invariant swings.are_in_order(pieces, samples.size)
-    invariant every piece in pieces {
-      piece.first <= piece.last < (whole.get(n)?.first else samples.size)
-    }
-
-    var first = swing.first
-    for k in swing.first + 1..swing.last + 1 {
-      invariant first < k and swings.are_in_order(pieces, samples.size)
-
-      (before, after) = (samples[k - 1], samples[k])
-      advance = (pressure[after] - pressure[before]) * swing.direction.sign
-      kept_going = advance >= min_speed * (time[after] - time[before])
-      if kept_going or gaps.are_joined(time, before, after) { continue }
-
-      pieces.push(Swing { ..swing, first, last: k - 1 })
-      first = k
-    }
-
-    pieces.push(Swing { ..swing, first })
-  }
-
-  pieces
 }
 
 // Gives each sample that has no good time or pressure the phase of the last one that has. In a gap
@@ -403,20 +261,4 @@ spec fn Flight.keeps_going(
       }
     }
   }
-}
-
-// Whether a leg that goes this way may have these two samples next to each other.
-spec fn may_step(
-  direction: Direction,
-  before: Size,
-  after: Size,
-  time: [F64],
-  pressure: [F64],
-  gaps: Gaps,
-  min_speed: F64,
-) -> Bool {
-  max(before, after) < min(time.size, pressure.size)
-    and (gaps.has_none_between(time, before, after)
-      or (pressure[after] - pressure[before]) * direction.sign
-        >= min_speed * (time[after] - time[before]))
 }
