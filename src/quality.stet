@@ -1,9 +1,12 @@
 // Decides which readings can be trusted.
 
 import ./gaps { Gaps }
+import ./jumps { have_no_jump, is_jump }
 import ./record { Record }
+import ./series { Series, Tolerance }
 import ./settings { Settings }
-import ./turns { Series }
+import ./spikes
+import ./turns
 
 // What's wrong with a reading, if anything. `missing` is NaN or infinite, and only a time can be
 // `out_of_order`.
@@ -153,28 +156,39 @@ pub fn assess(record: Record, settings: Settings) -> Assessment {
 
   for i in out_of_order(record.time, located(flags)) { flags[i].time = :out_of_order }
 
-  time = record.time
   time_gaps = Gaps.new(record.size(), settings.max_gap)
-  for i in judge_pressure(record, located(flags), time_gaps) { flags[i].pressure = :spike }
+  var pressures = Series {
+    record,
+    values: record.pressure,
+    samples: located(flags),
+    gaps: time_gaps,
+  }
 
-  gaps = with_jumps(time, record.pressure, located(flags), pressure_limits.jump, time_gaps)
+  for i in judge(pressures, pressure_limits) { flags[i].pressure = :spike }
+
+  pressures.samples = located(flags)
+  gaps = jumps.as_gaps(pressures, pressure_limits.jump)
   prove has_no_pressure_jump(record, flags, gaps)
 
-  (temperatures, min_span) = (with_temperature(flags), settings.min_span)
-  temperature_limits = Limits.new(settings.temperature_spike, settings.max_warming)
-  for i in judge(record, record.temperature, temperatures, temperature_limits, min_span, gaps) {
-    flags[i].temperature = :spike
+  Settings { temperature_spike, conductivity_spike, max_warming, min_span, .. } = settings
+  var temperatures = Series {
+    record,
+    values: record.temperature,
+    samples: with_temperature(flags),
+    gaps,
   }
+
+  temperature_limits = Limits.new(temperature_spike, max_warming, min_span)
+  for i in judge(temperatures, temperature_limits) { flags[i].temperature = :spike }
 
   // Nothing is worked out from a change in conductivity, so a jump that's left there is no gap.
-  conductivities = select(flags, f => f.is_located() and f.conductivity is :good)
-  conductivity_limits = Limits.new(settings.conductivity_spike, settings.max_warming / 10.0)
-  for i in judge(record, record.conductivity, conductivities, conductivity_limits, min_span, gaps) {
-    flags[i].conductivity = :spike
-  }
+  in_range = select(flags, f => f.is_located() and f.conductivity is :good)
+  conductivities = Series { record, values: record.conductivity, samples: in_range, gaps }
+  conductivity_limits = Limits.new(conductivity_spike, max_warming / 10.0, min_span)
+  for i in judge(conductivities, conductivity_limits) { flags[i].conductivity = :spike }
 
-  usable = with_temperature(flags)
-  temperature_gaps = with_jumps(time, record.temperature, usable, temperature_limits.jump, gaps)
+  temperatures.samples = with_temperature(flags)
+  temperature_gaps = jumps.as_gaps(temperatures, temperature_limits.jump)
   Assessment { flags, pressure_gaps: gaps, temperature_gaps }
 }
 
@@ -254,188 +268,26 @@ fn out_of_order(time: [F64], samples: [Size]) -> List<Size> {
   dropped
 }
 
-// How far a reading may be from a neighbor.
-data Tolerance { margin: F64, per_second: F64 = 0.0 }
-
-fn Tolerance.over(self, seconds: F64) -> F64 { @margin + @per_second * seconds }
-
 // How far one sensor's reading may stand clear of its neighbors, and may be from the one before.
-data Limits { spike: Tolerance, jump: Tolerance }
+// If there's a `turn_span`, a turn of that many dbar may explain what looks like a spike.
+data Limits { spike: Tolerance, jump: Tolerance, turn_span: F64? = none }
 
-fn Limits.new(margin: F64, max_rate: F64) -> Limits {
-  Limits { spike: Tolerance { margin }, jump: Tolerance { margin, per_second: max_rate } }
+// The limits for a sensor that measures the water, and so is fooled by a turn in the thermocline.
+fn Limits.new(margin: F64, max_rate: F64, min_span: F64) -> Limits {
+  jump = Tolerance { margin, per_second: max_rate }
+  Limits { spike: Tolerance { margin }, jump, turn_span: min_span }
 }
 
-// Returns the samples whose pressures are spikes, or are in bursts among the rest.
-fn judge_pressure(record: Record, samples: [Size], gaps: Gaps) -> List<Size> {
-  claim every i in result { samples.has(i) }
+// Returns the samples whose values are spikes, or are in bursts among the rest.
+fn judge(series: Series, limits: Limits) -> List<Size> {
+  claim every i in result { series.samples.has(i) }
 
-  found = spikes(record.time, record.pressure, samples, pressure_limits.spike, gaps)
-  found + bursts(record.time, record.pressure, without(samples, found), pressure_limits.jump, gaps)
-}
-
-// The same for temperature or conductivity, where a turn may explain what looks like a spike.
-fn judge(
-  record: Record,
-  values: [F64],
-  samples: [Size],
-  limits: Limits,
-  min_span: F64,
-  gaps: Gaps,
-) -> List<Size> {
-  claim every i in result { samples.has(i) }
-
-  suspects = spikes(record.time, values, samples, limits.spike, gaps)
-  series = Series { record, values, samples, margin: limits.spike.margin }
-  found = series.unexplained(suspects, min_span, gaps)
-  found + bursts(record.time, values, without(samples, found), limits.jump, gaps)
-}
-
-fn without(samples: [Size], unwanted: [Size]) -> List<Size> {
-  set = Set.of(unwanted)
-  samples.filter(i => not set.has(i))
-}
-
-// Returns the samples whose values are spikes.
-fn spikes(
-  time: [F64],
-  values: [F64],
-  samples: [Size],
-  tolerance: Tolerance,
-  gaps: Gaps,
-) -> List<Size> {
-  claim every i in result { samples.has(i) }
-
-  var found = List<Size>(), rest = List<Size>()
-  for k, i in samples {
-    if stands_out(time, values, samples, k, tolerance, gaps) { found.push(i) } else { rest.push(i) }
+  var found = spikes.find(series, limits.spike)
+  if limits.turn_span is some(span) {
+    found = turns.unexplained(series, found, limits.spike.margin, span)
   }
 
-  for run in gaps.runs(time, rest) {
-    found.append(wild_ends(time, values, run.of(rest), tolerance))
-  }
-
-  found
-}
-
-// Whether samples[k] is far above most of its neighbors, or far below. That catches up to two bad
-// readings in a row, and passes a step of any size, such as the edge of the warm water.
-fn stands_out(
-  time: [F64],
-  values: [F64],
-  samples: [Size],
-  k: Size,
-  tolerance: Tolerance,
-  gaps: Gaps,
-) -> Bool {
-  i = samples[k]
-  var reach = 0, above = 0, below = 0
-  while reach < min(2, min(k, samples.size - 1 - k)) {
-    sides = [samples[k - reach - 1], samples[k + reach + 1]]
-    if not (gaps.are_joined(time, sides[0], i) and gaps.are_joined(time, i, sides[1])) { break }
-
-    for j in sides {
-      allowed = tolerance.over((time[j] - time[i]).abs())
-      above += Int(values[i] - values[j] > allowed)
-      below += Int(values[j] - values[i] > allowed)
-    }
-
-    reach += 1
-  }
-
-  max(above, below) > reach
-}
-
-// The two readings at each end of a run with no gap have too few neighbors to stand out. So this
-// judges each by the next two good ones further in, and allows for twice the slope between those.
-fn wild_ends(time: [F64], values: [F64], run: [Size], tolerance: Tolerance) -> List<Size> {
-  claim every i in result { run.has(i) }
-
-  var found = List<Size>()
-  if run.size < 4 { return found }
-
-  for (end, inward) in [(0, 1), (run.size - 1, -1)] {
-    var near = run[end + 2 * inward], far = run[end + 3 * inward]
-    for i in [run[end + inward], run[end]] {
-      slope = ((values[far] - values[near]) / (time[far] - time[near])).abs()
-      seconds = (time[near] - time[i]).abs()
-      if (values[i] - values[near]).abs() > tolerance.over(seconds) + 2.0 * slope * seconds {
-        found.push(i)
-      } else {
-        (near, far) = (i, near)
-      }
-    }
-  }
-
-  found
-}
-
-// Returns each k for which there's a jump from samples[k - 1] to samples[k], in order.
-fn jumps(
-  time: [F64],
-  values: [F64],
-  samples: [Size],
-  tolerance: Tolerance,
-  gaps: Gaps,
-) -> List<Size> {
-  claim every k in result { 1 <= k < samples.size }
-  claim every k in 1..samples.size {
-    (before, after) = (samples[k - 1], samples[k])
-    result.has(k)
-      == is_jump(time, values, before, after, tolerance.margin, tolerance.per_second, gaps)
-  }
-
-  var found = List<Size>()
-  for k in 1..samples.size {
-    (before, after) = (samples[k - 1], samples[k])
-    is_sudden = (values[after] - values[before]).abs() > tolerance.over(time[after] - time[before])
-    if is_sudden and gaps.are_joined(time, before, after) { found.push(k) }
-  }
-
-  found
-}
-
-// Returns the samples that lie between a jump and the next, where that soon goes the other way.
-fn bursts(
-  time: [F64],
-  values: [F64],
-  samples: [Size],
-  tolerance: Tolerance,
-  gaps: Gaps,
-) -> List<Size> {
-  claim every i in result { samples.has(i) }
-
-  // `waiting` is the jump before, unless that's used up.
-  var found = List<Size>(), waiting: Size? = none, was_rise = false
-  for k in jumps(time, values, samples, tolerance, gaps) {
-    is_rise = values[samples[k]] > values[samples[k - 1]]
-    if waiting is some(start)
-        and is_rise != was_rise
-        and time[samples[k]] - time[samples[start - 1]] <= gaps.max_gap {
-      found.extend(samples[start..k])
-      waiting = none
-    } else {
-      (waiting, was_rise) = (k, is_rise)
-    }
-  }
-
-  found
-}
-
-// Returns `gaps`, and one more at each jump among `samples`. Once the bursts are flagged, those are
-// the jumps that weren't used up, and any from the good reading before a burst to the one after it.
-fn with_jumps(
-  time: [F64],
-  values: [F64],
-  samples: [Size],
-  tolerance: Tolerance,
-  gaps: Gaps,
-) -> Gaps {
-  proved require are_increasing(samples)
-  claim have_no_jump(time, values, samples, tolerance.margin, tolerance.per_second, result)
-  claim result.includes(gaps)
-
-  gaps.and_before(jumps(time, values, samples, tolerance, gaps).map(k => samples[k]))
+  found + jumps.bursts(series.without(found), limits.jump)
 }
 
 spec fn has_no_pressure_jump(record: Record, flags: [Flags], gaps: Gaps) -> Bool {
@@ -447,31 +299,4 @@ spec fn has_no_pressure_jump(record: Record, flags: [Flags], gaps: Gaps) -> Bool
       not (are_neighbors and is_jump(record.time, record.pressure, before, after, 5.0, 0.5, gaps))
     }
   }
-}
-
-spec fn have_no_jump(
-  time: [F64],
-  values: [F64],
-  samples: [Size],
-  margin: F64,
-  per_second: F64,
-  gaps: Gaps,
-) -> Bool {
-  every k in 1..samples.size {
-    not is_jump(time, values, samples[k - 1], samples[k], margin, per_second, gaps)
-  }
-}
-
-spec fn is_jump(
-  time: [F64],
-  values: [F64],
-  before: Size,
-  after: Size,
-  margin: F64,
-  per_second: F64,
-  gaps: Gaps,
-) -> Bool {
-  max(before, after) < values.size
-    and gaps.has_none_between(time, before, after)
-    and (values[after] - values[before]).abs() > margin + per_second * (time[after] - time[before])
 }
