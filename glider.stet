@@ -2,13 +2,14 @@
 
 part src/proofs/glider
 
+import ./src/assessment { Assessment }
 import ./src/bins { Bin, Grid, Part }
 import ./src/correction { Correction }
 import ./src/motion { Direction, Phase }
 import ./src/pairs { Disagreement, disagreement }
 import ./src/phases { Flight, Leg }
 import ./src/proposals { Proposal, Source }
-import ./src/quality { Assessment, Flags }
+import ./src/quality { Flags }
 import ./src/record { Record }
 import ./src/seawater
 import ./src/sensors
@@ -97,7 +98,7 @@ export fn clean(
   // functions' claims hold of the report.
   claim if succeeds {
     given = Record { time, pressure, temperature: old temperature, conductivity: old conductivity }
-    assessed = quality.assess(given, settings)
+    assessed = assessment.assess(given, settings)
     flown = phases.split(time, pressure, assessed.flags, assessed.pressure_gaps, settings)
     quality.have_same_qualities(result.flags, assessed.flags)
       and result.phases == flown.phases
@@ -173,7 +174,7 @@ export fn clean(
   // No pair counts unless it's compared over min_span.
   claim if succeeds {
     given = Record { time, pressure, temperature: old temperature, conductivity: old conductivity }
-    assessed = quality.assess(given, settings)
+    assessed = assessment.assess(given, settings)
     flown = phases.split(time, pressure, assessed.flags, assessed.pressure_gaps, settings)
     found = pairs.find(given, assessed.flags, assessed.temperature_gaps, flown, settings)
     result.counted_pairs <= found.count(pair => pair.covers(settings.min_span, pressure))
@@ -186,7 +187,7 @@ export fn clean(
     if result.applied.is_nothing() {
       quality.are_uncorrected(result.flags)
     } else {
-      Assessment { flags, temperature_gaps, .. } = quality.assess(given, settings)
+      Assessment { flags, temperature_gaps, .. } = assessment.assess(given, settings)
       surveyed = Survey.new(given, settings)
       expected = sensors.correct(surveyed, result.applied)
       identical(surveyed.record, given)
@@ -219,7 +220,7 @@ export fn clean(
     given = Record { time, pressure, temperature: old temperature, conductivity: old conductivity }
     places = Survey.new(given, settings).pairs
     flown = Flight { phases: result.phases, legs: result.profiles.map(profile => profile.leg()) }
-    gaps = quality.assess(given, settings).temperature_gaps
+    gaps = assessment.assess(given, settings).temperature_gaps
     result.pair_count == places.size
       and identical(gaps.max_gap, settings.max_gap)
       and every pair in places { pair.is_fair(given, result.flags, gaps, flown, settings) }

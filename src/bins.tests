@@ -1,3 +1,4 @@
+import ./assessment
 import ./settings { Settings }
 
 const nan = F64.nan()
@@ -15,7 +16,7 @@ fn dive_bins(
   labels = List.filled_by(time.size, i => if stalls.has(i) { Phase.stall } else { Phase.dive })
   leg = Leg { direction: :down, first: 0, last: time.size - 1 }
   grid = Grid { bin_size: 2.0, gravity: seawater.surface_gravity(45.0) }
-  fill(record, quality.assess(record, Settings {}).flags, labels, leg, grid, smoothing)
+  fill(record, assessment.assess(record, Settings {}).flags, labels, leg, grid, smoothing)
 }
 
 test "a bin holds the mean of its readings, and those between stay empty" {

@@ -1,10 +1,11 @@
 // Gathers all that's decided from the readings as they were measured. Every correction is then
 // fitted, tried and judged against the same survey.
 
+import ./assessment { Assessment }
 import ./gaps { Gaps }
 import ./pairs { Disagreement, Pair, disagreement }
 import ./phases { Flight }
-import ./quality { Assessment, Flags }
+import ./quality { Flags }
 import ./record { Record }
 import ./settings { Settings }
 import ./thermometer { Warming }
@@ -31,7 +32,7 @@ pub type Survey {
   }
 
 pub fn Survey.new(record: Record, settings: Settings) -> Survey {
-  Assessment { flags, pressure_gaps, temperature_gaps } = take quality.assess(record, settings)
+  Assessment { flags, pressure_gaps, temperature_gaps } = take assessment.assess(record, settings)
   flight = phases.split(record.time, record.pressure, flags, pressure_gaps, settings)
   var paired = pairs.find(record, flags, temperature_gaps, flight, settings)
   counted_pairs = paired.count(pair => pair.counts(record.pressure, settings.min_span))
