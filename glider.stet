@@ -77,33 +77,19 @@ export fn clean(
   edit conductivity: [F64],
   settings: Settings,
 ) -> Report fails Problem {
-  // Every sample has exactly one label.
-  claim if succeeds { result.phases.size == time.size }
-
-  // The profiles are in order, and each goes its way and has only its own label and stalls in it.
-  // Each located dive or climb is in one.
-  claim if succeeds {
-    legs = result.profiles.map(profile => profile.leg())
-    phases.legs_match_labels(legs, result.phases, pressure, result.flags, settings.min_span)
+  // The record as it came in, and what's decided from it.
+  spec given = Record {
+    time,
+    pressure,
+    temperature: old temperature,
+    conductivity: old conductivity,
   }
 
-  // The located samples at the surface are exactly the shallow ones. A sample that isn't located is
-  // a stall, or follows the one before it.
-  claim if succeeds {
-    phases.surface_is_labeled(result.phases, pressure, result.flags, settings.surface_pressure)
-      and phases.unlocated_follow(result.phases, result.flags)
-  }
+  spec assessed = assessment.assess(given, settings)
+  spec flown = phases.split(time, pressure, assessed.flags, assessed.pressure_gaps, settings)
+  spec surveyed = Survey.new(given, settings)
 
-  // The flags, labels and profiles are what `assess` and `split` give for these settings, so those
-  // functions' claims hold of the report.
-  claim if succeeds {
-    given = Record { time, pressure, temperature: old temperature, conductivity: old conductivity }
-    assessed = assessment.assess(given, settings)
-    flown = phases.split(time, pressure, assessed.flags, assessed.pressure_gaps, settings)
-    quality.have_same_qualities(result.flags, assessed.flags)
-      and result.phases == flown.phases
-      and result.profiles.map(profile => profile.leg()) == flown.legs
-  }
+  // --- The call ---
 
   // A call is refused only for its sizes or its settings, and then nothing changes.
   claim succeeds
@@ -115,13 +101,95 @@ export fn clean(
     identical(temperature, old temperature) and identical(conductivity, old conductivity)
   }
 
-  // The readings change only if the pairs then disagree less, and the report says which happened.
+  // --- Flags, labels and profiles ---
+
+  // They're what `assess` and `split` give for these settings, so those functions' claims hold of
+  // the report.
   claim if succeeds {
-    if result.applied.is_nothing() {
-      identical(temperature, old temperature) and identical(conductivity, old conductivity)
-    } else {
-      result.after.overall < result.before.overall
-    }
+    quality.have_same_qualities(result.flags, assessed.flags)
+      and result.phases == flown.phases
+      and result.legs() == flown.legs
+  }
+
+  // A reading is flagged as missing or out of range exactly if it is.
+  claim if succeeds { quality.are_true_of(result.flags, given) }
+
+  // Every sample has exactly one label.
+  claim if succeeds { result.phases.size == time.size }
+
+  // The profiles are in order, and each goes its way and has only its own label and stalls in it.
+  // Each located dive or climb is in one.
+  claim if succeeds {
+    phases.legs_match_labels(
+      result.legs(),
+      result.phases,
+      pressure,
+      result.flags,
+      settings.min_span,
+    )
+  }
+
+  // The located samples at the surface are exactly the shallow ones. A sample that isn't located is
+  // a stall, or follows the one before it.
+  claim if succeeds {
+    phases.surface_is_labeled(result.phases, pressure, result.flags, settings.surface_pressure)
+      and phases.unlocated_follow(result.phases, result.flags)
+  }
+
+  // --- Pairs ---
+
+  // The report has the true disagreements of the arrays that came in and went out, at the same
+  // places.
+  claim if succeeds {
+    cleaned = Record { time, pressure, temperature, conductivity }
+    identical(result.before, disagreement(given, surveyed.pairs))
+      and identical(result.after, disagreement(cleaned, surveyed.pairs))
+  }
+
+  // Those places are in neighboring profiles that go opposite ways, and none is in a gap.
+  claim if succeeds {
+    reported = Flight { phases: result.phases, legs: result.legs() }
+    gaps = assessed.temperature_gaps
+    result.pair_count == surveyed.pairs.size
+      and identical(gaps.max_gap, settings.max_gap)
+      and every pair in surveyed.pairs {
+        pair.is_fair(given, result.flags, gaps, reported, settings)
+      }
+  }
+
+  // No pair counts unless it's compared over min_span.
+  claim if succeeds {
+    found = pairs.find(given, assessed.flags, assessed.temperature_gaps, flown, settings)
+    result.counted_pairs <= found.count(pair => pair.covers(settings.min_span, pressure))
+  }
+
+  // lag_error is that of the readings that came in, and of the pairs that are compared. With under
+  // two of those, it's infinite.
+  claim if succeeds {
+    identical(result.lag_error, spread.lag_error(surveyed))
+      and (result.pair_count >= 2 or result.lag_error == F64.infinity())
+  }
+
+  // --- Choosing a correction ---
+
+  // The first rule that fits decides what's proposed.
+  claim if succeeds { result.is_proposed_by_the_rules(settings) }
+
+  // What's applied is none of the proposal, one half of it or all of it.
+  claim if succeeds { result.applied.is_part_of(result.proposed) }
+
+  // Only an estimate is split. Any other proposal is applied whole, if it removes min_improvement.
+  claim if succeeds and result.source is not :estimated {
+    result.applied == Correction {}
+      or (identical(result.applied, result.proposed)
+        and trials.removes(result.before.overall, result.after.overall, settings.min_improvement))
+  }
+
+  // No proposal is turned down if it would remove that much.
+  claim if succeeds and result.applied.is_nothing() and not result.proposed.is_nothing() {
+    readings = sensors.correct(surveyed, result.proposed)
+    tried = disagreement(readings.of(given), surveyed.pairs)
+    not trials.removes(result.before.overall, tried.overall, settings.min_improvement)
   }
 
   // With too few pairs that count, readings change by exactly the known correction or not at all.
@@ -139,91 +207,50 @@ export fn clean(
         and result.lag_error <= settings.max_lag_error)
   }
 
-  // The first rule that fits decides what's proposed.
-  claim if succeeds { result.is_proposed_by_the_rules(settings) }
-
-  // Only an estimate is split. Any other proposal is applied whole, if it removes min_improvement.
-  claim if succeeds and result.source is not :estimated {
-    result.applied == Correction {}
-      or (identical(result.applied, result.proposed)
-        and trials.removes(result.before.overall, result.after.overall, settings.min_improvement))
-  }
-
-  // No proposal is turned down if it would remove that much.
-  claim if succeeds and result.applied.is_nothing() and not result.proposed.is_nothing() {
-    given = Record { time, pressure, temperature: old temperature, conductivity: old conductivity }
-    surveyed = Survey.new(given, settings)
-    readings = sensors.correct(surveyed, result.proposed)
-    tried = disagreement(readings.of(given), surveyed.pairs)
-    not trials.removes(result.before.overall, tried.overall, settings.min_improvement)
-  }
-
-  // lag_error is that of the readings that came in, and of the pairs that are compared. With under
-  // two of those, it's infinite.
-  claim if succeeds {
-    given = Record { time, pressure, temperature: old temperature, conductivity: old conductivity }
-    identical(result.lag_error, spread.lag_error(Survey.new(given, settings)))
-      and (result.pair_count >= 2 or result.lag_error == F64.infinity())
-  }
-
   // What's applied can be passed as `known`, so long as the fit kept to its limits.
   claim if succeeds and settings.allow(result.proposed) {
     Settings { ..settings, known: result.applied }.are_in_range()
   }
 
-  // No pair counts unless it's compared over min_span.
+  // --- What goes out ---
+
+  // The readings change only if the pairs then disagree less, and the report says which happened.
   claim if succeeds {
-    given = Record { time, pressure, temperature: old temperature, conductivity: old conductivity }
-    assessed = assessment.assess(given, settings)
-    flown = phases.split(time, pressure, assessed.flags, assessed.pressure_gaps, settings)
-    found = pairs.find(given, assessed.flags, assessed.temperature_gaps, flown, settings)
-    result.counted_pairs <= found.count(pair => pair.covers(settings.min_span, pressure))
+    if result.applied.is_nothing() {
+      identical(temperature, old temperature) and identical(conductivity, old conductivity)
+    } else {
+      result.after.overall < result.before.overall
+    }
   }
 
   // The readings and flags that go out are exactly what `applied` makes of those that came in, with
   // the gaps that `assess` finds.
   claim if succeeds {
-    given = Record { time, pressure, temperature: old temperature, conductivity: old conductivity }
     if result.applied.is_nothing() {
       quality.are_uncorrected(result.flags)
     } else {
-      Assessment { flags, temperature_gaps, .. } = assessment.assess(given, settings)
-      surveyed = Survey.new(given, settings)
       expected = sensors.correct(surveyed, result.applied)
-      identical(surveyed.record, given)
-        and surveyed.flags == flags
-        and identical(surveyed.temperature_gaps, temperature_gaps)
-        and identical(surveyed.warming, thermometer.warming(given, flags, temperature_gaps))
-        and identical(temperature, expected.temperature)
+      identical(temperature, expected.temperature)
         and identical(conductivity, expected.conductivity)
         and result.flags == expected.flags
     }
   }
 
-  // What's applied is none of the proposal, one half of it or all of it.
-  claim if succeeds { result.applied.is_part_of(result.proposed) }
-
-  // The report has the true disagreements of the arrays that came in and went out, at the same
-  // places.
+  // The survey that they're corrected by has those readings, flags and gaps, and their warming.
   claim if succeeds {
-    given = Record { time, pressure, temperature: old temperature, conductivity: old conductivity }
-    places = Survey.new(given, settings).pairs
-    identical(result.before, disagreement(given, places))
-      and identical(
-        result.after,
-        disagreement(Record { time, pressure, temperature, conductivity }, places),
-      )
+    Assessment { flags, temperature_gaps, .. } = assessed
+    identical(surveyed.record, given)
+      and surveyed.flags == flags
+      and identical(surveyed.temperature_gaps, temperature_gaps)
+      and identical(surveyed.warming, thermometer.warming(given, flags, temperature_gaps))
   }
 
-  // Those places are in neighboring profiles that go opposite ways, and none is in a gap.
+  // A reading changes only if it's flagged as corrected. Then it was usable, and is still possible.
   claim if succeeds {
-    given = Record { time, pressure, temperature: old temperature, conductivity: old conductivity }
-    places = Survey.new(given, settings).pairs
-    flown = Flight { phases: result.phases, legs: result.profiles.map(profile => profile.leg()) }
-    gaps = assessment.assess(given, settings).temperature_gaps
-    result.pair_count == places.size
-      and identical(gaps.max_gap, settings.max_gap)
-      and every pair in places { pair.is_fair(given, result.flags, gaps, flown, settings) }
+    result.flags.size == time.size and every i, flag in result.flags {
+      flag.explains_temperature(given.temperature[i], temperature[i])
+        and flag.explains_conductivity(given.conductivity[i], conductivity[i])
+    }
   }
 
   // Each bin has the count of exactly the usable readings that went out, of its profile and at its
@@ -232,21 +259,6 @@ export fn clean(
     cleaned = Record { time, pressure, temperature, conductivity }
     every profile in result.profiles {
       profile.is_binned_from(cleaned, result.flags, result.phases, settings)
-    }
-  }
-
-  // A reading is flagged as missing or out of range exactly if it is.
-  claim if succeeds {
-    every i, flag in result.flags {
-      flag.is_true_of(time[i], pressure[i], (old temperature)[i], (old conductivity)[i])
-    }
-  }
-
-  // A reading changes only if it's flagged as corrected. Then it was usable, and is still possible.
-  claim if succeeds {
-    result.flags.size == time.size and every i, flag in result.flags {
-      flag.explains_temperature((old temperature)[i], temperature[i])
-        and flag.explains_conductivity((old conductivity)[i], conductivity[i])
     }
   }
 
@@ -318,6 +330,8 @@ spec fn Report.is_proposed_by_the_rules(self, settings: Settings) -> Bool {
     @source is :nothing and @proposed == Correction {}
   }
 }
+
+spec fn Report.legs(self) -> [Leg] { @profiles.map(profile => profile.leg()) }
 
 spec fn Profile.leg(self) -> Leg { Leg { direction: @direction, first: @first, last: @last } }
 

@@ -122,7 +122,19 @@ fn Flight.add_stretch(
     invariant n == found.size or @is_blank_from(samples[found[n].first])
 
     Swing { direction, first, last } = profile
+    spec before = @phases
     for k in first..last + 1 {
+      invariant @phases.size == before.size
+      invariant every j in first..k {
+        @phases[samples[j]]
+          == if speeds[j] * direction.sign >= min_speed { direction.phase } else { Phase.stall }
+      }
+
+      invariant every i in 0..before.size {
+        @phases[i] == before[i]
+          or (@phases[i] == direction.phase and any j in first..k { samples[j] == i })
+      }
+
       if stretch.is_moving(k, direction) { @phases[samples[k]] = direction.phase }
     }
 

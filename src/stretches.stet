@@ -2,6 +2,7 @@
 
 import ./gaps { Gaps }
 import ./motion { Direction }
+import ./quality
 import ./swings { Swing }
 
 // The located samples from one surfacing or pause to the next. Each `k` here, and each end of a
@@ -24,6 +25,9 @@ pub fn Stretch.profiles(self) -> List<Swing> {
   pieces = @cut_at_gaps(swings.find(@samples.map(i => @pressure[i]), @min_span))
   var found = List<Swing>()
   for n, piece in pieces {
+    invariant swings.are_in_order(found, if n == 0 { 0 } else { pieces[n - 1].last + 1 })
+    invariant every profile in found { @is_profile(profile) }
+
     has_spare = n > 0 and (found.last()?.last) != piece.first - 1
     if @profile_in(piece, has_spare) is some(profile) { found.push(profile) }
   }
@@ -64,12 +68,24 @@ fn Stretch.cut_at_gaps(self, whole: [Swing]) -> List<Swing> {
 // places. If the glider turned in the gap, the sample that looks like the turn is the first that
 // was seen of this swing. And if a wiggle leaves the profile too short, it begins at the extreme.
 fn Stretch.profile_in(self, swing: Swing, has_spare: Bool) -> Swing? {
+  proved require @is_unbroken(swing)
+  claim if result is some(profile) {
+    @is_profile(profile)
+      and profile.first >= swing.first - Int(has_spare)
+      and profile.last <= swing.last
+  }
+
   direction = swing.direction
   has_turned_in_gap =
     has_spare and @carries_on(swing.first, direction) and @is_just_after_gap(swing.first - 1)
 
   var moving = List<Size>()
   for k in swing.first - Int(has_turned_in_gap)..swing.last + 1 {
+    invariant quality.are_increasing(moving)
+    invariant every j in moving {
+      swing.first - Int(has_turned_in_gap) <= j < min(k, @speeds.size) and @is_moving(j, direction)
+    }
+
     if @is_moving(k, direction) { moving.push(k) }
   }
 
