@@ -27,8 +27,12 @@ pub data Match { sample: Size, above: Size, below: Size, weight: F64 }
 
 // Returns the sample's value less the other profile's, at the sample's pressure.
 pub fn Match.difference(self, value: fn(Size) -> F64) -> F64 {
-  above = value(@above)
-  value(@sample) - (above + @weight * (value(@below) - above))
+  @difference_of(value(@sample), value(@above), value(@below))
+}
+
+// The same, given the values at its three samples.
+pub fn Match.difference_of(self, own: F64, above: F64, below: F64) -> F64 {
+  own - (above + @weight * (below - above))
 }
 
 // The leg `earlier` and the one after it. Where they're compared depends only on time, pressure,

@@ -72,7 +72,9 @@ pub fn warming(record: Record, flags: [Flags], gaps: Gaps) -> Warming {
 // Whether the window shows a plain change at `k`, or at a neighbor in its run. Around a sharp turn,
 // a window's ends are alike, but a neighbor's window still shows the change.
 fn is_plain_around(k: Size, run: Run, measured: [F64], window: F64, noise: F64) -> Bool {
-  measured[max(k - 1, run.start)..min(k + 2, run.end)].any(rate => is_plain(rate * window, noise))
+  is_plain(measured[k] * window, noise)
+    or (k > run.start and is_plain(measured[k - 1] * window, noise))
+    or (k + 1 < run.end and is_plain(measured[k + 1] * window, noise))
 }
 
 // The noise's variance is measured in blocks of this many samples, and a run needs this many.

@@ -22,8 +22,9 @@ pub fn factors_of(correction: Correction) -> Terms {
 
 // Returns the terms of the difference at a match, given each sample's.
 pub fn differences(at: Match, terms: fn(Size) -> Terms) -> Terms {
+  (own, above, below) = (terms(at.sample), terms(at.above), terms(at.below))
   var found = [0.0; 4]
-  for n in 0..4 { found[n] = at.difference(i => terms(i)[n]) }
+  for n in 0..4 { found[n] = at.difference_of(own[n], above[n], below[n]) }
   found
 }
 
