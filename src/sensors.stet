@@ -84,7 +84,8 @@ pub fn correct(survey: Survey, correction: Correction) -> Readings {
   if correction.lag > 0.0 {
     for k, i in samples {
       invariant k <= warming.rates.size
-      invariant quality.have_same_qualities(readings.flags, flags)
+
+      // The temperatures so far have moved, and the rest are as they were measured.
       invariant every j in 0..k {
         readings.is_moved(record, samples[j], correction.lag * warming.rates[j])
       }

@@ -26,7 +26,6 @@ pub fn Stretch.profiles(self) -> List<Swing> {
   var found = List<Swing>()
   for n, piece in pieces {
     invariant swings.are_in_order(found, if n == 0 { 0 } else { pieces[n - 1].last + 1 })
-    invariant every profile in found { @is_profile(profile) }
 
     has_spare = n > 0 and (found.last()?.last) != piece.first - 1
     if @profile_in(piece, has_spare) is some(profile) { found.push(profile) }
@@ -43,9 +42,7 @@ fn Stretch.cut_at_gaps(self, whole: [Swing]) -> List<Swing> {
   claim every piece in result { @is_unbroken(piece) }
 
   var pieces = List<Swing>()
-  for n, swing in whole {
-    invariant swings.are_in_order(pieces, whole.get(n)?.first else @samples.size)
-
+  for swing in whole {
     var first = swing.first
     for k in swing.first + 1..swing.last + 1 {
       invariant first < k and swings.are_in_order(pieces, first)

@@ -43,6 +43,7 @@ pub fn smoothing_changes_only_bins(
       smoothing: settings.smoothing,
     }
 
+    // Both calls bin the same readings, so their bins have the same counts.
     bins.smoothing_keeps_counts(part, smoothing, profile.bins, other.profiles[p].bins)
   }
 
